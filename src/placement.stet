@@ -1,0 +1,74 @@
+// Where each stripe's shards are. This takes two bytes and a bit for each shard.
+import bitset { BitSet }
+
+// Racks are numbered from 0. The largest u16 is kept to mark a missing shard.
+pub const nowhere: u16 = 0xFFFF
+pub type Rack = u16 where it < nowhere
+
+// The field has 256 elements, and each shard of a stripe needs its own.
+pub const max_width = 256
+
+// Any `data_shards` of a stripe's shards are enough to rebuild the others.
+pub data Code { data_shards: Int, width: Int } where 1 <= data_shards <= width <= max_width
+
+pub fn Code.parity_shards(self) -> Int { @width - @data_shards }
+
+pub type Placement {
+  pub readonly code: Code,
+  pub readonly rack_limit: Int,
+  pub readonly stripe_count: Size = 0,
+  // The rack of every shard, or `nowhere`, one stripe after another.
+  slots: List<u16> = [],
+  // The slots whose shards are being rebuilt in this tick.
+  arriving: BitSet = BitSet.new(),
+}
+
+pub fn Placement.new(code: Code, rack_limit: Int) -> Placement { Placement { code, rack_limit } }
+
+pub fn Placement.add_stripe(edit self, racks: [u16]) {
+  require racks.size == @code.width
+
+  @slots.extend(racks)
+  @stripe_count += 1
+}
+
+// Returns the rack of each of a stripe's shards, including those that are being rebuilt.
+pub fn Placement.racks(self, stripe: Int) -> [u16] {
+  @slots[stripe * @code.width..(stripe + 1) * @code.width]
+}
+
+// Returns how many more shards a stripe can afford to lose. Below 0, its data is gone.
+pub fn Placement.margin(self, stripe: Int) -> Int {
+  @racks(stripe).count(rack => rack != nowhere) - @code.data_shards
+}
+
+// A shard that's being rebuilt takes up room in its rack, but can't be read yet.
+pub fn Placement.is_arriving(self, stripe: Int, shard: Int) -> Bool {
+  @arriving.has(stripe * @code.width + shard)
+}
+
+// Starts to rebuild a missing shard in a rack. Nothing else puts a shard into an existing stripe.
+pub fn Placement.place(edit self, stripe: Int, shard: Int, rack: Rack) {
+  require @racks(stripe)[shard] == nowhere
+  require @racks(stripe).count(holder => holder == rack) < @rack_limit
+
+  slot = stripe * @code.width + shard
+  @slots[slot] = rack
+  @arriving.add(slot)
+}
+
+pub fn Placement.finish_arrival(edit self, stripe: Int, shard: Int) {
+  @arriving.remove(stripe * @code.width + shard)
+}
+
+pub fn Placement.lose_shard(edit self, stripe: Int, shard: Int) {
+  require 0 <= shard < @code.width
+
+  @slots[stripe * @code.width + shard] = nowhere
+}
+
+// Returns the first stripe, from `start` on, that has a shard in the rack.
+pub fn Placement.next_stripe_in(self, rack: Rack, start: Int) -> Int? {
+  offset = try @slots[start * @code.width..].find(rack)
+  start + offset / @code.width
+}
