@@ -1,0 +1,153 @@
+// Chooses the destination and the helpers for one repair.
+//
+// A repair reads as many shards as the code has data shards. Those in the destination's rack cross
+// no link. Every other rack that helps is a sender, and sends one partial sum however many of its
+// shards were read. So the fewest senders are those that hold the most shards.
+import ./links { Links }
+import ./placement { Placement, Rack, nowhere }
+
+pub data Helper { shard: u8, rack: Rack }
+
+pub data Repair {
+  stripe: Int,
+  shard: u8,
+  // The stripe's margin before this repair, counting repairs that have already started.
+  margin: Int,
+  destination: Rack,
+  helpers: List<Helper>,
+  senders: List<Rack>,
+}
+
+// What one rack has of the stripe that's being planned.
+data Share {
+  // All of its shards, including those that are still arriving.
+  held: u16 = 0,
+  readable: u16 = 0,
+  // How many of the readable ones the repair will use.
+  wanted: u16 = 0,
+}
+
+data Sender { rack: Rack, readable: u16, spare_up: u32 }
+data Destination { rack: Rack, sender_count: Int, spare_down: u32 }
+
+// This is only scratch space, which is kept to save allocations.
+pub type Planner {
+  // There's a share for every rack, and only those of the holders aren't empty.
+  shares: List<Share>,
+  holders: List<Rack> = [],
+  // The holders that are able to send, best first.
+  candidates: List<Sender> = [],
+}
+
+pub fn Planner.new(rack_count: Size) -> Planner {
+  Planner { shares: List.filled(rack_count, Share {}) }
+}
+
+// Returns a repair of the stripe's first missing shard, unless there's no way to start one now.
+pub fn Planner.plan(edit self, placement: Placement, links: Links, stripe: Int) -> Repair? {
+  shard = try placement.racks(stripe).find(nowhere)
+  @survey(placement, stripe)
+  @rank_candidates(links)
+  destination = try @choose_destination(placement, links)
+  senders = @choose_senders(destination, placement.code.data_shards)
+
+  Repair {
+    stripe,
+    shard: u8(shard),
+    margin: placement.margin(stripe),
+    destination: destination.rack,
+    helpers: @choose_helpers(placement, stripe),
+    senders,
+  }
+}
+
+fn Planner.survey(edit self, placement: Placement, stripe: Int) {
+  for rack in @holders { @shares[rack] = Share {} }
+  @holders.clear()
+
+  for shard, rack in placement.racks(stripe) {
+    if rack == nowhere { continue }
+    edit share = @shares[rack]
+    if share.held == 0 { @holders.push(rack) }
+    share.held += 1
+    if not placement.is_arriving(stripe, shard) { share.readable += 1 }
+  }
+}
+
+// Among racks with as many shards, those with more spare uplink come first, to spare the busy ones.
+fn Planner.rank_candidates(edit self, links: Links) {
+  @candidates.clear()
+  for rack in @holders {
+    sender = Sender { rack, readable: @shares[rack].readable, spare_up: links.spare_up(rack) }
+    if sender.readable > 0 and sender.spare_up > 0 { @candidates.push(sender) }
+  }
+
+  @candidates.sort_by(sender => (-Int(sender.readable), -Int(sender.spare_up), sender.rack))
+}
+
+// Racks that hold none of the stripe all need the same senders, so only the freest is considered.
+fn Planner.choose_destination(self, placement: Placement, links: Links) -> Destination? {
+  var best: Destination? = none
+  if links.freest_receiver(rack => @shares[rack].held == 0) is some(outsider) {
+    best = @as_destination(outsider, placement, links)
+  }
+
+  for rack in @holders {
+    destination = @as_destination(rack, placement, links) else continue
+    if best is some(rival) and rival.rank() < destination.rank() { continue }
+    best = destination
+  }
+
+  best
+}
+
+fn Destination.rank(self) -> (Int, Int, Rack) { (@sender_count, -Int(@spare_down), @rack) }
+
+// Returns none if the rack has no room for the shard, or the links can't bring it enough help.
+fn Planner.as_destination(self, rack: Rack, placement: Placement, links: Links) -> Destination? {
+  if @shares[rack].held >= placement.rack_limit { return none }
+
+  var lacking = placement.code.data_shards - @shares[rack].readable, sender_count = 0
+  for sender in @candidates {
+    if lacking <= 0 { break }
+    if sender.rack == rack { continue }
+    lacking -= sender.readable
+    sender_count += 1
+  }
+
+  spare_down = links.spare_down(rack)
+  if lacking > 0 or sender_count > spare_down { return none }
+  Destination { rack, sender_count, spare_down }
+}
+
+// Also records how many shards are wanted from each rack.
+fn Planner.choose_senders(edit self, destination: Destination, data_shards: Int) -> List<Rack> {
+  var senders = List<Rack>(), lacking = data_shards
+  lacking -= @shares[destination.rack].want_up_to(lacking)
+  for sender in @candidates {
+    if lacking == 0 { break }
+    if sender.rack == destination.rack { continue }
+    lacking -= @shares[sender.rack].want_up_to(lacking)
+    senders.push(sender.rack)
+  }
+
+  senders
+}
+
+fn Share.want_up_to(edit self, most: Int) -> Int {
+  @wanted = u16(min(Int(@readable), most))
+  @wanted
+}
+
+fn Planner.choose_helpers(edit self, placement: Placement, stripe: Int) -> List<Helper> {
+  var helpers = List<Helper>()
+  helpers.reserve(placement.code.data_shards)
+  for shard, rack in placement.racks(stripe) {
+    if rack == nowhere or @shares[rack].wanted == 0 { continue }
+    if placement.is_arriving(stripe, shard) { continue }
+    @shares[rack].wanted -= 1
+    helpers.push(Helper { shard: u8(shard), rack })
+  }
+
+  helpers
+}
