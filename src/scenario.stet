@@ -1,0 +1,154 @@
+// Reads the code, the racks, the placements and the events. README.md describes the format.
+import ./links { Capacity }
+import ./placement { Code, Placement, Rack, max_width, nowhere }
+
+// This leaves a run plenty of ticks after its last event.
+const last_event_tick = 1_000_000_000_000_000_000
+
+pub type Change =
+  | rack_fails(Rack)
+  | rack_joins(Rack)
+  | capacity_changes(Rack, Capacity)
+  | shard_fails(stripe: Int, shard: Int)
+
+pub data Event { tick: Int, change: Change }
+
+pub data Scenario {
+  rack_names: List<Text>,
+  capacities: List<Capacity>,
+  placement: Placement,
+  // In order of time, and then of input.
+  events: List<Event>,
+}
+
+pub data Invalid { message: Text }
+
+pub type Parser {
+  code: Code? = none,
+  rack_limit: Int? = none,
+  // This is made as soon as the code and the limit are both known.
+  placement: Placement? = none,
+  racks: Map<List<u8>, Rack> = Map(),
+  rack_names: List<Text> = [],
+  capacities: List<Capacity> = [],
+  events: List<Event> = [],
+}
+
+pub fn Parser.new() -> Parser { Parser {} }
+
+pub fn Parser.add_line(edit self, line: [u8]) {
+  words = line[..line.find_or_end('#')].words().list()
+  match words {
+    [] => {}
+    ["stripe", ..] => @add_stripe(words[1..])
+    ["code", data_shards, parity_shards] => @set_code(data_shards, parity_shards)
+    ["limit", shards] => @set_limit(shards)
+    ["rack", name, "up", up, "down", down] => @add_rack(name, capacity(up, down))
+    ["at", tick, ..] => {
+      event = Event {
+        tick: number(tick, "a tick", 0, last_event_tick),
+        change: @change(words[2..]),
+      }
+
+      @events.push(event)
+    }
+    ["code", ..] => fail Invalid { message: "expected `code DATA PARITY`" }
+    ["limit", ..] => fail Invalid { message: "expected `limit SHARDS`" }
+    ["rack", ..] => fail Invalid { message: "expected `rack NAME up SHARDS down SHARDS`" }
+    else => fail Invalid { message: "expected `code`, `limit`, `rack`, `stripe` or `at TICK`" }
+  }
+}
+
+pub fn Parser.finish(take self) -> Scenario {
+  Parser { rack_names, capacities, placement, events, .. } = take self
+  Scenario {
+    rack_names,
+    capacities,
+    placement: placement else fail Invalid { message: "a `code` and a `limit` line are needed" },
+    events: events.sorted_by(event => event.tick),
+  }
+}
+
+fn Parser.set_code(edit self, data_word: [u8], parity_word: [u8]) {
+  if @code is not none { fail Invalid { message: "the code was already given" } }
+  data_shards = number(data_word, "the number of data shards", 1, max_width)
+  parity_shards = number(parity_word, "the number of parity shards", 0, max_width - data_shards)
+  @code = Code { data_shards, width: data_shards + parity_shards }
+  @start_placement()
+}
+
+fn Parser.set_limit(edit self, word: [u8]) {
+  if @rack_limit is not none { fail Invalid { message: "the limit was already given" } }
+  @rack_limit = number(word, "the limit", 1, max_width)
+  @start_placement()
+}
+
+fn Parser.start_placement(edit self) {
+  if @code is some(code) and @rack_limit is some(limit) { @placement = Placement(code, limit) }
+}
+
+fn Parser.add_rack(edit self, word: [u8], capacity: Capacity) {
+  name = word.utf8() else fail Invalid { message: "a rack's name has to be UTF-8" }
+  if name == "-" or name.char_list().any(char => char.is_unsafe_to_print()) {
+    fail Invalid { message: "a rack's name can't be `-`, or have a control character" }
+  }
+
+  if @racks.has(word) { fail Invalid { message: "rack {name} was already declared" } }
+  if @racks.size >= nowhere {
+    fail Invalid { message: "there are more than {nowhere} racks" }
+  }
+
+  @racks[word] = Rack(@racks.size)
+  @rack_names.push(name)
+  @capacities.push(capacity)
+}
+
+fn Parser.add_stripe(edit self, names: [[u8]]) {
+  racks: List<u16> = names.map(name => if name == "-" { nowhere } else { u16(@rack(name)) })
+  edit placement = @placement
+    else fail Invalid { message: "`code` and `limit` have to come before the stripes" }
+
+  if racks.size != placement.code.width {
+    fail Invalid { message: "a stripe has {placement.code.width} shards, not {racks.size}" }
+  }
+
+  placement.add_stripe(racks)
+}
+
+fn Parser.change(self, words: [[u8]]) -> Change {
+  match words {
+    ["fail", rack] => :rack_fails(@rack(rack))
+    ["join", rack] => :rack_joins(@rack(rack))
+    ["link", rack, "up", up, "down", down] => :capacity_changes(@rack(rack), capacity(up, down))
+    ["lose", stripe, shard] => {
+      if @placement is some(placement) and placement.stripe_count > 0 {
+        return :shard_fails(
+          stripe: number(stripe, "the stripe", 0, placement.stripe_count - 1),
+          shard: number(shard, "the shard", 0, placement.code.width - 1),
+        )
+      }
+
+      fail Invalid { message: "no stripe has been declared yet" }
+    }
+    else => {
+      forms = "`fail RACK`, `join RACK`, `link RACK up SHARDS down SHARDS` or `lose STRIPE SHARD`"
+      fail Invalid { message: "expected {forms} after the tick" }
+    }
+  }
+}
+
+fn Parser.rack(self, name: [u8]) -> Rack {
+  @racks.get(name) else fail Invalid { message: "rack {name.utf8_lossy()} hasn't been declared" }
+}
+
+fn capacity(up: [u8], down: [u8]) -> Capacity {
+  Capacity {
+    up: u32(number(up, "a capacity", 0, u32.max_value())),
+    down: u32(number(down, "a capacity", 0, u32.max_value())),
+  }
+}
+
+fn number(word: [u8], meaning: Str, low: Int, high: Int) -> Int {
+  if word.parse_digits(10) is some(value) and low <= value <= high { return value }
+  fail Invalid { message: "{meaning} has to be a number from {low} to {high}" }
+}
