@@ -1,0 +1,131 @@
+// Plays a scenario tick by tick. A tick applies its events, starts every repair that it can, least
+// margin first, and ends with those repairs done.
+import ./backlog { Queue }
+import ./links { Links }
+import ./placement { Placement, nowhere }
+import ./planner { Planner, Repair }
+import ./scenario { Change, Scenario }
+
+pub type Step =
+  | repair(tick: Int, Repair)
+  | loss(tick: Int, stripe: Int)
+  // Nothing more will happen, and the stripe still lacks a shard.
+  | stuck(stripe: Int, margin: Int)
+  // Time passed, and each of its ticks began with this many stripes waiting at each margin.
+  | wait(ticks: Int, stripes: [Int])
+
+type Triage {
+  placement: Placement,
+  links: Links,
+  planner: Planner,
+  // There's a queue for each margin from 0 up, apart from that of a whole stripe.
+  queues: List<Queue>,
+  tick: Int = 0,
+  // The stripe and shard of each repair that has started in this tick.
+  arrivals: List<(Int, u8)> = [],
+}
+
+// Runs until no event is left and no repair can start, and passes each step to `observe`.
+pub fn run<E>(take scenario: Scenario, observe: fn(Step) fails E) {
+  Scenario { capacities, placement, events, .. } = take scenario
+  var triage = Triage {
+    links: Links(capacities),
+    planner: Planner(capacities.size),
+    queues: List.filled(placement.code.parity_shards(), Queue()),
+    placement,
+  }
+
+  for stripe in 0..triage.placement.stripe_count { triage.file(stripe, observe) }
+
+  var upcoming = events[..]
+  loop {
+    while upcoming.first() is some(event) and event.tick == triage.tick {
+      triage.apply(event.change, observe)
+      upcoming = upcoming[1..]
+    }
+
+    waiting = triage.queues.map(queue => Int(queue.size))
+    triage.start_repairs(observe)
+
+    // If nothing could start on idle links, then only an event can change that.
+    next_tick = if triage.arrivals.is_empty() { upcoming.first()?.tick } else { triage.tick + 1 }
+    observe(:wait(ticks: (next_tick else triage.tick) - triage.tick, stripes: waiting))
+    triage.finish_repairs()
+    triage.tick = next_tick else break
+  }
+
+  triage.report_stuck(observe)
+}
+
+fn Triage.apply<E>(edit self, change: Change, observe: fn(Step) fails E) {
+  match change {
+    :rack_fails(rack) => {
+      @links.set_in_service(rack, false)
+      var start = 0
+      while @placement.next_stripe_in(rack, start) is some(stripe) {
+        @lose(stripe, (_, holder) => holder == rack, observe)
+        start = stripe + 1
+      }
+    }
+    :rack_joins(rack) => @links.set_in_service(rack, true)
+    :capacity_changes(rack, capacity) => @links.set_capacity(rack, capacity)
+    :shard_fails(stripe, failed) => @lose(stripe, (shard, _) => shard == failed, observe)
+  }
+}
+
+// Takes away the shards that `is_hit` picks by their number and rack.
+fn Triage.lose<E>(edit self, stripe: Int, is_hit: fn(Int, u16) -> Bool, observe: fn(Step) fails E) {
+  margin = @placement.margin(stripe)
+  if margin < 0 { return }
+  if margin < @queues.size { @queues[margin].remove(stripe) }
+
+  for shard in 0..@placement.code.width {
+    if is_hit(shard, @placement.racks(stripe)[shard]) { @placement.lose_shard(stripe, shard) }
+  }
+
+  @file(stripe, observe)
+}
+
+// Puts a stripe that's in no queue into the one for its margin, unless it's lost or whole.
+fn Triage.file<E>(edit self, stripe: Int, observe: fn(Step) fails E) {
+  margin = @placement.margin(stripe)
+  if margin < 0 {
+    observe(:loss(tick: @tick, stripe))
+  } else if margin < @queues.size {
+    @queues[margin].add(stripe)
+  }
+}
+
+// One pass is enough, since links only fill up, so a stripe that can't start stays that way for the
+// rest of the tick. A stripe that's repaired moves to the next queue, and gets another turn there.
+fn Triage.start_repairs<E>(edit self, observe: fn(Step) fails E) {
+  for margin in 0..@queues.size {
+    var start = 0
+    while @queues[margin].first_from(start) is some(stripe) {
+      start = stripe + 1
+      repair = @planner.plan(@placement, @links, stripe) else continue
+      @links.send(repair.senders, repair.destination)
+      @placement.place(stripe, repair.shard, repair.destination)
+      @arrivals.push((stripe, repair.shard))
+      @queues[margin].remove(stripe)
+      @file(stripe, observe)
+      observe(:repair(tick: @tick, repair))
+    }
+  }
+}
+
+fn Triage.finish_repairs(edit self) {
+  for (stripe, shard) in @arrivals { @placement.finish_arrival(stripe, shard) }
+  @arrivals.clear()
+  @links.end_tick()
+}
+
+fn Triage.report_stuck<E>(self, observe: fn(Step) fails E) {
+  for margin, queue in @queues {
+    var start = 0
+    while queue.first_from(start) is some(stripe) {
+      observe(:stuck(stripe, margin))
+      start = stripe + 1
+    }
+  }
+}

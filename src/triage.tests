@@ -1,0 +1,57 @@
+import ./plan
+import ./scenario { Parser }
+
+// Returns the lines of the plan. In the scenario, `;` separates lines.
+fn plan_for(text: Str) -> List<Text> {
+  var parser = Parser(), printed = ""
+  for line in text.split(';') { parser.add_line(line) }
+  scenario = parser.finish()
+  names = copy scenario.rack_names
+  run(scenario, step => plan.add_line(edit printed, step, names))
+  printed.lines().map(line => "{line}")
+}
+
+const mirrors = "code 1 2; limit 1; rack a up 1 down 9; rack b up 9 down 9; rack c up 9 down 9;"
+
+test "the stripe with the least margin gets a scarce link first" {
+  expect plan_for(mirrors + "at 0 link b up 0 down 9; stripe a b -; stripe a - -") == [
+    "tick 0 stripe 1 margin 0 shard 1 to b from a:0",
+    "tick 1 stripe 0 margin 1 shard 2 to c from a:0",
+    "tick 2 stripe 1 margin 1 shard 2 to c from a:0",
+  ]
+}
+
+test "a stripe that can't start doesn't hold up one with more margin" {
+  expect plan_for(mirrors + "stripe a - -; stripe a - -; stripe b c -") == [
+    "tick 0 stripe 0 margin 0 shard 1 to b from a:0",
+    "tick 0 stripe 2 margin 1 shard 2 to a from b:0",
+    "tick 1 stripe 1 margin 0 shard 1 to b from a:0",
+    "tick 1 stripe 0 margin 1 shard 2 to c from b:1",
+    "tick 2 stripe 1 margin 1 shard 2 to c from b:1",
+  ]
+}
+
+test "a stripe can have two repairs in a tick, which only read what was there before it" {
+  expect plan_for(mirrors + "stripe - - b") == [
+    "tick 0 stripe 0 margin 0 shard 0 to a from b:2",
+    "tick 0 stripe 0 margin 1 shard 1 to c from b:2",
+  ]
+}
+
+test "a stripe with nowhere to go waits for a rack to join, or is reported as stuck" {
+  failure = mirrors + "stripe a b c; at 5 fail c;"
+  expect plan_for(failure) == ["stuck stripe 0 margin 1"]
+  expect plan_for(failure + "at 1000000000000000000 join c")
+    == ["tick 1000000000000000000 stripe 0 margin 1 shard 2 to c from b:1"]
+}
+
+test "a loss is reported once, and a rack that joins again doesn't undo it" {
+  expect plan_for(mirrors + "stripe - - -; stripe a a a; at 2 fail a; at 3 join a; at 4 lose 1 0")
+    == ["tick 0 stripe 0 lost", "tick 2 stripe 1 lost"]
+}
+
+test "a rack adds up its helpers, and the destination's own come first" {
+  racks = "rack a up 1 down 1; rack b up 1 down 1; rack c up 1 down 2;"
+  expect plan_for("code 5 1; limit 2; {racks} stripe a b c a b c; at 0 lose 0 2")
+    == ["tick 0 stripe 0 margin 0 shard 2 to c from c:5 a:0+3 b:1+4"]
+}
