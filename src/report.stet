@@ -1,0 +1,70 @@
+// Adds up the steps of a run: the work that was done, and the time that stripes spent at risk.
+import ./triage { Step }
+
+// The time that stripes spent waiting for repair.
+type Exposure { most_stripes: Int = 0, ticks: Int = 0, stripe_ticks: i128 = 0 }
+
+fn Exposure.add(edit self, stripes: Int, ticks: Int) {
+  if stripes == 0 { return }
+  @most_stripes = max(@most_stripes, stripes)
+  @ticks += ticks
+  @stripe_ticks += i128(stripes) * ticks
+}
+
+pub type Report {
+  stripes: Int,
+  repairs: Int = 0,
+  last_repair_tick: Int? = none,
+  transfers: Int = 0,
+  // What the same helpers would have sent if each had sent its own shard.
+  uncombined_transfers: Int = 0,
+  lost: Int = 0,
+  stuck: Int = 0,
+  by_margin: List<Exposure>,
+  overall: Exposure = Exposure {},
+}
+
+pub fn Report.new(stripes: Int, parity_shards: Int) -> Report {
+  Report { stripes, by_margin: List.filled(parity_shards, Exposure {}) }
+}
+
+pub fn Report.add(edit self, step: Step) {
+  match step {
+    :repair(tick, repair) => {
+      @repairs += 1
+      @last_repair_tick = tick
+      @transfers += repair.senders.size
+      @uncombined_transfers += repair.helpers.count(helper => helper.rack != repair.destination)
+    }
+    :loss(_, _) => @lost += 1
+    :stuck(_, _) => @stuck += 1
+    :wait(ticks, stripes) => {
+      for margin, count in stripes { @by_margin[margin].add(count, ticks) }
+      @overall.add(stripes.sum(), ticks)
+    }
+  }
+}
+
+pub fn Report.is_all_repaired(self) -> Bool { @lost == 0 and @stuck == 0 }
+
+pub fn Report.summary(self) -> Text {
+  last = if @last_repair_tick is some(tick) { ", the last in tick {tick}" } else { "" }
+  var text = "stripes: {@stripes}, of which {@lost} lost and {@stuck} stuck\n"
+  text.add("repairs: {@repairs}{last}\n")
+  text.add("transfers: {@transfers}, against {@uncombined_transfers} without combining\n")
+  text.add(row("margin", "most stripes", "ticks at risk", "stripe-ticks"))
+  for margin, exposure in @by_margin {
+    if exposure.most_stripes > 0 { text.add(exposure.row("{margin}")) }
+  }
+
+  text + @overall.row("any")
+}
+
+fn Exposure.row(self, margin: Str) -> Text {
+  row(margin, "{@most_stripes}", "{@ticks}", "{@stripe_ticks}")
+}
+
+fn row(margin: Str, stripes: Str, ticks: Str, stripe_ticks: Str) -> Text {
+  "{margin.pad_start(6)}  {stripes.pad_start(12)}  {ticks.pad_start(13)}  "
+    + "{stripe_ticks.pad_start(12)}\n"
+}
