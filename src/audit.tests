@@ -1,0 +1,241 @@
+// Replays a printed plan on a slow model of the cluster, and checks every rule in NOTES.md. The
+// model finds what can start by trying every destination with every set of senders.
+import random
+import ./plan
+import ./report { Report }
+import ./scenario { Parser }
+import ./triage
+
+const missing = -1
+
+data Rack { up: Int, down: Int, is_alive: Bool = true, sent: Int = 0, received: Int = 0 }
+data Shard { rack: Int, is_new: Bool = false }
+type Action = fails_rack(Int) | joins(Int) | link(Int, Int, Int) | lose(Int, Int)
+
+data Cluster {
+  needed: Int,
+  width: Int,
+  limit: Int,
+  racks: List<Rack>,
+  stripes: List<List<Shard>>,
+  events: List<(Int, Action)>,
+}
+
+// Links are narrow and racks are few, so that repairs compete and some can never start.
+fn random_cluster(seed: u64) -> Cluster {
+  var rng = random.new(seed)
+  needed = rng.between(1, 4)
+  width = needed + rng.between(0, 4)
+  rack_count = rng.between(1, 6)
+  stripe_count = rng.between(1, 10)
+  Cluster {
+    needed,
+    width,
+    limit: rng.between(1, 4),
+    racks: List.filled_by(rack_count, _ => Rack { up: rng.below(4), down: rng.below(5) }),
+    stripes: List.filled_by(stripe_count, _ => {
+      List.filled_by(width, _ => Shard { rack: rng.between(missing, rack_count - 1) })
+    }),
+    events: List.filled_by(rng.below(8), _ => {
+      action: Action = match rng.below(4) {
+        0 => :fails_rack(rng.below(rack_count))
+        1 => :joins(rng.below(rack_count))
+        2 => :link(rng.below(rack_count), rng.below(4), rng.below(5))
+        else => :lose(rng.below(stripe_count), rng.below(width))
+      }
+
+      (rng.below(12), action)
+    }),
+  }
+}
+
+fn Cluster.input(self) -> List<Text> {
+  var lines: List<Text> = ["code {@needed} {@width - @needed}", "limit {@limit}"]
+  for name, rack in @racks { lines.push("rack {name} up {rack.up} down {rack.down}") }
+  for stripe in @stripes {
+    names = stripe.map(shard => if shard.rack == missing { "-" } else { "{shard.rack}" })
+    lines.push("stripe {names.join(" ")}")
+  }
+
+  lines + @events.map(((tick, action)) => match action {
+    :fails_rack(rack) => "at {tick} fail {rack}"
+    :joins(rack) => "at {tick} join {rack}"
+    :link(rack, up, down) => "at {tick} link {rack} up {up} down {down}"
+    :lose(stripe, shard) => "at {tick} lose {stripe} {shard}"
+  })
+}
+
+// This is the only use of the real code. It returns the lines of the plan and of the report.
+fn output_for(input: [Text]) -> Deque<Text> {
+  var parser = Parser(), printed = ""
+  for line in input { parser.add_line(line) }
+  scenario = parser.finish()
+  names = copy scenario.rack_names
+  var report = Report(scenario.placement.stripe_count, scenario.placement.code.parity_shards())
+  triage.run(scenario, step => {
+    plan.add_line(edit printed, step, names)
+    report.add(step)
+  })
+
+  printed.add(report.summary())
+  Deque.of(printed.lines().map(line => line.words().list().join(" ")))
+}
+
+fn Cluster.margin(self, stripe: Int) -> Int {
+  @stripes[stripe].count(shard => shard.rack != missing) - @needed
+}
+
+fn Cluster.stripes_at(self, margin: Int) -> List<Int> {
+  List.filled_by(@stripes.size, stripe => stripe).filter(stripe => @margin(stripe) == margin)
+}
+
+fn Cluster.apply(edit self, action: Action) {
+  match action {
+    :fails_rack(rack) => {
+      @racks[rack].is_alive = false
+      for edit stripe in @stripes {
+        for edit shard in stripe {
+          if shard.rack == rack { shard.rack = missing }
+        }
+      }
+    }
+    :joins(rack) => @racks[rack].is_alive = true
+    :link(rack, up, down) => @racks[rack] = Rack { ..@racks[rack], up, down }
+    :lose(stripe, shard) => @stripes[stripe][shard].rack = missing
+  }
+}
+
+// Returns none if no repair of the stripe can start.
+fn Cluster.fewest_transfers(self, stripe: Int) -> Int? {
+  shards = @stripes[stripe]
+  racks = List.filled_by(@racks.size, rack => rack)
+  var counts = List<Int>()
+  for to, destination in @racks {
+    if not destination.is_alive or shards.count(shard => shard.rack == to) >= @limit { continue }
+    for set in 0..1 << racks.size {
+      senders = racks.filter(rack => (set >> rack) & 1 == 1)
+      if destination.received + senders.size > destination.down { continue }
+      if senders.any(rack => @racks[rack].sent >= @racks[rack].up) { continue }
+      help =
+        shards.count(shard => not shard.is_new and (shard.rack == to or senders.has(shard.rack)))
+      if help >= @needed { counts.push(senders.size) }
+    }
+  }
+
+  counts.min()
+}
+
+fn Cluster.most_urgent(self) -> Int? {
+  for margin in 0..@width - @needed {
+    for stripe in @stripes_at(margin) {
+      if @fewest_transfers(stripe) is not none { return stripe }
+    }
+  }
+
+  none
+}
+
+fn number(word: Str) -> Int { word.to_int() else panic("expected a number") }
+
+// Checks and carries out a repair. Returns its transfers, with and without combining.
+fn Cluster.repair(edit self, tick: Int, stripe: Int, line: Str) -> (Int, Int) {
+  expect line.starts_with("tick {tick} stripe {stripe} margin {@margin(stripe)} shard ")
+  words = line.words().list()
+  (shard, to) = (number(words[7]), number(words[9]))
+  fewest = @fewest_transfers(stripe)
+
+  var helpers = Set<Int>(), transfers = 0, uncombined = 0
+  for partial_sum in words[11..] {
+    (name, some(terms)) = partial_sum.cut(':') else panic("expected RACK:SHARDS")
+    from = number(name)
+    for term in terms.split('+') {
+      expect @stripes[stripe][number(term)] == Shard { rack: from, is_new: false }
+      expect helpers.add(number(term))
+      if from != to { uncombined += 1 }
+    }
+
+    if from != to {
+      @racks[from].sent += 1
+      @racks[to].received += 1
+      transfers += 1
+    }
+  }
+
+  expect helpers.size == @needed and fewest == transfers
+  expect @racks.all(rack => rack.sent <= rack.up and rack.received <= rack.down)
+  expect @stripes[stripe][shard].rack == missing and @racks[to].is_alive
+  @stripes[stripe][shard] = Shard { rack: to, is_new: true }
+  expect @stripes[stripe].count(each_shard => each_shard.rack == to) <= @limit
+  (transfers, uncombined)
+}
+
+fn Cluster.end_tick(edit self) {
+  for edit rack in @racks { rack = Rack { ..rack, sent: 0, received: 0 } }
+  for edit stripe in @stripes {
+    for edit shard in stripe { shard.is_new = false }
+  }
+}
+
+fn Cluster.expect_losses(self, tick: Int, edit lost: Set<Int>, edit output: Deque<Text>) {
+  for stripe in 0..@stripes.size {
+    if @margin(stripe) < 0 and lost.add(stripe) {
+      expect output.pop_front() == "tick {tick} stripe {stripe} lost"
+    }
+  }
+}
+
+// `waiting` has a count for each tick. The last is when the run ended, so no time passed in it.
+fn risk_row(margin: Str, waiting: [Int]) -> Text {
+  passed = waiting[..waiting.size - 1]
+  "{margin} {waiting.max() else 0} {passed.count(stripes => stripes > 0)} {passed.sum()}"
+}
+
+fn audit(take cluster: Cluster) {
+  var model = cluster, lost = Set<Int>(), tick = 0
+  var output = output_for(model.input())
+  var repairs = List<(Int, (Int, Int))>(), waiting = List<List<Int>>()
+  parity = model.width - model.needed
+  model.expect_losses(0, edit lost, edit output)
+  loop {
+    for (_, action) in model.events.filter(event => event.0 == tick) {
+      model.apply(action)
+      model.expect_losses(tick, edit lost, edit output)
+    }
+
+    waiting.push(List.filled_by(parity, margin => model.stripes_at(margin).size))
+    if model.most_urgent() is none and model.events.all(event => event.0 <= tick) { break }
+    while model.most_urgent() is some(stripe) {
+      repairs.push((tick, model.repair(tick, stripe, output.pop_front() else "")))
+    }
+
+    model.end_tick()
+    tick += 1
+  }
+
+  var rest = List<Text>()
+  for margin in 0..parity {
+    rest += model.stripes_at(margin).map(stripe => "stuck stripe {stripe} margin {margin}")
+  }
+
+  last = if repairs.last() is some((when, _)) { ", the last in tick {when}" } else { "" }
+  (combined, separate) = (repairs.sum(((_, sent)) => sent.0), repairs.sum(((_, sent)) => sent.1))
+  rest.push("stripes: {model.stripes.size}, of which {lost.size} lost and {rest.size} stuck")
+  rest.push("repairs: {repairs.size}{last}")
+  rest.push("transfers: {combined}, against {separate} without combining")
+  rest.push("margin most stripes ticks at risk stripe-ticks")
+  for margin in 0..parity {
+    counts = waiting.map(by_margin => by_margin[margin])
+    if counts.sum() > 0 { rest.push(risk_row("{margin}", counts)) }
+  }
+
+  rest.push(risk_row("any", waiting.map(by_margin => by_margin.sum())))
+  expect output.into_list() == rest
+}
+
+test "a plan and its report keep every rule" (seed: u64) { audit(random_cluster(seed)) }
+
+// Generated seeds lean toward a few values, so these make sure of a wide spread on every run.
+test "and so do those of a thousand fixed clusters" {
+  set_time_limit(120s)
+  for seed in 0..1000 { audit(random_cluster(u64(seed))) }
+}
