@@ -3,6 +3,7 @@
 import random
 import ./plan
 import ./report { Report }
+import ./samples { Sampler }
 import ./scenario { Parser }
 import ./triage
 
@@ -71,12 +72,16 @@ fn output_for(input: [Text]) -> Deque<Text> {
   for line in input { parser.add_line(line) }
   scenario = parser.finish()
   names = copy scenario.rack_names
-  var report = Report(scenario.placement.stripe_count, scenario.placement.code.parity_shards())
+  code = scenario.placement.code
+  var report = Report(scenario.placement.stripe_count, code.parity_shards())
+  var sampler = Sampler(1_000_000)
   triage.run(scenario, step => {
     plan.add_line(edit printed, step, names)
     report.add(step)
+    if step is :repair(_, repair) { sampler.offer(repair) }
   })
 
+  expect sampler.check(code, "every repair is tried on these bytes").wrong.is_empty()
   printed.add(report.summary())
   Deque.of(printed.lines().map(line => line.words().list().join(" ")))
 }

@@ -2,8 +2,10 @@
 import cli
 import io
 import system
+import ./placement { Code }
 import ./plan
 import ./report { Report }
+import ./samples { Sampler }
 import ./scenario { Invalid, Parser, Scenario }
 import ./triage
 
@@ -11,6 +13,8 @@ import ./triage
 data Options {
   files: List<cli.File>,  // the scenario, in one or more parts (default: standard input)
   plan: Bool,             // print every repair, loss and stuck stripe before the report
+  samples: Size = 100,    // how many repairs to carry out on real bytes
+  data: cli.File?,        // the bytes for those repairs (default: random ones)
 }
 
 Options is cli.Cli { files as "FILE" }
@@ -20,6 +24,7 @@ table Outcome  | exit_code: u8 {
   not_repaired | 1
   bad_input    | 2
   output_lost  | 3
+  wrong_bytes  | 4
 }
 
 fn read_scenario(files: [cli.File]) -> Scenario {
@@ -40,13 +45,27 @@ fn read_part(edit parser: Parser, take reader: io.Reader) {
   })
 }
 
+fn read_contents(file: cli.File?, code: Code) -> List<u8> {
+  named = file else return samples.random_contents(code)
+  contents = io.read(named.path())
+  if contents.is_empty() {
+    fail Invalid { message: "--data is empty, so it would check nothing" }
+  }
+
+  contents
+}
+
 fn run(options: Options, print: fn([u8]) fails io.Error) -> Outcome {
   scenario = read_scenario(options.files) catch io.Error(e) { fail Invalid { message: "{e}" } }
+  code = scenario.placement.code
+  contents = read_contents(options.data, code) catch io.Error(e) { fail Invalid { message: "{e}" } }
+
   rack_names = copy scenario.rack_names
-  var report = Report(scenario.placement.stripe_count, scenario.placement.code.parity_shards())
-  var line = ""
+  var report = Report(scenario.placement.stripe_count, code.parity_shards())
+  var sampler = Sampler(options.samples), line = ""
   triage.run(scenario, step => {
     report.add(step)
+    if step is :repair(_, repair) { sampler.offer(repair) }
     if options.plan {
       line.clear()
       plan.add_line(edit line, step, rack_names)
@@ -54,7 +73,10 @@ fn run(options: Options, print: fn([u8]) fails io.Error) -> Outcome {
     }
   })
 
+  verdict = sampler.check(code, contents)
   print(report.summary())
+  print(verdict.summary())
+  if not verdict.wrong.is_empty() { return :wrong_bytes }
   if report.is_all_repaired() { :all_repaired } else { :not_repaired }
 }
 

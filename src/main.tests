@@ -1,5 +1,5 @@
 // These tests run the real main on a simulated machine.
-import server/scenarios { CommandResult, run_command, start_command }
+import server/scenarios { CommandResult, run_command, start_command, write_file }
 
 const cluster = """
   code 4 2
@@ -33,6 +33,7 @@ const summary = """
        0             1              1             1
        1             2              4             5
      any             2              4             6
+  sample rebuilds: 4 of 4 matched, on 4096-byte shards
 
   """
 
@@ -57,6 +58,18 @@ test "prints the plan if it's asked to" with scenarios {
   })
 }
 
+test "checks as many repairs as it's asked to, on the bytes of a file" with scenarios {
+  with_tool(() => {
+    write_file("photo", "some real bytes")
+    expect run_command("--samples 3 --data photo cluster events").stdout
+      .ends_with("sample rebuilds: 3 of 3 matched, on 4-byte shards\n")
+
+    write_file("empty", "")
+    refusal = "triage: --data is empty, so it would check nothing\n"
+    expect run_command("--data empty cluster") == CommandResult { exit_code: 2, stderr: refusal }
+  })
+}
+
 test "exits with 1 if a stripe is lost or stuck, however long it waited" with scenarios {
   input = "code 1 1\nlimit 1\nrack a up 1 down 1\nstripe - -\n" + "stripe a -\n".repeat(20)
   expected = """
@@ -66,6 +79,7 @@ test "exits with 1 if a stripe is lost or stuck, however long it waited" with sc
     margin  most stripes  ticks at risk  stripe-ticks
          0            20  1000000000000000000  20000000000000000000
        any            20  1000000000000000000  20000000000000000000
+    sample rebuilds: 0 of 0 matched, on 4096-byte shards
 
     """
 
