@@ -1,5 +1,6 @@
 // What each rack's uplink and downlink can still carry in the current tick.
 import ./placement { Rack, nowhere }
+import ./sketch { Supply, bucket_count, bucket_of, largest_need }
 import ./tournament { Tournament }
 
 // Shards per tick.
@@ -30,6 +31,12 @@ pub type Links {
   busy: List<Rack> = [],
   // The racks that are in service, scored by their spare downlink.
   receivers: Tournament,
+  // Whether each rack has spare uplink. A slot that's `nowhere` has an answer too.
+  senders: Box<[Bool; 1 << 16]> = Box.of([false; 1 << 16]),
+  // How many racks have spare uplink, in all and in each bucket, and the buckets that have any.
+  sender_count: Int = 0,
+  senders_by_bucket: [Int; bucket_count] = [0; bucket_count],
+  open_buckets: u64 = 0,
 }
 
 pub fn Links.new(capacities: [Capacity]) -> Links {
@@ -40,7 +47,7 @@ pub fn Links.new(capacities: [Capacity]) -> Links {
     receivers: Tournament(capacities.size),
   }
 
-  for rack in 0..capacities.size { links.rescore(Rack(rack)) }
+  for rack in 0..capacities.size { links.reindex(Rack(rack)) }
   links
 }
 
@@ -48,9 +55,21 @@ pub fn Links.spare_up(self, rack: Rack) -> u32 { @racks[rack].up.spare() }
 
 pub fn Links.spare_down(self, rack: Rack) -> u32 { @racks[rack].down.spare() }
 
+// Returns how many of the shards are in racks that can still send.
+pub fn Links.count_sendable(self, racks: [u16]) -> Int { racks.count(rack => @senders[rack]) }
+
 // Returns the rack in service with the most spare downlink, of those that `is_allowed` accepts.
 pub fn Links.freest_receiver(self, is_allowed: fn(Rack) -> Bool) -> Rack? {
   @receivers.best(is_allowed)
+}
+
+pub fn Links.supply(self) -> Supply {
+  freest = @receivers.best(_ => true)
+  most_received = if freest is some(rack) { Int(@spare_down(rack)) } else { 0 }
+  Supply {
+    open_buckets: @open_buckets,
+    most_senders: min(min(most_received, @sender_count), largest_need),
+  }
 }
 
 // Sends one shard's worth of bytes from each of the senders to the destination.
@@ -60,18 +79,19 @@ pub fn Links.send(edit self, senders: [Rack], destination: Rack) {
   for sender in senders {
     @mark_busy(sender)
     @racks[sender].up.carry(1)
+    @index_uplink(sender)
   }
 
   @mark_busy(destination)
   @racks[destination].down.carry(u32(senders.size))
-  @rescore(destination)
+  @index_downlink(destination)
 }
 
 pub fn Links.end_tick(edit self) {
   while @busy.pop() is some(rack) {
     @racks[rack].up.carried = 0
     @racks[rack].down.carried = 0
-    @rescore(rack)
+    @reindex(rack)
   }
 }
 
@@ -79,20 +99,39 @@ pub fn Links.end_tick(edit self) {
 pub fn Links.set_capacity(edit self, rack: Rack, capacity: Capacity) {
   require @busy.is_empty()
 
-  @racks[rack] = RackLinks { ..RackLinks(capacity), is_in_service: @racks[rack].is_in_service }
-  @rescore(rack)
+  @racks[rack].up = Link { capacity: capacity.up }
+  @racks[rack].down = Link { capacity: capacity.down }
+  @reindex(rack)
 }
 
 pub fn Links.set_in_service(edit self, rack: Rack, is_in_service: Bool) {
   @racks[rack].is_in_service = is_in_service
-  @rescore(rack)
+  @reindex(rack)
 }
 
 fn Links.mark_busy(edit self, rack: Rack) {
   if @racks[rack].up.carried == 0 and @racks[rack].down.carried == 0 { @busy.push(rack) }
 }
 
-fn Links.rescore(edit self, rack: Rack) {
+fn Links.reindex(edit self, rack: Rack) {
+  @index_uplink(rack)
+  @index_downlink(rack)
+}
+
+fn Links.index_uplink(edit self, rack: Rack) {
+  can_send = @racks[rack].is_in_service and @spare_up(rack) > 0
+  if can_send == @senders[rack] { return }
+  @senders[rack] = can_send
+
+  change = if can_send { 1 } else { -1 }
+  bucket = bucket_of(rack)
+  @sender_count += change
+  @senders_by_bucket[bucket] += change
+  bit = u64(1) << bucket
+  if @senders_by_bucket[bucket] > 0 { @open_buckets |= bit } else { @open_buckets &= ~bit }
+}
+
+fn Links.index_downlink(edit self, rack: Rack) {
   score: u32? = if @racks[rack].is_in_service { @spare_down(rack) } else { none }
   @receivers.set(rack, score)
 }

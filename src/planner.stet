@@ -5,6 +5,7 @@
 // shards were read. So the fewest senders are those that hold the most shards.
 import ./links { Links }
 import ./placement { Placement, Rack, nowhere }
+import ./sketch { Sketch, bucket_of }
 
 pub data Helper { shard: u8, rack: Rack }
 
@@ -45,6 +46,11 @@ pub fn Planner.new(rack_count: Size) -> Planner {
 
 // Returns a repair of the stripe's first missing shard, unless there's no way to start one now.
 pub fn Planner.plan(edit self, placement: Placement, links: Links, stripe: Int) -> Repair? {
+  // Most stripes that can't start fail this cheap test. A destination has room, so it holds fewer
+  // shards than the limit.
+  most_help = links.count_sendable(placement.racks(stripe)) + placement.rack_limit - 1
+  if most_help < placement.code.data_shards { return none }
+
   shard = try placement.racks(stripe).find(nowhere)
   @survey(placement, stripe)
   @rank_candidates(links)
@@ -59,6 +65,28 @@ pub fn Planner.plan(edit self, placement: Placement, links: Links, stripe: Int) 
     helpers: @choose_helpers(placement, stripe),
     senders,
   }
+}
+
+// Shards that are arriving count here, so that the sketch still holds in later ticks.
+pub fn Planner.sketch(edit self, placement: Placement, stripe: Int) -> Sketch {
+  require placement.margin(stripe) >= 0
+
+  @survey(placement, stripe)
+  @holders.sort_by(rack => -Int(@shares[rack].held))
+
+  // The best destination that there could be is the fullest rack that has room.
+  home = @holders.find_where(rack => @shares[rack].held < placement.rack_limit)
+  var lacking = placement.code.data_shards, senders = 0, buckets = u64(0)
+  if home is some(at) { lacking -= @shares[@holders[at]].held }
+  for at, rack in @holders {
+    buckets |= u64(1) << bucket_of(rack)
+    if lacking <= 0 or home == at { continue }
+    lacking -= @shares[rack].held
+    senders += 1
+  }
+
+  collisions = @holders.size - buckets.count_ones()
+  Sketch { buckets, fewest_senders: senders, fewest_buckets: max(senders - collisions, 0) }
 }
 
 fn Planner.survey(edit self, placement: Placement, stripe: Int) {

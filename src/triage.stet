@@ -1,6 +1,6 @@
 // Plays a scenario tick by tick. A tick applies its events, starts every repair that it can, least
 // margin first, and ends with those repairs done.
-import ./backlog { Queue }
+import ./backlog { Backlog, Pass }
 import ./links { Links }
 import ./placement { Placement, nowhere }
 import ./planner { Planner, Repair }
@@ -18,8 +18,7 @@ type Triage {
   placement: Placement,
   links: Links,
   planner: Planner,
-  // There's a queue for each margin from 0 up, apart from that of a whole stripe.
-  queues: List<Queue>,
+  backlog: Backlog,
   tick: Int = 0,
   // The stripe and shard of each repair that has started in this tick.
   arrivals: List<(Int, u8)> = [],
@@ -31,7 +30,7 @@ pub fn run<E>(take scenario: Scenario, observe: fn(Step) fails E) {
   var triage = Triage {
     links: Links(capacities),
     planner: Planner(capacities.size),
-    queues: List.filled(placement.code.parity_shards(), Queue()),
+    backlog: Backlog(placement.stripe_count, placement.code.parity_shards()),
     placement,
   }
 
@@ -44,7 +43,7 @@ pub fn run<E>(take scenario: Scenario, observe: fn(Step) fails E) {
       upcoming = upcoming[1..]
     }
 
-    waiting = triage.queues.map(queue => Int(queue.size))
+    waiting = copy triage.backlog.sizes
     triage.start_repairs(observe)
 
     // If nothing could start on idle links, then only an event can change that.
@@ -56,6 +55,8 @@ pub fn run<E>(take scenario: Scenario, observe: fn(Step) fails E) {
 
   triage.report_stuck(observe)
 }
+
+fn Triage.whole_margin(self) -> Int { @placement.code.parity_shards() }
 
 fn Triage.apply<E>(edit self, change: Change, observe: fn(Step) fails E) {
   match change {
@@ -77,7 +78,7 @@ fn Triage.apply<E>(edit self, change: Change, observe: fn(Step) fails E) {
 fn Triage.lose<E>(edit self, stripe: Int, is_hit: fn(Int, u16) -> Bool, observe: fn(Step) fails E) {
   margin = @placement.margin(stripe)
   if margin < 0 { return }
-  if margin < @queues.size { @queues[margin].remove(stripe) }
+  if margin < @whole_margin() { @backlog.remove(margin, stripe) }
 
   for shard in 0..@placement.code.width {
     if is_hit(shard, @placement.racks(stripe)[shard]) { @placement.lose_shard(stripe, shard) }
@@ -91,23 +92,23 @@ fn Triage.file<E>(edit self, stripe: Int, observe: fn(Step) fails E) {
   margin = @placement.margin(stripe)
   if margin < 0 {
     observe(:loss(tick: @tick, stripe))
-  } else if margin < @queues.size {
-    @queues[margin].add(stripe)
+  } else if margin < @whole_margin() {
+    @backlog.add(margin, stripe, @planner.sketch(@placement, stripe))
   }
 }
 
 // One pass is enough, since links only fill up, so a stripe that can't start stays that way for the
 // rest of the tick. A stripe that's repaired moves to the next queue, and gets another turn there.
 fn Triage.start_repairs<E>(edit self, observe: fn(Step) fails E) {
-  for margin in 0..@queues.size {
-    var start = 0
-    while @queues[margin].first_from(start) is some(stripe) {
-      start = stripe + 1
+  for margin in 0..@whole_margin() {
+    var pass = Pass(margin), supply = @links.supply()
+    while pass.next_candidate(@backlog, supply) is some(stripe) {
       repair = @planner.plan(@placement, @links, stripe) else continue
       @links.send(repair.senders, repair.destination)
+      supply = @links.supply()
       @placement.place(stripe, repair.shard, repair.destination)
       @arrivals.push((stripe, repair.shard))
-      @queues[margin].remove(stripe)
+      @backlog.remove(margin, stripe)
       @file(stripe, observe)
       observe(:repair(tick: @tick, repair))
     }
@@ -121,11 +122,10 @@ fn Triage.finish_repairs(edit self) {
 }
 
 fn Triage.report_stuck<E>(self, observe: fn(Step) fails E) {
-  for margin, queue in @queues {
-    var start = 0
-    while queue.first_from(start) is some(stripe) {
-      observe(:stuck(stripe, margin))
-      start = stripe + 1
+  for margin, size in @backlog.sizes {
+    if size == 0 { continue }
+    for stripe in 0..@placement.stripe_count {
+      if @placement.margin(stripe) == margin { observe(:stuck(stripe, margin)) }
     }
   }
 }

@@ -1,0 +1,93 @@
+// The backlog only exists to skip stripes. So on clusters that are large enough to have several
+// chunks and shared buckets, a run has to match one that tries every stripe in every tick.
+import random
+import ./links { Capacity, Links }
+import ./placement { Code, Placement, Rack, nowhere }
+import ./planner { Planner, Repair }
+import ./scenario { Change, Event, Scenario }
+import ./triage
+
+fn random_scenario(seed: u64, code: Code, rack_count: Size, stripe_count: Size) -> Scenario {
+  var rng = random.new(seed)
+  var placement = Placement(code, rng.between(1, 3))
+  for _ in 0..stripe_count {
+    placement.add_stripe(List.filled_by(code.width, _ => {
+      if rng.below(code.width) == 0 { nowhere } else { u16(rng.below(rack_count)) }
+    }))
+  }
+
+  // Each rack's share of the work takes a few tens of ticks.
+  most = 2 + stripe_count * code.data_shards / rack_count / 10
+  capacities = List.filled_by(rack_count, _ => {
+    up = if rng.below(20) == 0 { 0 } else { rng.between(1, most) }
+    Capacity { up: u32(up), down: u32(rng.below(most + code.data_shards)) }
+  })
+
+  events = List.filled_by(12, tick => {
+    rack = Rack(rng.below(rack_count))
+    change: Change = match tick % 4 {
+      0 => :shard_fails(stripe: rng.below(stripe_count), shard: rng.below(code.width))
+      1 => :rack_fails(rack)
+      2 => :capacity_changes(rack, capacities[rng.below(rack_count)])
+      else => :rack_joins(rack)
+    }
+
+    Event { tick, change }
+  })
+
+  Scenario { rack_names: [], capacities, placement, events }
+}
+
+fn apply(change: Change, edit placement: Placement, edit links: Links) {
+  match change {
+    :rack_fails(rack) => {
+      links.set_in_service(rack, false)
+      for stripe in 0..placement.stripe_count {
+        while placement.racks(stripe).find(rack) is some(shard) {
+          placement.lose_shard(stripe, shard)
+        }
+      }
+    }
+    :rack_joins(rack) => links.set_in_service(rack, true)
+    :capacity_changes(rack, capacity) => links.set_capacity(rack, capacity)
+    :shard_fails(stripe, shard) => placement.lose_shard(stripe, shard)
+  }
+}
+
+fn plain_repairs(scenario: Scenario) -> List<(Int, Repair)> {
+  var placement = copy scenario.placement, links = Links(scenario.capacities)
+  var planner = Planner(scenario.capacities.size), repairs = List<(Int, Repair)>(), tick = 0
+  loop {
+    if scenario.events.get(tick) is some(event) { apply(event.change, edit placement, edit links) }
+    done = repairs.size
+    for margin in 0..placement.code.parity_shards() {
+      for stripe in 0..placement.stripe_count {
+        if placement.margin(stripe) != margin { continue }
+        repair = planner.plan(placement, links, stripe) else continue
+        links.send(repair.senders, repair.destination)
+        placement.place(stripe, repair.shard, repair.destination)
+        repairs.push((tick, repair))
+      }
+    }
+
+    if repairs.size == done and tick >= scenario.events.size { return repairs }
+    for (_, repair) in repairs[done..] { placement.finish_arrival(repair.stripe, repair.shard) }
+    links.end_tick()
+    tick += 1
+  }
+}
+
+test "skipping stripes changes no repair" {
+  set_time_limit(120s)
+  (data_shards, width, rack_count, stripe_count) =
+    each((2, 4, 5, 1100), (4, 7, 9, 1100), (6, 9, 70, 1100), (3, 6, 200, 1100), (20, 24, 130, 100))
+
+  scenario = random_scenario(u64(each(0..4)), Code { data_shards, width }, rack_count, stripe_count)
+  var repairs = List<(Int, Repair)>()
+  triage.run(scenario, step => {
+    if step is :repair(tick, repair) { repairs.push((tick, repair)) }
+  })
+
+  expect repairs.size > 10
+  expect repairs == plain_repairs(scenario)
+}
