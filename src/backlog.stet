@@ -9,13 +9,13 @@ type Queue {
 }
 
 fn Queue.add(edit self, stripe: Size) {
-  @rows[stripe / chunk_size][stripe / 64 % row_words] |= u64(1) << (stripe % 64)
+  sketch.set_lane(edit @rows[stripe / chunk_size], stripe % chunk_size, true)
   @occupied.add(stripe / chunk_size)
 }
 
 fn Queue.remove(edit self, stripe: Size) {
   edit row = @rows[stripe / chunk_size]
-  row[stripe / 64 % row_words] &= ~(u64(1) << (stripe % 64))
+  sketch.set_lane(edit row, stripe % chunk_size, false)
   if sketch.is_empty(row) { @occupied.remove(stripe / chunk_size) }
 }
 
@@ -26,12 +26,12 @@ pub type Backlog {
   sketches: List<Chunk>,
 }
 
-pub fn Backlog.new(stripe_count: Size, margin_count: Size) -> Backlog {
+pub fn Backlog.new(stripe_count: Size, margin_count: Size, rack_count: Size) -> Backlog {
   chunk_count = stripe_count.ceil_div(chunk_size)
   Backlog {
     queues: List.filled(margin_count, Queue { rows: List.filled(chunk_count, [0; row_words]) }),
     sizes: List.filled(margin_count, 0),
-    sketches: List.filled(chunk_count, Chunk()),
+    sketches: List.filled(chunk_count, Chunk(rack_count)),
   }
 }
 
@@ -41,7 +41,8 @@ pub fn Backlog.add(edit self, margin: Int, stripe: Size, needs: Sketch) {
   @sizes[margin] += 1
 }
 
-pub fn Backlog.remove(edit self, margin: Int, stripe: Size) {
+pub fn Backlog.remove(edit self, margin: Int, stripe: Size, racks: [u16]) {
+  @sketches[stripe / chunk_size].clear(stripe % chunk_size, racks)
   @queues[margin].remove(stripe)
   @sizes[margin] -= 1
 }

@@ -80,7 +80,7 @@ fn plain_repairs(scenario: Scenario) -> List<(Int, Repair)> {
 test "skipping stripes changes no repair" {
   set_time_limit(120s)
   (data_shards, width, rack_count, stripe_count) =
-    each((2, 4, 5, 1100), (4, 7, 9, 1100), (6, 9, 70, 1100), (3, 6, 200, 1100), (20, 24, 130, 100))
+    each((2, 4, 5, 1100), (4, 7, 9, 1100), (6, 9, 70, 1100), (3, 6, 300, 1100), (20, 24, 600, 200))
 
   scenario = random_scenario(u64(each(0..4)), Code { data_shards, width }, rack_count, stripe_count)
   var repairs = List<(Int, Repair)>()

@@ -1,6 +1,6 @@
 // What each rack's uplink and downlink can still carry in the current tick.
 import ./placement { Rack, nowhere }
-import ./sketch { Supply, bucket_count, bucket_of, largest_need }
+import ./sketch { Supply, bucket_of, largest_need, max_buckets }
 import ./tournament { Tournament }
 
 // Shards per tick.
@@ -35,8 +35,8 @@ pub type Links {
   senders: Box<[Bool; 1 << 16]> = Box.of([false; 1 << 16]),
   // How many racks have spare uplink, in all and in each bucket, and the buckets that have any.
   sender_count: Int = 0,
-  senders_by_bucket: [Int; bucket_count] = [0; bucket_count],
-  open_buckets: u64 = 0,
+  senders_by_bucket: [Int; max_buckets] = [0; max_buckets],
+  open_buckets: [u64; max_buckets / 64] = [0; max_buckets / 64],
 }
 
 pub fn Links.new(capacities: [Capacity]) -> Links {
@@ -127,8 +127,7 @@ fn Links.index_uplink(edit self, rack: Rack) {
   bucket = bucket_of(rack)
   @sender_count += change
   @senders_by_bucket[bucket] += change
-  bit = u64(1) << bucket
-  if @senders_by_bucket[bucket] > 0 { @open_buckets |= bit } else { @open_buckets &= ~bit }
+  sketch.set_lane(edit @open_buckets, bucket, @senders_by_bucket[bucket] > 0)
 }
 
 fn Links.index_downlink(edit self, rack: Rack) {

@@ -5,7 +5,7 @@
 // shards were read. So the fewest senders are those that hold the most shards.
 import ./links { Links }
 import ./placement { Placement, Rack, nowhere }
-import ./sketch { Sketch, bucket_of }
+import ./sketch { Sketch }
 
 pub data Helper { shard: u8, rack: Rack }
 
@@ -76,17 +76,17 @@ pub fn Planner.sketch(edit self, placement: Placement, stripe: Int) -> Sketch {
 
   // The best destination that there could be is the fullest rack that has room.
   home = @holders.find_where(rack => @shares[rack].held < placement.rack_limit)
-  var lacking = placement.code.data_shards, senders = 0, buckets = u64(0)
+  var lacking = placement.code.data_shards, senders = 0
   if home is some(at) { lacking -= @shares[@holders[at]].held }
   for at, rack in @holders {
-    buckets |= u64(1) << bucket_of(rack)
     if lacking <= 0 or home == at { continue }
     lacking -= @shares[rack].held
     senders += 1
   }
 
-  collisions = @holders.size - buckets.count_ones()
-  Sketch { buckets, fewest_senders: senders, fewest_buckets: max(senders - collisions, 0) }
+  // If only one holder has room, then wherever the shard goes, the others have to send as much.
+  counted = if home == @holders.size - 1 { @holders.size - 1 } else { @holders.size }
+  Sketch { senders, racks: @holders[..counted] }
 }
 
 fn Planner.survey(edit self, placement: Placement, stripe: Int) {

@@ -4,26 +4,20 @@
 // Near the end of a tick, few links are left and few stripes fit them, so this sees every waiting
 // stripe in every tick. It's therefore bit-sliced: a row has one bit for each of 512 stripes, and
 // one operation on rows tests them all.
-import ./placement { Rack }
+import ./placement { Rack, nowhere }
 
-// Racks are folded into 64 buckets, which keeps a sketch to about nine bytes.
-pub const bucket_count = 64
+// A sketch has a bit for each bucket. In a large cluster, racks share buckets to keep it small.
+pub const max_buckets = 256
 
-pub fn bucket_of(rack: Rack) -> Int { Int(rack) % bucket_count }
+pub fn bucket_of(rack: Rack) -> Int { Int(rack) % max_buckets }
 
-// What a stripe's next repair needs, even when every link is idle.
-pub data Sketch {
-  // The buckets that hold its shards.
-  buckets: u64,
-  fewest_senders: Int,
-  // The senders have to come from at least this many buckets.
-  fewest_buckets: Int,
-}
+// Even on idle links, a stripe's next repair needs at least this many of these racks to send.
+pub data Sketch { senders: Int, racks: List<Rack> }
 
 // What the links still offer in this tick.
 pub data Supply {
-  // The buckets in which some rack can send.
-  open_buckets: u64,
+  // A bit for each bucket in which some rack can send.
+  open_buckets: [u64; max_buckets / 64],
   // No repair can have more senders than this, unless it's `largest_need`.
   most_senders: Int,
 }
@@ -32,37 +26,49 @@ pub const row_words = 8
 pub const chunk_size = row_words * 64
 pub type Row = [u64; row_words]
 
+const empty_row: Row = [0; row_words]
+
 // A need is kept as a counter that starts that far below 16, so it's met when the top bit is set.
 // A need that's too large for that is understated.
 const counter_bits = 4
 pub const largest_need = (1 << counter_bits) - 1
 type Counter = [Row; counter_bits + 1]
 
-// The sketches of `chunk_size` stripes.
+// The sketches of `chunk_size` stripes, each of which is a lane.
 pub type Chunk {
-  buckets: [Row; bucket_count] = [[0; row_words]; bucket_count],
-  sender_need: Counter = [[0; row_words]; counter_bits + 1],
-  bucket_need: Counter = [[0; row_words]; counter_bits + 1],
+  buckets: List<Row>,
+  sender_need: Counter = [empty_row; counter_bits + 1],
+  // This is lower than the other if two of a stripe's racks are in one bucket.
+  bucket_need: Counter = [empty_row; counter_bits + 1],
 }
 
-pub fn Chunk.new() -> Chunk { Chunk {} }
-
-pub fn Chunk.set(edit self, lane: Int, sketch: Sketch) {
-  write_lane(edit @buckets, lane, sketch.buckets)
-  write_lane(edit @sender_need, lane, counter_for(sketch.fewest_senders))
-  write_lane(edit @bucket_need, lane, counter_for(sketch.fewest_buckets))
+pub fn Chunk.new(rack_count: Size) -> Chunk {
+  Chunk { buckets: List.filled(min(rack_count, max_buckets), empty_row) }
 }
 
-fn counter_for(need: Int) -> u64 { u64(largest_need + 1 - min(need, largest_need)) }
-
-// Puts each bit of the value in its own row.
-inline fn write_lane(edit rows: [Row], lane: Int, value: u64) {
-  require 0 <= lane < chunk_size, rows.size <= 64
-
-  (word, bit) = (lane / 64, lane % 64)
-  for at in 0..rows.size {
-    rows[at][word] = (rows[at][word] & ~(u64(1) << bit)) | (((value >> at) & 1) << bit)
+// The lane has to be clear.
+pub fn Chunk.set(edit self, lane: Size, sketch: Sketch) {
+  var buckets_needed = sketch.senders
+  for rack in sketch.racks {
+    edit row = @buckets[bucket_of(rack)]
+    if has_lane(row, lane) { buckets_needed -= 1 }
+    set_lane(edit row, lane, true)
   }
+
+  set_need(edit @sender_need, lane, sketch.senders)
+  set_need(edit @bucket_need, lane, max(buckets_needed, 0))
+}
+
+// `racks` has to include those of the lane's sketch.
+pub fn Chunk.clear(edit self, lane: Size, racks: [u16]) {
+  for rack in racks {
+    if rack != nowhere { set_lane(edit @buckets[bucket_of(rack)], lane, false) }
+  }
+}
+
+fn set_need(edit counter: Counter, lane: Size, need: Int) {
+  start = largest_need + 1 - min(need, largest_need)
+  for bit in 0..=counter_bits { set_lane(edit counter[bit], lane, (start >> bit) & 1 == 1) }
 }
 
 // Returns the stripes whose needs the supply may meet.
@@ -70,14 +76,24 @@ pub simd fn Chunk.may_start(self, supply: Supply) -> Row {
   var passed = met_by_constant(@sender_need, min(supply.most_senders, largest_need))
   if is_empty(passed) { return passed }
 
-  var counter = @bucket_need, open = supply.open_buckets
-  while open != 0 {
-    increment(edit counter, @buckets[open.trailing_zeros()])
-    open &= open - 1
+  var counter = @bucket_need
+  for group, bits in supply.open_buckets {
+    var open = bits
+    while open != 0 {
+      increment(edit counter, @buckets[group * 64 + open.trailing_zeros()])
+      open &= open - 1
+    }
   }
 
   for word in 0..row_words { passed[word] &= counter[counter_bits][word] }
   passed
+}
+
+pub fn has_lane(row: [u64], lane: Size) -> Bool { (row[lane / 64] >> (lane % 64)) & 1 == 1 }
+
+pub inline fn set_lane(edit row: [u64], lane: Size, is_set: Bool) {
+  bit = u64(1) << (lane % 64)
+  row[lane / 64] = (row[lane / 64] & ~bit) | (if is_set { bit } else { 0 })
 }
 
 pub inline fn is_empty(row: Row) -> Bool {
@@ -88,7 +104,7 @@ pub inline fn is_empty(row: Row) -> Bool {
 
 // Returns the lanes whose top bit would be set after adding the amount.
 inline fn met_by_constant(counter: Counter, amount: Int) -> Row {
-  var carry = [u64(0); row_words]
+  var carry = empty_row
   for bit in 0..counter_bits {
     addend = if (amount >> bit) & 1 == 1 { u64.max_value() } else { 0 }
     for word in 0..row_words {

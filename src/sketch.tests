@@ -1,24 +1,30 @@
 import random
 
+const rack_count = 300
+
 fn plain_may_start(sketch: Sketch, supply: Supply) -> Bool {
-  min(sketch.fewest_senders, 15) <= supply.most_senders
-    and min(sketch.fewest_buckets, 15) <= (sketch.buckets & supply.open_buckets).count_ones()
+  buckets = Set.of(sketch.racks.map(rack => Int(rack) % 256))
+  shared = sketch.racks.size - buckets.size
+  open = buckets.count(bucket => (supply.open_buckets[bucket / 64] >> (bucket % 64)) & 1 == 1)
+  min(sketch.senders, 15) <= supply.most_senders and min(sketch.senders - shared, 15) <= open
 }
 
-test "a chunk gives the answers of one sketch at a time" (open_buckets: u64, most: u8, seed: u64) {
-  var rng = random.new(seed), chunk = Chunk()
-  sketches = List.filled_by(chunk_size, _ => {
-    Sketch { buckets: rng.next(), fewest_senders: rng.below(20), fewest_buckets: rng.below(20) }
+test "a chunk gives the answers of one sketch at a time" (most_senders: u8, seed: u64) {
+  var rng = random.new(seed), chunk = Chunk(rack_count)
+  stripes = List.filled_by(chunk_size, _ => {
+    (rng.below(20), List.filled_by(rng.below(40), _ => Rack(rng.below(rack_count))))
   })
 
-  for lane, sketch in sketches {
-    chunk.set(lane, sketches[chunk_size - 1 - lane])
-    chunk.set(lane, sketch)
+  for lane, (senders, racks) in stripes {
+    (_, earlier) = stripes[chunk_size - 1 - lane]
+    chunk.set(lane, Sketch { senders: 3, racks: earlier })
+    chunk.clear(lane, earlier.map(rack => u16(rack)))
+    chunk.set(lane, Sketch { senders, racks })
   }
 
-  supply = Supply { open_buckets, most_senders: most }
+  supply = Supply { open_buckets: [rng.next(), rng.next(), rng.next(), rng.next()], most_senders }
   row = chunk.may_start(supply)
-  for lane, sketch in sketches {
-    expect ((row[lane / 64] >> (lane % 64)) & 1 == 1) == plain_may_start(sketch, supply)
+  for lane, (senders, racks) in stripes {
+    expect has_lane(row, lane) == plain_may_start(Sketch { senders, racks }, supply)
   }
 }

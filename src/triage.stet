@@ -30,7 +30,7 @@ pub fn run<E>(take scenario: Scenario, observe: fn(Step) fails E) {
   var triage = Triage {
     links: Links(capacities),
     planner: Planner(capacities.size),
-    backlog: Backlog(placement.stripe_count, placement.code.parity_shards()),
+    backlog: Backlog(placement.stripe_count, placement.code.parity_shards(), capacities.size),
     placement,
   }
 
@@ -78,7 +78,7 @@ fn Triage.apply<E>(edit self, change: Change, observe: fn(Step) fails E) {
 fn Triage.lose<E>(edit self, stripe: Int, is_hit: fn(Int, u16) -> Bool, observe: fn(Step) fails E) {
   margin = @placement.margin(stripe)
   if margin < 0 { return }
-  if margin < @whole_margin() { @backlog.remove(margin, stripe) }
+  if margin < @whole_margin() { @backlog.remove(margin, stripe, @placement.racks(stripe)) }
 
   for shard in 0..@placement.code.width {
     if is_hit(shard, @placement.racks(stripe)[shard]) { @placement.lose_shard(stripe, shard) }
@@ -108,7 +108,7 @@ fn Triage.start_repairs<E>(edit self, observe: fn(Step) fails E) {
       supply = @links.supply()
       @placement.place(stripe, repair.shard, repair.destination)
       @arrivals.push((stripe, repair.shard))
-      @backlog.remove(margin, stripe)
+      @backlog.remove(margin, stripe, @placement.racks(stripe))
       @file(stripe, observe)
       observe(:repair(tick: @tick, repair))
     }
