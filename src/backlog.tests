@@ -1,5 +1,6 @@
 // The backlog only exists to skip stripes. So on clusters that are large enough to have several
-// chunks and shared buckets, a run has to match one that tries every stripe in every tick.
+// chunks, long cohorts and shared buckets, a run has to match one that tries every stripe in every
+// tick.
 import random
 import ./links { Capacity, Links }
 import ./placement { Code, Placement, Rack, nowhere }

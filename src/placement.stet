@@ -42,6 +42,11 @@ pub fn Placement.margin(self, stripe: Int) -> Int {
   @racks(stripe).count(rack => rack != nowhere) - @code.data_shards
 }
 
+// Whether a stripe lacks a shard, and has enough left to rebuild it.
+pub fn Placement.needs_repair(self, stripe: Int) -> Bool {
+  0 <= @margin(stripe) < @code.parity_shards()
+}
+
 // A shard that's being rebuilt takes up room in its rack, but can't be read yet.
 pub fn Placement.is_arriving(self, stripe: Int, shard: Int) -> Bool {
   @arriving.has(stripe * @code.width + shard)

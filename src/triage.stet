@@ -30,11 +30,11 @@ pub fn run<E>(take scenario: Scenario, observe: fn(Step) fails E) {
   var triage = Triage {
     links: Links(capacities),
     planner: Planner(capacities.size),
-    backlog: Backlog(placement.stripe_count, placement.code.parity_shards(), capacities.size),
+    backlog: Backlog(placement, capacities.size),
     placement,
   }
 
-  for stripe in 0..triage.placement.stripe_count { triage.file(stripe, observe) }
+  for stripe in 0..triage.placement.stripe_count { triage.assess(stripe, observe) }
 
   var upcoming = events[..]
   loop {
@@ -43,7 +43,7 @@ pub fn run<E>(take scenario: Scenario, observe: fn(Step) fails E) {
       upcoming = upcoming[1..]
     }
 
-    waiting = copy triage.backlog.sizes
+    waiting = triage.backlog.sizes()
     triage.start_repairs(observe)
 
     // If nothing could start on idle links, then only an event can change that.
@@ -55,8 +55,6 @@ pub fn run<E>(take scenario: Scenario, observe: fn(Step) fails E) {
 
   triage.report_stuck(observe)
 }
-
-fn Triage.whole_margin(self) -> Int { @placement.code.parity_shards() }
 
 fn Triage.apply<E>(edit self, change: Change, observe: fn(Step) fails E) {
   match change {
@@ -76,53 +74,64 @@ fn Triage.apply<E>(edit self, change: Change, observe: fn(Step) fails E) {
 
 // Takes away the shards that `is_hit` picks by their number and rack.
 fn Triage.lose<E>(edit self, stripe: Int, is_hit: fn(Int, u16) -> Bool, observe: fn(Step) fails E) {
-  margin = @placement.margin(stripe)
-  if margin < 0 { return }
-  if margin < @whole_margin() { @backlog.remove(margin, stripe, @placement.racks(stripe)) }
+  if @placement.margin(stripe) < 0 { return }
+  if @placement.needs_repair(stripe) { @backlog.remove(@placement, stripe) }
 
   for shard in 0..@placement.code.width {
     if is_hit(shard, @placement.racks(stripe)[shard]) { @placement.lose_shard(stripe, shard) }
   }
 
-  @file(stripe, observe)
+  @assess(stripe, observe)
 }
 
-// Puts a stripe that's in no queue into the one for its margin, unless it's lost or whole.
-fn Triage.file<E>(edit self, stripe: Int, observe: fn(Step) fails E) {
-  margin = @placement.margin(stripe)
-  if margin < 0 {
+// Between ticks, queues a stripe that isn't in the backlog, or reports that it's lost.
+fn Triage.assess<E>(edit self, stripe: Int, observe: fn(Step) fails E) {
+  if @placement.needs_repair(stripe) {
+    @enqueue(stripe)
+    @backlog.settle(@placement, stripe)
+  } else if @placement.margin(stripe) < 0 {
     observe(:loss(tick: @tick, stripe))
-  } else if margin < @whole_margin() {
-    @backlog.add(margin, stripe, @planner.sketch(@placement, stripe))
   }
+}
+
+fn Triage.enqueue(edit self, stripe: Int) {
+  @backlog.add(@placement, stripe, @planner.sketch(@placement, stripe))
 }
 
 // One pass is enough, since links only fill up, so a stripe that can't start stays that way for the
 // rest of the tick. A stripe that's repaired moves to the next queue, and gets another turn there.
 fn Triage.start_repairs<E>(edit self, observe: fn(Step) fails E) {
-  for margin in 0..@whole_margin() {
+  for margin in 0..@placement.code.parity_shards() {
     var pass = Pass(margin), supply = @links.supply()
     while pass.next_candidate(@backlog, supply) is some(stripe) {
       repair = @planner.plan(@placement, @links, stripe) else continue
-      @links.send(repair.senders, repair.destination)
+      @start(repair)
       supply = @links.supply()
-      @placement.place(stripe, repair.shard, repair.destination)
-      @arrivals.push((stripe, repair.shard))
-      @backlog.remove(margin, stripe, @placement.racks(stripe))
-      @file(stripe, observe)
       observe(:repair(tick: @tick, repair))
     }
   }
 }
 
+fn Triage.start(edit self, repair: Repair) {
+  @backlog.remove(@placement, repair.stripe)
+  @links.send(repair.senders, repair.destination)
+  @placement.place(repair.stripe, repair.shard, repair.destination)
+  @arrivals.push((repair.stripe, repair.shard))
+  if @placement.needs_repair(repair.stripe) { @enqueue(repair.stripe) }
+}
+
 fn Triage.finish_repairs(edit self) {
-  for (stripe, shard) in @arrivals { @placement.finish_arrival(stripe, shard) }
+  for (stripe, shard) in @arrivals {
+    @placement.finish_arrival(stripe, shard)
+    if @placement.needs_repair(stripe) { @backlog.settle(@placement, stripe) }
+  }
+
   @arrivals.clear()
   @links.end_tick()
 }
 
 fn Triage.report_stuck<E>(self, observe: fn(Step) fails E) {
-  for margin, size in @backlog.sizes {
+  for margin, size in @backlog.sizes() {
     if size == 0 { continue }
     for stripe in 0..@placement.stripe_count {
       if @placement.margin(stripe) == margin { observe(:stuck(stripe, margin)) }
