@@ -76,6 +76,16 @@ pub fn Links.supply(self) -> Supply {
 pub fn Links.send(edit self, senders: [Rack], destination: Rack) {
   require @racks[destination].is_in_service
 
+  // Every transfer is charged to the links at both of its ends, and to no others.
+  claim @racks.size == (old @racks).size
+  claim every rack, before in old @racks {
+    @racks[rack].up.carried == before.up.carried + senders.count(sender => sender == rack)
+      and @racks[rack].down.carried
+        == before.down.carried + if rack == destination { senders.size } else { 0 }
+      and @racks[rack].up.capacity == before.up.capacity
+      and @racks[rack].down.capacity == before.down.capacity
+  }
+
   for sender in senders {
     @mark_busy(sender)
     @racks[sender].up.carry(1)

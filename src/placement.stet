@@ -57,6 +57,14 @@ pub fn Placement.place(edit self, stripe: Int, shard: Int, rack: Rack) {
   require @racks(stripe)[shard] == nowhere
   require @racks(stripe).count(holder => holder == rack) < @rack_limit
 
+  // The shard goes where it was sent, and that rack is still within the limit.
+  claim @racks(stripe)[shard] == rack
+  claim @racks(stripe).count(holder => holder == rack) <= old @rack_limit
+
+  // No shard that existed, of this stripe or any other, is overwritten or moved.
+  claim @slots.size == (old @slots).size
+  claim every slot, holder in old @slots { holder == nowhere or @slots[slot] == holder }
+
   slot = stripe * @code.width + shard
   @slots[slot] = rack
   @arriving.add(slot)
