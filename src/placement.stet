@@ -55,7 +55,7 @@ pub fn Placement.is_arriving(self, stripe: Int, shard: Int) -> Bool {
 // Starts to rebuild a missing shard in a rack. Nothing else puts a shard into an existing stripe.
 pub fn Placement.place(edit self, stripe: Int, shard: Int, rack: Rack) {
   require @racks(stripe)[shard] == nowhere
-  require @racks(stripe).count(holder => holder == rack) < @rack_limit
+  proved require @racks(stripe).count(holder => holder == rack) < @rack_limit
 
   // The shard goes where it was sent, and that rack is still within the limit.
   claim @racks(stripe)[shard] == rack

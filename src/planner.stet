@@ -39,6 +39,9 @@ pub type Planner {
   // The holders that are able to send, best first.
   candidates: List<Sender> = [],
 }
+  claim every rack, share in @shares {
+    share.held == 0 or any holder in @holders { holder == rack }
+  }
 
 pub fn Planner.new(rack_count: Size) -> Planner {
   Planner { shares: List.filled(rack_count, Share {}) }
@@ -46,6 +49,12 @@ pub fn Planner.new(rack_count: Size) -> Planner {
 
 // Returns a repair of the stripe's first missing shard, unless there's no way to start one now.
 pub fn Planner.plan(edit self, placement: Placement, links: Links, stripe: Int) -> Repair? {
+  // The destination always has room for one more of the stripe's shards.
+  claim if result is some(repair) {
+    repair.stripe == stripe
+      and placement.racks(stripe).count(rack => rack == repair.destination) < placement.rack_limit
+  }
+
   // Most stripes that can't start fail this cheap test. A destination has room, so it holds fewer
   // shards than the limit.
   most_help = links.count_sendable(placement.racks(stripe)) + placement.rack_limit - 1
@@ -90,6 +99,10 @@ pub fn Planner.sketch(edit self, placement: Placement, stripe: Int) -> Sketch {
 }
 
 fn Planner.survey(edit self, placement: Placement, stripe: Int) {
+  claim every rack, share in @shares {
+    rack == nowhere or share.held == placement.racks(stripe).count(holder => holder == rack)
+  }
+
   for rack in @holders { @shares[rack] = Share {} }
   @holders.clear()
 
@@ -115,12 +128,16 @@ fn Planner.rank_candidates(edit self, links: Links) {
 
 // Racks that hold none of the stripe all need the same senders, so only the freest is considered.
 fn Planner.choose_destination(self, placement: Placement, links: Links) -> Destination? {
+  claim if result is some(chosen) { @shares[chosen.rack].held < placement.rack_limit }
+
   var best: Destination? = none
   if links.freest_receiver(rack => @shares[rack].held == 0) is some(outsider) {
     best = @as_destination(outsider, placement, links)
   }
 
   for rack in @holders {
+    invariant if best is some(chosen) { @shares[chosen.rack].held < placement.rack_limit }
+
     destination = @as_destination(rack, placement, links) else continue
     if best is some(rival) and rival.rank() < destination.rank() { continue }
     best = destination

@@ -113,6 +113,9 @@ fn Triage.start_repairs<E>(edit self, observe: fn(Step) fails E) {
 }
 
 fn Triage.start(edit self, repair: Repair) {
+  proved require @placement.racks(repair.stripe).count(rack => rack == repair.destination)
+    < @placement.rack_limit
+
   @backlog.remove(@placement, repair.stripe)
   @links.send(repair.senders, repair.destination)
   @placement.place(repair.stripe, repair.shard, repair.destination)
