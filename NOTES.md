@@ -16,3 +16,15 @@ SPEC.md is a brief, so these were decided here. Each would change the plans if t
 4. A repair only reads shards that exist, and gives back exactly the bytes that were lost.
 5. No tick ends while a repair could still start in it.
 6. Every stripe that's lost or left unrepaired is reported, and so is every tick that a stripe spends at risk.
+
+## Other rules
+- Among stripes with the same margin, the lowest number goes first. A stripe's lowest missing shard is rebuilt first.
+- A stripe can have several repairs in a tick. One that has started adds 1 to the stripe's margin for ranking the next, but its shard can't be a helper until the next tick.
+- The destination is the rack that needs the fewest transfers, then the one with the most spare downlink, then the first declared.
+- The senders are the racks with the most readable shards, then the most spare uplink, then the first declared. A rack's lowest shards are read first, and the destination's own are used before any sender's.
+- Events may come in any order. Those of one tick apply in the order given, before its repairs. Failing a failed rack, joining one that's in service and losing a missing shard change nothing.
+- A lost stripe is reported once and never repaired. One that's given with too few shards is lost in tick 0.
+- A stripe is at risk in each tick that it lacks a shard once that tick's events have applied, at the margin it has then. That includes the tick of its repair, and stops when it's lost.
+- A run ends at the first tick with no later event in which nothing can start. That tick adds no time at risk, even for stuck stripes.
+- Every sample is tried on the same stripe of bytes, and the same input always gives the same output. An empty `--data` file is refused.
+- A capacity is at most 4,294,967,295, an event's tick at most 10^18, and the limit at most 256. A rack's name is one word of printable UTF-8 other than `-`.
