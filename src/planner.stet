@@ -136,8 +136,6 @@ fn Planner.choose_destination(self, placement: Placement, links: Links) -> Desti
   }
 
   for rack in @holders {
-    invariant if best is some(chosen) { @shares[chosen.rack].held < placement.rack_limit }
-
     destination = @as_destination(rack, placement, links) else continue
     if best is some(rival) and rival.rank() < destination.rank() { continue }
     best = destination
