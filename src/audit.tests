@@ -72,8 +72,8 @@ fn output_for(input: [Text]) -> Deque<Text> {
   for line in input { parser.add_line(line) }
   scenario = parser.finish()
   names = copy scenario.rack_names
-  code = scenario.placement.code
-  var report = Report(scenario.placement.stripe_count, code.parity_shards())
+  code = scenario.layout.code
+  var report = Report(scenario.layout.stripe_count, code.parity_shards())
   var sampler = Sampler(1_000_000)
   triage.run(scenario, step => {
     plan.add_line(edit printed, step, names)

@@ -2,6 +2,7 @@
 // chunks, long cohorts and shared buckets, a run has to match one that tries every stripe in every
 // tick.
 import random
+import ./layout { Layout }
 import ./links { Capacity, Links }
 import ./placement { Code, Placement, Rack, nowhere }
 import ./planner { Planner, Repair }
@@ -10,9 +11,10 @@ import ./triage
 
 fn random_scenario(seed: u64, code: Code, rack_count: Size, stripe_count: Size) -> Scenario {
   var rng = random.new(seed)
-  var placement = Placement(code, rng.between(1, 3))
+  var layout = Layout(code, rng.between(1, 3))
+  layout.make_room_for_racks(rack_count)
   for _ in 0..stripe_count {
-    placement.add_stripe(List.filled_by(code.width, _ => {
+    layout.add_stripes(List.filled_by(code.width, _ => {
       if rng.below(code.width) == 0 { nowhere } else { u16(rng.below(rack_count)) }
     }))
   }
@@ -36,7 +38,7 @@ fn random_scenario(seed: u64, code: Code, rack_count: Size, stripe_count: Size) 
     Event { tick, change }
   })
 
-  Scenario { rack_names: [], capacities, placement, events }
+  Scenario { rack_names: [], capacities, layout, events }
 }
 
 fn apply(change: Change, edit placement: Placement, edit links: Links) {
@@ -56,7 +58,7 @@ fn apply(change: Change, edit placement: Placement, edit links: Links) {
 }
 
 fn plain_repairs(scenario: Scenario) -> List<(Int, Repair)> {
-  var placement = copy scenario.placement, links = Links(scenario.capacities)
+  var placement = scenario.layout.into_placement(), links = Links(scenario.capacities)
   var planner = Planner(scenario.capacities.size), repairs = List<(Int, Repair)>(), tick = 0
   loop {
     if scenario.events.get(tick) is some(event) { apply(event.change, edit placement, edit links) }

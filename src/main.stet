@@ -57,11 +57,11 @@ fn read_contents(file: cli.File?, code: Code) -> List<u8> {
 
 fn run(options: Options, print: fn([u8]) fails io.Error) -> Outcome {
   scenario = read_scenario(options.files) catch io.Error(e) { fail Invalid { message: "{e}" } }
-  code = scenario.placement.code
+  code = scenario.layout.code
   contents = read_contents(options.data, code) catch io.Error(e) { fail Invalid { message: "{e}" } }
 
   rack_names = copy scenario.rack_names
-  var report = Report(scenario.placement.stripe_count, code.parity_shards())
+  var report = Report(scenario.layout.stripe_count, code.parity_shards())
   var sampler = Sampler(options.samples), line = ""
   triage.run(scenario, step => {
     report.add(step)

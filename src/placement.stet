@@ -25,6 +25,13 @@ pub type Placement {
 
 pub fn Placement.new(code: Code, rack_limit: Int) -> Placement { Placement { code, rack_limit } }
 
+// `slots` has the racks of one stripe after another.
+pub fn Placement.of(code: Code, rack_limit: Int, take slots: List<u16>) -> Placement {
+  require slots.size % code.width == 0
+
+  Placement { code, rack_limit, stripe_count: slots.size / code.width, slots }
+}
+
 pub fn Placement.add_stripe(edit self, racks: [u16]) {
   require racks.size == @code.width
 

@@ -1,6 +1,7 @@
 // Reads the code, the racks, the placements and the events. README.md describes the format.
+import ./layout { Layout }
 import ./links { Capacity }
-import ./placement { Code, Placement, Rack, max_width, nowhere }
+import ./placement { Code, Rack, max_width, nowhere }
 
 // This leaves a run plenty of ticks after its last event.
 const last_event_tick = 1_000_000_000_000_000_000
@@ -16,7 +17,7 @@ pub data Event { tick: Int, change: Change }
 pub data Scenario {
   rack_names: List<Text>,
   capacities: List<Capacity>,
-  placement: Placement,
+  layout: Layout,
   // In order of time, and then of input.
   events: List<Event>,
 }
@@ -27,7 +28,7 @@ pub type Parser {
   code: Code? = none,
   rack_limit: Int? = none,
   // This is made as soon as the code and the limit are both known.
-  placement: Placement? = none,
+  layout: Layout? = none,
   racks: Map<List<u8>, Rack> = Map(),
   rack_names: List<Text> = [],
   capacities: List<Capacity> = [],
@@ -60,11 +61,11 @@ pub fn Parser.add_line(edit self, line: [u8]) {
 }
 
 pub fn Parser.finish(take self) -> Scenario {
-  Parser { rack_names, capacities, placement, events, .. } = take self
+  Parser { rack_names, capacities, layout, events, .. } = take self
   Scenario {
     rack_names,
     capacities,
-    placement: placement else fail Invalid { message: "a `code` and a `limit` line are needed" },
+    layout: layout else fail Invalid { message: "a `code` and a `limit` line are needed" },
     events: events.sorted_by(event => event.tick),
   }
 }
@@ -74,17 +75,17 @@ fn Parser.set_code(edit self, data_word: [u8], parity_word: [u8]) {
   data_shards = number(data_word, "the number of data shards", 1, max_width)
   parity_shards = number(parity_word, "the number of parity shards", 0, max_width - data_shards)
   @code = Code { data_shards, width: data_shards + parity_shards }
-  @start_placement()
+  @start_layout()
 }
 
 fn Parser.set_limit(edit self, word: [u8]) {
   if @rack_limit is not none { fail Invalid { message: "the limit was already given" } }
   @rack_limit = number(word, "the limit", 1, max_width)
-  @start_placement()
+  @start_layout()
 }
 
-fn Parser.start_placement(edit self) {
-  if @code is some(code) and @rack_limit is some(limit) { @placement = Placement(code, limit) }
+fn Parser.start_layout(edit self) {
+  if @code is some(code) and @rack_limit is some(limit) { @layout = Layout(code, limit) }
 }
 
 fn Parser.add_rack(edit self, word: [u8], capacity: Capacity) {
@@ -105,14 +106,15 @@ fn Parser.add_rack(edit self, word: [u8], capacity: Capacity) {
 
 fn Parser.add_stripe(edit self, names: [[u8]]) {
   racks: List<u16> = names.map(name => if name == "-" { nowhere } else { u16(@rack(name)) })
-  edit placement = @placement
+  edit layout = @layout
     else fail Invalid { message: "`code` and `limit` have to come before the stripes" }
 
-  if racks.size != placement.code.width {
-    fail Invalid { message: "a stripe has {placement.code.width} shards, not {racks.size}" }
+  if racks.size != layout.code.width {
+    fail Invalid { message: "a stripe has {layout.code.width} shards, not {racks.size}" }
   }
 
-  placement.add_stripe(racks)
+  layout.make_room_for_racks(@racks.size)
+  layout.add_stripes(racks)
 }
 
 fn Parser.change(self, words: [[u8]]) -> Change {
@@ -121,10 +123,10 @@ fn Parser.change(self, words: [[u8]]) -> Change {
     ["join", rack] => :rack_joins(@rack(rack))
     ["link", rack, "up", up, "down", down] => :capacity_changes(@rack(rack), capacity(up, down))
     ["lose", stripe, shard] => {
-      if @placement is some(placement) and placement.stripe_count > 0 {
+      if @layout is some(layout) and layout.stripe_count > 0 {
         return :shard_fails(
-          stripe: number(stripe, "the stripe", 0, placement.stripe_count - 1),
-          shard: number(shard, "the shard", 0, placement.code.width - 1),
+          stripe: number(stripe, "the stripe", 0, layout.stripe_count - 1),
+          shard: number(shard, "the shard", 0, layout.code.width - 1),
         )
       }
 

@@ -27,7 +27,7 @@ test "reads every kind of line, and puts the events in order" {
 
   expect scenario.rack_names == ["a", "b"]
   expect scenario.capacities == [Capacity { up: 1, down: 2 }, Capacity { up: 3, down: 4 }]
-  placement = scenario.placement
+  placement = scenario.layout.into_placement()
   expect placement.code == Code { data_shards: 2, width: 3 } and placement.rack_limit == 2
   expect placement.stripe_count == 2
   expect placement.racks(0) == [0, 0, 1] and placement.racks(1) == [1, nowhere, 0]

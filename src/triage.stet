@@ -26,7 +26,8 @@ type Triage {
 
 // Runs until no event is left and no repair can start, and passes each step to `observe`.
 pub fn run<E>(take scenario: Scenario, observe: fn(Step) fails E) {
-  Scenario { capacities, placement, events, .. } = take scenario
+  Scenario { capacities, layout, events, .. } = take scenario
+  placement = layout.into_placement()
   var triage = Triage {
     links: Links(capacities),
     planner: Planner(capacities.size),
