@@ -2,11 +2,12 @@
 import cli
 import io
 import system
+import ./input
 import ./placement { Code }
 import ./plan
 import ./report { Report }
 import ./samples { Sampler }
-import ./scenario { Invalid, Parser, Scenario }
+import ./scenario { Invalid }
 import ./triage
 
 // Orders erasure-code repairs after rack failures, and reports the time that stripes spend at risk.
@@ -27,24 +28,6 @@ table Outcome  | exit_code: u8 {
   wrong_bytes  | 4
 }
 
-fn read_scenario(files: [cli.File]) -> Scenario {
-  var parser = Parser()
-  if files.is_empty() { read_part(edit parser, io.stdin()) }
-  for file in files { read_part(edit parser, io.reader(file.path())) }
-  parser.finish()
-}
-
-fn read_part(edit parser: Parser, take reader: io.Reader) {
-  name = copy reader.name
-  var line_number = 0
-  reader.each_line(line => {
-    line_number += 1
-    parser.add_line(line) catch e {
-      fail Invalid { message: "{name}:{line_number}: {e.message}" }
-    }
-  })
-}
-
 fn read_contents(file: cli.File?, code: Code) -> List<u8> {
   named = file else return samples.random_contents(code)
   contents = io.read(named.path())
@@ -56,7 +39,10 @@ fn read_contents(file: cli.File?, code: Code) -> List<u8> {
 }
 
 fn run(options: Options, print: fn([u8]) fails io.Error) -> Outcome {
-  scenario = read_scenario(options.files) catch io.Error(e) { fail Invalid { message: "{e}" } }
+  scenario = input.read_scenario(options.files) catch io.Error(e) {
+    fail Invalid { message: "{e}" }
+  }
+
   code = scenario.layout.code
   contents = read_contents(options.data, code) catch io.Error(e) { fail Invalid { message: "{e}" } }
 

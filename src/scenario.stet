@@ -2,6 +2,7 @@
 import ./layout { Layout }
 import ./links { Capacity }
 import ./placement { Code, Rack, max_width, nowhere }
+import ./stripe_lines { StripeReader }
 
 // This leaves a run plenty of ticks after its last event.
 const last_event_tick = 1_000_000_000_000_000_000
@@ -60,6 +61,20 @@ pub fn Parser.add_line(edit self, line: [u8]) {
   }
 }
 
+// Returns none until there's been a stripe, by when the racks have usually all been declared.
+pub fn Parser.stripe_reader(self) -> StripeReader? {
+  layout = try @layout
+  if layout.stripe_count == 0 { none } else { StripeReader(layout.code.width, @racks) }
+}
+
+// Adds stripes that this parser's `stripe_reader` accepted, and returns how many there were.
+pub fn Parser.add_stripes(edit self, racks: [u16]) -> Int {
+  edit layout = @layout else panic("a stripe reader is only made once there's a layout")
+  layout.make_room_for_racks(@racks.size)
+  layout.add_stripes(racks)
+  racks.size / layout.code.width
+}
+
 pub fn Parser.finish(take self) -> Scenario {
   Parser { rack_names, capacities, layout, events, .. } = take self
   Scenario {
@@ -106,15 +121,14 @@ fn Parser.add_rack(edit self, word: [u8], capacity: Capacity) {
 
 fn Parser.add_stripe(edit self, names: [[u8]]) {
   racks: List<u16> = names.map(name => if name == "-" { nowhere } else { u16(@rack(name)) })
-  edit layout = @layout
+  layout = @layout
     else fail Invalid { message: "`code` and `limit` have to come before the stripes" }
 
   if racks.size != layout.code.width {
     fail Invalid { message: "a stripe has {layout.code.width} shards, not {racks.size}" }
   }
 
-  layout.make_room_for_racks(@racks.size)
-  layout.add_stripes(racks)
+  _ = @add_stripes(racks)
 }
 
 fn Parser.change(self, words: [[u8]]) -> Change {
