@@ -10,26 +10,47 @@ const default_shard_size = 4096
 // The seed is fixed so that a run can be repeated.
 const seed = 1
 
+const never_again = Int.max_value()
+
 pub type Sampler {
   wanted: Size,
-  seen: Size = 0,
+  to_skip: Int,
+  // How likely the next repair is to be kept.
+  chance: F64 = 1.0,
   repairs: List<Repair> = [],
   rng: random.Rng = random.new(seed),
 }
 
 pub data Verdict { checked: Int, shard_size: Int, wrong: List<Repair> }
 
-pub fn Sampler.new(wanted: Size) -> Sampler { Sampler { wanted } }
+pub fn Sampler.new(wanted: Size) -> Sampler {
+  Sampler { wanted, to_skip: if wanted == 0 { never_again } else { 0 } }
+}
 
-// This is reservoir sampling, so every repair is as likely to be kept.
 pub fn Sampler.offer(edit self, repair: Repair) {
-  @seen += 1
+  if @wants_next() { @keep(repair) }
+}
+
+// Counts a repair. If this returns true, the caller has to pass that repair to `keep`.
+pub inline fn Sampler.wants_next(edit self) -> Bool {
+  @to_skip -= 1
+  @to_skip < 0
+}
+
+// This is reservoir sampling, so every repair is as likely to be kept. It draws how many to skip,
+// by Li's algorithm L, and so needs no random number for those.
+pub fn Sampler.keep(edit self, take repair: Repair) {
   if @repairs.size < @wanted {
     @repairs.push(repair)
   } else {
-    slot = @rng.below(@seen)
-    if slot < @wanted { @repairs[slot] = repair }
+    @repairs[@rng.below(@wanted)] = repair
   }
+
+  @to_skip = 0
+  if @repairs.size < @wanted { return }
+  @chance *= (1.0 - @rng.float()).pow(1.0 / F64(@wanted))
+  skipped = (1.0 - @rng.float()).ln() / (1.0 - @chance).ln()
+  @to_skip = skipped.floor().to_int() else never_again
 }
 
 pub fn random_contents(code: Code) -> List<u8> {
