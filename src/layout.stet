@@ -1,8 +1,12 @@
 // The rack of every shard, in as little memory as the number of racks allows: one byte for each
 // shard up to 255 racks, and two beyond that.
-import ./placement { Code, Placement, nowhere }
+import hint
+import ./frames { Lanes, lane_count }
+import ./placement { Code, Placement, Rack, nowhere }
 
 const narrow_nowhere: u8 = 0xFF
+
+const slots_per_job = 1 << 19
 
 pub type Layout {
   pub readonly code: Code,
@@ -56,6 +60,70 @@ simd fn copy_narrowed(racks: [u16], edit slots: [u8]) {
   }
 
   if highest > narrow_nowhere { panic("no room was made for a rack") }
+}
+
+// Returns the racks of a stripe's shards. `no_rack` has to be above every rack, and fills the rest.
+pub inline fn Layout.lanes(self, stripe: Size, no_rack: u32) -> Lanes {
+  width = @code.width
+  at = stripe * width
+  var racks = [no_rack; lane_count]
+  if at + lane_count <= @narrow.size {
+    for k in 0..lane_count { racks[k] = u32(@narrow[at + k]) }
+  } else if at + lane_count <= @wide.size {
+    for k in 0..lane_count { racks[k] = u32(@wide[at + k]) }
+  } else {
+    racks = @last_lanes(stripe)
+  }
+
+  for k in 0..lane_count {
+    racks[k] = if u32(k) < u32(width) { min(racks[k], no_rack) } else { no_rack }
+  }
+
+  racks
+}
+
+// A whole vector would reach past the end for these stripes.
+fn Layout.last_lanes(self, stripe: Size) -> Lanes {
+  hint.no_inline()
+  var racks = [u32(nowhere); lane_count]
+  for shard in 0..@code.width { racks[shard] = @rack(stripe, shard) }
+  racks
+}
+
+pub inline fn Layout.rack(self, stripe: Size, shard: Int) -> u16 {
+  at = stripe * @code.width + shard
+  if @is_wide { @wide[at] } else { widened(@narrow[at]) }
+}
+
+pub inline fn Layout.place(edit self, stripe: Size, shard: Int, rack: Int) {
+  at = stripe * @code.width + shard
+  if @is_wide { @wide[at] = u16(rack) } else { @narrow[at] = u8(rack) }
+}
+
+pub fn Layout.lose_shard(edit self, stripe: Size, shard: Int) {
+  at = stripe * @code.width + shard
+  if @is_wide { @wide[at] = nowhere } else { @narrow[at] = narrow_nowhere }
+}
+
+pub fn Layout.lose_rack(edit self, rack: Rack) {
+  if @is_wide {
+    @wide.parallel_chunks(
+      slots_per_job,
+      (_, edit slots) => replace_all(edit slots, u16(rack), nowhere),
+    )
+  } else {
+    byte = u8(rack)
+    @narrow.parallel_chunks(
+      slots_per_job,
+      (_, edit slots) => replace_all(edit slots, byte, narrow_nowhere),
+    )
+  }
+}
+
+simd fn replace_all<T: Plain + Equal>(edit slots: [T], before: T, after: T) {
+  for edit slot in slots {
+    slot = if slot == before { after } else { slot }
+  }
 }
 
 pub fn Layout.into_placement(take self) -> Placement {
