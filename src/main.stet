@@ -2,13 +2,12 @@
 import cli
 import io
 import system
+import ./first_fit { Budget }
 import ./input
 import ./placement { Code }
-import ./plan
-import ./report { Report }
+import ./play
 import ./samples { Sampler }
 import ./scenario { Invalid }
-import ./triage
 
 // Orders erasure-code repairs after rack failures, and reports the time that stripes spend at risk.
 data Options {
@@ -46,19 +45,8 @@ fn run(options: Options, print: fn([u8]) fails io.Error) -> Outcome {
   code = scenario.layout.code
   contents = read_contents(options.data, code) catch io.Error(e) { fail Invalid { message: "{e}" } }
 
-  rack_names = copy scenario.rack_names
-  var report = Report(scenario.layout.stripe_count, code.parity_shards())
-  var sampler = Sampler(options.samples), line = ""
-  triage.run(scenario, step => {
-    report.add(step)
-    if step is :repair(_, repair) { sampler.offer(repair) }
-    if options.plan {
-      line.clear()
-      plan.add_line(edit line, step, rack_names)
-      print(line)
-    }
-  })
-
+  var sampler = Sampler(options.samples)
+  report = play.play(scenario, options.plan, Budget {}, edit sampler, print)
   verdict = sampler.check(code, contents)
   print(report.summary())
   print(verdict.summary())

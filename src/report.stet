@@ -36,6 +36,12 @@ pub fn Report.add(edit self, step: Step) {
       @transfers += repair.senders.size
       @uncombined_transfers += repair.helpers.count(helper => helper.rack != repair.destination)
     }
+    :repairs(count, last_tick, transfers, uncombined) => {
+      @repairs += count
+      @last_repair_tick = last_tick
+      @transfers += transfers
+      @uncombined_transfers += uncombined
+    }
     :loss(_, _) => @lost += 1
     :stuck(_, _) => @stuck += 1
     :wait(ticks, stripes) => {

@@ -2,17 +2,22 @@
 // margin first, and ends with those repairs done.
 import ./backlog { Backlog, Pass }
 import ./links { Links }
-import ./placement { Placement, nowhere }
+import ./placement { Placement, Rack, nowhere }
 import ./planner { Planner, Repair }
 import ./scenario { Change, Scenario }
 
 pub type Step =
   | repair(tick: Int, Repair)
+  // These repairs were planned together, and aren't given one by one.
+  | repairs(count: Int, last_tick: Int, transfers: Int, uncombined: Int)
   | loss(tick: Int, stripe: Int)
   // Nothing more will happen, and the stripe still lacks a shard.
   | stuck(stripe: Int, margin: Int)
   // Time passed, and each of its ticks began with this many stripes waiting at each margin.
   | wait(ticks: Int, stripes: [Int])
+
+// How things stand when a run is taken over, before that tick's events. Losses so far are reported.
+pub data Midway { tick: Int, out_of_service: List<Rack> }
 
 type Triage {
   placement: Placement,
@@ -25,7 +30,7 @@ type Triage {
 }
 
 // Runs until no event is left and no repair can start, and passes each step to `observe`.
-pub fn run<E>(take scenario: Scenario, observe: fn(Step) fails E) {
+pub fn run<E>(take scenario: Scenario, midway: Midway? = none, observe: fn(Step) fails E) {
   Scenario { capacities, layout, events, .. } = take scenario
   placement = layout.into_placement()
   var triage = Triage {
@@ -35,7 +40,14 @@ pub fn run<E>(take scenario: Scenario, observe: fn(Step) fails E) {
     placement,
   }
 
-  for stripe in 0..triage.placement.stripe_count { triage.assess(stripe, observe) }
+  if midway is some(so_far) {
+    triage.tick = so_far.tick
+    for rack in so_far.out_of_service { triage.links.set_in_service(rack, false) }
+  }
+
+  for stripe in 0..triage.placement.stripe_count {
+    if midway is none or triage.placement.needs_repair(stripe) { triage.assess(stripe, observe) }
+  }
 
   var upcoming = events[..]
   loop {

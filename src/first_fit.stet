@@ -1,0 +1,172 @@
+// Plays a scenario a window of ticks at a time, which is far faster than a tick at a time, and
+// gives the same plan. It takes the clusters that fit the vector planner, for as long as it stays
+// cheap.
+import ./frames { Format, lane_count }
+import ./links { Capacity }
+import ./openings { max_ticks }
+import ./placement { Rack }
+import ./samples { Sampler }
+import ./scenario { Change, Scenario }
+import ./stripes { Stripes, block_size }
+import ./triage { Midway, Step }
+import ./vector_planner { Rules }
+import ./window { Tally }
+
+pub data Budget {
+  // The most keys that a window's frames may have.
+  keys: Int = 1 << 22,
+  // Every window looks at the stripes that are still waiting, so a great many short ones would be
+  // slower than going a tick at a time. These say how many looks are allowed.
+  looks_at_first: Int = 1 << 20,
+  looks_per_stripe: Int = 32,
+  looks_per_repair: Int = 128,
+}
+
+// What's left of a scenario, to be played a tick at a time.
+pub data Rest { scenario: Scenario, midway: Midway? }
+
+type Run {
+  stripes: Stripes,
+  capacities: List<Capacity>,
+  is_in_service: List<Bool>,
+  tick: Int = 0,
+  looks_left: Int,
+}
+
+// Passes each step to `observe`, with the repairs only as totals, and offers them to the sampler.
+pub fn run<E>(
+  take scenario: Scenario,
+  budget: Budget,
+  edit sampler: Sampler,
+  observe: fn(Step) fails E,
+) -> Rest? {
+  rules = rules_for(scenario) else return Rest { scenario, midway: none }
+  Scenario { rack_names, capacities, layout, events } = take scenario
+  var state = Run {
+    looks_left: budget.looks_at_first + budget.looks_per_stripe * layout.stripe_count,
+    stripes: Stripes(layout, capacities.size),
+    is_in_service: List.filled(capacities.size, true),
+    capacities,
+  }
+
+  for stripe in state.stripes.recount() { observe(:loss(tick: 0, stripe)) }
+
+  longest = (budget.keys / rules.format.frame_size()).clamp(1, max_ticks)
+  var upcoming = events[..]
+  loop {
+    if state.looks_left < 0 {
+      midway = state.midway()
+      Run { stripes, capacities: latest, .. } = take state
+      layout_now = stripes.into_layout()
+      return Rest {
+        scenario: Scenario { rack_names, capacities: latest, layout: layout_now, events: upcoming },
+        midway,
+      }
+    }
+
+    while upcoming.first() is some(event) and event.tick == state.tick {
+      for stripe in state.apply(event.change) { observe(:loss(tick: state.tick, stripe)) }
+      upcoming = upcoming[1..]
+    }
+
+    next_event = upcoming.first()?.tick
+    length = min(longest, next_event.map(tick => tick - state.tick) else longest)
+    if state.play_window(rules, length, budget, edit sampler, observe) == length { continue }
+
+    // Nothing could start on idle links, so only an event can change that.
+    observe(:wait(ticks: (next_event else state.tick) - state.tick, stripes: state.stripes.waiting))
+    state.tick = next_event else break
+  }
+
+  state.report_stuck(observe)
+  none
+}
+
+fn rules_for(scenario: Scenario) -> Rules? {
+  code = scenario.layout.code
+  if code.width > lane_count or code.parity_shards() == 0 { return none }
+
+  changes = scenario.events.filter_map(event => {
+    if event.change is :capacity_changes(_, capacity) { capacity } else { none }
+  })
+
+  largest = (scenario.capacities + changes).map(link => max(link.up, link.down)).max() else 0
+  Rules {
+    data_shards: u32(code.data_shards),
+    rack_limit: u32(min(scenario.layout.rack_limit, lane_count)),
+    format: try Format.of(scenario.capacities.size, largest),
+  }
+}
+
+// Returns the stripes that are lost.
+fn Run.apply(edit self, change: Change) -> List<Size> {
+  match change {
+    :rack_fails(rack) => {
+      @is_in_service[rack] = false
+      @looks_left -= @stripes.layout.stripe_count / 8
+      return @stripes.lose_rack(rack)
+    }
+    :rack_joins(rack) => @is_in_service[rack] = true
+    :capacity_changes(rack, capacity) => @capacities[rack] = capacity
+    :shard_fails(stripe, shard) => if @stripes.lose_shard(stripe, shard) { return [stripe] }
+  }
+
+  []
+}
+
+// Returns how many ticks had repairs, and moves past them.
+fn Run.play_window<E>(
+  edit self,
+  rules: Rules,
+  length: Size,
+  budget: Budget,
+  edit sampler: Sampler,
+  observe: fn(Step) fails E,
+) -> Int {
+  var waiting = copy @stripes.waiting
+  if waiting.sum() == 0 { return 0 }
+
+  idle_frame = rules.format.idle_frame(List.filled_by(@capacities.size, rack => {
+    if @is_in_service[rack] { some(@capacities[rack]) } else { none }
+  }))
+
+  tally = window.plan(rules, idle_frame, length, edit @stripes, edit sampler)
+  ticks = tally.repairs.map(by_tick => by_tick.size).max() else 0
+  for tick in 0..ticks {
+    observe(:wait(ticks: 1, stripes: waiting))
+    for margin, by_tick in tally.repairs {
+      moved = by_tick.get(tick) else continue
+      waiting[margin] -= moved
+      if margin + 1 < waiting.size { waiting[margin + 1] += moved }
+    }
+  }
+
+  count = tally.repairs.sum(by_tick => by_tick.sum())
+  if count > 0 {
+    uncombined = count * Int(rules.data_shards) - tally.own_helpers
+    observe(:repairs(count, last_tick: @tick + ticks - 1, transfers: tally.transfers, uncombined))
+  }
+
+  setting_up = @stripes.block_count() + (ticks + 32) * idle_frame.size / lane_count
+  @looks_left += budget.looks_per_repair * count - tally.effort - setting_up
+  @tick += ticks
+  ticks
+}
+
+fn Run.midway(self) -> Midway {
+  racks = List.filled_by(@capacities.size, rack => Rack(rack))
+  Midway { tick: @tick, out_of_service: racks.filter(rack => not @is_in_service[rack]) }
+}
+
+fn Run.report_stuck<E>(self, observe: fn(Step) fails E) {
+  for margin, count in @stripes.waiting {
+    if count == 0 { continue }
+    for block in 0..@stripes.block_count() {
+      var left = @stripes.with_margin(block, margin)
+      while left != 0 {
+        observe(:stuck(stripe: block * block_size + left.trailing_zeros(), margin))
+        left &= left - 1
+      }
+    }
+  }
+}

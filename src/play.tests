@@ -1,0 +1,98 @@
+// Going a window at a time has to give the same output as going a tick at a time.
+import random
+import ./layout { Layout }
+import ./links { Capacity }
+import ./placement { Code, Rack, nowhere }
+import ./scenario { Change, Event }
+
+fn random_scenario(seed: u64, most_stripes: Int) -> Scenario {
+  var rng = random.new(seed)
+  width = rng.between(2, 16)
+  code = Code { data_shards: rng.between(max(width - 6, 1), width - 1), width }
+  limit = rng.choice([1, 1, 2, 2, 3, 4, 200]) else 1
+  rack_count = width.ceil_div(limit) + (rng.choice([0, 1, 2, 5, 12, 20, 50, 300]) else 0)
+  stripe_count = rng.between(1, most_stripes)
+
+  // A few of the stripes in some clusters break the limit.
+  var layout = Layout(code, limit)
+  layout.make_room_for_racks(rack_count)
+  (is_careless, missing) = (rng.below(4) == 0, rng.between(1, 2 * code.parity_shards()))
+  for _ in 0..stripe_count {
+    var racks = List<u16>()
+    while racks.size < width {
+      rack = u16(if rng.below(4) == 0 { racks.last() else 0 } else { rng.below(rack_count) })
+      is_full = racks.count(holder => holder == rack) >= limit
+      if not is_full or (is_careless and rng.below(20) == 0) { racks.push(rack) }
+    }
+
+    layout.add_stripes(racks.map(rack => if rng.below(3 * width) < missing {
+      nowhere
+    } else {
+      rack
+    }))
+  }
+
+  most_up = rng.choice([1, 2, 5, 20]) else 1
+  capacities = List.filled_by(rack_count, _ => {
+    up = if rng.below(15) == 0 { 0 } else { rng.between(1, most_up) }
+    Capacity { up: u32(up), down: u32(rng.below(most_up + 2 * code.data_shards / min(limit, 3))) }
+  })
+
+  var tick = 0
+  events = List.filled_by(rng.below(8), _ => {
+    tick += rng.choice([0, 0, 1, 3, 40, 700]) else 0
+    rack = Rack(rng.below(min(rack_count, 6)))
+    change: Change = match rng.below(4) {
+      0 => :shard_fails(stripe: rng.below(stripe_count), shard: rng.below(width))
+      1 => :rack_fails(rack)
+      2 => :capacity_changes(rack, capacities[rng.below(rack_count)])
+      else => :rack_joins(rack)
+    }
+
+    Event { tick, change }
+  })
+
+  rack_names =
+    List.filled_by(rack_count, rack => "{"rack-".repeat(rack % Int(1 + seed % 5))}{rack}")
+  Scenario { rack_names, capacities, layout, events }
+}
+
+fn tick_by_tick(scenario: Scenario) -> Text {
+  var report = Report(scenario.layout.stripe_count, scenario.layout.code.parity_shards())
+  triage.run(scenario, step => report.add(step))
+  report.summary()
+}
+
+fn in_windows(scenario: Scenario, budget: Budget) -> Text {
+  var sampler = Sampler(5)
+  report = play(scenario, false, budget, edit sampler, _ => {})
+  expect sampler.check(scenario.layout.code, "the samples are tried on these bytes").wrong
+    .is_empty()
+  report.summary()
+}
+
+// The second makes the windows short, and the third hands over after a few of them.
+const budgets = [
+  Budget {},
+  Budget { keys: 700 },
+  Budget { keys: 200, looks_at_first: 0, looks_per_stripe: 1, looks_per_repair: 0 },
+]
+
+fn compare(scenario: Scenario) {
+  expected = tick_by_tick(scenario)
+  for budget in budgets { expect in_windows(scenario, budget) == expected }
+}
+
+test "windows give the same output on a generated cluster" (seed: u64) {
+  compare(random_scenario(seed, 30))
+}
+
+test "and on many small clusters" {
+  set_time_limit(120s)
+  for seed in 0..400 { compare(random_scenario(u64(seed), 80)) }
+}
+
+test "and on clusters that take thousands of ticks" {
+  set_time_limit(120s)
+  for seed in 0..16 { compare(random_scenario(u64(seed), 3000)) }
+}
