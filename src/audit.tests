@@ -1,11 +1,10 @@
 // Replays a printed plan on a slow model of the cluster, and checks every rule in NOTES.md. The
 // model finds what can start by trying every destination with every set of senders.
 import random
-import ./plan
-import ./report { Report }
+import ./first_fit { Budget }
+import ./play
 import ./samples { Sampler }
 import ./scenario { Parser }
-import ./triage
 
 const missing = -1
 
@@ -67,19 +66,15 @@ fn Cluster.input(self) -> List<Text> {
 }
 
 // This is the only use of the real code. It returns the lines of the plan and of the report.
-fn output_for(input: [Text]) -> Deque<Text> {
-  var parser = Parser(), printed = ""
+fn output_for(input: [Text], uses_windows: Bool) -> Deque<Text> {
+  var parser = Parser(), printed = "", sampler = Sampler(1_000_000)
   for line in input { parser.add_line(line) }
   scenario = parser.finish()
-  names = copy scenario.rack_names
   code = scenario.layout.code
-  var report = Report(scenario.layout.stripe_count, code.parity_shards())
-  var sampler = Sampler(1_000_000)
-  triage.run(scenario, step => {
-    plan.add_line(edit printed, step, names)
-    report.add(step)
-    if step is :repair(_, repair) { sampler.offer(repair) }
-  })
+
+  // With no looks allowed, the whole run goes a tick at a time.
+  budget = if uses_windows { Budget {} } else { Budget { looks_at_first: -1, looks_per_stripe: 0 } }
+  report = play.play(scenario, true, budget, edit sampler, bytes => printed.add(bytes.utf8_lossy()))
 
   expect sampler.check(code, "every repair is tried on these bytes").wrong.is_empty()
   printed.add(report.summary())
@@ -197,7 +192,9 @@ fn risk_row(margin: Str, waiting: [Int]) -> Text {
 
 fn audit(take cluster: Cluster) {
   var model = cluster, lost = Set<Int>(), tick = 0
-  var output = output_for(model.input())
+  var output = output_for(model.input(), true)
+  expect output == output_for(model.input(), false)
+
   var repairs = List<(Int, (Int, Int))>(), waiting = List<List<Int>>()
   parity = model.width - model.needed
   model.expect_losses(0, edit lost, edit output)

@@ -5,6 +5,7 @@ import ./frames { Format, lane_count }
 import ./links { Capacity }
 import ./openings { max_ticks }
 import ./placement { Rack }
+import ./printer { Planned }
 import ./samples { Sampler }
 import ./scenario { Change, Scenario }
 import ./stripes { Stripes, block_size }
@@ -31,12 +32,15 @@ type Run {
   is_in_service: List<Bool>,
   tick: Int = 0,
   looks_left: Int,
+  keeps_journal: Bool,
 }
 
 // Passes each step to `observe`, with the repairs only as totals, and offers them to the sampler.
+// With `keeps_journal`, each window is a step too.
 pub fn run<E>(
   take scenario: Scenario,
   budget: Budget,
+  keeps_journal: Bool,
   edit sampler: Sampler,
   observe: fn(Step) fails E,
 ) -> Rest? {
@@ -47,6 +51,7 @@ pub fn run<E>(
     stripes: Stripes(layout, capacities.size),
     is_in_service: List.filled(capacities.size, true),
     capacities,
+    keeps_journal,
   }
 
   for stripe in state.stripes.recount() { observe(:loss(tick: 0, stripe)) }
@@ -130,7 +135,16 @@ fn Run.play_window<E>(
     if @is_in_service[rack] { some(@capacities[rack]) } else { none }
   }))
 
-  tally = window.plan(rules, idle_frame, length, edit @stripes, edit sampler)
+  tally = window.plan(rules, idle_frame, length, @keeps_journal, edit @stripes, edit sampler)
+  if tally.journal is some(journal) {
+    observe(:window(Planned {
+      first_tick: @tick,
+      journal,
+      repairs: tally.repairs,
+      layout: @stripes.layout,
+    }))
+  }
+
   ticks = tally.repairs.map(by_tick => by_tick.size).max() else 0
   for tick in 0..ticks {
     observe(:wait(ticks: 1, stripes: waiting))

@@ -27,6 +27,22 @@ table Outcome  | exit_code: u8 {
   wrong_bytes  | 4
 }
 
+// Standard output. Unlike the function that `io.with_stdout` passes, this can be used while other
+// cores work.
+type Output { unchecked: Int = 0 }
+
+// Looks for a failure now and then, so that a long plan stops soon after the disk fills.
+fn Output.add(edit self, bytes: [u8]) {
+  Stdout.write(bytes)
+  @unchecked += bytes.size
+  if @unchecked < 64 * 1024 { return }
+
+  @unchecked = 0
+  if Stdout.flush() is :failed(reason) and reason != :busy {
+    fail io.Error { path: "standard output", reason }
+  }
+}
+
 fn read_contents(file: cli.File?, code: Code) -> List<u8> {
   named = file else return samples.random_contents(code)
   contents = io.read(named.path())
@@ -37,7 +53,7 @@ fn read_contents(file: cli.File?, code: Code) -> List<u8> {
   contents
 }
 
-fn run(options: Options, print: fn([u8]) fails io.Error) -> Outcome {
+fn run(options: Options) -> Outcome {
   scenario = input.read_scenario(options.files) catch io.Error(e) {
     fail Invalid { message: "{e}" }
   }
@@ -45,11 +61,11 @@ fn run(options: Options, print: fn([u8]) fails io.Error) -> Outcome {
   code = scenario.layout.code
   contents = read_contents(options.data, code) catch io.Error(e) { fail Invalid { message: "{e}" } }
 
-  var sampler = Sampler(options.samples)
-  report = play.play(scenario, options.plan, Budget {}, edit sampler, print)
+  var sampler = Sampler(options.samples), output = Output {}
+  report = play.play(scenario, options.plan, Budget {}, edit sampler, bytes => output.add(bytes))
   verdict = sampler.check(code, contents)
-  print(report.summary())
-  print(verdict.summary())
+  output.add(report.summary())
+  output.add(verdict.summary())
   if not verdict.wrong.is_empty() { return :wrong_bytes }
   if report.is_all_repaired() { :all_repaired } else { :not_repaired }
 }
@@ -61,7 +77,9 @@ fn complain(outcome: Outcome, message: Str) -> u8 {
 fn main() -> u8 {
   options = cli.read<Options>("triage") catch e { return cli.report(e) }
   var outcome = Outcome.all_repaired
-  io.with_stdout(print => { outcome = run(options, print) }) catch e {
+
+  // This fails if any output was lost.
+  io.with_stdout(_ => { outcome = run(options) }) catch e {
     return match e {
       Invalid(invalid) => complain(:bad_input, invalid.message)
       io.Error(error) => complain(:output_lost, "the output is incomplete: {error}")

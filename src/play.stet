@@ -1,36 +1,38 @@
 // Plays a scenario in the fastest way that suits it, and adds up what happens.
 import ./first_fit { Budget, Rest }
-import ./plan
+import ./printer { Printer }
 import ./report { Report }
 import ./samples { Sampler }
 import ./scenario { Scenario }
-import ./triage
+import ./triage { Step }
 
 pub fn play<E>(
   take scenario: Scenario,
   prints_plan: Bool,
   budget: Budget,
   edit sampler: Sampler,
-  print: fn([u8]) fails E,
+  print: nonblocking fn([u8]) fails E,
 ) -> Report {
-  rack_names = copy scenario.rack_names
   var report = Report(scenario.layout.stripe_count, scenario.layout.code.parity_shards())
-  rest = if prints_plan {
-    Rest { scenario, midway: none }
-  } else {
-    first_fit.run(scenario, budget, edit sampler, step => report.add(step)) else return report
-  }
+  var printer = if prints_plan { Printer(scenario.rack_names) } else { none }
+  rest = first_fit.run(scenario, budget, prints_plan, edit sampler, step => {
+    record(step, edit report, edit printer, print)
+  }) else return report
 
-  var line = ""
   triage.run(take rest.scenario, rest.midway, step => {
-    report.add(step)
     if step is :repair(_, repair) { sampler.offer(repair) }
-    if prints_plan {
-      line.clear()
-      plan.add_line(edit line, step, rack_names)
-      print(line)
-    }
+    record(step, edit report, edit printer, print)
   })
 
   report
+}
+
+fn record<E>(
+  step: Step,
+  edit report: Report,
+  edit printer: Printer?,
+  print: nonblocking fn([u8]) fails E,
+) {
+  report.add(step)
+  if edit printer is some(wanted) { wanted.print(step, print) }
 }

@@ -3,6 +3,7 @@ import random
 import ./layout { Layout }
 import ./links { Capacity }
 import ./placement { Code, Rack, nowhere }
+import ./plan
 import ./scenario { Change, Event }
 
 fn random_scenario(seed: u64, most_stripes: Int) -> Scenario {
@@ -57,18 +58,23 @@ fn random_scenario(seed: u64, most_stripes: Int) -> Scenario {
   Scenario { rack_names, capacities, layout, events }
 }
 
-fn tick_by_tick(scenario: Scenario) -> Text {
+// These return the plan and the report.
+fn tick_by_tick(scenario: Scenario) -> (List<u8>, Text) {
   var report = Report(scenario.layout.stripe_count, scenario.layout.code.parity_shards())
-  triage.run(scenario, step => report.add(step))
-  report.summary()
+  var printed = ""
+  triage.run(scenario, step => {
+    report.add(step)
+    plan.add_line(edit printed, step, scenario.rack_names)
+  })
+
+  (printed.into_bytes(), report.summary())
 }
 
-fn in_windows(scenario: Scenario, budget: Budget) -> Text {
-  var sampler = Sampler(5)
-  report = play(scenario, false, budget, edit sampler, _ => {})
-  expect sampler.check(scenario.layout.code, "the samples are tried on these bytes").wrong
-    .is_empty()
-  report.summary()
+fn in_windows(scenario: Scenario, prints_plan: Bool, budget: Budget) -> (List<u8>, Text) {
+  var sampler = Sampler(5), printed = List<u8>()
+  report = play(scenario, prints_plan, budget, edit sampler, bytes => printed.extend(bytes))
+  expect sampler.check(scenario.layout.code, "samples are tried on these bytes").wrong.is_empty()
+  (printed, report.summary())
 }
 
 // The second makes the windows short, and the third hands over after a few of them.
@@ -80,7 +86,8 @@ const budgets = [
 
 fn compare(scenario: Scenario) {
   expected = tick_by_tick(scenario)
-  for budget in budgets { expect in_windows(scenario, budget) == expected }
+  for budget in budgets { expect in_windows(scenario, true, budget) == expected }
+  expect in_windows(scenario, false, Budget {}) == ([], expected.1)
 }
 
 test "windows give the same output on a generated cluster" (seed: u64) {

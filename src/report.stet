@@ -42,6 +42,7 @@ pub fn Report.add(edit self, step: Step) {
       @transfers += transfers
       @uncombined_transfers += uncombined
     }
+    :window(_) => {}
     :loss(_, _) => @lost += 1
     :stuck(_, _) => @stuck += 1
     :wait(ticks, stripes) => {

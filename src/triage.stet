@@ -4,12 +4,14 @@ import ./backlog { Backlog, Pass }
 import ./links { Links }
 import ./placement { Placement, Rack, nowhere }
 import ./planner { Planner, Repair }
+import ./printer { Planned }
 import ./scenario { Change, Scenario }
 
 pub type Step =
   | repair(tick: Int, Repair)
   // These repairs were planned together, and aren't given one by one.
   | repairs(count: Int, last_tick: Int, transfers: Int, uncombined: Int)
+  | window(Planned)
   | loss(tick: Int, stripe: Int)
   // Nothing more will happen, and the stripe still lacks a shard.
   | stuck(stripe: Int, margin: Int)

@@ -9,6 +9,7 @@ import masks
 import cpu/simd512
 import ./ceilings { Ceilings }
 import ./frames { Lanes, lane_count, largest }
+import ./journal { Journal }
 import ./openings { Needs, Openings, Reach }
 import ./placement { Rack }
 import ./planner { Helper, Repair }
@@ -31,6 +32,8 @@ pub data Tally {
   own_helpers: Int = 0,
   // How many times a stripe was looked at, or tried in vain.
   effort: Int = 0,
+  // The repairs themselves, if they're wanted.
+  journal: Journal?,
 }
 
 pub type Window {
@@ -49,13 +52,14 @@ pub type Window {
   // A bit for each stripe that's moved up from the margin before, and their arrivals, in order.
   moved: List<u64>,
   arrivals: Deque<Arrival> = Deque(),
-  tally: Tally = Tally {},
+  tally: Tally,
 }
 
 pub fn plan(
   rules: Rules,
   idle_frame: [u32],
   length: Size,
+  keeps_journal: Bool,
   edit stripes: Stripes,
   edit sampler: Sampler,
 ) -> Tally {
@@ -72,6 +76,13 @@ pub fn plan(
     openings: Openings(can_send),
     ceilings: Ceilings(rules.format.frame_size()),
     moved: List.filled(stripes.block_count(), 0),
+    tally: Tally {
+      journal: if keeps_journal {
+        Journal(rules.data_shards, stripes.layout.stripe_count)
+      } else {
+        none
+      },
+    },
   }
 
   window.add_tick()
@@ -171,6 +182,7 @@ inline fn Window.repair(
       @tally.transfers += choice.sender_count()
       @tally.own_helpers += started.own_helpers
       @note_repair(tick, racks, started.exhausted)
+      if edit @tally.journal is some(journal) { journal.add(tick, stripe, shard, started.order) }
       if sampler.wants_next() {
         sampler.keep(@describe(stripe, margin, racks, destination, started.order))
       }
