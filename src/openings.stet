@@ -6,6 +6,7 @@
 // A summary has the same rows with a bit for every 64 ticks, which is set if any of theirs is.
 import masks
 import ./frames { Lanes, lane_count }
+import ./vector_planner { Rules }
 
 const row_words = 8
 const row_size = 64 * row_words
@@ -13,28 +14,38 @@ type Row = [u64; row_words]
 
 pub const max_ticks = 64 * row_size
 
-// How many senders a repair could still have in a tick.
-pub data Reach {
-  // With the best destination, and with the best of those that can't send.
-  any_rack: u8 = lane_count - 1,
-  silent_rack: u8 = lane_count - 1,
-}
-
 // What a stripe needs from a tick.
 pub data Needs {
   racks: Lanes,
-  // This many of its shards have to be in racks that can send. If the destination is a holder that
-  // can't, then `fewest_shards` may do.
-  shards: u32,
-  fewest_shards: u32,
-  fewest_senders: u32,
-  // The lanes whose racks it can't do without.
+  // As many of its shards as the code has data shards have to be in racks that can send. But if the
+  // destination is a *silent* holder, which is one that can't, then this many may do.
+  fewest_shards: u8,
+  fewest_senders: u8,
+  // The lanes whose racks could be the destination, and those whose racks it can't do without.
+  with_room: u16,
   vital: u16,
 }
 
+// How the facts are numbered. First there's one for each rack, which says that it can send. Then
+// there's one for each number of senders, which says that some repair could have so many. Last, for
+// each such number and each rack, one says that the rack is silent and can receive from so many.
+data Facts {
+  // This counts the one that stands for no rack.
+  racks: Int where 1 <= it <= 4096,
+  data_shards: u8 where 1 <= it < lane_count,
+  // The last kind are only kept for numbers from this one up to `data_shards`.
+  first_silent: u8,
+}
+
+inline fn Facts.reach(self, senders: u8) -> Int { @racks + senders }
+
+inline fn Facts.silent(self, senders: u8, rack: Int) -> Int {
+  @racks + lane_count + (Int(senders) - @first_silent) * @racks + rack
+}
+
 pub type Openings {
-  // The facts of a tick in which nothing has started. First there's one for each rack's uplink, and
-  // then two for each number of senders, which say whether that's within each kind of reach.
+  facts: Facts,
+  // The facts of a tick in which nothing has started.
   idle: List<Bool>,
   summary: List<Row>,
   // A row for each fact about the first 512 ticks, then for the next 512, and so on.
@@ -42,10 +53,25 @@ pub type Openings {
   row_count: Int = 0,
 }
 
-pub fn Openings.new(can_send: [Bool]) -> Openings {
-  idle = can_send + List.filled(2 * lane_count, true)
-  Openings { summary: List.filled(idle.size, [0; row_words]), idle }
+// No stripe will need fewer than `fewest_senders`.
+pub fn Openings.new(rules: Rules, fewest_senders: u8, idle_frame: [u32]) -> Openings {
+  format = rules.format
+  data_shards = u8(rules.data_shards)
+  first_silent = if rules.rack_limit > 1 { fewest_senders } else { data_shards }
+  facts = Facts { racks: format.rack_count + 1, data_shards, first_silent }
+  var idle = idle_frame[..facts.racks].map(key => key >= format.unit())
+  idle.grow_by(lane_count, true)
+  for senders in first_silent..data_shards {
+    for rack in 0..facts.racks {
+      idle.push(not idle[rack] and idle_frame[format.stride + rack] > u32(senders) * format.unit())
+    }
+  }
+
+  Openings { facts, summary: List.filled(idle.size, [0; row_words]), idle }
 }
+
+// In rows.
+pub fn Openings.size(self) -> Int { @summary.size + @rows.size }
 
 pub fn Openings.extend_to(edit self, tick: Int) {
   while @row_count <= tick / row_size {
@@ -61,11 +87,17 @@ pub fn Openings.extend_to(edit self, tick: Int) {
 
 pub inline fn Openings.close_uplink(edit self, tick: Size, rack: Int) { @clear(tick, rack) }
 
-pub fn Openings.change_reach(edit self, tick: Size, before: Reach, after: Reach) {
-  first = @idle.size - 2 * lane_count
-  for n in after.any_rack..before.any_rack { @clear(tick, first + 2 * Int(n) + 2) }
-  for n in after.silent_rack..before.silent_rack { @clear(tick, first + 2 * Int(n) + 3) }
-  for n in before.silent_rack..after.silent_rack { @set(tick, first + 2 * Int(n) + 3) }
+// A tick's reach is the most senders that a repair could still have. It starts at 15.
+pub fn Openings.lower_reach(edit self, tick: Size, before: u8, after: u8) {
+  for senders in after..before { @clear(tick, @facts.reach(senders + 1)) }
+}
+
+// Call this when a rack falls silent, and whenever a silent one receives.
+pub fn Openings.note_silent(edit self, tick: Size, rack: Int, spare_down: u32) {
+  for senders in @facts.first_silent..@facts.data_shards {
+    fact = @facts.silent(senders, rack)
+    if senders <= spare_down { @set(tick, fact) } else { @clear(tick, fact) }
+  }
 }
 
 inline fn Openings.clear(edit self, tick: Size, fact: Int) {
@@ -76,7 +108,7 @@ inline fn Openings.clear(edit self, tick: Size, fact: Int) {
   }
 }
 
-fn Openings.set(edit self, tick: Size, fact: Int) {
+inline fn Openings.set(edit self, tick: Size, fact: Int) {
   @rows[tick / row_size * @idle.size + fact][tick / 64 % row_words] |= u64(1) << (tick % 64)
   @summary[fact][tick / 64 / 64] |= u64(1) << (tick / 64 % 64)
 }
@@ -86,7 +118,7 @@ pub inline fn Openings.first_from(self, start: Size, needs: Needs) -> Size {
   facts = @idle.size
   var row = start / row_size, promising = u64.max_value()
   if row + 2 < @row_count {
-    promising = nonzero_bytes(bits_from(meets(@summary, needs), start / 64))
+    promising = nonzero_bytes(bits_from(@facts.meet(@summary, needs), start / 64))
   }
 
   loop {
@@ -94,7 +126,10 @@ pub inline fn Openings.first_from(self, start: Size, needs: Needs) -> Size {
     if row >= @row_count { return max_ticks }
 
     first = row * row_size
-    met = bits_from(meets(@rows[row * facts..(row + 1) * facts], needs), max(start - first, 0))
+    met = bits_from(
+      @facts.meet(@rows[row * facts..(row + 1) * facts], needs),
+      max(start - first, 0),
+    )
     words = nonzero_words(met)
     if words != 0 {
       word = words.trailing_zeros()
@@ -106,7 +141,7 @@ pub inline fn Openings.first_from(self, start: Size, needs: Needs) -> Size {
   }
 }
 
-inline fn meets(rows: [Row], needs: Needs) -> Row {
+inline fn Facts.meet(self, rows: [Row], needs: Needs) -> Row {
   racks = needs.racks
 
   // The count of the first 15 lanes is added up in binary, and the last is carried in below.
@@ -124,21 +159,26 @@ inline fn meets(rows: [Row], needs: Needs) -> Row {
   count = [ones, twos, fours, eights]
   last = rows[racks[15]]
 
-  reach = rows.size - 2 * lane_count + 2 * Int(needs.fewest_senders)
-  var met = is_at_least(count, last, needs.shards)
-  any_rack = rows[reach]
-  for k in 0..row_words { met[k] &= any_rack[k] }
-  if needs.fewest_shards < needs.shards {
-    with_home = is_at_least(count, last, needs.fewest_shards)
-    silent_rack = rows[reach + 1]
-    for k in 0..row_words { met[k] |= with_home[k] & silent_rack[k] }
+  var allowed = rows[@reach(needs.fewest_senders)], vital = needs.vital
+  while vital != 0 {
+    sends = rows[racks[vital.trailing_zeros()]]
+    for k in 0..row_words { allowed[k] &= sends[k] }
+    vital &= vital - 1
+  }
 
-    var vital = needs.vital
-    while vital != 0 {
-      sends = rows[racks[vital.trailing_zeros()]]
-      for k in 0..row_words { met[k] &= sends[k] }
-      vital &= vital - 1
-    }
+  var met = is_at_least(count, last, @data_shards)
+  for k in 0..row_words { met[k] &= allowed[k] }
+  if needs.with_room == 0 { return met }
+
+  var nearly = is_at_least(count, last, needs.fewest_shards)
+  for k in 0..row_words { nearly[k] &= allowed[k] & ~met[k] }
+  if nonzero_words(nearly) == 0 { return met }
+
+  var homes = needs.with_room
+  while homes != 0 {
+    receives = rows[@silent(needs.fewest_senders, Int(racks[homes.trailing_zeros()]))]
+    for k in 0..row_words { met[k] |= nearly[k] & receives[k] }
+    homes &= homes - 1
   }
 
   met
@@ -156,7 +196,7 @@ inline fn add(a: Row, b: Row, c: Row) -> (Row, Row) {
 }
 
 // Adds what the least count lacks of 16, and returns the carries out of the top.
-inline fn is_at_least(count: [Row; 4], last: Row, least: u32) -> Row {
+inline fn is_at_least(count: [Row; 4], last: Row, least: u8) -> Row {
   addend = lane_count - Int(least)
   var carry = last
   for bit in 0..4 {

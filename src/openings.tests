@@ -1,25 +1,43 @@
 import random
+import ./frames { Format }
+import ./links { Capacity }
 
-data Tick { can_send: List<Bool>, reach: Reach = Reach {} }
+const rack_count = 12
+const no_rack = u32(rack_count)
+const spare_at_first = 9
 
-fn Tick.meets(self, needs: Needs) -> Bool {
-  shards = needs.racks.count(rack => @can_send[rack])
-  is_enough = (shards >= needs.shards and @reach.any_rack >= needs.fewest_senders)
-  if needs.fewest_shards == needs.shards { return is_enough }
+data Tick { can_send: List<Bool>, spare_down: List<Int>, reach: u8 = 15 }
 
+fn Tick.meets(self, needs: Needs, data_shards: Int) -> Bool {
+  var has_home = false
   for lane, rack in needs.racks {
     if (needs.vital >> lane) & 1 == 1 and not @can_send[rack] { return false }
+    if (needs.with_room >> lane) & 1 == 1 and not @can_send[rack] {
+      has_home = has_home or @spare_down[rack] >= needs.fewest_senders
+    }
   }
 
-  is_enough or (shards >= needs.fewest_shards and @reach.silent_rack >= needs.fewest_senders)
+  shards = needs.racks.count(rack => @can_send[rack])
+  @reach >= needs.fewest_senders
+    and (shards >= data_shards or (has_home and shards >= needs.fewest_shards))
 }
 
 test "finds the tick that testing one at a time does" {
   set_time_limit(120s)
-  rack_count = 12
-  var rng = random.new(u64(each(0..3)))
-  idle = Tick { can_send: List.filled_by(rack_count, rack => rack != 3) }
-  var ticks = List.filled(each(1, 2, 10) * row_size, idle), openings = Openings(idle.can_send)
+  data_shards = each(2, 7, 10, 15)
+  var rng = random.new(u64(data_shards))
+  format = Format.of(rack_count, 99) else panic("these are small")
+  idle = Tick {
+    can_send: List.filled_by(rack_count + 1, rack => rack != 3 and rack != no_rack),
+    spare_down: List.filled(rack_count, spare_at_first) + [-1],
+  }
+
+  frame = format.idle_frame(idle.can_send[..rack_count].map(can_send => {
+    some(Capacity { up: u32(can_send), down: spare_at_first })
+  }))
+
+  var openings = Openings(Rules { data_shards: u32(data_shards), rack_limit: 3, format }, 0, frame)
+  var ticks = List.filled(each(1, 2, 10) * row_size, idle)
   openings.extend_to(ticks.size - 1)
 
   // Long runs of ticks are alike, so that the summary can rule them out.
@@ -30,31 +48,33 @@ test "finds the tick that testing one at a time does" {
       if (closed >> rack) & 1 == 0 and rng.below(4) > 0 { continue }
       tick.can_send[rack] = false
       openings.close_uplink(at, rack)
+      for _ in 0..2 {
+        tick.spare_down[rack] = rng.between(0, tick.spare_down[rack])
+        openings.note_silent(at, rack, u32(tick.spare_down[rack]))
+      }
     }
 
     for _ in 0..2 {
-      any_rack = u8(rng.between(tick.reach.any_rack / 2, tick.reach.any_rack))
-      reach = Reach { any_rack, silent_rack: u8(rng.below(Int(any_rack) + 1)) }
-      openings.change_reach(at, tick.reach, reach)
-      tick.reach = reach
+      reach = u8(rng.between(tick.reach / 2, tick.reach))
+      openings.lower_reach(at, replace(edit tick.reach, reach), reach)
     }
   }
 
   for _ in 0..100 {
-    var racks = [u32(3); lane_count]
+    var racks = [no_rack; lane_count]
     for edit rack in racks { rack = u32(rng.below(rack_count)) }
-    racks[rng.below(lane_count)] = 3
-    shards = rng.between(1, 15)
+    racks[rng.below(lane_count)] = no_rack
     needs = Needs {
       racks,
-      shards: u32(shards),
-      fewest_shards: u32(max(shards - rng.below(3), 0)),
-      fewest_senders: u32(rng.below(13)),
+      fewest_shards: u8(max(data_shards - rng.between(1, 2), 0)),
+      fewest_senders: u8(rng.below(data_shards)),
+      with_room: u16.wrap(rng.next() & rng.next()) * u16(rng.below(2)),
       vital: u16(rng.below(2) << rng.below(lane_count)),
     }
 
     start = rng.below(ticks.size)
-    expected = ticks[start..].find_where(tick => tick.meets(needs)).map(ahead => start + ahead)
-    expect openings.first_from(start, needs) == (expected else max_ticks)
+    expected = ticks[start..].find_where(tick => tick.meets(needs, data_shards))
+    expect openings.first_from(start, needs)
+      == (expected.map(ahead => start + ahead) else max_ticks)
   }
 }

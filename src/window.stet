@@ -10,7 +10,7 @@ import cpu/simd512
 import ./ceilings { Ceilings }
 import ./frames { Lanes, lane_count, largest }
 import ./journal { Journal }
-import ./openings { Needs, Openings, Reach }
+import ./openings { Needs, Openings }
 import ./placement { Rack }
 import ./planner { Helper, Repair }
 import ./samples { Sampler }
@@ -18,7 +18,7 @@ import ./shape { Shape, lanes_in, unreadable }
 import ./stripes { Stripes, block_size }
 import ./vector_planner { Rules }
 
-data Tick { open_uplinks: u16, reach: Reach = Reach {}, repairs: Int = 0 }
+data Tick { open_uplinks: u16, reach: u8 = lane_count - 1, repairs: Int = 0 }
 
 // The last tick in which a stripe had a repair, and the shards that arrive in it.
 data Arrival { tick: u16, shards: u16 }
@@ -39,7 +39,7 @@ pub data Tally {
 pub type Window {
   rules: Rules,
   // No repair has fewer senders, so a tick that can't supply that many is spent.
-  fewest_senders: u32,
+  fewest_senders: u8,
   length: Size,
   idle_frame: List<u32>,
   idle_tick: Tick,
@@ -67,13 +67,14 @@ pub fn plan(
 
   can_send = idle_frame[..=rules.format.rack_count].map(key => key >= rules.format.unit())
   from_afar = max(Int(rules.data_shards) - (Int(rules.rack_limit) - 1), 0)
+  fewest_senders = u8(from_afar.ceil_div(stripes.most_held))
   var window = Window {
     rules,
-    fewest_senders: u32(from_afar.ceil_div(stripes.most_held)),
+    fewest_senders,
     length,
     idle_frame,
     idle_tick: Tick { open_uplinks: u16(can_send.count(is_open => is_open)) },
-    openings: Openings(can_send),
+    openings: Openings(rules, fewest_senders, idle_frame),
     ceilings: Ceilings(rules.format.frame_size()),
     moved: List.filled(stripes.block_count(), 0),
     tally: Tally {
@@ -146,18 +147,16 @@ inline fn Window.repair(
   no_rack = u32(rules.format.rack_count)
   racks = stripes.racks(stripe)
   var tick: Size = max(@first_unspent, Int(last.tick))
-  var arriving = if tick == last.tick { last.shards } else { 0 }
   if tick >= @ticks.size { return none }
 
   // If no holder can be the destination, then the racks alone rule out most ticks.
-  var is_found = arriving != 0
-  if not is_found and rules.rack_limit == 1 {
-    shards = rules.data_shards
+  var is_found = false
+  if rules.rack_limit == 1 {
     needs = Needs {
       racks,
-      shards,
-      fewest_shards: shards,
+      fewest_shards: u8(rules.data_shards),
       fewest_senders: @fewest_senders,
+      with_room: 0,
       vital: 0,
     }
 
@@ -171,6 +170,7 @@ inline fn Window.repair(
     if not is_found { tick = @openings.first_from(tick, @needs(whole, margin)) }
     if tick >= @ticks.size { return none }
 
+    arriving = if tick == last.tick { last.shards } else { 0 }
     shape = whole.while_arriving(arriving)
     edit frame = @frames.chunk(tick, rules.format.frame_size())
     choice = rules.choose(shape, frame)
@@ -181,7 +181,7 @@ inline fn Window.repair(
       stripes.place(stripe, shard, destination)
       @tally.transfers += choice.sender_count()
       @tally.own_helpers += started.own_helpers
-      @note_repair(tick, racks, started.exhausted)
+      @note_repair(tick, racks, destination, started.exhausted)
       if edit @tally.journal is some(journal) { journal.add(tick, stripe, shard, started.order) }
       if sampler.wants_next() {
         sampler.keep(@describe(stripe, margin, racks, destination, started.order))
@@ -191,7 +191,6 @@ inline fn Window.repair(
     }
 
     tick = @after_failure(tick, racks)
-    arriving = 0
     is_found = false
     if tick >= @ticks.size { return none }
   }
@@ -206,30 +205,45 @@ inline fn Window.needs(self, shape: Shape, margin: Int) -> Needs {
   from_afar = max(Int(shards) - min(with_room.count_ones(), Int(limit) - 1), 0)
   Needs {
     racks: shape.racks,
-    shards,
-    fewest_shards: u32(from_afar),
-    fewest_senders: u32(max(from_afar - (present & ~holders).count_ones(), Int(@fewest_senders))),
+    with_room,
+    fewest_shards: u8(from_afar),
+    fewest_senders: u8(max(from_afar - (present & ~holders).count_ones(), Int(@fewest_senders))),
     vital: holders & ~with_room & masks.bitmask_x16(k => shape.held[k] > u32(margin)),
   }
 }
 
-inline fn Window.note_repair(edit self, tick: Size, racks: Lanes, exhausted: u16) {
+inline fn Window.note_repair(
+  edit self,
+  tick: Size,
+  racks: Lanes,
+  destination: Int,
+  exhausted: u16,
+) {
   @ceilings.note_change(tick)
   @ticks[tick].repairs += 1
   if tick + 1 == @ticks.size and @ticks.size < @length { @add_tick() }
+  if @rules.rack_limit > 1 { @note_if_silent(tick, destination) }
   if exhausted == 0 { return }
 
   var left = exhausted
   while left != 0 {
-    @openings.close_uplink(tick, Int(racks[left.trailing_zeros()]))
+    rack = Int(racks[left.trailing_zeros()])
+    @openings.close_uplink(tick, rack)
+    if @rules.rack_limit > 1 { @note_if_silent(tick, rack) }
     left &= left - 1
   }
 
-  // The reach may be overstated, but a rack that's just fallen silent could make it too small.
-  edit state = @ticks[tick]
-  state.open_uplinks -= u16(exhausted.count_ones())
-  may_grow = @rules.rack_limit > 1 and state.reach.silent_rack < state.reach.any_rack
-  if may_grow or state.open_uplinks <= @fewest_senders { @update_reach(tick) }
+  // Otherwise the reach is left overstated until a stripe fails.
+  @ticks[tick].open_uplinks -= u16(exhausted.count_ones())
+  if @ticks[tick].open_uplinks <= @fewest_senders { @update_reach(tick) }
+}
+
+inline fn Window.note_if_silent(edit self, tick: Size, rack: Int) {
+  format = @rules.format
+  frame = @frames.chunk(tick, format.frame_size())
+  if frame[rack] < format.unit() {
+    @openings.note_silent(tick, rack, frame[format.stride + rack] >> format.tag_bits)
+  }
 }
 
 // Returns the next tick that's worth a look, for a stripe that couldn't start in this one.
@@ -264,17 +278,17 @@ simd fn Window.update_reach(edit self, tick: Size) {
   open = Int(@ticks[tick].open_uplinks)
   silent = min(min(Int(largest(to_silent) >> format.tag_bits), open), lane_count - 1)
   other = min(min(Int(largest(to_open) >> format.tag_bits), open - 1), lane_count - 1)
-  reach = Reach { any_rack: u8(max(silent, other)), silent_rack: u8(silent) }
+  reach = u8(max(silent, other))
   before = replace(edit @ticks[tick].reach, reach)
-  @openings.change_reach(tick, before, reach)
-  if reach.any_rack >= @fewest_senders or before.any_rack < @fewest_senders { return }
+  @openings.lower_reach(tick, before, reach)
+  if reach >= @fewest_senders or before < @fewest_senders { return }
 
   // A spent tick's uplinks would only blur the summary.
   for rack, key in frame[..format.rack_count] {
     if key >= format.unit() { @openings.close_uplink(tick, rack) }
   }
 
-  while @ticks.get(@first_unspent) is some(next) and next.reach.any_rack < @fewest_senders {
+  while @ticks.get(@first_unspent) is some(next) and next.reach < @fewest_senders {
     @first_unspent += 1
   }
 }
