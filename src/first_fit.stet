@@ -98,6 +98,7 @@ fn rules_for(scenario: Scenario) -> Rules? {
   largest = (scenario.capacities + changes).map(link => max(link.up, link.down)).max() else 0
   Rules {
     data_shards: u32(code.data_shards),
+    width: code.width,
     rack_limit: u32(min(scenario.layout.rack_limit, lane_count)),
     format: try Format.of(scenario.capacities.size, largest),
   }

@@ -1,7 +1,8 @@
 // Keeps a window's repairs until they can be printed, since they aren't planned in order of tick.
 // A repair takes a few bytes, because the racks that it names are still in the layout afterward.
 import hint
-import ./frames { Lanes, lane_count }
+import ./frames { lane_count }
+import ./shape { widened }
 
 // Each tick fills one page at a time.
 const page_size = 128
@@ -39,8 +40,15 @@ pub fn Journal.new(data_shards: u32, stripe_count: Size) -> Journal {
   }
 }
 
-// `order` has the position of each of the stripe's shards among the helpers.
-pub inline fn Journal.add(edit self, tick: Size, stripe: Size, shard: Int, order: Lanes) {
+// `positions` has the position of each of the stripe's shards among the helpers.
+pub inline fn Journal.add(
+  edit self,
+  tick: Size,
+  stripe: Size,
+  shard: Int,
+  positions: [u8; lane_count],
+) {
+  order = widened(positions)
   var low = [u32(0); lane_count], helpers = u64(0)
   for k in 0..lane_count {
     low[k] = if order[k] < @data_shards { u32(k) } else { 0 }

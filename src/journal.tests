@@ -6,9 +6,9 @@ test "gives back each tick's repairs in order, for any size of entry" {
   var rng = random.new(1), journal = Journal(u32(data_shards), stripe_count)
   var expected = List.filled(5, List<Entry>())
   for _ in 0..300 {
-    var shards = List.filled_by(lane_count, shard => shard), order = [u32(20); lane_count]
+    var shards = List.filled_by(lane_count, shard => shard), order = [u8(20); lane_count]
     rng.shuffle(edit shards)
-    for position, shard in shards[1..] { order[shard] = u32(position) }
+    for position, shard in shards[1..] { order[shard] = u8(position) }
 
     (tick, stripe) = (rng.choice([0, 1, 4]) else 0, rng.below(stripe_count))
     journal.add(tick, stripe, shards[0], order)

@@ -4,8 +4,11 @@
 // It keeps a few facts about each tick as bits, such as that a rack can still send. A row has one
 // fact for 512 ticks, so a few operations on the rows of a stripe's racks test all of those ticks.
 // A summary has the same rows with a bit for every 64 ticks, which is set if any of theirs is.
+import hint
 import masks
-import ./frames { Lanes, lane_count }
+import cpu/simd512
+import ./frames { lane_count }
+import ./shape { Shape, unreadable }
 import ./vector_planner { Rules }
 
 const row_words = 8
@@ -16,14 +19,28 @@ pub const max_ticks = 64 * row_size
 
 // What a stripe needs from a tick.
 pub data Needs {
-  racks: Lanes,
   // As many of its shards as the code has data shards have to be in racks that can send. But if the
   // destination is a *silent* holder, which is one that can't, then this many may do.
-  fewest_shards: u8,
-  fewest_senders: u8,
-  // The lanes whose racks could be the destination, and those whose racks it can't do without.
-  with_room: u16,
-  vital: u16,
+  fewest_shards: u8 = 0,
+  fewest_senders: u8 = 0,
+  // A lane of each rack that it can't do without, and whether those alone have enough shards.
+  vital: u16 = 0,
+  is_vital_enough: Bool = false,
+}
+
+// No repair of any stripe has fewer than `fewest_senders`.
+pub inline fn Needs.of(shape: Shape, margin: u8, rules: Rules, fewest_senders: u8) -> Needs {
+  present = masks.bitmask_x16(k => shape.place[k] < unreadable)
+  firsts = masks.bitmask_x16(k => shape.place[k] == 0)
+  vital = present & ~shape.with_room & masks.bitmask_x16(k => shape.readable[k] > margin)
+  at_home = min(shape.with_room.count_ones(), Int(rules.rack_limit) - 1)
+  from_afar = max(Int(rules.data_shards) - at_home, 0)
+  Needs {
+    fewest_shards: u8(from_afar),
+    fewest_senders: u8(max(from_afar - (present & ~firsts).count_ones(), Int(fewest_senders))),
+    vital: vital & firsts,
+    is_vital_enough: vital.count_ones() >= rules.data_shards,
+  }
 }
 
 // How the facts are numbered. First there's one for each rack, which says that it can send. Then
@@ -33,6 +50,7 @@ data Facts {
   // This counts the one that stands for no rack.
   racks: Int where 1 <= it <= 4096,
   data_shards: u8 where 1 <= it < lane_count,
+  width: Int,
   // The last kind are only kept for numbers from this one up to `data_shards`.
   first_silent: u8,
 }
@@ -58,7 +76,7 @@ pub fn Openings.new(rules: Rules, fewest_senders: u8, idle_frame: [u32]) -> Open
   format = rules.format
   data_shards = u8(rules.data_shards)
   first_silent = if rules.rack_limit > 1 { fewest_senders } else { data_shards }
-  facts = Facts { racks: format.rack_count + 1, data_shards, first_silent }
+  facts = Facts { racks: format.rack_count + 1, data_shards, width: rules.width, first_silent }
   var idle = idle_frame[..facts.racks].map(key => key >= format.unit())
   idle.grow_by(lane_count, true)
   for senders in first_silent..data_shards {
@@ -114,42 +132,57 @@ inline fn Openings.set(edit self, tick: Size, fact: Int) {
 }
 
 // Returns the first tick from `start` on that may meet the needs, or `max_ticks`.
-pub inline fn Openings.first_from(self, start: Size, needs: Needs) -> Size {
-  facts = @idle.size
+pub simd fn Openings.first_from(self, start: Size, shape: Shape, needs: Needs) -> Size {
+  hint.no_inline()
+  simd512.enable()
   var row = start / row_size, promising = u64.max_value()
   if row + 2 < @row_count {
-    promising = nonzero_bytes(bits_from(@facts.meet(@summary, needs), start / 64))
+    promising = nonzero_bytes(bits_from(@facts.meet(@summary, shape, needs), start / 64))
   }
 
-  loop {
+  while row < @row_count {
     row += (promising >> row).trailing_zeros()
-    if row >= @row_count { return max_ticks }
-
-    first = row * row_size
-    met = bits_from(
-      @facts.meet(@rows[row * facts..(row + 1) * facts], needs),
-      max(start - first, 0),
-    )
-    words = nonzero_words(met)
-    if words != 0 {
-      word = words.trailing_zeros()
-      return first + word * 64 + met[word].trailing_zeros()
-    }
-
+    tick = @first_in_row(max(start, row * row_size), shape, needs)
+    if tick < max_ticks { return tick }
     row += 1
-    if row >= @row_count { return max_ticks }
   }
+
+  max_ticks
 }
 
-inline fn Facts.meet(self, rows: [Row], needs: Needs) -> Row {
-  racks = needs.racks
+// The same, but it stops at `next_row(start)`.
+pub simd fn Openings.first_in_row(self, start: Size, shape: Shape, needs: Needs) -> Size {
+  hint.no_inline()
+  simd512.enable()
+  row = start / row_size
+  if row >= @row_count { return max_ticks }
+
+  met = bits_from(@facts.meet(@rows.chunk(row, @idle.size), shape, needs), start % row_size)
+  words = nonzero_words(met)
+  if words == 0 { return max_ticks }
+  word = words.trailing_zeros()
+  row * row_size + word * 64 + met[word].trailing_zeros()
+}
+
+pub inline fn next_row(tick: Size) -> Size { (tick / row_size + 1) * row_size }
+
+inline fn Facts.meet(self, rows: [Row], shape: Shape, needs: Needs) -> Row {
+  var allowed = rows[@reach(needs.fewest_senders)], vital = needs.vital
+  while vital != 0 {
+    sends = rows[shape.racks[vital.trailing_zeros()]]
+    for k in 0..row_words { allowed[k] &= sends[k] }
+    vital &= vital - 1
+  }
+
+  if needs.is_vital_enough { return allowed }
 
   // The count of the first 15 lanes is added up in binary, and the last is carried in below.
-  (a1, a2) = add(rows[racks[0]], rows[racks[1]], rows[racks[2]])
-  (b1, b2) = add(rows[racks[3]], rows[racks[4]], rows[racks[5]])
-  (c1, c2) = add(rows[racks[6]], rows[racks[7]], rows[racks[8]])
-  (d1, d2) = add(rows[racks[9]], rows[racks[10]], rows[racks[11]])
-  (e1, e2) = add(rows[racks[12]], rows[racks[13]], rows[racks[14]])
+  nothing: Row = [0; row_words]
+  (a1, a2) = add_lanes(rows, shape, 0)
+  (b1, b2) = add_lanes(rows, shape, 3)
+  (c1, c2) = add_lanes(rows, shape, 6)
+  (d1, d2) = if @width > 9 { add_lanes(rows, shape, 9) } else { (nothing, nothing) }
+  (e1, e2) = if @width > 12 { add_lanes(rows, shape, 12) } else { (nothing, nothing) }
   (f1, f2) = add(a1, b1, c1)
   (ones, g2) = add(f1, d1, e1)
   (h2, h4) = add(a2, b2, c2)
@@ -157,31 +190,29 @@ inline fn Facts.meet(self, rows: [Row], needs: Needs) -> Row {
   (twos, j4) = add(g2, h2, i2)
   (fours, eights) = add(h4, i4, j4)
   count = [ones, twos, fours, eights]
-  last = rows[racks[15]]
-
-  var allowed = rows[@reach(needs.fewest_senders)], vital = needs.vital
-  while vital != 0 {
-    sends = rows[racks[vital.trailing_zeros()]]
-    for k in 0..row_words { allowed[k] &= sends[k] }
-    vital &= vital - 1
-  }
+  last = rows[shape.racks[15]]
 
   var met = is_at_least(count, last, @data_shards)
   for k in 0..row_words { met[k] &= allowed[k] }
-  if needs.with_room == 0 { return met }
+  if shape.with_room == 0 { return met }
 
   var nearly = is_at_least(count, last, needs.fewest_shards)
   for k in 0..row_words { nearly[k] &= allowed[k] & ~met[k] }
   if nonzero_words(nearly) == 0 { return met }
 
-  var homes = needs.with_room
+  silent = rows[@silent(needs.fewest_senders, 0)..]
+  var homes = shape.with_room
   while homes != 0 {
-    receives = rows[@silent(needs.fewest_senders, Int(racks[homes.trailing_zeros()]))]
+    receives = silent[shape.racks[homes.trailing_zeros()]]
     for k in 0..row_words { met[k] |= nearly[k] & receives[k] }
     homes &= homes - 1
   }
 
   met
+}
+
+inline fn add_lanes(rows: [Row], shape: Shape, first: Int) -> (Row, Row) {
+  add(rows[shape.racks[first]], rows[shape.racks[first + 1]], rows[shape.racks[first + 2]])
 }
 
 // Returns the sums and the carries.
@@ -197,18 +228,30 @@ inline fn add(a: Row, b: Row, c: Row) -> (Row, Row) {
 
 // Adds what the least count lacks of 16, and returns the carries out of the top.
 inline fn is_at_least(count: [Row; 4], last: Row, least: u8) -> Row {
-  addend = lane_count - Int(least)
+  addend = addends[least & 15]
   var carry = last
   for bit in 0..4 {
-    digit = u64.wrap(-((addend >> bit) & 1))
     for k in 0..row_words {
-      carry[k] = (count[bit][k] & carry[k]) | (digit & (count[bit][k] ^ carry[k]))
+      carry[k] = (count[bit][k] & carry[k]) | (addend[bit] & (count[bit][k] ^ carry[k]))
     }
   }
 
-  always = u64.wrap(-(addend >> 4))
-  for k in 0..row_words { carry[k] |= always }
+  for k in 0..row_words { carry[k] |= addend[4] }
   carry
+}
+
+// For each n, the five bits of 16 - n, each spread over a word.
+const addends: [[u64; 5]; lane_count] = list_addends()
+
+fn list_addends() -> [[u64; 5]; lane_count] {
+  var list = [[u64(0); 5]; lane_count]
+  for least in 0..lane_count {
+    for bit in 0..5 {
+      list[least][bit] = u64.wrap(-(((lane_count - least) >> bit) & 1))
+    }
+  }
+
+  list
 }
 
 inline fn bits_from(row: Row, start: Size) -> Row {

@@ -3,21 +3,22 @@ import ./frames { Format }
 import ./links { Capacity }
 
 const rack_count = 12
-const no_rack = u32(rack_count)
+const no_rack = u16(rack_count)
 const spare_at_first = 9
 
 data Tick { can_send: List<Bool>, spare_down: List<Int>, reach: u8 = 15 }
 
-fn Tick.meets(self, needs: Needs, data_shards: Int) -> Bool {
+fn Tick.meets(self, shape: Shape, needs: Needs, data_shards: Int) -> Bool {
   var has_home = false
-  for lane, rack in needs.racks {
+  for lane, rack in shape.racks {
     if (needs.vital >> lane) & 1 == 1 and not @can_send[rack] { return false }
-    if (needs.with_room >> lane) & 1 == 1 and not @can_send[rack] {
+    if (shape.with_room >> lane) & 1 == 1 and not @can_send[rack] {
       has_home = has_home or @spare_down[rack] >= needs.fewest_senders
     }
   }
 
-  shards = needs.racks.count(rack => @can_send[rack])
+  shards = shape.racks.count(rack => @can_send[rack])
+  if needs.is_vital_enough { return @reach >= needs.fewest_senders }
   @reach >= needs.fewest_senders
     and (shards >= data_shards or (has_home and shards >= needs.fewest_shards))
 }
@@ -36,7 +37,8 @@ test "finds the tick that testing one at a time does" {
     some(Capacity { up: u32(can_send), down: spare_at_first })
   }))
 
-  var openings = Openings(Rules { data_shards: u32(data_shards), rack_limit: 3, format }, 0, frame)
+  var openings =
+    Openings(Rules { data_shards: u32(data_shards), width: 16, rack_limit: 3, format }, 0, frame)
   var ticks = List.filled(each(1, 2, 10) * row_size, idle)
   openings.extend_to(ticks.size - 1)
 
@@ -62,19 +64,19 @@ test "finds the tick that testing one at a time does" {
 
   for _ in 0..100 {
     var racks = [no_rack; lane_count]
-    for edit rack in racks { rack = u32(rng.below(rack_count)) }
+    for edit rack in racks { rack = u16(rng.below(rack_count)) }
     racks[rng.below(lane_count)] = no_rack
+    shape = Shape { racks, with_room: u16.wrap(rng.next() & rng.next()) * u16(rng.below(2)) }
     needs = Needs {
-      racks,
       fewest_shards: u8(max(data_shards - rng.between(1, 2), 0)),
       fewest_senders: u8(rng.below(data_shards)),
-      with_room: u16.wrap(rng.next() & rng.next()) * u16(rng.below(2)),
+      is_vital_enough: rng.below(8) == 0,
       vital: u16(rng.below(2) << rng.below(lane_count)),
     }
 
     start = rng.below(ticks.size)
-    expected = ticks[start..].find_where(tick => tick.meets(needs, data_shards))
-    expect openings.first_from(start, needs)
+    expected = ticks[start..].find_where(tick => tick.meets(shape, needs, data_shards))
+    expect openings.first_from(start, shape, needs)
       == (expected.map(ahead => start + ahead) else max_ticks)
   }
 }

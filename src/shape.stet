@@ -1,22 +1,57 @@
-// A stripe as the vector planner sees it, with a lane for each shard.
+// A stripe as the vector planner sees it, with a lane for each shard. It depends only on where the
+// shards are, so it can be worked out ahead of time.
 import masks
 import ./frames { Lanes, lane_count }
 
 // The place of a shard that's missing or still arriving. It's too far back to be a helper.
-pub const unreadable: u32 = lane_count
+pub const unreadable: u8 = lane_count
+
+// A stripe in no more racks than this is planned a rack at a time.
+pub const few = 4
 
 pub data Shape {
   // A missing shard and a lane that's not in use have the rack that stands for no rack.
-  racks: Lanes,
-  // How many shards the lane's rack holds, and how many of those can be read.
-  held: Lanes,
-  readable: Lanes,
-  // How many of the rack's readable shards come before this one.
-  place: Lanes,
+  racks: [u16; lane_count] = [0; lane_count],
+  // How many of the shards in the lane's rack can be read, and how many of those come before it.
+  readable: [u8; lane_count] = [0; lane_count],
+  place: [u8; lane_count] = [0; lane_count],
+  // A bit for each rack, if there are at most 32.
+  rack_set: u32 = 0,
+  // The lanes whose racks have room for another shard.
+  with_room: u16 = 0,
+  // If there are few racks, this has a lane of each, and is padded with `first_missing`.
+  has_few: Bool = false,
+  holders: [u8; few] = [0; few],
+  first_missing: u8 = 0,
 }
 
-pub inline fn Shape.new(racks: Lanes, no_rack: u32) -> Shape {
-  // The low byte counts the lanes with the same rack, and the next those of them that are earlier.
+// The stripe has to lack a shard.
+pub inline fn Shape.fill_in(edit self, racks: Lanes, no_rack: u32, rack_limit: u32) {
+  counts = count_alike(racks)
+  var rack_set = u32(0)
+  for k in 0..lane_count {
+    @racks[k] = u16.wrap(racks[k])
+    @readable[k] = u8.wrap(counts[k])
+    @place[k] = u8.wrap(if racks[k] == no_rack { u32(unreadable) } else { counts[k] >> 8 })
+    rack_set |= u32(1) << Int(racks[k] & 31)
+  }
+
+  missing = lanes_in(racks, no_rack)
+  @rack_set = rack_set
+  @with_room = ~missing & masks.bitmask_x16(k => counts[k] & 0xFF < rack_limit)
+  @first_missing = u8(missing.trailing_zeros())
+
+  var firsts = ~missing & masks.bitmask_x16(k => counts[k] <= 0xFF)
+  @has_few = firsts.count_ones() <= few
+  if not @has_few { return }
+  for edit lane in @holders {
+    lane = u8((if firsts == 0 { missing } else { firsts }).trailing_zeros())
+    firsts &= firsts -% 1
+  }
+}
+
+// The low byte counts the lanes with the same rack, and the next those of them that are earlier.
+pub inline fn count_alike(racks: Lanes) -> Lanes {
   var counts = [u32(0); lane_count]
   for other in 0..lane_count {
     for k in 0..lane_count {
@@ -25,32 +60,38 @@ pub inline fn Shape.new(racks: Lanes, no_rack: u32) -> Shape {
     }
   }
 
-  var held = [u32(0); lane_count], place = [u32(0); lane_count]
-  for k in 0..lane_count {
-    held[k] = counts[k] & 0xFF
-    place[k] = if racks[k] == no_rack { unreadable } else { counts[k] >> 8 }
-  }
-
-  Shape { racks, held, readable: held, place }
+  counts
 }
 
 // Returns the shape in a tick when these shards are being rebuilt, so they can't be read yet.
-pub inline fn Shape.while_arriving(self, shards: u16) -> Shape {
+pub simd fn Shape.while_arriving(self, shards: u16) -> Shape {
   var readable = @readable, place = @place, left = shards
   while left != 0 {
-    shard = u32(left.trailing_zeros())
+    shard = u8(left.trailing_zeros())
     rack = @racks[shard]
     for k in 0..lane_count {
       is_alike = @racks[k] == rack
       readable[k] = if is_alike { readable[k] -% 1 } else { readable[k] }
-      place[k] = if is_alike & (u32(k) > shard) { place[k] -% 1 } else { place[k] }
-      place[k] = if u32(k) == shard { unreadable } else { place[k] }
+      place[k] = if is_alike & (u8(k) > shard) { place[k] -% 1 } else { place[k] }
+      place[k] = if u8(k) == shard { unreadable } else { place[k] }
     }
 
     left &= left - 1
   }
 
-  Shape { racks: @racks, held: @held, readable, place }
+  Shape { ..self, readable, place }
+}
+
+pub inline fn Shape.rack_lanes(self) -> Lanes {
+  var lanes = [u32(0); lane_count]
+  for k in 0..lane_count { lanes[k] = u32(@racks[k]) }
+  lanes
+}
+
+pub inline fn widened(bytes: [u8; lane_count]) -> Lanes {
+  var lanes = [u32(0); lane_count]
+  for k in 0..lane_count { lanes[k] = u32(bytes[k]) }
+  lanes
 }
 
 pub inline fn lanes_in(racks: Lanes, rack: u32) -> u16 { masks.bitmask_x16(k => racks[k] == rack) }

@@ -5,7 +5,7 @@ import cpu/simd512
 import ./frames { Lanes, lane_count, largest }
 import ./layout { Layout }
 import ./placement { Rack, nowhere }
-import ./shape { Shape, lanes_in }
+import ./shape { count_alike, lanes_in }
 
 // Stripes are searched this many at a time.
 pub const block_size = 64
@@ -54,9 +54,10 @@ simd fn fullest_rack(layout: Layout, first: Size, end: Size, no_rack: u32) -> In
   simd512.enable()
   var most = [u32(0); lane_count]
   for stripe in first..end {
-    shape = Shape(layout.lanes(stripe, no_rack), no_rack)
+    racks = layout.lanes(stripe, no_rack)
+    counts = count_alike(racks)
     for k in 0..lane_count {
-      most[k] = if shape.racks[k] == no_rack { most[k] } else { max(most[k], shape.held[k]) }
+      most[k] = if racks[k] == no_rack { most[k] } else { max(most[k], counts[k] & 0xFF) }
     }
   }
 

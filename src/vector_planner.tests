@@ -18,7 +18,7 @@ fn compare(seed: u64) -> Int {
   var links = Links(capacities), planner = Planner(rack_count), placement = Placement(code, limit)
   links.set_in_service(failed, false)
   format = Format.of(rack_count, 99) else panic("these are small")
-  rules = Rules { data_shards: u32(code.data_shards), rack_limit: u32(limit), format }
+  rules = Rules { data_shards: u32(code.data_shards), width, rack_limit: u32(limit), format }
   var in_service: List<Capacity?> = capacities.map(capacity => some(capacity)), repairs = 0
   in_service[failed] = none
   var frame = format.idle_frame(in_service)
@@ -33,29 +33,29 @@ fn compare(seed: u64) -> Int {
     while placement.needs_repair(stripe) {
       var racks = [u32(rack_count); lane_count]
       for shard, rack in placement.racks(stripe) { racks[shard] = min(u32(rack), u32(rack_count)) }
-      shape = Shape(racks, u32(rack_count)).while_arriving(arriving)
+      var whole = Shape {}, route = Route {}
+      whole.fill_in(racks, u32(rack_count), u32(limit))
+      shape = whole.while_arriving(arriving)
       choice = rules.choose(shape, frame)
       planned = planner.plan(placement, links, stripe)
       expect choice.can_start() == (planned is not none)
 
       repair = planned else break
-      started = rules.start(shape, choice, edit frame)
+      exhausted = rules.start(shape, choice, edit frame, edit route)
       links.send(repair.senders, repair.destination)
       placement.place(stripe, repair.shard, repair.destination)
       arriving |= 1 << repair.shard
       repairs += 1
 
-      expect rules.destination(choice) == repair.destination
-      expect choice.sender_count() == repair.senders.size
-      expect started.own_helpers
-        == repair.helpers.count(helper => helper.rack == repair.destination)
-      expect started.exhausted.count_ones()
-        == repair.senders.count(rack => links.spare_up(rack) == 0)
+      expect route.destination == repair.destination and shape.first_missing == repair.shard
+      expect route.sender_count == repair.senders.size
+      expect route.own_helpers == repair.helpers.count(helper => helper.rack == repair.destination)
+      expect exhausted.count_ones() == repair.senders.count(rack => links.spare_up(rack) == 0)
       helpers = ([repair.destination] + repair.senders).flat_map(
         rack => repair.helpers.filter(helper => helper.rack == rack)
       )
-      for at, helper in helpers { expect started.order[helper.shard] == at }
-      expect started.order.count(at => at < code.data_shards) == code.data_shards
+      for at, helper in helpers { expect route.order[helper.shard] == at }
+      expect route.order.count(at => at < code.data_shards) == code.data_shards
       for rack in 0..rack_count {
         if rack == failed { continue }
         expect frame[rack] / format.unit() == links.spare_up(Rack(rack))

@@ -1,0 +1,204 @@
+// The links of every tick in a window, and the search for the first tick that a repair fits in.
+import hint
+import cpu/simd512
+import ./ceilings { Ceilings }
+import ./frames { lane_count, largest }
+import ./openings { Needs, Openings, max_ticks }
+import ./shape { Shape }
+import ./vector_planner { Route, Rules }
+
+// A window's ticks count from 0, and this is none of them.
+pub const no_tick: u16 = max_ticks
+
+// The last tick in which a stripe had a repair, and the shards that arrive in it.
+pub data Arrival { tick: u16 = 0, shards: u16 = 0 }
+
+// A stripe's next repair, waiting for a tick.
+pub data Request { shape: Shape = Shape {}, needs: Needs = Needs {}, last: Arrival = Arrival {} }
+
+data Tick { open_uplinks: u16, reach: u8 = lane_count - 1 }
+
+pub type Timetable {
+  rules: Rules,
+  // No repair has fewer senders, so a tick that can't supply that many is spent.
+  pub readonly fewest_senders: u8,
+  length: Size,
+  idle_frame: List<u32>,
+  idle_tick: Tick,
+  // The ticks that have a repair, and then one that doesn't, unless the window is full.
+  ticks: List<Tick> = [],
+  frames: List<u32> = [],
+  pub readonly first_unspent: Size = 0,
+  pub readonly openings: Openings,
+  ceilings: Ceilings,
+  pub readonly failed_tries: Int = 0,
+}
+
+// No rack holds more of a stripe than `most_held`.
+pub fn Timetable.new(rules: Rules, idle_frame: [u32], length: Size, most_held: Int) -> Timetable {
+  require 1 <= length <= max_ticks
+
+  from_afar = max(Int(rules.data_shards) - (Int(rules.rack_limit) - 1), 0)
+  fewest_senders = u8(from_afar.ceil_div(most_held))
+  open_uplinks = idle_frame[..rules.format.stride].count(key => key >= rules.format.unit())
+  var timetable = Timetable {
+    rules,
+    fewest_senders,
+    length,
+    idle_frame,
+    idle_tick: Tick { open_uplinks: u16(open_uplinks) },
+    openings: Openings(rules, fewest_senders, idle_frame),
+    ceilings: Ceilings(rules.format.frame_size()),
+  }
+
+  timetable.add_tick()
+  timetable
+}
+
+pub fn Timetable.tick_count(self) -> Size { @ticks.size }
+
+pub fn Timetable.is_spent(self) -> Bool { @first_unspent == @ticks.size }
+
+fn Timetable.add_tick(edit self) {
+  hint.no_inline()
+  @openings.extend_to(@ticks.size)
+  @ceilings.note_new_tick(@ticks.size)
+  @ticks.push(@idle_tick)
+  @frames.extend(@idle_frame)
+}
+
+// Starts each repair in turn in the first tick that it fits in. `ticks` has the earliest that each
+// may fit in, and is left with the one that it got, or `no_tick`.
+pub simd fn Timetable.fit_all(
+  edit self,
+  requests: [Request],
+  edit ticks: [u16],
+  edit routes: [Route],
+) {
+  simd512.enable()
+  for at, request in requests {
+    if ticks[at] == no_tick { continue }
+    requests.prefetch(at + 6)
+
+    start = max(Int(ticks[at]), @first_unspent)
+    tick = @openings.first_in_row(start, request.shape, request.needs)
+    ticks[at] = if tick < @ticks.size and @try_tick(tick, request, edit routes[at]) {
+      u16(tick)
+    } else {
+      @fit_later(
+        if tick < max_ticks { tick + 1 } else { openings.next_row(start) },
+        request,
+        edit routes[at],
+      )
+    }
+  }
+}
+
+simd fn Timetable.fit_later(edit self, start: Size, request: Request, edit route: Route) -> u16 {
+  hint.no_inline()
+  simd512.enable()
+  var tick = start
+  while tick < @ticks.size {
+    tick = @openings.first_from(max(tick, @first_unspent), request.shape, request.needs)
+    if tick >= @ticks.size { break }
+    if @try_tick(tick, request, edit route) { return u16(tick) }
+
+    rules = @rules
+    tick =
+      @ceilings.first_from(tick + 1, @frames, ceiling => can_start(rules, request.shape, ceiling))
+  }
+
+  no_tick
+}
+
+simd fn can_start(rules: Rules, shape: Shape, frame: [u32]) -> Bool {
+  hint.no_inline()
+  simd512.enable()
+  rules.choose(shape, frame).can_start()
+}
+
+inline fn Timetable.try_tick(edit self, tick: Size, request: Request, edit route: Route) -> Bool {
+  if request.last.shards != 0 and tick == request.last.tick {
+    return @try_shape(tick, request.shape.while_arriving(request.last.shards), edit route)
+  }
+
+  @try_shape(tick, request.shape, edit route)
+}
+
+simd fn Timetable.try_shape(edit self, tick: Size, shape: Shape, edit route: Route) -> Bool {
+  hint.no_inline()
+  simd512.enable()
+  format = @rules.format
+  edit frame = @frames.chunk(tick, format.frame_size())
+  choice = @rules.choose(shape, frame)
+  if not choice.can_start() {
+    @failed_tries += 1
+    @update_reach(tick)
+    return false
+  }
+
+  exhausted = @rules.start(shape, choice, edit frame, edit route)
+  is_silent = frame[route.destination] < format.unit()
+  @ceilings.note_change(tick)
+  if tick + 1 == @ticks.size and @ticks.size < @length { @add_tick() }
+  if @rules.rack_limit > 1 and is_silent { @note_silent(tick, route.destination) }
+  if exhausted != 0 { @close_uplinks(tick, shape, exhausted) }
+  true
+}
+
+fn Timetable.close_uplinks(edit self, tick: Size, shape: Shape, lanes: u16) {
+  hint.no_inline()
+  var left = lanes
+  while left != 0 {
+    rack = shape.racks[left.trailing_zeros()]
+    @openings.close_uplink(tick, rack)
+    if @rules.rack_limit > 1 { @note_silent(tick, rack) }
+    @ticks[tick].open_uplinks -= 1
+    left &= left - 1
+  }
+
+  // Otherwise the reach is left overstated until a try fails.
+  if @ticks[tick].open_uplinks <= @fewest_senders { @update_reach(tick) }
+}
+
+fn Timetable.note_silent(edit self, tick: Size, rack: Int) {
+  hint.no_inline()
+  format = @rules.format
+  downlink = @frames[tick * format.frame_size() + format.stride + rack]
+  @openings.note_silent(tick, rack, downlink >> format.tag_bits)
+}
+
+simd fn Timetable.update_reach(edit self, tick: Size) {
+  hint.no_inline()
+  simd512.enable()
+  format = @rules.format
+  frame = @frames.chunk(tick, format.frame_size())
+  var to_open = [u32(0); lane_count], to_silent = [u32(0); lane_count]
+  for at in 0..format.stride by lane_count {
+    ups = frame[at..at + lane_count]
+    downs = frame[format.stride + at..format.stride + at + lane_count]
+    for k in 0..lane_count {
+      is_open = ups[k] >= format.unit()
+      to_open[k] = if is_open { max(to_open[k], downs[k]) } else { to_open[k] }
+      to_silent[k] = if is_open { to_silent[k] } else { max(to_silent[k], downs[k]) }
+    }
+  }
+
+  // A destination isn't one of its own senders.
+  open = Int(@ticks[tick].open_uplinks)
+  silent = min(min(Int(largest(to_silent) >> format.tag_bits), open), lane_count - 1)
+  other = min(min(Int(largest(to_open) >> format.tag_bits), open - 1), lane_count - 1)
+  reach = u8(max(silent, other))
+  before = replace(edit @ticks[tick].reach, reach)
+  @openings.lower_reach(tick, before, reach)
+  if reach >= @fewest_senders or before < @fewest_senders { return }
+
+  // A spent tick's uplinks would only blur the summary.
+  for rack, key in frame[..format.rack_count] {
+    if key >= format.unit() { @openings.close_uplink(tick, rack) }
+  }
+
+  while @ticks.get(@first_unspent) is some(next) and next.reach < @fewest_senders {
+    @first_unspent += 1
+  }
+}
