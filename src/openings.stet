@@ -110,23 +110,34 @@ pub fn Openings.lower_reach(edit self, tick: Size, before: u8, after: u8) {
   for senders in after..before { @clear(tick, @facts.reach(senders + 1)) }
 }
 
-// Call this when a rack falls silent, and whenever a silent one receives.
-pub fn Openings.note_silent(edit self, tick: Size, rack: Int, spare_down: u32) {
-  for senders in @facts.first_silent..@facts.data_shards {
-    fact = @facts.silent(senders, rack)
-    if senders <= spare_down { @set(tick, fact) } else { @clear(tick, fact) }
+// A rack that's just fallen silent can receive from this many senders.
+pub inline fn Openings.note_silent(edit self, tick: Size, rack: Int, spare_down: u32) {
+  var senders = @facts.first_silent
+  while senders < @facts.data_shards and senders <= spare_down {
+    @set(tick, @facts.silent(senders, rack))
+    senders += 1
   }
 }
 
-inline fn Openings.clear(edit self, tick: Size, fact: Int) {
+// Call this whenever a silent rack receives.
+pub inline fn Openings.lower_silent(edit self, tick: Size, rack: Int, spare_down: u32) {
+  var senders = @facts.data_shards
+  while senders > @facts.first_silent and senders - 1 > spare_down {
+    senders -= 1
+    @clear(tick, @facts.silent(senders, rack))
+  }
+}
+
+// Callers' loops are short, and would only be slowed by what the compiler hoists out of these.
+fn Openings.clear(edit self, tick: Size, fact: Int) {
+  hint.no_inline()
   edit word = @rows[tick / row_size * @idle.size + fact][tick / 64 % row_words]
   word &= ~(u64(1) << (tick % 64))
-  if word == 0 {
-    @summary[fact][tick / 64 / 64] &= ~(u64(1) << (tick / 64 % 64))
-  }
+  @summary[fact][tick / 64 / 64] &= ~(u64(word == 0) << (tick / 64 % 64))
 }
 
-inline fn Openings.set(edit self, tick: Size, fact: Int) {
+fn Openings.set(edit self, tick: Size, fact: Int) {
+  hint.no_inline()
   @rows[tick / row_size * @idle.size + fact][tick / 64 % row_words] |= u64(1) << (tick % 64)
   @summary[fact][tick / 64 / 64] |= u64(1) << (tick / 64 % 64)
 }
@@ -161,7 +172,12 @@ pub simd fn Openings.first_in_row(self, start: Size, shape: Shape, needs: Needs)
   words = nonzero_words(met)
   if words == 0 { return max_ticks }
   word = words.trailing_zeros()
-  row * row_size + word * 64 + met[word].trailing_zeros()
+
+  // Reading one word of a whole row's upper half would stall.
+  var halves = [[u64(0); 4]; 2]
+  for k in 0..4 { halves[0][k] = met[k] }
+  for k in 0..4 { halves[1][k] = met[4 + k] }
+  row * row_size + word * 64 + halves[word / 4][word % 4].trailing_zeros()
 }
 
 pub inline fn next_row(tick: Size) -> Size { (tick / row_size + 1) * row_size }

@@ -50,9 +50,10 @@ test "finds the tick that testing one at a time does" {
       if (closed >> rack) & 1 == 0 and rng.below(4) > 0 { continue }
       tick.can_send[rack] = false
       openings.close_uplink(at, rack)
+      if idle.can_send[rack] { openings.note_silent(at, rack, spare_at_first) }
       for _ in 0..2 {
         tick.spare_down[rack] = rng.between(0, tick.spare_down[rack])
-        openings.note_silent(at, rack, u32(tick.spare_down[rack]))
+        openings.lower_silent(at, rack, u32(tick.spare_down[rack]))
       }
     }
 

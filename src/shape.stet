@@ -19,36 +19,50 @@ pub data Shape {
   rack_set: u32 = 0,
   // The lanes whose racks have room for another shard.
   with_room: u16 = 0,
-  // If there are few racks, this has a lane of each, and is padded with `first_missing`.
+  // If there are few racks, this has a lane of each in 4 bits, and is padded with `first_missing`.
   has_few: Bool = false,
-  holders: [u8; few] = [0; few],
+  holders: u16 = 0,
   first_missing: u8 = 0,
 }
 
-// The stripe has to lack a shard.
-pub inline fn Shape.fill_in(edit self, racks: Lanes, no_rack: u32, rack_limit: u32) {
-  counts = count_alike(racks)
-  var rack_set = u32(0)
+// The stripe has to lack a shard. `counts` is what `count_alike` gives for its racks.
+pub inline fn Shape.new(racks: Lanes, counts: Lanes, no_rack: u32, rack_limit: u32) -> Shape {
+  var narrow = [u16(0); lane_count], readable = [u8(0); lane_count], place = [u8(0); lane_count]
   for k in 0..lane_count {
-    @racks[k] = u16.wrap(racks[k])
-    @readable[k] = u8.wrap(counts[k])
-    @place[k] = u8.wrap(if racks[k] == no_rack { u32(unreadable) } else { counts[k] >> 8 })
-    rack_set |= u32(1) << Int(racks[k] & 31)
+    narrow[k] = u16.wrap(racks[k])
+    readable[k] = u8.wrap(counts[k])
+    place[k] = u8.wrap(if racks[k] == no_rack { u32(unreadable) } else { counts[k] >> 8 })
+  }
+
+  var rack_set = u32(0)
+  if no_rack < 32 {
+    for k in 0..lane_count { rack_set |= u32(1) << Int(racks[k] & 31) }
   }
 
   missing = lanes_in(racks, no_rack)
-  @rack_set = rack_set
-  @with_room = ~missing & masks.bitmask_x16(k => counts[k] & 0xFF < rack_limit)
-  @first_missing = u8(missing.trailing_zeros())
+  first_missing = missing.trailing_zeros()
+  var firsts = ~missing & masks.bitmask_x16(k => counts[k] <= 0xFF), holders = 0
+  has_few = firsts.count_ones() <= few
+  if has_few {
+    for holder in 0..few {
+      holders |= (if firsts == 0 { first_missing } else { firsts.trailing_zeros() }) << (4 * holder)
+      firsts &= firsts -% 1
+    }
+  }
 
-  var firsts = ~missing & masks.bitmask_x16(k => counts[k] <= 0xFF)
-  @has_few = firsts.count_ones() <= few
-  if not @has_few { return }
-  for edit lane in @holders {
-    lane = u8((if firsts == 0 { missing } else { firsts }).trailing_zeros())
-    firsts &= firsts -% 1
+  Shape {
+    racks: narrow,
+    readable,
+    place,
+    rack_set,
+    with_room: ~missing & masks.bitmask_x16(k => counts[k] & 0xFF < rack_limit),
+    has_few,
+    holders: u16(holders),
+    first_missing: u8(first_missing),
   }
 }
+
+pub inline fn Shape.holder(self, number: Int) -> Int { Int(@holders >> (4 * number)) & 15 }
 
 // The low byte counts the lanes with the same rack, and the next those of them that are earlier.
 pub inline fn count_alike(racks: Lanes) -> Lanes {

@@ -138,10 +138,13 @@ simd fn Timetable.try_shape(edit self, tick: Size, shape: Shape, edit route: Rou
   }
 
   exhausted = @rules.start(shape, choice, edit frame, edit route)
-  is_silent = frame[route.destination] < format.unit()
+  is_silent = @rules.rack_limit > 1 and frame[route.destination] < format.unit()
   @ceilings.note_change(tick)
   if tick + 1 == @ticks.size and @ticks.size < @length { @add_tick() }
-  if @rules.rack_limit > 1 and is_silent { @note_silent(tick, route.destination) }
+  if is_silent {
+    @openings.lower_silent(tick, route.destination, @spare_down(tick, route.destination))
+  }
+
   if exhausted != 0 { @close_uplinks(tick, shape, exhausted) }
   true
 }
@@ -152,7 +155,7 @@ fn Timetable.close_uplinks(edit self, tick: Size, shape: Shape, lanes: u16) {
   while left != 0 {
     rack = shape.racks[left.trailing_zeros()]
     @openings.close_uplink(tick, rack)
-    if @rules.rack_limit > 1 { @note_silent(tick, rack) }
+    @openings.note_silent(tick, rack, @spare_down(tick, rack))
     @ticks[tick].open_uplinks -= 1
     left &= left - 1
   }
@@ -161,11 +164,9 @@ fn Timetable.close_uplinks(edit self, tick: Size, shape: Shape, lanes: u16) {
   if @ticks[tick].open_uplinks <= @fewest_senders { @update_reach(tick) }
 }
 
-fn Timetable.note_silent(edit self, tick: Size, rack: Int) {
-  hint.no_inline()
+inline fn Timetable.spare_down(self, tick: Size, rack: Int) -> u32 {
   format = @rules.format
-  downlink = @frames[tick * format.frame_size() + format.stride + rack]
-  @openings.note_silent(tick, rack, downlink >> format.tag_bits)
+  @frames[tick * format.frame_size() + format.stride + rack] >> format.tag_bits
 }
 
 simd fn Timetable.update_reach(edit self, tick: Size) {

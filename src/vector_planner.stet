@@ -35,19 +35,16 @@ pub inline fn Rules.choose(self, shape: Shape, frame: [u32]) -> Choice {
   downs = frame[@format.stride..2 * @format.stride]
   racks = shape.rack_lanes()
   readable = widened(shape.readable)
+  place = widened(shape.place)
 
   var uplinks = [u32(0); lane_count], keys = [u32(0); lane_count], counted = [u32(0); lane_count]
   for k in 0..lane_count { uplinks[k] = ups[racks[k]] }
   for k in 0..lane_count {
     keys[k] = if uplinks[k] >= unit { uplinks[k] | (readable[k] <<% key_bits) } else { 0 }
-    counted[k] = if shape.place[k] < unreadable { keys[k] } else { 0 }
+    counted[k] = if place[k] < unreadable { keys[k] } else { 0 }
   }
 
-  ranks = if shape.has_few {
-    rank_by_racks(keys, shape.holders)
-  } else {
-    @rank_by_shards(keys, counted)
-  }
+  ranks = if shape.has_few { rank_by_racks(keys, shape) } else { @rank_by_shards(keys, counted) }
 
   is_enough = masks.bitmask_x16(k => counted[k] != 0).count_ones() >= needed
   firsts = masks.bitmask_x16(k => shape.place[k] == 0)
@@ -91,12 +88,13 @@ pub inline fn Rules.choose(self, shape: Shape, frame: [u32]) -> Choice {
   Choice { score, uplinks, keys, ranks }
 }
 
-inline fn rank_by_racks(keys: Lanes, holders: [u8; few]) -> Lanes {
+inline fn rank_by_racks(keys: Lanes, shape: Shape) -> Lanes {
   var ranks = [u32(0); lane_count]
   for holder in 0..few {
-    key = keys[holders[holder]]
+    lane = shape.holder(holder)
+    shards = u32(shape.readable[lane])
     for k in 0..lane_count {
-      ranks[k] = if key > keys[k] { ranks[k] +% (key >> key_bits) } else { ranks[k] }
+      ranks[k] = if keys[lane] > keys[k] { ranks[k] +% shards } else { ranks[k] }
     }
   }
 
@@ -210,14 +208,26 @@ pub inline fn Rules.start(
     uplinks[k] = if sends { uplinks[k] -% unit } else { uplinks[k] }
   }
 
+  sending = masks.bitmask_x16(k => (ranks[k] < @data_shards) & (racks[k] != destination))
   if masks.bitmask_x16(k => uplinks[k] > choice.uplinks[k]) != 0 { panic("an uplink is full") }
   edit ups = frame[..@format.stride]
+  firsts = masks.bitmask_x16(k => shape.place[k] == 0)
   if shape.has_few {
+    // A lane that's only padding never sends.
     for holder in 0..few {
-      ups[shape.racks[shape.holders[holder]]] = uplinks[shape.holders[holder]]
+      lane = shape.holder(holder)
+      ups[shape.racks[lane]] -= ((u32(sending) >> lane) & 1) << @format.tag_bits
     }
   } else {
-    for shard in 0..@width { ups[shape.racks[shard]] = uplinks[shard] }
+    // Reading one lane of a whole vector's upper half would stall.
+    var low = [u32(0); 8], high = [u32(0); 8]
+    for k in 0..8 { low[k] = uplinks[k] }
+    for k in 0..8 { high[k] = uplinks[8 + k] }
+    for k in 0..8 { ups[shape.racks[k]] = low[k] }
+    for k in 0..8 {
+      if 8 + k >= @width { break }
+      ups[shape.racks[8 + k]] = high[k]
+    }
   }
 
   // The downlinks are read a vector at a time, which stalls unless they're written that way too.
@@ -235,6 +245,5 @@ pub inline fn Rules.start(
   route.destination = u16(destination)
   route.sender_count = u8(sender_count)
   route.own_helpers = u8(min(own, @data_shards))
-  masks.bitmask_x16(k => (uplinks[k] < unit) & (uplinks[k] != choice.uplinks[k]))
-    & masks.bitmask_x16(k => shape.place[k] == 0)
+  sending & firsts & masks.bitmask_x16(k => uplinks[k] < unit)
 }

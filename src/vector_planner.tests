@@ -2,6 +2,7 @@ import random
 import ./links { Capacity, Links }
 import ./placement { Code, Placement, Rack, nowhere }
 import ./planner { Planner }
+import ./shape { count_alike }
 
 // Plans the repairs of one tick both ways, each on its own record of the links.
 fn compare(seed: u64) -> Int {
@@ -33,9 +34,8 @@ fn compare(seed: u64) -> Int {
     while placement.needs_repair(stripe) {
       var racks = [u32(rack_count); lane_count]
       for shard, rack in placement.racks(stripe) { racks[shard] = min(u32(rack), u32(rack_count)) }
-      var whole = Shape {}, route = Route {}
-      whole.fill_in(racks, u32(rack_count), u32(limit))
-      shape = whole.while_arriving(arriving)
+      var route = Route {}
+      shape = Shape(racks, count_alike(racks), u32(rack_count), u32(limit)).while_arriving(arriving)
       choice = rules.choose(shape, frame)
       planned = planner.plan(placement, links, stripe)
       expect choice.can_start() == (planned is not none)

@@ -10,12 +10,13 @@
 import hint
 import parallel
 import cpu/simd512
+import ./frames { lane_count }
 import ./journal { Journal }
 import ./openings { Needs, Openings }
 import ./placement { Rack }
 import ./planner { Helper, Repair }
 import ./samples { Sampler }
-import ./shape { Shape }
+import ./shape { Shape, count_alike }
 import ./stripes { Stripes, block_size }
 import ./timetable { Arrival, Request, Timetable, no_tick }
 import ./vector_planner { Route, Rules }
@@ -195,11 +196,15 @@ simd fn Outlook.make_requests(
   simd512.enable()
   for at, (stripe, last) in chosen {
     edit request = requests[at]
-    request.shape.fill_in(stripes.racks(stripe), u32(rules.format.rack_count), rules.rack_limit)
-    request.needs = Needs.of(request.shape, margin, rules, @fewest_senders)
+    racks = stripes.racks(stripe)
+    counts = if stripes.most_held == 1 { [u32(1); lane_count] } else { count_alike(racks) }
+    shape = Shape(racks, counts, u32(rules.format.rack_count), rules.rack_limit)
+    request.shape = shape
+    request.needs = Needs.of(shape, margin, rules, @fewest_senders)
     request.last = last
-    ticks[at] = @earliest(request)
   }
+
+  for at in 0..chosen.size { ticks[at] = @earliest(requests[at]) }
 }
 
 inline fn Outlook.earliest(self, request: Request) -> u16 {
