@@ -8,9 +8,9 @@ import ./placement { Rack }
 import ./printer { Planned }
 import ./samples { Sampler }
 import ./scenario { Change, Scenario }
+import ./shape { Rules }
 import ./stripes { Stripes, block_size }
 import ./triage { Midway, Step }
-import ./vector_planner { Rules }
 import ./window { Tally }
 
 pub data Budget {

@@ -8,8 +8,7 @@ import hint
 import masks
 import cpu/simd512
 import ./frames { lane_count }
-import ./shape { Shape, unreadable }
-import ./vector_planner { Rules }
+import ./shape { Rules, Shape, unreadable }
 
 const row_words = 8
 const row_size = 64 * row_words
@@ -23,23 +22,17 @@ pub data Needs {
   // destination is a *silent* holder, which is one that can't, then this many may do.
   fewest_shards: u8 = 0,
   fewest_senders: u8 = 0,
-  // A lane of each rack that it can't do without, and whether those alone have enough shards.
-  vital: u16 = 0,
-  is_vital_enough: Bool = false,
 }
 
 // No repair of any stripe has fewer than `fewest_senders`.
-pub inline fn Needs.of(shape: Shape, margin: u8, rules: Rules, fewest_senders: u8) -> Needs {
+pub inline fn Needs.of(shape: Shape, rules: Rules, fewest_senders: u8) -> Needs {
   present = masks.bitmask_x16(k => shape.place[k] < unreadable)
   firsts = masks.bitmask_x16(k => shape.place[k] == 0)
-  vital = present & ~shape.with_room & masks.bitmask_x16(k => shape.readable[k] > margin)
   at_home = min(shape.with_room.count_ones(), Int(rules.rack_limit) - 1)
   from_afar = max(Int(rules.data_shards) - at_home, 0)
   Needs {
     fewest_shards: u8(from_afar),
     fewest_senders: u8(max(from_afar - (present & ~firsts).count_ones(), Int(fewest_senders))),
-    vital: vital & firsts,
-    is_vital_enough: vital.count_ones() >= rules.data_shards,
   }
 }
 
@@ -183,14 +176,14 @@ pub simd fn Openings.first_in_row(self, start: Size, shape: Shape, needs: Needs)
 pub inline fn next_row(tick: Size) -> Size { (tick / row_size + 1) * row_size }
 
 inline fn Facts.meet(self, rows: [Row], shape: Shape, needs: Needs) -> Row {
-  var allowed = rows[@reach(needs.fewest_senders)], vital = needs.vital
+  var allowed = rows[@reach(needs.fewest_senders)], vital = shape.vital
   while vital != 0 {
     sends = rows[shape.racks[vital.trailing_zeros()]]
     for k in 0..row_words { allowed[k] &= sends[k] }
     vital &= vital - 1
   }
 
-  if needs.is_vital_enough { return allowed }
+  if shape.is_forced { return allowed }
 
   // The count of the first 15 lanes is added up in binary, and the last is carried in below.
   nothing: Row = [0; row_words]

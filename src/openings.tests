@@ -11,14 +11,14 @@ data Tick { can_send: List<Bool>, spare_down: List<Int>, reach: u8 = 15 }
 fn Tick.meets(self, shape: Shape, needs: Needs, data_shards: Int) -> Bool {
   var has_home = false
   for lane, rack in shape.racks {
-    if (needs.vital >> lane) & 1 == 1 and not @can_send[rack] { return false }
+    if (shape.vital >> lane) & 1 == 1 and not @can_send[rack] { return false }
     if (shape.with_room >> lane) & 1 == 1 and not @can_send[rack] {
       has_home = has_home or @spare_down[rack] >= needs.fewest_senders
     }
   }
 
   shards = shape.racks.count(rack => @can_send[rack])
-  if needs.is_vital_enough { return @reach >= needs.fewest_senders }
+  if shape.is_forced { return @reach >= needs.fewest_senders }
   @reach >= needs.fewest_senders
     and (shards >= data_shards or (has_home and shards >= needs.fewest_shards))
 }
@@ -67,12 +67,16 @@ test "finds the tick that testing one at a time does" {
     var racks = [no_rack; lane_count]
     for edit rack in racks { rack = u16(rng.below(rack_count)) }
     racks[rng.below(lane_count)] = no_rack
-    shape = Shape { racks, with_room: u16.wrap(rng.next() & rng.next()) * u16(rng.below(2)) }
+    shape = Shape {
+      racks,
+      with_room: u16.wrap(rng.next() & rng.next()) * u16(rng.below(2)),
+      vital: u16(rng.below(2) << rng.below(lane_count)),
+      is_forced: rng.below(8) == 0,
+    }
+
     needs = Needs {
       fewest_shards: u8(max(data_shards - rng.between(1, 2), 0)),
       fewest_senders: u8(rng.below(data_shards)),
-      is_vital_enough: rng.below(8) == 0,
-      vital: u16(rng.below(2) << rng.below(lane_count)),
     }
 
     start = rng.below(ticks.size)

@@ -1,13 +1,17 @@
 // A stripe as the vector planner sees it, with a lane for each shard. It depends only on where the
 // shards are, so it can be worked out ahead of time.
 import masks
-import ./frames { Lanes, lane_count }
+import ./frames { Format, Lanes, lane_count }
 
 // The place of a shard that's missing or still arriving. It's too far back to be a helper.
 pub const unreadable: u8 = lane_count
 
-// A stripe in no more racks than this is planned a rack at a time.
-pub const few = 4
+pub data Rules {
+  data_shards: u32 where 1 <= it < lane_count,
+  width: Int where 2 <= it <= lane_count,
+  rack_limit: u32 where 1 <= it <= lane_count,
+  format: Format,
+}
 
 pub data Shape {
   // A missing shard and a lane that's not in use have the rack that stands for no rack.
@@ -15,18 +19,20 @@ pub data Shape {
   // How many of the shards in the lane's rack can be read, and how many of those come before it.
   readable: [u8; lane_count] = [0; lane_count],
   place: [u8; lane_count] = [0; lane_count],
-  // A bit for each rack, if there are at most 32.
-  rack_set: u32 = 0,
+  // If there are at most 32 racks, this has a bit for the rack of each of `barred_lanes()`.
+  barred_racks: u32 = 0,
   // The lanes whose racks have room for another shard.
   with_room: u16 = 0,
-  // If there are few racks, this has a lane of each in 4 bits, and is padded with `first_missing`.
-  has_few: Bool = false,
-  holders: u16 = 0,
+  // A lane of each rack that has to send, since it's full and the rest have too few without it.
+  vital: u16 = 0,
+  // Whether those racks have enough by themselves. Then they're the senders for any destination.
+  is_forced: Bool = false,
   first_missing: u8 = 0,
 }
 
-// The stripe has to lack a shard. `counts` is what `count_alike` gives for its racks.
-pub inline fn Shape.new(racks: Lanes, counts: Lanes, no_rack: u32, rack_limit: u32) -> Shape {
+// `counts` is what `count_alike` gives for the racks.
+pub inline fn Shape.new(racks: Lanes, counts: Lanes, margin: u32, rules: Rules) -> Shape {
+  no_rack = u32(rules.format.rack_count)
   var narrow = [u16(0); lane_count], readable = [u8(0); lane_count], place = [u8(0); lane_count]
   for k in 0..lane_count {
     narrow[k] = u16.wrap(racks[k])
@@ -34,35 +40,41 @@ pub inline fn Shape.new(racks: Lanes, counts: Lanes, no_rack: u32, rack_limit: u
     place[k] = u8.wrap(if racks[k] == no_rack { u32(unreadable) } else { counts[k] >> 8 })
   }
 
-  var rack_set = u32(0)
-  if no_rack < 32 {
-    for k in 0..lane_count { rack_set |= u32(1) << Int(racks[k] & 31) }
-  }
-
   missing = lanes_in(racks, no_rack)
-  first_missing = missing.trailing_zeros()
-  var firsts = ~missing & masks.bitmask_x16(k => counts[k] <= 0xFF), holders = 0
-  has_few = firsts.count_ones() <= few
-  if has_few {
-    for holder in 0..few {
-      holders |= (if firsts == 0 { first_missing } else { firsts.trailing_zeros() }) << (4 * holder)
-      firsts &= firsts -% 1
-    }
-  }
-
+  with_room = ~missing & masks.bitmask_x16(k => counts[k] & 0xFF < rules.rack_limit)
+  vital = ~missing & ~with_room & masks.bitmask_x16(k => counts[k] & 0xFF > margin)
+  is_forced = vital.count_ones() >= rules.data_shards
   Shape {
     racks: narrow,
     readable,
     place,
-    rack_set,
-    with_room: ~missing & masks.bitmask_x16(k => counts[k] & 0xFF < rack_limit),
-    has_few,
-    holders: u16(holders),
-    first_missing: u8(first_missing),
+    barred_racks: if no_rack < 32 {
+      rack_set(racks, barred_lanes(is_forced, with_room))
+    } else {
+      0
+    },
+    with_room,
+    vital: vital & masks.bitmask_x16(k => counts[k] <= 0xFF),
+    is_forced,
+    first_missing: u8(missing.trailing_zeros()),
   }
 }
 
-pub inline fn Shape.holder(self, number: Int) -> Int { Int(@holders >> (4 * number)) & 15 }
+// The lanes whose racks are left out when the planner looks for the freest downlink. Unless the
+// senders are forced, a holder may need fewer than other racks, so it's considered separately.
+pub inline fn Shape.barred_lanes(self) -> u16 { barred_lanes(@is_forced, @with_room) }
+
+inline fn barred_lanes(is_forced: Bool, with_room: u16) -> u16 { ~(with_room * u16(is_forced)) }
+
+inline fn rack_set(racks: Lanes, lanes: u16) -> u32 {
+  var bits = [u32(0); lane_count], set = u32(0)
+  for k in 0..lane_count {
+    bits[k] = if u32(lanes) & (u32(1) << k) != 0 { u32(1) << Int(racks[k] & 31) } else { 0 }
+  }
+
+  for k in 0..lane_count { set |= bits[k] }
+  set
+}
 
 // The low byte counts the lanes with the same rack, and the next those of them that are earlier.
 pub inline fn count_alike(racks: Lanes) -> Lanes {
@@ -93,7 +105,8 @@ pub simd fn Shape.while_arriving(self, shards: u16) -> Shape {
     left &= left - 1
   }
 
-  Shape { ..self, readable, place }
+  barred_racks = rack_set(@rack_lanes(), barred_lanes(false, @with_room))
+  Shape { ..self, readable, place, barred_racks, is_forced: false }
 }
 
 pub inline fn Shape.rack_lanes(self) -> Lanes {

@@ -4,8 +4,8 @@ import cpu/simd512
 import ./ceilings { Ceilings }
 import ./frames { lane_count, largest }
 import ./openings { Needs, Openings, max_ticks }
-import ./shape { Shape }
-import ./vector_planner { Route, Rules }
+import ./shape { Rules, Shape }
+import ./vector_planner { Route }
 
 // A window's ticks count from 0, and this is none of them.
 pub const no_tick: u16 = max_ticks
@@ -114,7 +114,7 @@ simd fn Timetable.fit_later(edit self, start: Size, request: Request, edit route
 simd fn can_start(rules: Rules, shape: Shape, frame: [u32]) -> Bool {
   hint.no_inline()
   simd512.enable()
-  rules.choose(shape, frame).can_start()
+  vector_planner.can_start(rules, shape, frame)
 }
 
 inline fn Timetable.try_tick(edit self, tick: Size, request: Request, edit route: Route) -> Bool {
@@ -122,29 +122,47 @@ inline fn Timetable.try_tick(edit self, tick: Size, request: Request, edit route
     return @try_shape(tick, request.shape.while_arriving(request.last.shards), edit route)
   }
 
+  if request.shape.is_forced { return @try_forced(tick, request.shape, edit route) }
   @try_shape(tick, request.shape, edit route)
 }
 
 simd fn Timetable.try_shape(edit self, tick: Size, shape: Shape, edit route: Route) -> Bool {
   hint.no_inline()
   simd512.enable()
-  format = @rules.format
-  edit frame = @frames.chunk(tick, format.frame_size())
-  choice = @rules.choose(shape, frame)
-  if not choice.can_start() {
+  edit frame = @frames.chunk(tick, @rules.format.frame_size())
+  exhausted = vector_planner.start(@rules, shape, edit frame, edit route)
+  @note_try(tick, shape, route.destination, exhausted)
+}
+
+simd fn Timetable.try_forced(edit self, tick: Size, shape: Shape, edit route: Route) -> Bool {
+  hint.no_inline()
+  simd512.enable()
+  edit frame = @frames.chunk(tick, @rules.format.frame_size())
+  exhausted = vector_planner.start_forced(@rules, shape, edit frame, edit route)
+  @note_try(tick, shape, route.destination, exhausted)
+}
+
+// Returns whether the repair started.
+inline fn Timetable.note_try(
+  edit self,
+  tick: Size,
+  shape: Shape,
+  destination: Int,
+  outcome: u16?,
+) -> Bool {
+  exhausted = outcome else {
     @failed_tries += 1
     @update_reach(tick)
     return false
   }
 
-  exhausted = @rules.start(shape, choice, edit frame, edit route)
-  is_silent = @rules.rack_limit > 1 and frame[route.destination] < format.unit()
-  @ceilings.note_change(tick)
-  if tick + 1 == @ticks.size and @ticks.size < @length { @add_tick() }
-  if is_silent {
-    @openings.lower_silent(tick, route.destination, @spare_down(tick, route.destination))
+  format = @rules.format
+  if @rules.rack_limit > 1 and @frames[tick * format.frame_size() + destination] < format.unit() {
+    @openings.lower_silent(tick, destination, @spare_down(tick, destination))
   }
 
+  @ceilings.note_change(tick)
+  if tick + 1 == @ticks.size and @ticks.size < @length { @add_tick() }
   if exhausted != 0 { @close_uplinks(tick, shape, exhausted) }
   true
 }

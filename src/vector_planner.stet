@@ -4,17 +4,10 @@
 // with larger keys, says whether it's needed: those ranked below n are enough to send n shards.
 import masks
 import cpu/simd
-import ./frames { Format, Lanes, key_bits, lane_count, largest }
-import ./shape { Shape, few, lanes_in, unreadable, widened }
+import ./frames { Lanes, key_bits, lane_count, largest }
+import ./shape { Rules, Shape, lanes_in, unreadable, widened }
 
-pub data Rules {
-  data_shards: u32 where 1 <= it < lane_count,
-  width: Int where 2 <= it <= lane_count,
-  rack_limit: u32 where 1 <= it <= lane_count,
-  format: Format,
-}
-
-pub data Choice {
+data Choice {
   // A destination's score has the senders that it saves above its key. It's 0 if there's none.
   score: u32,
   // These are the same in all of a rack's lanes.
@@ -25,27 +18,45 @@ pub data Choice {
 
 const most_senders: u32 = lane_count - 1
 
-pub inline fn Choice.can_start(self) -> Bool { @score != 0 }
+pub inline fn can_start(rules: Rules, shape: Shape, frame: [u32]) -> Bool {
+  choose(rules, shape, frame).score != 0
+}
 
-pub inline fn Rules.choose(self, shape: Shape, frame: [u32]) -> Choice {
+// Returns each lane's uplink, and its key as a sender, which is 0 if it can't send.
+inline fn uplink_keys(rules: Rules, shape: Shape, frame: [u32]) -> (Lanes, Lanes) {
   simd.enable_gathers()
-  unit = @format.unit()
-  needed = @data_shards
-  ups = frame[..@format.stride]
-  downs = frame[@format.stride..2 * @format.stride]
+  ups = frame[..rules.format.stride]
+  racks = shape.rack_lanes()
+  readable = widened(shape.readable)
+  var uplinks = [u32(0); lane_count], keys = [u32(0); lane_count]
+  for k in 0..lane_count { uplinks[k] = ups[racks[k]] }
+  for k in 0..lane_count {
+    keys[k] = if uplinks[k] >= rules.format.unit() {
+      uplinks[k] | (readable[k] <<% key_bits)
+    } else {
+      0
+    }
+  }
+
+  (uplinks, keys)
+}
+
+inline fn choose(rules: Rules, shape: Shape, frame: [u32]) -> Choice {
+  simd.enable_gathers()
+  unit = rules.format.unit()
+  needed = rules.data_shards
+  downs = frame[rules.format.stride..2 * rules.format.stride]
   racks = shape.rack_lanes()
   readable = widened(shape.readable)
   place = widened(shape.place)
 
-  var uplinks = [u32(0); lane_count], keys = [u32(0); lane_count], counted = [u32(0); lane_count]
-  for k in 0..lane_count { uplinks[k] = ups[racks[k]] }
+  (uplinks, keys) = uplink_keys(rules, shape, frame)
+  var counted = [u32(0); lane_count]
   for k in 0..lane_count {
-    keys[k] = if uplinks[k] >= unit { uplinks[k] | (readable[k] <<% key_bits) } else { 0 }
     counted[k] = if place[k] < unreadable { keys[k] } else { 0 }
   }
 
-  ranks = if shape.has_few { rank_by_racks(keys, shape) } else { @rank_by_shards(keys, counted) }
-
+  ranks = rank_by_shards(keys, counted, rules.width)
   is_enough = masks.bitmask_x16(k => counted[k] != 0).count_ones() >= needed
   firsts = masks.bitmask_x16(k => shape.place[k] == 0)
   senders = senders_for(needed, firsts, ranks)
@@ -54,7 +65,7 @@ pub inline fn Rules.choose(self, shape: Shape, frame: [u32]) -> Choice {
   if shape.with_room != 0 {
     // A holder that would have been a sender saves just itself. Any other leaves less to be sent.
     one_fewer = if is_enough { senders -% 1 } else { lane_count }
-    var counts = [senders; lane_count], downlinks = [u32(0); lane_count], own = @rack_limit - 1
+    var counts = [senders; lane_count], downlinks = [u32(0); lane_count], own = rules.rack_limit - 1
     while own > 0 {
       fewer = senders_for(needed - min(own, needed), firsts, ranks)
       for k in 0..lane_count {
@@ -70,7 +81,7 @@ pub inline fn Rules.choose(self, shape: Shape, frame: [u32]) -> Choice {
     for k in 0..lane_count {
       count = if ranks[k] +% readable[k] < needed { one_fewer } else { counts[k] }
       has_room = with_room & (u32(1) << k) != 0
-      fits = has_room & (count <= most_senders) & (downlinks[k] > count <<% @format.tag_bits)
+      fits = has_room & (count <= most_senders) & (downlinks[k] > count <<% rules.format.tag_bits)
       scores[k] = if fits { ((most_senders -% count) <<% key_bits) | downlinks[k] } else { 0 }
     }
 
@@ -79,7 +90,7 @@ pub inline fn Rules.choose(self, shape: Shape, frame: [u32]) -> Choice {
 
   // A rack that holds none of the stripe can't win if a holder needs fewer senders.
   if is_enough and score >> key_bits <= most_senders - senders {
-    downlink = @freest_outsider(racks, shape.rack_set, downs)
+    downlink = freest_downlink(rules, shape, downs)
     if downlink > senders * unit {
       score = max(score, ((most_senders - senders) << key_bits) | downlink)
     }
@@ -88,23 +99,10 @@ pub inline fn Rules.choose(self, shape: Shape, frame: [u32]) -> Choice {
   Choice { score, uplinks, keys, ranks }
 }
 
-inline fn rank_by_racks(keys: Lanes, shape: Shape) -> Lanes {
-  var ranks = [u32(0); lane_count]
-  for holder in 0..few {
-    lane = shape.holder(holder)
-    shards = u32(shape.readable[lane])
-    for k in 0..lane_count {
-      ranks[k] = if keys[lane] > keys[k] { ranks[k] +% shards } else { ranks[k] }
-    }
-  }
-
-  ranks
-}
-
-inline fn Rules.rank_by_shards(self, keys: Lanes, counted: Lanes) -> Lanes {
+inline fn rank_by_shards(keys: Lanes, counted: Lanes, width: Int) -> Lanes {
   var even = [u32(0); lane_count], odd = [u32(0); lane_count]
   for pair in 0..lane_count / 2 {
-    if pair >= 5 and 2 * pair >= @width { break }
+    if pair >= 5 and 2 * pair >= width { break }
     for k in 0..lane_count {
       even[k] = if counted[2 * pair] > keys[k] { even[k] +% 1 } else { even[k] }
       odd[k] = if counted[2 * pair + 1] > keys[k] { odd[k] +% 1 } else { odd[k] }
@@ -119,8 +117,9 @@ inline fn senders_for(shards: u32, firsts: u16, ranks: Lanes) -> u32 {
   u32((firsts & masks.bitmask_x16(k => ranks[k] < shards)).count_ones())
 }
 
-// Returns the largest downlink key of the racks that hold none of the stripe, or 0.
-inline fn Rules.freest_outsider(self, racks: Lanes, rack_set: u32, downs: [u32]) -> u32 {
+// Returns the largest downlink key of the racks that aren't barred, or 0.
+inline fn freest_downlink(rules: Rules, shape: Shape, downs: [u32]) -> u32 {
+  rack_set = shape.barred_racks
   var best = [u32(0); lane_count]
   if downs.size <= 32 {
     for k in 0..lane_count {
@@ -148,7 +147,9 @@ inline fn Rules.freest_outsider(self, racks: Lanes, rack_set: u32, downs: [u32])
   }
 
   var freest = largest(best)
-  while freest != 0 and lanes_in(racks, u32(@format.rack_of(freest))) != 0 {
+  while freest != 0
+      and lanes_in(shape.rack_lanes(), u32(rules.format.rack_of(freest))) & shape.barred_lanes()
+        != 0 {
     best = [0; lane_count]
     at = 0
     while at + lane_count <= downs.size {
@@ -170,80 +171,125 @@ pub data Route {
   // The order in which the shards are read. Only the first `data_shards` of them are.
   order: [u8; lane_count] = [0; lane_count],
   destination: u16 = 0,
+  shard: u8 = 0,
   sender_count: u8 = 0,
   own_helpers: u8 = 0,
 }
 
-// Charges the transfers of a choice that was just made on this frame. Returns a lane for each
-// sender that has no uplink left.
-pub inline fn Rules.start(
-  self,
+// If the stripe's next repair can start, this charges its transfers to the frame, fills in the
+// route, and returns a lane of each sender that has no uplink left.
+pub inline fn start(rules: Rules, shape: Shape, edit frame: [u32], edit route: Route) -> u16? {
+  choice = choose(rules, shape, frame)
+  if choice.score == 0 { return none }
+
+  unit = rules.format.unit()
+  destination = u32(rules.format.rack_of(choice.score))
+  sender_count = most_senders - (choice.score >> key_bits)
+  ranks = receive(rules, shape, choice, destination, sender_count, edit frame, edit route)
+
+  racks = shape.rack_lanes()
+  var uplinks = copy choice.uplinks
+  for k in 0..lane_count {
+    sends = (ranks[k] < rules.data_shards) & (racks[k] != destination)
+    uplinks[k] = if sends { uplinks[k] -% unit } else { uplinks[k] }
+  }
+
+  if masks.bitmask_x16(k => uplinks[k] > choice.uplinks[k]) != 0 { panic("an uplink is full") }
+
+  // Reading one lane of a whole vector's upper half would stall.
+  edit ups = frame[..rules.format.stride]
+  var low = [u32(0); 8], high = [u32(0); 8]
+  for k in 0..8 { low[k] = uplinks[k] }
+  for k in 0..8 { high[k] = uplinks[8 + k] }
+  for k in 0..8 { ups[shape.racks[k]] = low[k] }
+  for k in 0..8 {
+    if 8 + k >= rules.width { break }
+    ups[shape.racks[8 + k]] = high[k]
+  }
+
+  masks.bitmask_x16(k => (uplinks[k] < unit) & (uplinks[k] != choice.uplinks[k]))
+    & masks.bitmask_x16(k => shape.place[k] == 0)
+}
+
+// The same, for a stripe whose senders are forced. Only the destination is left to choose.
+pub inline fn start_forced(
+  rules: Rules,
   shape: Shape,
-  choice: Choice,
   edit frame: [u32],
   edit route: Route,
-) -> u16 {
-  unit = @format.unit()
-  destination = u32(@format.rack_of(choice.score))
-  sender_count = most_senders - (choice.score >> key_bits)
+) -> u16? {
+  unit = rules.format.unit()
+  sender_count = u32(shape.vital.count_ones())
+  downlink = freest_downlink(rules, shape, frame[rules.format.stride..2 * rules.format.stride])
+  if downlink <= sender_count * unit { return none }
+
+  (uplinks, keys) = uplink_keys(rules, shape, frame)
+  if shape.vital & masks.bitmask_x16(k => keys[k] == 0) != 0 { return none }
+
+  var ranks = [u32(0); lane_count], left = shape.vital, exhausted = u16(0)
+  while left != 0 {
+    lane = left.trailing_zeros()
+    shards = u32(shape.readable[lane])
+    for k in 0..lane_count {
+      ranks[k] = if keys[lane] > keys[k] { ranks[k] +% shards } else { ranks[k] }
+    }
+
+    edit uplink = frame[shape.racks[lane]]
+    uplink -= unit
+    exhausted |= u16(uplink < unit) << lane
+    left &= left - 1
+  }
+
+  choice = Choice { score: downlink, uplinks, keys, ranks }
+  destination = u32(rules.format.rack_of(downlink))
+  _ = receive(rules, shape, choice, destination, sender_count, edit frame, edit route)
+  exhausted
+}
+
+// Charges the downlink and fills in the route. Returns the ranks, with the destination's own shards
+// moved to the front.
+inline fn receive(
+  rules: Rules,
+  shape: Shape,
+  choice: Choice,
+  destination: u32,
+  sender_count: u32,
+  edit frame: [u32],
+  edit route: Route,
+) -> Lanes {
   racks = shape.rack_lanes()
   at_home = lanes_in(racks, destination)
-  if at_home.count_ones() >= @rack_limit { panic("the destination has no room") }
+  if at_home.count_ones() >= rules.rack_limit { panic("the destination has no room") }
 
-  // The destination's own shards move to the front. If it has none, this changes nothing.
   var ranks = choice.ranks, own = u32(0)
   if shape.with_room != 0 {
     home = (at_home | (1 << (lane_count - 1))).trailing_zeros()
     own = u32(shape.readable[home]) * u32(at_home != 0)
-    key = choice.keys[home]
     for k in 0..lane_count {
-      ranks[k] = if choice.keys[k] >= key { ranks[k] +% own } else { ranks[k] }
+      ranks[k] = if choice.keys[k] >= choice.keys[home] { ranks[k] +% own } else { ranks[k] }
       ranks[k] = if racks[k] == destination { 0 } else { ranks[k] }
     }
   }
 
-  var uplinks = choice.uplinks
-  for k in 0..lane_count {
-    sends = (ranks[k] < @data_shards) & (racks[k] != destination)
-    uplinks[k] = if sends { uplinks[k] -% unit } else { uplinks[k] }
-  }
-
-  sending = masks.bitmask_x16(k => (ranks[k] < @data_shards) & (racks[k] != destination))
-  if masks.bitmask_x16(k => uplinks[k] > choice.uplinks[k]) != 0 { panic("an uplink is full") }
-  edit ups = frame[..@format.stride]
-  firsts = masks.bitmask_x16(k => shape.place[k] == 0)
-  if shape.has_few {
-    // A lane that's only padding never sends.
-    for holder in 0..few {
-      lane = shape.holder(holder)
-      ups[shape.racks[lane]] -= ((u32(sending) >> lane) & 1) << @format.tag_bits
-    }
-  } else {
-    // Reading one lane of a whole vector's upper half would stall.
-    var low = [u32(0); 8], high = [u32(0); 8]
-    for k in 0..8 { low[k] = uplinks[k] }
-    for k in 0..8 { high[k] = uplinks[8 + k] }
-    for k in 0..8 { ups[shape.racks[k]] = low[k] }
-    for k in 0..8 {
-      if 8 + k >= @width { break }
-      ups[shape.racks[8 + k]] = high[k]
-    }
-  }
-
   // The downlinks are read a vector at a time, which stalls unless they're written that way too.
-  downlink = frame[@format.stride + destination] - sender_count * unit
-  at = @format.stride + destination - destination % lane_count
+  downlink = frame[rules.format.stride + destination] - sender_count * rules.format.unit()
+  at = rules.format.stride + destination - destination % lane_count
   edit group = frame[at..at + lane_count]
-  var downlinks = [u32(0); lane_count]
+  var downlinks = [u32(0); lane_count], order = [u8(0); lane_count]
   for k in 0..lane_count {
     downlinks[k] = if u32(k) == destination % lane_count { downlink } else { group[k] }
   }
 
   for k in 0..lane_count { group[k] = downlinks[k] }
 
-  for k in 0..lane_count { route.order[k] = u8.wrap(ranks[k]) +% shape.place[k] }
-  route.destination = u16(destination)
-  route.sender_count = u8(sender_count)
-  route.own_helpers = u8(min(own, @data_shards))
-  sending & firsts & masks.bitmask_x16(k => uplinks[k] < unit)
+  for k in 0..lane_count { order[k] = u8.wrap(ranks[k]) +% shape.place[k] }
+  route = Route {
+    order,
+    destination: u16(destination),
+    shard: shape.first_missing,
+    sender_count: u8(sender_count),
+    own_helpers: u8(min(own, rules.data_shards)),
+  }
+
+  ranks
 }

@@ -1,4 +1,5 @@
 import random
+import ./frames { Format }
 import ./links { Capacity, Links }
 import ./placement { Code, Placement, Rack, nowhere }
 import ./planner { Planner }
@@ -35,19 +36,26 @@ fn compare(seed: u64) -> Int {
       var racks = [u32(rack_count); lane_count]
       for shard, rack in placement.racks(stripe) { racks[shard] = min(u32(rack), u32(rack_count)) }
       var route = Route {}
-      shape = Shape(racks, count_alike(racks), u32(rack_count), u32(limit)).while_arriving(arriving)
-      choice = rules.choose(shape, frame)
+      whole = Shape(racks, count_alike(racks), u32(placement.margin(stripe)), rules)
+      shape = if arriving == 0 { whole } else { whole.while_arriving(arriving) }
       planned = planner.plan(placement, links, stripe)
-      expect choice.can_start() == (planned is not none)
+      expect can_start(rules, shape, frame) == (planned is not none)
+      outcome = if shape.is_forced {
+        start_forced(rules, shape, edit frame, edit route)
+      } else {
+        start(rules, shape, edit frame, edit route)
+      }
+
+      expect (outcome is none) == (planned is none)
 
       repair = planned else break
-      exhausted = rules.start(shape, choice, edit frame, edit route)
+      exhausted = outcome else break
       links.send(repair.senders, repair.destination)
       placement.place(stripe, repair.shard, repair.destination)
       arriving |= 1 << repair.shard
       repairs += 1
 
-      expect route.destination == repair.destination and shape.first_missing == repair.shard
+      expect route.destination == repair.destination and route.shard == repair.shard
       expect route.sender_count == repair.senders.size
       expect route.own_helpers == repair.helpers.count(helper => helper.rack == repair.destination)
       expect exhausted.count_ones() == repair.senders.count(rack => links.spare_up(rack) == 0)

@@ -16,10 +16,10 @@ import ./openings { Needs, Openings }
 import ./placement { Rack }
 import ./planner { Helper, Repair }
 import ./samples { Sampler }
-import ./shape { Shape, count_alike }
+import ./shape { Rules, Shape, count_alike }
 import ./stripes { Stripes, block_size }
 import ./timetable { Arrival, Request, Timetable, no_tick }
-import ./vector_planner { Route, Rules }
+import ./vector_planner { Route }
 
 // Batches start small, since a short window may be spent after a few stripes.
 const first_batch_size = 128
@@ -169,7 +169,7 @@ simd fn Queue.prepare(edit self, edit batch: Batch, size: Int, stripes: Stripes,
   batch.routes.grow_to(count, Route {})
 
   rules = @rules
-  margin = u8(@margin)
+  margin = u32(@margin)
   Batch { stripes: chosen, requests, ticks, .. } = edit batch
   parallel.each_index(count.ceil_div(stripes_per_job), job => {
     outlook.make_requests(
@@ -187,7 +187,7 @@ simd fn Queue.prepare(edit self, edit batch: Batch, size: Int, stripes: Stripes,
 simd fn Outlook.make_requests(
   self,
   rules: Rules,
-  margin: u8,
+  margin: u32,
   stripes: Stripes,
   chosen: [(Size, Arrival)],
   edit requests: [Request],
@@ -198,9 +198,9 @@ simd fn Outlook.make_requests(
     edit request = requests[at]
     racks = stripes.racks(stripe)
     counts = if stripes.most_held == 1 { [u32(1); lane_count] } else { count_alike(racks) }
-    shape = Shape(racks, counts, u32(rules.format.rack_count), rules.rack_limit)
+    shape = Shape(racks, counts, margin, rules)
     request.shape = shape
-    request.needs = Needs.of(shape, margin, rules, @fewest_senders)
+    request.needs = Needs.of(shape, rules, @fewest_senders)
     request.last = last
   }
 
@@ -224,26 +224,23 @@ simd fn Queue.record(edit self, batch: Batch, edit stripes: Stripes, edit sample
     tick = batch.ticks[at]
     if tick == no_tick { continue }
 
-    shape = batch.requests[at].shape
     route = batch.routes[at]
-    stripes.place(stripe, shape.first_missing, route.destination)
+    stripes.place(stripe, route.shard, route.destination)
     if tick >= counts.size { counts.grow_to(Int(tick) + 1, 0) }
     counts[tick] += 1
     @tally.transfers += route.sender_count
     @tally.own_helpers += route.own_helpers
-    if edit @tally.journal is some(journal) {
-      journal.add(tick, stripe, shape.first_missing, route.order)
-    }
+    if edit @tally.journal is some(journal) { journal.add(tick, stripe, route.shard, route.order) }
 
     if sampler.wants_next() {
-      sampler.keep(as_repair(stripe, @margin, shape, route, @rules.data_shards))
+      sampler.keep(as_repair(stripe, @margin, batch.requests[at].shape, route, @rules.data_shards))
     }
 
     if is_last_repair { continue }
 
     earlier = last.shards * u16(tick == last.tick)
     @moved[stripe / block_size] |= u64(1) << (stripe % block_size)
-    @arrivals.push_back(Arrival { tick, shards: earlier | (u16(1) << shape.first_missing) })
+    @arrivals.push_back(Arrival { tick, shards: earlier | (u16(1) << route.shard) })
   }
 }
 
@@ -261,5 +258,5 @@ fn as_repair(stripe: Size, margin: Int, shape: Shape, route: Route, data_shards:
   }
 
   destination = Rack(route.destination)
-  Repair { stripe, shard: shape.first_missing, margin, destination, helpers, senders }
+  Repair { stripe, shard: route.shard, margin, destination, helpers, senders }
 }
