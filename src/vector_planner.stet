@@ -179,6 +179,7 @@ pub data Route {
 // If the stripe's next repair can start, this charges its transfers to the frame, fills in the
 // route, and returns a lane of each sender that has no uplink left.
 pub inline fn start(rules: Rules, shape: Shape, edit frame: [u32], edit route: Route) -> u16? {
+  simd.enable_gathers()
   choice = choose(rules, shape, frame)
   if choice.score == 0 { return none }
 
@@ -196,16 +197,8 @@ pub inline fn start(rules: Rules, shape: Shape, edit frame: [u32], edit route: R
 
   if masks.bitmask_x16(k => uplinks[k] > choice.uplinks[k]) != 0 { panic("an uplink is full") }
 
-  // Reading one lane of a whole vector's upper half would stall.
   edit ups = frame[..rules.format.stride]
-  var low = [u32(0); 8], high = [u32(0); 8]
-  for k in 0..8 { low[k] = uplinks[k] }
-  for k in 0..8 { high[k] = uplinks[8 + k] }
-  for k in 0..8 { ups[shape.racks[k]] = low[k] }
-  for k in 0..8 {
-    if 8 + k >= rules.width { break }
-    ups[shape.racks[8 + k]] = high[k]
-  }
+  for k in 0..lane_count { ups[racks[k]] = uplinks[k] }
 
   masks.bitmask_x16(k => (uplinks[k] < unit) & (uplinks[k] != choice.uplinks[k]))
     & masks.bitmask_x16(k => shape.place[k] == 0)
