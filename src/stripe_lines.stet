@@ -5,15 +5,50 @@ import hint
 import masks
 import ./placement { Rack, nowhere }
 
-// A name of up to 8 bytes is one number. No word of a line is the byte 1, so that marks a gap.
-data ShortName { word: u64 = 1, rack: u16 = nowhere }
+// No word of a line is the byte 1.
+const gap: u64 = 1
 
-pub type StripeReader {
-  width: Int,
-  racks: Map<List<u8>, Rack>,
-  // A cache of `racks`. It's mostly gaps, so few names lose their place to another.
-  short_names: List<ShortName>,
+// Has the racks whose names are at most 8 bytes, and so are each one number. A name has only one
+// place here, and is left out if another takes it.
+type NameCache {
+  words: List<u64>,
+  racks: List<u16>,
+  multiplier: u64,
+  shift: Int where 0 <= it < 64,
 }
+
+// Tries a few hash functions, in the hope that one leaves no name out.
+fn NameCache.new(racks: Map<List<u8>, Rack>) -> NameCache {
+  var names = racks.filter_map((name, rack) => {
+    if name.size <= 8 { (name.load_le64_padded(), u16(rack)) } else { none }
+  })
+
+  names.push(("-".bytes.load_le64_padded(), nowhere))
+  bits = min(names.size.bit_width() + 5, 18)
+  var cache = NameCache {
+    words: List.filled(1 << bits, gap),
+    racks: List.filled(1 << bits, nowhere),
+    multiplier: 1,
+    shift: 64 - bits,
+  }
+
+  for _ in 0..max(10_000 / names.size, 1) {
+    for (word, _) in names { cache.words[cache.place_of(word)] = gap }
+    cache.multiplier *%= 0x9E37_79B9_7F4A_7C15
+    for (word, rack) in names {
+      cache.words[cache.place_of(word)] = word
+      cache.racks[cache.place_of(word)] = rack
+    }
+
+    if names.all(((word, _)) => cache.words[cache.place_of(word)] == word) { break }
+  }
+
+  cache
+}
+
+inline fn NameCache.place_of(self, word: u64) -> u64 { (word *% @multiplier) >> @shift }
+
+pub type StripeReader { width: Int, racks: Map<List<u8>, Rack>, cache: NameCache }
 
 pub data OtherLine { racks_before: Size, text: List<u8> }
 
@@ -27,22 +62,7 @@ pub data Piece {
 }
 
 pub fn StripeReader.new(width: Int, take racks: Map<List<u8>, Rack>) -> StripeReader {
-  var short_names = List.filled(min(64 * (racks.size + 1), 1 << 18), ShortName {})
-  add_short_name(edit short_names, "-", nowhere)
-  for name, rack in racks {
-    if name.size <= 8 { add_short_name(edit short_names, name, rack) }
-  }
-
-  StripeReader { width, racks, short_names }
-}
-
-fn add_short_name(edit names: [ShortName], name: [u8], rack: u16) {
-  word = name.load_le64_padded()
-  names[home_of(word, names.size)] = ShortName { word, rack }
-}
-
-inline fn home_of(word: u64, places: Size) -> Int {
-  Int((word *% 0x9E37_79B9_7F4A_7C15).mul_high(u64(places)))
+  StripeReader { width, cache: NameCache(racks), racks }
 }
 
 pub simd fn StripeReader.read(self, bytes: [u8]) -> Piece {
@@ -83,41 +103,68 @@ fn StripeReader.read_line(self, line: [u8], edit stripe: [u16]) -> Bool {
 }
 
 fn StripeReader.rack(self, name: [u8]) -> u16? {
-  hint.no_inline()
   if name == "-" { nowhere } else { u16(try @racks.get(name)) }
 }
 
 // Accepts only a stripe with single spaces and no comment, and returns where the next line starts.
-// It finds the ends of up to 8 words at once, so the words needn't wait for each other.
+// It finds the ends of many words at once, so the words needn't wait for each other.
 inline fn StripeReader.read_tidy_line(self, bytes: [u8], at: Size, edit stripe: [u16]) -> Int? {
   if at > bytes.size - 8 or bytes.load_le64(at) <<% 8 != keyword <<% 8 { return none }
 
-  names = @short_names[..]
   var start = at + 7, shard = 0, separator = u8(' ')
   while shard < stripe.size {
-    if start > bytes.size - 72 { return none }
-    block = bytes[start..start + 72]
-    var ends = masks.bitmask_x64(k => block[k] <= ' '), from = 0
-    count = min(min(ends.count_ones(), 8), stripe.size - shard)
+    if separator != ' ' or start > bytes.size - block_size { return none }
+    block = bytes[start..start + block_size]
+    ends = masks.bitmask_x64(k => block[k] <= ' ')
+    other_ends = ends & ~masks.bitmask_x64(k => block[k] == ' ')
+    count = min(ends.count_ones(), stripe.size - shard)
     if count == 0 { return none }
 
-    for edit slot in stripe[shard..shard + count] {
-      if separator != ' ' { return none }
-      end = ends.trailing_zeros()
-      word = block.load_le64(from) & low_bytes[(end - from) & 63]
-      name = names[home_of(word, names.size)]
-      slot = if name.word == word { name.rack } else { try @rack(block[from..end]) }
-      separator = block[end]
-      ends &= ends -% 1
-      from = end + 1
-    }
-
-    start += from
+    size = @cache.look_up(block, ends, edit stripe[shard..shard + count])
+      else try @look_up(block, ends, edit stripe[shard..shard + count])
+    if other_ends.trailing_zeros() < size - 1 { return none }
+    separator = block[size - 1]
+    start += size
     shard += count
   }
 
   if separator == '\n' { return start }
   if separator == '\r' and bytes[start] == '\n' { start + 1 } else { none }
+}
+
+// Words may end in the first 64 bytes of a block, and are read 8 bytes at a time.
+const block_size = 73
+
+// These fill the slots from a block's first words, and return how many bytes those took.
+simd fn NameCache.look_up(self, block: [u8], all_ends: u64, edit slots: [u16]) -> Int? {
+  require block.size == block_size
+
+  hint.no_inline()
+  words = @words[..]
+  racks = @racks[..words.size]
+  var ends = all_ends, from = 0
+  for edit slot in slots {
+    end = ends.trailing_zeros()
+    word = block.load_le64(from) & low_bytes[(end - from) & 63]
+    if words[@place_of(word)] != word { return none }
+    slot = racks[@place_of(word)]
+    ends &= ends -% 1
+    from = end + 1
+  }
+
+  from
+}
+
+fn StripeReader.look_up(self, block: [u8], all_ends: u64, edit slots: [u16]) -> Int? {
+  hint.no_inline()
+  var ends = all_ends, from = 0
+  for edit slot in slots {
+    slot = try @rack(block[from..ends.trailing_zeros()])
+    from = ends.trailing_zeros() + 1
+    ends &= ends -% 1
+  }
+
+  from
 }
 
 const keyword: u64 = "stripe ".bytes.load_le64_padded()
