@@ -9,37 +9,43 @@ import ./plan
 import ./triage { Step }
 
 const pieces_per_batch = 8
-const piece_size = 160 * 1024
 
-// Text is copied in whole words, so a line may spill this far past its end.
+// This allows for the longest lines that there could be, so a piece is usually far smaller.
+const piece_room = 256 * 1024
+
+// Text is copied in whole blocks, so a line may spill this far past its end.
 const slack = 32
 
-// The start of some text, and the size of it all.
-data Snippet { head: u64, size: Size }
+// Up to 15 bytes of text, and then their number. That's 0 if the text is too long.
+type Snippet = [u8; 16]
 
-fn Snippet.new(text: Str) -> Snippet {
-  Snippet { head: text.bytes.first_items(8).load_le64_padded(), size: text.size }
+fn snippet(text: Str) -> Snippet {
+  var bytes = [u8(0); 16]
+  if text.size < 16 {
+    bytes[..text.size].copy_from(text)
+    bytes[15] = u8(text.size)
+  }
+
+  bytes
 }
 
 pub type Printer {
   rack_names: List<Text>,
   line: Text = "",
-  // Each rack's name as it starts a partial sum, as in ` east:`, and last the `+` that goes on.
-  labels: List<Text>,
-  snippets: List<Snippet>,
-  longest_line: Size,
+  // These are made for the first window. For each rack and shard, a term starts a partial sum, as
+  // in ` east:3`. One more row of them has those that go on, as in `+3`.
+  terms: List<Snippet> = [],
+  destinations: List<Snippet> = [],
 }
 
-pub fn Printer.new(rack_names: [Text]) -> Printer {
-  labels = rack_names.map(name => " {name}:") + ["+"]
-  longest_label = labels.map(label => label.size).max() else 0
-  Printer {
-    rack_names,
-    snippets: labels.map(label => Snippet(label)),
-    longest_line: 80 + lane_count * (longest_label + 2),
-    labels,
-  }
+pub fn Printer.new(rack_names: [Text]) -> Printer { Printer { rack_names } }
+
+fn Printer.term(self, number: Int) -> Text {
+  (rack, shard) = (number / lane_count, number % lane_count)
+  if @rack_names.get(rack) is some(name) { " {name}:{shard}" } else { "+{shard}" }
 }
+
+fn Printer.destination(self, rack: Int) -> Text { "{@rack_names[rack]} from" }
 
 // A window that's been planned.
 pub data Planned {
@@ -61,9 +67,17 @@ pub fn Printer.print<E>(edit self, step: Step, print: nonblocking fn([u8]) fails
   if not @line.is_empty() { print(@line) }
 }
 
-fn Printer.print_window<E>(self, window: Planned, print: nonblocking fn([u8]) fails E) {
+fn Printer.print_window<E>(edit self, window: Planned, print: nonblocking fn([u8]) fails E) {
+  if @terms.is_empty() {
+    @terms = List.filled_by((@rack_names.size + 1) * lane_count, number => snippet(@term(number)))
+    @destinations = List.filled_by(@rack_names.size, rack => snippet(@destination(rack)))
+  }
+
   pages = window.journal.pages()
-  per_piece = max(2 * piece_size / (@longest_line * window.journal.entries_per_page()), 1)
+  longest_name = @rack_names.map(name => name.size).max() else 0
+  longest_line = 80 + (window.layout.code.data_shards + 1) * (longest_name + 4)
+  longest_page = longest_line * window.journal.entries_per_page()
+  per_piece = max(piece_room / longest_page, 1)
   per_batch = per_piece * pieces_per_batch
   var ready = List.filled(pieces_per_batch, Piece {})
   var next = List.filled(pieces_per_batch, Piece {})
@@ -72,8 +86,9 @@ fn Printer.print_window<E>(self, window: Planned, print: nonblocking fn([u8]) fa
       () => for piece in ready { print(piece.bytes[..piece.size]) },
       () => next.parallel_each((number, edit piece) => {
         start = min(first + number * per_piece, pages.size)
-        piece.size =
-          @write_pages(window, pages, start, min(start + per_piece, pages.size), edit piece.bytes)
+        end = min(start + per_piece, pages.size)
+        piece.bytes.grow_to((end - start) * longest_page + slack, 0)
+        piece.size = @write_pages(window, pages, start, end, edit piece.bytes)
       }),
     )
 
@@ -83,34 +98,40 @@ fn Printer.print_window<E>(self, window: Planned, print: nonblocking fn([u8]) fa
   for piece in ready { print(piece.bytes[..piece.size]) }
 }
 
-simd fn Printer.write_pages(
+// Returns how much it wrote.
+fn Printer.write_pages(
   self,
   window: Planned,
   pages: [u32],
   start: Size,
   end: Size,
-  edit out: List<u8>,
+  edit out: [u8],
 ) -> Size {
   if start == end { return 0 }
 
-  per_page = window.journal.entries_per_page()
-  var tick = window.journal.tick_of(pages[start]), at: Size = 0
-  var earlier =
-    per_page * (start - pages.partition_point(page => window.journal.tick_of(page) < tick))
+  journal = window.journal
+  per_page = journal.entries_per_page()
+  var tick = journal.tick_of(pages[start]), at: Size = 0, lines = List.filled(per_page, Line {})
+  var earlier = per_page * (start - pages.partition_point(page => journal.tick_of(page) < tick))
   for page in pages[start..end] {
-    if replace(edit tick, window.journal.tick_of(page)) != tick { earlier = 0 }
-    room = at + per_page * @longest_line + slack
-    if out.size < room { out.grow_to(room, 0) }
+    if replace(edit tick, journal.tick_of(page)) != tick { earlier = 0 }
 
     // A tick's entries are in order of margin.
-    var through = -earlier, index = 0
+    var through = -earlier, first = 0
     for margin, by_tick in window.repairs {
       through += by_tick.get(tick) else 0
-      while index < min(through, per_page) {
-        entry = window.journal.entry(page, index)
-        at += @write_line(window.first_tick + tick, margin, entry, window.layout, edit out[at..])
-        index += 1
-      }
+      count = min(through, per_page) - first
+      if count <= 0 { continue }
+
+      @look_up(window, page, first, edit lines[..count])
+      at += @write_lines(
+        window.first_tick + tick,
+        margin,
+        window.layout.code.data_shards,
+        lines[..count],
+        edit out[at..],
+      )
+      first += count
     }
 
     earlier += per_page
@@ -119,68 +140,99 @@ simd fn Printer.write_pages(
   at
 }
 
-inline fn Printer.write_line(
+data Line {
+  entry: Entry = Entry { stripe: 0, shards: 0 },
+  racks: [u16; lane_count] = [0; lane_count],
+}
+
+// This is a loop of its own so that the stripes' cache misses overlap.
+simd fn Printer.look_up(self, window: Planned, page: u32, first: Int, edit lines: [Line]) {
+  hint.no_inline()
+  for index, edit line in lines {
+    entry = window.journal.entry(page, first + index)
+    lanes = window.layout.lanes(entry.stripe, u32(@rack_names.size))
+    var racks = [u16(0); lane_count]
+    for k in 0..lane_count { racks[k] = u16.wrap(lanes[k]) }
+    line = Line { entry, racks }
+  }
+}
+
+// These return where what they wrote ends.
+simd fn Printer.write_lines(
   self,
   tick: Int,
   margin: Int,
-  entry: Entry,
-  layout: Layout,
+  helpers: Int,
+  lines: [Line],
   edit out: [u8],
-) -> Size {
-  racks = layout.lanes(entry.stripe, u32(@labels.size - 1))
-  shard = Int(entry.shards & 15)
-  var at = write_number(tick, write_word(tick_word, 0, edit out), edit out)
-  at = write_number(entry.stripe, write_word(stripe_word, at, edit out), edit out)
-  at = write_word(small_numbers[margin], write_word(margin_word, at, edit out), edit out)
-  at = write_word(small_numbers[shard], write_word(shard_word, at, edit out), edit out)
-  at = @write_label(Int(racks[shard]), write_word(to_word, at, edit out), edit out)
-  at = write_word(from_word, at - 1, edit out)
+) -> Int {
+  hint.no_inline()
+  opening = write_snippet(
+    stripe_word,
+    write_number(tick, write_snippet(tick_word, 0, edit out), edit out),
+    edit out,
+  )
+  var at = 0
+  for line in lines {
+    out.copy32(0, at)
+    at = write_number(line.entry.stripe, at + opening, edit out)
+    at = write_snippet(margins[margin], at, edit out)
+    shard = line.entry.shards & 15
+    at = write_snippet(shards[shard], at, edit out)
 
-  plus = @labels.size - 1
-  var helpers = entry.shards, previous = plus
-  for _ in 0..layout.code.data_shards {
-    helpers >>= 4
-    rack = Int(racks[helpers & 15])
-    at = @write_label(if rack == previous { plus } else { rack }, at, edit out)
-    at = write_word(small_numbers[helpers & 15], at, edit out)
+    rack = line.racks[shard]
+    at = if @destinations[rack][15] == 0 {
+      write_text(@destination(rack), at, edit out)
+    } else {
+      write_snippet(@destinations[rack], at, edit out)
+    }
+
+    at = @write_terms(line, helpers, at, edit out)
+    out[at] = '\n'
+    at += 1
+  }
+
+  at
+}
+
+inline fn Printer.write_terms(self, line: Line, helpers: Int, start: Int, edit out: [u8]) -> Int {
+  goes_on = @rack_names.size
+  var at = start, left = line.entry.shards, previous = goes_on
+  for _ in 0..helpers {
+    left >>= 4
+    rack = Int(line.racks[left & 15])
+    number = (if rack == previous { goes_on } else { rack }) * lane_count + Int(left & 15)
+    term = @terms[number]
+    at = if term[15] == 0 {
+      write_text(@term(number), at, edit out)
+    } else {
+      write_snippet(term, at, edit out)
+    }
+
     previous = rack
   }
 
-  out[at] = '\n'
-  at + 1
+  at
 }
 
-const tick_word = Snippet("tick ")
-const stripe_word = Snippet(" stripe ")
-const margin_word = Snippet(" margin ")
-const shard_word = Snippet(" shard ")
-const to_word = Snippet(" to")
-const from_word = Snippet(" from")
-const small_numbers: List<Snippet> = List.filled_by(lane_count, number => Snippet("{number}"))
+const tick_word = snippet("tick ")
+const stripe_word = snippet(" stripe ")
+const margins: List<Snippet> = List.filled_by(lane_count, margin => snippet(" margin {margin}"))
+const shards: List<Snippet> = List.filled_by(lane_count, shard => snippet(" shard {shard} to "))
 
-// These return where what they wrote ends.
-inline fn write_word(word: Snippet, at: Int, edit out: [u8]) -> Int {
-  out.store_le64(at, word.head)
-  at + word.size
+inline fn write_snippet(text: Snippet, at: Int, edit out: [u8]) -> Int {
+  out[at..at + 16].copy_from(text)
+  at + text[15]
 }
 
-inline fn Printer.write_label(self, label: Int, at: Int, edit out: [u8]) -> Int {
-  snippet = @snippets[label]
-  if snippet.size > 8 { write_text(@labels[label], at, edit out) }
-  write_word(snippet, at, edit out)
-}
-
-fn write_text(text: Str, at: Int, edit out: [u8]) {
+fn write_text(text: Str, at: Int, edit out: [u8]) -> Int {
   hint.no_inline()
   out[at..at + text.size].copy_from(text)
+  at + text.size
 }
 
 inline fn write_number(number: Int, at: Int, edit out: [u8]) -> Int {
-  if not (0 <= number < 100_000_000) {
-    text = "{number}"
-    write_text(text, at, edit out)
-    return at + text.size
-  }
+  if not (0 <= number < 100_000_000) { return write_text("{number}", at, edit out) }
 
   // This splits the number into halves, quarters and then digits, with the first in the low byte.
   halves = u64(number / 10_000) | (u64(number % 10_000) << 32)
@@ -189,11 +241,8 @@ inline fn write_number(number: Int, at: Int, edit out: [u8]) -> Int {
   tens = ((quarters *% 103) >> 10) & 0x000F_000F_000F_000F
   digits = tens | ((quarters -% tens *% 10) <<% 8)
   zeros = (digits | (1 << 56)).trailing_zeros() / 8
-  write_word(
-    Snippet { head: (digits | 0x3030_3030_3030_3030) >> (8 * zeros), size: 8 - zeros },
-    at,
-    edit out,
-  )
+  out.store_le64(at, (digits | 0x3030_3030_3030_3030) >> (8 * zeros))
+  at + 8 - zeros
 }
 
 test "writes a number as its digits" (any_number: Size, shift: u8) {
