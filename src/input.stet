@@ -6,7 +6,7 @@ import io
 import ./scenario { Invalid, Parser, Scenario }
 import ./stripe_lines { Piece, StripeReader }
 
-const piece_size = 128 * 1024
+const piece_size = 64 * 1024
 
 pub fn read_scenario(files: [cli.File]) -> Scenario {
   var parser = Parser()

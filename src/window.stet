@@ -60,6 +60,18 @@ fn Outlook.of(timetable: Timetable) -> Outlook {
   }
 }
 
+// A queue that's kept in a list for each batch, so that it takes no more memory than it holds.
+type Arrivals { lists: Deque<List<Arrival>> = Deque(), oldest: List<Arrival> = [] }
+
+fn Arrivals.add(edit self, in_order: [Arrival]) {
+  if not in_order.is_empty() { @lists.push_back(in_order.reversed()) }
+}
+
+inline fn Arrivals.next(edit self) -> Arrival {
+  if @oldest.is_empty() { @oldest = @lists.pop_front() else [] }
+  @oldest.pop() else panic("each stripe that has moved has an arrival")
+}
+
 // Goes through the waiting stripes, and keeps the record of their repairs.
 type Queue {
   rules: Rules,
@@ -67,7 +79,7 @@ type Queue {
   next_block: Size = 0,
   // A bit for each stripe that's moved up from the margin before, and their arrivals, in order.
   moved: List<u64>,
-  arrivals: Deque<Arrival> = Deque(),
+  arrivals: Arrivals = Arrivals {},
   tally: Tally,
 }
 
@@ -150,11 +162,7 @@ simd fn Queue.prepare(edit self, edit batch: Batch, size: Int, stripes: Stripes,
     moved = replace(edit @moved[@next_block], 0)
     while left != 0 {
       lane = left.trailing_zeros()
-      var last = Arrival {}
-      if (moved >> lane) & 1 == 1 {
-        last = @arrivals.pop_front() else panic("each move has an arrival")
-      }
-
+      last = if (moved >> lane) & 1 == 1 { @arrivals.next() } else { Arrival {} }
       batch.stripes.push((@next_block * block_size + lane, last))
       left &= left - 1
     }
@@ -220,6 +228,7 @@ simd fn Queue.record(edit self, batch: Batch, edit stripes: Stripes, edit sample
   simd512.enable()
   is_last_repair = @margin + 1 == stripes.waiting.size
   edit counts = @tally.repairs[@margin]
+  var arrivals = List<Arrival>()
   for at, (stripe, last) in batch.stripes {
     tick = batch.ticks[at]
     if tick == no_tick { continue }
@@ -240,8 +249,10 @@ simd fn Queue.record(edit self, batch: Batch, edit stripes: Stripes, edit sample
 
     earlier = last.shards * u16(tick == last.tick)
     @moved[stripe / block_size] |= u64(1) << (stripe % block_size)
-    @arrivals.push_back(Arrival { tick, shards: earlier | (u16(1) << route.shard) })
+    arrivals.push(Arrival { tick, shards: earlier | (u16(1) << route.shard) })
   }
+
+  @arrivals.add(arrivals)
 }
 
 fn as_repair(stripe: Size, margin: Int, shape: Shape, route: Route, data_shards: u32) -> Repair {
