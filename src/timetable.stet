@@ -3,6 +3,7 @@ import hint
 import cpu/simd512
 import ./ceilings { Ceilings }
 import ./frames { lane_count, largest }
+import ./misses { Misses, Stretch }
 import ./openings { Needs, Openings, max_ticks }
 import ./shape { Rules, Shape }
 import ./vector_planner { Route }
@@ -31,6 +32,7 @@ pub type Timetable {
   pub readonly first_unspent: Size = 0,
   pub readonly openings: Openings,
   ceilings: Ceilings,
+  misses: Misses = Misses(),
   pub readonly failed_tries: Int = 0,
 }
 
@@ -94,21 +96,32 @@ pub simd fn Timetable.fit_all(
   }
 }
 
+// `start` is after the stripe's last repair, so all of its shards can be read.
 simd fn Timetable.fit_later(edit self, start: Size, request: Request, edit route: Route) -> u16 {
   hint.no_inline()
   simd512.enable()
-  var tick = start
+  rules = @rules
+  var tick = start, known: Int? = none
   while tick < @ticks.size {
     tick = @openings.first_from(max(tick, @first_unspent), request.shape, request.needs)
-    if tick >= @ticks.size { break }
-    if @try_tick(tick, request, edit route) { return u16(tick) }
+    if tick >= @ticks.size or @try_tick(tick, request, edit route) { break }
 
-    rules = @rules
-    tick =
-      @ceilings.first_from(tick + 1, @frames, ceiling => can_start(rules, request.shape, ceiling))
+    // The openings were wrong, and may be about a great many more ticks.
+    place = known else @misses.place_for(request.shape.racks)
+    known = place
+    next = @misses.stretch(place).skip(tick + 1)
+    tick = if next > tick + 1 {
+      next
+    } else {
+      @ceilings.first_from(next, @frames, ceiling => can_start(rules, request.shape, ceiling))
+    }
   }
 
-  no_tick
+  if known is some(place) {
+    @misses.stretch(place).add(Stretch { start, end: min(tick, @ticks.size) })
+  }
+
+  if tick < @ticks.size { u16(tick) } else { no_tick }
 }
 
 simd fn can_start(rules: Rules, shape: Shape, frame: [u32]) -> Bool {
