@@ -2,8 +2,6 @@
 // don't see. A run's *ceiling* is a frame with the most spare that each link has in any of its
 // ticks. A repair that can't start on the ceiling can't start in any of them.
 
-import hint
-
 // A run of level 1 has this many ticks, and one of each higher level as many runs of the last.
 const fan_out = 4
 const top_level = 7
@@ -23,7 +21,6 @@ pub inline fn Ceilings.note_change(edit self, tick: Size) {
 }
 
 pub fn Ceilings.note_new_tick(edit self, tick: Size) {
-  hint.no_inline()
   for level in 1..=top_level {
     if edit @levels[level].is_current.get(tick / span(level)) is some(flag) { flag = false }
   }

@@ -1,6 +1,5 @@
 // Keeps a window's repairs until they can be printed, since they aren't planned in order of tick.
 // A repair takes a few bytes, because the racks that it names are still in the layout afterward.
-import hint
 import ./frames { lane_count }
 import ./shape { widened }
 
@@ -65,7 +64,6 @@ pub inline fn Journal.add(
 }
 
 fn Journal.add_page(edit self, tick: Size) {
-  hint.no_inline()
   @ends.grow_to(tick + 1, no_page)
   @ends[tick] = @page_ticks.size * page_size
   @page_ticks.push(u16(tick))

@@ -1,6 +1,5 @@
 // The rack of every shard, in as little memory as the number of racks allows: one byte for each
 // shard up to 255 racks, and two beyond that.
-import hint
 import ./frames { Lanes, lane_count }
 import ./placement { Code, Placement, Rack, nowhere }
 
@@ -84,7 +83,6 @@ pub inline fn Layout.lanes(self, stripe: Size, no_rack: u32) -> Lanes {
 
 // A whole vector would reach past the end for these stripes.
 fn Layout.last_lanes(self, stripe: Size) -> Lanes {
-  hint.no_inline()
   var racks = [u32(nowhere); lane_count]
   for shard in 0..@code.width { racks[shard] = @rack(stripe, shard) }
   racks

@@ -4,7 +4,6 @@
 // It keeps a few facts about each tick as bits, such as that a rack can still send. A row has one
 // fact for 512 ticks, so a few operations on the rows of a stripe's racks test all of those ticks.
 // A summary has the same rows with a bit for every 64 ticks, which is set if any of theirs is.
-import hint
 import masks
 import cpu/simd512
 import ./frames { lane_count }
@@ -121,23 +120,19 @@ pub inline fn Openings.lower_silent(edit self, tick: Size, rack: Int, spare_down
   }
 }
 
-// Callers' loops are short, and would only be slowed by what the compiler hoists out of these.
 fn Openings.clear(edit self, tick: Size, fact: Int) {
-  hint.no_inline()
   edit word = @rows[tick / row_size * @idle.size + fact][tick / 64 % row_words]
   word &= ~(u64(1) << (tick % 64))
   @summary[fact][tick / 64 / 64] &= ~(u64(word == 0) << (tick / 64 % 64))
 }
 
 fn Openings.set(edit self, tick: Size, fact: Int) {
-  hint.no_inline()
   @rows[tick / row_size * @idle.size + fact][tick / 64 % row_words] |= u64(1) << (tick % 64)
   @summary[fact][tick / 64 / 64] |= u64(1) << (tick / 64 % 64)
 }
 
 // Returns the first tick from `start` on that may meet the needs, or `max_ticks`.
 pub simd fn Openings.first_from(self, start: Size, shape: Shape, needs: Needs) -> Size {
-  hint.no_inline()
   simd512.enable()
   var row = start / row_size, promising = u64.max_value()
   if row + 2 < @row_count {
@@ -156,7 +151,6 @@ pub simd fn Openings.first_from(self, start: Size, shape: Shape, needs: Needs) -
 
 // The same, but it stops at `next_row(start)`.
 pub simd fn Openings.first_in_row(self, start: Size, shape: Shape, needs: Needs) -> Size {
-  hint.no_inline()
   simd512.enable()
   row = start / row_size
   if row >= @row_count { return max_ticks }

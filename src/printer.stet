@@ -1,6 +1,5 @@
 // Prints the plan. A window's journal becomes the lines that plan.stet would write, and one core
 // prints a batch of pieces while the others write the next.
-import hint
 import parallel
 import ./frames { lane_count }
 import ./journal { Entry, Journal }
@@ -147,7 +146,6 @@ data Line {
 
 // This is a loop of its own so that the stripes' cache misses overlap.
 simd fn Printer.look_up(self, window: Planned, page: u32, first: Int, edit lines: [Line]) {
-  hint.no_inline()
   for index, edit line in lines {
     entry = window.journal.entry(page, first + index)
     lanes = window.layout.lanes(entry.stripe, u32(@rack_names.size))
@@ -166,7 +164,6 @@ simd fn Printer.write_lines(
   lines: [Line],
   edit out: [u8],
 ) -> Int {
-  hint.no_inline()
   opening = write_snippet(
     stripe_word,
     write_number(tick, write_snippet(tick_word, 0, edit out), edit out),
@@ -226,7 +223,6 @@ inline fn write_snippet(text: Snippet, at: Int, edit out: [u8]) -> Int {
 }
 
 fn write_text(text: Str, at: Int, edit out: [u8]) -> Int {
-  hint.no_inline()
   out[at..at + text.size].copy_from(text)
   at + text.size
 }

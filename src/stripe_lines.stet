@@ -1,7 +1,6 @@
 // Reads the `stripe` lines in a piece of the input, which are nearly all of it. This depends only
 // on the racks that were declared earlier, so pieces can be read on several cores at once. Any line
 // that it doesn't accept is left for the parser, which also words every complaint.
-import hint
 import masks
 import ./placement { Rack, nowhere }
 
@@ -139,7 +138,6 @@ const block_size = 73
 simd fn NameCache.look_up(self, block: [u8], all_ends: u64, edit slots: [u16]) -> Int? {
   require block.size == block_size
 
-  hint.no_inline()
   words = @words[..]
   racks = @racks[..words.size]
   var ends = all_ends, from = 0
@@ -156,7 +154,6 @@ simd fn NameCache.look_up(self, block: [u8], all_ends: u64, edit slots: [u16]) -
 }
 
 fn StripeReader.look_up(self, block: [u8], all_ends: u64, edit slots: [u16]) -> Int? {
-  hint.no_inline()
   var ends = all_ends, from = 0
   for edit slot in slots {
     slot = try @rack(block[from..ends.trailing_zeros()])

@@ -1,5 +1,4 @@
 // The links of every tick in a window, and the search for the first tick that a repair fits in.
-import hint
 import cpu/simd512
 import ./ceilings { Ceilings }
 import ./frames { lane_count, largest }
@@ -62,7 +61,6 @@ pub fn Timetable.tick_count(self) -> Size { @ticks.size }
 pub fn Timetable.is_spent(self) -> Bool { @first_unspent == @ticks.size }
 
 fn Timetable.add_tick(edit self) {
-  hint.no_inline()
   @openings.extend_to(@ticks.size)
   @ceilings.note_new_tick(@ticks.size)
   @ticks.push(@idle_tick)
@@ -98,7 +96,6 @@ pub simd fn Timetable.fit_all(
 
 // `start` is after the stripe's last repair, so all of its shards can be read.
 simd fn Timetable.fit_later(edit self, start: Size, request: Request, edit route: Route) -> u16 {
-  hint.no_inline()
   simd512.enable()
   rules = @rules
   var tick = start, known: Int? = none
@@ -125,7 +122,6 @@ simd fn Timetable.fit_later(edit self, start: Size, request: Request, edit route
 }
 
 simd fn can_start(rules: Rules, shape: Shape, frame: [u32]) -> Bool {
-  hint.no_inline()
   simd512.enable()
   vector_planner.can_start(rules, shape, frame)
 }
@@ -140,7 +136,6 @@ inline fn Timetable.try_tick(edit self, tick: Size, request: Request, edit route
 }
 
 simd fn Timetable.try_shape(edit self, tick: Size, shape: Shape, edit route: Route) -> Bool {
-  hint.no_inline()
   simd512.enable()
   edit frame = @frames.chunk(tick, @rules.format.frame_size())
   exhausted = vector_planner.start(@rules, shape, edit frame, edit route)
@@ -148,7 +143,6 @@ simd fn Timetable.try_shape(edit self, tick: Size, shape: Shape, edit route: Rou
 }
 
 simd fn Timetable.try_forced(edit self, tick: Size, shape: Shape, edit route: Route) -> Bool {
-  hint.no_inline()
   simd512.enable()
   edit frame = @frames.chunk(tick, @rules.format.frame_size())
   exhausted = vector_planner.start_forced(@rules, shape, edit frame, edit route)
@@ -181,7 +175,6 @@ inline fn Timetable.note_try(
 }
 
 fn Timetable.close_uplinks(edit self, tick: Size, shape: Shape, lanes: u16) {
-  hint.no_inline()
   var left = lanes
   while left != 0 {
     rack = shape.racks[left.trailing_zeros()]
@@ -201,7 +194,6 @@ inline fn Timetable.spare_down(self, tick: Size, rack: Int) -> u32 {
 }
 
 simd fn Timetable.update_reach(edit self, tick: Size) {
-  hint.no_inline()
   simd512.enable()
   format = @rules.format
   frame = @frames.chunk(tick, format.frame_size())

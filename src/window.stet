@@ -7,7 +7,6 @@
 //
 // Only the fitting has to be done in order. While one core fits a batch of stripes, the others
 // record how the last batch went, and prepare the next.
-import hint
 import parallel
 import cpu/simd512
 import ./frames { lane_count }
@@ -256,7 +255,6 @@ simd fn Queue.record(edit self, batch: Batch, edit stripes: Stripes, edit sample
 }
 
 fn as_repair(stripe: Size, margin: Int, shape: Shape, route: Route, data_shards: u32) -> Repair {
-  hint.no_inline()
   var helpers = List<Helper>(), senders = List<Rack>()
   for shard, rack in shape.racks {
     if route.order[shard] < data_shards {
