@@ -231,7 +231,7 @@ inline fn add(a: Row, b: Row, c: Row) -> (Row, Row) {
 
 // Adds what the least count lacks of 16, and returns the carries out of the top.
 inline fn is_at_least(count: [Row; 4], last: Row, least: u8) -> Row {
-  addend = addends[least & 15]
+  addend = addends[least]
   var carry = last
   for bit in 0..4 {
     for k in 0..row_words {

@@ -150,7 +150,7 @@ simd fn Printer.look_up(self, window: Planned, page: u32, first: Int, edit lines
     entry = window.journal.entry(page, first + index)
     lanes = window.layout.lanes(entry.stripe, u32(@rack_names.size))
     var racks = [u16(0); lane_count]
-    for k in 0..lane_count { racks[k] = u16.wrap(lanes[k]) }
+    for k in 0..lane_count { racks[k] = u16(lanes[k]) }
     line = Line { entry, racks }
   }
 }

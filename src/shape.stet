@@ -35,9 +35,9 @@ pub inline fn Shape.new(racks: Lanes, counts: Lanes, margin: u32, rules: Rules) 
   no_rack = u32(rules.format.rack_count)
   var narrow = [u16(0); lane_count], readable = [u8(0); lane_count], place = [u8(0); lane_count]
   for k in 0..lane_count {
-    narrow[k] = u16.wrap(racks[k])
-    readable[k] = u8.wrap(counts[k])
-    place[k] = u8.wrap(if racks[k] == no_rack { u32(unreadable) } else { counts[k] >> 8 })
+    narrow[k] = u16(racks[k])
+    readable[k] = u8(counts[k] & 0xFF)
+    place[k] = u8(if racks[k] == no_rack { u32(unreadable) } else { counts[k] >> 8 })
   }
 
   missing = lanes_in(racks, no_rack)
@@ -82,7 +82,7 @@ pub inline fn count_alike(racks: Lanes) -> Lanes {
   for other in 0..lane_count {
     for k in 0..lane_count {
       weight: u32 = if other < k { 0x101 } else { 1 }
-      counts[k] = if racks[k] == racks[other] { counts[k] +% weight } else { counts[k] }
+      counts[k] = if racks[k] == racks[other] { counts[k] + weight } else { counts[k] }
     }
   }
 
@@ -97,8 +97,8 @@ pub simd fn Shape.while_arriving(self, shards: u16) -> Shape {
     rack = @racks[shard]
     for k in 0..lane_count {
       is_alike = @racks[k] == rack
-      readable[k] = if is_alike { readable[k] -% 1 } else { readable[k] }
-      place[k] = if is_alike & (u8(k) > shard) { place[k] -% 1 } else { place[k] }
+      readable[k] = if is_alike { readable[k] - 1 } else { readable[k] }
+      place[k] = if is_alike & (u8(k) > shard) { place[k] - 1 } else { place[k] }
       place[k] = if u8(k) == shard { unreadable } else { place[k] }
     }
 

@@ -146,7 +146,7 @@ simd fn NameCache.look_up(self, block: [u8], all_ends: u64, edit slots: [u16]) -
     word = block.load_le64(from) & low_bytes[(end - from) & 63]
     if words[@place_of(word)] != word { return none }
     slot = racks[@place_of(word)]
-    ends &= ends -% 1
+    ends = masks.clear_first_set_bit(ends)
     from = end + 1
   }
 
@@ -158,7 +158,7 @@ fn StripeReader.look_up(self, block: [u8], all_ends: u64, edit slots: [u16]) -> 
   for edit slot in slots {
     slot = try @rack(block[from..ends.trailing_zeros()])
     from = ends.trailing_zeros() + 1
-    ends &= ends -% 1
+    ends = masks.clear_first_set_bit(ends)
   }
 
   from

@@ -32,7 +32,7 @@ inline fn uplink_keys(rules: Rules, shape: Shape, frame: [u32]) -> (Lanes, Lanes
   for k in 0..lane_count { uplinks[k] = ups[racks[k]] }
   for k in 0..lane_count {
     keys[k] = if uplinks[k] >= rules.format.unit() {
-      uplinks[k] | (readable[k] <<% key_bits)
+      uplinks[k] | (readable[k] << key_bits)
     } else {
       0
     }
@@ -64,7 +64,7 @@ inline fn choose(rules: Rules, shape: Shape, frame: [u32]) -> Choice {
   var score = u32(0)
   if shape.with_room != 0 {
     // A holder that would have been a sender saves just itself. Any other leaves less to be sent.
-    one_fewer = if is_enough { senders -% 1 } else { lane_count }
+    one_fewer = if is_enough { senders - 1 } else { lane_count }
     var counts = [senders; lane_count], downlinks = [u32(0); lane_count], own = rules.rack_limit - 1
     while own > 0 {
       fewer = senders_for(needed - min(own, needed), firsts, ranks)
@@ -79,10 +79,10 @@ inline fn choose(rules: Rules, shape: Shape, frame: [u32]) -> Choice {
     var scores = [u32(0); lane_count]
     with_room = u32(shape.with_room)
     for k in 0..lane_count {
-      count = if ranks[k] +% readable[k] < needed { one_fewer } else { counts[k] }
+      count = if ranks[k] + readable[k] < needed { one_fewer } else { counts[k] }
       has_room = with_room & (u32(1) << k) != 0
-      fits = has_room & (count <= most_senders) & (downlinks[k] > count <<% rules.format.tag_bits)
-      scores[k] = if fits { ((most_senders -% count) <<% key_bits) | downlinks[k] } else { 0 }
+      fits = has_room & (count <= most_senders) & (downlinks[k] > count << rules.format.tag_bits)
+      scores[k] = if fits { ((most_senders - count) << key_bits) | downlinks[k] } else { 0 }
     }
 
     score = largest(scores)
@@ -104,12 +104,12 @@ inline fn rank_by_shards(keys: Lanes, counted: Lanes, width: Int) -> Lanes {
   for pair in 0..lane_count / 2 {
     if pair >= 5 and 2 * pair >= width { break }
     for k in 0..lane_count {
-      even[k] = if counted[2 * pair] > keys[k] { even[k] +% 1 } else { even[k] }
-      odd[k] = if counted[2 * pair + 1] > keys[k] { odd[k] +% 1 } else { odd[k] }
+      even[k] = if counted[2 * pair] > keys[k] { even[k] + 1 } else { even[k] }
+      odd[k] = if counted[2 * pair + 1] > keys[k] { odd[k] + 1 } else { odd[k] }
     }
   }
 
-  for k in 0..lane_count { even[k] = even[k] +% odd[k] }
+  for k in 0..lane_count { even[k] = even[k] + odd[k] }
   even
 }
 
@@ -195,6 +195,7 @@ pub inline fn start(rules: Rules, shape: Shape, edit frame: [u32], edit route: R
     uplinks[k] = if sends { uplinks[k] -% unit } else { uplinks[k] }
   }
 
+  // A key that had no spare would have wrapped around.
   if masks.bitmask_x16(k => uplinks[k] > choice.uplinks[k]) != 0 { panic("an uplink is full") }
 
   edit ups = frame[..rules.format.stride]
@@ -224,7 +225,7 @@ pub inline fn start_forced(
     lane = left.trailing_zeros()
     shards = u32(shape.readable[lane])
     for k in 0..lane_count {
-      ranks[k] = if keys[lane] > keys[k] { ranks[k] +% shards } else { ranks[k] }
+      ranks[k] = if keys[lane] > keys[k] { ranks[k] + shards } else { ranks[k] }
     }
 
     edit uplink = frame[shape.racks[lane]]
@@ -259,7 +260,7 @@ inline fn receive(
     home = (at_home | (1 << (lane_count - 1))).trailing_zeros()
     own = u32(shape.readable[home]) * u32(at_home != 0)
     for k in 0..lane_count {
-      ranks[k] = if choice.keys[k] >= choice.keys[home] { ranks[k] +% own } else { ranks[k] }
+      ranks[k] = if choice.keys[k] >= choice.keys[home] { ranks[k] + own } else { ranks[k] }
       ranks[k] = if racks[k] == destination { 0 } else { ranks[k] }
     }
   }
@@ -275,7 +276,7 @@ inline fn receive(
 
   for k in 0..lane_count { group[k] = downlinks[k] }
 
-  for k in 0..lane_count { order[k] = u8.wrap(ranks[k]) +% shape.place[k] }
+  for k in 0..lane_count { order[k] = u8(ranks[k] + u32(shape.place[k])) }
   route = Route {
     order,
     destination: u16(destination),
