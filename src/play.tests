@@ -1,5 +1,6 @@
 // Going a window at a time has to give the same output as going a tick at a time.
 import random
+import ./frames { key_bits }
 import ./layout { Layout }
 import ./links { Capacity }
 import ./placement { Code, Rack, nowhere }
@@ -61,20 +62,23 @@ fn random_scenario(seed: u64, most_stripes: Int) -> Scenario {
 // These return the plan and the report.
 fn tick_by_tick(scenario: Scenario) -> (List<u8>, Text) {
   var report = Report(scenario.layout.stripe_count, scenario.layout.code.parity_shards())
-  var printed = ""
+  var printed = "", sampler = Sampler(5)
   triage.run(scenario, step => {
     report.add(step)
+    if step is :repair(_, repair) { sampler.offer(repair) }
     plan.add_line(edit printed, step, scenario.rack_names)
   })
 
-  (printed.into_bytes(), report.summary())
+  verdict = sampler.check(scenario.layout.code, "samples are tried on these bytes")
+  expect verdict.wrong.is_empty()
+  (printed.into_bytes(), report.summary() + verdict.summary())
 }
 
 fn in_windows(scenario: Scenario, prints_plan: Bool, budget: Budget) -> (List<u8>, Text) {
   var sampler = Sampler(5), printed = List<u8>()
   report = play(scenario, prints_plan, budget, edit sampler, bytes => printed.extend(bytes))
-  expect sampler.check(scenario.layout.code, "samples are tried on these bytes").wrong.is_empty()
-  (printed, report.summary())
+  verdict = sampler.check(scenario.layout.code, "samples are tried on these bytes")
+  (printed, report.summary() + verdict.summary())
 }
 
 // The second makes the windows short, and the third hands over after a few of them.
@@ -102,4 +106,21 @@ test "and on many small clusters" {
 test "and on clusters that take thousands of ticks" {
   set_time_limit(120s)
   for seed in 0..16 { compare(random_scenario(u64(seed), 3000)) }
+}
+
+test "and at the edges of what windows can hold" {
+  var scenario = random_scenario(u64(each(0..6)), 60)
+  bits = key_bits - scenario.capacities.size.bit_width()
+  most = u32(each((1 << bits) - 1, 1 << bits, u32.max_value()))
+  scenario.capacities[0] = Capacity { up: most, down: most }
+  delay = each(0, 99_999_990, 999_999_999_999_990_000)
+  for edit event in scenario.events { event.tick += delay }
+  compare(scenario)
+}
+
+test "and when a tick has more repairs than the printer writes in one piece" {
+  set_time_limit(120s)
+  var scenario = random_scenario(u64(each(0..5)), 5000)
+  scenario.capacities.fill(Capacity { up: 30_000, down: 30_000 })
+  compare(scenario)
 }

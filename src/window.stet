@@ -216,7 +216,6 @@ simd fn Outlook.make_requests(
 
 inline fn Outlook.earliest(self, request: Request) -> u16 {
   start = max(Int(request.last.tick), @first_unspent)
-  if start >= @tick_count { return u16(start) }
 
   // Unless the window is full, the last tick is idle. So if that's ruled out, all later ones are.
   tick = @openings.first_from(start, request.shape, request.needs)
