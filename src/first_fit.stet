@@ -10,12 +10,14 @@ import ./samples { Sampler }
 import ./scenario { Change, Scenario }
 import ./shape { Rules }
 import ./stripes { Stripes, block_size }
+import ./timetable { Length }
 import ./triage { Midway, Step }
 import ./window { Tally }
 
 pub data Budget {
   // The most keys that a window's frames may have.
   keys: Int = 1 << 22,
+  enough_ticks: Size = 2048,
   // Every window looks at the stripes that are still waiting, so a great many short ones would be
   // slower than going a tick at a time. These say how many looks are allowed.
   looks_at_first: Int = 1 << 20,
@@ -75,8 +77,9 @@ pub fn run<E>(
     }
 
     next_event = upcoming.first()?.tick
-    length = min(longest, next_event.map(tick => tick - state.tick) else longest)
-    if state.play_window(rules, length, budget, edit sampler, observe) == length { continue }
+    most = min(longest, next_event.map(tick => tick - state.tick) else longest)
+    length = Length { most, enough: budget.enough_ticks }
+    if state.play_window(rules, length, budget, edit sampler, observe) { continue }
 
     // Nothing could start on idle links, so only an event can change that.
     observe(:wait(ticks: (next_event else state.tick) - state.tick, stripes: state.stripes.waiting))
@@ -120,17 +123,17 @@ fn Run.apply(edit self, change: Change) -> List<Size> {
   []
 }
 
-// Returns how many ticks had repairs, and moves past them.
+// Moves past the ticks that had repairs, and returns whether that was all of the window's.
 fn Run.play_window<E>(
   edit self,
   rules: Rules,
-  length: Size,
+  length: Length,
   budget: Budget,
   edit sampler: Sampler,
   observe: fn(Step) fails E,
-) -> Int {
+) -> Bool {
   var waiting = copy @stripes.waiting
-  if waiting.sum() == 0 { return 0 }
+  if waiting.sum() == 0 { return false }
 
   idle_frame = rules.format.idle_frame(List.filled_by(@capacities.size, rack => {
     if @is_in_service[rack] { some(@capacities[rack]) } else { none }
@@ -165,7 +168,7 @@ fn Run.play_window<E>(
   setting_up = @stripes.block_count() + (ticks + 32) * idle_frame.size / lane_count
   @looks_left += budget.looks_per_repair * count - tally.effort - setting_up
   @tick += ticks
-  ticks
+  tally.is_full
 }
 
 fn Run.midway(self) -> Midway {

@@ -81,10 +81,11 @@ fn in_windows(scenario: Scenario, prints_plan: Bool, budget: Budget) -> (List<u8
   (printed, report.summary() + verdict.summary())
 }
 
-// The second makes the windows short, and the third hands over after a few of them.
+// The middle two make the windows short, and the last hands over after a few of them.
 const budgets = [
   Budget {},
   Budget { keys: 700 },
+  Budget { enough_ticks: 3 },
   Budget { keys: 200, looks_at_first: 0, looks_per_stripe: 1, looks_per_repair: 0 },
 ]
 

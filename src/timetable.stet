@@ -16,17 +16,26 @@ pub data Arrival { tick: u16 = 0, shards: u16 = 0 }
 // A stripe's next repair, waiting for a tick.
 pub data Request { shape: Shape = Shape {}, needs: Needs = Needs {}, last: Arrival = Arrival {} }
 
+// How many ticks a window may have. A long one saves looking at the same stripes again, but takes
+// more memory. So it ends at `enough` or soon after if its ticks are being spent as it goes, since
+// it then needn't look at the remaining stripes at all.
+pub data Length { most: Size where 1 <= it <= max_ticks, enough: Size where it >= 1 }
+
+// A window is being spent as it goes if no more ticks than this are left over.
+const few_ticks = 64
+
 data Tick { open_uplinks: u16, reach: u8 = lane_count - 1 }
 
 pub type Timetable {
   rules: Rules,
   // No repair has fewer senders, so a tick that can't supply that many is spent.
   pub readonly fewest_senders: u8,
-  length: Size,
+  length: Length,
   idle_frame: List<u32>,
   idle_tick: Tick,
   // The ticks that have a repair, and then one that doesn't, unless the window is full.
   ticks: List<Tick> = [],
+  pub readonly is_full: Bool = false,
   frames: List<u32> = [],
   pub readonly first_unspent: Size = 0,
   pub readonly openings: Openings,
@@ -36,9 +45,7 @@ pub type Timetable {
 }
 
 // No rack holds more of a stripe than `most_held`.
-pub fn Timetable.new(rules: Rules, idle_frame: [u32], length: Size, most_held: Int) -> Timetable {
-  require 1 <= length <= max_ticks
-
+pub fn Timetable.new(rules: Rules, idle_frame: [u32], length: Length, most_held: Int) -> Timetable {
   from_afar = max(Int(rules.data_shards) - (Int(rules.rack_limit) - 1), 0)
   fewest_senders = u8(from_afar.ceil_div(most_held))
   open_uplinks = idle_frame[..rules.format.stride].count(key => key >= rules.format.unit())
@@ -61,6 +68,10 @@ pub fn Timetable.tick_count(self) -> Size { @ticks.size }
 pub fn Timetable.is_spent(self) -> Bool { @first_unspent == @ticks.size }
 
 fn Timetable.add_tick(edit self) {
+  is_enough = @ticks.size >= @length.enough and @ticks.size - @first_unspent <= few_ticks
+  @is_full = is_enough or @ticks.size == @length.most
+  if @is_full { return }
+
   @openings.extend_to(@ticks.size)
   @ceilings.note_new_tick(@ticks.size)
   @ticks.push(@idle_tick)
@@ -169,7 +180,7 @@ inline fn Timetable.note_try(
   }
 
   @ceilings.note_change(tick)
-  if tick + 1 == @ticks.size and @ticks.size < @length { @add_tick() }
+  if tick + 1 == @ticks.size and not @is_full { @add_tick() }
   if exhausted != 0 { @close_uplinks(tick, shape, exhausted) }
   true
 }

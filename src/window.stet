@@ -17,7 +17,7 @@ import ./planner { Helper, Repair }
 import ./samples { Sampler }
 import ./shape { Rules, Shape, count_alike }
 import ./stripes { Stripes, block_size }
-import ./timetable { Arrival, Request, Timetable, no_tick }
+import ./timetable { Arrival, Length, Request, Timetable, no_tick }
 import ./vector_planner { Route }
 
 // Batches start small, since a short window may be spent after a few stripes.
@@ -29,6 +29,8 @@ const stripes_per_job = 256
 pub data Tally {
   // For each margin, the repairs of each tick. Ticks that are left out had none.
   repairs: List<List<Int>>,
+  // Whether all of the window's ticks had repairs, so that the next may have some too.
+  is_full: Bool = false,
   transfers: Int = 0,
   // How many helpers were in their repair's destination.
   own_helpers: Int = 0,
@@ -85,7 +87,7 @@ type Queue {
 pub fn plan(
   rules: Rules,
   idle_frame: [u32],
-  length: Size,
+  length: Length,
   keeps_journal: Bool,
   edit stripes: Stripes,
   edit sampler: Sampler,
@@ -111,6 +113,7 @@ pub fn plan(
     stripes.note_repairs(margin, queue.tally.repairs[margin].sum())
   }
 
+  queue.tally.is_full = timetable.is_full
   queue.tally.effort += timetable.failed_tries
   take queue.tally
 }
