@@ -46,38 +46,60 @@ The files are read in order as one scenario, or standard input if there are none
 A repair takes one tick, so all of its transfers have to fit in that tick. NOTES.md has the other decisions.
 
 ## At full size
-This makes a million 10+4 stripes on 8 racks, with a limit of 2 and links that carry 20, and fails a rack:
+`examples/loads.sh` makes five scenarios of a million stripes, each of which loses a rack at tick 0:
 
-    examples/generate.sh 1000000 10 4 2 8 20 > tmp/cluster.txt
-    echo 'at 0 fail r0' > tmp/events.txt
-    tmp/triage tmp/cluster.txt tmp/events.txt
+    examples/loads.sh mixed > tmp/mixed.txt
+    tmp/triage tmp/mixed.txt
 
-That plans 1.75 million repairs in about 4 seconds. Other million-stripe runs, on 8 to 65,535 racks, took from 1 to 15 seconds. The slowest had many ticks, and stripes that nearly all had different racks, since each tick scans a sketch of every such stripe that's waiting.
+On four cores with AVX-512, and with the output thrown away, they take:
 
-A stripe takes 2 bytes for each shard, a bit for each rack up to 256, a few bytes of flags, and an 8-byte key while it waits. A million damaged 10+4 stripes on 1,000 racks peaked at 85 MB.
+| Scenario | Repairs | Report only | With `--plan` |
+|-|-|-|-|
+| `wide`: 10+4 on 200 racks, and two more fail | 1.1 million | 0.14 s, 28 MB | 0.16 s, 33 MB |
+| `mixed`: 10+4 on 60 racks of three ages | 1.2 million | 0.13 s, 26 MB | 0.15 s, 37 MB |
+| `throttled`: the same, with six slow racks | 1.2 million | 0.16 s, 27 MB | 0.17 s, 40 MB |
+| `groups`: 8+3 in 4,096 placement groups | 1.4 million | 0.12 s, 26 MB | 0.14 s, 37 MB |
+| `packed`: 6+3, three to a rack, on 12 racks | 3 million | 0.18 s, 21 MB | 0.24 s, 26 MB |
+
+One core takes two to three times as long. `examples/generate.sh` makes other clusters.
+
+That speed comes from planning a *window* of ticks at once: each stripe, in order of urgency, gets the first tick that it fits in. A stripe then takes a byte for each shard (two beyond 255 racks), one more for its count, and 4 between its repairs. With `--plan`, each repair takes about 8 bytes until its window is printed.
+
+Some scenarios are planned a tick at a time instead. That gives the same plan, but takes from seconds to minutes for a million stripes, and up to about 90 MB. They are those with:
+- more than 16 shards in a stripe, or more than 4,095 racks
+- a very large capacity. The most that windows take is 1,048,575 for 255 racks, and 65,535 for 4,095.
+- so many events, or so few repairs in each tick, that windows keep looking at the same stripes in vain. The run changes over when that happens, typically after some tens of windows.
 
 ## What's proved, checked and tested
-**Proved**
+**Proved, but only of planning a tick at a time**
 - A repair never goes to a rack that already holds the limit of that stripe's shards, counting those that are still being rebuilt. Placing the shard leaves that rack within the limit, and overwrites no other shard.
 - Sending a repair's transfers charges each one to the uplink and the downlink at its ends, and to no other link.
 
-**Checked on every transfer**
-- No link is charged more than its capacity in a tick. The program would stop with a panic first. That the planner never asks for too much, and that the charges are cleared only between ticks, is only tested.
+Most scenarios are planned in windows, and nothing is proved about those.
+
+**Checked on every repair**
+- No link is charged more than its capacity in a tick, and in a window, no repair goes to a rack that's at the limit. The program would stop with a panic first. That the planner never asks for too much, and that the charges are cleared only between ticks, is only tested. So is that a window charges the right links, and overwrites no shard.
 
 **Checked in every run**
 - The sampled repairs give back the lost bytes, from one partial sum for each rack.
 
 **Only tested**
-- Least margin goes first, no tick ends while a repair could start, each repair reads only shards that exist and uses the fewest transfers, and the report's numbers are right. A brute-force model replays the printed plans of over a thousand small clusters, and a script checks the links, limits, helpers and order within each tick of a million-stripe plan.
+- Least margin goes first, no tick ends while a repair could start, each repair reads only shards that exist and uses the fewest transfers, and the report's numbers are right. A brute-force model replays the printed plans of over a thousand small clusters, planned both ways, and a script checks the links, limits, helpers and order within each tick of a million-stripe plan.
+- Windows print the same plan and report as going a tick at a time, on hundreds of generated clusters and six large ones.
 - The shortcuts that skip stripes change no repair, compared with trying every stripe.
-- Reading the input, the field arithmetic and the erasure code.
+- Reading the input, whether by lines or in pieces, the field arithmetic and the erasure code.
 
 ## The code
 | In src/ | |
 |-|-|
-| main, scenario, plan, report | The command, its input and its output |
-| triage | The loop over ticks |
-| planner | One repair's destination and helpers |
-| placement, links, tournament | The state of the cluster |
-| backlog, sketch, cohorts | Finding the next stripe that may be able to start |
+| main, play, report | The command, the choice of how to plan, and the report |
+| input, stripe_lines, scenario, layout | Reading the input, on all cores |
+| first_fit, window, stripes | Planning in windows: the events, and the stripes in order |
+| timetable, frames | The links of each tick in a window |
+| openings, ceilings, misses | Finding the next tick that a stripe may fit in |
+| vector_planner, shape | One repair's destination and helpers, in a window |
+| journal, printer, plan | Printing the plan |
+| triage, planner | Planning a tick at a time: the loop, and one repair |
+| placement, links, tournament | Its state of the cluster |
+| backlog, sketch, cohorts | Its search for the next stripe that may be able to start |
 | samples, erasure, field | Rebuilding real bytes |

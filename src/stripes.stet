@@ -77,7 +77,7 @@ pub inline fn Stripes.with_margin(self, block: Size, margin: Int) -> u64 {
   masks.bitmask_x64(k => counts[k] == wanted)
 }
 
-// Rebuilds the stripe's first missing shard in a rack. The caller has to `note_repairs`.
+// Rebuilds a missing shard in a rack. The caller has to `note_repairs`.
 pub inline fn Stripes.place(edit self, stripe: Size, shard: Int, rack: Int) {
   @layout.place(stripe, shard, rack)
   @shard_counts[stripe] += 1

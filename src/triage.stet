@@ -1,5 +1,6 @@
 // Plays a scenario tick by tick. A tick applies its events, starts every repair that it can, least
-// margin first, and ends with those repairs done.
+// margin first, and ends with those repairs done. This takes any scenario, and is what the faster
+// first_fit.stet is tested against.
 import ./backlog { Backlog, Pass }
 import ./links { Links }
 import ./placement { Placement, Rack, nowhere }

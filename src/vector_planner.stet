@@ -18,6 +18,8 @@ data Choice {
 
 const most_senders: u32 = lane_count - 1
 
+// If the senders are forced, a holder may be taken for any other rack here, which asks no less of
+// it.
 pub inline fn can_start(rules: Rules, shape: Shape, frame: [u32]) -> Bool {
   choose(rules, shape, frame).score != 0
 }
