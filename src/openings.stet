@@ -17,9 +17,9 @@ pub const max_ticks = 64 * row_size
 
 // What a stripe needs from a tick.
 pub data Needs {
-  // As many of its shards as the code has data shards have to be in racks that can send. But if the
-  // destination is a *silent* holder, which is one that can't, then this many may do.
-  fewest_shards: u8 = 0,
+  // Enough of its shards have to be in racks that can send, or in the destination. This is the most
+  // that a destination could hold, which matters if it's *silent*, meaning that it can't send.
+  most_at_home: u8 = 0,
   fewest_senders: u8 = 0,
 }
 
@@ -27,12 +27,18 @@ pub data Needs {
 pub inline fn Needs.of(shape: Shape, rules: Rules, fewest_senders: u8) -> Needs {
   present = masks.bitmask_x16(k => shape.place[k] < unreadable)
   firsts = masks.bitmask_x16(k => shape.place[k] == 0)
-  at_home = min(shape.with_room.count_ones(), Int(rules.rack_limit) - 1)
+  var at_home = min(shape.with_room.count_ones(), Int(rules.rack_limit) - 1)
+  while at_home > 1 and homes_with(shape, u8(at_home)) == 0 { at_home -= 1 }
   from_afar = max(Int(rules.data_shards) - at_home, 0)
   Needs {
-    fewest_shards: u8(from_afar),
+    most_at_home: u8(at_home),
     fewest_senders: u8(max(from_afar - (present & ~firsts).count_ones(), Int(fewest_senders))),
   }
+}
+
+// Returns the lanes whose racks have room, and this many shards.
+inline fn homes_with(shape: Shape, shards: u8) -> u16 {
+  shape.with_room & masks.bitmask_x16(k => shape.readable[k] == shards)
 }
 
 // How the facts are numbered. First there's one for each rack, which says that it can send. Then
@@ -197,18 +203,22 @@ inline fn Facts.meet(self, rows: [Row], shape: Shape, needs: Needs) -> Row {
 
   var met = is_at_least(count, last, @data_shards)
   for k in 0..row_words { met[k] &= allowed[k] }
-  if shape.with_room == 0 { return met }
 
-  var nearly = is_at_least(count, last, needs.fewest_shards)
-  for k in 0..row_words { nearly[k] &= allowed[k] & ~met[k] }
-  if nonzero_words(nearly) == 0 { return met }
+  var at_home = needs.most_at_home
+  while at_home > 0 {
+    var nearly = is_at_least(count, last, @data_shards - min(at_home, @data_shards))
+    for k in 0..row_words { nearly[k] &= allowed[k] & ~met[k] }
+    if nonzero_words(nearly) == 0 { break }
 
-  silent = rows[@silent(needs.fewest_senders, 0)..]
-  var homes = shape.with_room
-  while homes != 0 {
-    receives = silent[shape.racks[homes.trailing_zeros()]]
-    for k in 0..row_words { met[k] |= nearly[k] & receives[k] }
-    homes &= homes - 1
+    silent = rows[@silent(needs.fewest_senders, 0)..]
+    var homes = homes_with(shape, at_home)
+    while homes != 0 {
+      receives = silent[shape.racks[homes.trailing_zeros()]]
+      for k in 0..row_words { met[k] |= nearly[k] & receives[k] }
+      homes &= homes - 1
+    }
+
+    at_home -= 1
   }
 
   met

@@ -1,3 +1,4 @@
+import arrays
 import random
 import ./frames { Format }
 import ./links { Capacity }
@@ -9,18 +10,17 @@ const spare_at_first = 9
 data Tick { can_send: List<Bool>, spare_down: List<Int>, reach: u8 = 15 }
 
 fn Tick.meets(self, shape: Shape, needs: Needs, data_shards: Int) -> Bool {
-  var has_home = false
+  var at_home = 0
   for lane, rack in shape.racks {
     if (shape.vital >> lane) & 1 == 1 and not @can_send[rack] { return false }
     if (shape.with_room >> lane) & 1 == 1 and not @can_send[rack] {
-      has_home = has_home or @spare_down[rack] >= needs.fewest_senders
+      if @spare_down[rack] >= needs.fewest_senders { at_home = max(at_home, shape.readable[lane]) }
     }
   }
 
   shards = shape.racks.count(rack => @can_send[rack])
   if shape.is_forced { return @reach >= needs.fewest_senders }
-  @reach >= needs.fewest_senders
-    and (shards >= data_shards or (has_home and shards >= needs.fewest_shards))
+  @reach >= needs.fewest_senders and shards + at_home >= data_shards
 }
 
 test "finds the tick that testing one at a time does" {
@@ -67,17 +67,16 @@ test "finds the tick that testing one at a time does" {
     var racks = [no_rack; lane_count]
     for edit rack in racks { rack = u16(rng.below(rack_count)) }
     racks[rng.below(lane_count)] = no_rack
+    most_at_home = u8(rng.between(1, 3))
     shape = Shape {
       racks,
+      readable: arrays.map(racks, _ => u8(rng.between(1, most_at_home))),
       with_room: u16.wrap(rng.next() & rng.next()) * u16(rng.below(2)),
       vital: u16(rng.below(2) << rng.below(lane_count)),
       is_forced: rng.below(8) == 0,
     }
 
-    needs = Needs {
-      fewest_shards: u8(max(data_shards - rng.between(1, 2), 0)),
-      fewest_senders: u8(rng.below(data_shards)),
-    }
+    needs = Needs { most_at_home, fewest_senders: u8(rng.below(data_shards)) }
 
     start = rng.below(ticks.size)
     expected = ticks[start..].find_where(tick => tick.meets(shape, needs, data_shards))
