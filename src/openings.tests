@@ -1,4 +1,3 @@
-import arrays
 import random
 import ./frames { Format }
 import ./links { Capacity }
@@ -68,9 +67,11 @@ test "finds the tick that testing one at a time does" {
     for edit rack in racks { rack = u16(rng.below(rack_count)) }
     racks[rng.below(lane_count)] = no_rack
     most_at_home = u8(rng.between(1, 3))
+    var readable = [u8(0); lane_count]
+    for edit shards in readable { shards = u8(rng.between(1, most_at_home)) }
     shape = Shape {
       racks,
-      readable: arrays.map(racks, _ => u8(rng.between(1, most_at_home))),
+      readable,
       with_room: u16.wrap(rng.next() & rng.next()) * u16(rng.below(2)),
       vital: u16(rng.below(2) << rng.below(lane_count)),
       is_forced: rng.below(8) == 0,
