@@ -22,11 +22,11 @@ data Cluster {
 }
 
 // Links are narrow and racks are few, so that repairs compete and some can never start.
-fn random_cluster(seed: u64) -> Cluster {
+fn random_cluster(seed: u64, most_shards: Int = 4, most_racks: Int = 6) -> Cluster {
   var rng = random.new(seed)
-  needed = rng.between(1, 4)
-  width = needed + rng.between(0, 4)
-  rack_count = rng.between(1, 6)
+  needed = rng.between(1, most_shards)
+  width = needed + rng.between(0, most_shards)
+  rack_count = rng.between(1, most_racks)
   stripe_count = rng.between(1, 10)
   Cluster {
     needed,
@@ -105,11 +105,13 @@ fn Cluster.apply(edit self, action: Action) {
   }
 }
 
+data Choice { transfers: Int, to: Int }
+
 // Returns none if no repair of the stripe can start.
-fn Cluster.fewest_transfers(self, stripe: Int) -> Int? {
+fn Cluster.best_choice(self, stripe: Int) -> Choice? {
   shards = @stripes[stripe]
   racks = List.filled_by(@racks.size, rack => rack)
-  var counts = List<Int>()
+  var choices = List<Choice>()
   for to, destination in @racks {
     if not destination.is_alive or shards.count(shard => shard.rack == to) >= @limit { continue }
     for set in 0..1 << racks.size {
@@ -118,17 +120,34 @@ fn Cluster.fewest_transfers(self, stripe: Int) -> Int? {
       if senders.any(rack => @racks[rack].sent >= @racks[rack].up) { continue }
       help =
         shards.count(shard => not shard.is_new and (shard.rack == to or senders.has(shard.rack)))
-      if help >= @needed { counts.push(senders.size) }
+      if help >= @needed { choices.push(Choice { transfers: senders.size, to }) }
     }
   }
 
-  counts.min()
+  copy choices.min_by(choice => {
+    (choice.transfers, @racks[choice.to].received - @racks[choice.to].down, choice.to)
+  })
+}
+
+// Returns the shards that could help, in the order that NOTES.md says they're wanted.
+fn Cluster.helpers_in_order(self, stripe: Int, to: Int) -> List<Int> {
+  shards = @stripes[stripe]
+  spare = @racks.map(rack => rack.up - rack.sent)
+  usable = List.filled_by(@width, shard => shard).filter(shard => {
+    from = shards[shard].rack
+    from != missing and not shards[shard].is_new and (from == to or spare[from] > 0)
+  })
+
+  usable.sorted_by(shard => {
+    from = shards[shard].rack
+    (from != to, -usable.count(other => shards[other].rack == from), -spare[from], from, shard)
+  })
 }
 
 fn Cluster.most_urgent(self) -> Int? {
   for margin in 0..@width - @needed {
     for stripe in @stripes_at(margin) {
-      if @fewest_transfers(stripe) is not none { return stripe }
+      if @best_choice(stripe) is not none { return stripe }
     }
   }
 
@@ -142,7 +161,9 @@ fn Cluster.repair(edit self, tick: Int, stripe: Int, line: Str) -> (Int, Int) {
   expect line.starts_with("tick {tick} stripe {stripe} margin {@margin(stripe)} shard ")
   words = line.words().list()
   (shard, to) = (number(words[7]), number(words[9]))
-  fewest = @fewest_transfers(stripe)
+  best = @best_choice(stripe)
+  wanted = @helpers_in_order(stripe, to)
+  expect @stripes[stripe].find_where(each_shard => each_shard.rack == missing) == shard
 
   var helpers = Set<Int>(), transfers = 0, uncombined = 0
   for partial_sum in words[11..] {
@@ -161,9 +182,9 @@ fn Cluster.repair(edit self, tick: Int, stripe: Int, line: Str) -> (Int, Int) {
     }
   }
 
-  expect helpers.size == @needed and fewest == transfers
+  expect helpers.keys() == wanted[..@needed] and best == Choice { transfers, to }
   expect @racks.all(rack => rack.sent <= rack.up and rack.received <= rack.down)
-  expect @stripes[stripe][shard].rack == missing and @racks[to].is_alive
+  expect @racks[to].is_alive
   @stripes[stripe][shard] = Shard { rack: to, is_new: true }
   expect @stripes[stripe].count(each_shard => each_shard.rack == to) <= @limit
   (transfers, uncombined)
@@ -240,4 +261,12 @@ test "a plan and its report keep every rule" (seed: u64) { audit(random_cluster(
 test "and so do those of a thousand fixed clusters" {
   set_time_limit(120s)
   for seed in 0..1000 { audit(random_cluster(u64(seed))) }
+}
+
+// Some of these are too wide for windows.
+test "and of wider stripes on more racks" {
+  set_time_limit(120s)
+  for seed in 0..150 {
+    audit(random_cluster(u64(seed), most_shards: 10, most_racks: 8))
+  }
 }
