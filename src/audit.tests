@@ -1,6 +1,7 @@
 // Replays a printed plan on a slow model of the cluster, and checks every rule in NOTES.md. The
 // model finds what can start by trying every destination with every set of senders.
 import random
+import /test/model { expected_output }
 import ./first_fit { Budget }
 import ./play
 import ./samples { Sampler }
@@ -78,6 +79,9 @@ fn output_for(input: [Text], uses_windows: Bool) -> Deque<Text> {
 
   expect sampler.check(code, "every repair is tried on these bytes").wrong.is_empty()
   printed.add(report.summary())
+
+  // The plain model is trusted on large clusters, so it has to pass this audit too.
+  expect expected_output(input.join("\n")) == printed
   Deque.of(printed.lines().map(line => line.words().list().join(" ")))
 }
 

@@ -1,0 +1,245 @@
+// Works out what `triage --plan` has to print, from README.md and NOTES.md alone. It shares no code
+// with the program, and tries every waiting stripe in every tick. Unlike the brute force in
+// src/audit.tests, which it's checked against, it's quick enough for large clusters.
+
+const missing = -1
+
+data Rack {
+  name: Text,
+  up: Int,
+  down: Int,
+  is_in_service: Bool = true,
+  sent: Int = 0,
+  received: Int = 0,
+}
+
+data Shard { rack: Int, rebuilt_in: Int = -1 }
+data Stripe { shards: List<Shard>, is_reported_lost: Bool = false }
+data Event { tick: Int, words: List<Text> }
+data Helper { shard: Int, rack: Int }
+data Risk { most: Int = 0, ticks: Int = 0, stripe_ticks: i128 = 0 }
+
+type Model {
+  needed: Int = 0,
+  parity: Int = 0,
+  limit: Int = 0,
+  racks: List<Rack> = [],
+  rack_numbers: Map<Text, Int> = Map(),
+  stripes: List<Stripe> = [],
+  margins: List<Int> = [],
+  events: List<Event> = [],
+  tick: Int = 0,
+  plan: Text = "",
+  repairs: Int = 0,
+  last_repair: Int = 0,
+  transfers: Int = 0,
+  uncombined: Int = 0,
+}
+
+// Returns the plan and the report, without the line about samples. The input has to be valid, and
+// have no comments.
+pub fn expected_output(input: Str) -> Text {
+  var model = Model {}
+  for line in input.lines() { model.read_line(line.words().list()) }
+  model.run()
+}
+
+fn number(word: Str) -> Int { word.to_int() else panic("expected a number") }
+
+fn Model.read_line(edit self, words: [Str]) {
+  match words {
+    ["code", needed, parity] => (@needed, @parity) = (number(needed), number(parity))
+    ["limit", limit] => @limit = number(limit)
+    ["rack", name, "up", up, "down", down] => {
+      @rack_numbers[name] = @racks.size
+      @racks.push(Rack { name, up: number(up), down: number(down) })
+    }
+    ["stripe", ..] => {
+      shards = words[1..].map(name => Shard { rack: @rack_numbers.get(name) else missing })
+      @margins.push(shards.count(shard => shard.rack != missing) - @needed)
+      @stripes.push(Stripe { shards })
+    }
+    ["at", tick, ..] =>
+      @events.push(Event { tick: number(tick), words: words[2..].map(w => "{w}") })
+    else => panic("the model can't read this line")
+  }
+}
+
+fn Model.run(edit self) -> Text {
+  var risks = List.filled(@parity + 1, Risk {})
+  var upcoming = Deque.of(@events.sorted_by(event => event.tick))
+  for stripe in 0..@stripes.size { @report_if_lost(stripe) }
+  loop {
+    while upcoming.first()?.tick == @tick and upcoming.pop_front() is some(event) {
+      @apply(event.words)
+    }
+
+    waiting = List.filled_by(@parity, margin => @margins.count(other => other == margin))
+    next_tick = if @start_repairs() { @tick + 1 } else { upcoming.first()?.tick }
+    for row, stripes in waiting + [waiting.sum()] {
+      risks[row].add(stripes, (next_tick else @tick) - @tick)
+    }
+
+    @tick = next_tick else return @plan + @ending(risks)
+  }
+}
+
+fn Model.apply(edit self, words: [Text]) {
+  match words {
+    ["fail", name] => {
+      rack = @rack_numbers[name]
+      @racks[rack].is_in_service = false
+      for stripe in 0..@stripes.size {
+        for shard in 0..@needed + @parity {
+          if @stripes[stripe].shards[shard].rack == rack { @lose(stripe, shard) }
+        }
+      }
+    }
+    ["join", name] => @racks[@rack_numbers[name]].is_in_service = true
+    ["link", name, "up", up, "down", down] => {
+      edit rack = @racks[@rack_numbers[name]]
+      (rack.up, rack.down) = (number(up), number(down))
+    }
+    ["lose", stripe, shard] => @lose(number(stripe), number(shard))
+    else => panic("the model doesn't know this event")
+  }
+}
+
+fn Model.lose(edit self, stripe: Int, shard: Int) {
+  if replace(edit @stripes[stripe].shards[shard].rack, missing) != missing { @margins[stripe] -= 1 }
+  @report_if_lost(stripe)
+}
+
+fn Model.report_if_lost(edit self, stripe: Int) {
+  if @margins[stripe] < 0 and not replace(edit @stripes[stripe].is_reported_lost, true) {
+    @plan.add("tick {@tick} stripe {stripe} lost\n")
+  }
+}
+
+// Returns whether any started. Links only fill up, so a stripe that can't start isn't tried again.
+fn Model.start_repairs(edit self) -> Bool {
+  before = @repairs
+  for edit rack in @racks { (rack.sent, rack.received) = (0, 0) }
+  for margin in 0..@parity {
+    for stripe in 0..@stripes.size {
+      if @margins[stripe] == margin and @choose(@stripes[stripe].shards) is some((to, helpers)) {
+        @repair(stripe, to, helpers)
+      }
+    }
+  }
+
+  @repairs > before
+}
+
+fn Rack.spare_up(self) -> Int { @up - @sent }
+
+fn Rack.spare_down(self) -> Int { @down - @received }
+
+// Returns the destination and the helpers of the best repair that can start.
+fn Model.choose(self, shards: [Shard]) -> (Int, List<Helper>)? {
+  // A destination has room, so it holds at most `limit - 1`.
+  sendable = shards.count(shard => shard.rack != missing and @racks[shard.rack].spare_up() > 0)
+  if sendable + @limit - 1 < @needed { return none }
+
+  var readable = List<Helper>()
+  for at, shard in shards {
+    if shard.rack != missing and shard.rebuilt_in != @tick {
+      readable.push(Helper { shard: at, rack: shard.rack })
+    }
+  }
+
+  offered = readable.filter(helper => @racks[helper.rack].spare_up() > 0).sorted_by(helper => {
+    together = readable.count(other => other.rack == helper.rack)
+    (-together, -@racks[helper.rack].spare_up(), helper.rack)
+  })
+
+  var best: ((Int, Int, Int), List<Helper>)? = none
+  for to in @destinations(shards) {
+    var helpers = readable.filter(helper => helper.rack == to)
+    helpers += offered.filter(helper => helper.rack != to)
+    helpers.truncate(@needed)
+    transfers = helpers.chunks_by(helper => helper.rack).count(sum => sum[0].rack != to)
+    if helpers.size < @needed or transfers > @racks[to].spare_down() { continue }
+
+    rank = (transfers, -@racks[to].spare_down(), to)
+    if best is some((best_rank, _)) and best_rank < rank { continue }
+    best = (rank, helpers)
+  }
+
+  ((_, _, to), helpers) = try best
+  (to, helpers)
+}
+
+// Returns the holders that have room. All other racks need the same help, so the freest will do.
+fn Model.destinations(self, shards: [Shard]) -> List<Int> {
+  var racks = List<Int>(), freest: Int? = none, most_spare = -1
+  for at, rack in @racks {
+    if rack.is_in_service and rack.spare_down() > most_spare {
+      if shards.all(shard => shard.rack != at) { (freest, most_spare) = (at, rack.spare_down()) }
+    }
+  }
+
+  if freest is some(rack) { racks.push(rack) }
+  for shard in shards {
+    if shard.rack != missing and shards.count(other => other.rack == shard.rack) < @limit {
+      racks.push_unique(shard.rack)
+    }
+  }
+
+  racks
+}
+
+fn Model.repair(edit self, stripe: Int, to: Int, helpers: [Helper]) {
+  shard = @stripes[stripe].shards.find_where(shard => shard.rack == missing)
+    else panic("a waiting stripe lacks a shard")
+
+  @plan.add("tick {@tick} stripe {stripe} margin {@margins[stripe]} shard {shard} ")
+  @plan.add("to {@racks[to].name} from")
+  for sum in helpers.chunks_by(helper => helper.rack) {
+    from = sum[0].rack
+    @plan.add(" {@racks[from].name}:{sum.map(helper => "{helper.shard}").join("+")}")
+    if from == to { continue }
+    @racks[from].sent += 1
+    @racks[to].received += 1
+    @transfers += 1
+    @uncombined += sum.size
+  }
+
+  @plan.push('\n')
+  @stripes[stripe].shards[shard] = Shard { rack: to, rebuilt_in: @tick }
+  @margins[stripe] += 1
+  @repairs += 1
+  @last_repair = @tick
+}
+
+fn Risk.add(edit self, stripes: Int, ticks: Int) {
+  @most = max(@most, stripes)
+  if stripes > 0 { @ticks += ticks }
+  @stripe_ticks += i128(stripes) * ticks
+}
+
+// `risks` has one for each margin, and then one for them all.
+fn Model.ending(self, risks: [Risk]) -> Text {
+  var text = ""
+  for margin in 0..@parity {
+    for stripe, own in @margins {
+      if own == margin { text.add("stuck stripe {stripe} margin {margin}\n") }
+    }
+  }
+
+  (lost, stuck) = (@margins.count(own => own < 0), @margins.count(own => 0 <= own < @parity))
+  text.add("stripes: {@stripes.size}, of which {lost} lost and {stuck} stuck\n")
+  text.add(
+    "repairs: {@repairs}{if @repairs > 0 { ", the last in tick {@last_repair}" } else { "" }}"
+  )
+  text.add("\ntransfers: {@transfers}, against {@uncombined} without combining\n")
+  text.add("margin  most stripes  ticks at risk  stripe-ticks\n")
+  for margin, risk in risks {
+    if margin < @parity and risk.most == 0 { continue }
+    text.add((if margin < @parity { "{margin}" } else { "any" }).pad_start(6))
+    text.add("  {"{risk.most}".pad_start(12)}  {"{risk.ticks}".pad_start(13)}")
+    text.add("  {"{risk.stripe_ticks}".pad_start(12)}\n")
+  }
+
+  text
+}
