@@ -41,8 +41,9 @@ pub fn Cluster.input(self, seed: u64) -> Text {
 }
 
 fn Cluster.link(self, edit rng: random.Rng) -> Text {
-  up = if rng.below(20) == 0 { rng.below(2) } else { rng.between(1, @capacity) }
-  "up {up} down {rng.below(@capacity + 2 * @data_shards)}"
+  slowest = @capacity.ceil_div(10)
+  up = if rng.below(20) == 0 { rng.below(2) * slowest } else { rng.between(slowest, @capacity) }
+  "up {up} down {rng.between(slowest - 1, @capacity + 2 * @data_shards - 1)}"
 }
 
 fn Cluster.used_rack(self, edit rng: random.Rng) -> Text {
@@ -54,7 +55,12 @@ fn Cluster.used_rack(self, edit rng: random.Rng) -> Text {
 fn Cluster.stripe(self, edit rng: random.Rng) -> List<Text> {
   var names = List<Text>()
   while names.size < @data_shards + @parity_shards {
-    name = if rng.below(3) == 0 and names.last() is some(last) { last } else { @used_rack(edit rng) }
+    name = if rng.below(3) == 0 and names.last() is some(last) {
+      last
+    } else {
+      @used_rack(edit rng)
+    }
+
     if names.count(other => other == name) < @limit or rng.below(500) == 0 { names.push(name) }
   }
 

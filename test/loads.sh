@@ -1,6 +1,7 @@
 #!/bin/sh
 # Runs the built program, $PROGRAM, on scenarios that are large enough for it to use all cores.
 # Each checksum is of what it printed when it still planned every scenario a tick at a time.
+# If a plan is meant to change, change test/model.stet too, and run slow/loads.sh first.
 set -eu
 
 examples=$(dirname "$0")/../examples
