@@ -1,5 +1,6 @@
 // Keeps a window's repairs until they can be printed, since they aren't planned in order of tick.
 // A repair takes a few bytes, because the racks that it names are still in the layout afterward.
+import ./fingerprint
 import ./frames { lane_count }
 import ./shape { widened }
 
@@ -24,6 +25,7 @@ pub type Journal {
   last_start: Int,
   bytes: List<u8> = [],
   page_ticks: List<u16> = [],
+  page_fingerprints: List<u32> = [],
   // Where each tick's next entry goes.
   ends: List<Int> = [],
 }
@@ -46,6 +48,7 @@ pub inline fn Journal.add(
   stripe: Size,
   shard: Int,
   positions: [u8; lane_count],
+  line_fingerprint: u32,
 ) {
   order = widened(positions)
   var low = [u32(0); lane_count], helpers = u64(0)
@@ -58,6 +61,8 @@ pub inline fn Journal.add(
   if tick >= @ends.size or @ends[tick] & (page_size - 1) > @last_start { @add_page(tick) }
   at = @ends[tick]
   @ends[tick] = at + @entry_size
+  edit so_far = @page_fingerprints[at / page_size]
+  so_far = fingerprint.followed_by(so_far, line_fingerprint)
   above = (u64(stripe) <<% (@shard_bits - 1)) <<% 1
   @bytes.store_le64(at, above | (helpers <<% 4) | u64(shard))
   if @entry_size > 8 { @bytes.store_le64(at + 8, u64(stripe) >> (64 - @shard_bits)) }
@@ -67,6 +72,7 @@ fn Journal.add_page(edit self, tick: Size) {
   @ends.grow_to(tick + 1, no_page)
   @ends[tick] = @page_ticks.size * page_size
   @page_ticks.push(u16(tick))
+  @page_fingerprints.push(0)
   if @bytes.size < @page_ticks.size * page_size { @bytes.grow_by(32 * page_size, 0) }
 }
 
@@ -84,6 +90,8 @@ pub fn Journal.pages(self) -> List<u32> {
 }
 
 pub fn Journal.tick_of(self, page: u32) -> Int { @page_ticks[page] }
+
+pub fn Journal.fingerprint_of(self, page: u32) -> u32 { @page_fingerprints[page] }
 
 // Every page but a tick's last has this many.
 pub fn Journal.entries_per_page(self) -> Int { @last_start / @entry_size + 1 }

@@ -11,7 +11,7 @@ test "gives back each tick's repairs in order, for any size of entry" {
     for position, shard in shards[1..] { order[shard] = u8(position) }
 
     (tick, stripe) = (rng.choice([0, 1, 4]) else 0, rng.below(stripe_count))
-    journal.add(tick, stripe, shards[0], order)
+    journal.add(tick, stripe, shards[0], order, 0)
     var packed = u64(0)
     for shard in reverse shards[..=data_shards] { packed = (packed << 4) | u64(shard) }
     expected[tick].push(Entry { stripe, shards: packed })

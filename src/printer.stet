@@ -1,6 +1,7 @@
 // Prints the plan. A window's journal becomes the lines that plan.stet would write, and one core
 // prints a batch of pieces while the others write the next.
 import parallel
+import ./fingerprint
 import ./frames { lane_count }
 import ./journal { Entry, Journal }
 import ./layout { Layout }
@@ -56,7 +57,7 @@ pub data Planned {
 }
 
 // `bytes` is kept at its full size, to be used again.
-data Piece { bytes: List<u8> = [], size: Size = 0 }
+data Piece { bytes: List<u8> = [], size: Size = 0, lines: Int = 0 }
 
 pub fn Printer.print<E>(edit self, step: Step, print: nonblocking fn([u8]) fails E) {
   if step is :window(window) { return @print_window(window, print) }
@@ -66,11 +67,13 @@ pub fn Printer.print<E>(edit self, step: Step, print: nonblocking fn([u8]) fails
   if not @line.is_empty() { print(@line) }
 }
 
+fn Printer.make_snippets(edit self) {
+  @terms = List.filled_by((@rack_names.size + 1) * lane_count, number => snippet(@term(number)))
+  @destinations = List.filled_by(@rack_names.size, rack => snippet(@destination(rack)))
+}
+
 fn Printer.print_window<E>(edit self, window: Planned, print: nonblocking fn([u8]) fails E) {
-  if @terms.is_empty() {
-    @terms = List.filled_by((@rack_names.size + 1) * lane_count, number => snippet(@term(number)))
-    @destinations = List.filled_by(@rack_names.size, rack => snippet(@destination(rack)))
-  }
+  if @terms.is_empty() { @make_snippets() }
 
   pages = window.journal.pages()
   longest_name = @rack_names.map(name => name.size).max() else 0
@@ -80,6 +83,7 @@ fn Printer.print_window<E>(edit self, window: Planned, print: nonblocking fn([u8
   per_batch = per_piece * pieces_per_batch
   var ready = List.filled(pieces_per_batch, Piece {})
   var next = List.filled(pieces_per_batch, Piece {})
+  var lines = 0
   for first in 0..pages.size by per_batch {
     _ = parallel.both_complete(
       () => for piece in ready { print(piece.bytes[..piece.size]) },
@@ -87,17 +91,20 @@ fn Printer.print_window<E>(edit self, window: Planned, print: nonblocking fn([u8
         start = min(first + number * per_piece, pages.size)
         end = min(start + per_piece, pages.size)
         piece.bytes.grow_to((end - start) * longest_page + slack, 0)
-        piece.size = @write_pages(window, pages, start, end, edit piece.bytes)
+        (piece.size, piece.lines) = @write_pages(window, pages, start, end, edit piece.bytes)
+          else panic("a line of the plan isn't the repair that was planned")
       }),
     )
 
+    lines += next.sum(piece => piece.lines)
     swap(edit ready, edit next)
   }
 
+  if lines != window.repairs.sum(by_tick => by_tick.sum()) { panic("a repair has no line") }
   for piece in ready { print(piece.bytes[..piece.size]) }
 }
 
-// Returns how much it wrote.
+// Returns how many bytes and lines it wrote, or none if they aren't the repairs that were planned.
 fn Printer.write_pages(
   self,
   window: Planned,
@@ -105,18 +112,19 @@ fn Printer.write_pages(
   start: Size,
   end: Size,
   edit out: [u8],
-) -> Size {
-  if start == end { return 0 }
+) -> (Size, Int)? {
+  if start == end { return (0, 0) }
 
   journal = window.journal
   per_page = journal.entries_per_page()
   var tick = journal.tick_of(pages[start]), at: Size = 0, lines = List.filled(per_page, Line {})
   var earlier = per_page * (start - pages.partition_point(page => journal.tick_of(page) < tick))
+  var line_count = 0
   for page in pages[start..end] {
     if replace(edit tick, journal.tick_of(page)) != tick { earlier = 0 }
 
     // A tick's entries are in order of margin.
-    var through = -earlier, first = 0
+    var through = -earlier, first = 0, written = u32(0)
     for margin, by_tick in window.repairs {
       through += by_tick.get(tick) else 0
       count = min(through, per_page) - first
@@ -124,19 +132,23 @@ fn Printer.write_pages(
 
       @look_up(window, page, first, edit lines[..count])
       at += @write_lines(
-        window.first_tick + tick,
+        window.first_tick,
+        tick,
         margin,
         window.layout.code.data_shards,
         lines[..count],
         edit out[at..],
+        edit written,
       )
       first += count
     }
 
+    if written != journal.fingerprint_of(page) { return none }
+    line_count += first
     earlier += per_page
   }
 
-  at
+  (at, line_count)
 }
 
 data Line {
@@ -155,18 +167,20 @@ simd fn Printer.look_up(self, window: Planned, page: u32, first: Int, edit lines
   }
 }
 
-// These return where what they wrote ends.
+// These return where what they wrote ends, and add it to the fingerprint in `written`.
 simd fn Printer.write_lines(
   self,
+  first_tick: Int,
   tick: Int,
   margin: Int,
   helpers: Int,
   lines: [Line],
   edit out: [u8],
+  edit written: u32,
 ) -> Int {
   opening = write_snippet(
     stripe_word,
-    write_number(tick, write_snippet(tick_word, 0, edit out), edit out),
+    write_number(first_tick + tick, write_snippet(tick_word, 0, edit out), edit out),
     edit out,
   )
   var at = 0
@@ -184,7 +198,9 @@ simd fn Printer.write_lines(
       write_snippet(@destinations[rack], at, edit out)
     }
 
-    at = @write_terms(line, helpers, at, edit out)
+    var this_line = fingerprint.of_heading(tick, line.entry.stripe, margin, Int(shard), rack)
+    at = @write_terms(line, helpers, at, edit out, edit this_line)
+    written = fingerprint.followed_by(written, this_line)
     out[at] = '\n'
     at += 1
   }
@@ -192,10 +208,17 @@ simd fn Printer.write_lines(
   at
 }
 
-inline fn Printer.write_terms(self, line: Line, helpers: Int, start: Int, edit out: [u8]) -> Int {
+inline fn Printer.write_terms(
+  self,
+  line: Line,
+  helpers: Int,
+  start: Int,
+  edit out: [u8],
+  edit written: u32,
+) -> Int {
   goes_on = @rack_names.size
   var at = start, left = line.entry.shards, previous = goes_on
-  for _ in 0..helpers {
+  for position in 0..helpers {
     left >>= 4
     rack = Int(line.racks[left & 15])
     number = (if rack == previous { goes_on } else { rack }) * lane_count + Int(left & 15)
@@ -206,6 +229,7 @@ inline fn Printer.write_terms(self, line: Line, helpers: Int, start: Int, edit o
       write_snippet(term, at, edit out)
     }
 
+    written +%= fingerprint.of_helper(u32.wrap(position), u32(left & 15), u32(rack))
     previous = rack
   }
 

@@ -9,6 +9,7 @@
 // record how the last batch went, and prepare the next.
 import parallel
 import cpu/simd512
+import ./fingerprint
 import ./frames { lane_count }
 import ./journal { Journal }
 import ./openings { Needs, Openings }
@@ -240,10 +241,14 @@ simd fn Queue.record(edit self, batch: Batch, edit stripes: Stripes, edit sample
     counts[tick] += 1
     @tally.transfers += route.sender_count
     @tally.own_helpers += route.own_helpers
-    if edit @tally.journal is some(journal) { journal.add(tick, stripe, route.shard, route.order) }
+    shape = batch.requests[at].shape
+    if edit @tally.journal is some(journal) {
+      planned = fingerprint.of_route(tick, stripe, @margin, shape, route, @rules.data_shards)
+      journal.add(tick, stripe, route.shard, route.order, planned)
+    }
 
     if sampler.wants_next() {
-      sampler.keep(as_repair(stripe, @margin, batch.requests[at].shape, route, @rules.data_shards))
+      sampler.keep(as_repair(stripe, @margin, shape, route, @rules.data_shards))
     }
 
     if is_last_repair { continue }
