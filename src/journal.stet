@@ -2,6 +2,7 @@
 // A repair takes a few bytes, because the racks that it names are still in the layout afterward.
 import ./fingerprint
 import ./frames { lane_count }
+import ./planner { Repair }
 import ./shape { widened }
 
 // Each tick fills one page at a time.
@@ -28,6 +29,8 @@ pub type Journal {
   page_fingerprints: List<u32> = [],
   // Where each tick's next entry goes.
   ends: List<Int> = [],
+  // The repairs of each page that have been sampled, in full.
+  samples: Map<u32, List<Repair>> = Map(),
 }
 
 pub fn Journal.new(data_shards: u32, stripe_count: Size) -> Journal {
@@ -68,6 +71,11 @@ pub inline fn Journal.add(
   if @entry_size > 8 { @bytes.store_le64(at + 8, u64(stripe) >> (64 - @shard_bits)) }
 }
 
+// Call this just after the repair has been added.
+pub fn Journal.note_sample(edit self, tick: Size, repair: Repair) {
+  @samples.get_or_insert(u32(@ends[tick] / page_size), []).push(repair)
+}
+
 fn Journal.add_page(edit self, tick: Size) {
   @ends.grow_to(tick + 1, no_page)
   @ends[tick] = @page_ticks.size * page_size
@@ -92,6 +100,10 @@ pub fn Journal.pages(self) -> List<u32> {
 pub fn Journal.tick_of(self, page: u32) -> Int { @page_ticks[page] }
 
 pub fn Journal.fingerprint_of(self, page: u32) -> u32 { @page_fingerprints[page] }
+
+pub fn Journal.samples_in(self, page: u32) -> [Repair] {
+  if @samples.get(page) is some(repairs) { repairs } else { [] }
+}
 
 // Every page but a tick's last has this many.
 pub fn Journal.entries_per_page(self) -> Int { @last_start / @entry_size + 1 }

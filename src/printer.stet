@@ -7,6 +7,7 @@ import ./journal { Entry, Journal }
 import ./layout { Layout }
 import ./plan
 import ./triage { Step }
+import ./planner { Repair }
 
 const pieces_per_batch = 8
 
@@ -123,6 +124,8 @@ fn Printer.write_pages(
   for page in pages[start..end] {
     if replace(edit tick, journal.tick_of(page)) != tick { earlier = 0 }
 
+    page_start = at
+
     // A tick's entries are in order of margin.
     var through = -earlier, first = 0, written = u32(0)
     for margin, by_tick in window.repairs {
@@ -144,11 +147,22 @@ fn Printer.write_pages(
     }
 
     if written != journal.fingerprint_of(page) { return none }
+    for repair in journal.samples_in(page) {
+      if not @has_line(out[page_start..at], window.first_tick + tick, repair) { return none }
+    }
+
     line_count += first
     earlier += per_page
   }
 
   (at, line_count)
+}
+
+// A sample is rebuilt from the planner's repair, so its line has to say just that, byte for byte.
+fn Printer.has_line(self, text: [u8], tick: Int, repair: Repair) -> Bool {
+  var expected = ""
+  plan.add_line(edit expected, :repair(tick, repair), @rack_names)
+  text.split('\n').has(expected.trim_suffix("\n"))
 }
 
 data Line {

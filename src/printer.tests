@@ -52,3 +52,12 @@ test "nor with another margin, and none is left out" {
     if is_moved { repairs[0][0] += 1 }
   })
 }
+
+test "a sampled repair's line is checked down to its spelling" {
+  samples = each(0, 100)
+  printed = is_printed(samples, (edit _, edit _, edit printer) => {
+    printer.terms[1 * lane_count + 1] = snippet(" a:1")
+  })
+
+  expect printed == (samples == 0)
+}

@@ -248,7 +248,9 @@ simd fn Queue.record(edit self, batch: Batch, edit stripes: Stripes, edit sample
     }
 
     if sampler.wants_next() {
-      sampler.keep(as_repair(stripe, @margin, shape, route, @rules.data_shards))
+      repair = as_repair(stripe, @margin, shape, route, @rules.data_shards)
+      if edit @tally.journal is some(journal) { journal.note_sample(tick, repair) }
+      sampler.keep(repair)
     }
 
     if is_last_repair { continue }
