@@ -14,6 +14,7 @@ fn Link.spare(self) -> u32 { @capacity - @carried }
 
 fn Link.carry(edit self, shards: u32) {
   require shards <= @spare()
+  proved require shards <= @spare()
   claim @carried == old @carried + shards and @capacity == old @capacity
 
   @carried += shards
@@ -72,9 +73,25 @@ pub fn Links.supply(self) -> Supply {
   }
 }
 
+pub spec fn Links.can_send(self, rack: Rack) -> Bool {
+  rack < @racks.size and @racks[rack].up.carried < @racks[rack].up.capacity
+}
+
+pub spec fn Links.can_receive(self, rack: Rack, shards: Int) -> Bool {
+  rack < @racks.size and @racks[rack].down.carried + shards <= @racks[rack].down.capacity
+}
+
+// Whether the links can still carry a shard from each of the senders to the destination.
+pub spec fn Links.can_carry(self, senders: [Rack], destination: Rack) -> Bool {
+  @can_receive(destination, senders.size)
+    and (every sender in senders { @can_send(sender) })
+    and senders.all_distinct(rack => rack)
+}
+
 // Sends one shard's worth of bytes from each of the senders to the destination.
 pub fn Links.send(edit self, senders: [Rack], destination: Rack) {
   require @racks[destination].is_in_service
+  proved require @can_carry(senders, destination)
 
   // Every transfer is charged to the links at both of its ends, and to no others.
   claim @racks.size == (old @racks).size

@@ -55,6 +55,9 @@ pub fn Planner.plan(edit self, placement: Placement, links: Links, stripe: Int) 
       and placement.racks(stripe).count(rack => rack == repair.destination) < placement.rack_limit
   }
 
+  // No link is asked for more than it can still carry.
+  claim if result is some(repair) { links.can_carry(repair.senders, repair.destination) }
+
   // Most stripes that can't start fail this cheap test. A destination has room, so it holds fewer
   // shards than the limit.
   most_help = links.count_sendable(placement.racks(stripe)) + placement.rack_limit - 1
@@ -99,6 +102,8 @@ pub fn Planner.sketch(edit self, placement: Placement, stripe: Int) -> Sketch {
 }
 
 fn Planner.survey(edit self, placement: Placement, stripe: Int) {
+  claim @holders.all_distinct(rack => rack)
+
   claim every rack, share in @shares {
     rack == nowhere or share.held == placement.racks(stripe).count(holder => holder == rack)
   }
@@ -107,6 +112,9 @@ fn Planner.survey(edit self, placement: Placement, stripe: Int) {
   @holders.clear()
 
   for shard, rack in placement.racks(stripe) {
+    invariant every holder in @holders { holder < @shares.size and @shares[holder].held > 0 }
+    invariant @holders.all_distinct(rack => rack)
+
     if rack == nowhere { continue }
     edit share = @shares[rack]
     if share.held == 0 { @holders.push(rack) }
@@ -115,10 +123,53 @@ fn Planner.survey(edit self, placement: Placement, stripe: Int) {
   }
 }
 
+// Each candidate is a different rack that can still send.
+spec fn Planner.has_candidates_for(self, links: Links) -> Bool {
+  (every sender in @candidates {
+    sender.rack < @shares.size
+      and sender.readable == @shares[sender.rack].readable
+      and links.can_send(sender.rack)
+  }) and @candidates.all_distinct(sender => sender.rack)
+}
+
+// How many of the candidates are taken, in order, to make up what the destination lacks.
+spec fn senders_taken(candidates: [Sender], destination: Rack, lacking: Int) -> Int {
+  claim result >= 0
+
+  if lacking <= 0 or candidates.size == 0 { return 0 }
+  if candidates[0].rack == destination {
+    return senders_taken(candidates[1..], destination, lacking)
+  }
+
+  1 + senders_taken(candidates[1..], destination, lacking - candidates[0].readable)
+}
+
+spec fn Planner.sender_count_for(self, rack: Rack, data_shards: Int) -> Int {
+  require rack < @shares.size
+
+  senders_taken(@candidates, rack, data_shards - @shares[rack].readable)
+}
+
+// The rack has room for the shard, and its downlink has room for the partial sums.
+spec fn Planner.can_receive(self, rack: Rack, placement: Placement, links: Links) -> Bool {
+  rack < @shares.size
+    and @shares[rack].held < placement.rack_limit
+    and links.can_receive(rack, @sender_count_for(rack, placement.code.data_shards))
+}
+
 // Among racks with as many shards, those with more spare uplink come first, to spare the busy ones.
 fn Planner.rank_candidates(edit self, links: Links) {
+  proved require @holders.all_distinct(rack => rack)
+
+  claim @has_candidates_for(links)
+
   @candidates.clear()
-  for rack in @holders {
+  for at, rack in @holders {
+    invariant @has_candidates_for(links)
+    invariant every sender in @candidates {
+      every later in @holders[at..] { sender.rack != later }
+    }
+
     sender = Sender { rack, readable: @shares[rack].readable, spare_up: links.spare_up(rack) }
     if sender.readable > 0 and sender.spare_up > 0 { @candidates.push(sender) }
   }
@@ -128,7 +179,7 @@ fn Planner.rank_candidates(edit self, links: Links) {
 
 // Racks that hold none of the stripe all need the same senders, so only the freest is considered.
 fn Planner.choose_destination(self, placement: Placement, links: Links) -> Destination? {
-  claim if result is some(chosen) { @shares[chosen.rack].held < placement.rack_limit }
+  claim if result is some(chosen) { @can_receive(chosen.rack, placement, links) }
 
   var best: Destination? = none
   if links.freest_receiver(rack => @shares[rack].held == 0) is some(outsider) {
@@ -136,6 +187,8 @@ fn Planner.choose_destination(self, placement: Placement, links: Links) -> Desti
   }
 
   for rack in @holders {
+    invariant if best is some(chosen) { @can_receive(chosen.rack, placement, links) }
+
     destination = @as_destination(rack, placement, links) else continue
     if best is some(rival) and rival.rank() < destination.rank() { continue }
     best = destination
@@ -148,10 +201,15 @@ fn Destination.rank(self) -> (Int, Int, Rack) { (@sender_count, -Int(@spare_down
 
 // Returns none if the rack has no room for the shard, or the links can't bring it enough help.
 fn Planner.as_destination(self, rack: Rack, placement: Placement, links: Links) -> Destination? {
+  claim if result is some(chosen) { chosen.rack == rack and @can_receive(rack, placement, links) }
+
   if @shares[rack].held >= placement.rack_limit { return none }
 
   var lacking = placement.code.data_shards - @shares[rack].readable, sender_count = 0
-  for sender in @candidates {
+  for at, sender in @candidates {
+    invariant sender_count + senders_taken(@candidates[at..], rack, lacking)
+      == @sender_count_for(rack, placement.code.data_shards)
+
     if lacking <= 0 { break }
     if sender.rack == rack { continue }
     lacking -= sender.readable
@@ -165,9 +223,36 @@ fn Planner.as_destination(self, rack: Rack, placement: Placement, links: Links) 
 
 // Also records how many shards are wanted from each rack.
 fn Planner.choose_senders(edit self, destination: Destination, data_shards: Int) -> List<Rack> {
+  proved require data_shards > 0 and destination.rack < @shares.size
+  proved require every sender in @candidates {
+    sender.rack < @shares.size and sender.readable == @shares[sender.rack].readable
+  }
+
+  proved require @candidates.all_distinct(sender => sender.rack)
+
+  claim result.size == (old self).sender_count_for(destination.rack, data_shards)
+  claim every rack in result {
+    any sender in old @candidates { sender.rack == rack }
+  }
+
+  claim result.all_distinct(rack => rack)
+
   var senders = List<Rack>(), lacking = data_shards
   lacking -= @shares[destination.rack].want_up_to(lacking)
-  for sender in @candidates {
+  for at, sender in @candidates {
+    invariant lacking >= 0
+      and senders.size + senders_taken(@candidates[at..], destination.rack, lacking)
+        == (old self).sender_count_for(destination.rack, data_shards)
+    invariant every other in @candidates {
+      other.rack < @shares.size and other.readable == @shares[other.rack].readable
+    }
+
+    invariant every rack in senders {
+      any i in 0..at { @candidates[i].rack == rack }
+    }
+
+    invariant senders.all_distinct(rack => rack)
+
     if lacking == 0 { break }
     if sender.rack == destination.rack { continue }
     lacking -= @shares[sender.rack].want_up_to(lacking)

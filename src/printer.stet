@@ -6,8 +6,8 @@ import ./frames { lane_count }
 import ./journal { Entry, Journal }
 import ./layout { Layout }
 import ./plan
-import ./triage { Step }
 import ./planner { Repair }
+import ./triage { Step }
 
 const pieces_per_batch = 8
 

@@ -131,6 +131,7 @@ fn Triage.start_repairs<E>(edit self, observe: fn(Step) fails E) {
 fn Triage.start(edit self, repair: Repair) {
   proved require @placement.racks(repair.stripe).count(rack => rack == repair.destination)
     < @placement.rack_limit
+  proved require @links.can_carry(repair.senders, repair.destination)
 
   @backlog.remove(@placement, repair.stripe)
   @links.send(repair.senders, repair.destination)
