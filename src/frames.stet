@@ -18,7 +18,7 @@ pub data Format {
   // How many keys there are for each direction, counting the padding.
   stride: Int where lane_count <= it <= max_racks + 1,
   tag_bits: Int where 0 <= it <= 12,
-}
+} where rack_count < stride and stride % lane_count == 0 and rack_count < 1 << tag_bits
 
 // Returns none if the racks and their capacities don't fit in keys.
 pub fn Format.of(rack_count: Size, largest_capacity: u32) -> Format? {
@@ -34,22 +34,75 @@ pub inline fn Format.unit(self) -> u32 { u32(1) << @tag_bits }
 
 pub inline fn Format.rack_of(self, key: u32) -> Int { Int(~key & (@unit() - 1)) }
 
+// How many more shards the link with this key can carry.
+pub spec fn Format.spare(self, key: u32) -> Int { key >> @tag_bits }
+
+// Each key is either 0, or tagged with the rack whose place it's in.
+pub spec fn Format.is_frame(self, frame: [u32]) -> Bool {
+  frame.size == 2 * @stride and every rack in 0..@stride {
+    @is_key_of(frame[rack], rack) and @is_key_of(frame[@stride + rack], rack)
+  }
+}
+
+pub spec fn Format.is_key_of(self, key: u32, rack: Int) -> Bool {
+  key == 0 or (rack < @rack_count and key < 1 << key_bits and @rack_of(key) == rack)
+}
+
+// What comparing a key with some units, and taking them off it, means for its link.
+pub proof fn Format.charging(self, key: u32, rack: Int, shards: Int) {
+  require @is_key_of(key, rack), 0 <= shards <= lane_count
+  claim shards << @tag_bits == shards * @unit()
+  claim (key >= @unit()) == (@spare(key) > 0)
+  claim (key > shards * @unit()) == (key != 0 and @spare(key) >= shards)
+  claim if key > shards * @unit() {
+    rest = u32(key - shards * @unit())
+    rest != 0 and @is_key_of(rest, rack) and @spare(rest) == @spare(key) - shards
+  }
+
+  cases @tag_bits
+}
+
+pub proof fn Format.count_above(self, count: u32, key: u32) {
+  require count < lane_count, key < 1 << key_bits
+
+  spec both = (count <<% key_bits) | key
+  claim both == count * (1 << key_bits) + key
+    and both >> key_bits == count
+    and @rack_of(both) == @rack_of(key)
+}
+
 // A rack that's out of service has no capacity here, and its keys are 0, as are the padding's.
 pub fn Format.idle_frame(self, capacities: [Capacity?]) -> List<u32> {
   require capacities.size == @rack_count
+  claim @is_frame(result)
+  claim every rack, link in capacities {
+    if link is some(capacity) {
+      @spare(result[rack]) == capacity.up and @spare(result[@stride + rack]) == capacity.down
+    } else {
+      result[rack] == 0 and result[@stride + rack] == 0
+    }
+  }
 
   var frame = List.filled(@frame_size(), u32(0))
   for rack, in_service in capacities {
     capacity = in_service else continue
-    tag = @unit() - 1 - u32(rack)
-    frame[rack] = capacity.up * @unit() + tag
-    frame[@stride + rack] = capacity.down * @unit() + tag
+    frame[rack] = @key_for(rack, capacity.up)
+    frame[@stride + rack] = @key_for(rack, capacity.down)
   }
 
   frame
 }
 
+fn Format.key_for(self, rack: Int, capacity: u32) -> u32 {
+  require 0 <= rack < @rack_count and capacity < 1 << (key_bits - @tag_bits)
+  claim @is_key_of(result, rack) and @spare(result) == capacity by { cases @tag_bits }
+
+  capacity * @unit() + (@unit() - 1 - u32(rack))
+}
+
 pub inline fn largest(lanes: Lanes) -> u32 {
+  claim (every key in lanes { key <= result }) and any key in lanes { key == result }
+
   var most = u32(0)
   for k in 0..lane_count { most = max(most, lanes[k]) }
   most

@@ -139,7 +139,7 @@ simd fn can_start(rules: Rules, shape: Shape, frame: [u32]) -> Bool {
 
 inline fn Timetable.try_tick(edit self, tick: Size, request: Request, edit route: Route) -> Bool {
   if request.last.shards != 0 and tick == request.last.tick {
-    return @try_shape(tick, request.shape.while_arriving(request.last.shards), edit route)
+    return @try_shape(tick, request.shape.while_arriving(request.last.shards, @rules), edit route)
   }
 
   if request.shape.is_forced { return @try_forced(tick, request.shape, edit route) }

@@ -37,7 +37,7 @@ fn compare(seed: u64) -> Int {
       for shard, rack in placement.racks(stripe) { racks[shard] = min(u32(rack), u32(rack_count)) }
       var route = Route {}
       whole = Shape(racks, count_alike(racks), u32(placement.margin(stripe)), rules)
-      shape = if arriving == 0 { whole } else { whole.while_arriving(arriving) }
+      shape = if arriving == 0 { whole } else { whole.while_arriving(arriving, rules) }
       planned = planner.plan(placement, links, stripe)
       expect can_start(rules, shape, frame) == (planned is not none)
       outcome = if shape.is_forced {

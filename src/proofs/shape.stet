@@ -1,0 +1,79 @@
+part of shape
+
+proof fn one_less_to_read(before: Shape, after: Shape, shard: Int, rules: Rules) {
+  require before.has_places(rules), before.can_read(shard), after.racks == before.racks
+  require every k in 0..lane_count {
+    is_alike = before.racks[k] == before.racks[shard]
+    after.readable[k] == before.readable[k] - Int(is_alike)
+      and after.place[k]
+        == if k == shard or not before.can_read(k) {
+          unreadable
+        } else {
+          before.place[k] - Int(is_alike and k > shard)
+        }
+  }
+
+  claim after.has_places(rules)
+
+  prove every k in 0..lane_count {
+    is_alike = before.racks[k] == before.racks[shard]
+    after.readable_in(after.racks[k]) == before.readable_in(before.racks[k]) - Int(is_alike)
+      and after.readable_before(k, after.racks[k])
+        == before.readable_before(k, before.racks[k]) - Int(is_alike and shard < k)
+  } by {
+    rack = before.racks[k]
+    counting.count_loses(shard, j => before.reads(j, rack), j => after.reads(j, rack))
+    counting.count_loses(
+      shard,
+      j => j < k and before.reads(j, rack),
+      j => j < k and after.reads(j, rack),
+    )
+  }
+}
+
+proof fn places_are_counted(shape: Shape, racks: Lanes, counts: Lanes, rules: Rules) {
+  spec no_rack = rules.format.rack_count
+
+  require any k in 0..lane_count { racks[k] == no_rack }
+  require every k in 0..lane_count {
+    shape.racks[k] == racks[k]
+      and shape.readable[k] == counts[k] & 0xFF
+      and if racks[k] == no_rack {
+        shape.place[k] == unreadable
+      } else {
+        racks[k] < no_rack and counts[k] == alike(racks, k) and shape.place[k] == counts[k] >> 8
+      }
+  }
+
+  claim shape.has_places(rules) and shape.is_settled(rules)
+  claim every k in 0..lane_count {
+    racks[k] == no_rack
+      or shape.held_in(racks[k]) == shape.readable[k]
+        and (counts[k] <= 0xFF) == (shape.place[k] == 0)
+  }
+
+  prove every k in 0..lane_count {
+    racks[k] == no_rack
+      or shape.held_in(racks[k]) == shape.readable[k] < lane_count
+        and shape.can_read(k)
+        and (counts[k] <= 0xFF) == (shape.place[k] == 0)
+        and shape.place[k] == count_lanes(j => j < k and racks[j] == racks[k])
+  } by {
+    rack = racks[k]
+    counting.counts_agree(j => racks[j] == rack, j => shape.racks[j] == rack)
+    counting.count_grows(j => j < k and racks[j] == rack, j => racks[j] == rack)
+    prove rack == no_rack or count_lanes(j => racks[j] == rack) < lane_count
+  }
+
+  prove every k in 0..lane_count {
+    racks[k] == no_rack
+      or shape.readable_in(racks[k]) == shape.readable[k]
+        and shape.readable_before(k, racks[k]) == shape.place[k]
+  } by {
+    rack = racks[k]
+    if rack != no_rack {
+      counting.counts_agree(j => shape.reads(j, rack), j => shape.racks[j] == rack)
+      counting.counts_agree(j => j < k and shape.reads(j, rack), j => j < k and racks[j] == rack)
+    }
+  }
+}
