@@ -59,4 +59,96 @@ pub proof fn lowest_bit(mask: u16) {
 pub proof fn count_loses(lane: Int, before: fn(Int) -> Bool, after: fn(Int) -> Bool) {
   require 0 <= lane < lane_count, every k in 0..lane_count { after(k) == (before(k) and k != lane) }
   claim count_lanes(after) == count_lanes(before) - Int(before(lane))
+
+  count_differs_at(range_list(0, lane_count), lane, before, after)
+}
+
+pub proof fn count_grows_by(lane: Int, narrow: fn(Int) -> Bool, wide: fn(Int) -> Bool) {
+  require 0 <= lane < lane_count, wide(lane), not narrow(lane)
+  require every k in 0..lane_count {
+    if narrow(k) { wide(k) }
+  }
+
+  claim count_lanes(narrow) < count_lanes(wide)
+
+  count_loses(lane, wide, k => wide(k) and k != lane)
+  count_grows(narrow, k => wide(k) and k != lane)
+}
+
+// No two of the lanes that pass the test have the same value.
+pub spec fn are_distinct(test: fn(Int) -> Bool, value: fn(Int) -> Int) -> Bool {
+  every k in 0..lane_count {
+    every j in 0..k { not (test(j) and test(k) and value(j) == value(k)) }
+  }
+}
+
+proof fn one_has_the_value(test: fn(Int) -> Bool, value: fn(Int) -> Int, wanted: Int) {
+  require are_distinct(test, value)
+  claim count_lanes(k => test(k) and value(k) <= wanted)
+    == count_lanes(k => test(k) and value(k) < wanted)
+      + Int(any k in 0..lane_count { test(k) and value(k) == wanted })
+
+  if range_list(0, lane_count).find_where(k => test(k) and value(k) == wanted) is some(lane) {
+    count_loses(lane, k => test(k) and value(k) <= wanted, k => test(k) and value(k) < wanted)
+  } else {
+    counts_agree(k => test(k) and value(k) <= wanted, k => test(k) and value(k) < wanted)
+  }
+}
+
+pub spec fn values_below(end: Int, test: fn(Int) -> Bool, value: fn(Int) -> Int) -> Int {
+  count_lanes(k => test(k) and value(k) < end)
+}
+
+proof fn next_value(test: fn(Int) -> Bool, value: fn(Int) -> Int, end: Int) {
+  require are_distinct(test, value)
+  claim values_below(end + 1, test, value)
+    == values_below(end, test, value) + Int(any k in 0..lane_count { test(k) and value(k) == end })
+
+  one_has_the_value(test, value, end)
+  counts_agree(k => test(k) and value(k) <= end, k => test(k) and value(k) < end + 1)
+}
+
+// Counting the values that are taken is the same as counting the lanes that take them.
+pub proof fn values_count(
+  end: Int,
+  test: fn(Int) -> Bool,
+  value: fn(Int) -> Int,
+  is_taken: fn(Int) -> Bool,
+) {
+  require end >= 0,
+    are_distinct(test, value),
+    every k in 0..lane_count { not test(k) or value(k) >= 0 }
+  require every v in 0..end {
+    is_taken(v) == any k in 0..lane_count { test(k) and value(k) == v }
+  }
+
+  claim count_below(end, is_taken) == values_below(end, test, value)
+
+  if end > 0 {
+    values_count(end - 1, test, value, is_taken)
+    next_value(test, value, end - 1)
+  }
+}
+
+proof fn pigeonholes(low: Int, high: Int, test: fn(Int) -> Bool, value: fn(Int) -> Int) {
+  require low <= high, are_distinct(test, value)
+  decreases high - low
+  claim values_below(high, test, value) - values_below(low, test, value) <= high - low
+
+  if low < high {
+    pigeonholes(low, high - 1, test, value)
+    next_value(test, value, high - 1)
+  }
+}
+
+// If n lanes have different values below n, then they have each of them.
+pub proof fn values_leave_no_gap(end: Int, test: fn(Int) -> Bool, value: fn(Int) -> Int) {
+  require 0 <= end <= count_lanes(test), are_distinct(test, value)
+  require every k in 0..lane_count { not test(k) or 0 <= value(k) < count_lanes(test) }
+  claim values_below(end, test, value) == end
+
+  total = count_lanes(test)
+  pigeonholes(0, end, test, value)
+  pigeonholes(end, total, test, value)
+  counts_agree(test, k => test(k) and value(k) < total)
 }

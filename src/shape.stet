@@ -16,9 +16,19 @@ pub data Rules {
   format: Format,
 }
 
+// A missing shard and a lane that's not in use have the rack that stands for no rack.
+pub type Racks = [u16; lane_count]
+
+pub spec fn held_in(racks: Racks, rack: Int) -> Int { count_lanes(k => racks[k] == rack) }
+
+pub spec fn shards_in(racks: Racks, no_rack: Int) -> Int { count_lanes(k => racks[k] < no_rack) }
+
+pub spec fn margin_of(racks: Racks, rules: Rules) -> Int {
+  shards_in(racks, rules.format.rack_count) - rules.data_shards
+}
+
 pub data Shape {
-  // A missing shard and a lane that's not in use have the rack that stands for no rack.
-  racks: [u16; lane_count] = [0; lane_count],
+  racks: Racks = [0; lane_count],
   // How many of the shards in the lane's rack can be read, and how many of those come before it.
   readable: [u8; lane_count] = [0; lane_count],
   place: [u8; lane_count] = [0; lane_count],
@@ -41,8 +51,6 @@ pub spec fn Shape.reads(self, lane: Int, rack: Int) -> Bool {
   @can_read(lane) and @racks[lane] == rack
 }
 
-pub spec fn Shape.held_in(self, rack: Int) -> Int { count_lanes(k => @racks[k] == rack) }
-
 pub spec fn Shape.readable_in(self, rack: Int) -> Int { count_lanes(k => @reads(k, rack)) }
 
 pub spec fn Shape.readable_before(self, lane: Int, rack: Int) -> Int {
@@ -53,7 +61,7 @@ pub spec fn Shape.readable_before(self, lane: Int, rack: Int) -> Int {
 pub spec fn Shape.is_sound(self, rules: Rules) -> Bool {
   @has_places(rules)
     and @has_room_marked(rules)
-    and (not @is_forced or @has_forced_senders(rules))
+    and (not @is_forced or @has_forced_senders(rules) and @is_settled(rules))
     and (every k in rules.width..lane_count { @racks[k] == rules.format.rack_count })
     and @first_missing < rules.width
     and @racks[@first_missing] == rules.format.rack_count
@@ -78,7 +86,7 @@ pub spec fn Shape.has_places(self, rules: Rules) -> Bool {
 pub spec fn Shape.has_room_marked(self, rules: Rules) -> Bool {
   (every k in 0..lane_count {
     has_bit(@with_room, k)
-      == (@racks[k] < rules.format.rack_count and @held_in(@racks[k]) < rules.rack_limit)
+      == (@racks[k] < rules.format.rack_count and held_in(@racks, @racks[k]) < rules.rack_limit)
   })
     and (rules.format.rack_count >= 32
       or every rack in 0..32 { has_bit(@barred_racks, rack) == @is_barred(rack) })
@@ -144,7 +152,8 @@ pub inline fn Shape.new(racks: Lanes, counts: Lanes, margin: u32, rules: Rules) 
 
   proof places_are_counted(shape, racks, counts, rules)
   prove every k in 0..lane_count {
-    has_bit(with_room, k) == (racks[k] < no_rack and shape.held_in(racks[k]) < rules.rack_limit)
+    has_bit(with_room, k)
+      == (racks[k] < no_rack and held_in(shape.racks, racks[k]) < rules.rack_limit)
   }
 
   prove every k in 0..lane_count {

@@ -1,10 +1,12 @@
 // The links of every tick in a window, and the search for the first tick that a repair fits in.
+part proofs/timetable
+
 import cpu/simd512
 import ./ceilings { Ceilings }
 import ./frames { lane_count, largest }
 import ./misses { Misses, Stretch }
 import ./openings { Needs, Openings, max_ticks }
-import ./shape { Rules, Shape }
+import ./shape { Racks, Rules, Shape, margin_of }
 import ./vector_planner { Route }
 
 // A window's ticks count from 0, and this is none of them.
@@ -26,12 +28,32 @@ const few_ticks = 64
 
 data Tick { open_uplinks: u16, reach: u8 = lane_count - 1 }
 
+// A repair that has been given a tick, and where its stripe's shards were before it.
+pub spec data Started { tick: Int, racks: Racks, route: Route }
+
+// How many shards the repairs send over a link in a tick.
+pub spec fn traffic(repairs: [Started], rules: Rules, tick: Int, link: Int) -> Int {
+  repairs.sum(repair => if repair.tick == tick {
+    repair.route.load(rules, repair.racks, link)
+  } else {
+    0
+  })
+}
+
+pub spec fn is_in_order_of_margin(repairs: [Started], rules: Rules) -> Bool {
+  every later in 0..repairs.size {
+    every earlier in 0..later {
+      margin_of(repairs[earlier].racks, rules) <= margin_of(repairs[later].racks, rules)
+    }
+  }
+}
+
 pub type Timetable {
-  rules: Rules,
+  pub readonly rules: Rules,
   // No repair has fewer senders, so a tick that can't supply that many is spent.
   pub readonly fewest_senders: u8,
   length: Length,
-  idle_frame: List<u32>,
+  pub readonly idle_frame: List<u32>,
   idle_tick: Tick,
   // The ticks that have a repair, and then one that doesn't, unless the window is full.
   ticks: List<Tick> = [],
@@ -42,10 +64,33 @@ pub type Timetable {
   ceilings: Ceilings,
   misses: Misses = Misses(),
   pub readonly failed_tries: Int = 0,
+  // Every repair so far, in the order that they took their links.
+  pub readonly started: ProofOnly<List<Started>> = proof_only([]),
+}
+  claim @frames.size == @ticks.size * @idle_frame.size and @ticks.size <= max_ticks
+  claim @ticks.size <= @length.most
+  claim every tick: Size { @rules.format.is_frame(@frame_at(tick)) }
+  // What a link has left in a tick is its capacity less its traffic, and that's never below 0.
+  claim every tick: Size {
+    every link, key in @frame_at(tick) {
+      @idle_frame.get(link) is some(idle)
+        and @rules.format.spare(key)
+          == @rules.format.spare(idle) - traffic(@started, @rules, tick, link)
+    }
+  }
+
+spec fn Timetable.frame_at(self, tick: Size) -> [u32] { frame_in(@frames, @idle_frame, tick) }
+
+// None of the repairs so far has more margin than this.
+pub spec fn Timetable.has_reached(self, margin: Int) -> Bool {
+  every repair in @started { margin_of(repair.racks, @rules) <= margin }
 }
 
 // No rack holds more of a stripe than `most_held`.
 pub fn Timetable.new(rules: Rules, idle_frame: [u32], length: Length, most_held: Int) -> Timetable {
+  proved require rules.format.is_frame(idle_frame)
+  claim result.rules == rules and result.idle_frame == idle_frame and result.started.size == 0
+
   from_afar = max(Int(rules.data_shards) - (Int(rules.rack_limit) - 1), 0)
   fewest_senders = u8(from_afar.ceil_div(most_held))
   open_uplinks = idle_frame[..rules.format.stride].count(key => key >= rules.format.unit())
@@ -75,7 +120,35 @@ fn Timetable.add_tick(edit self) {
   @openings.extend_to(@ticks.size)
   @ceilings.note_new_tick(@ticks.size)
   @ticks.push(@idle_tick)
+  proof idle_tick_changes_nothing(@frames, @idle_frame, @ticks.size - 1)
   @frames.extend(@idle_frame)
+}
+
+pub spec fn Request.is_sound(self, rules: Rules) -> Bool {
+  @shape.is_sound(rules) and @shape.is_settled(rules)
+}
+
+// The requests that got a tick.
+pub spec fn fitted(requests: [Request], ticks: [u16], routes: [Route]) -> [Started] {
+  at = ticks.size - 1
+  if at < 0 or at >= requests.size or at >= routes.size { return [] }
+
+  earlier = fitted(requests, ticks[..at], routes[..at])
+  if ticks[at] == no_tick { return earlier }
+  earlier + [Started { tick: ticks[at], racks: requests[at].shape.racks, route: routes[at] }]
+}
+
+// Whether the timetable has gained just this repair, if it started, and is otherwise as it was.
+spec fn Timetable.has_gained(
+  self,
+  before: [Started],
+  has_started: Bool,
+  tick: Int,
+  racks: Racks,
+  route: Route,
+) -> Bool {
+  if not has_started { return @started == before }
+  @started == before + [Started { tick, racks, route }] and route.is_sound(@rules, racks)
 }
 
 // Starts each repair in turn in the first tick that it fits in. `ticks` has the earliest that each
@@ -86,8 +159,20 @@ pub simd fn Timetable.fit_all(
   edit ticks: [u16],
   edit routes: [Route],
 ) {
+  require ticks.size == requests.size and routes.size == requests.size
+  proved require every request in requests { request.is_sound(@rules) }
+  claim @started == old @started + fitted(requests, ticks, routes)
+  claim every at, request in requests {
+    ticks[at] == no_tick or routes[at].is_sound(@rules, request.shape.racks)
+  }
+
   simd512.enable()
   for at, request in requests {
+    invariant @started == old @started + fitted(requests, ticks[..at], routes[..at])
+    invariant every i in 0..at {
+      ticks[i] == no_tick or routes[i].is_sound(@rules, requests[i].shape.racks)
+    }
+
     if ticks[at] == no_tick { continue }
     requests.prefetch(at + 6)
 
@@ -107,10 +192,15 @@ pub simd fn Timetable.fit_all(
 
 // `start` is after the stripe's last repair, so all of its shards can be read.
 simd fn Timetable.fit_later(edit self, start: Size, request: Request, edit route: Route) -> u16 {
+  proved require request.is_sound(@rules)
+  claim @has_gained(old @started, result != no_tick, result, request.shape.racks, route)
+
   simd512.enable()
   rules = @rules
   var tick = start, known: Int? = none
   while tick < @ticks.size {
+    invariant @started == old @started
+
     tick = @openings.first_from(max(tick, @first_unspent), request.shape, request.needs)
     if tick >= @ticks.size or @try_tick(tick, request, edit route) { break }
 
@@ -138,6 +228,9 @@ simd fn can_start(rules: Rules, shape: Shape, frame: [u32]) -> Bool {
 }
 
 inline fn Timetable.try_tick(edit self, tick: Size, request: Request, edit route: Route) -> Bool {
+  proved require request.is_sound(@rules) and tick < @ticks.size
+  claim @has_gained(old @started, result, tick, request.shape.racks, route) and tick < @ticks.size
+
   if request.last.shards != 0 and tick == request.last.tick {
     return @try_shape(tick, request.shape.while_arriving(request.last.shards, @rules), edit route)
   }
@@ -147,16 +240,38 @@ inline fn Timetable.try_tick(edit self, tick: Size, request: Request, edit route
 }
 
 simd fn Timetable.try_shape(edit self, tick: Size, shape: Shape, edit route: Route) -> Bool {
+  proved require shape.is_sound(@rules) and not shape.is_forced and tick < @ticks.size
+  claim @has_gained(old @started, result, tick, shape.racks, route) and tick < @ticks.size
+
   simd512.enable()
   edit frame = @frames.chunk(tick, @rules.format.frame_size())
   exhausted = vector_planner.start(@rules, shape, edit frame, edit route)
+  @started = proof_only(
+    if exhausted is none {
+      @started
+    } else {
+      @started + [Started { tick, racks: shape.racks, route }]
+    }
+  )
+  proof only_one_tick_changes(old @frames, @frames, @idle_frame, tick)
   @note_try(tick, shape, route.destination, exhausted)
 }
 
 simd fn Timetable.try_forced(edit self, tick: Size, shape: Shape, edit route: Route) -> Bool {
+  proved require shape.is_sound(@rules) and shape.is_forced and tick < @ticks.size
+  claim @has_gained(old @started, result, tick, shape.racks, route) and tick < @ticks.size
+
   simd512.enable()
   edit frame = @frames.chunk(tick, @rules.format.frame_size())
   exhausted = vector_planner.start_forced(@rules, shape, edit frame, edit route)
+  @started = proof_only(
+    if exhausted is none {
+      @started
+    } else {
+      @started + [Started { tick, racks: shape.racks, route }]
+    }
+  )
+  proof only_one_tick_changes(old @frames, @frames, @idle_frame, tick)
   @note_try(tick, shape, route.destination, exhausted)
 }
 

@@ -154,7 +154,8 @@ fn Queue.work_through(
 }
 
 fn Batch.fit(edit self, edit timetable: Timetable) {
-  timetable.fit_all(@requests[..@stripes.size], edit @ticks, edit @routes)
+  count = @stripes.size
+  timetable.fit_all(@requests[..count], edit @ticks[..count], edit @routes[..count])
 }
 
 // Fills the batch with the next stripes, until it has about `size` of them.

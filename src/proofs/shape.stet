@@ -48,13 +48,13 @@ proof fn places_are_counted(shape: Shape, racks: Lanes, counts: Lanes, rules: Ru
   claim shape.has_places(rules) and shape.is_settled(rules)
   claim every k in 0..lane_count {
     racks[k] == no_rack
-      or shape.held_in(racks[k]) == shape.readable[k]
+      or held_in(shape.racks, racks[k]) == shape.readable[k]
         and (counts[k] <= 0xFF) == (shape.place[k] == 0)
   }
 
   prove every k in 0..lane_count {
     racks[k] == no_rack
-      or shape.held_in(racks[k]) == shape.readable[k] < lane_count
+      or held_in(shape.racks, racks[k]) == shape.readable[k] < lane_count
         and shape.can_read(k)
         and (counts[k] <= 0xFF) == (shape.place[k] == 0)
         and shape.place[k] == count_lanes(j => j < k and racks[j] == racks[k])
@@ -76,4 +76,49 @@ proof fn places_are_counted(shape: Shape, racks: Lanes, counts: Lanes, rules: Ru
       counting.counts_agree(j => j < k and shape.reads(j, rack), j => j < k and racks[j] == rack)
     }
   }
+}
+
+// A rack's readable shards have the places from 0 up, in order.
+pub proof fn Shape.places_count_up(self, rules: Rules) {
+  require @has_places(rules)
+  claim every k in 0..lane_count { not @can_read(k) or @place[k] < @readable[k] }
+  claim every k in 0..lane_count {
+    every j in 0..k {
+      if @can_read(k) and @reads(j, @racks[k]) { @place[j] < @place[k] }
+    }
+  }
+
+  prove every k in 0..lane_count {
+    if @can_read(k) { @place[k] < @readable[k] }
+  } by {
+    rack = @racks[k]
+    counting.count_grows_by(k, j => j < k and @reads(j, rack), j => @reads(j, rack))
+  }
+
+  prove every k in 0..lane_count {
+    every j in 0..k {
+      if @can_read(k) and @reads(j, @racks[k]) { @place[j] < @place[k] }
+    }
+  } by {
+    rack = @racks[k]
+    counting.count_grows_by(j, i => i < j and @reads(i, rack), i => i < k and @reads(i, rack))
+  }
+}
+
+pub spec fn Shape.first_lane(self, rack: Int) -> Int {
+  range_list(0, lane_count).find_where(k => @reads(k, rack)) else lane_count
+}
+
+// A rack with a readable shard has just one in place 0.
+pub proof fn Shape.first_is_first(self, rules: Rules, lane: Int) {
+  require @has_places(rules), 0 <= lane < lane_count
+  require @racks[lane] < rules.format.rack_count, @readable[lane] > 0
+
+  spec first = @first_lane(@racks[lane])
+  claim @reads(first, @racks[lane])
+  claim every k in 0..lane_count {
+    (@racks[k] == @racks[lane] and @place[k] == 0) == (k == first)
+  }
+
+  @places_count_up(rules)
 }
