@@ -12,7 +12,7 @@ import ./shape { Rules }
 import ./stripes { Stripes, block_size }
 import ./timetable { Length }
 import ./triage { Midway, Step }
-import ./window { Tally }
+import ./window { Tally, are_rules_for }
 
 pub data Budget {
   // The most keys that a window's frames may have.
@@ -48,19 +48,22 @@ pub fn run<E>(
 ) -> Rest? {
   rules = rules_for(scenario) else return Rest { scenario, midway: none }
   Scenario { rack_names, capacities, layout, events } = take scenario
+  (given, lost) = Stripes.of(layout, capacities.size)
   var state = Run {
-    looks_left: budget.looks_at_first + budget.looks_per_stripe * layout.stripe_count,
-    stripes: Stripes(layout, capacities.size),
+    looks_left: budget.looks_at_first + budget.looks_per_stripe * given.layout.stripe_count,
+    stripes: given,
     is_in_service: List.filled(capacities.size, true),
     capacities,
     keeps_journal,
   }
 
-  for stripe in state.stripes.recount() { observe(:loss(tick: 0, stripe)) }
+  for stripe in lost { observe(:loss(tick: 0, stripe)) }
 
   longest = (budget.keys / rules.format.frame_size()).clamp(1, max_ticks)
   var upcoming = events[..]
   loop {
+    invariant are_rules_for(rules, state.stripes)
+
     if state.looks_left < 0 {
       midway = state.midway()
       Run { stripes, capacities: latest, .. } = take state
@@ -72,6 +75,8 @@ pub fn run<E>(
     }
 
     while upcoming.first() is some(event) and event.tick == state.tick {
+      invariant are_rules_for(rules, state.stripes)
+
       for stripe in state.apply(event.change) { observe(:loss(tick: state.tick, stripe)) }
       upcoming = upcoming[1..]
     }
@@ -132,6 +137,9 @@ fn Run.play_window<E>(
   edit sampler: Sampler,
   observe: fn(Step) fails E,
 ) -> Bool {
+  proved require are_rules_for(rules, @stripes)
+  claim are_rules_for(rules, @stripes)
+
   var waiting = copy @stripes.waiting
   if waiting.sum() == 0 { return false }
 

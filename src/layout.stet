@@ -2,6 +2,7 @@
 // shard up to 255 racks, and two beyond that.
 import ./frames { Lanes, lane_count }
 import ./placement { Code, Placement, Rack, nowhere }
+import ./shape { Racks }
 
 const narrow_nowhere: u8 = 0xFF
 
@@ -16,11 +17,43 @@ pub type Layout {
   narrow: List<u8> = [],
   wide: List<u16> = [],
 }
+  claim @narrow.size + @wide.size == @stripe_count * @code.width
+  claim if @is_wide { @narrow.size == 0 } else { @wide.size == 0 }
+
+pub spec fn Layout.slot(self, at: Int) -> Int {
+  if @wide.get(at) is some(rack) { return rack }
+  if @narrow.get(at) is some(rack) and rack != narrow_nowhere { rack } else { nowhere }
+}
+
+pub spec fn Layout.has_room_for_racks(self, rack_count: Int) -> Bool {
+  @is_wide or rack_count <= narrow_nowhere
+}
+
+// A shard is missing unless its slot has a rack below `no_rack`.
+pub spec fn Layout.holder(self, stripe: Int, shard: Int, no_rack: u16) -> u16 {
+  if 0 <= shard < @code.width {
+    u16(min(@slot(stripe * @code.width + shard), no_rack))
+  } else {
+    no_rack
+  }
+}
+
+pub spec fn Layout.racks_of(self, stripe: Int, no_rack: u16) -> Racks {
+  opaque
+
+  claim every k in 0..lane_count { result[k] == @holder(stripe, k, no_rack) }
+
+  var racks = [no_rack; lane_count]
+  for k in 0..lane_count { racks[k] = @holder(stripe, k, no_rack) }
+  racks
+}
 
 pub fn Layout.new(code: Code, rack_limit: Int) -> Layout { Layout { code, rack_limit } }
 
 // Call this before any rack below `rack_count` is stored.
 pub fn Layout.make_room_for_racks(edit self, rack_count: Size) {
+  claim @has_room_for_racks(rack_count)
+
   if rack_count > narrow_nowhere { @widen() }
 }
 
@@ -63,6 +96,10 @@ simd fn copy_narrowed(racks: [u16], edit slots: [u8]) {
 
 // Returns the racks of a stripe's shards. `no_rack` has to be above every rack, and fills the rest.
 pub inline fn Layout.lanes(self, stripe: Size, no_rack: u32) -> Lanes {
+  claim if stripe < @stripe_count and no_rack <= nowhere and @has_room_for_racks(no_rack) {
+    every k in 0..lane_count { result[k] == @racks_of(stripe, u16(no_rack))[k] }
+  }
+
   width = @code.width
   at = stripe * width
   var racks = [no_rack; lane_count]
@@ -83,27 +120,66 @@ pub inline fn Layout.lanes(self, stripe: Size, no_rack: u32) -> Lanes {
 
 // A whole vector would reach past the end for these stripes.
 fn Layout.last_lanes(self, stripe: Size) -> Lanes {
+  claim every k in 0..min(@code.width, lane_count) { result[k] == @slot(stripe * @code.width + k) }
+
   var racks = [u32(nowhere); lane_count]
   for shard in 0..@code.width { racks[shard] = @rack(stripe, shard) }
   racks
 }
 
 pub inline fn Layout.rack(self, stripe: Size, shard: Int) -> u16 {
+  claim result == @slot(stripe * @code.width + shard)
+
   at = stripe * @code.width + shard
   if @is_wide { @wide[at] } else { widened(@narrow[at]) }
 }
 
+// This shard is now in the rack, and every other shard of every stripe is where it was.
+pub spec fn Layout.has_changed_one(
+  self,
+  before: Layout,
+  stripe: Int,
+  shard: Int,
+  rack: Int,
+) -> Bool {
+  every other: Size {
+    every k in 0..@code.width {
+      at = other * @code.width + k
+      @slot(at) == if other == stripe and k == shard { rack } else { before.slot(at) }
+    }
+  }
+}
+
+proof fn slots_are_apart(width: Int, stripe: Int, shard: Int) {
+  require 0 <= shard < width
+  claim every other: Size {
+    every k in 0..width {
+      (other * width + k == stripe * width + shard) == (other == stripe and k == shard)
+    }
+  }
+}
+
 pub inline fn Layout.place(edit self, stripe: Size, shard: Int, rack: Int) {
+  proved require 0 <= shard < @code.width and @has_room_for_racks(rack + 1)
+  claim @has_changed_one(old self, stripe, shard, rack)
+
+  proof slots_are_apart(@code.width, stripe, shard)
   at = stripe * @code.width + shard
   if @is_wide { @wide[at] = u16(rack) } else { @narrow[at] = u8(rack) }
 }
 
 pub fn Layout.lose_shard(edit self, stripe: Size, shard: Int) {
+  require 0 <= shard < @code.width
+  claim @has_changed_one(old self, stripe, shard, nowhere)
+
+  proof slots_are_apart(@code.width, stripe, shard)
   at = stripe * @code.width + shard
   if @is_wide { @wide[at] = nowhere } else { @narrow[at] = narrow_nowhere }
 }
 
 pub fn Layout.lose_rack(edit self, rack: Rack) {
+  claim every at: Int { @slot(at) == nowhere or @slot(at) == (old self).slot(at) }
+
   if @is_wide {
     @wide.parallel_chunks(
       slots_per_job,
@@ -119,6 +195,8 @@ pub fn Layout.lose_rack(edit self, rack: Rack) {
 }
 
 simd fn replace_all<T: Plain + Equal>(edit slots: [T], before: T, after: T) {
+  claim every at, slot in slots { identical(slot, after) or identical(slot, (old slots)[at]) }
+
   for edit slot in slots {
     slot = if slot == before { after } else { slot }
   }

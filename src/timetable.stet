@@ -81,9 +81,14 @@ pub type Timetable {
 
 spec fn Timetable.frame_at(self, tick: Size) -> [u32] { frame_in(@frames, @idle_frame, tick) }
 
-// None of the repairs so far has more margin than this.
-pub spec fn Timetable.has_reached(self, margin: Int) -> Bool {
-  every repair in @started { margin_of(repair.racks, @rules) <= margin }
+pub proof fn Timetable.keeps_to_capacities(self) {
+  claim every tick: Size {
+    every link, key in @idle_frame {
+      traffic(@started, @rules, tick, link) <= @rules.format.spare(key)
+    }
+  } by {
+    prove @rules.format.spare(@frame_at(tick)[link]) >= 0
+  }
 }
 
 // No rack holds more of a stripe than `most_held`.

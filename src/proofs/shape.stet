@@ -122,3 +122,11 @@ pub proof fn Shape.first_is_first(self, rules: Rules, lane: Int) {
 
   @places_count_up(rules)
 }
+
+pub proof fn alike_are_held(lanes: Lanes, racks: Racks, counts: Lanes) {
+  require every k in 0..lane_count { lanes[k] == racks[k] and counts[k] == alike(lanes, k) }
+  claim every k in 0..lane_count { counts[k] & 0xFF == held_in(racks, racks[k]) } by {
+    rack = racks[k]
+    counting.counts_agree(j => lanes[j] == rack, j => racks[j] == rack)
+  }
+}
