@@ -152,3 +152,19 @@ pub proof fn values_leave_no_gap(end: Int, test: fn(Int) -> Bool, value: fn(Int)
   pigeonholes(end, total, test, value)
   counts_agree(test, k => test(k) and value(k) < total)
 }
+
+pub proof fn counts_differ(
+  a: fn(Int) -> Bool,
+  b: fn(Int) -> Bool,
+  only_a: fn(Int) -> Bool,
+  only_b: fn(Int) -> Bool,
+) {
+  require every k in 0..lane_count {
+    only_a(k) == (a(k) and not b(k)) and only_b(k) == (b(k) and not a(k))
+  }
+
+  claim count_lanes(a) - count_lanes(b) == count_lanes(only_a) - count_lanes(only_b)
+
+  counts_add(a, only_b, k => a(k) or b(k))
+  counts_add(b, only_a, k => a(k) or b(k))
+}

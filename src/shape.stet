@@ -67,9 +67,22 @@ pub spec fn Shape.is_sound(self, rules: Rules) -> Bool {
     and @racks[@first_missing] == rules.format.rack_count
 }
 
+// Every shard can be read, except for these.
+pub spec fn Shape.is_waiting_for(self, rules: Rules, arriving: u16) -> Bool {
+  every k in 0..lane_count {
+    @can_read(k) == (@racks[k] < rules.format.rack_count and not has_bit(arriving, k))
+  }
+}
+
 // None of its shards is still arriving.
 pub spec fn Shape.is_settled(self, rules: Rules) -> Bool {
   every k in 0..lane_count { @can_read(k) == (@racks[k] < rules.format.rack_count) }
+}
+
+pub spec fn Shape.has_vital_marked(self, rules: Rules) -> Bool {
+  every k in 0..lane_count {
+    has_bit(@vital, k) == (@is_vital(k, rules) and @place[k] == 0)
+  }
 }
 
 pub spec fn Shape.has_places(self, rules: Rules) -> Bool {
@@ -105,9 +118,7 @@ pub spec fn Shape.is_vital(self, lane: Int, rules: Rules) -> Bool {
 }
 
 pub spec fn Shape.has_forced_senders(self, rules: Rules) -> Bool {
-  count_lanes(k => @is_vital(k, rules)) >= rules.data_shards and every k in 0..lane_count {
-    has_bit(@vital, k) == (@is_vital(k, rules) and @place[k] == 0)
-  }
+  count_lanes(k => @is_vital(k, rules)) >= rules.data_shards and @has_vital_marked(rules)
 }
 
 // `counts` is what `count_alike` gives for the racks.
@@ -121,7 +132,7 @@ pub inline fn Shape.new(racks: Lanes, counts: Lanes, margin: u32, rules: Rules) 
   proved require any k in 0..rules.width { racks[k] == rules.format.rack_count }
   proved require every k in rules.width..lane_count { racks[k] == rules.format.rack_count }
   claim every k in 0..lane_count { result.racks[k] == racks[k] }
-  claim result.is_sound(rules) and result.is_settled(rules)
+  claim result.is_sound(rules) and result.is_settled(rules) and result.has_vital_marked(rules)
 
   no_rack = u32(rules.format.rack_count)
   var narrow = [u16(0); lane_count], readable = [u8(0); lane_count], place = [u8(0); lane_count]
@@ -165,6 +176,7 @@ pub inline fn Shape.new(racks: Lanes, counts: Lanes, margin: u32, rules: Rules) 
   prove count_lanes(k => shape.can_read(k)) == margin + rules.data_shards
   prove every k in 0..lane_count { has_bit(vital, k) == shape.is_vital(k, rules) }
   proof counting.ones_count(vital, k => shape.is_vital(k, rules))
+  prove shape.has_vital_marked(rules)
   prove not is_forced or shape.has_forced_senders(rules)
   proof counting.lowest_bit(missing)
   shape

@@ -2,13 +2,14 @@
 //
 // Senders are taken in order of a key. So a rack's *rank*, which is the number of shards in racks
 // with larger keys, says whether it's needed: those ranked below n are enough to send n shards.
-part proofs/vector_planner
+part proofs/vector_planner, proofs/fewest_senders
 
 import masks
 import cpu/simd
 import ./counting { count_below, count_lanes }
 import ./frames { Format, Lanes, key_bits, lane_count, largest }
 import ./shape { Racks, Rules, Shape, held_in, lanes_in, unreadable, widened }
+import ./ways { Way }
 
 // These are the same in all of a rack's lanes.
 data Ranking { uplinks: Lanes, keys: Lanes, ranks: Lanes }
@@ -21,6 +22,10 @@ const most_senders: u32 = lane_count - 1
 // If the senders are forced, a holder may be taken for any other rack here, which asks no less of
 // it.
 pub inline fn can_start(rules: Rules, shape: Shape, frame: [u32]) -> Bool {
+  claim if shape.is_sound(rules) and rules.format.is_frame(frame) {
+    result or has_no_way(rules, shape, frame)
+  }
+
   choose(rules, shape, frame).score != 0
 }
 
@@ -46,8 +51,9 @@ inline fn uplink_keys(rules: Rules, shape: Shape, frame: [u32]) -> (Lanes, Lanes
 }
 
 inline fn choose(rules: Rules, shape: Shape, frame: [u32]) -> Choice {
-  spec is_valid = shape.is_sound(rules) and not shape.is_forced and rules.format.is_frame(frame)
-  claim if is_valid and result.score != 0 {
+  spec is_valid = shape.is_sound(rules) and rules.format.is_frame(frame)
+  claim if is_valid and result.score == 0 { has_no_way(rules, shape, frame) }
+  claim if is_valid and not shape.is_forced and result.score != 0 {
     result.ranking.is_read_from(rules, shape, frame)
       and result.ranking.can_score(rules, shape, frame, result.score)
   }
@@ -77,16 +83,22 @@ inline fn choose(rules: Rules, shape: Shape, frame: [u32]) -> Choice {
   if shape.with_room != 0 {
     counts = senders_by_holder(rules, shape, firsts, ranks, senders, is_enough)
     score = best_holder(rules, shape, downs, counts)
+    proof if is_valid and score == 0 {
+      no_holder_works(rules, shape, frame, ranking, firsts, counts)
+    }
+
     prove if is_valid and score != 0 { ranking.can_score(rules, shape, frame, score) } by {
       holders_score(rules, shape, frame, ranking, firsts, counts, score)
     }
   }
 
+  proof if is_valid and score == 0 { only_outsiders_work(rules, shape, frame, ranking, firsts) }
+
   // A rack that holds none of the stripe can't win if a holder needs fewer senders.
   if is_enough and score >> key_bits <= most_senders - senders {
     downlink = freest_downlink(rules, shape, downs)
     if downlink > senders * unit {
-      proof if is_valid {
+      proof if is_valid and not shape.is_forced {
         outsiders_score(rules, shape, frame, ranking, firsts, senders, downlink)
       }
 
@@ -145,6 +157,8 @@ inline fn senders_by_holder(
 
 // Returns the best score of the racks that hold some of the stripe.
 inline fn best_holder(rules: Rules, shape: Shape, downs: [u32], counts: Lanes) -> u32 {
+  claim result != 0
+    or every k in 0..lane_count { not is_holder_open(rules, shape, downs, counts, k) }
   claim result == 0
     or any k in 0..lane_count { is_holders_score(rules, shape, downs, counts, k, result) }
 
@@ -197,7 +211,12 @@ inline fn senders_for(shards: u32, firsts: u16, ranks: Lanes) -> u32 {
 
 // Returns the largest downlink key of the racks that aren't barred, or 0.
 inline fn freest_downlink(rules: Rules, shape: Shape, downs: [u32]) -> u32 {
-  claim if shape.has_room_marked(rules) and are_downlinks(rules, downs) and result != 0 {
+  spec is_valid = shape.has_room_marked(rules) and are_downlinks(rules, downs)
+  claim if is_valid {
+    every rack, key in downs { key <= result or shape.is_barred(rack) }
+  }
+
+  claim if is_valid and result != 0 {
     any rack in 0..downs.size { downs[rack] == result and not shape.is_barred(rack) }
   }
 
@@ -225,6 +244,8 @@ inline fn freest_downlink(rules: Rules, shape: Shape, downs: [u32]) -> u32 {
   var at = 0
   while at + lane_count <= downs.size {
     invariant every key in best { key == 0 or downs.has(key) }
+    invariant at % lane_count == 0
+      and every rack in 0..at { downs[rack] <= best[rack % lane_count] }
 
     for k in 0..lane_count { best[k] = max(best[k], downs[at + k]) }
     at += lane_count
@@ -235,11 +256,17 @@ inline fn freest_downlink(rules: Rules, shape: Shape, downs: [u32]) -> u32 {
       and lanes_in(shape.rack_lanes(), u32(rules.format.rack_of(freest))) & shape.barred_lanes()
         != 0 {
     invariant freest == 0 or downs.has(freest)
+    invariant if is_valid {
+      every rack, key in downs { key <= freest or shape.is_barred(rack) }
+    }
 
     best = [0; lane_count]
     at = 0
     while at + lane_count <= downs.size {
       invariant every key in best { key == 0 or downs.has(key) }
+      invariant at % lane_count == 0 and every rack in 0..at {
+        downs[rack] >= freest or downs[rack] <= best[rack % lane_count]
+      }
 
       for k in 0..lane_count {
         best[k] = if downs[at + k] < freest { max(best[k], downs[at + k]) } else { best[k] }
@@ -311,7 +338,7 @@ pub inline fn start(rules: Rules, shape: Shape, edit frame: [u32], edit route: R
   proved require shape.is_sound(rules) and not shape.is_forced and rules.format.is_frame(frame)
   claim rules.format.is_frame(frame)
   claim if result is none {
-    frame == old frame
+    frame == old frame and has_no_way(rules, shape, frame)
   } else {
     route.is_sound(rules, shape.racks) and route.is_charged(rules, shape.racks, old frame, frame)
   }
@@ -367,10 +394,12 @@ pub inline fn start_forced(
   proved require shape.is_sound(rules) and shape.is_forced and rules.format.is_frame(frame)
   claim rules.format.is_frame(frame)
   claim if result is none {
-    frame == old frame
+    frame == old frame and has_no_way(rules, shape, frame)
   } else {
     route.is_sound(rules, shape.racks) and route.is_charged(rules, shape.racks, old frame, frame)
   }
+
+  proof forced_ways_are_open(rules, shape, frame)
 
   unit = rules.format.unit()
   sender_count = u32(shape.vital.count_ones())

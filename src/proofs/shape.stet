@@ -130,3 +130,127 @@ pub proof fn alike_are_held(lanes: Lanes, racks: Racks, counts: Lanes) {
     counting.counts_agree(j => lanes[j] == rack, j => racks[j] == rack)
   }
 }
+
+// The lanes that pass the test are all those of some racks.
+pub spec fn Shape.picks_racks(self, test: fn(Int) -> Bool) -> Bool {
+  every k in 0..lane_count {
+    every j in 0..lane_count { @racks[j] != @racks[k] or test(j) == test(k) }
+  }
+}
+
+pub spec fn Shape.shards_where(self, test: fn(Int) -> Bool) -> Int {
+  count_lanes(k => @can_read(k) and test(k))
+}
+
+pub spec fn Shape.racks_where(self, test: fn(Int) -> Bool) -> Int {
+  count_lanes(k => @place[k] == 0 and test(k))
+}
+
+pub proof fn Shape.shards_per_rack(
+  self,
+  rules: Rules,
+  test: fn(Int) -> Bool,
+  least: Int,
+  most: Int,
+) {
+  require @has_places(rules), @picks_racks(test)
+  require every k in 0..lane_count {
+    not (@can_read(k) and test(k)) or least <= @readable[k] <= most
+  }
+
+  claim least * @racks_where(test) <= @shards_where(test) <= most * @racks_where(test)
+
+  end = rules.format.rack_count
+  @shards_per_rack_below(rules, test, least, most, end)
+  counting.counts_agree(
+    k => @can_read(k) and test(k),
+    k => @can_read(k) and test(k) and @racks[k] < end,
+  )
+  counting.counts_agree(
+    k => @place[k] == 0 and test(k),
+    k => @place[k] == 0 and test(k) and @racks[k] < end,
+  )
+}
+
+spec fn Shape.shards_below(self, test: fn(Int) -> Bool, end: Int) -> Int {
+  count_lanes(k => @can_read(k) and test(k) and @racks[k] < end)
+}
+
+spec fn Shape.racks_below(self, test: fn(Int) -> Bool, end: Int) -> Int {
+  count_lanes(k => @place[k] == 0 and test(k) and @racks[k] < end)
+}
+
+proof fn Shape.shards_per_rack_below(
+  self,
+  rules: Rules,
+  test: fn(Int) -> Bool,
+  least: Int,
+  most: Int,
+  end: Int,
+) {
+  require @has_places(rules), @picks_racks(test), end >= 0
+  require every k in 0..lane_count {
+    not (@can_read(k) and test(k)) or least <= @readable[k] <= most
+  }
+
+  decreases end
+  claim least * @racks_below(test, end)
+    <= @shards_below(test, end)
+    <= most * @racks_below(test, end)
+
+  if end == 0 { return }
+  rack = end - 1
+  @shards_per_rack_below(rules, test, least, most, rack)
+  if range_list(0, lane_count).find_where(k => @reads(k, rack) and test(k)) is some(lane) {
+    @first_is_first(rules, lane)
+    counting.counts_add(
+      k => @can_read(k) and test(k) and @racks[k] < rack,
+      k => @reads(k, rack),
+      k => @can_read(k) and test(k) and @racks[k] < end,
+    )
+    counting.count_loses(
+      @first_lane(rack),
+      k => @place[k] == 0 and test(k) and @racks[k] < end,
+      k => @place[k] == 0 and test(k) and @racks[k] < rack,
+    )
+    prove @racks_below(test, end) == @racks_below(test, rack) + 1
+    prove @shards_below(test, end) == @shards_below(test, rack) + @readable[lane]
+  } else {
+    counting.counts_agree(
+      k => @can_read(k) and test(k) and @racks[k] < rack,
+      k => @can_read(k) and test(k) and @racks[k] < end,
+    )
+    counting.counts_agree(
+      k => @place[k] == 0 and test(k) and @racks[k] < end,
+      k => @place[k] == 0 and test(k) and @racks[k] < rack,
+    )
+  }
+}
+
+pub spec fn Shape.is_among(self, lane: Int, racks: [Int]) -> Bool {
+  0 <= lane < lane_count and racks.has(@racks[lane])
+}
+
+pub proof fn Shape.racks_are_listed(self, rules: Rules, racks: [Int]) {
+  require @has_places(rules)
+  claim @racks_where(k => @is_among(k, racks)) <= racks.size
+
+  if racks.size == 0 { return }
+  rest = racks[1..]
+  @racks_are_listed(rules, rest)
+  @places_count_up(rules)
+  if range_list(0, lane_count)
+        .find_where(k => @place[k] == 0 and @is_among(k, racks) and not @is_among(k, rest))
+      is some(lane) {
+    counting.count_loses(
+      lane,
+      k => @place[k] == 0 and @is_among(k, racks),
+      k => @place[k] == 0 and @is_among(k, rest),
+    )
+  } else {
+    counting.count_grows(
+      k => @place[k] == 0 and @is_among(k, racks),
+      k => @place[k] == 0 and @is_among(k, rest),
+    )
+  }
+}

@@ -1,0 +1,76 @@
+// What it means for a repair to be able to start in a window, in the words of the rules and not of
+// the planner. Nothing here is built into the program.
+import ./counting { count_lanes }
+import ./frames { Format }
+import ./shape { Racks, Rules, held_in }
+
+// Any choice of racks for a repair, however wasteful.
+pub spec data Way { destination: Int, senders: List<Int> }
+
+pub spec fn Way.has(self, rack: Int) -> Bool { rack == @destination or @senders.has(rack) }
+
+// The destination is in service, and the links can carry a shard from each sender to it.
+pub spec fn Way.is_open(self, format: Format, frame: [u32]) -> Bool {
+  frame.size == 2 * format.stride
+    and 0 <= @destination < format.rack_count
+    and frame[format.stride + @destination] != 0
+    and @senders.size <= format.spare(frame[format.stride + @destination])
+    and @senders.all_distinct(rack => rack)
+    and every rack in @senders {
+      0 <= rack < format.rack_count and rack != @destination and format.spare(frame[rack]) > 0
+    }
+}
+
+// The destination has room, and the racks have enough shards besides those that are arriving.
+pub spec fn Way.suits(self, rules: Rules, racks: Racks, arriving: u16) -> Bool {
+  held_in(racks, @destination) < rules.rack_limit
+    and count_lanes(k => @has(racks[k]) and not has_bit(arriving, k)) >= rules.data_shards
+}
+
+// No repair of the stripe can start on what the frame's links have left.
+pub spec fn is_blocked(rules: Rules, racks: Racks, arriving: u16, frame: [u32]) -> Bool {
+  every way: Way {
+    not (way.is_open(rules.format, frame) and way.suits(rules, racks, arriving))
+  }
+}
+
+// No link has more left in `frame` than it has in `ceiling`.
+pub spec fn is_under(frame: [u32], ceiling: [u32]) -> Bool {
+  frame.size == ceiling.size and every link, key in frame { key <= ceiling[link] }
+}
+
+pub proof fn stays_open(way: Way, format: Format, frame: [u32], ceiling: [u32]) {
+  require way.is_open(format, frame), is_under(frame, ceiling)
+  claim way.is_open(format, ceiling)
+
+  prove every link, key in frame { format.spare(key) <= format.spare(ceiling[link]) } by {
+    cases format.tag_bits
+  }
+}
+
+pub proof fn stays_blocked(
+  rules: Rules,
+  racks: Racks,
+  arriving: u16,
+  ceiling: [u32],
+  frame: [u32],
+) {
+  require is_blocked(rules, racks, arriving, ceiling), is_under(frame, ceiling)
+  claim every way: Way {
+    not (way.is_open(rules.format, frame) and way.suits(rules, racks, arriving))
+  } by {
+    stays_open(way, rules.format, frame, ceiling)
+  }
+}
+
+pub proof fn arriving_is_no_help(rules: Rules, racks: Racks, arriving: u16, frame: [u32]) {
+  require is_blocked(rules, racks, 0, frame)
+  claim every way: Way {
+    not (way.is_open(rules.format, frame) and way.suits(rules, racks, arriving))
+  } by {
+    counting.count_grows(
+      k => way.has(racks[k]) and not has_bit(arriving, k),
+      k => way.has(racks[k]) and not has_bit(0, k),
+    )
+  }
+}
