@@ -168,3 +168,12 @@ pub proof fn counts_differ(
   counts_add(a, only_b, k => a(k) or b(k))
   counts_add(b, only_a, k => a(k) or b(k))
 }
+
+pub proof fn count_is_covered(whole: fn(Int) -> Bool, a: fn(Int) -> Bool, b: fn(Int) -> Bool) {
+  require every k in 0..lane_count { not whole(k) or a(k) or b(k) }
+  claim count_lanes(whole) <= count_lanes(a) + count_lanes(b)
+
+  counts_add(k => whole(k) and a(k), k => whole(k) and not a(k), whole)
+  count_grows(k => whole(k) and a(k), a)
+  count_grows(k => whole(k) and not a(k), b)
+}

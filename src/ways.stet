@@ -21,10 +21,14 @@ pub spec fn Way.is_open(self, format: Format, frame: [u32]) -> Bool {
     }
 }
 
+pub spec fn Way.reads(self, racks: Racks, no_rack: Int, arriving: u16, lane: Int) -> Bool {
+  racks.get(lane) is some(rack) and rack < no_rack and @has(rack) and not has_bit(arriving, lane)
+}
+
 // The destination has room, and the racks have enough shards besides those that are arriving.
 pub spec fn Way.suits(self, rules: Rules, racks: Racks, arriving: u16) -> Bool {
   held_in(racks, @destination) < rules.rack_limit
-    and count_lanes(k => @has(racks[k]) and not has_bit(arriving, k)) >= rules.data_shards
+    and count_lanes(k => @reads(racks, rules.format.rack_count, arriving, k)) >= rules.data_shards
 }
 
 // No repair of the stripe can start on what the frame's links have left.
@@ -69,8 +73,8 @@ pub proof fn arriving_is_no_help(rules: Rules, racks: Racks, arriving: u16, fram
     not (way.is_open(rules.format, frame) and way.suits(rules, racks, arriving))
   } by {
     counting.count_grows(
-      k => way.has(racks[k]) and not has_bit(arriving, k),
-      k => way.has(racks[k]) and not has_bit(0, k),
+      k => way.reads(racks, rules.format.rack_count, arriving, k),
+      k => way.reads(racks, rules.format.rack_count, 0, k),
     )
   }
 }

@@ -292,7 +292,7 @@ pub proof fn suits_and_works(rules: Rules, shape: Shape, arriving: u16, frame: [
 
   racks = shape.racks
   counting.counts_agree(
-    k => way.has(racks[k]) and not has_bit(arriving, k),
+    k => way.reads(racks, rules.format.rack_count, arriving, k),
     k => shape.can_read(k) and is_used(way, shape, k),
   )
 }
