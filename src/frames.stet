@@ -44,6 +44,62 @@ pub spec fn Format.is_frame(self, frame: [u32]) -> Bool {
   }
 }
 
+// How many frames a list of them has.
+pub spec fn Format.count(self, frames: [u32]) -> Int {
+  opaque
+
+  claim result >= 0 and result * 2 * @stride <= frames.size < (result + 1) * 2 * @stride
+
+  frames.size / (2 * @stride)
+}
+
+// One frame of a list of them, or zeros if there's no such frame.
+pub spec fn Format.frame(self, frames: [u32], at: Int) -> [u32] {
+  opaque
+
+  claim result.size == 2 * @stride
+
+  size = 2 * @stride
+  if 0 <= at and (at + 1) * size <= frames.size {
+    frames[at * size..(at + 1) * size]
+  } else {
+    range_list(0, size).map(_ => u32(0))
+  }
+}
+
+pub spec fn Format.are_frames(self, frames: [u32]) -> Bool {
+  every at in 0..@count(frames) { @is_frame(@frame(frames, at)) }
+}
+
+pub proof fn Format.frame_is_chunk(self, frames: [u32], at: Int) {
+  require at >= 0
+
+  spec size = 2 * @stride
+  claim (at < @count(frames)) == ((at + 1) * size <= frames.size)
+  claim at >= @count(frames) or @frame(frames, at) == frames[at * size..(at + 1) * size]
+
+  unfold @frame(frames, at)
+}
+
+// An edit of one frame, or more frames at the end, leaves the others as they were.
+pub proof fn Format.other_frames_stay(self, before: [u32], after: [u32], changed: Int) {
+  spec size = 2 * @stride
+
+  require after.size >= before.size
+  require every at in 0..before.size {
+    changed * size <= at < (changed + 1) * size or after[at] == before[at]
+  }
+
+  claim @count(after) >= @count(before)
+  claim every at in 0..@count(before) {
+    at == changed or @frame(after, at) == @frame(before, at)
+  } by {
+    @frame_is_chunk(before, at)
+    @frame_is_chunk(after, at)
+    cases at < changed
+  }
+}
+
 pub spec fn Format.is_key_of(self, key: u32, rack: Int) -> Bool {
   key == 0 or (rack < @rack_count and key < 1 << key_bits and @rack_of(key) == rack)
 }

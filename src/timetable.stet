@@ -106,7 +106,7 @@ pub fn Timetable.new(rules: Rules, idle_frame: [u32], length: Length, most_held:
     idle_frame,
     idle_tick: Tick { open_uplinks: u16(open_uplinks) },
     openings: Openings(rules, fewest_senders, idle_frame),
-    ceilings: Ceilings(rules.format.frame_size()),
+    ceilings: Ceilings(rules.format),
   }
 
   timetable.add_tick()
