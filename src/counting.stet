@@ -177,3 +177,29 @@ pub proof fn count_is_covered(whole: fn(Int) -> Bool, a: fn(Int) -> Bool, b: fn(
   count_grows(k => whole(k) and a(k), a)
   count_grows(k => whole(k) and not a(k), b)
 }
+
+pub proof fn setting_a_bit(mask: u16, lane: Int, is_set: Bool) {
+  require 0 <= lane < lane_count
+  claim every k in 0..lane_count {
+    has_bit(mask | (u16(is_set) <<% lane), k) == (has_bit(mask, k) or is_set and k == lane)
+  }
+}
+
+// A list of different numbers that pass a test is no longer than their count.
+pub proof fn list_fits_count(items: [Int], end: Int, test: fn(Int) -> Bool) {
+  require items.all_distinct(item => item), every item in items { 0 <= item < end and test(item) }
+  claim items.size <= count_below(end, test)
+
+  passing = range_list(0, end).filter(test)
+  prove every item in items { passing.has(item) } by {
+    prove range_list(0, end)[item] == item and range_list(0, end).has(item)
+  }
+
+  pigeonhole(items, item => item, passing)
+}
+
+// States a rule that has to hold partway through a function.
+pub proof fn holds(rule: Bool) {
+  require rule
+  claim rule
+}

@@ -143,10 +143,12 @@ pub spec fn Openings.hears(self, tick: Int, rack: Int, senders: Int) -> Bool {
     or @holds(tick, @facts.silent_fact(senders, rack))
 }
 
-// The facts of a tick that are given up: one uplink, or the numbers of senders above the most.
+// The facts of a tick that are given up: one uplink or all, or the numbers of senders above the
+// most.
 pub spec type Loss =
   | nothing
   | uplink(tick: Int, rack: Int)
+  | uplinks(tick: Int)
   | reach(tick: Int, most: Int)
   | hearing(tick: Int, rack: Int, most: Int)
 
@@ -154,7 +156,9 @@ pub spec type Loss =
 pub spec fn Openings.keeps(self, before: Openings, loss: Loss) -> Bool {
   @facts == before.facts and every at: Size {
     (every rack in 0..@facts.racks {
-      if before.sends(at, rack) { @sends(at, rack) or loss == :uplink(at, rack) }
+      if before.sends(at, rack) {
+        @sends(at, rack) or loss == :uplink(at, rack) or loss == :uplinks(at)
+      }
     })
       and (every n in 0..lane_count {
         if before.reaches(at, n) {
@@ -345,6 +349,7 @@ fn Openings.set(edit self, tick: Size, fact: Int) {
 
 // Returns the first tick from `start` on that may meet the needs, or `max_ticks`.
 pub simd fn Openings.first_from(self, start: Size, shape: Shape, needs: Needs) -> Size {
+  claim result == max_ticks or start <= result < max_ticks
   claim every tick in start..min(result, @tick_count()) { @rules_out(tick, shape, needs) }
 
   simd512.enable()

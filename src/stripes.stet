@@ -36,6 +36,7 @@ pub type Stripes {
         no_stripe
       }
   }
+  claim @waiting.size == @layout.code.parity_shards()
   claim @most_held >= @layout.rack_limit
   claim every stripe in 0..@layout.stripe_count {
     holds_at_most(@racks_of(stripe), @no_rack, @most_held)
@@ -122,11 +123,18 @@ pub inline fn Stripes.racks(self, stripe: Size) -> Lanes {
   @layout.lanes(stripe, @no_rack)
 }
 
-pub fn Stripes.block_count(self) -> Size { @shard_counts.size / block_size }
+pub fn Stripes.block_count(self) -> Size {
+  claim result * block_size >= @layout.stripe_count
+
+  @shard_counts.size / block_size
+}
+
+pub spec fn Stripes.margin(self, stripe: Int) -> Int {
+  shards_in(@racks_of(stripe), @no_rack) - @layout.code.data_shards
+}
 
 pub spec fn Stripes.has_margin(self, stripe: Int, margin: Int) -> Bool {
-  0 <= stripe < @layout.stripe_count
-    and shards_in(@racks_of(stripe), @no_rack) == @layout.code.data_shards + margin
+  0 <= stripe < @layout.stripe_count and @margin(stripe) == margin
 }
 
 // Returns a bit for each of a block's stripes that has the margin.
@@ -141,6 +149,12 @@ pub inline fn Stripes.with_margin(self, block: Size, margin: Int) -> u64 {
   masks.bitmask_x64(k => counts[k] == wanted)
 }
 
+pub fn Stripes.has_any_with(self, margin: Int) -> Bool {
+  claim result or every stripe in 0..@layout.stripe_count { not @has_margin(stripe, margin) }
+
+  @shard_counts.has(u8(@layout.code.data_shards + margin))
+}
+
 // Rebuilds a missing shard in a rack. The caller has to `note_repairs`.
 pub inline fn Stripes.place(edit self, stripe: Size, shard: Int, rack: Int) {
   // The shard is missing, and the rack has room for it.
@@ -152,6 +166,8 @@ pub inline fn Stripes.place(edit self, stripe: Size, shard: Int, rack: Int) {
 
   // It goes where it was sent, and that rack is still within the limit.
   claim @racks_of(stripe)[shard] == rack and held_in(@racks_of(stripe), rack) <= @layout.rack_limit
+
+  claim @margin(stripe) == (old self).margin(stripe) + 1
 
   // No other shard, of this stripe or any other, is overwritten or moved.
   claim every k in 0..lane_count {
@@ -199,6 +215,7 @@ pub fn Stripes.lose_rack(edit self, rack: Rack) -> List<Size> {
 // Returns how many are waiting at each margin, and those lost since they were last counted, in
 // order.
 fn recount(layout: Layout, edit shard_counts: [u8], no_rack: u16) -> (List<Int>, List<Size>) {
+  claim result.0.size == layout.code.parity_shards()
   proved require layout.has_room_for_racks(no_rack) and shard_counts.size == layout.stripe_count
   claim every stripe, count in shard_counts {
     count == shards_in(layout.racks_of(stripe, no_rack), no_rack)

@@ -6,7 +6,7 @@ part proofs/vector_planner, proofs/fewest_senders
 
 import masks
 import cpu/simd
-import ./counting { count_below, count_lanes }
+import ./counting { count_below, count_lanes, holds }
 import ./frames { Format, Lanes, key_bits, lane_count, largest }
 import ./shape { Racks, Rules, Shape, held_in, lanes_in, unreadable, widened }
 import ./ways { Way }
@@ -329,7 +329,37 @@ pub spec fn Route.is_charged(
 ) -> Bool {
   after.size == before.size and every link, key in after {
     rules.format.spare(key) == rules.format.spare(before[link]) - @load(rules, racks, link)
+      and key <= before[link]
   }
+}
+
+pub spec fn is_listed(racks: Racks, lanes: u16, rack: Int) -> Bool {
+  any k in 0..lane_count { has_bit(lanes, k) and racks[k] == rack }
+}
+
+// Each of the lanes is in a different rack.
+pub spec fn are_listed_once(format: Format, racks: Racks, lanes: u16) -> Bool {
+  every k in 0..lane_count {
+    not has_bit(lanes, k)
+      or racks[k] < format.rack_count
+        and every j in 0..k { not has_bit(lanes, j) or racks[j] != racks[k] }
+  }
+}
+
+pub spec fn are_exhausted(
+  format: Format,
+  racks: Racks,
+  lanes: u16,
+  before: [u32],
+  after: [u32],
+) -> Bool {
+  are_listed_once(format, racks, lanes)
+    and before.size == 2 * format.stride
+    and after.size == before.size
+    and every rack in 0..format.rack_count {
+      is_listed(racks, lanes, rack)
+        == (format.spare(before[rack]) > 0 and format.spare(after[rack]) == 0)
+    }
 }
 
 // If the stripe's next repair can start, this charges its transfers to the frame, fills in the
@@ -337,6 +367,10 @@ pub spec fn Route.is_charged(
 pub inline fn start(rules: Rules, shape: Shape, edit frame: [u32], edit route: Route) -> u16? {
   proved require shape.is_sound(rules) and not shape.is_forced and rules.format.is_frame(frame)
   claim rules.format.is_frame(frame)
+  claim if result is some(lanes) {
+    are_exhausted(rules.format, shape.racks, lanes, old frame, frame)
+  }
+
   claim if result is none {
     frame == old frame and has_no_way(rules, shape, frame)
   } else {
@@ -370,8 +404,17 @@ pub inline fn start(rules: Rules, shape: Shape, edit frame: [u32], edit route: R
 
   store_uplinks(racks, uplinks, edit frame[..rules.format.stride])
   proof all_is_charged(rules, shape, route, old frame, received, frame)
-  masks.bitmask_x16(k => (uplinks[k] < unit) & (uplinks[k] != ranking.uplinks[k]))
+  exhausted = masks.bitmask_x16(k => (uplinks[k] < unit) & (uplinks[k] != ranking.uplinks[k]))
     & masks.bitmask_x16(k => shape.place[k] == 0)
+  prove every k in 0..lane_count { uplinks[k] == frame[shape.racks[k]] }
+  prove every k in 0..lane_count {
+    has_bit(exhausted, k) == is_exhausted(rules, shape, old frame, frame, k)
+  } by {
+    rules.format.charging(uplinks[k], shape.racks[k], 0)
+  }
+
+  proof firsts_are_exhausted(rules, shape, route, old frame, frame, exhausted)
+  exhausted
 }
 
 inline fn store_uplinks(racks: Lanes, uplinks: Lanes, edit ups: [u32]) {
@@ -393,6 +436,10 @@ pub inline fn start_forced(
 ) -> u16? {
   proved require shape.is_sound(rules) and shape.is_forced and rules.format.is_frame(frame)
   claim rules.format.is_frame(frame)
+  claim if result is some(lanes) {
+    are_exhausted(rules.format, shape.racks, lanes, old frame, frame)
+  }
+
   claim if result is none {
     frame == old frame and has_no_way(rules, shape, frame)
   } else {
@@ -420,6 +467,11 @@ pub inline fn start_forced(
   proof route_is_sound(rules, shape, ranking, forced_floor(rules, shape), route)
   charge_downlink(rules.format, destination, sender_count, edit frame)
   proof forced_is_charged(rules, shape, route, old frame, sent, frame)
+  prove every k in 0..lane_count {
+    has_bit(exhausted, k) == is_exhausted(rules, shape, old frame, frame, k)
+  }
+
+  proof firsts_are_exhausted(rules, shape, route, old frame, frame, exhausted)
   exhausted
 }
 
@@ -432,6 +484,11 @@ inline fn charge_vital(rules: Rules, shape: Shape, keys: Lanes, edit frame: [u32
 
   proved require are_alike_in_racks(shape, keys)
   claim are_vital_charged(rules, shape, 0, old frame, frame)
+  claim every k in 0..lane_count {
+    has_bit(result.1, k)
+      == (has_bit(shape.vital, k) and rules.format.spare(frame[shape.racks[k]]) == 0)
+  }
+
   claim every k in 0..lane_count { result.0[k] == vital_rank(shape, 0, keys, keys[k]) }
 
   unit = rules.format.unit()
@@ -439,6 +496,13 @@ inline fn charge_vital(rules: Rules, shape: Shape, keys: Lanes, edit frame: [u32
   while left != 0 {
     invariant every k in 0..lane_count { has_bit(shape.vital, k) or not has_bit(left, k) }
     invariant are_vital_charged(rules, shape, left, old frame, frame)
+    invariant every k in 0..lane_count {
+      has_bit(exhausted, k)
+        == (has_bit(shape.vital, k)
+          and not has_bit(left, k)
+          and rules.format.spare(frame[shape.racks[k]]) == 0)
+    }
+
     invariant every k in 0..lane_count { ranks[k] == vital_rank(shape, left, keys, keys[k]) }
 
     lane = left.trailing_zeros()
@@ -452,6 +516,9 @@ inline fn charge_vital(rules: Rules, shape: Shape, keys: Lanes, edit frame: [u32
     proof holds(frame[shape.racks[lane]] > unit)
     edit uplink = frame[shape.racks[lane]]
     uplink -= unit
+    proof rules.format.charging(uplink, shape.racks[lane], 0)
+    proof counting.lowest_bit(left)
+    proof counting.setting_a_bit(exhausted, lane, uplink < unit)
     exhausted |= u16(uplink < unit) << lane
     left &= left - 1
   }

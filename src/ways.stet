@@ -78,3 +78,30 @@ pub proof fn arriving_is_no_help(rules: Rules, racks: Racks, arriving: u16, fram
     )
   }
 }
+
+proof fn lanes_are_items(racks: Racks, test: fn(u16) -> Bool) {
+  claim count_lanes(k => test(racks[k])) == racks.count(test)
+}
+
+// Which shard is in which rack makes no difference.
+pub proof fn order_is_no_help(rules: Rules, racks: Racks, reordered: Racks, frame: [u32]) {
+  require is_permutation(racks, reordered), is_blocked(rules, racks, 0, frame)
+  claim every way: Way {
+    not (way.is_open(rules.format, frame) and way.suits(rules, reordered, 0))
+  } by {
+    (home, no_rack) = (way.destination, rules.format.rack_count)
+    lanes_are_items(racks, rack => rack == home)
+    lanes_are_items(reordered, rack => rack == home)
+    lanes_are_items(racks, rack => rack < no_rack and way.has(rack))
+    lanes_are_items(reordered, rack => rack < no_rack and way.has(rack))
+    counting.counts_agree(
+      k => way.reads(racks, no_rack, 0, k),
+      k => racks[k] < no_rack and way.has(racks[k]),
+    )
+    counting.counts_agree(
+      k => way.reads(reordered, no_rack, 0, k),
+      k => reordered[k] < no_rack and way.has(reordered[k]),
+    )
+    prove way.suits(rules, racks, 0) == way.suits(rules, reordered, 0)
+  }
+}

@@ -438,12 +438,6 @@ proof fn holders_score(
   }
 }
 
-// Unlike a `prove` step, this is never pruned.
-proof fn holds(fact: Bool) {
-  require fact
-  claim fact
-}
-
 spec fn Route.position(self, lane: Int) -> Int {
   if 0 <= lane < lane_count { @order[lane] } else { 0 }
 }
@@ -593,7 +587,7 @@ spec fn is_downlink_charged(
 ) -> Bool {
   format.is_frame(after) and after.size == before.size and every link, key in after {
     if link == format.stride + destination {
-      format.spare(key) == format.spare(before[link]) - shards
+      format.spare(key) == format.spare(before[link]) - shards and key <= before[link]
     } else {
       key == before[link]
     }
@@ -603,7 +597,7 @@ spec fn is_downlink_charged(
 spec fn is_uplink_charged(format: Format, rack: Int, sends: Bool, before: u32, after: u32) -> Bool {
   format.is_key_of(after, rack)
     and format.spare(after) == format.spare(before) - Int(sends)
-    and after <= before
+    and (if sends { after < before } else { after == before })
 }
 
 proof fn uplinks_are_charged(
@@ -681,7 +675,7 @@ spec fn are_vital_charged(
 ) -> Bool {
   rules.format.is_frame(after) and after.size == before.size and every link, key in after {
     if is_done(shape, left, link) {
-      rules.format.spare(key) == rules.format.spare(before[link]) - 1
+      rules.format.spare(key) == rules.format.spare(before[link]) - 1 and key <= before[link]
     } else {
       key == before[link]
     }
@@ -881,4 +875,41 @@ proof fn forced_is_charged(
   }
 
   claim route.is_charged(rules, shape.racks, before, after)
+}
+
+spec fn is_exhausted(rules: Rules, shape: Shape, before: [u32], after: [u32], lane: Int) -> Bool {
+  0 <= lane < lane_count
+    and shape.place[lane] == 0
+    and before.get(shape.racks[lane]) is some(was)
+    and after.get(shape.racks[lane]) is some(now)
+    and rules.format.spare(was) > 0
+    and rules.format.spare(now) == 0
+}
+
+proof fn firsts_are_exhausted(
+  rules: Rules,
+  shape: Shape,
+  route: Route,
+  before: [u32],
+  after: [u32],
+  lanes: u16,
+) {
+  require shape.has_places(rules),
+    rules.format.is_frame(before),
+    route.is_charged(rules, shape.racks, before, after)
+  require every k in 0..lane_count { not route.reads(rules, k) or shape.can_read(k) }
+  require every k in 0..lane_count {
+    has_bit(lanes, k) == is_exhausted(rules, shape, before, after, k)
+  }
+
+  claim are_exhausted(rules.format, shape.racks, lanes, before, after)
+
+  shape.places_count_up(rules)
+  prove every k in 0..lane_count {
+    if shape.can_read(k) {
+      any j in 0..lane_count { shape.racks[j] == shape.racks[k] and shape.place[j] == 0 }
+    }
+  } by {
+    shape.first_is_first(rules, k)
+  }
 }
