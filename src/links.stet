@@ -1,5 +1,6 @@
 // What each rack's uplink and downlink can still carry in the current tick.
-import ./placement { Rack, nowhere }
+import ./choices { Choice }
+import ./placement { Rack, Shards, nowhere }
 import ./sketch { Supply, bucket_of, largest_need, max_buckets }
 import ./tournament { Tournament }
 
@@ -40,15 +41,44 @@ pub type Links {
   open_buckets: [u64; max_buckets / 64] = [0; max_buckets / 64],
 }
 
+pub spec fn Links.rack_count(self) -> Int { @racks.size }
+
+spec fn Links.has_indexed_uplink(self, rack: Rack) -> Bool {
+  @senders[rack] == (@is_in_service(rack) and @can_send(rack))
+}
+
+spec fn Links.has_indexed_downlink(self, rack: Rack) -> Bool {
+  if @is_in_service(rack) {
+    @receivers.score(rack) == Int(@spare_down(rack))
+  } else {
+    @receivers.score(rack) is none
+  }
+}
+
+// `senders` and `receivers` say what each rack's links have left.
+pub spec fn Links.are_indexed(self) -> Bool {
+  every rack: Rack { @has_indexed_uplink(rack) and @has_indexed_downlink(rack) }
+}
+
 pub fn Links.new(capacities: [Capacity]) -> Links {
   require capacities.size <= nowhere
+  claim result.are_indexed() and result.rack_count() == capacities.size
 
   var links = Links {
     racks: capacities.map(capacity => RackLinks(capacity)),
     receivers: Tournament(capacities.size),
   }
 
-  for rack in 0..capacities.size { links.reindex(Rack(rack)) }
+  for rack in 0..capacities.size {
+    invariant links.racks.size == capacities.size
+    invariant every other: Rack {
+      rack <= other < capacities.size
+        or links.has_indexed_uplink(other) and links.has_indexed_downlink(other)
+    }
+
+    links.reindex(Rack(rack))
+  }
+
   links
 }
 
@@ -57,10 +87,25 @@ pub fn Links.spare_up(self, rack: Rack) -> u32 { @racks[rack].up.spare() }
 pub fn Links.spare_down(self, rack: Rack) -> u32 { @racks[rack].down.spare() }
 
 // Returns how many of the shards are in racks that can still send.
-pub fn Links.count_sendable(self, racks: [u16]) -> Int { racks.count(rack => @senders[rack]) }
+pub fn Links.count_sendable(self, racks: [u16]) -> Int {
+  claim every choice: Choice {
+    if @are_indexed() and @allow(choice) { result >= choices.held_by_any(racks, choice.senders) }
+  }
+
+  racks.count(rack => @senders[rack])
+}
 
 // Returns the rack in service with the most spare downlink, of those that `is_allowed` accepts.
 pub fn Links.freest_receiver(self, is_allowed: fn(Rack) -> Bool) -> Rack? {
+  claim every rack: Rack {
+    if @are_indexed() and @is_in_service(rack) and is_allowed(rack) {
+      result is some(best)
+        and is_allowed(best)
+        and @is_in_service(best)
+        and @spare_down(best) >= @spare_down(rack)
+    }
+  }
+
   @receivers.best(is_allowed)
 }
 
@@ -88,6 +133,21 @@ pub spec fn Links.can_carry(self, senders: [Rack], destination: Rack) -> Bool {
     and senders.all_distinct(rack => rack)
 }
 
+pub spec fn Links.is_in_service(self, rack: Rack) -> Bool {
+  rack < @racks.size and @racks[rack].is_in_service
+}
+
+pub spec fn Links.allow(self, choice: Choice) -> Bool {
+  @can_carry(choice.senders, choice.destination)
+    and @is_in_service(choice.destination)
+    and every sender in choice.senders { @is_in_service(sender) }
+}
+
+// No repair of the stripe can start on what the links have left.
+pub spec fn Links.block(self, shards: Shards) -> Bool {
+  every choice: Choice { not (@allow(choice) and choice.suits(shards)) }
+}
+
 // Sends one shard's worth of bytes from each of the senders to the destination.
 pub fn Links.send(edit self, senders: [Rack], destination: Rack) {
   require @racks[destination].is_in_service
@@ -103,6 +163,11 @@ pub fn Links.send(edit self, senders: [Rack], destination: Rack) {
       and @racks[rack].down.capacity == before.down.capacity
   }
 
+  claim if (old self).are_indexed() { @are_indexed() }
+  claim every choice: Choice {
+    if @allow(choice) { (old self).allow(choice) }
+  }
+
   for sender in senders {
     @mark_busy(sender)
     @racks[sender].up.carry(1)
@@ -115,6 +180,9 @@ pub fn Links.send(edit self, senders: [Rack], destination: Rack) {
 }
 
 pub fn Links.end_tick(edit self) {
+  claim if (old self).are_indexed() { @are_indexed() }
+  claim @rack_count() == (old self).rack_count()
+
   while @busy.pop() is some(rack) {
     @racks[rack].up.carried = 0
     @racks[rack].down.carried = 0
@@ -125,6 +193,8 @@ pub fn Links.end_tick(edit self) {
 // Capacities only change between ticks. A rack that's out of service keeps them for its return.
 pub fn Links.set_capacity(edit self, rack: Rack, capacity: Capacity) {
   require @busy.is_empty()
+  claim if (old self).are_indexed() { @are_indexed() }
+  claim @rack_count() == (old self).rack_count()
 
   @racks[rack].up = Link { capacity: capacity.up }
   @racks[rack].down = Link { capacity: capacity.down }
@@ -132,6 +202,9 @@ pub fn Links.set_capacity(edit self, rack: Rack, capacity: Capacity) {
 }
 
 pub fn Links.set_in_service(edit self, rack: Rack, is_in_service: Bool) {
+  claim if (old self).are_indexed() { @are_indexed() }
+  claim @rack_count() == (old self).rack_count()
+
   @racks[rack].is_in_service = is_in_service
   @reindex(rack)
 }
@@ -146,6 +219,9 @@ fn Links.reindex(edit self, rack: Rack) {
 }
 
 fn Links.index_uplink(edit self, rack: Rack) {
+  claim @has_indexed_uplink(rack)
+  claim every other: Rack { other == rack or @senders[other] == old @senders[other] }
+
   can_send = @racks[rack].is_in_service and @spare_up(rack) > 0
   if can_send == @senders[rack] { return }
   @senders[rack] = can_send
@@ -158,6 +234,11 @@ fn Links.index_uplink(edit self, rack: Rack) {
 }
 
 fn Links.index_downlink(edit self, rack: Rack) {
+  claim @has_indexed_downlink(rack)
+  claim every other: Rack {
+    other == rack or @receivers.score(other) == (old @receivers).score(other)
+  }
+
   score: u32? = if @racks[rack].is_in_service { @spare_down(rack) } else { none }
   @receivers.set(rack, score)
 }

@@ -22,6 +22,40 @@ pub type Placement {
   // The slots whose shards are being rebuilt in this tick.
   arriving: BitSet = BitSet.new(),
 }
+  claim @slots.size == @stripe_count * @code.width
+
+// All that matters about a stripe to whether a repair of it can start.
+pub spec data Shards {
+  data_shards: Int,
+  rack_limit: Int,
+  racks: List<u16>,
+  // The same, but with `nowhere` for each shard that's still arriving.
+  readable: List<u16>,
+}
+
+pub spec fn Shards.is_sound(self) -> Bool {
+  @readable.size == @racks.size
+    and every shard, rack in @readable { rack == nowhere or rack == @racks[shard] }
+}
+
+spec fn Placement.has_arriving(self, slot: Int) -> Bool {
+  0 <= slot < 1 << 62 and @arriving.has(slot)
+}
+
+pub spec fn Placement.shards(self, stripe: Int) -> Shards {
+  require 0 <= stripe < @stripe_count
+  claim result.is_sound()
+
+  (racks, first) = (@racks(stripe), stripe * @code.width)
+  Shards {
+    data_shards: @code.data_shards,
+    rack_limit: @rack_limit,
+    racks,
+    readable: range_list(0, @code.width).map(shard => {
+      if @has_arriving(first + shard) { nowhere } else { racks.get(shard) else nowhere }
+    }),
+  }
+}
 
 pub fn Placement.new(code: Code, rack_limit: Int) -> Placement { Placement { code, rack_limit } }
 

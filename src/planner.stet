@@ -3,8 +3,12 @@
 // A repair reads as many shards as the code has data shards. Those in the destination's rack cross
 // no link. Every other rack that helps is a sender, and sends one partial sum however many of its
 // shards were read. So the fewest senders are those that hold the most shards.
+
+part proofs/planner
+
+import ./choices { Choice, held_by, held_by_any }
 import ./links { Links }
-import ./placement { Placement, Rack, nowhere }
+import ./placement { Placement, Rack, Shards, nowhere }
 import ./sketch { Sketch }
 
 pub data Helper { shard: u8, rack: Rack }
@@ -40,15 +44,21 @@ pub type Planner {
   candidates: List<Sender> = [],
 }
   claim every rack, share in @shares {
-    share.held == 0 or any holder in @holders { holder == rack }
+    share.held == 0 and share.readable == 0 or any holder in @holders { holder == rack }
   }
 
+pub spec fn Planner.rack_count(self) -> Int { @shares.size }
+
 pub fn Planner.new(rack_count: Size) -> Planner {
+  claim result.rack_count() == rack_count
+
   Planner { shares: List.filled(rack_count, Share {}) }
 }
 
 // Returns a repair of the stripe's first missing shard, unless there's no way to start one now.
 pub fn Planner.plan(edit self, placement: Placement, links: Links, stripe: Int) -> Repair? {
+  proved require links.are_indexed() and links.rack_count() == @rack_count()
+
   // The destination always has room for one more of the stripe's shards.
   claim if result is some(repair) {
     repair.stripe == stripe
@@ -58,15 +68,29 @@ pub fn Planner.plan(edit self, placement: Placement, links: Links, stripe: Int) 
   // No link is asked for more than it can still carry.
   claim if result is some(repair) { links.can_carry(repair.senders, repair.destination) }
 
+  // It only refuses if no choice of racks would do.
+  claim if result is none and placement.needs_repair(stripe) {
+    links.block(placement.shards(stripe))
+  }
+
+  claim @rack_count() == (old self).rack_count()
+
   // Most stripes that can't start fail this cheap test. A destination has room, so it holds fewer
   // shards than the limit.
   most_help = links.count_sendable(placement.racks(stripe)) + placement.rack_limit - 1
-  if most_help < placement.code.data_shards { return none }
+  if most_help < placement.code.data_shards {
+    proof too_little_help(placement.shards(stripe), links, most_help - placement.rack_limit + 1)
+    return none
+  }
 
   shard = try placement.racks(stripe).find(nowhere)
   @survey(placement, stripe)
   @rank_candidates(links)
-  destination = try @choose_destination(placement, links)
+  destination = @choose_destination(placement, links) else {
+    proof no_destination(self, placement, links, placement.shards(stripe))
+    return none
+  }
+
   senders = @choose_senders(destination, placement.code.data_shards)
 
   Repair {
@@ -82,6 +106,7 @@ pub fn Planner.plan(edit self, placement: Placement, links: Links, stripe: Int) 
 // Shards that are arriving count here, so that the sketch still holds in later ticks.
 pub fn Planner.sketch(edit self, placement: Placement, stripe: Int) -> Sketch {
   require placement.margin(stripe) >= 0
+  claim @rack_count() == (old self).rack_count()
 
   @survey(placement, stripe)
   @holders.sort_by(rack => -Int(@shares[rack].held))
@@ -108,12 +133,20 @@ fn Planner.survey(edit self, placement: Placement, stripe: Int) {
     rack == nowhere or share.held == placement.racks(stripe).count(holder => holder == rack)
   }
 
+  claim 0 <= stripe < placement.stripe_count and @has_surveyed(placement.shards(stripe))
+  claim @shares.size == (old @shares).size
+
   for rack in @holders { @shares[rack] = Share {} }
   @holders.clear()
 
   for shard, rack in placement.racks(stripe) {
     invariant every holder in @holders { holder < @shares.size and @shares[holder].held > 0 }
     invariant @holders.all_distinct(rack => rack)
+
+    invariant every other, share in @shares {
+      other == nowhere
+        or share.readable == held_by(placement.shards(stripe).readable[..shard], other)
+    }
 
     if rack == nowhere { continue }
     edit share = @shares[rack]
@@ -162,6 +195,7 @@ fn Planner.rank_candidates(edit self, links: Links) {
   proved require @holders.all_distinct(rack => rack)
 
   claim @has_candidates_for(links)
+  claim @has_ranked(links)
 
   @candidates.clear()
   for at, rack in @holders {
@@ -169,6 +203,9 @@ fn Planner.rank_candidates(edit self, links: Links) {
     invariant every sender in @candidates {
       every later in @holders[at..] { sender.rack != later }
     }
+
+    invariant every earlier in @holders[..at] { @is_ranked(earlier, links) }
+    invariant every sender in @candidates { sender.readable > 0 }
 
     sender = Sender { rack, readable: @shares[rack].readable, spare_up: links.spare_up(rack) }
     if sender.readable > 0 and sender.spare_up > 0 { @candidates.push(sender) }
@@ -179,15 +216,34 @@ fn Planner.rank_candidates(edit self, links: Links) {
 
 // Racks that hold none of the stripe all need the same senders, so only the freest is considered.
 fn Planner.choose_destination(self, placement: Placement, links: Links) -> Destination? {
+  proved require links.are_indexed() and links.rack_count() == @shares.size
+  proved require every sender in @candidates {
+    sender.rack < @shares.size and @shares[sender.rack].held > 0
+  }
+
+  proved require every share in @shares { share.readable <= share.held }
+
   claim if result is some(chosen) { @can_receive(chosen.rack, placement, links) }
+  claim if result is none {
+    every rack: Rack {
+      not (links.is_in_service(rack) and @will_do(rack, placement, links))
+    }
+  }
 
   var best: Destination? = none
   if links.freest_receiver(rack => @shares[rack].held == 0) is some(outsider) {
     best = @as_destination(outsider, placement, links)
+    proof outsiders_are_alike(@candidates, outsider, placement.code.data_shards)
   }
 
-  for rack in @holders {
+  for at, rack in @holders {
     invariant if best is some(chosen) { @can_receive(chosen.rack, placement, links) }
+    invariant if best is none {
+      every other: Rack {
+        not (links.is_in_service(other) and @will_do(other, placement, links))
+          or @holders[at..].has(other)
+      }
+    }
 
     destination = @as_destination(rack, placement, links) else continue
     if best is some(rival) and rival.rank() < destination.rank() { continue }
@@ -202,6 +258,7 @@ fn Destination.rank(self) -> (Int, Int, Rack) { (@sender_count, -Int(@spare_down
 // Returns none if the rack has no room for the shard, or the links can't bring it enough help.
 fn Planner.as_destination(self, rack: Rack, placement: Placement, links: Links) -> Destination? {
   claim if result is some(chosen) { chosen.rack == rack and @can_receive(rack, placement, links) }
+  claim if result is none { not @will_do(rack, placement, links) }
 
   if @shares[rack].held >= placement.rack_limit { return none }
 
@@ -209,6 +266,9 @@ fn Planner.as_destination(self, rack: Rack, placement: Placement, links: Links) 
   for at, sender in @candidates {
     invariant sender_count + senders_taken(@candidates[at..], rack, lacking)
       == @sender_count_for(rack, placement.code.data_shards)
+
+    invariant falls_short(@candidates[at..], rack, lacking)
+      == falls_short(@candidates, rack, placement.code.data_shards - @shares[rack].readable)
 
     if lacking <= 0 { break }
     if sender.rack == rack { continue }

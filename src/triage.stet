@@ -31,6 +31,7 @@ type Triage {
   // The stripe and shard of each repair that has started in this tick.
   arrivals: List<(Int, u8)> = [],
 }
+  claim @links.are_indexed() and @links.rack_count() == @planner.rack_count()
 
 // Runs until no event is left and no repair can start, and passes each step to `observe`.
 pub fn run<E>(take scenario: Scenario, midway: Midway? = none, observe: fn(Step) fails E) {

@@ -1,0 +1,61 @@
+// What it means for a repair to be able to start when planning a tick at a time, in the words of
+// the rules and not of the planner. Nothing here is built into the program.
+import ./placement { Rack, Shards, nowhere }
+
+// Any choice of racks for a repair, however wasteful.
+pub spec data Choice { destination: Rack, senders: List<Rack> }
+
+pub spec fn held_by(racks: [u16], holder: Int) -> Int { racks.count(rack => rack == holder) }
+
+pub spec fn held_by_any(racks: [u16], holders: [Rack]) -> Int {
+  racks.count(rack => rack != nowhere and holders.has(Rack(rack)))
+}
+
+// The destination has room, and it and the senders have enough shards that can be read.
+pub spec fn Choice.suits(self, shards: Shards) -> Bool {
+  not @senders.has(@destination)
+    and held_by(shards.racks, @destination) < shards.rack_limit
+    and held_by(shards.readable, @destination) + held_by_any(shards.readable, @senders)
+      >= shards.data_shards
+}
+
+pub proof fn count_grows(narrow: [u16], wide: [u16], test: fn(u16) -> Bool) {
+  require narrow.size == wide.size, every i, rack in narrow { not test(rack) or test(wide[i]) }
+  claim narrow.count(test) <= wide.count(test)
+
+  if narrow.size > 0 { count_grows(narrow[1..], wide[1..], test) }
+}
+
+pub proof fn arriving_is_no_help(shards: Shards, choice: Choice) {
+  require shards.is_sound()
+  claim held_by(shards.readable, choice.destination) <= held_by(shards.racks, choice.destination)
+  claim held_by_any(shards.readable, choice.senders) <= held_by_any(shards.racks, choice.senders)
+
+  (home, senders) = (choice.destination, choice.senders)
+  count_grows(shards.readable, shards.racks, rack => rack == home)
+  count_grows(shards.readable, shards.racks, rack => rack != nowhere and senders.has(Rack(rack)))
+}
+
+pub proof fn one_holds_some(racks: [u16], holders: [Rack]) {
+  require held_by_any(racks, holders) > 0
+  claim any holder in holders { held_by(racks, holder) > 0 }
+
+  if held_by_any(racks[1..], holders) > 0 { one_holds_some(racks[1..], holders) }
+}
+
+pub spec fn without(holders: [Rack], removed: Rack) -> List<Rack> {
+  opaque
+
+  claim every rack: Rack { result.has(rack) == (holders.has(rack) and rack != removed) }
+  claim result.size <= holders.size - Int(holders.has(removed))
+
+  holders.filter(rack => rack != removed)
+}
+
+pub proof fn without_one(racks: [u16], holders: [Rack], removed: Rack) {
+  require holders.has(removed)
+  claim held_by_any(racks, holders)
+    == held_by_any(racks, without(holders, removed)) + held_by(racks, removed)
+
+  if racks.size > 0 { without_one(racks[1..], holders, removed) }
+}

@@ -1,0 +1,121 @@
+part of planner
+
+// All of the candidates together can't make up what the destination lacks.
+spec fn falls_short(candidates: [Sender], destination: Rack, lacking: Int) -> Bool {
+  if lacking <= 0 or candidates.size == 0 { return lacking > 0 }
+
+  given = if candidates[0].rack == destination { 0 } else { Int(candidates[0].readable) }
+  falls_short(candidates[1..], destination, lacking - given)
+}
+
+spec fn Planner.will_do(self, rack: Rack, placement: Placement, links: Links) -> Bool {
+  @can_receive(rack, placement, links)
+    and not falls_short(@candidates, rack, placement.code.data_shards - @shares[rack].readable)
+}
+
+spec fn Planner.has_surveyed(self, shards: Shards) -> Bool {
+  every rack, share in @shares {
+    share.readable <= share.held
+      and (rack == nowhere
+        or share.held == held_by(shards.racks, rack)
+          and share.readable == held_by(shards.readable, rack))
+  }
+}
+
+spec fn Planner.is_ranked(self, rack: Rack, links: Links) -> Bool {
+  not (rack < @shares.size and @shares[rack].readable > 0 and links.can_send(rack))
+    or any sender in @candidates { sender.rack == rack }
+}
+
+spec fn is_best_first(candidates: [Sender]) -> Bool {
+  every i, sender in candidates {
+    every j in 0..i { candidates[j].readable >= sender.readable }
+  }
+}
+
+spec fn Planner.has_ranked(self, links: Links) -> Bool {
+  is_best_first(@candidates)
+    and (every sender in @candidates { sender.readable > 0 })
+    and every rack: Rack { @is_ranked(rack, links) }
+}
+
+proof fn outsiders_are_alike(candidates: [Sender], outsider: Rack, lacking: Int) {
+  require every sender in candidates { sender.rack != outsider }
+  claim every other: Rack {
+    if every sender in candidates { sender.rack != other } {
+      senders_taken(candidates, other, lacking) == senders_taken(candidates, outsider, lacking)
+        and falls_short(candidates, other, lacking) == falls_short(candidates, outsider, lacking)
+    }
+  }
+
+  if candidates.size > 0 {
+    outsiders_are_alike(candidates[1..], outsider, lacking - candidates[0].readable)
+  }
+}
+
+// No other racks make up what's lacking with fewer senders than the candidates do, in order.
+proof fn best_first_is_fewest(
+  candidates: [Sender],
+  racks: [u16],
+  home: Rack,
+  lacking: Int,
+  others: [Rack],
+) {
+  require is_best_first(candidates), not others.has(home), held_by_any(racks, others) >= lacking
+  require every sender in candidates { sender.readable == held_by(racks, sender.rack) }
+  require every other in others {
+    held_by(racks, other) == 0 or any sender in candidates { sender.rack == other }
+  }
+
+  decreases candidates.size
+  claim senders_taken(candidates, home, lacking) <= others.size
+  claim not falls_short(candidates, home, lacking)
+
+  if lacking > 0 {
+    choices.one_holds_some(racks, others)
+    prove candidates.size > 0 and others.size > 0
+    if candidates[0].rack == home {
+      best_first_is_fewest(candidates[1..], racks, home, lacking, others)
+    } else {
+      replaced = if others.has(candidates[0].rack) { candidates[0].rack } else { others[0] }
+      choices.without_one(racks, others, replaced)
+      best_first_is_fewest(
+        candidates[1..],
+        racks,
+        home,
+        lacking - candidates[0].readable,
+        choices.without(others, replaced),
+      )
+    }
+  }
+}
+
+proof fn too_little_help(shards: Shards, links: Links, sendable: Int) {
+  require shards.is_sound(), sendable + shards.rack_limit - 1 < shards.data_shards
+  require every choice: Choice {
+    not links.allow(choice) or held_by_any(shards.racks, choice.senders) <= sendable
+  }
+
+  claim every choice: Choice { not (links.allow(choice) and choice.suits(shards)) } by {
+    choices.arriving_is_no_help(shards, choice)
+  }
+}
+
+proof fn no_destination(planner: Planner, placement: Placement, links: Links, shards: Shards) {
+  require planner.has_surveyed(shards), planner.has_candidates_for(links), planner.has_ranked(links)
+  require links.rack_count() == planner.shares.size
+  require shards.data_shards == placement.code.data_shards,
+    shards.rack_limit == placement.rack_limit
+  require every rack: Rack {
+    not (links.is_in_service(rack) and planner.will_do(rack, placement, links))
+  }
+
+  claim every choice: Choice { not (links.allow(choice) and choice.suits(shards)) } by {
+    if links.allow(choice) and choice.suits(shards) {
+      home = choice.destination
+      lacking = shards.data_shards - held_by(shards.readable, home)
+      best_first_is_fewest(planner.candidates, shards.readable, home, lacking, choice.senders)
+      prove planner.will_do(home, placement, links)
+    }
+  }
+}
