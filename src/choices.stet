@@ -1,6 +1,7 @@
 // What it means for a repair to be able to start when planning a tick at a time, in the words of
 // the rules and not of the planner. Nothing here is built into the program.
 import ./placement { Rack, Shards, nowhere }
+import ./sketch { Supply, largest_need, max_buckets }
 
 // Any choice of racks for a repair, however wasteful.
 pub spec data Choice { destination: Rack, senders: List<Rack> }
@@ -17,6 +18,17 @@ pub spec fn Choice.suits(self, shards: Shards) -> Bool {
     and held_by(shards.racks, @destination) < shards.rack_limit
     and held_by(shards.readable, @destination) + held_by_any(shards.readable, @senders)
       >= shards.data_shards
+}
+
+// The supply doesn't rule out these senders.
+pub spec fn Choice.fits(self, supply: Supply) -> Bool {
+  min(@senders.size, largest_need) <= supply.most_senders
+    and every rack in @senders { supply.is_open(Int(rack) % max_buckets) }
+}
+
+// The stripe may start on this supply, once all of its shards have arrived.
+pub spec fn may_start(shards: Shards, supply: Supply) -> Bool {
+  any choice: Choice { choice.fits(supply) and choice.suits(shards.settled()) }
 }
 
 pub proof fn count_grows(narrow: [u16], wide: [u16], test: fn(u16) -> Bool) {
@@ -48,6 +60,7 @@ pub spec fn without(holders: [Rack], removed: Rack) -> List<Rack> {
 
   claim every rack: Rack { result.has(rack) == (holders.has(rack) and rack != removed) }
   claim result.size <= holders.size - Int(holders.has(removed))
+  claim if holders.all_distinct(rack => rack) { result.all_distinct(rack => rack) }
 
   holders.filter(rack => rack != removed)
 }
@@ -58,4 +71,43 @@ pub proof fn without_one(racks: [u16], holders: [Rack], removed: Rack) {
     == held_by_any(racks, without(holders, removed)) + held_by(racks, removed)
 
   if racks.size > 0 { without_one(racks[1..], holders, removed) }
+}
+
+pub proof fn with_one(racks: [u16], holders: [Rack], added: Rack) {
+  require not holders.has(added)
+  claim held_by_any(racks, holders + [added]) == held_by_any(racks, holders) + held_by(racks, added)
+
+  if racks.size > 0 { with_one(racks[1..], holders, added) }
+}
+
+// Those of the chosen racks that hold a shard, once each.
+pub spec fn holders_among(racks: [u16], chosen: [Rack]) -> List<Rack> {
+  opaque
+
+  claim result.all_distinct(rack => rack) and result.size <= chosen.size
+  claim every rack: Rack {
+    result.has(rack) == (chosen.has(rack) and held_by(racks, rack) > 0)
+  }
+
+  if chosen.size == 0 { return [] }
+  rest = holders_among(racks, chosen[1..])
+  if rest.has(chosen[0]) or held_by(racks, chosen[0]) == 0 { rest } else { rest + [chosen[0]] }
+}
+
+pub proof fn only_holders_count(racks: [u16], some_of: [Rack], chosen: [Rack]) {
+  require every rack: Rack {
+    held_by(racks, rack) == 0 or some_of.has(rack) == chosen.has(rack)
+  }
+
+  claim held_by_any(racks, some_of) == held_by_any(racks, chosen)
+
+  if racks.size > 0 { only_holders_count(racks[1..], some_of, chosen) }
+}
+
+pub proof fn are_counted(chosen: [Rack], racks: [Rack], supply: Supply) {
+  require chosen.all_distinct(rack => rack),
+    every rack in chosen { racks.has(rack) and supply.is_open(Int(rack) % max_buckets) }
+  claim chosen.size <= racks.count(rack => supply.is_open(Int(rack) % max_buckets))
+
+  pigeonhole(chosen, rack => rack, racks.filter(rack => supply.is_open(Int(rack) % max_buckets)))
 }

@@ -1,4 +1,7 @@
 // What each rack's uplink and downlink can still carry in the current tick.
+
+part proofs/links
+
 import ./choices { Choice }
 import ./placement { Rack, Shards, nowhere }
 import ./sketch { Supply, bucket_of, largest_need, max_buckets }
@@ -40,6 +43,11 @@ pub type Links {
   senders_by_bucket: [Int; max_buckets] = [0; max_buckets],
   open_buckets: [u64; max_buckets / 64] = [0; max_buckets / 64],
 }
+  claim @sender_count == count_senders(@senders, nowhere)
+  claim every bucket, count in @senders_by_bucket {
+    count == count_senders_in(@senders, bucket, nowhere)
+      and sketch.is_in(@open_buckets, bucket) == (count > 0)
+  }
 
 pub spec fn Links.rack_count(self) -> Int { @racks.size }
 
@@ -64,6 +72,7 @@ pub fn Links.new(capacities: [Capacity]) -> Links {
   require capacities.size <= nowhere
   claim result.are_indexed() and result.rack_count() == capacities.size
 
+  proof no_senders([false; 1 << 16], nowhere)
   var links = Links {
     racks: capacities.map(capacity => RackLinks(capacity)),
     receivers: Tournament(capacities.size),
@@ -110,6 +119,12 @@ pub fn Links.freest_receiver(self, is_allowed: fn(Rack) -> Bool) -> Rack? {
 }
 
 pub fn Links.supply(self) -> Supply {
+  claim every choice: Choice {
+    if @are_indexed() and @allow(choice) { choice.fits(result) }
+  } by {
+    if @are_indexed() and @allow(choice) { senders_are_counted(self, choice.senders) }
+  }
+
   freest = @receivers.best(_ => true)
   most_received = if freest is some(rack) { Int(@spare_down(rack)) } else { 0 }
   Supply {
@@ -224,7 +239,9 @@ fn Links.index_uplink(edit self, rack: Rack) {
 
   can_send = @racks[rack].is_in_service and @spare_up(rack) > 0
   if can_send == @senders[rack] { return }
+  spec before = @senders
   @senders[rack] = can_send
+  proof one_sender_changes(before, @senders, rack, nowhere)
 
   change = if can_send { 1 } else { -1 }
   bucket = bucket_of(rack)

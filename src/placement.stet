@@ -33,6 +33,10 @@ pub spec data Shards {
   readable: List<u16>,
 }
 
+pub spec fn Shards.settled(self) -> Shards {
+  Shards { data_shards: @data_shards, rack_limit: @rack_limit, racks: @racks, readable: @racks }
+}
+
 pub spec fn Shards.is_sound(self) -> Bool {
   @readable.size == @racks.size
     and every shard, rack in @readable { rack == nowhere or rack == @racks[shard] }

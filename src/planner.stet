@@ -9,7 +9,7 @@ part proofs/planner
 import ./choices { Choice, held_by, held_by_any }
 import ./links { Links }
 import ./placement { Placement, Rack, Shards, nowhere }
-import ./sketch { Sketch }
+import ./sketch { Sketch, Supply, max_buckets }
 
 pub data Helper { shard: u8, rack: Rack }
 
@@ -108,6 +108,11 @@ pub fn Planner.sketch(edit self, placement: Placement, stripe: Int) -> Sketch {
   require placement.margin(stripe) >= 0
   claim @rack_count() == (old self).rack_count()
 
+  // It never rules out a repair that could start.
+  claim every supply: Supply {
+    if choices.may_start(placement.shards(stripe), supply) { result.is_met_by(supply) }
+  }
+
   @survey(placement, stripe)
   @holders.sort_by(rack => -Int(@shares[rack].held))
 
@@ -115,7 +120,13 @@ pub fn Planner.sketch(edit self, placement: Placement, stripe: Int) -> Sketch {
   home = @holders.find_where(rack => @shares[rack].held < placement.rack_limit)
   var lacking = placement.code.data_shards, senders = 0
   if home is some(at) { lacking -= @shares[@holders[at]].held }
+  spec ranked = @holders_as_senders()
+  spec (best, wanted) = (if home is some(at) { Int(@holders[at]) } else { -1 }, lacking)
   for at, rack in @holders {
+    invariant senders >= 0
+      and senders + senders_taken(ranked[at..], best, lacking)
+        == senders_taken(ranked, best, wanted)
+
     if lacking <= 0 or home == at { continue }
     lacking -= @shares[rack].held
     senders += 1
@@ -123,6 +134,11 @@ pub fn Planner.sketch(edit self, placement: Placement, stripe: Int) -> Sketch {
 
   // If only one holder has room, then wherever the shard goes, the others have to send as much.
   counted = if home == @holders.size - 1 { @holders.size - 1 } else { @holders.size }
+  proof sketch_is_fair(placement.shards(stripe).settled(), ranked, best, Sketch {
+    senders,
+    racks: @holders[..counted],
+  })
+
   Sketch { senders, racks: @holders[..counted] }
 }
 
@@ -135,6 +151,8 @@ fn Planner.survey(edit self, placement: Placement, stripe: Int) {
 
   claim 0 <= stripe < placement.stripe_count and @has_surveyed(placement.shards(stripe))
   claim @shares.size == (old @shares).size
+  claim every rack in @holders { rack < @shares.size and @shares[rack].held > 0 }
+  claim every rack in placement.racks(stripe) { rack == nowhere or rack < @shares.size }
 
   for rack in @holders { @shares[rack] = Share {} }
   @holders.clear()
@@ -142,6 +160,9 @@ fn Planner.survey(edit self, placement: Placement, stripe: Int) {
   for shard, rack in placement.racks(stripe) {
     invariant every holder in @holders { holder < @shares.size and @shares[holder].held > 0 }
     invariant @holders.all_distinct(rack => rack)
+    invariant every seen in placement.racks(stripe)[..shard] {
+      seen == nowhere or seen < @shares.size
+    }
 
     invariant every other, share in @shares {
       other == nowhere
@@ -166,7 +187,7 @@ spec fn Planner.has_candidates_for(self, links: Links) -> Bool {
 }
 
 // How many of the candidates are taken, in order, to make up what the destination lacks.
-spec fn senders_taken(candidates: [Sender], destination: Rack, lacking: Int) -> Int {
+spec fn senders_taken(candidates: [Sender], destination: Int, lacking: Int) -> Int {
   claim result >= 0
 
   if lacking <= 0 or candidates.size == 0 { return 0 }

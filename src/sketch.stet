@@ -4,6 +4,9 @@
 // Near the end of a tick, few links are left and few stripes fit them, so this sees every waiting
 // stripe in every tick. It's therefore bit-sliced: a row has one bit for each of 512 stripes, and
 // one operation on rows tests them all.
+
+part proofs/sketch
+
 import ./placement { Rack, nowhere }
 
 // A sketch has a bit for each bucket. In a large cluster, racks share buckets to keep it small.
@@ -20,6 +23,13 @@ pub data Supply {
   open_buckets: [u64; max_buckets / 64],
   // No repair can have more senders than this, unless it's `largest_need`.
   most_senders: Int,
+}
+
+pub spec fn Supply.is_open(self, bucket: Int) -> Bool { is_in(@open_buckets, bucket) }
+
+pub spec fn Sketch.is_met_by(self, supply: Supply) -> Bool {
+  0 <= min(@senders, largest_need) <= supply.most_senders
+    and @senders <= @racks.count(rack => supply.is_open(Int(rack) % max_buckets))
 }
 
 pub const row_words = 8
@@ -48,11 +58,31 @@ pub fn Chunk.new(rack_count: Size) -> Chunk {
 
 // The lane has to be clear.
 pub fn Chunk.set(edit self, lane: Size, sketch: Sketch) {
+  proved require lane < chunk_size
+
+  claim every supply: Supply {
+    if sketch.is_met_by(supply) { @lane(lane).admits(supply) }
+  }
+
+  claim every other in 0..chunk_size { other == lane or @lane(other) == (old self).lane(other) }
+
   var buckets_needed = sketch.senders
-  for rack in sketch.racks {
+  for at, rack in sketch.racks {
+    invariant buckets_needed <= sketch.senders and @buckets.size == (old @buckets).size
+    invariant every supply: Supply {
+      sketch.racks[..at].count(one => supply.is_open(Int(one) % max_buckets))
+          - sketch.senders
+          + buckets_needed
+        <= reached(buckets_of(@buckets, lane), supply, max_buckets)
+    }
+
+    invariant are_alike_but_for(@buckets, old @buckets, lane)
+
+    spec before = @buckets
     edit row = @buckets[bucket_of(rack)]
     if has_lane(row, lane) { buckets_needed -= 1 }
     set_lane(edit row, lane, true)
+    proof one_more_bucket(buckets_of(before, lane), buckets_of(@buckets, lane), bucket_of(rack))
   }
 
   set_need(edit @sender_need, lane, sketch.senders)
@@ -61,27 +91,54 @@ pub fn Chunk.set(edit self, lane: Size, sketch: Sketch) {
 
 // `racks` has to include those of the lane's sketch.
 pub fn Chunk.clear(edit self, lane: Size, racks: [u16]) {
+  claim every other in 0..chunk_size { other == lane or @lane(other) == (old self).lane(other) }
+
   for rack in racks {
+    invariant are_alike_but_for(@buckets, old @buckets, lane)
+
     if rack != nowhere { set_lane(edit @buckets[bucket_of(rack)], lane, false) }
   }
 }
 
 fn set_need(edit counter: Counter, lane: Size, need: Int) {
+  proved require lane < chunk_size
+
+  claim if need >= 0 { count_at(counter, lane) == 16 - min(need, largest_need) }
+  claim every other in 0..chunk_size {
+    other == lane or count_at(counter, other) == count_at(old counter, other)
+  }
+
   start = largest_need + 1 - min(need, largest_need)
   for bit in 0..=counter_bits { set_lane(edit counter[bit], lane, (start >> bit) & 1 == 1) }
 }
 
 // Returns the stripes whose needs the supply may meet.
 pub simd fn Chunk.may_start(self, supply: Supply) -> Row {
+  claim every lane in 0..chunk_size {
+    if @lane(lane).admits(supply) { is_in(result, lane) }
+  }
+
   var passed = met_by_constant(@sender_need, min(supply.most_senders, largest_need))
   if is_empty(passed) { return passed }
 
   var counter = @bucket_need
   for group, bits in supply.open_buckets {
+    invariant has_counted(counter, self, supply, group * 64)
+
     var open = bits
+    proof skips_to_next(counter, self, supply, group, 0, open)
     while open != 0 {
+      invariant has_counted(counter, self, supply, group * 64 + open.trailing_zeros())
+      invariant every k in 0..64 {
+        has_bit(open, k) == (has_bit(bits, k) and k >= open.trailing_zeros())
+      }
+
+      spec (before, next) = (counter, open.trailing_zeros())
+      proof lowest_bit(open)
       increment(edit counter, @buckets[group * 64 + open.trailing_zeros()])
       open &= open - 1
+      proof counts_a_bucket(before, counter, self, supply, group * 64 + next)
+      proof skips_to_next(counter, self, supply, group, next + 1, open)
     }
   }
 
@@ -89,14 +146,29 @@ pub simd fn Chunk.may_start(self, supply: Supply) -> Row {
   passed
 }
 
-pub fn has_lane(row: [u64], lane: Size) -> Bool { (row[lane / 64] >> (lane % 64)) & 1 == 1 }
+pub spec fn is_in(row: [u64], lane: Int) -> Bool {
+  0 <= lane < 64 * row.size and has_bit(row[lane / 64], lane % 64)
+}
+
+pub fn has_lane(row: [u64], lane: Size) -> Bool {
+  claim result == is_in(row, lane)
+
+  (row[lane / 64] >> (lane % 64)) & 1 == 1
+}
 
 pub inline fn set_lane(edit row: [u64], lane: Size, is_set: Bool) {
+  claim is_in(row, lane) == is_set
+  claim every other: Int { other == lane or is_in(row, other) == is_in(old row, other) }
+
   bit = u64(1) << (lane % 64)
   row[lane / 64] = (row[lane / 64] & ~bit) | (if is_set { bit } else { 0 })
 }
 
 pub inline fn is_empty(row: Row) -> Bool {
+  claim if result {
+    every lane: Int { not is_in(row, lane) }
+  }
+
   var bits = u64(0)
   for word in 0..row_words { bits |= row[word] }
   bits == 0
@@ -104,10 +176,24 @@ pub inline fn is_empty(row: Row) -> Bool {
 
 // Returns the lanes whose top bit would be set after adding the amount.
 inline fn met_by_constant(counter: Counter, amount: Int) -> Row {
+  claim every lane in 0..chunk_size {
+    if 0 <= amount <= largest_need {
+      is_in(result, lane) == (count_at(counter, lane) + amount >= 16)
+    }
+  } by {
+    carries_add_up(counter, amount, lane)
+  }
+
   var carry = empty_row
   for bit in 0..counter_bits {
+    invariant every word in 0..row_words { carry[word] == carry_into(bit, counter, amount, word) }
+
     addend = if (amount >> bit) & 1 == 1 { u64.max_value() } else { 0 }
     for word in 0..row_words {
+      invariant every other in 0..row_words {
+        carry[other] == carry_into(if other < word { bit + 1 } else { bit }, counter, amount, other)
+      }
+
       carry[word] =
         (counter[bit][word] & carry[word]) | (addend & (counter[bit][word] | carry[word]))
     }
@@ -119,6 +205,13 @@ inline fn met_by_constant(counter: Counter, amount: Int) -> Row {
 
 // Adds 1 in the given lanes. A top bit stays set.
 inline fn increment(edit counter: Counter, lanes: Row) {
+  claim every lane in 0..chunk_size {
+    min(count_at(counter, lane), 16)
+      == min(count_at(old counter, lane) + Int(is_in(lanes, lane)), 16)
+  } by {
+    cases lane / 64
+  }
+
   var carry = lanes
   for bit in 0..counter_bits {
     for word in 0..row_words {

@@ -1,7 +1,7 @@
 part of planner
 
 // All of the candidates together can't make up what the destination lacks.
-spec fn falls_short(candidates: [Sender], destination: Rack, lacking: Int) -> Bool {
+spec fn falls_short(candidates: [Sender], destination: Int, lacking: Int) -> Bool {
   if lacking <= 0 or candidates.size == 0 { return lacking > 0 }
 
   given = if candidates[0].rack == destination { 0 } else { Int(candidates[0].readable) }
@@ -57,11 +57,13 @@ proof fn outsiders_are_alike(candidates: [Sender], outsider: Rack, lacking: Int)
 proof fn best_first_is_fewest(
   candidates: [Sender],
   racks: [u16],
-  home: Rack,
+  home: Int,
   lacking: Int,
   others: [Rack],
 ) {
-  require is_best_first(candidates), not others.has(home), held_by_any(racks, others) >= lacking
+  require is_best_first(candidates),
+    every other in others { other != home },
+    held_by_any(racks, others) >= lacking
   require every sender in candidates { sender.readable == held_by(racks, sender.rack) }
   require every other in others {
     held_by(racks, other) == 0 or any sender in candidates { sender.rack == other }
@@ -116,6 +118,85 @@ proof fn no_destination(planner: Planner, placement: Placement, links: Links, sh
       lacking = shards.data_shards - held_by(shards.readable, home)
       best_first_is_fewest(planner.candidates, shards.readable, home, lacking, choice.senders)
       prove planner.will_do(home, placement, links)
+    }
+  }
+}
+
+spec fn Planner.holders_as_senders(self) -> List<Sender> {
+  @holders.map(rack => Sender { rack, readable: @shares.get(rack)?.held else 0, spare_up: 0 })
+}
+
+// These are the stripe's racks, fullest first, and `home` is the first that has room, or else -1.
+spec fn is_ranking(shards: Shards, ranked: [Sender], home: Int) -> Bool {
+  shards.readable == shards.racks
+    and is_best_first(ranked)
+    and (every sender in ranked { sender.readable == held_by(shards.racks, sender.rack) })
+    and (every rack: Rack {
+      held_by(shards.racks, rack) == 0 or any sender in ranked { sender.rack == rack }
+    })
+    and (every sender in ranked {
+      sender.readable >= shards.rack_limit
+        or home >= 0 and sender.readable <= held_by(shards.racks, home)
+    })
+    and (home == -1 and held_by(shards.racks, home) == 0
+      or any sender in ranked { sender.rack == home })
+}
+
+// The sketch counts each of the racks, except a home that's the only one with room.
+spec fn is_sketch_of(shards: Shards, ranked: [Sender], home: Int, sketch: Sketch) -> Bool {
+  sketch.senders == senders_taken(ranked, home, shards.data_shards - held_by(shards.racks, home))
+    and every sender in ranked {
+      sketch.racks.has(sender.rack)
+        or sender.rack == home
+          and every other in ranked { other.rack == home or other.readable >= shards.rack_limit }
+    }
+}
+
+proof fn choice_meets_sketch(
+  shards: Shards,
+  ranked: [Sender],
+  home: Int,
+  sketch: Sketch,
+  choice: Choice,
+  supply: Supply,
+) {
+  require is_ranking(shards, ranked, home), is_sketch_of(shards, ranked, home, sketch)
+  require choice.fits(supply), choice.suits(shards)
+  claim sketch.is_met_by(supply)
+
+  (racks, destination) = (shards.racks, choice.destination)
+  lacking = shards.data_shards - held_by(racks, home)
+  holders = choices.holders_among(racks, choice.senders)
+  choices.only_holders_count(racks, holders, choice.senders)
+  prove held_by(racks, destination) <= held_by(racks, home)
+
+  // If the home sends, then it swaps places with the destination.
+  if home >= 0 and holders.has(Rack(home)) {
+    rest = choices.without(holders, Rack(home))
+    choices.without_one(racks, holders, Rack(home))
+    if held_by(racks, destination) > 0 {
+      choices.with_one(racks, rest, destination)
+      best_first_is_fewest(ranked, racks, home, lacking, rest + [destination])
+      choices.are_counted(holders, sketch.racks, supply)
+    } else {
+      best_first_is_fewest(ranked, racks, home, lacking, rest)
+      choices.are_counted(rest, sketch.racks, supply)
+    }
+  } else {
+    best_first_is_fewest(ranked, racks, home, lacking, holders)
+    choices.are_counted(holders, sketch.racks, supply)
+  }
+}
+
+proof fn sketch_is_fair(shards: Shards, ranked: [Sender], home: Int, sketch: Sketch) {
+  require is_ranking(shards, ranked, home), is_sketch_of(shards, ranked, home, sketch)
+  claim every supply: Supply {
+    every choice: Choice {
+      not (choice.fits(supply) and choice.suits(shards)) or sketch.is_met_by(supply)
+    }
+  } by {
+    if choice.fits(supply) and choice.suits(shards) {
+      choice_meets_sketch(shards, ranked, home, sketch, choice, supply)
     }
   }
 }

@@ -1,0 +1,70 @@
+part of links
+
+spec fn count_senders(senders: [Bool], end: Int) -> Int {
+  claim result >= 0
+
+  if end <= 0 {
+    0
+  } else {
+    count_senders(senders, end - 1) + Int(senders.get(end - 1) == true)
+  }
+}
+
+spec fn count_senders_in(senders: [Bool], bucket: Int, end: Int) -> Int {
+  claim result >= 0
+
+  if end <= 0 { return 0 }
+  count_senders_in(senders, bucket, end - 1)
+    + Int(senders.get(end - 1) == true and (end - 1) % max_buckets == bucket)
+}
+
+proof fn no_senders(senders: [Bool], end: Int) {
+  require every sends in senders { not sends }
+  claim count_senders(senders, end) == 0
+  claim every bucket: Int { count_senders_in(senders, bucket, end) == 0 }
+
+  if end > 0 { no_senders(senders, end - 1) }
+}
+
+proof fn one_sender_changes(before: [Bool], after: [Bool], rack: Int, end: Int) {
+  require before.size == after.size, 0 <= rack < after.size
+  require every other, sends in after { other == rack or sends == before[other] }
+
+  spec change = if rack < end { Int(after[rack]) - Int(before[rack]) } else { 0 }
+  claim count_senders(after, end) == count_senders(before, end) + change
+  claim every bucket: Int {
+    count_senders_in(after, bucket, end)
+      == count_senders_in(before, bucket, end)
+        + if bucket == rack % max_buckets { change } else { 0 }
+  }
+
+  if end > 0 { one_sender_changes(before, after, rack, end - 1) }
+}
+
+proof fn counts_cover(senders: [Bool], chosen: [Rack], end: Int) {
+  require chosen.all_distinct(rack => rack), end >= 0
+  require every rack in chosen { rack < end and senders.get(rack) == true }
+  decreases end
+  claim chosen.size <= count_senders(senders, end)
+  claim every rack in chosen { count_senders_in(senders, Int(rack) % max_buckets, end) > 0 }
+
+  if end == 0 {
+    if chosen.size > 0 { prove chosen[0] < end }
+  } else if chosen.find_where(rack => rack == end - 1) is some(at) {
+    rest = chosen[..at] + chosen[at + 1..]
+    counts_cover(senders, rest, end - 1)
+    prove every i, rack in chosen {
+      i == at or rest[if i < at { i } else { i - 1 }] == rack
+    }
+  } else {
+    counts_cover(senders, chosen, end - 1)
+  }
+}
+
+proof fn senders_are_counted(links: Links, senders: [Rack]) {
+  require senders.all_distinct(rack => rack), every rack in senders { links.senders[rack] }
+  claim senders.size <= links.sender_count
+  claim every rack in senders { sketch.is_in(links.open_buckets, Int(rack) % max_buckets) }
+
+  counts_cover(links.senders, senders, nowhere)
+}
