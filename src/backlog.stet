@@ -1,8 +1,12 @@
 // The stripes that are waiting for repair. There's a queue for each margin, in order of stripe.
+
+part proofs/backlog
+
 import bitset { BitSet }
 import ./cohorts { Cohorts }
-import ./placement { Placement }
-import ./sketch { Chunk, Row, Sketch, Supply, chunk_size, row_words }
+import ./choices
+import ./placement { Placement, Shards }
+import ./sketch { Chunk, Lane, Row, Sketch, Supply, chunk_size, is_in, row_words }
 
 // A bit for each stripe that has to be tried, which is any that doesn't follow another in a cohort.
 type Leaders {
@@ -10,27 +14,130 @@ type Leaders {
   rows: List<Row>,
   occupied: BitSet = BitSet.new(),
 }
+  claim every chunk, row in @rows {
+    @occupied.has(chunk) or every lane: Int { not is_in(row, lane) }
+  }
 
 fn Leaders.has(self, stripe: Size) -> Bool {
+  claim result == @contains(stripe)
+
   sketch.has_lane(@rows[stripe / chunk_size], stripe % chunk_size)
 }
 
 fn Leaders.mark(edit self, stripe: Size, leads: Bool) {
+  claim @rows.size == (old @rows).size
+  claim every other: Int {
+    @contains(other) == if other == stripe { leads } else { (old self).contains(other) }
+  }
+
   chunk = stripe / chunk_size
   sketch.set_lane(edit @rows[chunk], stripe % chunk_size, leads)
   if sketch.is_empty(@rows[chunk]) { @occupied.remove(chunk) } else { @occupied.add(chunk) }
 }
 
-type Queue { leaders: Leaders, cohorts: Cohorts, size: Size = 0 }
+type Queue {
+  leaders: Leaders,
+  cohorts: Cohorts,
+  size: Size = 0,
+  // The racks of each stripe that's in this queue.
+  waiting: ProofOnly<List<List<u16>?>>,
+}
+  claim @cohorts.has_room_for(@waiting.size)
+  claim every stripe: Int { not @leaders.contains(stripe) or @has(stripe) }
+  claim every key: u64 {
+    not @cohorts.has(key)
+      or @has(@cohorts.stripe_of(key)) and key == @key_of(@cohorts.stripe_of(key))
+  }
+  claim every stripe in 0..@waiting.size {
+    not @has(stripe)
+      or @leaders.contains(stripe)
+      or any earlier in 0..stripe { @follows(stripe, earlier) }
+  }
+
+fn Queue.add(edit self, placement: Placement, stripe: Size) {
+  proved require stripe < @waiting.size == placement.stripe_count and not @has(stripe)
+
+  claim @differs_only_at(stripe, old self) and @waiting[stripe] == placement.shards(stripe).racks
+  claim not @is_settled(stripe)
+
+  @waiting = proof_only(with_item(@waiting, stripe, placement.shards(stripe).racks))
+  @leaders.mark(stripe, true)
+  @size += 1
+}
+
+fn Queue.settle(edit self, placement: Placement, stripe: Size) {
+  proved require @agrees_with(placement) and @has(stripe)
+
+  claim @waiting == old @waiting
+
+  proof cohorts.hashes_ascend(@cohorts)
+  spec before = self
+  @cohorts.add(placement, stripe, (marked, leads) => @leaders.mark(marked, leads))
+  prove every other in 0..@waiting.size {
+    not @has(other)
+      or @leaders.contains(other)
+      or any earlier in 0..other { @follows(other, earlier) }
+  } by {
+    if @has(other) and not @leaders.contains(other) {
+      if before.is_settled(stripe) {
+        prove @follows(other, before.ahead_of(other))
+      } else if other == stripe {
+        prove any earlier in 0..other { @follows(other, earlier) }
+      } else if @is_settled(other) and @cohorts.are_neighbors(@key_of(stripe), @key_of(other)) {
+        prove stripe < other and @follows(other, stripe)
+      } else {
+        prove not before.leaders.contains(other)
+        prove @follows(other, before.ahead_of(other))
+      }
+    }
+  }
+}
+
+fn Queue.remove(edit self, placement: Placement, stripe: Size) {
+  proved require @agrees_with(placement) and @has(stripe)
+
+  claim @differs_only_at(stripe, old self) and not @has(stripe)
+
+  spec before = self
+  if @cohorts.remove(placement, stripe) is some(follower) and @leaders.has(stripe) {
+    @leaders.mark(follower, true)
+  }
+
+  @leaders.mark(stripe, false)
+  @size -= 1
+  @waiting = proof_only(with_item(@waiting, stripe, none))
+  prove every other in 0..@waiting.size {
+    not @has(other)
+      or @leaders.contains(other)
+      or any earlier in 0..other { @follows(other, earlier) }
+  } by {
+    if @has(other) and not @leaders.contains(other) {
+      ahead = before.ahead_of(other)
+      prove before.follows(other, ahead)
+      if ahead == stripe {
+        prove not before.leaders.contains(stripe)
+        prove @follows(other, before.ahead_of(stripe))
+      } else {
+        prove @follows(other, ahead)
+      }
+    }
+  }
+}
 
 pub type Backlog { queues: List<Queue>, sketches: List<Chunk> }
 
 pub fn Backlog.new(placement: Placement, rack_count: Size) -> Backlog {
+  claim result.agrees_with(placement)
+  claim every stripe: Int { not result.has(stripe) }
+
   chunk_count = placement.stripe_count.ceil_div(chunk_size)
+  nobody: ProofOnly<List<List<u16>?>> =
+    proof_only(range_list(0, placement.stripe_count).map(_ => none))
   Backlog {
     queues: List.filled_by(placement.code.parity_shards(), _ => Queue {
       leaders: Leaders { rows: List.filled(chunk_count, [0; row_words]) },
       cohorts: Cohorts(placement.stripe_count),
+      waiting: nobody,
     }),
     sketches: List.filled(chunk_count, Chunk(rack_count)),
   }
@@ -41,35 +148,43 @@ pub fn Backlog.sizes(self) -> List<Int> { @queues.map(queue => Int(queue.size)) 
 
 // The stripe is tried by itself until it's settled.
 pub fn Backlog.add(edit self, placement: Placement, stripe: Size, needs: Sketch) {
+  proved require @agrees_with(placement) and stripe < placement.stripe_count and not @has(stripe)
+  proved require every supply: Supply {
+    if choices.may_start(placement.shards(stripe), supply) { needs.is_met_by(supply) }
+  }
+
+  claim @agrees_with(placement) and @differs_only_at(stripe, old self)
+  claim @has(stripe) and not @is_settled(stripe)
+
   @sketches[stripe / chunk_size].set(stripe % chunk_size, needs)
-  edit queue = @queues[placement.margin(stripe)]
-  queue.leaders.mark(stripe, true)
-  queue.size += 1
+  @queues[placement.margin(stripe)].add(placement, stripe)
 }
 
 // Lets a waiting stripe join a cohort. None of its shards may still be arriving, since it would
 // then have fewer helpers than the others.
 pub fn Backlog.settle(edit self, placement: Placement, stripe: Size) {
-  edit queue = @queues[placement.margin(stripe)]
-  queue.cohorts.add(placement, stripe, (marked, leads) => queue.leaders.mark(marked, leads))
+  proved require @agrees_with(placement) and @has(stripe)
+
+  claim @agrees_with(placement)
+  claim every other: Int { @has(other) == (old self).has(other) }
+
+  @queues[placement.margin(stripe)].settle(placement, stripe)
 }
 
 // Call this before the stripe's racks change.
 pub fn Backlog.remove(edit self, placement: Placement, stripe: Size) {
-  @sketches[stripe / chunk_size].clear(stripe % chunk_size, placement.racks(stripe))
-  edit queue = @queues[placement.margin(stripe)]
-  if queue.cohorts.remove(placement, stripe) is some(follower) and queue.leaders.has(stripe) {
-    queue.leaders.mark(follower, true)
-  }
+  proved require @agrees_with(placement) and @has(stripe)
 
-  queue.leaders.mark(stripe, false)
-  queue.size -= 1
+  claim @agrees_with(placement) and @differs_only_at(stripe, old self) and not @has(stripe)
+
+  @sketches[stripe / chunk_size].clear(stripe % chunk_size, placement.racks(stripe))
+  @queues[placement.margin(stripe)].remove(placement, stripe)
 }
 
 // One trip along a queue. The sketches of the stripes that are ahead of it mustn't change.
 pub type Pass {
-  margin: Int,
-  next_stripe: Size = 0,
+  pub readonly margin: Int,
+  pub readonly next_stripe: Size = 0,
   // The last chunk whose sketches were tested, the supply at the time, and the answer.
   tested: (Int, Supply)? = none,
   may_start: Row = [0; row_words],
@@ -80,11 +195,37 @@ pub fn Pass.new(margin: Int) -> Pass { Pass { margin } }
 // Returns the next stripe in the queue that isn't ruled out by its sketch or its cohort. The caller
 // has to remove it if it can start, which brings up the next of its cohort.
 pub fn Pass.next_candidate(edit self, backlog: Backlog, supply: Supply) -> Size? {
+  proved require @is_current(backlog)
+
+  claim @is_current(backlog) and @margin == old @margin
+  claim if result is some(stripe) {
+    backlog.has_at(@margin, stripe) and @next_stripe == stripe + 1 and stripe >= old @next_stripe
+  }
+
+  claim every stripe: Int {
+    if stripe >= old @next_stripe and (result is none or result is some(found) and stripe < found) {
+      not backlog.must_try(@margin, stripe, supply)
+    }
+  }
+
   leaders = backlog.queues[@margin].leaders
   while leaders.occupied.first_from(@next_stripe / chunk_size) is some(chunk) {
+    invariant @is_current(backlog) and @margin == old @margin and @next_stripe >= old @next_stripe
+    invariant every stripe in old @next_stripe..@next_stripe {
+      not backlog.must_try(@margin, stripe, supply)
+    }
+
     if @tested != (chunk, supply) {
       @tested = (chunk, supply)
       @may_start = backlog.sketches[chunk].may_start(supply)
+    }
+
+    prove every stripe in @next_stripe..chunk * chunk_size { not leaders.contains(stripe) }
+    prove every stripe in @next_stripe..(chunk + 1) * chunk_size {
+      not backlog.must_try(@margin, stripe, supply)
+        or stripe >= chunk * chunk_size
+          and is_in(leaders.rows[chunk], stripe - chunk * chunk_size)
+          and is_in(@may_start, stripe - chunk * chunk_size)
     }
 
     first = chunk * chunk_size
@@ -100,9 +241,23 @@ pub fn Pass.next_candidate(edit self, backlog: Backlog, supply: Supply) -> Size?
 }
 
 fn first_in_both(a: Row, b: Row, start: Size) -> Size? {
+  claim if result is some(lane) { lane >= start and is_in(a, lane) and is_in(b, lane) }
+  claim every lane: Int {
+    if lane >= start and is_in(a, lane) and is_in(b, lane) {
+      result is some(first) and first <= lane
+    }
+  }
+
   var ahead = u64.max_value() <<% (start % 64)
   for word in start / 64..row_words {
+    invariant every k in 0..64 { has_bit(ahead, k) == (word * 64 + k >= start) }
+    invariant every lane in start..word * 64 { not (is_in(a, lane) and is_in(b, lane)) }
+
     both = a[word] & b[word] & ahead
+    proof {
+      if both != 0 { sketch.lowest_bit(both) }
+    }
+
     if both != 0 { return word * 64 + both.trailing_zeros() }
     ahead = u64.max_value()
   }

@@ -203,6 +203,8 @@ simd fn replace_all<T: Plain + Equal>(edit slots: [T], before: T, after: T) {
 }
 
 pub fn Layout.into_placement(take self) -> Placement {
+  claim every slot: Int { not result.has_arriving(slot) }
+
   @widen()
   Placement.of(@code, @rack_limit, take @wide)
 }

@@ -57,7 +57,7 @@ spec fn Links.has_indexed_uplink(self, rack: Rack) -> Bool {
 
 spec fn Links.has_indexed_downlink(self, rack: Rack) -> Bool {
   if @is_in_service(rack) {
-    @receivers.score(rack) == Int(@spare_down(rack))
+    @receivers.score(rack) == Int(@racks[rack].down.capacity) - @racks[rack].down.carried
   } else {
     @receivers.score(rack) is none
   }

@@ -1,4 +1,7 @@
 // Where each stripe's shards are. This takes two bytes and a bit for each shard.
+
+part proofs/placement
+
 import bitset { BitSet }
 
 // Racks are numbered from 0. The largest u16 is kept to mark a missing shard.
@@ -37,20 +40,31 @@ pub spec fn Shards.settled(self) -> Shards {
   Shards { data_shards: @data_shards, rack_limit: @rack_limit, racks: @racks, readable: @racks }
 }
 
+pub spec fn Shards.margin(self) -> Int { @racks.count(rack => rack != nowhere) - @data_shards }
+
+pub spec fn Shards.needs_repair(self) -> Bool { 0 <= @margin() < @racks.size - @data_shards }
+
 pub spec fn Shards.is_sound(self) -> Bool {
   @readable.size == @racks.size
     and every shard, rack in @readable { rack == nowhere or rack == @racks[shard] }
 }
 
-spec fn Placement.has_arriving(self, slot: Int) -> Bool {
+pub spec fn Placement.has_arriving(self, slot: Int) -> Bool {
   0 <= slot < 1 << 62 and @arriving.has(slot)
 }
 
 pub spec fn Placement.shards(self, stripe: Int) -> Shards {
-  require 0 <= stripe < @stripe_count
-  claim result.is_sound()
+  opaque
 
-  (racks, first) = (@racks(stripe), stripe * @code.width)
+  claim result.is_sound()
+    and result.data_shards == @code.data_shards
+    and result.rack_limit == @rack_limit
+  claim result.racks == @slots_of(stripe) and result.racks.size == @code.width
+  claim every shard, rack in result.readable {
+    rack == if @has_arriving(stripe * @code.width + shard) { nowhere } else { result.racks[shard] }
+  }
+
+  (racks, first) = (@slots_of(stripe), stripe * @code.width)
   Shards {
     data_shards: @code.data_shards,
     rack_limit: @rack_limit,
@@ -67,6 +81,8 @@ pub fn Placement.new(code: Code, rack_limit: Int) -> Placement { Placement { cod
 pub fn Placement.of(code: Code, rack_limit: Int, take slots: List<u16>) -> Placement {
   require slots.size % code.width == 0
 
+  claim every slot: Int { not result.has_arriving(slot) }
+
   Placement { code, rack_limit, stripe_count: slots.size / code.width, slots }
 }
 
@@ -79,11 +95,15 @@ pub fn Placement.add_stripe(edit self, racks: [u16]) {
 
 // Returns the rack of each of a stripe's shards, including those that are being rebuilt.
 pub fn Placement.racks(self, stripe: Int) -> [u16] {
+  claim 0 <= stripe < @stripe_count and result == @slots_of(stripe)
+
   @slots[stripe * @code.width..(stripe + 1) * @code.width]
 }
 
 // Returns how many more shards a stripe can afford to lose. Below 0, its data is gone.
 pub fn Placement.margin(self, stripe: Int) -> Int {
+  claim 0 <= stripe < @stripe_count and result == @shards(stripe).margin()
+
   @racks(stripe).count(rack => rack != nowhere) - @code.data_shards
 }
 
@@ -110,19 +130,37 @@ pub fn Placement.place(edit self, stripe: Int, shard: Int, rack: Rack) {
   claim @slots.size == (old @slots).size
   claim every slot, holder in old @slots { holder == nowhere or @slots[slot] == holder }
 
+  claim @differs_only_at(stripe, old self) and 0 <= stripe < @stripe_count
+  claim @shards(stripe).margin() == (old self).shards(stripe).margin() + 1
+  claim every slot: Int {
+    if @has_arriving(slot) {
+      (old self).has_arriving(slot) or slot == stripe * @code.width + shard
+    }
+  }
+
   slot = stripe * @code.width + shard
   @slots[slot] = rack
   @arriving.add(slot)
+  proof one_slot_changes(old self, self, stripe, shard)
 }
 
 pub fn Placement.finish_arrival(edit self, stripe: Int, shard: Int) {
+  claim every other in 0..@stripe_count { @shards(other).racks == (old self).shards(other).racks }
+  claim every slot: Int {
+    @has_arriving(slot) == ((old self).has_arriving(slot) and slot != stripe * @code.width + shard)
+  }
+
   @arriving.remove(stripe * @code.width + shard)
 }
 
 pub fn Placement.lose_shard(edit self, stripe: Int, shard: Int) {
   require 0 <= shard < @code.width
 
+  claim @differs_only_at(stripe, old self)
+  claim every slot: Int { @has_arriving(slot) == (old self).has_arriving(slot) }
+
   @slots[stripe * @code.width + shard] = nowhere
+  proof one_slot_changes(old self, self, stripe, shard)
 }
 
 // Returns the first stripe, from `start` on, that has a shard in the rack.

@@ -62,6 +62,7 @@ pub fn Planner.plan(edit self, placement: Placement, links: Links, stripe: Int) 
   // The destination always has room for one more of the stripe's shards.
   claim if result is some(repair) {
     repair.stripe == stripe
+      and repair.margin == placement.margin(stripe)
       and placement.racks(stripe).count(rack => rack == repair.destination) < placement.rack_limit
   }
 
@@ -252,7 +253,7 @@ fn Planner.choose_destination(self, placement: Placement, links: Links) -> Desti
   }
 
   var best: Destination? = none
-  if links.freest_receiver(rack => @shares[rack].held == 0) is some(outsider) {
+  if links.freest_receiver(rack => @shares.get(rack)?.held == 0) is some(outsider) {
     best = @as_destination(outsider, placement, links)
     proof outsiders_are_alike(@candidates, outsider, placement.code.data_shards)
   }

@@ -1,9 +1,14 @@
 // Plays a scenario tick by tick. A tick applies its events, starts every repair that it can, least
 // margin first, and ends with those repairs done. This takes any scenario, and is what the faster
 // first_fit.stet is tested against.
+
+part proofs/triage
+
 import ./backlog { Backlog, Pass }
+import ./choices { Choice }
 import ./links { Links }
-import ./placement { Placement, Rack, nowhere }
+import ./placement { Placement, Rack, Shards, nowhere }
+import ./sketch { Supply }
 import ./planner { Planner, Repair }
 import ./printer { Planned }
 import ./scenario { Change, Scenario }
@@ -32,6 +37,15 @@ type Triage {
   arrivals: List<(Int, u8)> = [],
 }
   claim @links.are_indexed() and @links.rack_count() == @planner.rack_count()
+  claim @backlog.agrees_with(@placement)
+
+// No stripe with less than this margin has a way to start a repair on what the links have left.
+spec fn Triage.has_served(self, margin: Int) -> Bool {
+  every stripe in 0..@placement.stripe_count {
+    not (0 <= @placement.shards(stripe).margin() < margin)
+      or @links.block(@placement.shards(stripe))
+  }
+}
 
 // Runs until no event is left and no repair can start, and passes each step to `observe`.
 pub fn run<E>(take scenario: Scenario, midway: Midway? = none, observe: fn(Step) fails E) {
@@ -49,13 +63,23 @@ pub fn run<E>(take scenario: Scenario, midway: Midway? = none, observe: fn(Step)
     for rack in so_far.out_of_service { triage.links.set_in_service(rack, false) }
   }
 
+  spec first = triage.placement
   for stripe in 0..triage.placement.stripe_count {
+    invariant triage.placement == first and triage.arrivals.is_empty()
+    invariant every other in 0..first.stripe_count {
+      triage.backlog.has(other) == (other < stripe and first.shards(other).needs_repair())
+    }
+
     if midway is none or triage.placement.needs_repair(stripe) { triage.assess(stripe, observe) }
   }
 
   var upcoming = events[..]
   loop {
+    invariant triage.is_between_ticks()
+
     while upcoming.first() is some(event) and event.tick == triage.tick {
+      invariant triage.is_between_ticks()
+
       triage.apply(event.change, observe)
       upcoming = upcoming[1..]
     }
@@ -74,11 +98,17 @@ pub fn run<E>(take scenario: Scenario, midway: Midway? = none, observe: fn(Step)
 }
 
 fn Triage.apply<E>(edit self, change: Change, observe: fn(Step) fails E) {
+  proved require @is_between_ticks()
+
+  claim if succeeds { @is_between_ticks() }
+
   match change {
     :rack_fails(rack) => {
       @links.set_in_service(rack, false)
       var start = 0
       while @placement.next_stripe_in(rack, start) is some(stripe) {
+        invariant @is_between_ticks()
+
         @lose(stripe, (_, holder) => holder == rack, observe)
         start = stripe + 1
       }
@@ -91,10 +121,16 @@ fn Triage.apply<E>(edit self, change: Change, observe: fn(Step) fails E) {
 
 // Takes away the shards that `is_hit` picks by their number and rack.
 fn Triage.lose<E>(edit self, stripe: Int, is_hit: fn(Int, u16) -> Bool, observe: fn(Step) fails E) {
+  proved require @is_between_ticks()
+
+  claim if succeeds { @is_between_ticks() }
+
   if @placement.margin(stripe) < 0 { return }
   if @placement.needs_repair(stripe) { @backlog.remove(@placement, stripe) }
 
   for shard in 0..@placement.code.width {
+    invariant @placement.differs_only_at(stripe, old @placement) and @nothing_is_arriving()
+
     if is_hit(shard, @placement.racks(stripe)[shard]) { @placement.lose_shard(stripe, shard) }
   }
 
@@ -103,6 +139,13 @@ fn Triage.lose<E>(edit self, stripe: Int, is_hit: fn(Int, u16) -> Bool, observe:
 
 // Between ticks, queues a stripe that isn't in the backlog, or reports that it's lost.
 fn Triage.assess<E>(edit self, stripe: Int, observe: fn(Step) fails E) {
+  proved require not @backlog.has(stripe)
+
+  claim @backlog.has(stripe) == @placement.shards(stripe).needs_repair()
+  claim every other: Int {
+    other == stripe or @backlog.has(other) == (old @backlog).has(other)
+  }
+
   if @placement.needs_repair(stripe) {
     @enqueue(stripe)
     @backlog.settle(@placement, stripe)
@@ -112,15 +155,41 @@ fn Triage.assess<E>(edit self, stripe: Int, observe: fn(Step) fails E) {
 }
 
 fn Triage.enqueue(edit self, stripe: Int) {
+  proved require 0 <= stripe < @placement.stripe_count and not @backlog.has(stripe)
+
+  claim @backlog.has(stripe)
+    and not @backlog.is_settled(stripe)
+    and @backlog.differs_only_at(stripe, old @backlog)
+
   @backlog.add(@placement, stripe, @planner.sketch(@placement, stripe))
 }
 
 // One pass is enough, since links only fill up, so a stripe that can't start stays that way for the
 // rest of the tick. A stripe that's repaired moves to the next queue, and gets another turn there.
 fn Triage.start_repairs<E>(edit self, observe: fn(Step) fails E) {
+  proved require @is_between_ticks()
+
+  // No tick ends while a repair could still start in it.
+  claim if succeeds {
+    @has_served(@placement.code.parity_shards()) and @is_midway()
+  }
+
+  proof all_have_arrived(@placement)
   for margin in 0..@placement.code.parity_shards() {
+    invariant @is_midway() and @has_served(margin) and @placement.code == old @placement.code
+
     var pass = Pass(margin), supply = @links.supply()
-    while pass.next_candidate(@backlog, supply) is some(stripe) {
+    loop {
+      invariant @is_midway() and @has_served(margin) and @placement.code == old @placement.code
+      invariant pass.margin == margin
+        and pass.is_current(@backlog)
+        and @has_tried(margin, pass.next_stripe)
+      invariant every choice: Choice { not @links.allow(choice) or choice.fits(supply) }
+
+      spec tried = pass.next_stripe
+      next = pass.next_candidate(@backlog, supply)
+      proof skipped_are_blocked(self, margin, supply, tried, next else @placement.stripe_count)
+      stripe = next else break
       repair = @planner.plan(@placement, @links, stripe) else continue
       @start(repair)
       supply = @links.supply()
@@ -134,6 +203,14 @@ fn Triage.start(edit self, repair: Repair) {
     < @placement.rack_limit
   proved require @links.can_carry(repair.senders, repair.destination)
 
+  // Among repairs that can start, those with the least margin go first, and then the lowest stripe.
+  proved require @backlog.has_at(repair.margin, repair.stripe) and @is_midway()
+  proved require @has_served(repair.margin) and @has_tried(repair.margin, repair.stripe)
+
+  claim @is_midway() and @has_served(repair.margin) and @has_tried(repair.margin, repair.stripe + 1)
+  claim @backlog.differs_only_at(repair.stripe, old @backlog)
+    and @placement.code == old @placement.code
+
   @backlog.remove(@placement, repair.stripe)
   @links.send(repair.senders, repair.destination)
   @placement.place(repair.stripe, repair.shard, repair.destination)
@@ -142,7 +219,15 @@ fn Triage.start(edit self, repair: Repair) {
 }
 
 fn Triage.finish_repairs(edit self) {
-  for (stripe, shard) in @arrivals {
+  proved require @is_midway()
+
+  claim @is_between_ticks()
+
+  for at, (stripe, shard) in @arrivals {
+    invariant @backlog.agrees_with(@placement)
+      and @lists_all()
+      and are_among(@placement, @arrivals[at..])
+
     @placement.finish_arrival(stripe, shard)
     if @placement.needs_repair(stripe) { @backlog.settle(@placement, stripe) }
   }

@@ -73,7 +73,7 @@ spec fn has_counted(counter: Counter, chunk: Chunk, supply: Supply, end: Int) ->
   }
 }
 
-proof fn lowest_bit(bits: u64) {
+pub proof fn lowest_bit(bits: u64) {
   require bits != 0
   claim bits.trailing_zeros() < 64 and has_bit(bits, bits.trailing_zeros())
   claim every k in 0..64 { k >= bits.trailing_zeros() or not has_bit(bits, k) }

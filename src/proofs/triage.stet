@@ -1,0 +1,82 @@
+part of triage
+
+spec fn Triage.lists_all(self) -> Bool {
+  every stripe in 0..@placement.stripe_count {
+    @backlog.has(stripe) == @placement.shards(stripe).needs_repair()
+  }
+}
+
+spec fn Triage.nothing_is_arriving(self) -> Bool {
+  every slot: Int { not @placement.has_arriving(slot) }
+}
+
+spec fn Triage.is_between_ticks(self) -> Bool { @lists_all() and @nothing_is_arriving() }
+
+// Each shard that's arriving is one of these.
+spec fn are_among(placement: Placement, arrivals: [(Int, u8)]) -> Bool {
+  every slot: Int {
+    not placement.has_arriving(slot)
+      or any (stripe, shard) in arrivals { slot == stripe * placement.code.width + shard }
+  }
+}
+
+spec fn Triage.is_midway(self) -> Bool {
+  @lists_all() and are_among(@placement, @arrivals) and every stripe in 0..@placement.stripe_count {
+    not @backlog.is_settled(stripe)
+      or @placement.shards(stripe).readable == @placement.shards(stripe).racks
+  }
+}
+
+// No stripe at this margin that comes before `end` has a way to start a repair.
+spec fn Triage.has_tried(self, margin: Int, end: Int) -> Bool {
+  every stripe in 0..@placement.stripe_count {
+    stripe >= end
+      or @placement.shards(stripe).margin() != margin
+      or @links.block(@placement.shards(stripe))
+  }
+}
+
+proof fn all_have_arrived(placement: Placement) {
+  require every slot: Int { not placement.has_arriving(slot) }
+  claim every stripe in 0..placement.stripe_count {
+    placement.shards(stripe).readable == placement.shards(stripe).racks
+  }
+}
+
+proof fn skipped_is_blocked(triage: Triage, margin: Int, supply: Supply, stripe: Int) {
+  require triage.is_midway(),
+    triage.has_tried(margin, stripe),
+    triage.backlog.has_at(margin, stripe)
+  require not triage.backlog.must_try(margin, stripe, supply)
+  require every choice: Choice { not triage.links.allow(choice) or choice.fits(supply) }
+
+  spec shards = triage.placement.shards(stripe)
+  claim every choice: Choice { not (triage.links.allow(choice) and choice.suits(shards)) } by {
+    choices.arriving_is_no_help(shards, choice)
+    if choices.may_start(shards, supply) {
+      earlier = triage.backlog.stripe_ahead(triage.placement, margin, stripe, supply)
+      prove triage.links.block(triage.placement.shards(earlier))
+      prove choice.suits(shards.settled()) == choice.suits(triage.placement.shards(earlier))
+    } else {
+      prove not (choice.fits(supply) and choice.suits(shards.settled()))
+    }
+  }
+}
+
+proof fn skipped_are_blocked(triage: Triage, margin: Int, supply: Supply, start: Int, end: Int) {
+  require triage.is_midway(),
+    triage.has_tried(margin, start),
+    start >= 0,
+    0 <= margin < triage.placement.code.parity_shards()
+  require every stripe in start..end { not triage.backlog.must_try(margin, stripe, supply) }
+  require every choice: Choice { not triage.links.allow(choice) or choice.fits(supply) }
+  decreases end
+  claim triage.has_tried(margin, end)
+
+  if start < end {
+    skipped_are_blocked(triage, margin, supply, start, end - 1)
+    if triage.backlog.has_at(margin, end - 1) {
+      skipped_is_blocked(triage, margin, supply, end - 1)
+    }
+  }
+}
