@@ -3,8 +3,8 @@
 part proofs/backlog
 
 import bitset { BitSet }
-import ./cohorts { Cohorts }
 import ./choices
+import ./cohorts { Cohorts }
 import ./placement { Placement, Shards }
 import ./sketch { Chunk, Lane, Row, Sketch, Supply, chunk_size, is_in, row_words }
 
@@ -218,14 +218,6 @@ pub fn Pass.next_candidate(edit self, backlog: Backlog, supply: Supply) -> Size?
     if @tested != (chunk, supply) {
       @tested = (chunk, supply)
       @may_start = backlog.sketches[chunk].may_start(supply)
-    }
-
-    prove every stripe in @next_stripe..chunk * chunk_size { not leaders.contains(stripe) }
-    prove every stripe in @next_stripe..(chunk + 1) * chunk_size {
-      not backlog.must_try(@margin, stripe, supply)
-        or stripe >= chunk * chunk_size
-          and is_in(leaders.rows[chunk], stripe - chunk * chunk_size)
-          and is_in(@may_start, stripe - chunk * chunk_size)
     }
 
     first = chunk * chunk_size

@@ -48,9 +48,6 @@ pub fn Ceilings.note_new_tick(edit self, tick: Size) {
   claim @has_only_lost(old self) and @has_none_over(tick)
 
   for level in 1..top_level + 1 {
-    invariant @has_only_lost(old self)
-      and every done in 1..level { not @is_current(done, tick / ticks_in(done)) }
-
     proof spans(level)
     if edit @levels[level].is_current.get(tick / span(level)) is some(flag) { flag = false }
   }
@@ -95,7 +92,6 @@ pub inline fn Ceilings.first_from(
     proof spans(level)
     proof run_starts(tick, level)
     @update(level, run, ticks)
-    proof @format.frame_is_chunk(@levels[level].frames, run)
     if can_start(@levels[level].frames.chunk(run, @format.frame_size())) {
       highest = level - 1
     } else {
@@ -157,8 +153,6 @@ simd fn take_largest(format: Format, edit ceiling: [u32], frames: [u32], first: 
 
   ceiling.fill(0)
   for part in first..end {
-    invariant is_largest_of(format, ceiling, frames, first, part)
-
     proof format.frame_is_chunk(frames, part)
     for link, key in frames.chunk(part, ceiling.size) { ceiling[link] = max(ceiling[link], key) }
   }

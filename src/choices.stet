@@ -31,28 +31,10 @@ pub spec fn may_start(shards: Shards, supply: Supply) -> Bool {
   any choice: Choice { choice.fits(supply) and choice.suits(shards.settled()) }
 }
 
-pub proof fn count_grows(narrow: [u16], wide: [u16], test: fn(u16) -> Bool) {
-  require narrow.size == wide.size, every i, rack in narrow { not test(rack) or test(wide[i]) }
-  claim narrow.count(test) <= wide.count(test)
-
-  if narrow.size > 0 { count_grows(narrow[1..], wide[1..], test) }
-}
-
 pub proof fn arriving_is_no_help(shards: Shards, choice: Choice) {
   require shards.is_sound()
   claim held_by(shards.readable, choice.destination) <= held_by(shards.racks, choice.destination)
   claim held_by_any(shards.readable, choice.senders) <= held_by_any(shards.racks, choice.senders)
-
-  (home, senders) = (choice.destination, choice.senders)
-  count_grows(shards.readable, shards.racks, rack => rack == home)
-  count_grows(shards.readable, shards.racks, rack => rack != nowhere and senders.has(Rack(rack)))
-}
-
-pub proof fn one_holds_some(racks: [u16], holders: [Rack]) {
-  require held_by_any(racks, holders) > 0
-  claim any holder in holders { held_by(racks, holder) > 0 }
-
-  if held_by_any(racks[1..], holders) > 0 { one_holds_some(racks[1..], holders) }
 }
 
 pub spec fn without(holders: [Rack], removed: Rack) -> List<Rack> {

@@ -50,7 +50,6 @@ fn Cohorts.delete(edit self, key: u64) -> Bool {
 fn Cohorts.key(self, racks: [u16], stripe: Size) -> u64 {
   claim if racks.size <= max_width { result == @key_of(racks, stripe) }
 
-  proof unfold key_for(racks, stripe, @stripe_mask)
   (hash_of(racks) & ~@stripe_mask) | u64(stripe)
 }
 
@@ -98,7 +97,6 @@ fn Cohorts.key_before(self, key: u64) -> u64? {
     if @has(other) and other < key { result is some(found) and other <= found }
   }
 
-  proof keys_ascend(@keys, key)
   @keys.iter().less_than(key).descending().first()?.key
 }
 
@@ -108,7 +106,6 @@ fn Cohorts.key_after(self, key: u64) -> u64? {
     if @has(other) and other > key { result is some(found) and other >= found }
   }
 
-  proof keys_ascend(@keys, key)
   @keys.iter().greater_than(key).first()?.key
 }
 
@@ -116,7 +113,6 @@ fn Cohorts.stripe_if_same_hash(self, neighbor: u64, key: u64) -> Size? {
   claim (result is not none) == (@hash_part(neighbor) == @hash_part(key))
   claim if result is some(stripe) { stripe == @stripe_of(neighbor) }
 
-  proof parts_of(neighbor, key, @stripe_mask)
   if neighbor ^ key <= @stripe_mask { Size(neighbor & @stripe_mask) } else { none }
 }
 

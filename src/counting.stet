@@ -21,15 +21,6 @@ pub proof fn count_grows(narrow: fn(Int) -> Bool, wide: fn(Int) -> Bool) {
 pub proof fn counts_add(a: fn(Int) -> Bool, b: fn(Int) -> Bool, both: fn(Int) -> Bool) {
   require every k in 0..lane_count { Int(a(k)) + Int(b(k)) == Int(both(k)) }
   claim count_lanes(a) + count_lanes(b) == count_lanes(both)
-
-  counts_add_below(lane_count, a, b, both)
-}
-
-proof fn counts_add_below(end: Int, a: fn(Int) -> Bool, b: fn(Int) -> Bool, both: fn(Int) -> Bool) {
-  require 0 <= end <= lane_count, every k in 0..lane_count { Int(a(k)) + Int(b(k)) == Int(both(k)) }
-  claim count_below(end, a) + count_below(end, b) == count_below(end, both)
-
-  if end > 0 { counts_add_below(end - 1, a, b, both) }
 }
 
 proof fn ones_are_counted(mask: u16) {
@@ -72,7 +63,6 @@ pub proof fn count_grows_by(lane: Int, narrow: fn(Int) -> Bool, wide: fn(Int) ->
   claim count_lanes(narrow) < count_lanes(wide)
 
   count_loses(lane, wide, k => wide(k) and k != lane)
-  count_grows(narrow, k => wide(k) and k != lane)
 }
 
 // No two of the lanes that pass the test have the same value.
@@ -88,9 +78,7 @@ proof fn one_has_the_value(test: fn(Int) -> Bool, value: fn(Int) -> Int, wanted:
     == count_lanes(k => test(k) and value(k) < wanted)
       + Int(any k in 0..lane_count { test(k) and value(k) == wanted })
 
-  if range_list(0, lane_count).find_where(k => test(k) and value(k) == wanted) is some(lane) {
-    count_loses(lane, k => test(k) and value(k) <= wanted, k => test(k) and value(k) < wanted)
-  } else {
+  if range_list(0, lane_count).find_where(k => test(k) and value(k) == wanted) is none {
     counts_agree(k => test(k) and value(k) <= wanted, k => test(k) and value(k) < wanted)
   }
 }
@@ -105,7 +93,6 @@ proof fn next_value(test: fn(Int) -> Bool, value: fn(Int) -> Int, end: Int) {
     == values_below(end, test, value) + Int(any k in 0..lane_count { test(k) and value(k) == end })
 
   one_has_the_value(test, value, end)
-  counts_agree(k => test(k) and value(k) <= end, k => test(k) and value(k) < end + 1)
 }
 
 // Counting the values that are taken is the same as counting the lanes that take them.
@@ -150,7 +137,6 @@ pub proof fn values_leave_no_gap(end: Int, test: fn(Int) -> Bool, value: fn(Int)
   total = count_lanes(test)
   pigeonholes(0, end, test, value)
   pigeonholes(end, total, test, value)
-  counts_agree(test, k => test(k) and value(k) < total)
 }
 
 pub proof fn counts_differ(
@@ -164,25 +150,11 @@ pub proof fn counts_differ(
   }
 
   claim count_lanes(a) - count_lanes(b) == count_lanes(only_a) - count_lanes(only_b)
-
-  counts_add(a, only_b, k => a(k) or b(k))
-  counts_add(b, only_a, k => a(k) or b(k))
 }
 
 pub proof fn count_is_covered(whole: fn(Int) -> Bool, a: fn(Int) -> Bool, b: fn(Int) -> Bool) {
   require every k in 0..lane_count { not whole(k) or a(k) or b(k) }
   claim count_lanes(whole) <= count_lanes(a) + count_lanes(b)
-
-  counts_add(k => whole(k) and a(k), k => whole(k) and not a(k), whole)
-  count_grows(k => whole(k) and a(k), a)
-  count_grows(k => whole(k) and not a(k), b)
-}
-
-pub proof fn setting_a_bit(mask: u16, lane: Int, is_set: Bool) {
-  require 0 <= lane < lane_count
-  claim every k in 0..lane_count {
-    has_bit(mask | (u16(is_set) <<% lane), k) == (has_bit(mask, k) or is_set and k == lane)
-  }
 }
 
 // A list of different numbers that pass a test is no longer than their count.

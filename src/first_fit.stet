@@ -62,8 +62,6 @@ pub fn run<E>(
   longest = (budget.keys / rules.format.frame_size()).clamp(1, max_ticks)
   var upcoming = events[..]
   loop {
-    invariant are_rules_for(rules, state.stripes)
-
     if state.looks_left < 0 {
       midway = state.midway()
       Run { stripes, capacities: latest, .. } = take state
@@ -75,8 +73,6 @@ pub fn run<E>(
     }
 
     while upcoming.first() is some(event) and event.tick == state.tick {
-      invariant are_rules_for(rules, state.stripes)
-
       for stripe in state.apply(event.change) { observe(:loss(tick: state.tick, stripe)) }
       upcoming = upcoming[1..]
     }

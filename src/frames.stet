@@ -77,8 +77,6 @@ pub proof fn Format.frame_is_chunk(self, frames: [u32], at: Int) {
   spec size = 2 * @stride
   claim (at < @count(frames)) == ((at + 1) * size <= frames.size)
   claim at >= @count(frames) or @frame(frames, at) == frames[at * size..(at + 1) * size]
-
-  unfold @frame(frames, at)
 }
 
 // An edit of one frame, or more frames at the end, leaves the others as they were.
@@ -91,13 +89,7 @@ pub proof fn Format.other_frames_stay(self, before: [u32], after: [u32], changed
   }
 
   claim @count(after) >= @count(before)
-  claim every at in 0..@count(before) {
-    at == changed or @frame(after, at) == @frame(before, at)
-  } by {
-    @frame_is_chunk(before, at)
-    @frame_is_chunk(after, at)
-    cases at < changed
-  }
+  claim every at in 0..@count(before) { at == changed or @frame(after, at) == @frame(before, at) }
 }
 
 pub spec fn Format.is_key_of(self, key: u32, rack: Int) -> Bool {
@@ -114,8 +106,6 @@ pub proof fn Format.charging(self, key: u32, rack: Int, shards: Int) {
     rest = u32(key - shards * @unit())
     rest != 0 and @is_key_of(rest, rack) and @spare(rest) == @spare(key) - shards
   }
-
-  cases @tag_bits
 }
 
 pub proof fn Format.count_above(self, count: u32, key: u32) {
@@ -151,7 +141,7 @@ pub fn Format.idle_frame(self, capacities: [Capacity?]) -> List<u32> {
 
 fn Format.key_for(self, rack: Int, capacity: u32) -> u32 {
   require 0 <= rack < @rack_count and capacity < 1 << (key_bits - @tag_bits)
-  claim @is_key_of(result, rack) and @spare(result) == capacity by { cases @tag_bits }
+  claim @is_key_of(result, rack) and @spare(result) == capacity
 
   capacity * @unit() + (@unit() - 1 - u32(rack))
 }

@@ -150,20 +150,10 @@ pub spec fn Layout.has_changed_one(
   }
 }
 
-proof fn slots_are_apart(width: Int, stripe: Int, shard: Int) {
-  require 0 <= shard < width
-  claim every other: Size {
-    every k in 0..width {
-      (other * width + k == stripe * width + shard) == (other == stripe and k == shard)
-    }
-  }
-}
-
 pub inline fn Layout.place(edit self, stripe: Size, shard: Int, rack: Int) {
   proved require 0 <= shard < @code.width and @has_room_for_racks(rack + 1)
   claim @has_changed_one(old self, stripe, shard, rack)
 
-  proof slots_are_apart(@code.width, stripe, shard)
   at = stripe * @code.width + shard
   if @is_wide { @wide[at] = u16(rack) } else { @narrow[at] = u8(rack) }
 }
@@ -172,7 +162,6 @@ pub fn Layout.lose_shard(edit self, stripe: Size, shard: Int) {
   require 0 <= shard < @code.width
   claim @has_changed_one(old self, stripe, shard, nowhere)
 
-  proof slots_are_apart(@code.width, stripe, shard)
   at = stripe * @code.width + shard
   if @is_wide { @wide[at] = nowhere } else { @narrow[at] = narrow_nowhere }
 }

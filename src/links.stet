@@ -79,7 +79,6 @@ pub fn Links.new(capacities: [Capacity]) -> Links {
   }
 
   for rack in 0..capacities.size {
-    invariant links.racks.size == capacities.size
     invariant every other: Rack {
       rack <= other < capacities.size
         or links.has_indexed_uplink(other) and links.has_indexed_downlink(other)

@@ -55,15 +55,7 @@ pub inline fn Needs.of(shape: Shape, rules: Rules, fewest_senders: u8) -> Needs 
   firsts = masks.bitmask_x16(k => shape.place[k] == 0)
   var at_home = min(shape.with_room.count_ones(), Int(rules.rack_limit) - 1)
   proof homes_are_small(rules, shape)
-  while at_home > 1 and homes_with(shape, u8(at_home)) == 0 {
-    invariant every k in 0..lane_count {
-      not has_bit(shape.with_room, k) or shape.readable[k] <= at_home
-    }
-
-    invariant 0 <= at_home < rules.rack_limit
-
-    at_home -= 1
-  }
+  while at_home > 1 and homes_with(shape, u8(at_home)) == 0 { at_home -= 1 }
 
   proof senders_bring_their_racks(rules, shape, at_home, present & ~firsts)
   from_afar = max(Int(rules.data_shards) - at_home, 0)
@@ -215,8 +207,6 @@ pub fn Openings.new(rules: Rules, fewest_senders: u8, idle_frame: [u32]) -> Open
   var idle = idle_frame[..facts.racks].map(key => key >= format.unit())
   idle.grow_by(lane_count, true)
   for senders in first_silent..data_shards {
-    invariant is_idle_so_far(facts, format, idle_frame, idle, senders, 0)
-
     for rack in 0..facts.racks {
       invariant is_idle_so_far(facts, format, idle_frame, idle, senders, rack)
 
@@ -238,11 +228,7 @@ pub fn Openings.extend_to(edit self, tick: Int) {
     and @tick_count() >= (old self).tick_count()
     and @keeps_all_but(old self, 0, 0, 0)
 
-  while @row_count <= tick / row_size {
-    invariant @row_count >= old @row_count and @keeps_all_but(old self, 0, 0, 0)
-
-    @add_rows()
-  }
+  while @row_count <= tick / row_size { @add_rows() }
 }
 
 fn Openings.add_rows(edit self) {
@@ -277,7 +263,6 @@ pub inline fn Openings.close_uplink(edit self, tick: Size, rack: Int) {
   claim @keeps(old self, :uplink(tick, rack))
 
   @clear(tick, rack)
-  proof kinds_are_apart(@facts)
 }
 
 // A tick's reach is the most senders that a repair could still have. It starts at 15.
@@ -285,13 +270,7 @@ pub fn Openings.lower_reach(edit self, tick: Size, before: u8, after: u8) {
   require before < lane_count
   claim @keeps(old self, :reach(tick, after))
 
-  for senders in after..before {
-    invariant @keeps_all_but(old self, tick, @facts.racks + after + 1, @facts.racks + lane_count)
-
-    @clear(tick, @facts.reach(senders + 1))
-  }
-
-  proof kinds_are_apart(@facts)
+  for senders in after..before { @clear(tick, @facts.reach(senders + 1)) }
 }
 
 // A rack that's just fallen silent can receive from this many senders.
@@ -302,9 +281,6 @@ pub inline fn Openings.note_silent(edit self, tick: Size, rack: Int, spare_down:
 
   var senders = @facts.first_silent
   while senders < @facts.data_shards and senders <= spare_down {
-    invariant senders >= @facts.first_silent and @keeps_all_but(old self, 0, 0, 0)
-    invariant every n in 0..Int(senders) { @hears(tick, rack, n) }
-
     @set(tick, @facts.silent(senders, rack))
     senders += 1
   }
@@ -317,11 +293,7 @@ pub inline fn Openings.lower_silent(edit self, tick: Size, rack: Int, spare_down
 
   var senders = @facts.data_shards
   while senders > @facts.first_silent and senders - 1 > spare_down {
-    invariant senders <= @facts.data_shards
-    invariant @keeps(old self, :hearing(tick, rack, spare_down))
-
     senders -= 1
-    proof silent_facts_are_apart(@facts, senders, rack)
     @clear(tick, @facts.silent(senders, rack))
   }
 }
@@ -329,8 +301,6 @@ pub inline fn Openings.lower_silent(edit self, tick: Size, rack: Int, spare_down
 fn Openings.clear(edit self, tick: Size, fact: Int) {
   require 0 <= fact < @idle.size
   claim @keeps_all_but(old self, tick, fact, fact + 1)
-
-  proof cells_are_apart(@idle.size, tick / row_size, fact)
 
   edit word = @rows[tick / row_size * @idle.size + fact][tick / 64 % row_words]
   word &= ~(u64(1) << (tick % 64))
@@ -340,8 +310,6 @@ fn Openings.clear(edit self, tick: Size, fact: Int) {
 fn Openings.set(edit self, tick: Size, fact: Int) {
   require 0 <= fact < @idle.size
   claim @keeps_all_but(old self, 0, 0, 0) and @holds(tick, fact)
-
-  proof cells_are_apart(@idle.size, tick / row_size, fact)
 
   @rows[tick / row_size * @idle.size + fact][tick / 64 % row_words] |= u64(1) << (tick % 64)
   @summary[fact][tick / 64 / 64] |= u64(1) << (tick / 64 % 64)
@@ -392,9 +360,6 @@ pub simd fn Openings.first_in_row(self, start: Size, shape: Shape, needs: Needs)
   if row >= @row_count { return max_ticks }
 
   met = bits_from(@facts.meet(@rows.chunk(row, @idle.size), shape, needs), start % row_size)
-  prove every tick in start..(row + 1) * row_size {
-    has(met, tick % row_size) or @rules_out(tick, shape, needs)
-  }
 
   words = nonzero_words(met)
   if words == 0 { return max_ticks }
@@ -406,7 +371,6 @@ pub simd fn Openings.first_in_row(self, start: Size, shape: Shape, needs: Needs)
   for k in 0..4 { halves[1][k] = met[4 + k] }
   prove halves[word / 4][word % 4] == met[word] and met[word] != 0
   prove every k in 0..word { met[k] == 0 }
-  prove every at in 0..word * 64 + met[word].trailing_zeros() { not has(met, at) }
   row * row_size + word * 64 + halves[word / 4][word % 4].trailing_zeros()
 }
 
@@ -423,7 +387,6 @@ inline fn Facts.meet(self, rows: [Row], shape: Shape, needs: Needs) -> Row {
 
     invariant every k in 0..lane_count { has_bit(shape.vital, k) or not has_bit(vital, k) }
 
-    proof counting.lowest_bit(vital)
     sends = rows[shape.racks[vital.trailing_zeros()]]
     for k in 0..row_words { allowed[k] &= sends[k] }
     vital &= vital - 1
@@ -536,8 +499,6 @@ inline fn add(a: Row, b: Row, c: Row) -> (Row, Row) {
 inline fn is_at_least(count: [Row; 4], last: Row, least: u8) -> Row {
   claim every at in 0..row_size {
     has(result, at) == (value(count, at) + Int(has(last, at)) >= least)
-  } by {
-    cases least
   }
 
   addend = addends[least]

@@ -160,7 +160,6 @@ pub fn Placement.lose_shard(edit self, stripe: Int, shard: Int) {
   claim every slot: Int { @has_arriving(slot) == (old self).has_arriving(slot) }
 
   @slots[stripe * @code.width + shard] = nowhere
-  proof one_slot_changes(old self, self, stripe, shard)
 }
 
 // Returns the first stripe, from `start` on, that has a shard in the rack.

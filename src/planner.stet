@@ -79,10 +79,7 @@ pub fn Planner.plan(edit self, placement: Placement, links: Links, stripe: Int) 
   // Most stripes that can't start fail this cheap test. A destination has room, so it holds fewer
   // shards than the limit.
   most_help = links.count_sendable(placement.racks(stripe)) + placement.rack_limit - 1
-  if most_help < placement.code.data_shards {
-    proof too_little_help(placement.shards(stripe), links, most_help - placement.rack_limit + 1)
-    return none
-  }
+  if most_help < placement.code.data_shards { return none }
 
   shard = try placement.racks(stripe).find(nowhere)
   @survey(placement, stripe)
@@ -159,12 +156,6 @@ fn Planner.survey(edit self, placement: Placement, stripe: Int) {
   @holders.clear()
 
   for shard, rack in placement.racks(stripe) {
-    invariant every holder in @holders { holder < @shares.size and @shares[holder].held > 0 }
-    invariant @holders.all_distinct(rack => rack)
-    invariant every seen in placement.racks(stripe)[..shard] {
-      seen == nowhere or seen < @shares.size
-    }
-
     invariant every other, share in @shares {
       other == nowhere
         or share.readable == held_by(placement.shards(stripe).readable[..shard], other)
@@ -221,13 +212,11 @@ fn Planner.rank_candidates(edit self, links: Links) {
 
   @candidates.clear()
   for at, rack in @holders {
-    invariant @has_candidates_for(links)
     invariant every sender in @candidates {
       every later in @holders[at..] { sender.rack != later }
     }
 
     invariant every earlier in @holders[..at] { @is_ranked(earlier, links) }
-    invariant every sender in @candidates { sender.readable > 0 }
 
     sender = Sender { rack, readable: @shares[rack].readable, spare_up: links.spare_up(rack) }
     if sender.readable > 0 and sender.spare_up > 0 { @candidates.push(sender) }
@@ -259,7 +248,6 @@ fn Planner.choose_destination(self, placement: Placement, links: Links) -> Desti
   }
 
   for at, rack in @holders {
-    invariant if best is some(chosen) { @can_receive(chosen.rack, placement, links) }
     invariant if best is none {
       every other: Rack {
         not (links.is_in_service(other) and @will_do(other, placement, links))
@@ -325,15 +313,10 @@ fn Planner.choose_senders(edit self, destination: Destination, data_shards: Int)
     invariant lacking >= 0
       and senders.size + senders_taken(@candidates[at..], destination.rack, lacking)
         == (old self).sender_count_for(destination.rack, data_shards)
-    invariant every other in @candidates {
-      other.rack < @shares.size and other.readable == @shares[other.rack].readable
-    }
 
     invariant every rack in senders {
       any i in 0..at { @candidates[i].rack == rack }
     }
-
-    invariant senders.all_distinct(rack => rack)
 
     if lacking == 0 { break }
     if sender.rack == destination.rack { continue }

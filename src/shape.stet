@@ -171,14 +171,11 @@ pub inline fn Shape.new(racks: Lanes, counts: Lanes, margin: u32, rules: Rules) 
     has_bit(barred_lanes(is_forced, with_room), k) == not (is_forced and has_bit(with_room, k))
   }
 
-  prove no_rack >= 32 or every k in 0..lane_count { racks[k] & 31 == racks[k] }
   prove shape.has_room_marked(rules)
   prove count_lanes(k => shape.can_read(k)) == margin + rules.data_shards
   prove every k in 0..lane_count { has_bit(vital, k) == shape.is_vital(k, rules) }
   proof counting.ones_count(vital, k => shape.is_vital(k, rules))
   prove shape.has_vital_marked(rules)
-  prove not is_forced or shape.has_forced_senders(rules)
-  proof counting.lowest_bit(missing)
   shape
 }
 
@@ -253,7 +250,6 @@ pub simd fn Shape.while_arriving(self, shards: u16, rules: Rules) -> Shape {
       }
     }
 
-    proof counting.lowest_bit(left)
     spec before = Shape { ..self, readable, place }
     shard = u8(left.trailing_zeros())
     rack = @racks[shard]

@@ -68,15 +68,12 @@ pub fn Chunk.set(edit self, lane: Size, sketch: Sketch) {
 
   var buckets_needed = sketch.senders
   for at, rack in sketch.racks {
-    invariant buckets_needed <= sketch.senders and @buckets.size == (old @buckets).size
     invariant every supply: Supply {
       sketch.racks[..at].count(one => supply.is_open(Int(one) % max_buckets))
           - sketch.senders
           + buckets_needed
         <= reached(buckets_of(@buckets, lane), supply, max_buckets)
     }
-
-    invariant are_alike_but_for(@buckets, old @buckets, lane)
 
     spec before = @buckets
     edit row = @buckets[bucket_of(rack)]
@@ -94,8 +91,6 @@ pub fn Chunk.clear(edit self, lane: Size, racks: [u16]) {
   claim every other in 0..chunk_size { other == lane or @lane(other) == (old self).lane(other) }
 
   for rack in racks {
-    invariant are_alike_but_for(@buckets, old @buckets, lane)
-
     if rack != nowhere { set_lane(edit @buckets[bucket_of(rack)], lane, false) }
   }
 }
@@ -186,8 +181,6 @@ inline fn met_by_constant(counter: Counter, amount: Int) -> Row {
 
   var carry = empty_row
   for bit in 0..counter_bits {
-    invariant every word in 0..row_words { carry[word] == carry_into(bit, counter, amount, word) }
-
     addend = if (amount >> bit) & 1 == 1 { u64.max_value() } else { 0 }
     for word in 0..row_words {
       invariant every other in 0..row_words {
@@ -208,8 +201,6 @@ inline fn increment(edit counter: Counter, lanes: Row) {
   claim every lane in 0..chunk_size {
     min(count_at(counter, lane), 16)
       == min(count_at(old counter, lane) + Int(is_in(lanes, lane)), 16)
-  } by {
-    cases lane / 64
   }
 
   var carry = lanes

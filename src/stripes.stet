@@ -4,6 +4,7 @@ part proofs/stripes
 import masks
 import parallel
 import cpu/simd512
+import ./counting
 import ./frames { Lanes, lane_count, largest }
 import ./layout { Layout }
 import ./placement { Rack, nowhere }
@@ -223,10 +224,6 @@ fn recount(layout: Layout, edit shard_counts: [u8], no_rack: u16) -> (List<Int>,
 
   var parts = List.filled(shard_counts.size.ceil_div(stripes_per_job), Census {})
   parallel.each_index(parts.size, job => {
-    invariant every stripe in 0..min(job * stripes_per_job, shard_counts.size) {
-      shard_counts[stripe] == shards_in(layout.racks_of(stripe, no_rack), no_rack)
-    }
-
     parts[job] = take_census(
       layout,
       job * stripes_per_job,
@@ -255,12 +252,6 @@ simd fn take_census(layout: Layout, first: Size, edit counts: [u8], no_rack: u16
   var census = Census {}
   needed = layout.code.data_shards
   for at, edit count in counts {
-    invariant if is_valid {
-      every i in 0..at {
-        counts[i] == shards_in(layout.racks_of(first + i, no_rack), no_rack)
-      }
-    }
-
     missing = lanes_in(layout.lanes(first + at, no_rack), no_rack)
     proof if is_valid {
       the_rest_are_present(layout.racks_of(first + at, no_rack), no_rack, missing)

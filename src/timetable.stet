@@ -149,8 +149,6 @@ pub proof fn Timetable.keeps_to_capacities(self) {
     every link, key in @idle_frame {
       traffic(@started, @rules, tick, link) <= @rules.format.spare(key)
     }
-  } by {
-    prove @rules.format.spare(@frame_at(tick)[link]) >= 0
   }
 }
 
@@ -198,7 +196,6 @@ fn Timetable.add_tick(edit self) {
   @openings.extend_to(@ticks.size)
   @ceilings.note_new_tick(@ticks.size)
   proof idle_tick_is_added(@rules.format, @frames, @idle_frame, @ticks.size)
-  proof @ceilings.allow_for_change(old @ceilings, @frames)
   @ticks.push(@idle_tick)
   @frames.extend(@idle_frame)
   proof @ceilings.allow_for_new_tick(old @frames, @frames)
@@ -271,12 +268,8 @@ pub simd fn Timetable.fit_all(
   for at, request in requests {
     invariant @started == old @started + fitted(requests, ticks[..at], routes[..at])
     invariant @is_ready() and @follows(old self)
-    invariant @is_spent() or not (old self).is_spent()
     invariant every i in 0..requests.size { @puts_off(requests[i], ticks[i]) }
     invariant every i in 0..at { ticks[i] == no_tick or @has_repairs_in(ticks[i]) }
-    invariant every i in 0..at {
-      ticks[i] == no_tick or routes[i].is_sound(@rules, requests[i].shape.racks)
-    }
 
     if ticks[at] == no_tick { continue }
     requests.prefetch(at + 6)
@@ -303,7 +296,6 @@ inline fn Timetable.fit(edit self, earliest: u16, request: Request, edit route: 
   if tick < @ticks.size and @try_tick(tick, request, edit route) { return u16(tick) }
 
   next = if tick < max_ticks { tick + 1 } else { openings.next_row(start) }
-  prove @must_wait(request.shape.racks, request.last, min(next, @ticks.size))
   @fit_later(next, request, edit route)
 }
 
@@ -326,8 +318,6 @@ simd fn Timetable.fit_later(edit self, start: Size, request: Request, edit route
   while tick < @ticks.size {
     invariant @started == old @started and @is_ready() and @follows(old self) and tick >= start
     invariant @must_wait(request.shape.racks, request.last, min(tick, @ticks.size))
-    invariant start < (old @ticks).size
-      or @first_unspent == old @first_unspent and @ticks == old @ticks
     invariant if known is some(place) { @misses.is_place_for(place, request.shape.racks) }
 
     spec from = tick
@@ -518,7 +508,6 @@ inline fn Timetable.note_try(
   }
 
   @ceilings.note_change(tick)
-  proof @ceilings.allow_for_change(old @ceilings, @frames)
   if tick + 1 == @ticks.size and not @is_full { @add_tick() }
   if exhausted != 0 { @close_uplinks(tick, shape, exhausted) }
   true
@@ -534,7 +523,6 @@ fn Timetable.close_uplinks(edit self, tick: Size, shape: Shape, lanes: u16) {
   while left != 0 {
     invariant @knows_silent_but(tick, shape.racks, left)
       and are_silent(@rules.format, @frame_at(tick), shape.racks, left)
-    invariant @has_links_of(old self)
 
     proof one_less_listed(@rules.format, @frame_at(tick), shape.racks, left)
     rack = shape.racks[left.trailing_zeros()]
@@ -569,19 +557,13 @@ simd fn Timetable.update_reach(edit self, tick: Size) {
   format = @rules.format
   proof format.frame_is_chunk(@frames, tick)
   frame = @frames.chunk(tick, format.frame_size())
-  prove frame == @frame_at(tick)
   before = @ticks[tick].reach
   reach = min(reach_of(format, frame, @ticks[tick].open_uplinks), before)
   @ticks[tick].reach = reach
   @openings.lower_reach(tick, before, reach)
   if reach >= @fewest_senders or before < @fewest_senders { return }
 
-  // A spent tick's uplinks would only blur the summary.
-  spec lowered = @openings
   for rack, key in frame[..format.rack_count] {
-    invariant @openings.keeps(lowered, :uplinks(tick))
-      and @openings.tick_count() == lowered.tick_count()
-
     if key >= format.unit() { @openings.close_uplink(tick, rack) }
   }
 

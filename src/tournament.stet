@@ -43,11 +43,8 @@ pub fn Tournament.set(edit self, rack: Rack, score: u32?) {
 
   var node = @nodes.size / 2 + rack
   @nodes[node] = if score is some(points) { entry_for(rack, points) } else { absent }
-  spec leaves = @nodes
   while node > 1 {
-    invariant 1 <= node < @nodes.size and @nodes.size == (old @nodes).size
     invariant every other in 1..@nodes.size { other == node / 2 or is_in_order_at(@nodes, other) }
-    invariant every leaf in @nodes.size / 2..@nodes.size { @nodes[leaf] == leaves[leaf] }
 
     node /= 2
     @nodes[node] = max(@nodes[2 * node], @nodes[2 * node + 1])

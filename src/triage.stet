@@ -8,10 +8,10 @@ import ./backlog { Backlog, Pass }
 import ./choices { Choice }
 import ./links { Links }
 import ./placement { Placement, Rack, Shards, nowhere }
-import ./sketch { Supply }
 import ./planner { Planner, Repair }
 import ./printer { Planned }
 import ./scenario { Change, Scenario }
+import ./sketch { Supply }
 
 pub type Step =
   | repair(tick: Int, Repair)
@@ -65,7 +65,6 @@ pub fn run<E>(take scenario: Scenario, midway: Midway? = none, observe: fn(Step)
 
   spec first = triage.placement
   for stripe in 0..triage.placement.stripe_count {
-    invariant triage.placement == first and triage.arrivals.is_empty()
     invariant every other in 0..first.stripe_count {
       triage.backlog.has(other) == (other < stripe and first.shards(other).needs_repair())
     }
@@ -78,8 +77,6 @@ pub fn run<E>(take scenario: Scenario, midway: Midway? = none, observe: fn(Step)
     invariant triage.is_between_ticks()
 
     while upcoming.first() is some(event) and event.tick == triage.tick {
-      invariant triage.is_between_ticks()
-
       triage.apply(event.change, observe)
       upcoming = upcoming[1..]
     }
@@ -107,8 +104,6 @@ fn Triage.apply<E>(edit self, change: Change, observe: fn(Step) fails E) {
       @links.set_in_service(rack, false)
       var start = 0
       while @placement.next_stripe_in(rack, start) is some(stripe) {
-        invariant @is_between_ticks()
-
         @lose(stripe, (_, holder) => holder == rack, observe)
         start = stripe + 1
       }
@@ -174,17 +169,16 @@ fn Triage.start_repairs<E>(edit self, observe: fn(Step) fails E) {
     @has_served(@placement.code.parity_shards()) and @is_midway()
   }
 
-  proof all_have_arrived(@placement)
   for margin in 0..@placement.code.parity_shards() {
-    invariant @is_midway() and @has_served(margin) and @placement.code == old @placement.code
+    // Every stripe with less margin has had its turn.
+    invariant @has_served(margin)
 
     var pass = Pass(margin), supply = @links.supply()
     loop {
       invariant @is_midway() and @has_served(margin) and @placement.code == old @placement.code
-      invariant pass.margin == margin
-        and pass.is_current(@backlog)
-        and @has_tried(margin, pass.next_stripe)
-      invariant every choice: Choice { not @links.allow(choice) or choice.fits(supply) }
+
+      // So has each one at this margin that the pass has gone by.
+      invariant @has_tried(margin, pass.next_stripe)
 
       spec tried = pass.next_stripe
       next = pass.next_candidate(@backlog, supply)

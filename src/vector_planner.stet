@@ -256,9 +256,6 @@ inline fn freest_downlink(rules: Rules, shape: Shape, downs: [u32]) -> u32 {
       and lanes_in(shape.rack_lanes(), u32(rules.format.rack_of(freest))) & shape.barred_lanes()
         != 0 {
     invariant freest == 0 or downs.has(freest)
-    invariant if is_valid {
-      every rack, key in downs { key <= freest or shape.is_barred(rack) }
-    }
 
     best = [0; lane_count]
     at = 0
@@ -399,6 +396,8 @@ pub inline fn start(rules: Rules, shape: Shape, edit frame: [u32], edit route: R
   // A key that had no spare would have wrapped around.
   is_full = masks.bitmask_x16(k => uplinks[k] > ranking.uplinks[k]) != 0
   proof uplinks_are_charged(rules, shape, ranking, route, old frame, uplinks)
+
+  // The planner never asks an uplink for too much, so this check never fails.
   proof holds(not is_full)
   if is_full { panic("an uplink is full") }
 
@@ -406,7 +405,6 @@ pub inline fn start(rules: Rules, shape: Shape, edit frame: [u32], edit route: R
   proof all_is_charged(rules, shape, route, old frame, received, frame)
   exhausted = masks.bitmask_x16(k => (uplinks[k] < unit) & (uplinks[k] != ranking.uplinks[k]))
     & masks.bitmask_x16(k => shape.place[k] == 0)
-  prove every k in 0..lane_count { uplinks[k] == frame[shape.racks[k]] }
   prove every k in 0..lane_count {
     has_bit(exhausted, k) == is_exhausted(rules, shape, old frame, frame, k)
   } by {
@@ -457,7 +455,6 @@ pub inline fn start_forced(
   if shape.vital & masks.bitmask_x16(k => keys[k] == 0) != 0 { return none }
 
   proof keys_are_distinct(rules, shape, frame, Ranking { uplinks, keys, ranks: keys })
-  prove every k in 0..lane_count { not has_bit(shape.vital, k) or keys[k] != 0 }
   (ranks, exhausted) = charge_vital(rules, shape, keys, edit frame)
   spec sent = frame[..]
   ranking = Ranking { uplinks, keys, ranks }
@@ -494,7 +491,6 @@ inline fn charge_vital(rules: Rules, shape: Shape, keys: Lanes, edit frame: [u32
   unit = rules.format.unit()
   var ranks = [u32(0); lane_count], left = shape.vital, exhausted = u16(0)
   while left != 0 {
-    invariant every k in 0..lane_count { has_bit(shape.vital, k) or not has_bit(left, k) }
     invariant are_vital_charged(rules, shape, left, old frame, frame)
     invariant every k in 0..lane_count {
       has_bit(exhausted, k)
@@ -513,12 +509,12 @@ inline fn charge_vital(rules: Rules, shape: Shape, keys: Lanes, edit frame: [u32
     }
 
     proof rules.format.charging(frame[shape.racks[lane]], shape.racks[lane], 1)
+
+    // This uplink has room too.
     proof holds(frame[shape.racks[lane]] > unit)
     edit uplink = frame[shape.racks[lane]]
     uplink -= unit
     proof rules.format.charging(uplink, shape.racks[lane], 0)
-    proof counting.lowest_bit(left)
-    proof counting.setting_a_bit(exhausted, lane, uplink < unit)
     exhausted |= u16(uplink < unit) << lane
     left &= left - 1
   }

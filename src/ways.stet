@@ -43,15 +43,6 @@ pub spec fn is_under(frame: [u32], ceiling: [u32]) -> Bool {
   frame.size == ceiling.size and every link, key in frame { key <= ceiling[link] }
 }
 
-pub proof fn stays_open(way: Way, format: Format, frame: [u32], ceiling: [u32]) {
-  require way.is_open(format, frame), is_under(frame, ceiling)
-  claim way.is_open(format, ceiling)
-
-  prove every link, key in frame { format.spare(key) <= format.spare(ceiling[link]) } by {
-    cases format.tag_bits
-  }
-}
-
 pub proof fn stays_blocked(
   rules: Rules,
   racks: Racks,
@@ -62,8 +53,6 @@ pub proof fn stays_blocked(
   require is_blocked(rules, racks, arriving, ceiling), is_under(frame, ceiling)
   claim every way: Way {
     not (way.is_open(rules.format, frame) and way.suits(rules, racks, arriving))
-  } by {
-    stays_open(way, rules.format, frame, ceiling)
   }
 }
 
@@ -71,11 +60,6 @@ pub proof fn arriving_is_no_help(rules: Rules, racks: Racks, arriving: u16, fram
   require is_blocked(rules, racks, 0, frame)
   claim every way: Way {
     not (way.is_open(rules.format, frame) and way.suits(rules, racks, arriving))
-  } by {
-    counting.count_grows(
-      k => way.reads(racks, rules.format.rack_count, arriving, k),
-      k => way.reads(racks, rules.format.rack_count, 0, k),
-    )
   }
 }
 
@@ -91,9 +75,7 @@ pub proof fn order_is_no_help(rules: Rules, racks: Racks, reordered: Racks, fram
   } by {
     (home, no_rack) = (way.destination, rules.format.rack_count)
     lanes_are_items(racks, rack => rack == home)
-    lanes_are_items(reordered, rack => rack == home)
     lanes_are_items(racks, rack => rack < no_rack and way.has(rack))
-    lanes_are_items(reordered, rack => rack < no_rack and way.has(rack))
     counting.counts_agree(
       k => way.reads(racks, no_rack, 0, k),
       k => racks[k] < no_rack and way.has(racks[k]),
@@ -102,6 +84,5 @@ pub proof fn order_is_no_help(rules: Rules, racks: Racks, reordered: Racks, fram
       k => way.reads(reordered, no_rack, 0, k),
       k => reordered[k] < no_rack and way.has(reordered[k]),
     )
-    prove way.suits(rules, racks, 0) == way.suits(rules, reordered, 0)
   }
 }

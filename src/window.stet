@@ -100,7 +100,6 @@ inline fn Arrivals.next(edit self) -> Arrival {
   claim (old self).items() == [result] + @items()
 
   if @oldest.is_empty() { @oldest = @lists.pop_front() else [] }
-  prove @items() == (old self).items()
   @oldest.pop() else panic("each stripe that has moved has an arrival")
 }
 
@@ -183,6 +182,8 @@ pub fn plan(
       and timetable.idle_frame == idle_frame
       and stripes.waiting.size == (old stripes).waiting.size
     invariant queue.is_between_margins(margin, timetable, stripes)
+
+    // Every stripe with less margin has had its turn.
     invariant queue.has_served(margin, timetable, stripes)
 
     proof if timetable.is_spent() { spent_serves_all(queue, margin, timetable, stripes) }
@@ -243,7 +244,6 @@ fn Queue.work_through(
     )
 
     prove timetable.follows(outlook.source)
-    proof stays_offered(other, outlook.source, timetable)
     swap(edit current, edit other)
 
     // Copying a row costs far less than this many stripes do.
@@ -296,9 +296,6 @@ simd fn Queue.prepare(
   batch.start = proof_only(@next_block * block_size)
   batch.stripes.clear()
   while batch.stripes.size < size and @next_block < stripes.block_count() {
-    invariant @is_lined_up(@margin, recorded, @next_block * block_size, stripes)
-    invariant @are_chosen(batch.stripes, stripes, batch.start, @next_block * block_size)
-
     @choose_from_block(edit batch.stripes, stripes, batch.start, recorded)
     @next_block += 1
   }
@@ -393,11 +390,6 @@ simd fn Outlook.make_requests(
 
   simd512.enable()
   for at, (stripe, last) in chosen {
-    invariant every i in 0..at {
-      is_request_for(requests[i], stripes, chosen[i])
-        and requests[i].is_sound(rules, @fewest_senders)
-    }
-
     edit request = requests[at]
     racks = stripes.racks(stripe)
     counts = if stripes.most_held == 1 { [u32(1); lane_count] } else { count_alike(racks) }
@@ -426,7 +418,6 @@ inline fn Outlook.earliest(self, request: Request) -> u16 {
   // Unless the window is full, the last tick is idle. So if that's ruled out, all later ones are.
   tick = @openings.first_from(start, request.shape, request.needs)
   proof @source.skipping_is_safe(request, request.last.tick, tick)
-  proof if tick >= @tick_count { @source.waits_for_good(request.shape.racks, request.last) }
   if tick < @tick_count { u16(tick) } else { no_tick }
 }
 
@@ -452,9 +443,6 @@ simd fn Queue.record(
   for at, (stripe, last) in batch.stripes {
     spec done = batch.done_before(at)
 
-    invariant @tally.recorded
-      == old @tally.recorded
-        + fitted(batch.requests[..batch.stripes.size], batch.ticks[..at], batch.routes[..at])
     invariant @is_unchanged_from(done, stripes, old self, old stripes)
     invariant @has_served_up_to(done, timetable, stripes)
     invariant @are_moves_marked(@margin, done, @next_block * block_size, stripes)

@@ -13,16 +13,11 @@ proof fn spans(level: Int) {
   require 1 <= level <= top_level
   claim span(level) == ticks_in(level) and span(level - 1) == ticks_in(level - 1)
   claim ticks_in(level) == fan_out * ticks_in(level - 1) and ticks_in(0) == 1
-
-  cases level
 }
 
 proof fn run_starts(tick: Size, level: Int) {
   require 1 <= level <= top_level, level <= tick.trailing_zeros() / 2
   claim tick / ticks_in(level) * ticks_in(level) == tick
-
-  unfold ticks_in(level)
-  cases level
 }
 
 // The ceiling is a frame, and no tick of the run has more left on any link.
@@ -74,12 +69,8 @@ proof fn parts_make_a_ceiling(
   claim every tick in 0..format.count(ticks) {
     if tick / ticks_in(level) == run { is_under(format.frame(ticks, tick), ceiling) }
   } by {
-    spans(level)
     part = tick / ticks_in(level - 1)
-    prove first <= part < end by {
-      unfold ticks_in(level - 1)
-      cases level
-    }
+    prove first <= part < end
 
     prove is_under(format.frame(ticks, tick), format.frame(parts, part))
   }
@@ -114,11 +105,6 @@ pub spec fn Ceilings.has_only_lost(self, before: Ceilings) -> Bool {
 
 pub spec fn Ceilings.has_none_over(self, tick: Int) -> Bool {
   every level in 1..top_level + 1 { not @is_current(level, tick / ticks_in(level)) }
-}
-
-pub proof fn Ceilings.allow_for_change(self, before: Ceilings, ticks: [u32]) {
-  require before.are_above(ticks), @has_only_lost(before)
-  claim @are_above(ticks)
 }
 
 pub proof fn Ceilings.allow_for_new_tick(self, before: [u32], after: [u32]) {

@@ -30,21 +30,9 @@ spec fn key_for(racks: [u16], stripe: Int, mask: u64) -> u64 {
   (hash & ~mask) | u64.wrap(stripe)
 }
 
-proof fn parts_of(a: u64, b: u64, mask: u64) {
-  require mask & (mask +% 1) == 0
-  claim low_part(a, mask) == a & mask
-  claim (a ^ b <= mask) == (a - low_part(a, mask) == b - low_part(b, mask))
-  claim if a <= b { a - low_part(a, mask) <= b - low_part(b, mask) }
-
-  unfold low_part(a, mask)
-  unfold low_part(b, mask)
-}
-
 pub proof fn hashes_ascend(cohorts: Cohorts) {
   claim every a: u64 {
     every b: u64 { a > b or cohorts.hash_part(a) <= cohorts.hash_part(b) }
-  } by {
-    parts_of(a, b, cohorts.stripe_mask)
   }
 }
 
@@ -53,22 +41,4 @@ pub spec fn Cohorts.are_neighbors(self, earlier: u64, later: u64) -> Bool {
   earlier < later
     and @hash_part(earlier) == @hash_part(later)
     and every key: u64 { not (@has(key) and earlier < key < later) }
-}
-
-proof fn keys_ascend(keys: SortedMap<u64, ()>, key: u64) {
-  require keys.is_valid()
-  claim is_ascending(sorted.entries_below(keys.entries(), key))
-  claim is_ascending(sorted.entries_above(keys.entries(), key))
-
-  unfold keys.is_valid()
-  unfold keys.entries()
-  unfold sorted.is_ascending(keys.entries())
-  unfold sorted.entries_below(keys.entries(), key)
-  unfold sorted.entries_above(keys.entries(), key)
-}
-
-spec fn is_ascending(entries: [sorted.Entry<u64, ()>]) -> Bool {
-  every j, entry in entries {
-    every i in 0..j { entries[i].key < entry.key }
-  }
 }

@@ -45,12 +45,6 @@ proof fn smaller_racks_are_more(
     k => shape.place[k] == 0 and (large(k) and not small(k)),
     k => shape.place[k] == 0 and (small(k) and not large(k)),
   )
-  (fewer, more) = (
-    shape.racks_where(k => large(k) and not small(k)),
-    shape.racks_where(k => small(k) and not large(k)),
-  )
-  prove level * fewer < level * more
-  prove fewer < more
 }
 
 spec fn Ranking.key_at(self, lane: Int) -> Int {
@@ -177,11 +171,6 @@ proof fn holder_is_open(
   counting.count_grows(j => shape.reads(j, home), j => shape.racks[j] == home)
   way_has_enough(rules, shape, frame, ranking, way)
   moving_home(rules, shape, ranking, home, 0)
-  prove is_enough or ranking.ranks[lane] + shape.readable[lane] >= rules.data_shards by {
-    if ranking.keys[lane] > 0 and not is_enough {
-      prove ranking.ahead(shape, home, 0) == ranking.ahead(shape, no_home, 0)
-    }
-  }
 
   fewer = rules.data_shards - min(u32(shape.readable[lane]), rules.data_shards)
   counting.count_grows_by(
@@ -215,7 +204,6 @@ proof fn outsider_is_open(
   home = way.destination
   prove shape.readable_in(home) == 0
   way_has_enough(rules, shape, frame, ranking, way)
-  moving_home(rules, shape, ranking, home, 0)
   ranks_give_order(rules, shape, ranking, home)
   counting.counts_agree(
     k => has_bit(firsts, k) and ranking.ranks[k] < rules.data_shards,
@@ -271,9 +259,6 @@ proof fn forced_way_is_open(rules: Rules, shape: Shape, frame: [u32], way: Way) 
     > shape.vital.count_ones() * rules.format.unit()
   claim every k in 0..lane_count {
     not has_bit(shape.vital, k) or frame[shape.racks[k]] >= rules.format.unit()
-  } by {
-    vital_racks_send(rules, shape, frame, way)
-    rules.format.charging(frame[shape.racks[k]], shape.racks[k], 0)
   }
 
   vital_racks_send(rules, shape, frame, way)
@@ -289,20 +274,12 @@ pub proof fn suits_and_works(rules: Rules, shape: Shape, arriving: u16, frame: [
     way.is_open(rules.format, frame),
     way.suits(rules, shape.racks, arriving)
   claim works(way, rules, shape, frame)
-
-  racks = shape.racks
-  counting.counts_agree(
-    k => way.reads(racks, rules.format.rack_count, arriving, k),
-    k => shape.can_read(k) and is_used(way, shape, k),
-  )
 }
 
 pub proof fn stuck_is_blocked(rules: Rules, shape: Shape, arriving: u16, frame: [u32]) {
   require shape.is_waiting_for(rules, arriving), has_no_way(rules, shape, frame)
   claim every way: Way {
     not (way.is_open(rules.format, frame) and way.suits(rules, shape.racks, arriving))
-  } by {
-    suits_and_works(rules, shape, arriving, frame, way)
   }
 }
 

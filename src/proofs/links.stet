@@ -48,14 +48,10 @@ proof fn counts_cover(senders: [Bool], chosen: [Rack], end: Int) {
   claim chosen.size <= count_senders(senders, end)
   claim every rack in chosen { count_senders_in(senders, Int(rack) % max_buckets, end) > 0 }
 
-  if end == 0 {
-    if chosen.size > 0 { prove chosen[0] < end }
-  } else if chosen.find_where(rack => rack == end - 1) is some(at) {
+  if end == 0 { return }
+  if chosen.find_where(rack => rack == end - 1) is some(at) {
     rest = chosen[..at] + chosen[at + 1..]
     counts_cover(senders, rest, end - 1)
-    prove every i, rack in chosen {
-      i == at or rest[if i < at { i } else { i - 1 }] == rack
-    }
   } else {
     counts_cover(senders, chosen, end - 1)
   }

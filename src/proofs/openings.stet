@@ -29,26 +29,6 @@ spec fn Facts.silent_fact(self, senders: Int, rack: Int) -> Int {
   @racks + lane_count + (senders - @first_silent) * @racks + rack
 }
 
-proof fn cells_are_apart(width: Int, row: Int, column: Int) {
-  require 0 <= column < width
-  claim every other: Size {
-    every at in 0..width {
-      (other * width + at == row * width + column) == (other == row and at == column)
-    }
-  }
-}
-
-proof fn silent_facts_are_apart(facts: Facts, senders: Int, rack: Int) {
-  require facts.first_silent <= senders < facts.data_shards, 0 <= rack < facts.racks
-  claim facts.racks + lane_count <= facts.silent_fact(senders, rack) < facts.count()
-  claim every number in facts.first_silent..facts.data_shards {
-    every other in 0..facts.racks {
-      (facts.silent_fact(number, other) == facts.silent_fact(senders, rack))
-        == (number == senders and other == rack)
-    }
-  }
-}
-
 spec fn can_send(rows: [Row], shape: Shape, width: Int, at: Int, lane: Int) -> Bool {
   0 <= lane < min(width, lane_count) and is_set(rows, shape.racks[lane], at)
 }
@@ -102,17 +82,6 @@ proof fn more_facts_meet_more(
 
   require facts.is_met(few, here, shape, needs)
   claim facts.is_met(many, there, shape, needs)
-
-  width = facts.width
-  counting.count_grows(
-    k => can_send(few, shape, width, here, k),
-    k => can_send(many, shape, width, there, k),
-  )
-  prove every k in 0..lane_count {
-    if facts.is_silent_home(few, here, shape, needs, k) {
-      facts.is_silent_home(many, there, shape, needs, k)
-    }
-  }
 }
 
 spec fn Openings.rows_for(self, tick: Int) -> [Row] {
@@ -192,10 +161,6 @@ proof fn sendable_is_added_up(facts: Facts, rows: [Row], shape: Shape, at: Int) 
   } by {
     three_more(k => can_send(rows, shape, width, at, k), first)
   }
-
-  prove facts.sendable(rows, shape, at)
-    <= counting.count_below(15, k => can_send(rows, shape, width, at, k))
-      + Int(is_set(rows, shape.racks[15], at))
 }
 
 proof fn kinds_are_apart(facts: Facts) {
@@ -250,13 +215,6 @@ proof fn idle_is_known(openings: Openings, format: Format, frame: [u32]) {
       and every rack in 0..format.rack_count { openings.knows_receiver(tick, format, frame, rack) }
   }
 
-  kinds_are_apart(openings.facts)
-  prove every rack in 0..format.rack_count {
-    (frame[rack] >= format.unit()) == (format.spare(frame[rack]) > 0)
-  } by {
-    format.charging(frame[rack], rack, 0)
-  }
-
   prove every rack in 0..format.rack_count {
     every n in 0..lane_count {
       key = frame[format.stride + rack]
@@ -292,13 +250,6 @@ pub proof fn way_splits(rules: Rules, shape: Shape, way: Way) {
   claim shape.readable_in(way.destination) < rules.rack_limit
   claim shape.racks_where(k => shape.is_among(k, senders)) <= senders.size
 
-  (home, racks, no_rack) = (way.destination, shape.racks, rules.format.rack_count)
-  counting.count_is_covered(
-    k => way.reads(racks, no_rack, 0, k),
-    k => shape.reads(k, home),
-    k => shape.can_read(k) and shape.is_among(k, senders),
-  )
-  counting.count_grows(k => shape.reads(k, home), k => racks[k] == home)
   shape.racks_are_listed(rules, senders)
 }
 

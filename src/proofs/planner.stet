@@ -74,8 +74,6 @@ proof fn best_first_is_fewest(
   claim not falls_short(candidates, home, lacking)
 
   if lacking > 0 {
-    choices.one_holds_some(racks, others)
-    prove candidates.size > 0 and others.size > 0
     if candidates[0].rack == home {
       best_first_is_fewest(candidates[1..], racks, home, lacking, others)
     } else {
@@ -89,17 +87,6 @@ proof fn best_first_is_fewest(
         choices.without(others, replaced),
       )
     }
-  }
-}
-
-proof fn too_little_help(shards: Shards, links: Links, sendable: Int) {
-  require shards.is_sound(), sendable + shards.rack_limit - 1 < shards.data_shards
-  require every choice: Choice {
-    not links.allow(choice) or held_by_any(shards.racks, choice.senders) <= sendable
-  }
-
-  claim every choice: Choice { not (links.allow(choice) and choice.suits(shards)) } by {
-    choices.arriving_is_no_help(shards, choice)
   }
 }
 
@@ -117,7 +104,6 @@ proof fn no_destination(planner: Planner, placement: Placement, links: Links, sh
       home = choice.destination
       lacking = shards.data_shards - held_by(shards.readable, home)
       best_first_is_fewest(planner.candidates, shards.readable, home, lacking, choice.senders)
-      prove planner.will_do(home, placement, links)
     }
   }
 }
@@ -168,7 +154,6 @@ proof fn choice_meets_sketch(
   lacking = shards.data_shards - held_by(racks, home)
   holders = choices.holders_among(racks, choice.senders)
   choices.only_holders_count(racks, holders, choice.senders)
-  prove held_by(racks, destination) <= held_by(racks, home)
 
   // If the home sends, then it swaps places with the destination.
   if home >= 0 and holders.has(Rack(home)) {

@@ -23,11 +23,6 @@ proof fn one_less_to_read(before: Shape, after: Shape, shard: Int, rules: Rules)
   } by {
     rack = before.racks[k]
     counting.count_loses(shard, j => before.reads(j, rack), j => after.reads(j, rack))
-    counting.count_loses(
-      shard,
-      j => j < k and before.reads(j, rack),
-      j => j < k and after.reads(j, rack),
-    )
   }
 }
 
@@ -60,8 +55,6 @@ proof fn places_are_counted(shape: Shape, racks: Lanes, counts: Lanes, rules: Ru
         and shape.place[k] == count_lanes(j => j < k and racks[j] == racks[k])
   } by {
     rack = racks[k]
-    counting.counts_agree(j => racks[j] == rack, j => shape.racks[j] == rack)
-    counting.count_grows(j => j < k and racks[j] == rack, j => racks[j] == rack)
     prove rack == no_rack or count_lanes(j => racks[j] == rack) < lane_count
   }
 
@@ -73,7 +66,6 @@ proof fn places_are_counted(shape: Shape, racks: Lanes, counts: Lanes, rules: Ru
     rack = racks[k]
     if rack != no_rack {
       counting.counts_agree(j => shape.reads(j, rack), j => shape.racks[j] == rack)
-      counting.counts_agree(j => j < k and shape.reads(j, rack), j => j < k and racks[j] == rack)
     }
   }
 }
@@ -93,15 +85,6 @@ pub proof fn Shape.places_count_up(self, rules: Rules) {
   } by {
     rack = @racks[k]
     counting.count_grows_by(k, j => j < k and @reads(j, rack), j => @reads(j, rack))
-  }
-
-  prove every k in 0..lane_count {
-    every j in 0..k {
-      if @can_read(k) and @reads(j, @racks[k]) { @place[j] < @place[k] }
-    }
-  } by {
-    rack = @racks[k]
-    counting.count_grows_by(j, i => i < j and @reads(i, rack), i => i < k and @reads(i, rack))
   }
 }
 
@@ -125,10 +108,7 @@ pub proof fn Shape.first_is_first(self, rules: Rules, lane: Int) {
 
 pub proof fn alike_are_held(lanes: Lanes, racks: Racks, counts: Lanes) {
   require every k in 0..lane_count { lanes[k] == racks[k] and counts[k] == alike(lanes, k) }
-  claim every k in 0..lane_count { counts[k] & 0xFF == held_in(racks, racks[k]) } by {
-    rack = racks[k]
-    counting.counts_agree(j => lanes[j] == rack, j => racks[j] == rack)
-  }
+  claim every k in 0..lane_count { counts[k] & 0xFF == held_in(racks, racks[k]) }
 }
 
 // The lanes that pass the test are all those of some racks.
@@ -162,10 +142,6 @@ pub proof fn Shape.shards_per_rack(
 
   end = rules.format.rack_count
   @shards_per_rack_below(rules, test, least, most, end)
-  counting.counts_agree(
-    k => @can_read(k) and test(k),
-    k => @can_read(k) and test(k) and @racks[k] < end,
-  )
   counting.counts_agree(
     k => @place[k] == 0 and test(k),
     k => @place[k] == 0 and test(k) and @racks[k] < end,
@@ -213,16 +189,10 @@ proof fn Shape.shards_per_rack_below(
       k => @place[k] == 0 and test(k) and @racks[k] < end,
       k => @place[k] == 0 and test(k) and @racks[k] < rack,
     )
-    prove @racks_below(test, end) == @racks_below(test, rack) + 1
-    prove @shards_below(test, end) == @shards_below(test, rack) + @readable[lane]
   } else {
     counting.counts_agree(
       k => @can_read(k) and test(k) and @racks[k] < rack,
       k => @can_read(k) and test(k) and @racks[k] < end,
-    )
-    counting.counts_agree(
-      k => @place[k] == 0 and test(k) and @racks[k] < end,
-      k => @place[k] == 0 and test(k) and @racks[k] < rack,
     )
   }
 }
@@ -244,11 +214,6 @@ pub proof fn Shape.racks_are_listed(self, rules: Rules, racks: [Int]) {
       is some(lane) {
     counting.count_loses(
       lane,
-      k => @place[k] == 0 and @is_among(k, racks),
-      k => @place[k] == 0 and @is_among(k, rest),
-    )
-  } else {
-    counting.count_grows(
       k => @place[k] == 0 and @is_among(k, racks),
       k => @place[k] == 0 and @is_among(k, rest),
     )

@@ -35,32 +35,12 @@ spec fn reached(buckets: [Bool], supply: Supply, end: Int) -> Int {
   reached(buckets, supply, end - 1) + Int(supply.is_open(end - 1) and buckets.get(end - 1) == true)
 }
 
-spec fn are_alike_but_for(rows: [Row], before: [Row], lane: Int) -> Bool {
-  rows.size == before.size and every bucket, row in rows {
-    every other in 0..chunk_size {
-      other == lane or is_in(row, other) == is_in(before[bucket], other)
-    }
-  }
-}
-
-proof fn one_more_below(before: [Bool], after: [Bool], bucket: Int, supply: Supply, end: Int) {
-  require before.size == after.size, 0 <= bucket < after.size
-  require every other, has in after { has == (before[other] or other == bucket) }
-  claim reached(after, supply, end)
-    == reached(before, supply, end)
-      + Int(bucket < end and supply.is_open(bucket) and not before[bucket])
-
-  if end > 0 { one_more_below(before, after, bucket, supply, end - 1) }
-}
-
 proof fn one_more_bucket(before: [Bool], after: [Bool], bucket: Int) {
   require before.size == after.size, 0 <= bucket < min(after.size, max_buckets)
   require every other, has in after { has == (before[other] or other == bucket) }
   claim every supply: Supply {
     reached(after, supply, max_buckets)
       == reached(before, supply, max_buckets) + Int(supply.is_open(bucket) and not before[bucket])
-  } by {
-    one_more_below(before, after, bucket, supply, max_buckets)
   }
 }
 
@@ -110,11 +90,7 @@ proof fn skips_to_next(
     has_bit(open, k) == (has_bit(supply.open_buckets[group], k) and k >= open.trailing_zeros())
   }
 
-  if open != 0 { lowest_bit(open) }
   (start, end) = (group * 64 + done, group * 64 + open.trailing_zeros())
-  prove every bucket in start..end { not supply.is_open(bucket) } by {
-    prove bucket / 64 == group and not has_bit(open, bucket % 64)
-  }
 
   prove every lane in 0..chunk_size {
     reached(buckets_of(chunk.buckets, lane), supply, end)
@@ -156,6 +132,4 @@ proof fn carries_add_up(counter: Counter, amount: Int, lane: Int) {
     carry_into(counter_bits, counter, amount, lane / 64) | counter[counter_bits][lane / 64],
     lane % 64,
   ) == (count_at(counter, lane) + amount >= 16)
-
-  cases amount
 }

@@ -1,7 +1,5 @@
 part of stripes
 
-import ../counting
-
 proof fn the_rest_are_present(racks: Racks, no_rack: u16, missing: u16) {
   require every k in 0..lane_count {
     racks[k] <= no_rack and has_bit(missing, k) == (racks[k] == no_rack)
@@ -10,7 +8,6 @@ proof fn the_rest_are_present(racks: Racks, no_rack: u16, missing: u16) {
   claim shards_in(racks, no_rack) == lane_count - missing.count_ones()
 
   counting.ones_count(missing, k => racks[k] == no_rack)
-  counting.counts_add(k => racks[k] == no_rack, k => racks[k] < no_rack, _ => true)
 }
 
 proof fn one_lane_changes(before: Racks, after: Racks, no_rack: u16, lane: Int) {
@@ -20,8 +17,6 @@ proof fn one_lane_changes(before: Racks, after: Racks, no_rack: u16, lane: Int) 
   claim every rack: u16 {
     held_in(after, rack)
       == held_in(before, rack) + Int(after[lane] == rack) - Int(before[lane] == rack)
-  } by {
-    count_differs_at(range_list(0, lane_count), lane, k => before[k] == rack, k => after[k] == rack)
   }
 
   count_differs_at(
@@ -66,9 +61,7 @@ proof fn one_shard_changes(
 proof fn losing_shards_fills_no_rack(before: Racks, after: Racks, no_rack: u16, most: Int) {
   require holds_at_most(before, no_rack, most)
   require every k in 0..lane_count { after[k] == no_rack or after[k] == before[k] }
-  claim every rack in after { rack == no_rack or held_in(after, rack) <= most } by {
-    counting.count_grows(k => after[k] == rack, k => before[k] == rack)
-  }
+  claim every rack in after { rack == no_rack or held_in(after, rack) <= most }
 }
 
 proof fn losing_fills_no_rack(before: Layout, after: Layout, no_rack: u16, most: Int) {

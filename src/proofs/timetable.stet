@@ -109,12 +109,6 @@ proof fn listing_nothing(format: Format, frame: [u32], racks: Racks) {
   claim open_or_listed(format, frame, racks, 0) == open_or_listed(format, frame, no_racks, 0)
 
   unfold open_or_listed(format, frame, racks, 0)
-  unfold open_or_listed(format, frame, no_racks, 0)
-  count_same(
-    range_list(0, format.rack_count),
-    rack => is_open_or_listed(format, frame, racks, 0, rack),
-    rack => is_open_or_listed(format, frame, no_racks, 0, rack),
-  )
 }
 
 proof fn one_less_listed(format: Format, frame: [u32], racks: Racks, left: u16) {
@@ -131,13 +125,7 @@ proof fn one_less_listed(format: Format, frame: [u32], racks: Racks, left: u16) 
   claim open_or_listed(format, frame, racks, rest) == open_or_listed(format, frame, racks, left) - 1
 
   counting.lowest_bit(left)
-  prove every rack in 0..format.rack_count {
-    is_listed(racks, rest, rack) == (is_listed(racks, left, rack) and rack != closed)
-  }
 
-  prove is_listed(racks, left, closed)
-  unfold open_or_listed(format, frame, racks, left)
-  unfold open_or_listed(format, frame, racks, rest)
   count_differs_at(
     range_list(0, format.rack_count),
     closed,
@@ -152,7 +140,6 @@ proof fn senders_are_open(format: Format, frame: [u32], way: Way) {
   claim way.senders.size + Int(format.spare(frame[way.destination]) > 0)
     <= open_or_listed(format, frame, no_racks, 0)
 
-  unfold open_or_listed(format, frame, no_racks, 0)
   racks = if format.spare(frame[way.destination]) > 0 {
     way.senders + [way.destination]
   } else {
@@ -184,13 +171,7 @@ proof fn reach_is_enough(
   claim every way: Way {
     if way.is_open(format, frame) { min(way.senders.size, lane_count - 1) <= reach }
   } by {
-    home = way.destination
     senders_are_open(format, frame, way)
-    format.charging(frame[home], home, 0)
-    prove format.spare(frame[format.stride + home])
-        <= format.spare(if frame[home] >= format.unit() { to_open } else { to_silent }) by {
-      cases format.tag_bits
-    }
   }
 }
 
@@ -199,7 +180,6 @@ proof fn idle_uplinks_are_counted(format: Format, frame: [u32]) {
   claim frame[..format.stride].count(key => key >= format.unit())
     >= open_or_listed(format, frame, no_racks, 0)
 
-  unfold open_or_listed(format, frame, no_racks, 0)
   counted_so_far(format, frame, format.rack_count)
 }
 
@@ -208,10 +188,7 @@ proof fn counted_so_far(format: Format, frame: [u32], end: Int) {
   claim frame[..end].count(key => key >= format.unit())
     == count_below(end, rack => is_open_or_listed(format, frame, no_racks, 0, rack))
 
-  if end > 0 {
-    counted_so_far(format, frame, end - 1)
-    format.charging(frame[end - 1], end - 1, 0)
-  }
+  if end > 0 { counted_so_far(format, frame, end - 1) }
 }
 
 // All that's known about a timetable stays true when a tick's links are charged.
@@ -268,35 +245,17 @@ proof fn charging_keeps_all(
         is_blocked(before.rules, any_racks, arriving, now)
       }
     }
-  } by {
-    ways.stays_blocked(before.rules, any_racks, arriving, was, now)
   }
 
-  format.frame_is_chunk(before.frames, tick)
   format.frame_is_chunk(frames, tick)
   format.other_frames_stay(before.frames, frames, tick)
-  prove format.count(frames) == format.count(before.frames) and was == before.frame_at(tick)
   before.ceilings.stay_above(before.frames, frames)
-  before.misses.stay_true(before.rules, before.frames, frames)
-  prove every link, key in now { format.spare(key) <= format.spare(was[link]) } by {
-    cases format.tag_bits
-  }
+  prove every link, key in now { format.spare(key) <= format.spare(was[link]) }
 
   prove every way: Way {
     if way.is_open(format, now) { way.is_open(format, was) }
-  } by {
-    ways.stays_open(way, format, now, was)
   }
 
-  prove knows_silent(
-    before.openings,
-    tick,
-    before.tick_at(tick).open_uplinks,
-    format,
-    was,
-    no_racks,
-    0,
-  )
   prove open_or_listed(format, now, racks, lanes) == open_or_listed(format, was, no_racks, 0) by {
     same_open(format, now, was, racks, lanes)
   }
@@ -309,14 +268,6 @@ proof fn same_open(format: Format, now: [u32], was: [u32], racks: Racks, lanes: 
   }
 
   claim open_or_listed(format, now, racks, lanes) == open_or_listed(format, was, no_racks, 0)
-
-  unfold open_or_listed(format, now, racks, lanes)
-  unfold open_or_listed(format, was, no_racks, 0)
-  count_same(
-    range_list(0, format.rack_count),
-    rack => is_open_or_listed(format, now, racks, lanes, rack),
-    rack => is_open_or_listed(format, was, no_racks, 0, rack),
-  )
 }
 
 proof fn idle_tick_is_added(format: Format, frames: [u32], idle: [u32], count: Int) {
@@ -324,9 +275,6 @@ proof fn idle_tick_is_added(format: Format, frames: [u32], idle: [u32], count: I
   claim format.count(frames) == count and format.count(frames + idle) == count + 1
   claim format.frame(frames + idle, count) == idle
   claim every at in 0..count { format.frame(frames + idle, at) == format.frame(frames, at) }
-
-  format.other_frames_stay(frames, frames + idle, count)
-  format.frame_is_chunk(frames + idle, count)
 }
 
 proof fn ruled_out_is_blocked(timetable: Timetable, request: Request, tick: Size) {
@@ -341,14 +289,6 @@ proof fn ruled_out_is_blocked(timetable: Timetable, request: Request, tick: Size
     not (way.is_open(timetable.rules.format, frame)
       and way.suits(timetable.rules, request.shape.racks, 0))
   } by {
-    prove knows_tick(
-      timetable.openings,
-      tick,
-      timetable.tick_at(tick).reach,
-      timetable.fewest_senders,
-      timetable.rules.format,
-      frame,
-    )
     prove knows_silent(
       timetable.openings,
       tick,
@@ -385,8 +325,6 @@ pub proof fn Timetable.skipping_is_safe(self, request: Request, start: Size, end
 pub proof fn Timetable.waits_for_good(self, racks: Racks, last: Arrival) {
   require @is_ready(), @has_had(last), @must_wait(racks, last, @ticks.size)
   claim @must_wait(racks, last, no_tick)
-
-  if not @is_full { prove @cannot_start(racks, 0, @ticks.size - 1) }
 }
 
 proof fn hopeless_is_blocked(rules: Rules, shape: Shape, frame: [u32], ceiling: [u32]) {
@@ -396,7 +334,6 @@ proof fn hopeless_is_blocked(rules: Rules, shape: Shape, frame: [u32], ceiling: 
   claim is_blocked(rules, shape.racks, 0, frame)
 
   vector_planner.stuck_is_blocked(rules, shape, 0, ceiling)
-  ways.stays_blocked(rules, shape.racks, 0, ceiling, frame)
 }
 
 // Whether no repair could have fewer senders, if no rack holds more than `most_held` of a stripe.
@@ -415,19 +352,6 @@ proof fn senders_hold_so_many(racks: Racks, no_rack: Int, most_held: Int, sender
   if senders.size == 0 { return }
   (first, rest) = (senders[0], senders[1..])
   senders_hold_so_many(racks, no_rack, most_held, rest)
-  if first < no_rack and any rack in racks { rack == first } {
-    counting.count_is_covered(
-      k => racks[k] < no_rack and senders.has(racks[k]),
-      k => racks[k] == first,
-      k => racks[k] < no_rack and rest.has(racks[k]),
-    )
-    prove held_in(racks, first) <= most_held
-  } else {
-    counting.count_grows(
-      k => racks[k] < no_rack and senders.has(racks[k]),
-      k => racks[k] < no_rack and rest.has(racks[k]),
-    )
-  }
 }
 
 pub proof fn fewest_is_enough(fewest_senders: Int, rules: Rules, most_held: Int, racks: Racks) {
@@ -438,12 +362,6 @@ pub proof fn fewest_is_enough(fewest_senders: Int, rules: Rules, most_held: Int,
   } by {
     (home, senders, no_rack) = (way.destination, way.senders, rules.format.rack_count)
     senders_hold_so_many(racks, no_rack, most_held, senders)
-    counting.count_is_covered(
-      k => way.reads(racks, no_rack, 0, k),
-      k => racks[k] == home,
-      k => racks[k] < no_rack and senders.has(racks[k]),
-    )
-    prove (fewest_senders - 1) * most_held < senders.size * most_held or fewest_senders == 0
   }
 }
 
@@ -456,10 +374,6 @@ pub proof fn Timetable.is_spent_for(self, most_held: Int, racks: Racks, last: Ar
 
   fewest_is_enough(@fewest_senders, @rules, most_held, racks)
   prove every tick in 0..@ticks.size { @cannot_start(racks, last.shards_in(tick), tick) } by {
-    prove @ticks[..@first_unspent][tick].reach < @fewest_senders
-    prove is_reach_of(@tick_at(tick).reach, @rules.format, @frame_at(tick))
     ways.arriving_is_no_help(@rules, racks, last.shards_in(tick), @frame_at(tick))
   }
-
-  @waits_for_good(racks, last)
 }

@@ -36,13 +36,6 @@ spec fn Triage.has_tried(self, margin: Int, end: Int) -> Bool {
   }
 }
 
-proof fn all_have_arrived(placement: Placement) {
-  require every slot: Int { not placement.has_arriving(slot) }
-  claim every stripe in 0..placement.stripe_count {
-    placement.shards(stripe).readable == placement.shards(stripe).racks
-  }
-}
-
 proof fn skipped_is_blocked(triage: Triage, margin: Int, supply: Supply, stripe: Int) {
   require triage.is_midway(),
     triage.has_tried(margin, stripe),
@@ -56,9 +49,6 @@ proof fn skipped_is_blocked(triage: Triage, margin: Int, supply: Supply, stripe:
     if choices.may_start(shards, supply) {
       earlier = triage.backlog.stripe_ahead(triage.placement, margin, stripe, supply)
       prove triage.links.block(triage.placement.shards(earlier))
-      prove choice.suits(shards.settled()) == choice.suits(triage.placement.shards(earlier))
-    } else {
-      prove not (choice.fits(supply) and choice.suits(shards.settled()))
     }
   }
 }

@@ -172,7 +172,6 @@ proof fn keys_are_distinct(rules: Rules, shape: Shape, frame: [u32], ranking: Ra
           and key / (1 << key_bits) == shape.readable[k]
           and rules.format.rack_of(key) == shape.racks[k])
   } by {
-    rules.format.charging(ranking.uplinks[k], shape.racks[k], 0)
     if ranking.uplinks[k] != 0 {
       rules.format.count_above(shape.readable[k], ranking.uplinks[k])
     }
@@ -197,7 +196,6 @@ proof fn ranks_are_counted(
   claim ranking.ahead(shape, no_home, 0) == count_lanes(k => counted[k] != 0)
 
   keys_are_distinct(rules, shape, frame, ranking)
-  counting.counts_agree(k => counted[k] != 0, k => ranking.is_ahead(shape, no_home, 0, k))
   prove every k in 0..lane_count {
     ranking.ranks[k] == ranking.ahead(shape, no_home, ranking.keys[k])
   } by {
@@ -226,10 +224,6 @@ proof fn racks_follow(
     j => shape.reads(j, rack),
     j => ranking.is_ahead(shape, home, own_key, j) or shape.reads(j, rack),
   )
-  counting.count_grows(
-    j => ranking.is_ahead(shape, home, own_key, j) or shape.reads(j, rack),
-    j => ranking.is_ahead(shape, home, key, j),
-  )
 }
 
 // Moving the destination's shards to the front only delays those that they were behind.
@@ -239,19 +233,6 @@ proof fn moving_home(rules: Rules, shape: Shape, ranking: Ranking, home: Int, ke
   spec is_behind = any k in 0..lane_count { shape.racks[k] == home and ranking.keys[k] > key }
   claim ranking.ahead(shape, home, key)
     == ranking.ahead(shape, no_home, key) + if is_behind { 0 } else { shape.readable_in(home) }
-
-  if is_behind {
-    counting.counts_agree(
-      j => ranking.is_ahead(shape, no_home, key, j),
-      j => ranking.is_ahead(shape, home, key, j),
-    )
-  } else {
-    counting.counts_add(
-      j => ranking.is_ahead(shape, no_home, key, j),
-      j => shape.reads(j, home),
-      j => ranking.is_ahead(shape, home, key, j),
-    )
-  }
 }
 
 proof fn ranks_give_order(rules: Rules, shape: Shape, ranking: Ranking, home: Int) {
@@ -312,7 +293,6 @@ proof fn outsiders_score(
 
   home = rules.format.rack_of(downlink)
   prove rules.format.is_key_of(downlink, home) and frame[rules.format.stride + home] == downlink
-  prove every k in 0..lane_count { shape.racks[k] != home }
   prove held_in(shape.racks, home) == 0 and shape.readable_in(home) == 0
   rules.format.charging(downlink, home, senders)
   rules.format.count_above(u32(most_senders - senders), downlink)
@@ -531,13 +511,6 @@ proof fn senders_have_helpers(
   }
 
   home = Int(route.destination)
-  prove every k in 0..lane_count {
-    every j in 0..lane_count {
-      if shape.racks[j] == shape.racks[k] {
-        ranking.sends(rules, shape, home, j) == ranking.sends(rules, shape, home, k)
-      }
-    }
-  }
 
   prove every k in 0..lane_count {
     if ranking.sends(rules, shape, home, k) {
@@ -718,7 +691,6 @@ proof fn one_more_vital(rules: Rules, shape: Shape, left: u16, keys: Lanes) {
 
   counting.lowest_bit(left)
   shape.places_count_up(rules)
-  prove not is_done(shape, left, shape.racks[lane])
   prove every rack: Int {
     is_done(shape, rest, rack) == (is_done(shape, left, rack) or rack == shape.racks[lane])
   }
@@ -769,7 +741,6 @@ proof fn vital_keys_are_largest(rules: Rules, shape: Shape, ranking: Ranking) {
     if shape.is_vital(k, rules) { is_done(shape, 0, shape.racks[k]) }
   } by {
     shape.first_is_first(rules, k)
-    prove has_bit(shape.vital, shape.first_lane(shape.racks[k]))
   }
 }
 
@@ -803,13 +774,6 @@ proof fn forced_ranks_give_order(rules: Rules, shape: Shape, ranking: Ranking, h
     )
     moving_home(rules, shape, ranking, home, key)
     racks_follow(rules, shape, ranking, home, k, floor)
-  }
-
-  prove every k in 0..lane_count {
-    if keys[k] <= floor { ranking.ranks[k] >= rules.data_shards }
-  } by {
-    key = keys[k]
-    counting.count_grows(j => shape.is_vital(j, rules), j => is_done_above(shape, 0, keys, key, j))
   }
 }
 
@@ -846,7 +810,6 @@ proof fn forced_senders_supply(
   prove rules.format.is_key_of(downlink, home)
     and frame[rules.format.stride + home] == downlink
     and not shape.is_barred(home)
-  prove every k in 0..lane_count { shape.racks[k] != home or has_bit(shape.with_room, k) }
   prove held_in(shape.racks, home) < rules.rack_limit
   counting.count_grows(j => shape.reads(j, home), j => shape.racks[j] == home)
   vital_keys_are_largest(rules, shape, ranking)
@@ -855,9 +818,6 @@ proof fn forced_senders_supply(
     shape.vital,
     k => shape.place[k] == 0 and ranking.sends(rules, shape, home, k),
   )
-  prove not has_bit(shape.vital, shape.first_missing)
-  prove count < lane_count
-  rules.format.charging(downlink, home, count)
 }
 
 proof fn forced_is_charged(

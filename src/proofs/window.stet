@@ -264,11 +264,6 @@ proof fn stripe_has_a_shape(
   }
 }
 
-proof fn stays_offered(batch: Batch, earlier: Timetable, later: Timetable) {
-  require batch.is_offered(earlier), later.follows(earlier)
-  claim batch.is_offered(later)
-}
-
 proof fn margin_is_served(queue: Queue, timetable: Timetable, stripes: Stripes) {
   spec end = queue.next_block * block_size
 
@@ -291,7 +286,5 @@ proof fn next_margin_is_lined_up(done: Queue, next: Queue, stripes: Stripes) {
 
   claim next.is_lined_up(done.margin + 1, 0, 0, stripes)
 
-  prove done.moved_here.size == 0 by {
-    if done.moved_here.size > 0 { prove done.moved_here[0] >= end }
-  }
+  prove done.moved_here.size == 0
 }
