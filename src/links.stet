@@ -43,11 +43,18 @@ pub type Links {
   senders_by_bucket: [Int; max_buckets] = [0; max_buckets],
   open_buckets: [u64; max_buckets / 64] = [0; max_buckets / 64],
 }
+  claim every rack, links in @racks {
+    links.up.carried == 0 and links.down.carried == 0 or any listed in @busy { listed == rack }
+  }
   claim @sender_count == count_senders(@senders, nowhere)
   claim every bucket, count in @senders_by_bucket {
     count == count_senders_in(@senders, bucket, nowhere)
       and sketch.is_in(@open_buckets, bucket) == (count > 0)
   }
+
+pub spec fn Links.are_idle(self) -> Bool {
+  every links in @racks { links.up.carried == 0 and links.down.carried == 0 }
+}
 
 pub spec fn Links.rack_count(self) -> Int { @racks.size }
 
@@ -70,7 +77,7 @@ pub spec fn Links.are_indexed(self) -> Bool {
 
 pub fn Links.new(capacities: [Capacity]) -> Links {
   require capacities.size <= nowhere
-  claim result.are_indexed() and result.rack_count() == capacities.size
+  claim result.are_idle() and result.are_indexed() and result.rack_count() == capacities.size
 
   proof no_senders([false; 1 << 16], nowhere)
   var links = Links {
@@ -197,6 +204,13 @@ pub fn Links.end_tick(edit self) {
   claim if (old self).are_indexed() { @are_indexed() }
   claim @rack_count() == (old self).rack_count()
 
+  // The next tick has all of every link's capacity.
+  claim @are_idle()
+  claim every rack, before in old @racks {
+    @racks[rack].up.capacity == before.up.capacity
+      and @racks[rack].down.capacity == before.down.capacity
+  }
+
   while @busy.pop() is some(rack) {
     @racks[rack].up.carried = 0
     @racks[rack].down.carried = 0
@@ -207,6 +221,7 @@ pub fn Links.end_tick(edit self) {
 // Capacities only change between ticks. A rack that's out of service keeps them for its return.
 pub fn Links.set_capacity(edit self, rack: Rack, capacity: Capacity) {
   require @busy.is_empty()
+  claim if (old self).are_idle() { @are_idle() }
   claim if (old self).are_indexed() { @are_indexed() }
   claim @rack_count() == (old self).rack_count()
 
@@ -218,6 +233,8 @@ pub fn Links.set_capacity(edit self, rack: Rack, capacity: Capacity) {
 pub fn Links.set_in_service(edit self, rack: Rack, is_in_service: Bool) {
   claim if (old self).are_indexed() { @are_indexed() }
   claim @rack_count() == (old self).rack_count()
+
+  claim if (old self).are_idle() { @are_idle() }
 
   @racks[rack].is_in_service = is_in_service
   @reindex(rack)

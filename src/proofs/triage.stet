@@ -10,7 +10,9 @@ spec fn Triage.nothing_is_arriving(self) -> Bool {
   every slot: Int { not @placement.has_arriving(slot) }
 }
 
-spec fn Triage.is_between_ticks(self) -> Bool { @lists_all() and @nothing_is_arriving() }
+spec fn Triage.is_between_ticks(self) -> Bool {
+  @lists_all() and @nothing_is_arriving() and @links.are_idle()
+}
 
 // Each shard that's arriving is one of these.
 spec fn are_among(placement: Placement, arrivals: [(Int, u8)]) -> Bool {
