@@ -71,23 +71,42 @@ Some scenarios are planned a tick at a time instead. That gives the same plan, b
 - so many events, or so few repairs in each tick, that windows keep looking at the same stripes in vain. The run changes over when that happens, typically after some tens of windows.
 
 ## What's proved, checked and tested
-**Proved, but only of planning a tick at a time**
+**Proved, both in windows and a tick at a time**
+- Among repairs that can start, those with the least margin go first, and no tick ends while one could still start. A repair *can start* if any destination and senders at all would do, whether or not the planner would choose them. So this covers every shortcut that skips a stripe or a tick.
+- The planner never asks a link for more than it has left in that tick. Each transfer is charged to the uplink and the downlink at its ends, and to no other link.
 - A repair never goes to a rack that already holds the limit of that stripe's shards, counting those that are still being rebuilt. Placing the shard leaves that rack within the limit, and overwrites no other shard.
-- Sending a repair's transfers charges each one to the uplink and the downlink at its ends, and to no other link.
 
-Most scenarios are planned in windows, and nothing is proved about those.
+**Proved of one way only**
+- In a window, a repair reads as many shards as the code has data shards, none of them is missing, and its senders are just the other racks that hold them.
+- A tick at a time, the lowest stripe goes first among those with the same margin, and each tick starts with idle links.
 
-**Checked on every repair**
-- No link is charged more than its capacity in a tick, and in a window, no repair goes to a rack that's at the limit. The program would stop with a panic first. That the planner never asks for too much, and that the charges are cleared only between ticks, is only tested. So is that a window charges the right links, and overwrites no shard.
+**Where the proofs stop**
+- They start from the placements and capacities that the program holds. That these are what the input and its events say is only tested.
+- They end at the repairs as they're planned. Printing those, counting them for the report, and picking the samples are outside them.
+- Those about windows cover one window. Where one ends and the next begins, the change to going a tick at a time, and when a run is over are only tested.
+- They're about runs that don't panic. That a run neither panics nor goes on for ever is only tested.
 
 **Checked in every run**
+
+The program stops with a panic if one of the first three fails.
+- A window's plan is printed from a journal. A 32-bit fingerprint of each repair is taken as it's planned, and again as its line is written. They're compared a page of the journal at a time, before those lines are printed, and the lines are counted.
+- With `--plan`, each of a window's sampled repairs is printed exactly as it's rebuilt, byte for byte.
+- A tick at a time, a repair's destination is in service.
 - The sampled repairs give back the lost bytes, from one partial sum for each rack.
 
 **Only tested**
-- Least margin goes first, no tick ends while a repair could start, each repair reads only shards that exist and uses the fewest transfers, and the report's numbers are right. A brute-force model replays the printed plans of over a thousand small clusters, planned both ways, and a script checks the links, limits, helpers and order within each tick of a million-stripe plan.
-- Windows print the same plan and report as going a tick at a time, on hundreds of generated clusters and six large ones.
-- The shortcuts that skip stripes change no repair, compared with trying every stripe.
+- Each repair uses the fewest transfers, ties are broken as NOTES.md says, no helper is a shard that's still being rebuilt, and every loss, stuck stripe and number in the report is right. So is which shards a repair reads a tick at a time, and in a window, that its destination is in service.
 - Reading the input, whether by lines or in pieces, the field arithmetic and the erasure code.
+
+These tests check the whole output, and so also what the proofs leave out:
+
+| | |
+|-|-|
+| src/audit.tests | A brute force tries every destination with every set of senders, and checks each rule in NOTES.md, ties included. It replays over a thousand clusters of up to 8 racks, as planned both ways and by test/model.stet. That's a plain model, which shares no code with the program. |
+| src/limits.tests | Both ways print what the model does: for every code of up to 17 shards, for up to 4,096 racks, and with events so dense that a run changes over. |
+| test/large_plans.stet | The built program prints what the model does, line for line, on twelve large clusters. All have events, and most have unequal links, including one of a million stripes. |
+| test/million.sh | A script checks the links, limits, helpers and order within each tick of another million-stripe plan. |
+| test/loads.sh | Large plans still have the same checksums. slow/loads.sh, which takes minutes, compares five of those plans with the model. |
 
 ## The code
 | In src/ | |
@@ -98,8 +117,10 @@ Most scenarios are planned in windows, and nothing is proved about those.
 | timetable, frames | The links of each tick in a window |
 | openings, ceilings, misses | Finding the next tick that a stripe may fit in |
 | vector_planner, shape | One repair's destination and helpers, in a window |
-| journal, printer, plan | Printing the plan |
+| journal, fingerprint, printer, plan | Printing the plan |
 | triage, planner | Planning a tick at a time: the loop, and one repair |
 | placement, links, tournament | Its state of the cluster |
 | backlog, sketch, cohorts | Its search for the next stripe that may be able to start |
 | samples, erasure, field | Rebuilding real bytes |
+| ways, choices | What it means that a repair can start, in a window and a tick at a time |
+| counting, proofs/ | Lemmas. Like the last row, they aren't built into the program. |
