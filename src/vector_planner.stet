@@ -77,6 +77,12 @@ inline fn choose(rules: Rules, shape: Shape, frame: [u32]) -> Choice {
   ranking = Ranking { uplinks, keys, ranks }
   proof counting.ones_count(masks.bitmask_x16(k => counted[k] != 0), k => counted[k] != 0)
   proof if is_valid { ranks_are_counted(rules, shape, frame, ranking, counted) }
+
+  // The lanes that are counted are those that can be read and sent.
+  proof if is_valid {
+    counting.counts_agree(k => counted[k] != 0, k => ranking.is_ahead(shape, no_home, 0, k))
+  }
+
   prove if is_valid { is_enough == (ranking.ahead(shape, no_home, 0) >= needed) }
 
   var score = u32(0)
