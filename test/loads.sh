@@ -27,6 +27,13 @@ check throttled '116370158 32498491'
 check groups '156740878 35510501'
 check packed '361513115 52745296'
 
+# A disk fails in each of the first 40 ticks. The thousands that follow would time out if they were
+# planned one at a time.
+"$examples/loads.sh" throttled > scenario
+for tick in $(seq 40); do echo "at $tick lose $((tick * 977)) $((tick % 14))"; done >> scenario
+timeout 60 "$PROGRAM" --plan scenario > plan
+expect_plan 'forty disks' '1151236790 131074820'
+
 # This takes more ticks than one window holds.
 "$examples/generate.sh" 600000 10 4 2 8 20 > scenario
 echo 'at 0 fail r0' >> scenario
