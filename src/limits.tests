@@ -153,3 +153,32 @@ test "dense events make a run change over by itself, with repairs still to come"
   :changes_over(tick) = expect_output(parse(input), Budget {}, expected) else panic("it stayed")
   expect expected.contains("tick {tick - 1} stripe") and expected.contains("tick {tick + 1} stripe")
 }
+
+// Changing over can't be undone, so it would slow down all of the quiet ticks that follow.
+test "a run stays in windows if only some hundreds of its ticks have events" {
+  set_time_limit(120s)
+  seed = u64(each(0..12))
+  var rng = random.new(seed)
+  cluster = Cluster {
+    data_shards: rng.between(2, 10),
+    parity_shards: rng.between(2, 4),
+    limit: rng.between(1, 3),
+    racks: 40,
+    used_racks: rng.between(14, 20),
+    stripes: 600,
+    capacity: 2,
+    events: 600,
+    event_ticks: rng.choice([1, 60, 512]) else 1,
+  }
+
+  // A row of racks that hold nothing yet may lose power too.
+  var input = cluster.input(seed)
+  outage = rng.below(cluster.event_ticks)
+  for rack in 0..each(0, 300) {
+    input.add("rack new{rack} up 0 down 0\nat {outage} fail new{rack}\n")
+  }
+
+  // This allows a small cluster as few looks for each stripe as a large one gets.
+  budget = Budget { looks_at_first: 0 }
+  expect expect_output(parse(input), budget, model.expected_output(input)) == :windows
+}
