@@ -68,7 +68,7 @@ That speed comes from planning a *window* of ticks at once: each stripe, in orde
 Some scenarios are planned a tick at a time instead. That gives the same plan, but takes from seconds to minutes for a million stripes, and up to about 90 MB. They are those with:
 - more than 16 shards in a stripe, or more than 4,095 racks
 - a very large capacity. The most that windows take is 1,048,575 for 255 racks, and 65,535 for 4,095.
-- so many events, or so few repairs in each tick, that windows keep looking at the same stripes in vain. The run changes over when that happens, typically after some tens of windows.
+- so many events, or so few repairs in each tick, that windows keep looking at the same stripes in vain. The run changes over for good when that happens, typically after some tens of windows. But events don't cause that once no more than 512 ticks with events are left. Each of those can cost a look at every waiting stripe, which is about 25 ms for a million.
 
 ## What's proved, checked and tested
 **Proved, both in windows and a tick at a time**

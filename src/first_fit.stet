@@ -7,7 +7,7 @@ import ./openings { max_ticks }
 import ./placement { Rack }
 import ./printer { Planned }
 import ./samples { Sampler }
-import ./scenario { Change, Scenario }
+import ./scenario { Change, Event, Scenario }
 import ./shape { Rules }
 import ./stripes { Stripes, block_size }
 import ./timetable { Length }
@@ -23,6 +23,9 @@ pub data Budget {
   looks_at_first: Int = 1 << 20,
   looks_per_stripe: Int = 32,
   looks_per_repair: Int = 128,
+  // Changing over is for good, and costs as much as hundreds of windows even at best. So once only
+  // this many ticks with events are left, each of them renews the allowance.
+  few_event_ticks: Size = 512,
 }
 
 // What's left of a scenario, to be played a tick at a time.
@@ -49,8 +52,9 @@ pub fn run<E>(
   rules = rules_for(scenario) else return Rest { scenario, midway: none }
   Scenario { rack_names, capacities, layout, events } = take scenario
   (given, lost) = Stripes.of(layout, capacities.size)
+  allowance = budget.looks_at_first + budget.looks_per_stripe * given.layout.stripe_count
   var state = Run {
-    looks_left: budget.looks_at_first + budget.looks_per_stripe * given.layout.stripe_count,
+    looks_left: allowance,
     stripes: given,
     is_in_service: List.filled(capacities.size, true),
     capacities,
@@ -60,6 +64,7 @@ pub fn run<E>(
   for stripe in lost { observe(:loss(tick: 0, stripe)) }
 
   longest = (budget.keys / rules.format.frame_size()).clamp(1, max_ticks)
+  renews_from = last_event_ticks(events, budget.few_event_ticks).first() else Int.max_value()
   var upcoming = events[..]
   loop {
     if state.looks_left < 0 {
@@ -74,6 +79,7 @@ pub fn run<E>(
 
     while upcoming.first() is some(event) and event.tick == state.tick {
       for stripe in state.apply(event.change) { observe(:loss(tick: state.tick, stripe)) }
+      if event.tick >= renews_from { state.looks_left = max(state.looks_left, allowance) }
       upcoming = upcoming[1..]
     }
 
@@ -89,6 +95,12 @@ pub fn run<E>(
 
   state.report_stuck(observe)
   none
+}
+
+fn last_event_ticks(events: [Event], count: Size) -> List<Int> {
+  var ticks = events.map(event => event.tick)
+  ticks.dedup()
+  copy ticks.last_items(count)
 }
 
 fn rules_for(scenario: Scenario) -> Rules? {

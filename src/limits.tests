@@ -124,6 +124,7 @@ test "dense events, with a change over at one tick after another" {
         looks_at_first: rng.below(10_000),
         looks_per_stripe: 0,
         looks_per_repair: 0,
+        few_event_ticks: 0,
       }
 
       if expect_output(scenario, budget, expected) is :changes_over(tick) { changed_at.add(tick) }
@@ -135,7 +136,7 @@ test "dense events, with a change over at one tick after another" {
 
 test "dense events make a run change over by itself, with repairs still to come" {
   set_time_limit(120s)
-  (racks, stripes) = each((4095, 300), (20, 6000))
+  (racks, stripes, events, event_ticks) = each((4095, 300, 1500, 800), (20, 6000, 2400, 1200))
   cluster = Cluster {
     data_shards: 4,
     parity_shards: 4,
@@ -144,8 +145,8 @@ test "dense events make a run change over by itself, with repairs still to come"
     used_racks: 12,
     stripes,
     capacity: 2,
-    events: 1500,
-    event_ticks: 800,
+    events,
+    event_ticks,
   }
 
   input = cluster.input(1)

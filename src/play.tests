@@ -86,7 +86,13 @@ const budgets = [
   Budget {},
   Budget { keys: 700 },
   Budget { enough_ticks: 3 },
-  Budget { keys: 200, looks_at_first: 0, looks_per_stripe: 1, looks_per_repair: 0 },
+  Budget {
+    keys: 200,
+    looks_at_first: 0,
+    looks_per_stripe: 1,
+    looks_per_repair: 0,
+    few_event_ticks: 0,
+  },
 ]
 
 fn compare(scenario: Scenario) {
