@@ -169,21 +169,22 @@ pub spec fn Links.block(self, shards: Shards) -> Bool {
   every choice: Choice { not (@allow(choice) and choice.suits(shards)) }
 }
 
-// Sends one shard's worth of bytes from each of the senders to the destination.
-pub fn Links.send(edit self, senders: [Rack], destination: Rack) {
-  require @racks[destination].is_in_service
-  proved require @can_carry(senders, destination)
-
-  // Every transfer is charged to the links at both of its ends, and to no others.
-  claim @racks.size == (old @racks).size
-  claim every rack, before in old @racks {
+// Every transfer has been charged to the links at both of its ends, and to no others.
+pub spec fn Links.have_charged(self, earlier: Links, senders: [Rack], destination: Rack) -> Bool {
+  @racks.size == earlier.racks.size and every rack, before in earlier.racks {
     @racks[rack].up.carried == before.up.carried + senders.count(sender => sender == rack)
       and @racks[rack].down.carried
         == before.down.carried + if rack == destination { senders.size } else { 0 }
       and @racks[rack].up.capacity == before.up.capacity
       and @racks[rack].down.capacity == before.down.capacity
   }
+}
 
+// Sends one shard's worth of bytes from each of the senders to the destination.
+pub fn Links.send(edit self, senders: [Rack], destination: Rack) {
+  require @racks[destination].is_in_service
+  proved require @can_carry(senders, destination)
+  claim @have_charged(old self, senders, destination)
   claim if (old self).are_indexed() { @are_indexed() }
   claim every choice: Choice {
     if @allow(choice) { (old self).allow(choice) }

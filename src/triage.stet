@@ -201,6 +201,10 @@ fn Triage.start(edit self, repair: Repair) {
   proved require @backlog.has_at(repair.margin, repair.stripe) and @is_midway()
   proved require @has_served(repair.margin) and @has_tried(repair.margin, repair.stripe)
 
+  // The repair takes up its links, and its room in the destination.
+  claim @links.have_charged(old @links, repair.senders, repair.destination)
+  claim @placement.racks(repair.stripe)[repair.shard] == repair.destination
+
   claim @is_midway() and @has_served(repair.margin) and @has_tried(repair.margin, repair.stripe + 1)
   claim @backlog.differs_only_at(repair.stripe, old @backlog)
     and @placement.code == old @placement.code
