@@ -164,7 +164,6 @@ fn Triage.enqueue(edit self, stripe: Int) {
 fn Triage.start_repairs<E>(edit self, observe: fn(Step) fails E) {
   proved require @is_between_ticks()
 
-  // No tick ends while a repair could still start in it.
   claim if succeeds {
     @has_served(@placement.code.parity_shards()) and @is_midway()
   }
@@ -218,6 +217,9 @@ fn Triage.start(edit self, repair: Repair) {
 
 fn Triage.finish_repairs(edit self) {
   proved require @is_midway()
+
+  // No tick ends while a repair could still start in it.
+  proved require @has_served(@placement.code.parity_shards())
 
   claim @is_between_ticks()
 
