@@ -138,7 +138,7 @@ pub spec fn are_rules_for(rules: Rules, stripes: Stripes) -> Bool {
   code = stripes.layout.code
   rules.data_shards == code.data_shards
     and rules.width == code.width
-    and rules.rack_limit <= stripes.layout.rack_limit
+    and rules.rack_limit == min(stripes.layout.rack_limit, lane_count)
     and rules.format.rack_count == stripes.no_rack
 }
 
