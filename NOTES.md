@@ -1,13 +1,16 @@
 # Notes
 
 ## Open questions
-SPEC.md is a brief, so these were decided here. Each would change the plans if the owner meant otherwise.
+SPEC.md is a brief, so these were decided here. Each would change the program if the owner meant otherwise.
 
 - **What is a link?** Each rack has one uplink and one downlink, and the network between them and inside a rack is never the bottleneck. Machines and disks aren't modeled, and a rack never runs out of space.
-- **How long does a repair take?** One tick. Capacities count whole shards per tick, so a tick should be long enough for a downlink to take in all of one repair's partial sums.
+- **How long does a repair take?** One tick. Capacities count whole shards per tick, so a tick should be long enough for a downlink to take in all of one repair's partial sums. If none can, the stripe is reported as stuck, and not repaired over several ticks.
 - **May a repair with more margin use links that a more urgent one can't?** Yes. Only repairs that can start are ranked, and no capacity is held back for one that can't.
-- **What if a given placement already breaks the rack limit?** It's accepted, since an emergency is no time to refuse it. Its shards aren't moved, and that rack gets no more of that stripe.
+- **What if a given placement already breaks the rack limit?** It's accepted, since an emergency is no time to refuse it. Its shards aren't moved, and that rack gets no more of that stripe. Nothing in the output mentions it.
 - **Is it better to save traffic or to spread a stripe out?** Traffic wins, up to the rack limit. So a limit above the number of parity shards lets repairs gather a fatal share of a stripe in one rack.
+- **May a million stripes take minutes?** Yes, on the kinds of cluster that README.md lists. A sharper test of which stripes can start would take more memory for each stripe, and SPEC.md asks for little.
+- **Should input have to show that it's complete?** No. It has no end mark, so a file that was cut short is planned as far as it goes, if its last line is still valid.
+- **Should `--data` be refused if it's all zeros?** No, though any rebuild matches on such a file.
 
 ## Rules that must always hold
 1. Among repairs that can start, those with the least margin go first.

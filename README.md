@@ -27,7 +27,7 @@ A stripe's *margin* is how many more shards it can lose, so at 0 the next loss d
 | `--samples N` | Carry out N of the repairs, chosen at random, with a Reed-Solomon code over GF(256). The default is 100. |
 | `--data FILE` | Use this file as the sample stripe's data, in place of random bytes. |
 
-It exits with 0 if every stripe ends up whole, 1 if any is lost or stuck, 2 for bad input, 3 if its output couldn't be written, and 4 if a sample came out wrong.
+It exits with 0 if every stripe ends up whole, 1 if any is lost or stuck, 2 for bad input, 3 if its output couldn't be written, and 4 if a sample came out wrong. A closed pipe, as with `| head`, ends it with 141, and a panic with 101.
 
 ## Input
 The files are read in order as one scenario, or standard input if there are none. `#` starts a comment. The code and the limit come before the stripes, and a rack or a stripe before any line that names it. Stripes, shards and ticks count from 0.
@@ -65,10 +65,20 @@ One core takes two to three times as long. `examples/generate.sh` makes other cl
 
 That speed comes from planning a *window* of ticks at once: each stripe, in order of urgency, gets the first tick that it fits in. A stripe then takes a byte for each shard (two beyond 255 racks), one more for its count, and 4 between its repairs. With `--plan`, each repair takes about 8 bytes until its window is printed.
 
-Some scenarios are planned a tick at a time instead. That gives the same plan, but takes from seconds to minutes for a million stripes, and up to about 90 MB. They are those with:
+Some scenarios are planned a tick at a time instead. That gives the same plan, but a million stripes take at least 5 s, and 50 to 90 MB for codes up to 20 shards wide. They are those with:
 - more than 16 shards in a stripe, or more than 4,095 racks
-- a very large capacity. The most that windows take is 1,048,575 for 255 racks, and 65,535 for 4,095.
+- a very large capacity, on any one rack or in any event. The most that windows take is 1,048,575 for 255 racks, and 65,535 for 4,095.
 - so many events, or so few repairs in each tick, that windows keep looking at the same stripes in vain. The run changes over for good when that happens, typically after some tens of windows. But events don't cause that once no more than 512 ticks with events are left. Each of those can cost a look at every waiting stripe, which is about 25 ms for a million.
+
+**Some clusters take minutes.** Both ways can keep trying stripes that turn out not to fit, and the time then grows with the square of the number of stripes. With a million:
+
+| Scenario | Planned | Time |
+|-|-|-|
+| 17+3 with a limit of 2, on `mixed`'s racks | a tick at a time | 5 minutes |
+| `throttled`, with one capacity of 4,294,967,295 | a tick at a time | 6 minutes |
+| `throttled`, with a disk lost in each of 1,000 ticks | changes over | over 5 minutes |
+| 10+4 with a limit of 4, on 14 racks whose links carry 10 | in windows | 1 minute |
+| 10+4 with a limit of 4, on 9 racks whose links carry from 1 to 1,000 | changes over | over 5 minutes |
 
 ## What's proved, checked and tested
 **Proved, both in windows and a tick at a time**
@@ -83,7 +93,7 @@ Some scenarios are planned a tick at a time instead. That gives the same plan, b
 **Where the proofs stop**
 - They start from the placements and capacities that the program holds. That these are what the input and its events say is only tested.
 - They end at the repairs as they're planned. Printing those, counting them for the report, and picking the samples are outside them.
-- Those about windows cover one window. Where one ends and the next begins, the change to going a tick at a time, and when a run is over are only tested.
+- Those about windows cover one window. Where one ends and the next begins, the change to going a tick at a time, the numbering of the ticks, and when a run is over are only tested.
 - They're about runs that don't panic. That a run neither panics nor goes on for ever is only tested.
 
 **Checked in every run**
@@ -92,7 +102,7 @@ The program stops with a panic if one of the first three fails.
 - A window's plan is printed from a journal. A 32-bit fingerprint of each repair is taken as it's planned, and again as its line is written. They're compared a page of the journal at a time, before those lines are printed, and the lines are counted.
 - With `--plan`, each of a window's sampled repairs is printed exactly as it's rebuilt, byte for byte.
 - A tick at a time, a repair's destination is in service.
-- The sampled repairs give back the lost bytes, from one partial sum for each rack.
+- The sampled repairs give back the lost bytes, from one partial sum for each rack. They're tried on a whole stripe, so this doesn't show that their helpers still existed.
 
 **Only tested**
 - Each repair uses the fewest transfers, ties are broken as NOTES.md says, no helper is a shard that's still being rebuilt, and every loss, stuck stripe and number in the report is right. So is which shards a repair reads a tick at a time, and in a window, that its destination is in service.
@@ -103,7 +113,7 @@ These tests check the whole output, and so also what the proofs leave out:
 | | |
 |-|-|
 | src/audit.tests | A brute force tries every destination with every set of senders, and checks each rule in NOTES.md, ties included. It replays over a thousand clusters of up to 8 racks, as planned both ways and by test/model.stet. That's a plain model, which shares no code with the program. |
-| src/limits.tests | Both ways print what the model does: for every code of up to 17 shards, for up to 4,096 racks, and with events so dense that a run changes over. |
+| src/limits.tests | Both ways print what the model does: for every code of up to 17 shards, for up to 4,096 racks, and with events so dense that a run changes over. Some hundreds of ticks with events don't make it do so. |
 | test/large_plans.stet | The built program prints what the model does, line for line, on twelve large clusters. All have events, and most have unequal links, including one of a million stripes. |
 | test/million.sh | A script checks the links, limits, helpers and order within each tick of another million-stripe plan. |
 | test/loads.sh | Large plans still have the same checksums. slow/loads.sh, which takes minutes, compares five of those plans with the model. |
