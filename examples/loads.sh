@@ -9,7 +9,8 @@ case ${1-} in
   throttled) set -- "${2-}" 10 4 2 60 '20 50 200' 6 0 1 '' ;;
   groups) set -- "${2-}" 8 3 1 24 50 0 4096 1 'at 1000 fail r1' ;;
   packed) set -- "${2-}" 6 3 3 12 20 0 0 3 '' ;;
-  *) echo "usage: $0 wide|mixed|throttled|groups|packed [STRIPES]" >&2; exit 2 ;;
+  long) set -- "${2-}" 17 3 2 60 '20 50 200' 0 0 1 '' ;;
+  *) echo "usage: $0 wide|mixed|throttled|groups|packed|long [STRIPES]" >&2; exit 2 ;;
 esac
 
 awk -v stripes="${1:-1000000}" -v data="$2" -v parity="$3" -v limit="$4" -v racks="$5" \
