@@ -87,10 +87,57 @@ test "skipping stripes changes no repair" {
 
   scenario = random_scenario(u64(each(0..4)), Code { data_shards, width }, rack_count, stripe_count)
   var repairs = List<(Int, Repair)>()
-  triage.run(scenario, step => {
+  _ = triage.run(scenario, step => {
     if step is :repair(tick, repair) { repairs.push((tick, repair)) }
   })
 
   expect repairs.size > 10
   expect repairs == plain_repairs(scenario)
+}
+
+// Racks come in three ages, and one has just failed. Their uplinks are narrow, so that a few
+// thousand stripes take as many ticks as a million usually do.
+fn ordinary_scenario(seed: u64, stripe_count: Size) -> Scenario {
+  var rng = random.new(seed)
+  (data_shards, parity_shards, limit) = (rng.between(6, 28), rng.between(2, 4), rng.between(1, 3))
+  code = Code { data_shards, width: data_shards + parity_shards }
+  (rack_count, slowest) = (rng.between(40, 70), rng.between(1, 3))
+  capacities = List.filled_by(rack_count, rack => {
+    up = slowest * [1, 3, 10][rack % 3]
+    Capacity { up: u32(up), down: u32(up + data_shards) }
+  })
+
+  var events = List<Event>()
+  events.push(Event { tick: 0, change: :rack_fails(0) })
+  if rng.below(2) == 0 {
+    unlimited = Capacity { up: u32.max_value(), down: u32.max_value() }
+    events.push(Event { tick: 0, change: :capacity_changes(Rack(rack_count - 1), unlimited) })
+  }
+
+  for tick in 0..rng.below(2) * stripe_count / 10 {
+    events.push(Event { tick, change: :shard_fails(stripe: tick * 10, shard: 1) })
+  }
+
+  var layout = Layout(code, limit)
+  layout.make_room_for_racks(rack_count)
+  for _ in 0..stripe_count {
+    var racks: List<u16> = [0]
+    while racks.size < code.width {
+      rack = u16(rng.below(rack_count))
+      if racks.count(holder => holder == rack) < limit { racks.push(rack) }
+    }
+
+    layout.add_stripes(racks)
+  }
+
+  Scenario { rack_names: [], capacities, layout, events }
+}
+
+// Looks stand in for time, which can't be repeated. If stripes were looked at in a share of the
+// ticks that they wait, then twice as many would take four times as long.
+test "a stripe takes only a few looks, though it waits for hundreds of ticks" {
+  set_time_limit(120s)
+  stripe_count = 8000
+  looks = triage.run(ordinary_scenario(u64(each(0..24)), stripe_count), _ => {})
+  expect looks <= 30 * stripe_count
 }

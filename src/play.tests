@@ -63,7 +63,7 @@ fn random_scenario(seed: u64, most_stripes: Int) -> Scenario {
 fn tick_by_tick(scenario: Scenario) -> (List<u8>, Text) {
   var report = Report(scenario.layout.stripe_count, scenario.layout.code.parity_shards())
   var printed = "", sampler = Sampler(5)
-  triage.run(scenario, step => {
+  _ = triage.run(scenario, step => {
     report.add(step)
     if step is :repair(_, repair) { sampler.offer(repair) }
     plan.add_line(edit printed, step, scenario.rack_names)

@@ -33,6 +33,7 @@ type Triage {
   planner: Planner,
   backlog: Backlog,
   tick: Int = 0,
+  looks: Int = 0,
   // The stripe and shard of each repair that has started in this tick.
   arrivals: List<(Int, u8)> = [],
 }
@@ -48,7 +49,8 @@ spec fn Triage.has_served(self, margin: Int) -> Bool {
 }
 
 // Runs until no event is left and no repair can start, and passes each step to `observe`.
-pub fn run<E>(take scenario: Scenario, midway: Midway? = none, observe: fn(Step) fails E) {
+// Returns how many times it looked at a stripe's racks to see whether a repair could start.
+pub fn run<E>(take scenario: Scenario, midway: Midway? = none, observe: fn(Step) fails E) -> Int {
   Scenario { capacities, layout, events, .. } = take scenario
   placement = layout.into_placement()
   var triage = Triage {
@@ -92,6 +94,7 @@ pub fn run<E>(take scenario: Scenario, midway: Midway? = none, observe: fn(Step)
   }
 
   triage.report_stuck(observe)
+  triage.looks
 }
 
 fn Triage.apply<E>(edit self, change: Change, observe: fn(Step) fails E) {
@@ -183,6 +186,7 @@ fn Triage.start_repairs<E>(edit self, observe: fn(Step) fails E) {
       next = pass.next_candidate(@backlog, supply)
       proof skipped_are_blocked(self, margin, supply, tried, next else @placement.stripe_count)
       stripe = next else break
+      @looks += 1
       repair = @planner.plan(@placement, @links, stripe) else continue
       @start(repair)
       supply = @links.supply()

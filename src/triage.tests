@@ -7,7 +7,7 @@ fn plan_for(text: Str) -> List<Text> {
   for line in text.split(';') { parser.add_line(line) }
   scenario = parser.finish()
   names = copy scenario.rack_names
-  run(scenario, step => plan.add_line(edit printed, step, names))
+  _ = run(scenario, step => plan.add_line(edit printed, step, names))
   printed.lines().map(line => "{line}")
 }
 
