@@ -38,10 +38,11 @@ pub type Row = [u64; row_words]
 
 const empty_row: Row = [0; row_words]
 
-// A need is kept as a counter that starts that far below 16, so it's met when the top bit is set.
-// A need that's too large for that is understated.
-const counter_bits = 4
-pub const largest_need = (1 << counter_bits) - 1
+// A need is kept as a counter that starts that far below `met`, so it's met when the top bit is
+// set. A need that's too large for that is understated.
+const counter_bits = 6
+const met = 1 << counter_bits
+pub const largest_need = met - 1
 type Counter = [Row; counter_bits + 1]
 
 // The sketches of `chunk_size` stripes, each of which is a lane.
@@ -98,12 +99,12 @@ pub fn Chunk.clear(edit self, lane: Size, racks: [u16]) {
 fn set_need(edit counter: Counter, lane: Size, need: Int) {
   proved require lane < chunk_size
 
-  claim if need >= 0 { count_at(counter, lane) == 16 - min(need, largest_need) }
+  claim if need >= 0 { count_at(counter, lane) == met - min(need, largest_need) }
   claim every other in 0..chunk_size {
     other == lane or count_at(counter, other) == count_at(old counter, other)
   }
 
-  start = largest_need + 1 - min(need, largest_need)
+  start = met - min(need, largest_need)
   for bit in 0..=counter_bits { set_lane(edit counter[bit], lane, (start >> bit) & 1 == 1) }
 }
 
@@ -173,7 +174,7 @@ pub inline fn is_empty(row: Row) -> Bool {
 inline fn met_by_constant(counter: Counter, amount: Int) -> Row {
   claim every lane in 0..chunk_size {
     if 0 <= amount <= largest_need {
-      is_in(result, lane) == (count_at(counter, lane) + amount >= 16)
+      is_in(result, lane) == (count_at(counter, lane) + amount >= met)
     }
   } by {
     carries_add_up(counter, amount, lane)
@@ -199,8 +200,8 @@ inline fn met_by_constant(counter: Counter, amount: Int) -> Row {
 // Adds 1 in the given lanes. A top bit stays set.
 inline fn increment(edit counter: Counter, lanes: Row) {
   claim every lane in 0..chunk_size {
-    min(count_at(counter, lane), 16)
-      == min(count_at(old counter, lane) + Int(is_in(lanes, lane)), 16)
+    min(count_at(counter, lane), met)
+      == min(count_at(old counter, lane) + Int(is_in(lanes, lane)), met)
   }
 
   var carry = lanes

@@ -6,13 +6,13 @@ fn plain_may_start(sketch: Sketch, supply: Supply) -> Bool {
   buckets = Set.of(sketch.racks.map(rack => Int(rack) % 256))
   shared = sketch.racks.size - buckets.size
   open = buckets.count(bucket => (supply.open_buckets[bucket / 64] >> (bucket % 64)) & 1 == 1)
-  min(sketch.senders, 15) <= supply.most_senders and min(sketch.senders - shared, 15) <= open
+  min(sketch.senders, 63) <= supply.most_senders and min(sketch.senders - shared, 63) <= open
 }
 
 test "a chunk gives the answers of one sketch at a time" (most_senders: u8, seed: u64) {
   var rng = random.new(seed), chunk = Chunk(rack_count)
   stripes = List.filled_by(chunk_size, _ => {
-    (rng.below(20), List.filled_by(rng.below(40), _ => Rack(rng.below(rack_count))))
+    (rng.below(80), List.filled_by(rng.below(200), _ => Rack(rng.below(rack_count))))
   })
 
   for lane, (senders, racks) in stripes {

@@ -13,8 +13,8 @@ pub spec fn Chunk.lane(self, lane: Int) -> Lane {
 
 pub spec fn Lane.admits(self, supply: Supply) -> Bool {
   supply.most_senders >= 0
-    and @sender_count + min(supply.most_senders, largest_need) >= 16
-    and @bucket_count + reached(@buckets, supply, max_buckets) >= 16
+    and @sender_count + min(supply.most_senders, largest_need) >= met
+    and @bucket_count + reached(@buckets, supply, max_buckets) >= met
 }
 
 spec fn buckets_of(rows: [Row], lane: Int) -> List<Bool> { rows.map(row => is_in(row, lane)) }
@@ -25,6 +25,8 @@ spec fn count_at(counter: Counter, lane: Int) -> Int {
     + 4 * Int(is_in(counter[2], lane))
     + 8 * Int(is_in(counter[3], lane))
     + 16 * Int(is_in(counter[4], lane))
+    + 32 * Int(is_in(counter[5], lane))
+    + 64 * Int(is_in(counter[6], lane))
 }
 
 // How many of a stripe's buckets below `end` are open.
@@ -46,9 +48,9 @@ proof fn one_more_bucket(before: [Bool], after: [Bool], bucket: Int) {
 
 spec fn has_counted(counter: Counter, chunk: Chunk, supply: Supply, end: Int) -> Bool {
   every lane in 0..chunk_size {
-    min(count_at(counter, lane), 16) == min(
+    min(count_at(counter, lane), met) == min(
       count_at(chunk.bucket_need, lane) + reached(buckets_of(chunk.buckets, lane), supply, end),
-      16,
+      met,
     )
   }
 }
@@ -111,8 +113,8 @@ proof fn counts_a_bucket(
     supply.is_open(bucket),
     has_counted(before, chunk, supply, bucket)
   require every lane in 0..chunk_size {
-    min(count_at(after, lane), 16)
-      == min(count_at(before, lane) + Int(is_in(chunk.buckets[bucket], lane)), 16)
+    min(count_at(after, lane), met)
+      == min(count_at(before, lane) + Int(is_in(chunk.buckets[bucket], lane)), met)
   }
 
   claim has_counted(after, chunk, supply, bucket + 1)
@@ -131,5 +133,5 @@ proof fn carries_add_up(counter: Counter, amount: Int, lane: Int) {
   claim has_bit(
     carry_into(counter_bits, counter, amount, lane / 64) | counter[counter_bits][lane / 64],
     lane % 64,
-  ) == (count_at(counter, lane) + amount >= 16)
+  ) == (count_at(counter, lane) + amount >= met)
 }
