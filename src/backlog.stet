@@ -6,7 +6,9 @@ import bitset { BitSet }
 import ./choices
 import ./cohorts { Cohorts }
 import ./placement { Placement, Shards }
+import ./screen { Screen }
 import ./sketch { Chunk, Lane, Row, Sketch, Supply, chunk_size, is_in, row_words }
+import ./spare { Spare }
 
 // A bit for each stripe that has to be tried, which is any that doesn't follow another in a cohort.
 type Leaders {
@@ -124,7 +126,7 @@ fn Queue.remove(edit self, placement: Placement, stripe: Size) {
   }
 }
 
-pub type Backlog { queues: List<Queue>, sketches: List<Chunk> }
+pub type Backlog { queues: List<Queue>, sketches: List<Chunk>, screen: Screen }
 
 pub fn Backlog.new(placement: Placement, rack_count: Size) -> Backlog {
   claim result.agrees_with(placement)
@@ -140,11 +142,14 @@ pub fn Backlog.new(placement: Placement, rack_count: Size) -> Backlog {
       waiting: nobody,
     }),
     sketches: List.filled(chunk_count, Chunk(rack_count)),
+    screen: Screen(rack_count),
   }
 }
 
 // Returns how many stripes are waiting at each margin.
 pub fn Backlog.sizes(self) -> List<Int> { @queues.map(queue => Int(queue.size)) }
+
+pub fn Backlog.looks(self) -> Int { @screen.looks }
 
 // The stripe is tried by itself until it's settled.
 pub fn Backlog.add(edit self, placement: Placement, stripe: Size, needs: Sketch) {
@@ -192,9 +197,15 @@ pub type Pass {
 
 pub fn Pass.new(margin: Int) -> Pass { Pass { margin } }
 
-// Returns the next stripe in the queue that isn't ruled out by its sketch or its cohort. The caller
-// has to remove it if it can start, which brings up the next of its cohort.
-pub fn Pass.next_candidate(edit self, backlog: Backlog, supply: Supply) -> Size? {
+// Returns the next stripe in the queue that isn't ruled out by its cohort, its sketch or the
+// screen. The caller has to remove it if it can start, which brings up the next of its cohort.
+pub fn Pass.next_candidate(
+  edit self,
+  edit backlog: Backlog,
+  placement: Placement,
+  supply: Supply,
+  spare: Spare,
+) -> Size? {
   proved require @is_current(backlog)
 
   claim @is_current(backlog) and @margin == old @margin
@@ -208,8 +219,8 @@ pub fn Pass.next_candidate(edit self, backlog: Backlog, supply: Supply) -> Size?
     }
   }
 
-  leaders = backlog.queues[@margin].leaders
-  while leaders.occupied.first_from(@next_stripe / chunk_size) is some(chunk) {
+  while backlog.queues[@margin].leaders.occupied.first_from(@next_stripe / chunk_size)
+      is some(chunk) {
     invariant @is_current(backlog) and @margin == old @margin and @next_stripe >= old @next_stripe
     invariant every stripe in old @next_stripe..@next_stripe {
       not backlog.must_try(@margin, stripe, supply)
@@ -221,12 +232,13 @@ pub fn Pass.next_candidate(edit self, backlog: Backlog, supply: Supply) -> Size?
     }
 
     first = chunk * chunk_size
-    if first_in_both(leaders.rows[chunk], @may_start, max(@next_stripe - first, 0)) is some(lane) {
+    leaders = backlog.queues[@margin].leaders.rows[chunk]
+    if first_in_both(leaders, @may_start, max(@next_stripe - first, 0)) is some(lane) {
       @next_stripe = first + lane + 1
-      return first + lane
+      if backlog.screen.may_start(placement, first + lane, spare) { return first + lane }
+    } else {
+      @next_stripe = first + chunk_size
     }
-
-    @next_stripe = first + chunk_size
   }
 
   none

@@ -5,6 +5,7 @@ part proofs/links
 import ./choices { Choice }
 import ./placement { Rack, Shards, nowhere }
 import ./sketch { Supply, bucket_of, largest_need, max_buckets }
+import ./spare { Spare, plenty }
 import ./tournament { Tournament }
 
 // Shards per tick.
@@ -36,8 +37,9 @@ pub type Links {
   busy: List<Rack> = [],
   // The racks that are in service, scored by their spare downlink.
   receivers: Tournament,
-  // Whether each rack has spare uplink. A slot that's `nowhere` has an answer too.
-  senders: Box<[Bool; 1 << 16]> = Box.of([false; 1 << 16]),
+  pub readonly spare: Spare,
+  // No repair needs more senders than this, so a downlink with room for them has plenty.
+  most_senders: Int,
   // How many racks have spare uplink, in all and in each bucket, and the buckets that have any.
   sender_count: Int = 0,
   senders_by_bucket: [Int; max_buckets] = [0; max_buckets],
@@ -46,9 +48,9 @@ pub type Links {
   claim every rack, links in @racks {
     links.up.carried == 0 and links.down.carried == 0 or any listed in @busy { listed == rack }
   }
-  claim @sender_count == count_senders(@senders, nowhere)
+  claim @sender_count == count_senders(@spare.can_send, nowhere)
   claim every bucket, count in @senders_by_bucket {
-    count == count_senders_in(@senders, bucket, nowhere)
+    count == count_senders_in(@spare.can_send, bucket, nowhere)
       and sketch.is_in(@open_buckets, bucket) == (count > 0)
   }
 
@@ -59,30 +61,33 @@ pub spec fn Links.are_idle(self) -> Bool {
 pub spec fn Links.rack_count(self) -> Int { @racks.size }
 
 spec fn Links.has_indexed_uplink(self, rack: Rack) -> Bool {
-  @senders[rack] == (@is_in_service(rack) and @can_send(rack))
+  @spare.sends(rack) == (@is_in_service(rack) and @can_send(rack))
 }
 
 spec fn Links.has_indexed_downlink(self, rack: Rack) -> Bool {
   if @is_in_service(rack) {
     @receivers.score(rack) == Int(@racks[rack].down.capacity) - @racks[rack].down.carried
+      and @spare.receives(rack, Int(@racks[rack].down.capacity) - @racks[rack].down.carried)
   } else {
     @receivers.score(rack) is none
   }
 }
 
-// `senders` and `receivers` say what each rack's links have left.
+// `spare` and `receivers` say what each rack's links have left.
 pub spec fn Links.are_indexed(self) -> Bool {
   every rack: Rack { @has_indexed_uplink(rack) and @has_indexed_downlink(rack) }
 }
 
-pub fn Links.new(capacities: [Capacity]) -> Links {
+pub fn Links.new(capacities: [Capacity], most_senders: Int = plenty) -> Links {
   require capacities.size <= nowhere
   claim result.are_idle() and result.are_indexed() and result.rack_count() == capacities.size
 
-  proof no_senders([false; 1 << 16], nowhere)
+  proof no_senders(Spare(capacities.size).can_send, nowhere)
   var links = Links {
     racks: capacities.map(capacity => RackLinks(capacity)),
     receivers: Tournament(capacities.size),
+    spare: Spare(capacities.size),
+    most_senders,
   }
 
   for rack in 0..capacities.size {
@@ -100,15 +105,6 @@ pub fn Links.new(capacities: [Capacity]) -> Links {
 pub fn Links.spare_up(self, rack: Rack) -> u32 { @racks[rack].up.spare() }
 
 pub fn Links.spare_down(self, rack: Rack) -> u32 { @racks[rack].down.spare() }
-
-// Returns how many of the shards are in racks that can still send.
-pub fn Links.count_sendable(self, racks: [u16]) -> Int {
-  claim every choice: Choice {
-    if @are_indexed() and @allow(choice) { result >= choices.held_by_any(racks, choice.senders) }
-  }
-
-  racks.count(rack => @senders[rack])
-}
 
 // Returns the rack in service with the most spare downlink, of those that `is_allowed` accepts.
 pub fn Links.freest_receiver(self, is_allowed: fn(Rack) -> Bool) -> Rack? {
@@ -252,13 +248,17 @@ fn Links.reindex(edit self, rack: Rack) {
 
 fn Links.index_uplink(edit self, rack: Rack) {
   claim @has_indexed_uplink(rack)
-  claim every other: Rack { other == rack or @senders[other] == old @senders[other] }
+  claim every other: Rack {
+    other == rack or @spare.sends(other) == (old @spare).sends(other)
+  }
+
+  claim @spare.room == old @spare.room
 
   can_send = @racks[rack].is_in_service and @spare_up(rack) > 0
-  if can_send == @senders[rack] { return }
-  spec before = @senders
-  @senders[rack] = can_send
-  proof one_sender_changes(before, @senders, rack, nowhere)
+  if can_send == @spare.can_send[rack] { return }
+  spec before = @spare.can_send
+  @spare.set_can_send(rack, can_send)
+  proof one_sender_changes(before, @spare.can_send, rack, nowhere)
 
   change = if can_send { 1 } else { -1 }
   bucket = bucket_of(rack)
@@ -270,9 +270,15 @@ fn Links.index_uplink(edit self, rack: Rack) {
 fn Links.index_downlink(edit self, rack: Rack) {
   claim @has_indexed_downlink(rack)
   claim every other: Rack {
-    other == rack or @receivers.score(other) == (old @receivers).score(other)
+    other == rack
+      or @receivers.score(other) == (old @receivers).score(other)
+        and @spare.room.get(other) == (old @spare.room).get(other)
   }
+
+  claim @spare.can_send == old @spare.can_send
 
   score: u32? = if @racks[rack].is_in_service { @spare_down(rack) } else { none }
   @receivers.set(rack, score)
+  room = score else 0
+  @spare.set_room(rack, if room < @most_senders { u8(room) } else { plenty })
 }

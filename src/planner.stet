@@ -76,11 +76,6 @@ pub fn Planner.plan(edit self, placement: Placement, links: Links, stripe: Int) 
 
   claim @rack_count() == (old self).rack_count()
 
-  // Most stripes that can't start fail this cheap test. A destination has room, so it holds fewer
-  // shards than the limit.
-  most_help = links.count_sendable(placement.racks(stripe)) + placement.rack_limit - 1
-  if most_help < placement.code.data_shards { return none }
-
   shard = try placement.racks(stripe).find(nowhere)
   @survey(placement, stripe)
   @rank_candidates(links)

@@ -33,7 +33,6 @@ type Triage {
   planner: Planner,
   backlog: Backlog,
   tick: Int = 0,
-  looks: Int = 0,
   // The stripe and shard of each repair that has started in this tick.
   arrivals: List<(Int, u8)> = [],
 }
@@ -54,7 +53,7 @@ pub fn run<E>(take scenario: Scenario, midway: Midway? = none, observe: fn(Step)
   Scenario { capacities, layout, events, .. } = take scenario
   placement = layout.into_placement()
   var triage = Triage {
-    links: Links(capacities),
+    links: Links(capacities, most_senders: placement.code.data_shards),
     planner: Planner(capacities.size),
     backlog: Backlog(placement, capacities.size),
     placement,
@@ -94,7 +93,7 @@ pub fn run<E>(take scenario: Scenario, midway: Midway? = none, observe: fn(Step)
   }
 
   triage.report_stuck(observe)
-  triage.looks
+  triage.backlog.looks()
 }
 
 fn Triage.apply<E>(edit self, change: Change, observe: fn(Step) fails E) {
@@ -183,10 +182,9 @@ fn Triage.start_repairs<E>(edit self, observe: fn(Step) fails E) {
       invariant @has_tried(margin, pass.next_stripe)
 
       spec tried = pass.next_stripe
-      next = pass.next_candidate(@backlog, supply)
+      next = pass.next_candidate(edit @backlog, @placement, supply, @links.spare)
       proof skipped_are_blocked(self, margin, supply, tried, next else @placement.stripe_count)
       stripe = next else break
-      @looks += 1
       repair = @planner.plan(@placement, @links, stripe) else continue
       @start(repair)
       supply = @links.supply()

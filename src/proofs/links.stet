@@ -58,9 +58,9 @@ proof fn counts_cover(senders: [Bool], chosen: [Rack], end: Int) {
 }
 
 proof fn senders_are_counted(links: Links, senders: [Rack]) {
-  require senders.all_distinct(rack => rack), every rack in senders { links.senders[rack] }
+  require senders.all_distinct(rack => rack), every rack in senders { links.spare.sends(rack) }
   claim senders.size <= links.sender_count
   claim every rack in senders { sketch.is_in(links.open_buckets, Int(rack) % max_buckets) }
 
-  counts_cover(links.senders, senders, nowhere)
+  counts_cover(links.spare.can_send, senders, nowhere)
 }

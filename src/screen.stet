@@ -1,0 +1,78 @@
+// Tells whether a stripe's next repair can start, several times faster than planning it does.
+//
+// It needn't rank the senders. Suppose that each of them gives some number of shards, and call any
+// more that a rack holds its *surplus*. Then n senders give at most n times that number, plus the
+// surplus of all the racks that can send. For one such number, the best n give exactly that.
+import ./placement { Placement, nowhere }
+import ./spare { Spare }
+
+// Apart from `looks`, this is only scratch space, which is kept to save allocations.
+pub type Screen {
+  pub readonly looks: Int = 0,
+  // How many shards each of the stripe's racks holds. The other racks' counts are stale.
+  held: List<u16>,
+  // For each shard, its place among those of its rack, from 1. It's 0 if the rack can't send.
+  places: List<u16> = [],
+  // The total surplus if each sender gives no shards, then one, and so on until none is left.
+  surpluses: List<Int> = [],
+}
+
+pub fn Screen.new(rack_count: Size) -> Screen { Screen { held: List.filled(rack_count, 0) } }
+
+// Shards that are arriving count here, so that the answer still holds in later ticks.
+pub fn Screen.may_start(edit self, placement: Placement, stripe: Int, spare: Spare) -> Bool {
+  @looks += 1
+  (racks, needed) = (placement.racks(stripe), placement.code.data_shards)
+
+  // A destination has room for the new shard, so it holds fewer than the limit.
+  sendable = racks.count(rack => spare.can_send.get(rack) == true)
+  if sendable + placement.rack_limit - 1 < needed { return false }
+
+  @survey(racks, spare)
+  for rack in racks {
+    if rack == nowhere or @held[rack] >= placement.rack_limit { continue }
+    if @can_gather(rack, spare, needed) { return true }
+  }
+
+  sendable >= needed and spare.has_receiver(u8(@fewest_senders(needed)), except: racks)
+}
+
+fn Screen.survey(edit self, racks: [u16], spare: Spare) {
+  for rack in racks {
+    if rack != nowhere { @held[rack] = 0 }
+  }
+
+  @places.clear()
+  for rack in racks {
+    if rack == nowhere { continue }
+    @held[rack] += 1
+    @places.push(@held[rack] * u16(spare.can_send[rack]))
+  }
+
+  @surpluses.clear()
+  while @surpluses.last() != 0 {
+    given = @surpluses.size
+    @surpluses.push(@places.count(place => place > given))
+  }
+}
+
+// Whether one of the stripe's own racks can get enough help.
+inline fn Screen.can_gather(self, home: u16, spare: Spare, needed: Int) -> Bool {
+  for given, surplus in @surpluses {
+    // If the home can send, then the surplus already counts the rest of its shards.
+    own = if spare.can_send[home] { min(Int(@held[home]), given) } else { Int(@held[home]) }
+    if own + given * Int(spare.room[home]) + surplus < needed { return false }
+  }
+
+  true
+}
+
+// This is for a destination that holds none of the stripe.
+fn Screen.fewest_senders(self, needed: Int) -> Int {
+  var senders = 0
+  for given in 1..@surpluses.size {
+    senders = max(senders, (needed - @surpluses[given]).ceil_div(given))
+  }
+
+  senders
+}
