@@ -9,6 +9,12 @@ import ./placement { Placement, Shards }
 import ./screen { Screen }
 import ./sketch { Chunk, Lane, Row, Sketch, Supply, chunk_size, is_in, row_words }
 import ./spare { Spare }
+import ./stalls { Stalls }
+
+// A stall takes two bytes for each rack, and a chunk can have one in each queue. So they're only
+// kept up to this many racks times queues, which is 64 bytes for a stripe. Such a large cluster has
+// few ticks anyway.
+const most_stalled_racks = 16_384
 
 // A bit for each stripe that has to be tried, which is any that doesn't follow another in a cohort.
 type Leaders {
@@ -126,7 +132,13 @@ fn Queue.remove(edit self, placement: Placement, stripe: Size) {
   }
 }
 
-pub type Backlog { queues: List<Queue>, sketches: List<Chunk>, screen: Screen }
+pub type Backlog {
+  queues: List<Queue>,
+  sketches: List<Chunk>,
+  // Those of each queue, or else of none.
+  stalls: List<Stalls>,
+  screen: Screen,
+}
 
 pub fn Backlog.new(placement: Placement, rack_count: Size) -> Backlog {
   claim result.agrees_with(placement)
@@ -135,6 +147,7 @@ pub fn Backlog.new(placement: Placement, rack_count: Size) -> Backlog {
   chunk_count = placement.stripe_count.ceil_div(chunk_size)
   nobody: ProofOnly<List<List<u16>?>> =
     proof_only(range_list(0, placement.stripe_count).map(_ => none))
+  keeps_stalls = rack_count * placement.code.parity_shards() <= most_stalled_racks
   Backlog {
     queues: List.filled_by(placement.code.parity_shards(), _ => Queue {
       leaders: Leaders { rows: List.filled(chunk_count, [0; row_words]) },
@@ -142,6 +155,10 @@ pub fn Backlog.new(placement: Placement, rack_count: Size) -> Backlog {
       waiting: nobody,
     }),
     sketches: List.filled(chunk_count, Chunk(rack_count)),
+    stalls: List.filled(
+      if keeps_stalls { placement.code.parity_shards() } else { 0 },
+      Stalls(chunk_count),
+    ),
     screen: Screen(rack_count),
   }
 }
@@ -184,6 +201,20 @@ pub fn Backlog.remove(edit self, placement: Placement, stripe: Size) {
 
   @sketches[stripe / chunk_size].clear(stripe % chunk_size, placement.racks(stripe))
   @queues[placement.margin(stripe)].remove(placement, stripe)
+  if edit @stalls.get(placement.margin(stripe)) is some(stalls) { stalls.forget(stripe) }
+}
+
+// If this is true, then none of a queue's leaders in the chunk can start.
+fn Backlog.is_stalled(
+  edit self,
+  margin: Int,
+  chunk: Size,
+  placement: Placement,
+  spare: Spare,
+) -> Bool {
+  edit stalls = @stalls.get(margin) else return false
+  leaders = @queues[margin].leaders.rows[chunk]
+  stalls.rule_out(chunk, leaders, @sketches[chunk], placement, spare, edit @screen)
 }
 
 // One trip along a queue. The sketches of the stripes that are ahead of it mustn't change.
@@ -197,8 +228,8 @@ pub type Pass {
 
 pub fn Pass.new(margin: Int) -> Pass { Pass { margin } }
 
-// Returns the next stripe in the queue that isn't ruled out by its cohort, its sketch or the
-// screen. The caller has to remove it if it can start, which brings up the next of its cohort.
+// Returns the next stripe in the queue that isn't ruled out by its cohort, a stall, its sketch or
+// the screen. The caller has to remove it if it can start, which brings up the next of its cohort.
 pub fn Pass.next_candidate(
   edit self,
   edit backlog: Backlog,
@@ -226,44 +257,24 @@ pub fn Pass.next_candidate(
       not backlog.must_try(@margin, stripe, supply)
     }
 
+    first = chunk * chunk_size
+    if @next_stripe <= first and backlog.is_stalled(@margin, chunk, placement, spare) {
+      @next_stripe = first + chunk_size
+      continue
+    }
+
     if @tested != (chunk, supply) {
       @tested = (chunk, supply)
       @may_start = backlog.sketches[chunk].may_start(supply)
     }
 
-    first = chunk * chunk_size
-    leaders = backlog.queues[@margin].leaders.rows[chunk]
-    if first_in_both(leaders, @may_start, max(@next_stripe - first, 0)) is some(lane) {
+    left = sketch.in_both(backlog.queues[@margin].leaders.rows[chunk], @may_start)
+    if sketch.first_from(left, max(@next_stripe - first, 0)) is some(lane) {
       @next_stripe = first + lane + 1
       if backlog.screen.may_start(placement, first + lane, spare) { return first + lane }
     } else {
       @next_stripe = first + chunk_size
     }
-  }
-
-  none
-}
-
-fn first_in_both(a: Row, b: Row, start: Size) -> Size? {
-  claim if result is some(lane) { lane >= start and is_in(a, lane) and is_in(b, lane) }
-  claim every lane: Int {
-    if lane >= start and is_in(a, lane) and is_in(b, lane) {
-      result is some(first) and first <= lane
-    }
-  }
-
-  var ahead = u64.max_value() <<% (start % 64)
-  for word in start / 64..row_words {
-    invariant every k in 0..64 { has_bit(ahead, k) == (word * 64 + k >= start) }
-    invariant every lane in start..word * 64 { not (is_in(a, lane) and is_in(b, lane)) }
-
-    both = a[word] & b[word] & ahead
-    proof {
-      if both != 0 { sketch.lowest_bit(both) }
-    }
-
-    if both != 0 { return word * 64 + both.trailing_zeros() }
-    ahead = u64.max_value()
   }
 
   none

@@ -170,6 +170,47 @@ pub inline fn is_empty(row: Row) -> Bool {
   bits == 0
 }
 
+pub inline fn in_both(a: Row, b: Row) -> Row {
+  claim every lane: Int { is_in(result, lane) == (is_in(a, lane) and is_in(b, lane)) }
+
+  var both = a
+  for word in 0..row_words { both[word] &= b[word] }
+  both
+}
+
+pub inline fn only_in_first(a: Row, b: Row) -> Row {
+  claim every lane: Int {
+    is_in(result, lane) == (is_in(a, lane) and not is_in(b, lane))
+  }
+
+  var rest = a
+  for word in 0..row_words { rest[word] &= ~b[word] }
+  rest
+}
+
+pub fn first_from(row: Row, start: Size) -> Size? {
+  claim if result is some(lane) { lane >= start and is_in(row, lane) }
+  claim every lane: Int {
+    if lane >= start and is_in(row, lane) { result is some(first) and first <= lane }
+  }
+
+  var ahead = u64.max_value() <<% (start % 64)
+  for word in start / 64..row_words {
+    invariant every k in 0..64 { has_bit(ahead, k) == (word * 64 + k >= start) }
+    invariant every lane in start..word * 64 { not is_in(row, lane) }
+
+    left = row[word] & ahead
+    proof {
+      if left != 0 { lowest_bit(left) }
+    }
+
+    if left != 0 { return word * 64 + left.trailing_zeros() }
+    ahead = u64.max_value()
+  }
+
+  none
+}
+
 // Returns the lanes whose top bit would be set after adding the amount.
 inline fn met_by_constant(counter: Counter, amount: Int) -> Row {
   claim every lane in 0..chunk_size {

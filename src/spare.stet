@@ -1,5 +1,10 @@
 // What each rack's links have left, in just enough detail to tell whether a repair can start.
+import masks
 import ./placement { Rack }
+import ./sketch { Supply, max_buckets }
+
+// Racks are compared this many at a time. The last group is filled with racks that can do nothing.
+const group_size = 32
 
 // The room of a downlink that has enough left for any repair.
 pub const plenty: u8 = 255
@@ -9,7 +14,7 @@ pub type Spare {
   // How many senders each rack can receive from.
   pub readonly room: List<u8>,
 }
-  claim @can_send.size == @room.size
+  claim @can_send.size == @room.size and @room.size % group_size == 0
 
 pub spec fn Spare.sends(self, rack: Int) -> Bool { @can_send.get(rack) == true }
 
@@ -19,7 +24,8 @@ pub spec fn Spare.receives(self, rack: Int, senders: Int) -> Bool {
 
 // No rack can do anything yet.
 pub fn Spare.new(rack_count: Size) -> Spare {
-  Spare { can_send: List.filled(rack_count, false), room: List.filled(rack_count, 0) }
+  size = rack_count.round_up(group_size)
+  Spare { can_send: List.filled(size, false), room: List.filled(size, 0) }
 }
 
 pub fn Spare.set_can_send(edit self, rack: Rack, can_send: Bool) { @can_send[rack] = can_send }
@@ -35,4 +41,40 @@ pub simd fn Spare.has_receiver(self, senders: u8, except: [u16]) -> Bool {
   }
 
   false
+}
+
+// Whether the other has as much of every link.
+pub simd fn Spare.is_within(self, other: Spare) -> Bool {
+  require @room.size == other.room.size
+
+  for group in 0..@room.size / group_size {
+    first = group * group_size
+    more_up = masks.bitmask_x32(k => @can_send[first + k] and not other.can_send[first + k])
+    more_down = masks.bitmask_x32(k => @room[first + k] > other.room[first + k])
+    if more_up | more_down != 0 { return false }
+  }
+
+  true
+}
+
+// Returns the more of each link.
+pub simd fn Spare.widened(self, other: Spare) -> Spare {
+  require @room.size == other.room.size
+
+  Spare {
+    can_send: List.filled_by(@room.size, rack => @can_send[rack] or other.can_send[rack]),
+    room: List.filled_by(@room.size, rack => max(@room[rack], other.room[rack])),
+  }
+}
+
+// Sums this up for the sketches.
+pub simd fn Spare.supply(self) -> Supply {
+  var open_buckets = [u64(0); max_buckets / 64]
+  for group in 0..@room.size / group_size {
+    first = group * group_size
+    senders = u64(masks.bitmask_x32(k => @can_send[first + k]))
+    open_buckets[first % max_buckets / 64] |= senders << (first % 64)
+  }
+
+  Supply { open_buckets, most_senders: @room.max() else 0 }
 }

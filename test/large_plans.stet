@@ -65,7 +65,7 @@ fn main() {
   stripes = Env.args().first()?.to_int() else 20_000
   var inputs = generated.map(((name, cluster)) => (name, cluster.input(1)))
   io.save("loads.sh", loads_script)
-  for name in ["wide", "mixed", "throttled", "groups", "packed"] {
+  for name in ["wide", "mixed", "throttled", "groups", "packed", "long"] {
     inputs.push((name, exec.output("sh loads.sh {any_argument(name)} {stripes}", timeout: 120s)))
   }
 

@@ -1,0 +1,51 @@
+import ./links { Capacity, Links }
+import ./placement { Code, nowhere }
+import ./planner { Planner }
+
+// Each stripe needs both of its racks to send to a third.
+type Cluster { placement: Placement, sketches: Chunk, stalls: Stalls, screen: Screen }
+
+fn Cluster.new() -> Cluster {
+  placement = Placement.of(Code { data_shards: 2, width: 3 }, 1, [0, 1, nowhere, 1, 2, nowhere])
+  var planner = Planner(4), sketches = Chunk(4)
+  for stripe in 0..2 { sketches.set(stripe, planner.sketch(placement, stripe)) }
+  Cluster { placement, sketches, stalls: Stalls(1), screen: Screen(4) }
+}
+
+// Returns the answer for these lanes, and the looks that it took. Each link is (up, down).
+fn Cluster.ask(edit self, lanes: u64, racks: [(u32, u32)]) -> (Bool, Int) {
+  links = Links(racks.map(((up, down)) => Capacity { up, down }))
+  (stripes, before): (Row, Int) = ([lanes, 0, 0, 0, 0, 0, 0, 0], @screen.looks)
+  answer = @stalls.rule_out(0, stripes, @sketches, @placement, links.spare, edit @screen)
+  (answer, @screen.looks - before)
+}
+
+const only_1_receives: List<(u32, u32)> = [(1, 0), (1, 2), (1, 0), (1, 0)]
+
+test "stripes aren't looked at again until there's more on offer than in all earlier ticks" {
+  var cluster = Cluster()
+  expect cluster.ask(0b11, only_1_receives) == (true, 2)
+  expect cluster.ask(0b11, only_1_receives) == (true, 0)
+  expect cluster.ask(0b11, [(1, 1), (1, 2), (1, 0), (1, 0)]) == (true, 2)
+  expect cluster.ask(0b11, [(1, 0), (1, 2), (1, 1), (1, 0)]) == (true, 2)
+  expect cluster.ask(0b11, [(1, 1), (1, 2), (1, 1), (0, 0)]) == (true, 0)
+  expect cluster.ask(0b11, [(1, 2), (1, 2), (1, 1), (0, 0)]).0 == false
+}
+
+test "two ticks that each lack something don't rule out one that has both" {
+  var cluster = Cluster()
+  for _ in 0..=patience {
+    expect cluster.ask(0b01, [(1, 0), (1, 0), (0, 0), (0, 0)]).0
+    expect cluster.ask(0b01, [(0, 0), (0, 0), (0, 0), (0, 2)]).0
+  }
+
+  expect not cluster.ask(0b01, [(1, 0), (1, 0), (0, 0), (0, 2)]).0
+}
+
+test "only a stripe that's new or has changed is looked at" {
+  var cluster = Cluster()
+  expect cluster.ask(0b01, only_1_receives) == (true, 1)
+  expect cluster.ask(0b11, only_1_receives) == (true, 1)
+  cluster.stalls.forget(0)
+  expect cluster.ask(0b11, only_1_receives) == (true, 1)
+}
