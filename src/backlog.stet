@@ -212,8 +212,23 @@ fn Backlog.is_stalled(
   placement: Placement,
   spare: Spare,
 ) -> Bool {
+  proved require @agrees_with(placement)
+
+  claim @agrees_with(placement)
+  claim every stripe in chunk * chunk_size..(chunk + 1) * chunk_size {
+    if result and @queues[margin].leaders.contains(stripe) {
+      choices.is_blocked(placement.shards(stripe), spare)
+    }
+  }
+
   edit stalls = @stalls.get(margin) else return false
   leaders = @queues[margin].leaders.rows[chunk]
+  prove every lane in 0..chunk_size {
+    not is_in(leaders, lane) or @has_at(margin, chunk * chunk_size + lane)
+  } by {
+    prove not is_in(leaders, lane) or @queues[margin].leaders.contains(chunk * chunk_size + lane)
+  }
+
   stalls.rule_out(chunk, leaders, @sketches[chunk], placement, spare, edit @screen)
 }
 
@@ -237,8 +252,9 @@ pub fn Pass.next_candidate(
   supply: Supply,
   spare: Spare,
 ) -> Size? {
-  proved require @is_current(backlog)
+  proved require @is_current(backlog) and backlog.agrees_with(placement)
 
+  claim backlog.agrees_with(placement)
   claim @is_current(backlog) and @margin == old @margin
   claim if result is some(stripe) {
     backlog.has_at(@margin, stripe) and @next_stripe == stripe + 1 and stripe >= old @next_stripe
@@ -247,14 +263,17 @@ pub fn Pass.next_candidate(
   claim every stripe: Int {
     if stripe >= old @next_stripe and (result is none or result is some(found) and stripe < found) {
       not backlog.must_try(@margin, stripe, supply)
+        or choices.is_blocked(placement.shards(stripe), spare)
     }
   }
 
   while backlog.queues[@margin].leaders.occupied.first_from(@next_stripe / chunk_size)
       is some(chunk) {
+    invariant backlog.agrees_with(placement)
     invariant @is_current(backlog) and @margin == old @margin and @next_stripe >= old @next_stripe
     invariant every stripe in old @next_stripe..@next_stripe {
       not backlog.must_try(@margin, stripe, supply)
+        or choices.is_blocked(placement.shards(stripe), spare)
     }
 
     first = chunk * chunk_size

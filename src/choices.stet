@@ -2,6 +2,7 @@
 // the rules and not of the planner. Nothing here is built into the program.
 import ./placement { Rack, Shards, nowhere }
 import ./sketch { Supply, largest_need, max_buckets }
+import ./spare { Spare }
 
 // Any choice of racks for a repair, however wasteful.
 pub spec data Choice { destination: Rack, senders: List<Rack> }
@@ -29,6 +30,18 @@ pub spec fn Choice.fits(self, supply: Supply) -> Bool {
 // The stripe may start on this supply, once all of its shards have arrived.
 pub spec fn may_start(shards: Shards, supply: Supply) -> Bool {
   any choice: Choice { choice.fits(supply) and choice.suits(shards.settled()) }
+}
+
+// The senders can still send, and the destination can receive from them all.
+pub spec fn Choice.fits_in(self, spare: Spare) -> Bool {
+  spare.receives(@destination, @senders.size) and every rack in @senders { spare.sends(rack) }
+}
+
+// The stripe can't start on these links, even once all of its shards have arrived.
+pub spec fn is_blocked(shards: Shards, spare: Spare) -> Bool {
+  every choice: Choice {
+    not (choice.fits_in(spare) and choice.suits(shards.settled()))
+  }
 }
 
 pub proof fn arriving_is_no_help(shards: Shards, choice: Choice) {

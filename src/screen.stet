@@ -3,8 +3,12 @@
 // It needn't rank the senders. Suppose that each of them gives some number of shards, and call any
 // more that a rack holds its *surplus*. Then n senders give at most n times that number, plus the
 // surplus of all the racks that can send. For one such number, the best n give exactly that.
-import ./placement { Placement, nowhere }
-import ./spare { Spare }
+
+part proofs/screen
+
+import ./choices { Choice, held_by, held_by_any }
+import ./placement { Placement, Rack, Shards, nowhere }
+import ./spare { Spare, plenty }
 
 // Apart from `looks`, this is only scratch space, which is kept to save allocations.
 pub type Screen {
@@ -21,6 +25,11 @@ pub fn Screen.new(rack_count: Size) -> Screen { Screen { held: List.filled(rack_
 
 // Shards that are arriving count here, so that the answer still holds in later ticks.
 pub fn Screen.may_start(edit self, placement: Placement, stripe: Int, spare: Spare) -> Bool {
+  // It never rules out a repair that could start.
+  claim if not result and placement.code.parity_shards() > 0 {
+    choices.is_blocked(placement.shards(stripe), spare)
+  }
+
   @looks += 1
   (racks, needed) = (placement.racks(stripe), placement.code.data_shards)
 
@@ -29,21 +38,42 @@ pub fn Screen.may_start(edit self, placement: Placement, stripe: Int, spare: Spa
   if sendable + placement.rack_limit - 1 < needed { return false }
 
   @survey(racks, spare)
-  for rack in racks {
+  for at, rack in racks {
+    invariant every home in racks[..at] {
+      home == nowhere
+        or held_by(racks, home) >= placement.rack_limit
+        or not may_gather(racks, spare, home, needed)
+    }
+
     if rack == nowhere or @held[rack] >= placement.rack_limit { continue }
     if @can_gather(rack, spare, needed) { return true }
   }
 
-  sendable >= needed and spare.has_receiver(u8(@fewest_senders(needed)), except: racks)
+  if @surpluses[0] >= needed and spare.has_receiver(u8(@fewest_senders(needed)), except: racks) {
+    return true
+  }
+
+  proof no_home_will_do(placement.shards(stripe), spare)
+  false
 }
 
 fn Screen.survey(edit self, racks: [u16], spare: Spare) {
+  claim @has_surveyed(racks, spare)
+
   for rack in racks {
     if rack != nowhere { @held[rack] = 0 }
   }
 
   @places.clear()
-  for rack in racks {
+  for at, rack in racks {
+    invariant every other in racks {
+      other == nowhere or other < @held.size and @held[other] == held_by(racks[..at], other)
+    }
+
+    invariant every given: Size {
+      @places.count(place => place > given) == surplus_of(racks[..at], spare, given)
+    }
+
     if rack == nowhere { continue }
     @held[rack] += 1
     @places.push(@held[rack] * u16(spare.can_send[rack]))
@@ -69,6 +99,9 @@ inline fn Screen.can_gather(self, home: u16, spare: Spare, needed: Int) -> Bool 
 
 // This is for a destination that holds none of the stripe.
 fn Screen.fewest_senders(self, needed: Int) -> Int {
+  claim result == 0
+    or any given in 1..@surpluses.size { given * (result - 1) + @surpluses[given] < needed }
+
   var senders = 0
   for given in 1..@surpluses.size {
     senders = max(senders, (needed - @surpluses[given]).ceil_div(given))

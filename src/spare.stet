@@ -1,5 +1,6 @@
 // What each rack's links have left, in just enough detail to tell whether a repair can start.
 import masks
+import ./choices { Choice }
 import ./placement { Rack }
 import ./sketch { Supply, max_buckets }
 
@@ -22,6 +23,12 @@ pub spec fn Spare.receives(self, rack: Int, senders: Int) -> Bool {
   @room.get(rack) is some(room) and room >= min(senders, plenty)
 }
 
+pub spec fn Spare.covers(self, other: Spare) -> Bool {
+  @room.size == other.room.size and every rack in 0..@room.size {
+    (@sends(rack) or not other.sends(rack)) and @room[rack] >= other.room[rack]
+  }
+}
+
 // No rack can do anything yet.
 pub fn Spare.new(rack_count: Size) -> Spare {
   size = rack_count.round_up(group_size)
@@ -34,8 +41,14 @@ pub fn Spare.set_room(edit self, rack: Rack, room: u8) { @room[rack] = room }
 
 // Whether any rack but these can receive from so many senders.
 pub simd fn Spare.has_receiver(self, senders: u8, except: [u16]) -> Bool {
+  claim result or every rack: Rack { except.has(rack) or not @receives(rack, senders) }
+
   var start = 0
   while @room[start..].find_where(room => room >= senders) is some(offset) {
+    invariant every rack: Rack {
+      rack >= start or except.has(rack) or not @receives(rack, senders)
+    }
+
     if not except.has(u16(start + offset)) { return true }
     start += offset + 1
   }
@@ -46,6 +59,7 @@ pub simd fn Spare.has_receiver(self, senders: u8, except: [u16]) -> Bool {
 // Whether the other has as much of every link.
 pub simd fn Spare.is_within(self, other: Spare) -> Bool {
   require @room.size == other.room.size
+  claim if result { other.covers(self) }
 
   for group in 0..@room.size / group_size {
     first = group * group_size
@@ -60,6 +74,8 @@ pub simd fn Spare.is_within(self, other: Spare) -> Bool {
 // Returns the more of each link.
 pub simd fn Spare.widened(self, other: Spare) -> Spare {
   require @room.size == other.room.size
+  claim result.covers(self) and result.covers(other)
+  claim if @covers(other) { @covers(result) }
 
   Spare {
     can_send: List.filled_by(@room.size, rack => @can_send[rack] or other.can_send[rack]),
@@ -69,8 +85,16 @@ pub simd fn Spare.widened(self, other: Spare) -> Spare {
 
 // Sums this up for the sketches.
 pub simd fn Spare.supply(self) -> Supply {
+  claim every choice: Choice {
+    if choice.fits_in(self) { choice.fits(result) }
+  }
+
   var open_buckets = [u64(0); max_buckets / 64]
   for group in 0..@room.size / group_size {
+    invariant every rack in 0..group * group_size {
+      not @sends(rack) or sketch.is_in(open_buckets, rack % max_buckets)
+    }
+
     first = group * group_size
     senders = u64(masks.bitmask_x32(k => @can_send[first + k]))
     open_buckets[first % max_buckets / 64] |= senders << (first % 64)

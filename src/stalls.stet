@@ -4,9 +4,13 @@
 // left are soon gone. The rest would fail in the same way for thousands of ticks, and a sketch is
 // too coarse to rule them all out. So they're screened once, and then passed over until a tick has
 // more to offer.
-import ./placement { Placement }
+
+part proofs/stalls
+
+import ./choices { is_blocked }
+import ./placement { Placement, Shards }
 import ./screen { Screen }
-import ./sketch { Chunk, Row, chunk_size }
+import ./sketch { Chunk, Lane, Row, Supply, chunk_size, is_in }
 import ./spare { Spare }
 
 // If the sketches rule out a chunk by themselves, then a wider stall saves little. Among equal
@@ -20,11 +24,17 @@ data Stall { stripes: Row, links: Spare, patience: Int = patience }
 pub type Stalls { by_chunk: List<Stall?> }
 
 pub fn Stalls.new(chunk_count: Size) -> Stalls {
+  claim every stripe: Int { result.links_for(stripe) is none }
+
   Stalls { by_chunk: List.filled(chunk_count, none) }
 }
 
 // Call this before the stripe's racks change.
 pub fn Stalls.forget(edit self, stripe: Size) {
+  claim every other: Int {
+    @links_for(other) == if other == stripe { none } else { (old self).links_for(other) }
+  }
+
   if edit @by_chunk[stripe / chunk_size] is some(stall) {
     sketch.set_lane(edit stall.stripes, stripe % chunk_size, false)
   }
@@ -40,6 +50,16 @@ pub fn Stalls.rule_out(
   spare: Spare,
   edit screen: Screen,
 ) -> Bool {
+  proved require @are_fair_to(placement) and are_sketched(chunk, stripes, sketches, placement)
+
+  claim if result { all_blocked(chunk, stripes, placement, spare) }
+  claim @are_fair_to(placement)
+  claim every stripe: Int {
+    @links_for(stripe) is none
+      or (old self).links_for(stripe) is not none
+      or is_in(stripes, stripe - chunk * chunk_size)
+  }
+
   if edit @by_chunk[chunk] is some(stall) {
     unknown = if spare.is_within(stall.links) {
       sketch.only_in_first(stripes, stall.stripes)
@@ -69,6 +89,16 @@ pub fn Stalls.rule_out(
 
 // Returns those of the stripes that their sketches don't rule out.
 fn suspects(stripes: Row, sketches: Chunk, spare: Spare) -> Row {
+  claim every lane in 0..chunk_size {
+    every shards: Shards {
+      if is_in(stripes, lane) and is_fair(sketches.lane(lane), shards) {
+        is_in(result, lane) or is_blocked(shards, spare)
+      }
+    }
+  }
+
+  claim every lane: Int { is_in(stripes, lane) or not is_in(result, lane) }
+
   sketch.in_both(stripes, sketches.may_start(spare.supply()))
 }
 
@@ -80,9 +110,16 @@ fn are_blocked(
   spare: Spare,
   edit screen: Screen,
 ) -> Bool {
+  proved require are_sketched(chunk, stripes, sketches, placement)
+  claim if result { all_blocked(chunk, stripes, placement, spare) }
+
   left = suspects(stripes, sketches, spare)
   var next: Size = 0
   while sketch.first_from(left, next) is some(lane) {
+    invariant every done in 0..next {
+      not is_in(left, done) or is_blocked(placement.shards(chunk * chunk_size + done), spare)
+    }
+
     if screen.may_start(placement, chunk * chunk_size + lane, spare) { return false }
     next = lane + 1
   }

@@ -91,14 +91,23 @@ pub spec fn Backlog.must_try(self, margin: Int, stripe: Int, supply: Supply) -> 
 pub spec fn Backlog.agrees_with(self, placement: Placement) -> Bool {
   @queues.size == placement.code.width - placement.code.data_shards
     and (every queue in @queues { queue.agrees_with(placement) })
-    and every margin, queue in @queues {
+    and (every margin, queue in @queues {
       every stripe in 0..placement.stripe_count {
         not queue.has(stripe)
           or placement.shards(stripe).margin() == margin and every supply: Supply {
             not choices.may_start(placement.shards(stripe), supply) or @admits(stripe, supply)
           }
       }
-    }
+    })
+    and @has_fair_stalls(placement)
+}
+
+// A stall only lists stripes that are in its queue, and can't start on its links.
+spec fn Backlog.has_fair_stalls(self, placement: Placement) -> Bool {
+  every margin, stalls in @stalls {
+    stalls.are_fair_to(placement)
+      and every stripe: Int { stalls.links_for(stripe) is none or @has_at(margin, stripe) }
+  }
 }
 
 pub spec fn Backlog.differs_only_at(self, stripe: Int, before: Backlog) -> Bool {

@@ -43,12 +43,14 @@ proof fn skipped_is_blocked(triage: Triage, margin: Int, supply: Supply, stripe:
     triage.has_tried(margin, stripe),
     triage.backlog.has_at(margin, stripe)
   require not triage.backlog.must_try(margin, stripe, supply)
+    or choices.is_blocked(triage.placement.shards(stripe), triage.links.spare)
   require every choice: Choice { not triage.links.allow(choice) or choice.fits(supply) }
 
   spec shards = triage.placement.shards(stripe)
   claim every choice: Choice { not (triage.links.allow(choice) and choice.suits(shards)) } by {
     choices.arriving_is_no_help(shards, choice)
-    if choices.may_start(shards, supply) {
+    prove not triage.links.allow(choice) or choice.fits_in(triage.links.spare)
+    if choices.may_start(shards, supply) and not triage.backlog.must_try(margin, stripe, supply) {
       earlier = triage.backlog.stripe_ahead(triage.placement, margin, stripe, supply)
       prove triage.links.block(triage.placement.shards(earlier))
     }
@@ -60,7 +62,11 @@ proof fn skipped_are_blocked(triage: Triage, margin: Int, supply: Supply, start:
     triage.has_tried(margin, start),
     start >= 0,
     0 <= margin < triage.placement.code.parity_shards()
-  require every stripe in start..end { not triage.backlog.must_try(margin, stripe, supply) }
+  require every stripe in start..end {
+    not triage.backlog.must_try(margin, stripe, supply)
+      or choices.is_blocked(triage.placement.shards(stripe), triage.links.spare)
+  }
+
   require every choice: Choice { not triage.links.allow(choice) or choice.fits(supply) }
   decreases end
   claim triage.has_tried(margin, end)

@@ -1,0 +1,98 @@
+part of screen
+
+// How many shards are in racks that can send, beyond the first `given` of each.
+spec fn surplus_of(racks: [u16], spare: Spare, given: Int) -> Int {
+  claim result >= 0
+
+  last = racks.last() else return 0
+  surplus_of(racks[..racks.size - 1], spare, given)
+    + Int(last != nowhere and spare.sends(last) and held_by(racks, last) > given)
+}
+
+// How many shards the senders have, up to `given` each.
+spec fn given_by(racks: [u16], senders: [Rack], given: Int) -> Int {
+  last = racks.last() else return 0
+  given_by(racks[..racks.size - 1], senders, given)
+    + Int(last != nowhere and senders.has(Rack(last)) and held_by(racks, last) <= given)
+}
+
+// A destination's shards, apart from any that are surplus.
+spec fn own_share(racks: [u16], spare: Spare, home: Int, given: Int) -> Int {
+  if spare.sends(home) { min(held_by(racks, home), given) } else { held_by(racks, home) }
+}
+
+spec fn may_gather(racks: [u16], spare: Spare, home: Int, needed: Int) -> Bool {
+  0 <= home < spare.room.size and every given: Size {
+    own_share(racks, spare, home, given)
+        + given * spare.room[home]
+        + surplus_of(racks, spare, given)
+      >= needed
+  }
+}
+
+spec fn Screen.has_surveyed(self, racks: [u16], spare: Spare) -> Bool {
+  (every rack in racks {
+    rack == nowhere or rack < @held.size and @held[rack] == held_by(racks, rack)
+  }) and every given, surplus in @surpluses { surplus == surplus_of(racks, spare, given) }
+}
+
+proof fn first_sender_gives(racks: [u16], senders: [Rack], given: Int) {
+  require senders.size > 0, given >= 0
+  claim given_by(racks, senders, given)
+    <= given_by(racks, senders[1..], given) + min(held_by(racks, senders[0]), given)
+
+  if racks.size > 0 { first_sender_gives(racks[..racks.size - 1], senders, given) }
+}
+
+proof fn each_sender_gives(racks: [u16], senders: [Rack], given: Int) {
+  require given >= 0
+  claim given_by(racks, senders, given) <= senders.size * given
+
+  if senders.size > 0 {
+    first_sender_gives(racks, senders, given)
+    each_sender_gives(racks, senders[1..], given)
+  }
+}
+
+proof fn the_rest_is_surplus(racks: [u16], spare: Spare, choice: Choice, given: Int) {
+  require given >= 0, choice.fits_in(spare), not choice.senders.has(choice.destination)
+  claim held_by(racks, choice.destination) + held_by_any(racks, choice.senders)
+    <= own_share(racks, spare, choice.destination, given)
+      + given_by(racks, choice.senders, given)
+      + surplus_of(racks, spare, given)
+
+  if racks.size > 0 {
+    the_rest_is_surplus(racks[..racks.size - 1], spare, choice, given)
+  }
+}
+
+proof fn choice_may_gather(shards: Shards, spare: Spare, choice: Choice) {
+  require choice.fits_in(spare), choice.suits(shards.settled()), shards.data_shards <= plenty
+  claim may_gather(shards.racks, spare, choice.destination, shards.data_shards)
+
+  (racks, home) = (shards.racks, choice.destination)
+  prove every given: Size {
+    own_share(racks, spare, home, given)
+        + given * spare.room[home]
+        + surplus_of(racks, spare, given)
+      >= shards.data_shards
+  } by {
+    each_sender_gives(racks, choice.senders, given)
+    the_rest_is_surplus(racks, spare, choice, given)
+  }
+}
+
+proof fn no_home_will_do(shards: Shards, spare: Spare) {
+  require every home: Rack {
+    held_by(shards.racks, home) >= shards.rack_limit
+      or not may_gather(shards.racks, spare, home, shards.data_shards)
+  }
+
+  claim every choice: Choice {
+    not (choice.fits_in(spare) and choice.suits(shards.settled()) and shards.data_shards <= plenty)
+  } by {
+    if choice.fits_in(spare) and choice.suits(shards.settled()) and shards.data_shards <= plenty {
+      choice_may_gather(shards, spare, choice)
+    }
+  }
+}
