@@ -225,8 +225,6 @@ fn Backlog.is_stalled(
   leaders = @queues[margin].leaders.rows[chunk]
   prove every lane in 0..chunk_size {
     not is_in(leaders, lane) or @has_at(margin, chunk * chunk_size + lane)
-  } by {
-    prove not is_in(leaders, lane) or @queues[margin].leaders.contains(chunk * chunk_size + lane)
   }
 
   stalls.rule_out(chunk, leaders, @sketches[chunk], placement, spare, edit @screen)

@@ -82,7 +82,6 @@ pub fn Links.new(capacities: [Capacity], most_senders: Int = plenty) -> Links {
   require capacities.size <= nowhere
   claim result.are_idle() and result.are_indexed() and result.rack_count() == capacities.size
 
-  proof no_senders(Spare(capacities.size).can_send, nowhere)
   var links = Links {
     racks: capacities.map(capacity => RackLinks(capacity)),
     receivers: Tournament(capacities.size),

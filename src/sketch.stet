@@ -197,13 +197,8 @@ pub fn first_from(row: Row, start: Size) -> Size? {
   var ahead = u64.max_value() <<% (start % 64)
   for word in start / 64..row_words {
     invariant every k in 0..64 { has_bit(ahead, k) == (word * 64 + k >= start) }
-    invariant every lane in start..word * 64 { not is_in(row, lane) }
 
     left = row[word] & ahead
-    proof {
-      if left != 0 { lowest_bit(left) }
-    }
-
     if left != 0 { return word * 64 + left.trailing_zeros() }
     ahead = u64.max_value()
   }

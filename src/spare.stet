@@ -45,10 +45,6 @@ pub simd fn Spare.has_receiver(self, senders: u8, except: [u16]) -> Bool {
 
   var start = 0
   while @room[start..].find_where(room => room >= senders) is some(offset) {
-    invariant every rack: Rack {
-      rack >= start or except.has(rack) or not @receives(rack, senders)
-    }
-
     if not except.has(u16(start + offset)) { return true }
     start += offset + 1
   }

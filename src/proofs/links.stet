@@ -18,14 +18,6 @@ spec fn count_senders_in(senders: [Bool], bucket: Int, end: Int) -> Int {
     + Int(senders.get(end - 1) == true and (end - 1) % max_buckets == bucket)
 }
 
-proof fn no_senders(senders: [Bool], end: Int) {
-  require every sends in senders { not sends }
-  claim count_senders(senders, end) == 0
-  claim every bucket: Int { count_senders_in(senders, bucket, end) == 0 }
-
-  if end > 0 { no_senders(senders, end - 1) }
-}
-
 proof fn one_sender_changes(before: [Bool], after: [Bool], rack: Int, end: Int) {
   require before.size == after.size, 0 <= rack < after.size
   require every other, sends in after { other == rack or sends == before[other] }

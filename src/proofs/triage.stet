@@ -49,7 +49,6 @@ proof fn skipped_is_blocked(triage: Triage, margin: Int, supply: Supply, stripe:
   spec shards = triage.placement.shards(stripe)
   claim every choice: Choice { not (triage.links.allow(choice) and choice.suits(shards)) } by {
     choices.arriving_is_no_help(shards, choice)
-    prove not triage.links.allow(choice) or choice.fits_in(triage.links.spare)
     if choices.may_start(shards, supply) and not triage.backlog.must_try(margin, stripe, supply) {
       earlier = triage.backlog.stripe_ahead(triage.placement, margin, stripe, supply)
       prove triage.links.block(triage.placement.shards(earlier))
