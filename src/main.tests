@@ -107,3 +107,63 @@ test "a reader that goes away ends the tool with 141" with scenarios {
     expect process.wait_for_exit(1m) == 141
   })
 }
+
+const six_racks = """
+  rack a up 5 down 5
+  rack b up 5 down 5
+  rack c up 5 down 5
+  rack d up 5 down 5
+  rack e up 5 down 5
+  rack f up 5 down 5
+  """
+
+// In the input, `;` separates lines.
+fn run_on_six_racks(args: Str, input: Str) -> CommandResult {
+  run_command(args, input: "{six_racks}\n{input.replace(";", "\n")}")
+}
+
+const nothing_to_repair = """
+  stripes: 1, of which 0 lost and 0 stuck
+  repairs: 0
+  transfers: 0, against 0 without combining
+  margin  most stripes  ticks at risk  stripe-ticks
+     any             0              0             0
+  sample rebuilds: 0 of 0 matched, on 4096-byte shards
+
+  """
+
+fn over_the_limit(count: Int, stripe: Int, shards: Int, rack: Str) -> Text {
+  "triage: warning: stripes given over the limit: {count}, "
+    + "the first is stripe {stripe} with {shards} shards in rack {rack}\n"
+}
+
+test "warns of a stripe that's given over the limit, and names its first such rack" with scenarios {
+  with_tool(() => {
+    expect run_on_six_racks("", "code 2 1; limit 1; stripe a a a")
+      == CommandResult { stdout: nothing_to_repair, stderr: over_the_limit(1, 0, 3, "a") }
+    expect run_on_six_racks("--plan", "code 3 2; limit 1; stripe d d d b b")
+      == CommandResult { stdout: nothing_to_repair, stderr: over_the_limit(1, 0, 2, "b") }
+  })
+}
+
+test "counts each such stripe once, as it's given" with scenarios {
+  stripes = "stripe - - a b c; stripe c c b b b; stripe a b c d e; stripe f d f e -"
+  stdout = """
+    tick 0 stripe 3 lost
+    tick 0 stripe 0 margin 0 shard 0 to d from a:2 b:3 c:4
+    tick 0 stripe 0 margin 1 shard 1 to e from a:2 b:3 c:4
+    stripes: 4, of which 1 lost and 0 stuck
+    repairs: 2, the last in tick 0
+    transfers: 6, against 6 without combining
+    margin  most stripes  ticks at risk  stripe-ticks
+         0             1              1             1
+       any             1              1             1
+    sample rebuilds: 2 of 2 matched, on 4096-byte shards
+
+    """
+
+  with_tool(() => {
+    expect run_on_six_racks("--plan", "code 3 2; limit 1; {stripes}; at 0 fail f")
+      == CommandResult { exit_code: 1, stdout, stderr: over_the_limit(2, 1, 3, "b") }
+  })
+}
