@@ -1,4 +1,5 @@
 // These tests run the real main on a simulated machine.
+import random
 import server/scenarios { CommandResult, run_command, start_command, write_file }
 
 const cluster = """
@@ -166,4 +167,42 @@ test "counts each such stripe once, as it's given" with scenarios {
     expect run_on_six_racks("--plan", "code 3 2; limit 1; {stripes}; at 0 fail f")
       == CommandResult { exit_code: 1, stdout, stderr: over_the_limit(2, 1, 3, "b") }
   })
+}
+
+// Rack numbers take one byte or two, and a stripe may be too wide for windows.
+test "the warning is there exactly when a rack is given too much of a stripe" with scenarios {
+  set_time_limit(120s)
+  (width, rack_count) = each((3, 4), (9, 12), (16, 255), (14, 256), (20, 30))
+  var rng = random.new(u64(width)), warned = 0
+  with_tool(
+    () => for _ in 0..40 {
+      limit = rng.between(1, min(3, width - 1))
+      names = List.filled_by(rack_count, rack => "r{rack_count - rack}")
+      stripes = List.filled_by(rng.below(5), _ => {
+        pool = names.last_items(rng.between(1, 3 * rack_count))
+        List.filled_by(width, _ => if rng.below(3) == 0 { "-" } else { rng.choice(pool) else "-" })
+      })
+
+      var input = "code 1 {width - 1}\nlimit {limit}\n", crowded = List<(Int, Int, Text)>()
+      for name in names { input.add("rack {name} up 9 down 9\n") }
+      for at, stripe in stripes {
+        input.add("stripe {stripe.join(" ")}\n")
+        held = names.map(name => stripe.count(holder => holder == name))
+        rack = held.find_where(count => count > limit) else continue
+        crowded.push((at, held[rack], names[rack]))
+      }
+
+      expected = if crowded.first() is some((stripe, shards, rack)) {
+        over_the_limit(crowded.size, stripe, shards, rack)
+      } else {
+        ""
+      }
+
+      args = rng.choice(["--samples 0", "--samples 0 --plan"]) else ""
+      expect run_command(args, input: input + "at 0 fail r1").stderr == expected
+      warned += Int(expected != "")
+    }
+  )
+
+  expect 5 <= warned <= 35
 }
