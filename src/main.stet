@@ -8,6 +8,7 @@ import ./placement { Code }
 import ./play
 import ./samples { Sampler }
 import ./scenario { Invalid }
+import ./warnings
 
 // Orders erasure-code repairs after rack failures, and reports the time that stripes spend at risk.
 data Options {
@@ -60,6 +61,9 @@ fn run(options: Options) -> Outcome {
 
   code = scenario.layout.code
   contents = read_contents(options.data, code) catch io.Error(e) { fail Invalid { message: "{e}" } }
+
+  // These wait until all of the input has been accepted, so that an error is written alone.
+  for warning in warnings.list(scenario) { io.print_error("triage: warning: {warning}") }
 
   var sampler = Sampler(options.samples), output = Output {}
   report = play.play(scenario, options.plan, Budget {}, edit sampler, bytes => output.add(bytes))

@@ -179,7 +179,7 @@ test "the warning is there exactly when a rack is given too much of a stripe" wi
       limit = rng.between(1, min(3, width - 1))
       names = List.filled_by(rack_count, rack => "r{rack_count - rack}")
       stripes = List.filled_by(rng.below(5), _ => {
-        pool = names.last_items(rng.between(1, 3 * rack_count))
+        pool = names.last_items(rng.between(1, width * width))
         List.filled_by(width, _ => if rng.below(3) == 0 { "-" } else { rng.choice(pool) else "-" })
       })
 

@@ -31,3 +31,15 @@ expect_text err 'no such file or folder'
 
 expect_exit 0 "$PROGRAM" --help
 expect_text out usage
+
+# These stripes are shared out among the cores.
+{
+  printf 'code 1 1\nlimit 1\nrack a up 1 down 1\nrack b up 1 down 1\n'
+  seq 0 199999 | sed -e 's/.*[37]0000$/stripe b b/' -e 's/^[0-9].*/stripe a b/'
+} > crowded
+expect_exit 0 "$PROGRAM" crowded
+expect_text err 'over the limit: 4, the first is stripe 30000 with 2 shards in rack b'
+
+# A warning that can't be written changes nothing.
+mv out report
+if [ -w /dev/full ]; then "$PROGRAM" crowded 2> /dev/full > out && cmp out report || exit 1; fi

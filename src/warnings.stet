@@ -1,0 +1,15 @@
+// What's unsafe about a scenario as it's given. None of it stops a run.
+import ./crowding
+import ./scenario { Scenario }
+
+pub fn list(scenario: Scenario) -> List<Text> {
+  var warnings = List<Text>()
+  if crowding.find(scenario.layout, scenario.rack_names.size) is some(over) {
+    warnings.push(
+      "stripes given over the limit: {over.count}, the first is stripe {over.stripe} "
+        + "with {over.shards} shards in rack {scenario.rack_names[over.rack]}"
+    )
+  }
+
+  warnings
+}
