@@ -206,3 +206,43 @@ test "the warning is there exactly when a rack is given too much of a stripe" wi
 
   expect 5 <= warned <= 35
 }
+
+fn above_parity(limit: Int, parity: Int) -> Text {
+  "triage: warning: limit {limit} is above parity {parity}, "
+    + "so one rack can hold a fatal share of a stripe\n"
+}
+
+test "warns of a limit that lets a repair set up a loss, and keeps to it" with scenarios {
+  stdout = """
+    tick 0 stripe 0 margin 0 shard 2 to a from a:0 b:1
+    tick 5 stripe 0 lost
+    stripes: 1, of which 1 lost and 0 stuck
+    repairs: 1, the last in tick 0
+    transfers: 1, against 1 without combining
+    margin  most stripes  ticks at risk  stripe-ticks
+         0             1              1             1
+       any             1              1             1
+    sample rebuilds: 1 of 1 matched, on 4096-byte shards
+
+    """
+
+  with_tool(() => {
+    expect run_on_six_racks("--plan", "code 2 1; limit 2; stripe a b c; at 0 fail c; at 5 fail a")
+      == CommandResult { exit_code: 1, stdout, stderr: above_parity(2, 1) }
+  })
+}
+
+test "that warning comes first, and neither comes with an error" with scenarios {
+  unsafe = "code 2 1; limit 2; stripe b b b"
+  with_tool(() => {
+    stderr = above_parity(2, 1) + over_the_limit(1, 0, 3, "b")
+    expect run_on_six_racks("", unsafe) == CommandResult { stdout: nothing_to_repair, stderr }
+
+    write_file("empty", "")
+    for (args, more) in [("", "; at 0 fail z"), ("--data empty", ""), ("--data absent", "")] {
+      refused = run_on_six_racks(args, unsafe + more)
+      expect refused.exit_code == 2 and refused.stderr.lines().size == 1
+      expect not refused.stderr.contains("warning")
+    }
+  })
+}
