@@ -246,3 +246,23 @@ test "that warning comes first, and neither comes with an error" with scenarios 
     }
   })
 }
+
+// This asks the program itself whether a rack that's filled to the limit takes its stripe with it.
+test "the limit is warned of exactly when a rack that keeps to it can lose a stripe"
+    with scenarios {
+  (data_shards, parity, limit) = (each(1, 2, 17), each(0..=3), each(1, 2, 3, 4, 256))
+  var input = "code {data_shards} {parity}\nlimit {limit}\n", stripe = "stripe"
+  for shard in 0..data_shards + parity {
+    input.add("rack r{shard} up 99 down 99\n")
+    stripe.add(" r{shard / limit}")
+  }
+
+  with_tool(() => {
+    is_fatal = run_command("--plan", input: "{input}{stripe}\nat 0 fail r0").stdout
+      .starts_with("tick 0 stripe 0 lost")
+
+    expected = if is_fatal { above_parity(limit, parity) } else { "" }
+    expect run_command("", input: input + stripe).stderr == expected
+    expect run_command("--plan", input: input).stderr == expected
+  })
+}
