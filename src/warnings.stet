@@ -4,6 +4,13 @@ import ./scenario { Scenario }
 
 pub fn list(scenario: Scenario) -> List<Text> {
   var warnings = List<Text>()
+  (limit, parity) = (scenario.layout.rack_limit, scenario.layout.code.parity_shards())
+  if limit > parity {
+    warnings.push(
+      "limit {limit} is above parity {parity}, so one rack can hold a fatal share of a stripe"
+    )
+  }
+
   if crowding.find(scenario.layout, scenario.rack_names.size) is some(over) {
     warnings.push(
       "stripes given over the limit: {over.count}, the first is stripe {over.stripe} "
