@@ -266,3 +266,29 @@ test "the limit is warned of exactly when a rack that keeps to it can lose a str
     expect run_command("--plan", input: input).stderr == expected
   })
 }
+
+const one_repair = "code 2 1; limit 1; stripe a b c; at 0 fail c"
+const all_zeros = "triage: --data is all zeros, so it would check nothing\n"
+
+test "refuses --data that's all zeros, but not if one byte isn't" with scenarios {
+  stdout = """
+    tick 0 stripe 0 margin 0 shard 2 to d from a:0 b:1
+    stripes: 1, of which 0 lost and 0 stuck
+    repairs: 1, the last in tick 0
+    transfers: 2, against 2 without combining
+    margin  most stripes  ticks at risk  stripe-ticks
+         0             1              1             1
+       any             1              1             1
+    sample rebuilds: 1 of 1 matched, on 4-byte shards
+
+    """
+
+  with_tool(() => {
+    write_file("zeros", List.filled(8, u8(0)))
+    expect run_on_six_racks("--data zeros", one_repair)
+      == CommandResult { exit_code: 2, stderr: all_zeros }
+
+    write_file("nearly", List.filled(7, u8(0)) + ['x'])
+    expect run_on_six_racks("--plan --data nearly", one_repair) == CommandResult { stdout }
+  })
+}
