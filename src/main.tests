@@ -1,6 +1,7 @@
 // These tests run the real main on a simulated machine.
 import random
 import server/scenarios { CommandResult, run_command, start_command, write_file }
+import ./erasure
 
 const cluster = """
   code 4 2
@@ -290,5 +291,26 @@ test "refuses --data that's all zeros, but not if one byte isn't" with scenarios
 
     write_file("nearly", List.filled(7, u8(0)) + ['x'])
     expect run_on_six_racks("--plan --data nearly", one_repair) == CommandResult { stdout }
+  })
+}
+
+// A rebuild that ignored its helpers would give zeros, which only a shard of zeros matches.
+test "--data is accepted exactly when a wrong rebuild could show on it" with scenarios {
+  (size, byte) = (each(1, 2, 7, 64, 4097), u8(each(0, 1, 255)))
+  var contents = List.filled(size, u8(0))
+  contents[each(0, size / 2, size - 1)] = byte
+  shards = erasure.encode(Code { data_shards: 2, width: 3 }, contents)
+  would_show = shards.any(shard => shard != List.filled(shard.size, u8(0)))
+
+  // The limit would be warned of, if the run weren't refused.
+  input = "code 2 1; limit 2; stripe a b c; at 0 fail c"
+  with_tool(() => {
+    write_file("sample", contents)
+    run = run_on_six_racks("--data sample", input)
+    if would_show {
+      expect run.exit_code == 0 and run.stdout.contains("1 of 1 matched")
+    } else {
+      expect run == CommandResult { exit_code: 2, stderr: all_zeros }
+    }
   })
 }
