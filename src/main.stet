@@ -51,6 +51,10 @@ fn read_contents(file: cli.File?, code: Code) -> List<u8> {
     fail Invalid { message: "--data is empty, so it would check nothing" }
   }
 
+  if contents.all(byte => byte == 0) {
+    fail Invalid { message: "--data is all zeros, so it would check nothing" }
+  }
+
   contents
 }
 
