@@ -13,13 +13,13 @@ import ./screen { Screen }
 import ./sketch { Chunk, Lane, Row, Supply, chunk_size, is_in }
 import ./spare { Spare }
 
-// If the sketches rule out a chunk by themselves, then a wider stall saves little. Among equal
-// racks it wouldn't last either, since each tick leaves other links. So it's put off this many
-// times.
-const patience = 7
+// Widening a stall costs more than trying its stripes. That's wasted if it doesn't last, as among
+// equal racks, where each tick leaves other links. So a new stall lets this many ticks try them
+// first, and so does one whose stripes the sketches could rule out by themselves.
+const long_wait = 7
 
 // None of these stripes can start on those links.
-data Stall { stripes: Row, links: Spare, patience: Int = patience }
+data Stall { stripes: Row, links: Spare, wait: Int }
 
 pub type Stalls { by_chunk: List<Stall?> }
 
@@ -40,7 +40,7 @@ pub fn Stalls.forget(edit self, stripe: Size) {
   }
 }
 
-// Returns whether none of these stripes of a chunk can start.
+// If this returns true, then none of these stripes of a chunk can start. Otherwise some may.
 pub fn Stalls.rule_out(
   edit self,
   chunk: Size,
@@ -69,21 +69,22 @@ pub fn Stalls.rule_out(
 
     if sketch.is_empty(unknown) { return true }
 
-    if stall.patience > 0 and sketch.is_empty(suspects(unknown, sketches, spare)) {
-      stall.patience -= 1
-      return true
+    if stall.wait > 0 {
+      stall.wait -= 1
+      return false
     }
 
     // What's left differs a little from tick to tick, so a stall covers as many as it can.
     links = stall.links.widened(spare)
     if are_blocked(chunk, unknown, sketches, placement, links, edit screen) {
-      stall = Stall { stripes, links }
+      is_cheap = sketch.is_empty(suspects(unknown, sketches, spare))
+      stall = Stall { stripes, links, wait: if is_cheap { long_wait } else { 0 } }
       return true
     }
   }
 
   if not are_blocked(chunk, stripes, sketches, placement, spare, edit screen) { return false }
-  @by_chunk[chunk] = Stall { stripes, links: spare }
+  @by_chunk[chunk] = Stall { stripes, links: spare, wait: long_wait }
   true
 }
 

@@ -20,32 +20,42 @@ fn Cluster.ask(edit self, lanes: u64, racks: [(u32, u32)]) -> (Bool, Int) {
   (answer, @screen.looks - before)
 }
 
+// Asks until the stall has no more waiting to do.
+fn Cluster.insist(edit self, lanes: u64, racks: [(u32, u32)]) -> (Bool, Int) {
+  for _ in 0..long_wait {
+    outcome = @ask(lanes, racks)
+    if outcome != (false, 0) { return outcome }
+  }
+
+  @ask(lanes, racks)
+}
+
 const only_1_receives: List<(u32, u32)> = [(1, 0), (1, 2), (1, 0), (1, 0)]
 
 test "stripes aren't looked at again until there's more on offer than in all earlier ticks" {
   var cluster = Cluster()
   expect cluster.ask(0b11, only_1_receives) == (true, 2)
   expect cluster.ask(0b11, only_1_receives) == (true, 0)
-  expect cluster.ask(0b11, [(1, 1), (1, 2), (1, 0), (1, 0)]) == (true, 2)
+
+  // Only a new stall waits before it's widened.
+  expect cluster.ask(0b11, [(1, 1), (1, 2), (1, 0), (1, 0)]) == (false, 0)
+  expect cluster.insist(0b11, [(1, 1), (1, 2), (1, 0), (1, 0)]) == (true, 2)
   expect cluster.ask(0b11, [(1, 0), (1, 2), (1, 1), (1, 0)]) == (true, 2)
   expect cluster.ask(0b11, [(1, 1), (1, 2), (1, 1), (0, 0)]) == (true, 0)
-  expect cluster.ask(0b11, [(1, 2), (1, 2), (1, 1), (0, 0)]).0 == false
+  expect not cluster.insist(0b11, [(1, 2), (1, 2), (1, 1), (0, 0)]).0
 }
 
 test "two ticks that each lack something don't rule out one that has both" {
   var cluster = Cluster()
-  for _ in 0..=patience {
-    expect cluster.ask(0b01, [(1, 0), (1, 0), (0, 0), (0, 0)]).0
-    expect cluster.ask(0b01, [(0, 0), (0, 0), (0, 0), (0, 2)]).0
-  }
-
-  expect not cluster.ask(0b01, [(1, 0), (1, 0), (0, 0), (0, 2)]).0
+  expect cluster.insist(0b01, [(1, 0), (1, 0), (0, 0), (0, 0)]).0
+  expect cluster.insist(0b01, [(0, 0), (0, 0), (0, 0), (0, 2)]).0
+  expect not cluster.insist(0b01, [(1, 0), (1, 0), (0, 0), (0, 2)]).0
 }
 
 test "only a stripe that's new or has changed is looked at" {
   var cluster = Cluster()
   expect cluster.ask(0b01, only_1_receives) == (true, 1)
-  expect cluster.ask(0b11, only_1_receives) == (true, 1)
+  expect cluster.insist(0b11, only_1_receives) == (true, 1)
   cluster.stalls.forget(0)
-  expect cluster.ask(0b11, only_1_receives) == (true, 1)
+  expect cluster.insist(0b11, only_1_receives) == (true, 1)
 }
