@@ -25,9 +25,16 @@ A stripe's *margin* is how many more shards it can lose, so at 0 the next loss d
 |-|-|
 | `--plan` | Print each repair, loss and stuck stripe before the report. |
 | `--samples N` | Carry out N of the repairs, chosen at random, with a Reed-Solomon code over GF(256). The default is 100. |
-| `--data FILE` | Use this file as the sample stripe's data, in place of random bytes. |
+| `--data FILE` | Use this file as the sample stripe's data, in place of random bytes. It can't be empty or all zeros. |
 
 It exits with 0 if every stripe ends up whole, 1 if any is lost or stuck, 2 for bad input, 3 if its output couldn't be written, and 4 if a sample came out wrong. A closed pipe, as with `| head`, ends it with 141, and a panic with 101.
+
+Before it starts planning, it warns on standard error if the limit is above the number of parity shards, and then if any stripe is given with more shards in one rack than the limit:
+
+    triage: warning: limit 2 is above parity 1, so one rack can hold a fatal share of a stripe
+    triage: warning: stripes given over the limit: 2, the first is stripe 1 with 3 shards in rack b
+
+Warnings change neither the output nor the exit code.
 
 ## Input
 The files are read in order as one scenario, or standard input if there are none. `#` starts a comment. The code and the limit come before the stripes, and a rack or a stripe before any line that names it. Stripes, shards and ticks count from 0.
@@ -46,12 +53,12 @@ The files are read in order as one scenario, or standard input if there are none
 A repair takes one tick, so all of its transfers have to fit in that tick. NOTES.md has the other decisions.
 
 ## At full size
-`examples/loads.sh` makes five scenarios of a million stripes, each of which loses a rack at tick 0:
+`examples/loads.sh` makes scenarios of a million stripes, each of which loses a rack at tick 0:
 
     examples/loads.sh mixed > tmp/mixed.txt
     tmp/triage tmp/mixed.txt
 
-On four cores with AVX-512, and with the output thrown away, they take:
+On four cores with AVX-512, and with the output thrown away, five of them take:
 
 | Scenario | Repairs | Report only | With `--plan` |
 |-|-|-|-|
@@ -65,20 +72,31 @@ One core takes two to three times as long. `examples/generate.sh` makes other cl
 
 That speed comes from planning a *window* of ticks at once: each stripe, in order of urgency, gets the first tick that it fits in. A stripe then takes a byte for each shard (two beyond 255 racks), one more for its count, and 4 between its repairs. With `--plan`, each repair takes about 8 bytes until its window is printed.
 
-Some scenarios are planned a tick at a time instead. That gives the same plan, but a million stripes take at least 5 s, and 50 to 90 MB for codes up to 20 shards wide. They are those with:
+Some scenarios are planned a tick at a time instead. That gives the same plan, but a million stripes usually take 4 to 20 s, and 50 to 135 MB for codes up to 20 shards wide. They are those with:
 - more than 16 shards in a stripe, or more than 4,095 racks
 - a very large capacity, on any one rack or in any event. The most that windows take is 1,048,575 for 255 racks, and 65,535 for 4,095.
 - so many events, or so few repairs in each tick, that windows keep looking at the same stripes in vain. The run changes over for good when that happens, typically after some tens of windows. But events don't cause that once no more than 512 ticks with events are left. Each of those can cost a look at every waiting stripe, which is about 25 ms for a million.
 
-**Some clusters take minutes.** Both ways can keep trying stripes that turn out not to fit, and the time then grows with the square of the number of stripes. With a million:
+With `--plan`:
+
+| Scenario | A million stripes | Two million |
+|-|-|-|
+| `long`: 17+3 with a limit of 2, on `mixed`'s racks | 8 s, 87 MB | 16 s |
+| `throttled`, with one capacity of 4,294,967,295 | 5 s, 63 MB | 11 s |
+| `throttled`, with a disk lost in each of 1,000 ticks | 6 s, 63 MB | 12 s |
+| `wide`, with one capacity of 4,294,967,295 | 4 s, 85 MB | 11 s |
+
+Stripes that couldn't start are passed over until a tick has more left for them than the earlier ones had. That saves less if each tick leaves different links, as among equal racks or with a change of capacity in every tick, and in clusters of a thousand racks or more. There, twice the stripes can take up to three times as long.
+
+**Some clusters still take half a minute or more.** The planner keeps trying stripes that turn out not to fit, so the time grows with up to the square of the number of stripes. Minutes have only been seen with a limit of 4 on a few racks. With a million:
 
 | Scenario | Planned | Time |
 |-|-|-|
-| 17+3 with a limit of 2, on `mixed`'s racks | a tick at a time | 5 minutes |
-| `throttled`, with one capacity of 4,294,967,295 | a tick at a time | 6 minutes |
-| `throttled`, with a disk lost in each of 1,000 ticks | changes over | over 5 minutes |
-| 10+4 with a limit of 4, on 14 racks whose links carry 10 | in windows | 1 minute |
-| 10+4 with a limit of 4, on 9 racks whose links carry from 1 to 1,000 | changes over | over 5 minutes |
+| 10+4 with a limit of 4, on 9 racks of very unequal links, some of which carry only 1 to 5 | in windows, and may change over | from seconds to 5 minutes or more |
+| 10+4 with a limit of 4, on 14 racks whose links carry 10 | in windows | half a minute to a minute |
+| The same, with one very large capacity | a tick at a time | 1 minute |
+| 64+8 with a limit of 2, on 120 racks of three ages | a tick at a time | 35 s, and 220 MB |
+| 17+3 on 6,000 racks whose uplinks carry 2 to 20 | a tick at a time | 30 s |
 
 ## What's proved, checked and tested
 **Proved, both in windows and a tick at a time**
@@ -89,6 +107,9 @@ Some scenarios are planned a tick at a time instead. That gives the same plan, b
 **Proved of one way only**
 - In a window, a repair reads as many shards as the code has data shards, none of them is missing, and its senders are just the other racks that hold them.
 - A tick at a time, the lowest stripe goes first among those with the same margin, and each tick starts with idle links.
+
+**Proved of the placements as they're given**
+- A stripe that's over the limit is found exactly when there is one. Their count, the lowest of them, its first such rack and that rack's shards are right. Putting that into a warning is only tested.
 
 **Where the proofs stop**
 - They start from the placements and capacities that the program holds. That these are what the input and its events say is only tested.
@@ -106,6 +127,8 @@ The program stops with a panic if one of the first three fails.
 
 **Only tested**
 - Each repair uses the fewest transfers, ties are broken as NOTES.md says, no helper is a shard that's still being rebuilt, and every loss, stuck stripe and number in the report is right. So is which shards a repair reads a tick at a time, and in a window, that its destination is in service.
+- Which warnings are written, in what words and order, and that `--data` is refused if it's all zeros.
+- Speed. A tick at a time, a stripe takes at most 30 looks on average, on 24 drawn clusters of unequal racks.
 - Reading the input, whether by lines or in pieces, the field arithmetic and the erasure code.
 
 These tests check the whole output, and so also what the proofs leave out:
@@ -114,8 +137,9 @@ These tests check the whole output, and so also what the proofs leave out:
 |-|-|
 | src/audit.tests | A brute force tries every destination with every set of senders, and checks each rule in NOTES.md, ties included. It replays over a thousand clusters of up to 8 racks, as planned both ways and by test/model.stet. That's a plain model, which shares no code with the program. |
 | src/limits.tests | Both ways print what the model does: for every code of up to 17 shards, for up to 4,096 racks, and with events so dense that a run changes over. Some hundreds of ticks with events don't make it do so. |
-| test/large_plans.stet | The built program prints what the model does, line for line, on twelve large clusters. All have events, and most have unequal links, including one of a million stripes. |
+| test/large_plans.stet | The built program prints what the model does, line for line, on thirteen large clusters. All have events, and most have unequal links, including one of a million stripes. |
 | test/million.sh | A script checks the links, limits, helpers and order within each tick of another million-stripe plan. |
+| test/ordinary.sh | The first three scenarios that are timed a tick at a time, above, still have the same checksums, and don't take minutes. |
 | test/loads.sh | Large plans still have the same checksums. slow/loads.sh, which takes minutes, compares five of those plans with the model. |
 
 ## The code
@@ -123,14 +147,15 @@ These tests check the whole output, and so also what the proofs leave out:
 |-|-|
 | main, play, report | The command, the choice of how to plan, and the report |
 | input, stripe_lines, scenario, layout | Reading the input, on all cores |
+| warnings, crowding | What's unsafe about the input |
 | first_fit, window, stripes | Planning in windows: the events, and the stripes in order |
 | timetable, frames | The links of each tick in a window |
 | openings, ceilings, misses | Finding the next tick that a stripe may fit in |
 | vector_planner, shape | One repair's destination and helpers, in a window |
 | journal, fingerprint, printer, plan | Printing the plan |
 | triage, planner | Planning a tick at a time: the loop, and one repair |
-| placement, links, tournament | Its state of the cluster |
-| backlog, sketch, cohorts | Its search for the next stripe that may be able to start |
+| placement, links, spare, tournament | Its state of the cluster |
+| backlog, cohorts, stalls, sketch, screen | Its search for the next stripe that may be able to start |
 | samples, erasure, field | Rebuilding real bytes |
 | ways, choices | What it means that a repair can start, in a window and a tick at a time |
 | counting, proofs/ | Lemmas. Like the last row, they aren't built into the program. |
