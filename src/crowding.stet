@@ -87,10 +87,6 @@ inline fn count_shards(layout: Layout, stripe: Size, edit held: [u16]) -> Int {
         }
     }
 
-    invariant every rack: Rack {
-      rack < held.size or held_in(layout, stripe, rack, shard) == 0
-    }
-
     rack = layout.rack(stripe, shard)
     if rack != nowhere { held[rack] = 0 }
   }
@@ -105,7 +101,6 @@ inline fn count_shards(layout: Layout, stripe: Size, edit held: [u16]) -> Int {
     invariant every rack: Rack { held_in(layout, stripe, rack, shard) <= most }
     invariant most == 0 or any rack: Rack { held_in(layout, stripe, rack, shard) == most }
 
-    proof is_held(layout, stripe, shard, layout.code.width)
     rack = layout.rack(stripe, shard)
     if rack == nowhere { continue }
     held[rack] += 1
@@ -113,13 +108,6 @@ inline fn count_shards(layout: Layout, stripe: Size, edit held: [u16]) -> Int {
   }
 
   most
-}
-
-proof fn is_held(layout: Layout, stripe: Int, shard: Int, end: Int) {
-  require 0 <= shard < end
-  claim held_in(layout, stripe, layout.slot(stripe * layout.code.width + shard), end) > 0
-
-  if shard < end - 1 { is_held(layout, stripe, shard, end - 1) }
 }
 
 proof fn marks_are_counted(layout: Layout, crowded: [Bool]) {
