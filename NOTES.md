@@ -1,7 +1,7 @@
 # Notes
 
 ## Open questions
-None.
+- **Which clusters count as ordinary?** Those that are like README.md's timed ones. Clusters with about a dozen racks, uplinks of a few shards, or a code such as 64+8 were taken not to be, and can need a minute for a million stripes. README.md lists them.
 
 ## Rules that must always hold
 1. Among repairs that can start, those with the least margin go first.

@@ -88,15 +88,16 @@ With `--plan`:
 
 Stripes that couldn't start are passed over until a tick has more left for them than the earlier ones had. That saves less if each tick leaves different links, as among equal racks or with a change of capacity in every tick, and in clusters of a thousand racks or more. There, twice the stripes can take up to three times as long.
 
-**Some clusters still take half a minute or more.** The planner keeps trying stripes that turn out not to fit, so the time grows with up to the square of the number of stripes. Minutes have only been seen with a limit of 4 on a few racks. With a million:
+**Some clusters still take half a minute or more.** The planner keeps trying stripes that turn out not to fit, so the time grows with up to the square of the number of stripes. They have so few racks that each stripe is in most of them, or very narrow links, or a very wide code. With a million:
 
 | Scenario | Planned | Time |
 |-|-|-|
-| 10+4 with a limit of 4, on 9 racks of very unequal links, some of which carry only 1 to 5 | in windows, and may change over | from seconds to 5 minutes or more |
+| 10+4 with a limit of 4, on 9 racks of very unequal links, some of which carry only 1 to 5 | in windows, and may change over | from seconds to 5 minutes |
 | 10+4 with a limit of 4, on 14 racks whose links carry 10 | in windows | half a minute to a minute |
 | The same, with one very large capacity | a tick at a time | 1 minute |
+| 17+3 or 10+4 with a limit of 3, on 12 racks of three ages | a tick at a time | half a minute to a minute |
+| 10+4 or 17+3, on 60 to 6,000 racks whose uplinks carry only 2 to 20 | a tick at a time | 15 s to a minute |
 | 64+8 with a limit of 2, on 120 racks of three ages | a tick at a time | 35 s, and 220 MB |
-| 17+3 on 6,000 racks whose uplinks carry 2 to 20 | a tick at a time | 30 s |
 
 ## What's proved, checked and tested
 **Proved, both in windows and a tick at a time**
