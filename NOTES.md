@@ -1,7 +1,7 @@
 # Notes
 
 ## Open questions
-- **Which clusters count as ordinary?** Those that are like README.md's timed ones. Clusters with about a dozen racks, uplinks of a few shards, or a code such as 64+8 were taken not to be, and can need a minute for a million stripes. README.md lists them.
+None.
 
 ## Rules that must always hold
 1. Among repairs that can start, those with the least margin go first.
@@ -11,6 +11,9 @@
 5. No tick ends while a repair could still start in it.
 6. Every stripe that's lost or left unrepaired is reported, and so is every tick that a stripe spends at risk.
 7. A warning is written exactly when its condition is true, unless the input is refused.
+8. A stripe is reported lost exactly when too few of its shards exist, counting away ones.
+9. No repair reads from or writes to an offline rack.
+10. An away shard is rebuilt only if its rack is overdue or its stripe's margin is 0.
 
 ## Other rules
 - Each rack has one uplink and one downlink, and the network between them and inside a rack is never the bottleneck. Machines and disks aren't modeled, and a rack never runs out of space.
@@ -21,14 +24,22 @@
 - A stripe that's given over the limit is accepted. Its shards aren't moved, and that rack gets no more of them.
 - The warning counts each such stripe once, as it's given, before any event. Missing shards are in no rack. It names the lowest such stripe, and the first declared of its racks that are over the limit.
 - A run that's refused as bad input writes its error, and no warning.
-- Among stripes with the same margin, the lowest number goes first. A stripe's lowest missing shard is rebuilt first.
+- Among stripes with the same margin, the lowest number goes first.
+- A stripe's next repair rebuilds its lowest missing shard, or else its lowest in an overdue rack, or else, only at margin 0, its lowest away shard. A stripe with none of these holds up no other.
+- Away shards don't count toward a margin. A stripe that's below 0 but not lost is unavailable, and can't be repaired until enough shards return.
+- Once an away shard's repair starts, its old copy is written off for good, and takes no room when its rack returns.
 - A stripe can have several repairs in a tick. One that has started adds 1 to the stripe's margin for ranking the next, but its shard can't be a helper until the next tick.
 - The destination is the rack that needs the fewest transfers, then the one with the most spare downlink, then the first declared.
 - The senders are the racks with the most readable shards, then the most spare uplink, then the first declared. A rack's lowest shards are read first, and the destination's own are used before any sender's.
-- Events may come in any order. Those of one tick apply in the order given, before its repairs. Failing a failed rack, joining one that's in service and losing a missing shard change nothing.
+- Events may come in any order. Those of one tick apply in the order given, before its repairs. Failing a failed rack, joining one that's in service, taking an offline or failed one offline, and losing a missing shard change nothing.
+- Each outage has its own grace, even if the rack joined and went offline again within a tick. A rack that joins in the tick when it would be overdue is in time.
+- `fail` and `lose` destroy away shards too. An offline rack that fails is an ordinary failed rack.
 - A lost stripe is reported once and never repaired. One that's given with too few shards is lost in tick 0.
-- A stripe is at risk in each tick that it lacks a shard once that tick's events have applied, at the margin it has then. That includes the tick of its repair, and stops when it's lost.
-- A run ends at the first tick with no later event in which nothing can start. That tick adds no time at risk, even for stuck stripes.
+- A stripe is reported unavailable in each tick in which it is so once the events have applied, and wasn't in the tick before. Those lines come after the tick's losses and before its repairs, lowest stripe first.
+- A stripe is at risk in each tick that it has a missing or away shard once that tick's events have applied, at the margin it has then. That includes the tick of its repair, and stops when it's lost.
+- A run ends at the first tick with no later event in which nothing can start and every offline rack is overdue, whether or not it holds shards. That tick adds no time at risk, even for stuck stripes.
+- Every stripe that's then at risk is stuck. They're listed by margin, from the lowest negative one, and then by number.
+- The report's two lines about outages are there if the input has any `offline` event, even one that changes nothing.
 - Every sample is tried on the same stripe of bytes, and the same input always gives the same output. One byte that isn't zero is enough for a `--data` file.
-- On ordinary clusters, a million stripes take under 30 s and at most about 200 MB, even with a wide code, an unlimited capacity or events in thousands of ticks. Twice the stripes take about twice the time. README.md lists the exceptions.
-- A capacity is at most 4,294,967,295, an event's tick at most 10^18, and the limit at most 256. A rack's name is one word of printable UTF-8 other than `-`.
+- On ordinary clusters, a million stripes take under 30 s and at most about 200 MB, even with a wide code, an unlimited capacity, events in thousands of ticks or a few dozen outages. Twice the stripes take about twice the time. Ordinary clusters are like README.md's timed ones, and it lists the exceptions: about a dozen racks, uplinks of a few shards, or a code such as 64+8.
+- A capacity is at most 4,294,967,295, an event's tick and the grace at most 10^18, and the limit at most 256. A rack's name is one word of printable UTF-8 other than `-`.
