@@ -46,7 +46,6 @@ fn Leaders.mark(edit self, stripe: Size, leads: Bool) {
 type Queue {
   leaders: Leaders,
   cohorts: Cohorts,
-  size: Size = 0,
   // The racks of each stripe that's in this queue.
   waiting: ProofOnly<List<List<u16>?>>,
 }
@@ -70,7 +69,6 @@ fn Queue.add(edit self, placement: Placement, stripe: Size) {
 
   @waiting = proof_only(with_item(@waiting, stripe, placement.shards(stripe).racks))
   @leaders.mark(stripe, true)
-  @size += 1
 }
 
 fn Queue.settle(edit self, placement: Placement, stripe: Size) {
@@ -112,7 +110,6 @@ fn Queue.remove(edit self, placement: Placement, stripe: Size) {
   }
 
   @leaders.mark(stripe, false)
-  @size -= 1
   @waiting = proof_only(with_item(@waiting, stripe, none))
   prove every other in 0..@waiting.size {
     not @has(other)
@@ -162,9 +159,6 @@ pub fn Backlog.new(placement: Placement, rack_count: Size) -> Backlog {
     screen: Screen(rack_count),
   }
 }
-
-// Returns how many stripes are waiting at each margin.
-pub fn Backlog.sizes(self) -> List<Int> { @queues.map(queue => Int(queue.size)) }
 
 pub fn Backlog.looks(self) -> Int { @screen.looks }
 

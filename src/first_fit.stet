@@ -89,7 +89,8 @@ pub fn run<E>(
     if state.play_window(rules, length, budget, edit sampler, observe) { continue }
 
     // Nothing could start on idle links, so only an event can change that.
-    observe(:wait(ticks: (next_event else state.tick) - state.tick, stripes: state.stripes.waiting))
+    ticks = (next_event else state.tick) - state.tick
+    observe(:wait(ticks, lowest_margin: 0, stripes: state.stripes.waiting))
     state.tick = next_event else break
   }
 
@@ -167,7 +168,7 @@ fn Run.play_window<E>(
 
   ticks = tally.repairs.map(by_tick => by_tick.size).max() else 0
   for tick in 0..ticks {
-    observe(:wait(ticks: 1, stripes: waiting))
+    observe(:wait(ticks: 1, lowest_margin: 0, stripes: waiting))
     for margin, by_tick in tally.repairs {
       moved = by_tick.get(tick) else continue
       waiting[margin] -= moved

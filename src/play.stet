@@ -13,7 +13,7 @@ pub fn play<E>(
   edit sampler: Sampler,
   print: nonblocking fn([u8]) fails E,
 ) -> Report {
-  var report = Report(scenario.layout.stripe_count, scenario.layout.code.parity_shards())
+  var report = Report(scenario)
   var printer = if prints_plan { Printer(scenario.rack_names) } else { none }
   rest = first_fit.run(scenario, budget, prints_plan, edit sampler, step => {
     record(step, edit report, edit printer, print)

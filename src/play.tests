@@ -61,7 +61,7 @@ fn random_scenario(seed: u64, most_stripes: Int) -> Scenario {
 
 // These return the plan and the report.
 fn tick_by_tick(scenario: Scenario) -> (List<u8>, Text) {
-  var report = Report(scenario.layout.stripe_count, scenario.layout.code.parity_shards())
+  var report = Report(scenario)
   var printed = "", sampler = Sampler(5)
   _ = triage.run(scenario, step => {
     report.add(step)

@@ -1,4 +1,5 @@
 // Adds up the steps of a run: the work that was done, and the time that stripes spent at risk.
+import ./scenario { Scenario }
 import ./triage { Step }
 
 // The time that stripes spent waiting for repair.
@@ -20,12 +21,18 @@ pub type Report {
   uncombined_transfers: Int = 0,
   lost: Int = 0,
   stuck: Int = 0,
+  lowest_margin: Int,
   by_margin: List<Exposure>,
   overall: Exposure = Exposure {},
 }
 
-pub fn Report.new(stripes: Int, parity_shards: Int) -> Report {
-  Report { stripes, by_margin: List.filled(parity_shards, Exposure {}) }
+pub fn Report.new(scenario: Scenario) -> Report {
+  code = scenario.layout.code
+  Report {
+    stripes: scenario.layout.stripe_count,
+    lowest_margin: -code.data_shards,
+    by_margin: List.filled(code.width, Exposure {}),
+  }
 }
 
 pub fn Report.add(edit self, step: Step) {
@@ -45,8 +52,11 @@ pub fn Report.add(edit self, step: Step) {
     :window(_) => {}
     :loss(_, _) => @lost += 1
     :stuck(_, _) => @stuck += 1
-    :wait(ticks, stripes) => {
-      for margin, count in stripes { @by_margin[margin].add(count, ticks) }
+    :wait(ticks, lowest_margin, stripes) => {
+      for at, count in stripes {
+        @by_margin[lowest_margin + at - @lowest_margin].add(count, ticks)
+      }
+
       @overall.add(stripes.sum(), ticks)
     }
   }
@@ -60,8 +70,8 @@ pub fn Report.summary(self) -> Text {
   text.add("repairs: {@repairs}{last}\n")
   text.add("transfers: {@transfers}, against {@uncombined_transfers} without combining\n")
   text.add(row("margin", "most stripes", "ticks at risk", "stripe-ticks"))
-  for margin, exposure in @by_margin {
-    if exposure.most_stripes > 0 { text.add(exposure.row("{margin}")) }
+  for at, exposure in @by_margin {
+    if exposure.most_stripes > 0 { text.add(exposure.row("{@lowest_margin + at}")) }
   }
 
   text + @overall.row("any")

@@ -5,6 +5,7 @@
 part proofs/triage
 
 import ./backlog { Backlog, Pass }
+import ./census { Census }
 import ./choices { Choice }
 import ./links { Links }
 import ./placement { Placement, Rack, Shards, nowhere }
@@ -21,8 +22,8 @@ pub type Step =
   | loss(tick: Int, stripe: Int)
   // Nothing more will happen, and the stripe still lacks a shard.
   | stuck(stripe: Int, margin: Int)
-  // Time passed, and each of its ticks began with this many stripes waiting at each margin.
-  | wait(ticks: Int, stripes: [Int])
+  // Time passed, and each of its ticks began with this many stripes at each margin from the lowest.
+  | wait(ticks: Int, lowest_margin: Int, stripes: [Int])
 
 // How things stand when a run is taken over, before that tick's events. Losses so far are reported.
 pub data Midway { tick: Int, out_of_service: List<Rack> }
@@ -32,6 +33,7 @@ type Triage {
   links: Links,
   planner: Planner,
   backlog: Backlog,
+  census: Census,
   tick: Int = 0,
   // The stripe and shard of each repair that has started in this tick.
   arrivals: List<(Int, u8)> = [],
@@ -56,6 +58,7 @@ pub fn run<E>(take scenario: Scenario, midway: Midway? = none, observe: fn(Step)
     links: Links(capacities, most_senders: placement.code.data_shards),
     planner: Planner(capacities.size),
     backlog: Backlog(placement, capacities.size),
+    census: Census(placement.code),
     placement,
   }
 
@@ -70,7 +73,7 @@ pub fn run<E>(take scenario: Scenario, midway: Midway? = none, observe: fn(Step)
       triage.backlog.has(other) == (other < stripe and first.shards(other).needs_repair())
     }
 
-    if midway is none or triage.placement.needs_repair(stripe) { triage.assess(stripe, observe) }
+    if midway is none or triage.placement.margin(stripe) >= 0 { triage.assess(stripe, observe) }
   }
 
   var upcoming = events[..]
@@ -82,12 +85,13 @@ pub fn run<E>(take scenario: Scenario, midway: Midway? = none, observe: fn(Step)
       upcoming = upcoming[1..]
     }
 
-    waiting = triage.backlog.sizes()
+    waiting = triage.census.at_risk()
     triage.start_repairs(observe)
 
     // If nothing could start on idle links, then only an event can change that.
     next_tick = if triage.arrivals.is_empty() { upcoming.first()?.tick } else { triage.tick + 1 }
-    observe(:wait(ticks: (next_tick else triage.tick) - triage.tick, stripes: waiting))
+    ticks = (next_tick else triage.tick) - triage.tick
+    observe(:wait(ticks, lowest_margin: triage.census.lowest_margin, stripes: waiting))
     triage.finish_repairs()
     triage.tick = next_tick else break
   }
@@ -123,6 +127,7 @@ fn Triage.lose<E>(edit self, stripe: Int, is_hit: fn(Int, u16) -> Bool, observe:
   claim if succeeds { @is_between_ticks() }
 
   if @placement.margin(stripe) < 0 { return }
+  @census.remove(@placement.margin(stripe))
   if @placement.needs_repair(stripe) { @backlog.remove(@placement, stripe) }
 
   for shard in 0..@placement.code.width {
@@ -134,7 +139,7 @@ fn Triage.lose<E>(edit self, stripe: Int, is_hit: fn(Int, u16) -> Bool, observe:
   @assess(stripe, observe)
 }
 
-// Between ticks, queues a stripe that isn't in the backlog, or reports that it's lost.
+// Between ticks, counts and queues a stripe that isn't in the backlog, or reports that it's lost.
 fn Triage.assess<E>(edit self, stripe: Int, observe: fn(Step) fails E) {
   proved require not @backlog.has(stripe)
 
@@ -143,11 +148,12 @@ fn Triage.assess<E>(edit self, stripe: Int, observe: fn(Step) fails E) {
     other == stripe or @backlog.has(other) == (old @backlog).has(other)
   }
 
+  if @placement.margin(stripe) < 0 { return observe(:loss(tick: @tick, stripe)) }
+
+  @census.add(@placement.margin(stripe))
   if @placement.needs_repair(stripe) {
     @enqueue(stripe)
     @backlog.settle(@placement, stripe)
-  } else if @placement.margin(stripe) < 0 {
-    observe(:loss(tick: @tick, stripe))
   }
 }
 
@@ -211,6 +217,8 @@ fn Triage.start(edit self, repair: Repair) {
     and @placement.code == old @placement.code
 
   @backlog.remove(@placement, repair.stripe)
+  @census.remove(repair.margin)
+  @census.add(repair.margin + 1)
   @links.send(repair.senders, repair.destination)
   @placement.place(repair.stripe, repair.shard, repair.destination)
   @arrivals.push((repair.stripe, repair.shard))
@@ -239,8 +247,9 @@ fn Triage.finish_repairs(edit self) {
 }
 
 fn Triage.report_stuck<E>(self, observe: fn(Step) fails E) {
-  for margin, size in @backlog.sizes() {
-    if size == 0 { continue }
+  for at, count in @census.at_risk() {
+    if count == 0 { continue }
+    margin = @census.lowest_margin + at
     for stripe in 0..@placement.stripe_count {
       if @placement.margin(stripe) == margin { observe(:stuck(stripe, margin)) }
     }
