@@ -46,6 +46,8 @@ fn Leaders.mark(edit self, stripe: Size, leads: Bool) {
 type Queue {
   leaders: Leaders,
   cohorts: Cohorts,
+  // The stripes that are in `cohorts`. Any other that's in this queue is a leader.
+  settled: BitSet = BitSet.new(),
   // The racks of each stripe that's in this queue.
   waiting: ProofOnly<List<List<u16>?>>,
 }
@@ -79,6 +81,7 @@ fn Queue.settle(edit self, placement: Placement, stripe: Size) {
   proof cohorts.hashes_ascend(@cohorts)
   spec before = self
   @cohorts.add(placement, stripe, (marked, leads) => @leaders.mark(marked, leads))
+  @settled.add(stripe)
   prove every other in 0..@waiting.size {
     not @has(other)
       or @leaders.contains(other)
@@ -110,6 +113,7 @@ fn Queue.remove(edit self, placement: Placement, stripe: Size) {
   }
 
   @leaders.mark(stripe, false)
+  @settled.remove(stripe)
   @waiting = proof_only(with_item(@waiting, stripe, none))
   prove every other in 0..@waiting.size {
     not @has(other)
@@ -158,6 +162,11 @@ pub fn Backlog.new(placement: Placement, rack_count: Size) -> Backlog {
     ),
     screen: Screen(rack_count),
   }
+}
+
+pub fn Backlog.is_waiting(self, placement: Placement, stripe: Size) -> Bool {
+  queue = @queues.get(placement.margin(stripe)) else return false
+  queue.leaders.has(stripe) or queue.settled.has(stripe)
 }
 
 pub fn Backlog.looks(self) -> Int { @screen.looks }

@@ -51,6 +51,7 @@ fn apply(change: Change, edit placement: Placement, edit links: Links) {
         }
       }
     }
+    :rack_goes_offline(_) => panic("these scenarios have no outages")
     :rack_joins(rack) => links.set_in_service(rack, true)
     :capacity_changes(rack, capacity) => links.set_capacity(rack, capacity)
     :shard_fails(stripe, shard) => placement.lose_shard(stripe, shard)
@@ -66,7 +67,8 @@ fn plain_repairs(scenario: Scenario) -> List<(Int, Repair)> {
     for margin in 0..placement.code.parity_shards() {
       for stripe in 0..placement.stripe_count {
         if placement.margin(stripe) != margin { continue }
-        repair = planner.plan(placement, links, stripe) else continue
+        shard = placement.racks(stripe).find(nowhere) else panic("it lacks a shard")
+        repair = planner.plan(placement, links, stripe, shard) else continue
         links.send(repair.senders, repair.destination)
         placement.place(stripe, repair.shard, repair.destination)
         repairs.push((tick, repair))

@@ -1,6 +1,6 @@
 // Plays a scenario a window of ticks at a time, which is far faster than a tick at a time, and
-// gives the same plan. It takes the clusters that fit the vector planner, for as long as it stays
-// cheap.
+// gives the same plan. It takes the clusters that fit the vector planner and have no outages, for
+// as long as it stays cheap.
 import ./frames { Format, lane_count }
 import ./links { Capacity }
 import ./openings { max_ticks }
@@ -106,7 +106,7 @@ fn last_event_ticks(events: [Event], count: Size) -> List<Int> {
 
 fn rules_for(scenario: Scenario) -> Rules? {
   code = scenario.layout.code
-  if code.width > lane_count or code.parity_shards() == 0 { return none }
+  if code.width > lane_count or code.parity_shards() == 0 or scenario.has_outages() { return none }
 
   changes = scenario.events.filter_map(event => {
     if event.change is :capacity_changes(_, capacity) { capacity } else { none }
@@ -129,6 +129,7 @@ fn Run.apply(edit self, change: Change) -> List<Size> {
       @looks_left -= @stripes.layout.stripe_count / 8
       return @stripes.lose_rack(rack)
     }
+    :rack_goes_offline(_) => panic("windows don't take a scenario with outages")
     :rack_joins(rack) => @is_in_service[rack] = true
     :capacity_changes(rack, capacity) => @capacities[rack] = capacity
     :shard_fails(stripe, shard) => if @stripes.lose_shard(stripe, shard) { return [stripe] }

@@ -149,7 +149,7 @@ pub spec fn Links.can_carry(self, senders: [Rack], destination: Rack) -> Bool {
     and senders.all_distinct(rack => rack)
 }
 
-pub spec fn Links.is_in_service(self, rack: Rack) -> Bool {
+pub fn Links.is_in_service(self, rack: Rack) -> Bool {
   rack < @racks.size and @racks[rack].is_in_service
 }
 

@@ -1,4 +1,5 @@
-// Where each stripe's shards are. This takes two bytes and a bit for each shard.
+// Where each stripe's shards are. This takes two bytes and a bit for each shard, and two more bytes
+// once any is away.
 
 part proofs/placement
 
@@ -20,12 +21,15 @@ pub type Placement {
   pub readonly code: Code,
   pub readonly rack_limit: Int,
   pub readonly stripe_count: Size = 0,
-  // The rack of every shard, or `nowhere`, one stripe after another.
+  // The rack of every shard, or `nowhere` if it's missing or away, one stripe after another.
   slots: List<u16> = [],
+  // The same, but with the racks of the away shards too. It's empty until there have been some.
+  slots_with_away: List<u16> = [],
   // The slots whose shards are being rebuilt in this tick.
   arriving: BitSet = BitSet.new(),
 }
   claim @slots.size == @stripe_count * @code.width
+  claim @slots_with_away.size == 0 or @slots_with_away.size == @slots.size
 
 // All that matters about a stripe to whether a repair of it can start.
 pub spec data Shards {
@@ -87,20 +91,35 @@ pub fn Placement.of(code: Code, rack_limit: Int, take slots: List<u16>) -> Place
 }
 
 pub fn Placement.add_stripe(edit self, racks: [u16]) {
-  require racks.size == @code.width
+  require racks.size == @code.width and @slots_with_away.is_empty()
 
   @slots.extend(racks)
   @stripe_count += 1
 }
 
-// Returns the rack of each of a stripe's shards, including those that are being rebuilt.
+// Returns the rack of each of a stripe's shards, including those that are being rebuilt. One that's
+// away is no more use to a repair than one that's missing, so both are `nowhere`.
 pub fn Placement.racks(self, stripe: Int) -> [u16] {
   claim 0 <= stripe < @stripe_count and result == @slots_of(stripe)
 
   @slots[stripe * @code.width..(stripe + 1) * @code.width]
 }
 
-// Returns how many more shards a stripe can afford to lose. Below 0, its data is gone.
+// This is like `racks`, but only a missing shard is `nowhere`.
+pub fn Placement.holders(self, stripe: Int) -> [u16] {
+  @all_holders()[stripe * @code.width..(stripe + 1) * @code.width]
+}
+
+fn Placement.all_holders(self) -> [u16] {
+  if @slots_with_away.is_empty() { @slots } else { @slots_with_away }
+}
+
+// Whether too few of a stripe's shards exist, counting those that are away.
+pub fn Placement.is_lost(self, stripe: Int) -> Bool {
+  @holders(stripe).count(rack => rack != nowhere) < @code.data_shards
+}
+
+// Returns how many more shards a stripe can do without. Below 0, it's lost or unavailable.
 pub fn Placement.margin(self, stripe: Int) -> Int {
   claim 0 <= stripe < @stripe_count and result == @shards(stripe).margin()
 
@@ -139,7 +158,7 @@ pub fn Placement.place(edit self, stripe: Int, shard: Int, rack: Rack) {
   }
 
   slot = stripe * @code.width + shard
-  @slots[slot] = rack
+  @set(slot, rack)
   @arriving.add(slot)
   proof one_slot_changes(old self, self, stripe, shard)
 }
@@ -159,11 +178,25 @@ pub fn Placement.lose_shard(edit self, stripe: Int, shard: Int) {
   claim @differs_only_at(stripe, old self)
   claim every slot: Int { @has_arriving(slot) == (old self).has_arriving(slot) }
 
-  @slots[stripe * @code.width + shard] = nowhere
+  @set(stripe * @code.width + shard, nowhere)
 }
 
-// Returns the first stripe, from `start` on, that has a shard in the rack.
+fn Placement.set(edit self, slot: Int, rack: u16) {
+  @slots[slot] = rack
+  if not @slots_with_away.is_empty() { @slots_with_away[slot] = rack }
+}
+
+// Marks just those of a stripe's shards as away whose racks are offline.
+pub fn Placement.mark_away(edit self, stripe: Int, is_offline: fn(u16) -> Bool) {
+  if @slots_with_away.is_empty() { @slots_with_away = @slots }
+  for slot in stripe * @code.width..(stripe + 1) * @code.width {
+    holder = @slots_with_away[slot]
+    @slots[slot] = if is_offline(holder) { nowhere } else { holder }
+  }
+}
+
+// Returns the first stripe, from `start` on, that has a shard in the rack, away or not.
 pub fn Placement.next_stripe_in(self, rack: Rack, start: Int) -> Int? {
-  offset = try @slots[start * @code.width..].find(rack)
+  offset = try @all_holders()[start * @code.width..].find(rack)
   start + offset / @code.width
 }

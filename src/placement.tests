@@ -29,3 +29,17 @@ test "finds the stripes in a rack" {
   expect placement.next_stripe_in(3, 0) == 1
   expect placement.next_stripe_in(0, 1) is none and placement.next_stripe_in(3, 2) is none
 }
+
+test "a shard that's away counts against loss, but not toward the margin" {
+  var placement = two_stripes()
+  placement.mark_away(1, rack => rack == 3)
+  expect placement.racks(1) == [1, nowhere, nowhere, nowhere] and placement.margin(1) == -1
+  expect placement.holders(1) == [1, nowhere, 3, 3] and not placement.is_lost(1)
+  expect placement.next_stripe_in(3, 0) == 1
+
+  placement.lose_shard(1, 2)
+  placement.mark_away(1, _ => false)
+  expect placement.racks(1) == [1, nowhere, nowhere, 3] and placement.racks(0) == [0, 0, 1, 2]
+  placement.lose_shard(1, 0)
+  expect placement.is_lost(1)
+}

@@ -55,8 +55,14 @@ pub fn Planner.new(rack_count: Size) -> Planner {
   Planner { shares: List.filled(rack_count, Share {}) }
 }
 
-// Returns a repair of the stripe's first missing shard, unless there's no way to start one now.
-pub fn Planner.plan(edit self, placement: Placement, links: Links, stripe: Int) -> Repair? {
+// Returns a repair of the shard, unless there's no way to start one of the stripe's now.
+pub fn Planner.plan(
+  edit self,
+  placement: Placement,
+  links: Links,
+  stripe: Int,
+  shard: Int,
+) -> Repair? {
   proved require links.are_indexed() and links.rack_count() == @rack_count()
 
   // The destination always has room for one more of the stripe's shards.
@@ -70,13 +76,10 @@ pub fn Planner.plan(edit self, placement: Placement, links: Links, stripe: Int) 
   claim if result is some(repair) { links.can_carry(repair.senders, repair.destination) }
 
   // It only refuses if no choice of racks would do.
-  claim if result is none and placement.needs_repair(stripe) {
-    links.block(placement.shards(stripe))
-  }
+  claim if result is none { links.block(placement.shards(stripe)) }
 
   claim @rack_count() == (old self).rack_count()
 
-  shard = try placement.racks(stripe).find(nowhere)
   @survey(placement, stripe)
   @rank_candidates(links)
   destination = @choose_destination(placement, links) else {

@@ -9,6 +9,7 @@ const last_event_tick = 1_000_000_000_000_000_000
 
 pub type Change =
   | rack_fails(Rack)
+  | rack_goes_offline(Rack)
   | rack_joins(Rack)
   | capacity_changes(Rack, Capacity)
   | shard_fails(stripe: Int, shard: Int)
@@ -21,6 +22,10 @@ pub data Scenario {
   layout: Layout,
   // In order of time, and then of input.
   events: List<Event>,
+}
+
+pub fn Scenario.has_outages(self) -> Bool {
+  @events.any(event => event.change is :rack_goes_offline(_))
 }
 
 pub data Invalid { message: Text }
@@ -134,6 +139,7 @@ fn Parser.add_stripe(edit self, names: [[u8]]) {
 fn Parser.change(self, words: [[u8]]) -> Change {
   match words {
     ["fail", rack] => :rack_fails(@rack(rack))
+    ["offline", rack] => :rack_goes_offline(@rack(rack))
     ["join", rack] => :rack_joins(@rack(rack))
     ["link", rack, "up", up, "down", down] => :capacity_changes(@rack(rack), capacity(up, down))
     ["lose", stripe, shard] => {
@@ -147,7 +153,8 @@ fn Parser.change(self, words: [[u8]]) -> Change {
       fail Invalid { message: "no stripe has been declared yet" }
     }
     else => {
-      forms = "`fail RACK`, `join RACK`, `link RACK up SHARDS down SHARDS` or `lose STRIPE SHARD`"
+      forms = "`fail RACK`, `offline RACK`, `join RACK`, `link RACK up SHARDS down SHARDS` "
+        + "or `lose STRIPE SHARD`"
       fail Invalid { message: "expected {forms} after the tick" }
     }
   }

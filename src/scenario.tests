@@ -21,6 +21,7 @@ test "reads every kind of line, and puts the events in order" {
       at 9 join b
       at 3 link a up 0 down 4294967295
       at 3 fail b
+      at 5 offline a
       at 0 lose 1 2
       """
   )
@@ -35,6 +36,7 @@ test "reads every kind of line, and puts the events in order" {
     Event { tick: 0, change: :shard_fails(stripe: 1, shard: 2) },
     Event { tick: 3, change: :capacity_changes(0, Capacity { up: 0, down: 4294967295 }) },
     Event { tick: 3, change: :rack_fails(1) },
+    Event { tick: 5, change: :rack_goes_offline(0) },
     Event { tick: 9, change: :rack_joins(1) },
   ]
 }

@@ -1,6 +1,6 @@
 import random
 import ./links { Capacity, Links }
-import ./placement { Code, Rack }
+import ./placement { Code, Rack, nowhere }
 import ./planner { Planner }
 
 // Passing a stripe in vain would only cost time, but it would cost that in every tick.
@@ -24,7 +24,8 @@ test "the screen passes just the stripes that the planner can start" {
     if not placement.racks(0).has(outsider) { links.set_in_service(outsider, false) }
 
     var screen = Screen(rack_count), planner = Planner(rack_count)
-    can_start = planner.plan(placement, links, 0) is not none
+    shard = placement.racks(0).find(nowhere) else panic("it lacks a shard")
+    can_start = planner.plan(placement, links, 0, shard) is not none
     expect screen.may_start(placement, 0, links.spare) == can_start
     answers.increment(can_start)
   }

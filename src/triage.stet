@@ -4,10 +4,12 @@
 
 part proofs/triage
 
+import bitset { BitSet }
 import ./backlog { Backlog, Pass }
 import ./census { Census }
 import ./choices { Choice }
 import ./links { Links }
+import ./outages { Outages }
 import ./placement { Placement, Rack, Shards, nowhere }
 import ./planner { Planner, Repair }
 import ./printer { Planned }
@@ -20,7 +22,7 @@ pub type Step =
   | repairs(count: Int, last_tick: Int, transfers: Int, uncombined: Int)
   | window(Planned)
   | loss(tick: Int, stripe: Int)
-  // Nothing more will happen, and the stripe still lacks a shard.
+  // Nothing more will happen, and the stripe still has a missing or away shard.
   | stuck(stripe: Int, margin: Int)
   // Time passed, and each of its ticks began with this many stripes at each margin from the lowest.
   | wait(ticks: Int, lowest_margin: Int, stripes: [Int])
@@ -34,6 +36,10 @@ type Triage {
   planner: Planner,
   backlog: Backlog,
   census: Census,
+  outages: Outages,
+  // The stripes that have a shard in a rack whose outage has changed in this tick. Each is brought
+  // up to date once, after the tick's events, however many of its racks they name.
+  stale: BitSet = BitSet.new(),
   tick: Int = 0,
   // The stripe and shard of each repair that has started in this tick.
   arrivals: List<(Int, u8)> = [],
@@ -59,6 +65,7 @@ pub fn run<E>(take scenario: Scenario, midway: Midway? = none, observe: fn(Step)
     planner: Planner(capacities.size),
     backlog: Backlog(placement, capacities.size),
     census: Census(placement.code),
+    outages: Outages(capacities.size),
     placement,
   }
 
@@ -73,7 +80,7 @@ pub fn run<E>(take scenario: Scenario, midway: Midway? = none, observe: fn(Step)
       triage.backlog.has(other) == (other < stripe and first.shards(other).needs_repair())
     }
 
-    if midway is none or triage.placement.margin(stripe) >= 0 { triage.assess(stripe, observe) }
+    if midway is none or not triage.placement.is_lost(stripe) { triage.assess(stripe, observe) }
   }
 
   var upcoming = events[..]
@@ -85,6 +92,7 @@ pub fn run<E>(take scenario: Scenario, midway: Midway? = none, observe: fn(Step)
       upcoming = upcoming[1..]
     }
 
+    triage.refresh_stale()
     waiting = triage.census.at_risk()
     triage.start_repairs(observe)
 
@@ -113,27 +121,59 @@ fn Triage.apply<E>(edit self, change: Change, observe: fn(Step) fails E) {
         @lose(stripe, (_, holder) => holder == rack, observe)
         start = stripe + 1
       }
+
+      @end_outage(rack)
     }
-    :rack_joins(rack) => @links.set_in_service(rack, true)
+    :rack_goes_offline(rack) => if @links.is_in_service(rack) {
+      @links.set_in_service(rack, false)
+      @outages.begin(rack)
+      @mark_stale(rack)
+    }
+    :rack_joins(rack) => {
+      @end_outage(rack)
+      @links.set_in_service(rack, true)
+    }
     :capacity_changes(rack, capacity) => @links.set_capacity(rack, capacity)
     :shard_fails(stripe, failed) => @lose(stripe, (shard, _) => shard == failed, observe)
   }
 }
 
-// Takes away the shards that `is_hit` picks by their number and rack.
+fn Triage.end_outage(edit self, rack: Rack) {
+  if not @outages.is_offline(rack) { return }
+  @outages.end(rack)
+  @mark_stale(rack)
+}
+
+fn Triage.mark_stale(edit self, rack: Rack) {
+  var start = 0
+  while @placement.next_stripe_in(rack, start) is some(stripe) {
+    @stale.add(stripe)
+    start = stripe + 1
+  }
+}
+
+fn Triage.refresh_stale(edit self) {
+  for stripe in replace(edit @stale, BitSet.new()).iter() {
+    if @placement.is_lost(stripe) { continue }
+    @withdraw(stripe)
+    @placement.mark_away(stripe, rack => @outages.is_offline(rack))
+    @admit(stripe)
+  }
+}
+
+// Destroys the shards that `is_hit` picks by their number and rack.
 fn Triage.lose<E>(edit self, stripe: Int, is_hit: fn(Int, u16) -> Bool, observe: fn(Step) fails E) {
   proved require @is_between_ticks()
 
   claim if succeeds { @is_between_ticks() }
 
-  if @placement.margin(stripe) < 0 { return }
-  @census.remove(@placement.margin(stripe))
-  if @placement.needs_repair(stripe) { @backlog.remove(@placement, stripe) }
+  if @placement.is_lost(stripe) { return }
+  @withdraw(stripe)
 
   for shard in 0..@placement.code.width {
     invariant @placement.differs_only_at(stripe, old @placement) and @nothing_is_arriving()
 
-    if is_hit(shard, @placement.racks(stripe)[shard]) { @placement.lose_shard(stripe, shard) }
+    if is_hit(shard, @placement.holders(stripe)[shard]) { @placement.lose_shard(stripe, shard) }
   }
 
   @assess(stripe, observe)
@@ -148,13 +188,27 @@ fn Triage.assess<E>(edit self, stripe: Int, observe: fn(Step) fails E) {
     other == stripe or @backlog.has(other) == (old @backlog).has(other)
   }
 
-  if @placement.margin(stripe) < 0 { return observe(:loss(tick: @tick, stripe)) }
+  if @placement.is_lost(stripe) { observe(:loss(tick: @tick, stripe)) } else { @admit(stripe) }
+}
 
+fn Triage.admit(edit self, stripe: Int) {
   @census.add(@placement.margin(stripe))
-  if @placement.needs_repair(stripe) {
+  if @next_shard(stripe) is not none {
     @enqueue(stripe)
     @backlog.settle(@placement, stripe)
   }
+}
+
+// Call this before an event changes a stripe that isn't lost.
+fn Triage.withdraw(edit self, stripe: Int) {
+  @census.remove(@placement.margin(stripe))
+  if @backlog.is_waiting(@placement, stripe) { @backlog.remove(@placement, stripe) }
+}
+
+// Returns the shard that the stripe's next repair rebuilds, if it's to have one.
+fn Triage.next_shard(self, stripe: Int) -> Int? {
+  if not @placement.needs_repair(stripe) { return none }
+  @placement.holders(stripe).find(nowhere)
 }
 
 fn Triage.enqueue(edit self, stripe: Int) {
@@ -191,7 +245,8 @@ fn Triage.start_repairs<E>(edit self, observe: fn(Step) fails E) {
       next = pass.next_candidate(edit @backlog, @placement, supply, @links.spare)
       proof skipped_are_blocked(self, margin, supply, tried, next else @placement.stripe_count)
       stripe = next else break
-      repair = @planner.plan(@placement, @links, stripe) else continue
+      shard = @next_shard(stripe) else panic("a stripe only waits if it has a shard to rebuild")
+      repair = @planner.plan(@placement, @links, stripe, shard) else continue
       @start(repair)
       supply = @links.supply()
       observe(:repair(tick: @tick, repair))
@@ -222,7 +277,7 @@ fn Triage.start(edit self, repair: Repair) {
   @links.send(repair.senders, repair.destination)
   @placement.place(repair.stripe, repair.shard, repair.destination)
   @arrivals.push((repair.stripe, repair.shard))
-  if @placement.needs_repair(repair.stripe) { @enqueue(repair.stripe) }
+  if @next_shard(repair.stripe) is not none { @enqueue(repair.stripe) }
 }
 
 fn Triage.finish_repairs(edit self) {
@@ -239,7 +294,7 @@ fn Triage.finish_repairs(edit self) {
       and are_among(@placement, @arrivals[at..])
 
     @placement.finish_arrival(stripe, shard)
-    if @placement.needs_repair(stripe) { @backlog.settle(@placement, stripe) }
+    if @backlog.is_waiting(@placement, stripe) { @backlog.settle(@placement, stripe) }
   }
 
   @arrivals.clear()
@@ -251,7 +306,9 @@ fn Triage.report_stuck<E>(self, observe: fn(Step) fails E) {
     if count == 0 { continue }
     margin = @census.lowest_margin + at
     for stripe in 0..@placement.stripe_count {
-      if @placement.margin(stripe) == margin { observe(:stuck(stripe, margin)) }
+      if @placement.margin(stripe) == margin and not @placement.is_lost(stripe) {
+        observe(:stuck(stripe, margin))
+      }
     }
   }
 }

@@ -55,3 +55,26 @@ test "a rack adds up its helpers, and the destination's own come first" {
   expect plan_for("code 5 1; limit 2; {racks} stripe a b c a b c; at 0 lose 0 2")
     == ["tick 0 stripe 0 margin 0 shard 2 to c from c:5 a:0+3 b:1+4"]
 }
+
+const five_racks = "rack a up 9 down 9; rack b up 9 down 9; rack c up 9 down 9; rack d up 9 down 9;"
+  + "rack e up 9 down 9;"
+
+test "an offline rack neither sends nor receives, and comes back with its shards" {
+  outage = "code 1 3; limit 1; {five_racks} stripe a b c d; at 1 offline a; at 1 offline e;"
+  expect plan_for(outage + "at 2 lose 0 3; at 3 join a; at 3 join e; at 4 lose 0 1") == [
+    "tick 2 stripe 0 margin 1 shard 3 to d from b:1",
+    "tick 4 stripe 0 margin 2 shard 1 to b from a:0",
+  ]
+}
+
+test "a stripe is only lost when too few shards exist, and `fail` and `lose` reach away ones" {
+  outage = mirrors + "stripe a b c; at 1 offline a; at 1 offline b; at 1 offline c; at 2 fail a;"
+  expect plan_for(outage + "at 3 lose 0 1").last() == "stuck stripe 0 margin -1"
+  expect plan_for(outage + "at 3 lose 0 1; at 4 fail c").last() == "tick 4 stripe 0 lost"
+}
+
+test "a rack that has failed can't go offline, and one that fails while offline comes back empty" {
+  events = each("at 1 fail c; at 2 offline c;", "at 1 offline c; at 2 fail c;")
+  expect plan_for(mirrors + "stripe a b c; {events} at 3 join c")
+    == ["tick 3 stripe 0 margin 1 shard 2 to c from b:1"]
+}

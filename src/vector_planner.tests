@@ -38,7 +38,8 @@ fn compare(seed: u64) -> Int {
       var route = Route {}
       whole = Shape(racks, count_alike(racks), u32(placement.margin(stripe)), rules)
       shape = if arriving == 0 { whole } else { whole.while_arriving(arriving, rules) }
-      planned = planner.plan(placement, links, stripe)
+      missing = placement.racks(stripe).find(nowhere) else panic("it lacks a shard")
+      planned = planner.plan(placement, links, stripe, missing)
       expect can_start(rules, shape, frame) == (planned is not none)
       outcome = if shape.is_forced {
         start_forced(rules, shape, edit frame, edit route)
