@@ -50,7 +50,7 @@ pub fn run<E>(
   observe: fn(Step) fails E,
 ) -> Rest? {
   rules = rules_for(scenario) else return Rest { scenario, midway: none }
-  Scenario { rack_names, capacities, layout, events } = take scenario
+  Scenario { rack_names, capacities, layout, events, grace } = take scenario
   (given, lost) = Stripes.of(layout, capacities.size)
   allowance = budget.looks_at_first + budget.looks_per_stripe * given.layout.stripe_count
   var state = Run {
@@ -72,7 +72,13 @@ pub fn run<E>(
       Run { stripes, capacities: latest, .. } = take state
       layout_now = stripes.into_layout()
       return Rest {
-        scenario: Scenario { rack_names, capacities: latest, layout: layout_now, events: upcoming },
+        scenario: Scenario {
+          rack_names,
+          capacities: latest,
+          layout: layout_now,
+          events: upcoming,
+          grace,
+        },
         midway,
       }
     }

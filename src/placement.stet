@@ -136,7 +136,8 @@ pub fn Placement.is_arriving(self, stripe: Int, shard: Int) -> Bool {
   @arriving.has(stripe * @code.width + shard)
 }
 
-// Starts to rebuild a missing shard in a rack. Nothing else puts a shard into an existing stripe.
+// Starts to rebuild a missing or away shard in a rack, and writes off any old copy. Nothing else
+// gives a rack a shard of an existing stripe.
 pub fn Placement.place(edit self, stripe: Int, shard: Int, rack: Rack) {
   require @racks(stripe)[shard] == nowhere
   proved require @racks(stripe).count(holder => holder == rack) < @rack_limit

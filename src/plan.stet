@@ -10,6 +10,7 @@ pub fn add_line(edit text: Text, step: Step, rack_names: [Text]) {
       text.add(" to {rack_names[repair.destination]} from")
       add_helpers(edit text, repair, repair.destination, rack_names)
       for sender in repair.senders { add_helpers(edit text, repair, sender, rack_names) }
+      if repair.replaces is some(rack) { text.add(" replacing {rack_names[rack]}") }
       text.push('\n')
     }
     :loss(tick, stripe) => text.add("tick {tick} stripe {stripe} lost\n")

@@ -21,6 +21,8 @@ pub data Repair {
   destination: Rack,
   helpers: List<Helper>,
   senders: List<Rack>,
+  // If the shard is away, this is the rack that has its old copy.
+  replaces: Rack? = none,
 }
 
 // What one rack has of the stripe that's being planned.
@@ -96,6 +98,7 @@ pub fn Planner.plan(
     destination: destination.rack,
     helpers: @choose_helpers(placement, stripe),
     senders,
+    replaces: Rack.of(placement.holders(stripe)[shard]),
   }
 }
 

@@ -4,8 +4,9 @@ import ./links { Capacity }
 import ./placement { Code, Rack, max_width, nowhere }
 import ./stripe_lines { StripeReader }
 
-// This leaves a run plenty of ticks after its last event.
+// This leaves a run plenty of ticks after its last event, and that event's grace.
 const last_event_tick = 1_000_000_000_000_000_000
+const longest_grace = 1_000_000_000_000_000_000
 
 pub type Change =
   | rack_fails(Rack)
@@ -22,6 +23,8 @@ pub data Scenario {
   layout: Layout,
   // In order of time, and then of input.
   events: List<Event>,
+  // How many ticks a rack can be offline before it's overdue.
+  grace: Int = 0,
 }
 
 pub fn Scenario.has_outages(self) -> Bool {
@@ -33,6 +36,7 @@ pub data Invalid { message: Text }
 pub type Parser {
   code: Code? = none,
   rack_limit: Int? = none,
+  grace: Int? = none,
   // This is made as soon as the code and the limit are both known.
   layout: Layout? = none,
   racks: Map<List<u8>, Rack> = Map(),
@@ -50,6 +54,7 @@ pub fn Parser.add_line(edit self, line: [u8]) {
     ["stripe", ..] => @add_stripe(words[1..])
     ["code", data_shards, parity_shards] => @set_code(data_shards, parity_shards)
     ["limit", shards] => @set_limit(shards)
+    ["grace", ticks] => @set_grace(ticks)
     ["rack", name, "up", up, "down", down] => @add_rack(name, capacity(up, down))
     ["at", tick, ..] => {
       event = Event {
@@ -61,8 +66,11 @@ pub fn Parser.add_line(edit self, line: [u8]) {
     }
     ["code", ..] => fail Invalid { message: "expected `code DATA PARITY`" }
     ["limit", ..] => fail Invalid { message: "expected `limit SHARDS`" }
+    ["grace", ..] => fail Invalid { message: "expected `grace TICKS`" }
     ["rack", ..] => fail Invalid { message: "expected `rack NAME up SHARDS down SHARDS`" }
-    else => fail Invalid { message: "expected `code`, `limit`, `rack`, `stripe` or `at TICK`" }
+    else => fail Invalid {
+      message: "expected `code`, `limit`, `grace`, `rack`, `stripe` or `at TICK`",
+    }
   }
 }
 
@@ -81,12 +89,13 @@ pub fn Parser.add_stripes(edit self, racks: [u16]) -> Int {
 }
 
 pub fn Parser.finish(take self) -> Scenario {
-  Parser { rack_names, capacities, layout, events, .. } = take self
+  Parser { rack_names, capacities, layout, events, grace, .. } = take self
   Scenario {
     rack_names,
     capacities,
     layout: layout else fail Invalid { message: "a `code` and a `limit` line are needed" },
     events: events.sorted_by(event => event.tick),
+    grace: grace else 0,
   }
 }
 
@@ -102,6 +111,11 @@ fn Parser.set_limit(edit self, word: [u8]) {
   if @rack_limit is not none { fail Invalid { message: "the limit was already given" } }
   @rack_limit = number(word, "the limit", 1, max_width)
   @start_layout()
+}
+
+fn Parser.set_grace(edit self, word: [u8]) {
+  if @grace is not none { fail Invalid { message: "the grace was already given" } }
+  @grace = number(word, "the grace", 0, longest_grace)
 }
 
 fn Parser.start_layout(edit self) {

@@ -51,6 +51,15 @@ test "refuses a bad code or limit" {
   expect refusal(start + "limit 2") == "the limit was already given"
 }
 
+test "takes one grace, from 0 to 10^18, anywhere" {
+  expect parse(start).grace == 0 and parse("grace 7\n" + start).grace == 7
+  expect parse(start + "grace 1000000000000000000").grace == 1_000_000_000_000_000_000
+  expect refusal("grace {each("1000000000000000001", "-1", "x")}")
+    == "the grace has to be a number from 0 to 1000000000000000000"
+  expect refusal(each("grace", "grace 1 2")) == "expected `grace TICKS`"
+  expect refusal("grace 0\ngrace 0") == "the grace was already given"
+}
+
 test "refuses a bad rack or stripe" {
   expect refusal(start + "rack a up 1 down 1") == "rack a was already declared"
   expect refusal("rack a up -1 down 1") == "a capacity has to be a number from 0 to 4294967295"

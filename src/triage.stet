@@ -55,17 +55,17 @@ spec fn Triage.has_served(self, margin: Int) -> Bool {
   }
 }
 
-// Runs until no event is left and no repair can start, and passes each step to `observe`.
+// Runs until no event or grace is left and no repair can start, and passes each step to `observe`.
 // Returns how many times it looked at a stripe's racks to see whether a repair could start.
 pub fn run<E>(take scenario: Scenario, midway: Midway? = none, observe: fn(Step) fails E) -> Int {
-  Scenario { capacities, layout, events, .. } = take scenario
+  Scenario { capacities, layout, events, grace, .. } = take scenario
   placement = layout.into_placement()
   var triage = Triage {
     links: Links(capacities, most_senders: placement.code.data_shards),
     planner: Planner(capacities.size),
     backlog: Backlog(placement, capacities.size),
     census: Census(placement.code),
-    outages: Outages(capacities.size),
+    outages: Outages(capacities.size, grace),
     placement,
   }
 
@@ -92,12 +92,14 @@ pub fn run<E>(take scenario: Scenario, midway: Midway? = none, observe: fn(Step)
       upcoming = upcoming[1..]
     }
 
+    while triage.outages.next_overdue(triage.tick) is some(rack) { triage.mark_stale(rack) }
     triage.refresh_stale()
     waiting = triage.census.at_risk()
     triage.start_repairs(observe)
 
-    // If nothing could start on idle links, then only an event can change that.
-    next_tick = if triage.arrivals.is_empty() { upcoming.first()?.tick } else { triage.tick + 1 }
+    // If nothing could start on idle links, then only an event or a deadline can change that.
+    next_change = earlier(upcoming.first()?.tick, triage.outages.next_deadline())
+    next_tick = if triage.arrivals.is_empty() { next_change } else { triage.tick + 1 }
     ticks = (next_tick else triage.tick) - triage.tick
     observe(:wait(ticks, lowest_margin: triage.census.lowest_margin, stripes: waiting))
     triage.finish_repairs()
@@ -106,6 +108,10 @@ pub fn run<E>(take scenario: Scenario, midway: Midway? = none, observe: fn(Step)
 
   triage.report_stuck(observe)
   triage.backlog.looks()
+}
+
+fn earlier(a: Int?, b: Int?) -> Int? {
+  if a is some(one) and b is some(other) { min(one, other) } else { a else b }
 }
 
 fn Triage.apply<E>(edit self, change: Change, observe: fn(Step) fails E) {
@@ -126,7 +132,7 @@ fn Triage.apply<E>(edit self, change: Change, observe: fn(Step) fails E) {
     }
     :rack_goes_offline(rack) => if @links.is_in_service(rack) {
       @links.set_in_service(rack, false)
-      @outages.begin(rack)
+      @outages.begin(rack, @tick)
       @mark_stale(rack)
     }
     :rack_joins(rack) => {
@@ -208,7 +214,11 @@ fn Triage.withdraw(edit self, stripe: Int) {
 // Returns the shard that the stripe's next repair rebuilds, if it's to have one.
 fn Triage.next_shard(self, stripe: Int) -> Int? {
   if not @placement.needs_repair(stripe) { return none }
-  @placement.holders(stripe).find(nowhere)
+  holders = @placement.holders(stripe)
+  if holders.find(nowhere) is some(missing) { return missing }
+  if holders.find_where(rack => @outages.is_overdue(rack)) is some(overdue) { return overdue }
+  if @placement.margin(stripe) > 0 { return none }
+  holders.find_where(rack => @outages.is_offline(rack))
 }
 
 fn Triage.enqueue(edit self, stripe: Int) {

@@ -60,7 +60,8 @@ const five_racks = "rack a up 9 down 9; rack b up 9 down 9; rack c up 9 down 9; 
   + "rack e up 9 down 9;"
 
 test "an offline rack neither sends nor receives, and comes back with its shards" {
-  outage = "code 1 3; limit 1; {five_racks} stripe a b c d; at 1 offline a; at 1 offline e;"
+  outage =
+    "code 1 3; limit 1; grace 9; {five_racks} stripe a b c d; at 1 offline a; at 1 offline e;"
   expect plan_for(outage + "at 2 lose 0 3; at 3 join a; at 3 join e; at 4 lose 0 1") == [
     "tick 2 stripe 0 margin 1 shard 3 to d from b:1",
     "tick 4 stripe 0 margin 2 shard 1 to b from a:0",
@@ -77,4 +78,41 @@ test "a rack that has failed can't go offline, and one that fails while offline 
   events = each("at 1 fail c; at 2 offline c;", "at 1 offline c; at 2 fail c;")
   expect plan_for(mirrors + "stripe a b c; {events} at 3 join c")
     == ["tick 3 stripe 0 margin 1 shard 2 to c from b:1"]
+}
+
+const three_copies = "code 1 2; limit 1; {five_racks} stripe a b c;"
+
+test "an away shard is rebuilt once its rack is overdue, unless the rack joins in that tick" {
+  outage = three_copies + "grace 3; at 1 offline a; at 2 offline a;"
+  expect plan_for(outage + "at 4 join a").is_empty()
+  expect plan_for(outage + "at 5 join a")
+    == ["tick 4 stripe 0 margin 1 shard 0 to d from b:1 replacing a"]
+}
+
+test "each outage has its own grace" {
+  back = each(1, 2, 3)
+  expect plan_for(three_copies + "grace 3; at 1 offline a; at {back} join a; at 3 offline a")
+    == ["tick 6 stripe 0 margin 1 shard 0 to d from b:1 replacing a"]
+}
+
+test "the longest grace can follow the last event" {
+  most = 1_000_000_000_000_000_000
+  expect plan_for(three_copies + "grace {most}; at {most} offline a")
+    == ["tick 2000000000000000000 stripe 0 margin 1 shard 0 to d from b:1 replacing a"]
+}
+
+test "at margin 0, one away shard is rebuilt in the grace, and its old copy takes no room" {
+  outage = three_copies + "grace 9; at 0 offline a; at 0 offline b; at 1 join a; at 1 join b;"
+  expect plan_for(outage + "at 2 lose 0 2") == [
+    "tick 0 stripe 0 margin 0 shard 0 to d from c:2 replacing a",
+    "tick 2 stripe 0 margin 1 shard 2 to a from b:1",
+  ]
+}
+
+test "a missing shard comes first, then an overdue one, and one in its grace waits" {
+  outages = "grace 2; at 0 offline b; at 2 offline a; at 2 lose 0 2; at 3 join a"
+  expect plan_for("code 1 3; limit 1; {five_racks} stripe a b c d; {outages}") == [
+    "tick 2 stripe 0 margin 0 shard 2 to c from d:3",
+    "tick 2 stripe 0 margin 1 shard 1 to e from d:3 replacing b",
+  ]
 }
