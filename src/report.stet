@@ -1,4 +1,5 @@
 // Adds up the steps of a run: the work that was done, and the time that stripes spent at risk.
+import bitset { BitSet }
 import ./scenario { Scenario }
 import ./triage { Step }
 
@@ -21,6 +22,9 @@ pub type Report {
   uncombined_transfers: Int = 0,
   lost: Int = 0,
   stuck: Int = 0,
+  has_outages: Bool,
+  away_repairs: Int = 0,
+  ever_unavailable: BitSet = BitSet.new(),
   lowest_margin: Int,
   by_margin: List<Exposure>,
   overall: Exposure = Exposure {},
@@ -30,6 +34,7 @@ pub fn Report.new(scenario: Scenario) -> Report {
   code = scenario.layout.code
   Report {
     stripes: scenario.layout.stripe_count,
+    has_outages: scenario.has_outages(),
     lowest_margin: -code.data_shards,
     by_margin: List.filled(code.width, Exposure {}),
   }
@@ -42,6 +47,7 @@ pub fn Report.add(edit self, step: Step) {
       @last_repair_tick = tick
       @transfers += repair.senders.size
       @uncombined_transfers += repair.helpers.count(helper => helper.rack != repair.destination)
+      if repair.replaces is not none { @away_repairs += 1 }
     }
     :repairs(count, last_tick, transfers, uncombined) => {
       @repairs += count
@@ -51,6 +57,7 @@ pub fn Report.add(edit self, step: Step) {
     }
     :window(_) => {}
     :loss(_, _) => @lost += 1
+    :unavailable(_, stripe) => _ = @ever_unavailable.add(stripe)
     :stuck(_, _) => @stuck += 1
     :wait(ticks, lowest_margin, stripes) => {
       for at, count in stripes {
@@ -69,6 +76,11 @@ pub fn Report.summary(self) -> Text {
   var text = "stripes: {@stripes}, of which {@lost} lost and {@stuck} stuck\n"
   text.add("repairs: {@repairs}{last}\n")
   text.add("transfers: {@transfers}, against {@uncombined_transfers} without combining\n")
+  if @has_outages {
+    text.add("away shards rebuilt: {@away_repairs}\n")
+    text.add("stripes ever unavailable: {@ever_unavailable.count()}\n")
+  }
+
   text.add(row("margin", "most stripes", "ticks at risk", "stripe-ticks"))
   for at, exposure in @by_margin {
     if exposure.most_stripes > 0 { text.add(exposure.row("{@lowest_margin + at}")) }

@@ -22,6 +22,8 @@ pub type Step =
   | repairs(count: Int, last_tick: Int, transfers: Int, uncombined: Int)
   | window(Planned)
   | loss(tick: Int, stripe: Int)
+  // The stripe isn't lost, but too many of its shards have gone away for it to be read.
+  | unavailable(tick: Int, stripe: Size)
   // Nothing more will happen, and the stripe still has a missing or away shard.
   | stuck(stripe: Int, margin: Int)
   // Time passed, and each of its ticks began with this many stripes at each margin from the lowest.
@@ -94,6 +96,10 @@ pub fn run<E>(take scenario: Scenario, midway: Midway? = none, observe: fn(Step)
 
     while triage.outages.next_overdue(triage.tick) is some(rack) { triage.mark_stale(rack) }
     triage.refresh_stale()
+    for stripe in triage.census.take_newly_unavailable().iter() {
+      observe(:unavailable(tick: triage.tick, stripe))
+    }
+
     waiting = triage.census.at_risk()
     triage.start_repairs(observe)
 
@@ -198,7 +204,7 @@ fn Triage.assess<E>(edit self, stripe: Int, observe: fn(Step) fails E) {
 }
 
 fn Triage.admit(edit self, stripe: Int) {
-  @census.add(@placement.margin(stripe))
+  @census.add(stripe, @placement.margin(stripe))
   if @next_shard(stripe) is not none {
     @enqueue(stripe)
     @backlog.settle(@placement, stripe)
@@ -207,7 +213,7 @@ fn Triage.admit(edit self, stripe: Int) {
 
 // Call this before an event changes a stripe that isn't lost.
 fn Triage.withdraw(edit self, stripe: Int) {
-  @census.remove(@placement.margin(stripe))
+  @census.remove(stripe, @placement.margin(stripe))
   if @backlog.is_waiting(@placement, stripe) { @backlog.remove(@placement, stripe) }
 }
 
@@ -282,8 +288,8 @@ fn Triage.start(edit self, repair: Repair) {
     and @placement.code == old @placement.code
 
   @backlog.remove(@placement, repair.stripe)
-  @census.remove(repair.margin)
-  @census.add(repair.margin + 1)
+  @census.remove(repair.stripe, repair.margin)
+  @census.add(repair.stripe, repair.margin + 1)
   @links.send(repair.senders, repair.destination)
   @placement.place(repair.stripe, repair.shard, repair.destination)
   @arrivals.push((repair.stripe, repair.shard))

@@ -116,3 +116,13 @@ test "a missing shard comes first, then an overdue one, and one in its grace wai
     "tick 2 stripe 0 margin 1 shard 1 to e from d:3 replacing b",
   ]
 }
+
+test "a stripe is reported unavailable when a tick's events leave it so, if the last one's didn't" {
+  outage = mirrors + "grace 9; stripe a a a; at 1 offline a;"
+  expect plan_for(outage + "at 1 join a").is_empty()
+  expect plan_for(outage + "at 1 fail a") == ["tick 1 stripe 0 lost"]
+  expect plan_for(outage + "at 2 join a; at 2 lose 0 0; at 2 offline a")
+    == ["tick 1 stripe 0 unavailable", "stuck stripe 0 margin -1"]
+  expect plan_for(outage + "at 2 join a; at 3 offline a; at 4 join a")
+    == ["tick 1 stripe 0 unavailable", "tick 3 stripe 0 unavailable"]
+}
