@@ -183,3 +183,29 @@ test "a run stays in windows if only some hundreds of its ticks have events" {
   budget = Budget { looks_at_first: 0 }
   expect expect_output(parse(input), budget, model.expected_output(input)) == :windows
 }
+
+// Some of these have several chunks of stripes, long cohorts, or racks that share a bucket.
+test "outages, which are planned a tick at a time" {
+  set_time_limit(120s)
+  (data_shards, parity_shards, limit, racks, stripes) =
+    each((2, 2, 1, 6, 1100), (6, 3, 3, 8, 1100), (10, 4, 1, 24, 600), (17, 3, 2, 300, 300))
+
+  grace = each(0, 4, 30)
+  cluster = Cluster {
+    data_shards,
+    parity_shards,
+    limit,
+    racks,
+    stripes,
+    capacity: 12,
+    events: 20,
+    event_ticks: 150,
+    outages: 25,
+    grace,
+  }
+
+  input = cluster.input(u64(grace + each(0, 1)))
+  expected = model.expected_output(input)
+  expect expected.contains(" replacing ") and expected.contains(" unavailable\n")
+  expect expect_output(parse(input), no_limit, expected) == :ticks
+}

@@ -15,6 +15,9 @@ pub data Cluster {
   // If this is less than `racks`, then the stripes are given in only so many of them. Those are
   // spread from the first rack to the last, so links are contested even in a huge cluster.
   used_racks: Int = Int.max_value(),
+  // These come on top of the other events, and most end within about twice the grace.
+  outages: Int = 0,
+  grace: Int = 0,
 }
 
 pub fn Cluster.input(self, seed: u64) -> Text {
@@ -34,6 +37,15 @@ pub fn Cluster.input(self, seed: u64) -> Text {
       0..=3 => text.add("join {rng.choice(failed) else rack}\n")
       4..=11 => text.add("link {rack} {@link(edit rng)}\n")
       else => text.add("lose {rng.below(@stripes)} {rng.below(@data_shards + @parity_shards)}\n")
+    }
+  }
+
+  if @outages > 0 { text.add("grace {@grace}\n") }
+  for _ in 0..@outages {
+    (rack, start) = (@used_rack(edit rng), rng.below(@event_ticks))
+    text.add("at {start} offline {rack}\n")
+    if rng.below(10) > 0 {
+      text.add("at {start + rng.below(2 * @grace + 4)} join {rack}\n")
     }
   }
 

@@ -43,6 +43,7 @@ const generated = [
   ("the most racks", Cluster { ..mixed, racks: 4095, capacity: 3, event_ticks: 40 }),
   ("the most parity", Cluster { ..mixed, data_shards: 1, parity_shards: 15, capacity: 20 }),
   ("too wide for windows", Cluster { ..mixed, data_shards: 17, stripes: 10_000 }),
+  ("outages", Cluster { ..mixed, outages: 40, grace: 5 }),
 ]
 
 fn compare(name: Str, input: Str, expected: Str) {

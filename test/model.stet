@@ -9,12 +9,13 @@ data Rack {
   up: Int,
   down: Int,
   is_in_service: Bool = true,
+  offline_since: Int? = none,
   sent: Int = 0,
   received: Int = 0,
 }
 
 data Shard { rack: Int, rebuilt_in: Int = -1 }
-data Stripe { shards: List<Shard>, is_reported_lost: Bool = false }
+data Stripe { shards: List<Shard>, is_lost: Bool = false, was_unavailable: Bool = false }
 data Event { tick: Int, words: List<Text> }
 data Helper { shard: Int, rack: Int }
 data Risk { most: Int = 0, ticks: Int = 0, stripe_ticks: i128 = 0 }
@@ -23,10 +24,12 @@ type Model {
   needed: Int = 0,
   parity: Int = 0,
   limit: Int = 0,
+  grace: Int = 0,
   racks: List<Rack> = [],
   rack_numbers: Map<Text, Int> = Map(),
   stripes: List<Stripe> = [],
-  margins: List<Int> = [],
+  // A lost stripe has none.
+  margins: List<Int?> = [],
   events: List<Event> = [],
   tick: Int = 0,
   plan: Text = "",
@@ -34,6 +37,8 @@ type Model {
   last_repair: Int = 0,
   transfers: Int = 0,
   uncombined: Int = 0,
+  away_repairs: Int = 0,
+  ever_unavailable: Set<Int> = Set(),
 }
 
 // Returns the plan and the report, without the line about samples. The input has to be valid, and
@@ -50,13 +55,14 @@ fn Model.read_line(edit self, words: [Str]) {
   match words {
     ["code", needed, parity] => (@needed, @parity) = (number(needed), number(parity))
     ["limit", limit] => @limit = number(limit)
+    ["grace", grace] => @grace = number(grace)
     ["rack", name, "up", up, "down", down] => {
       @rack_numbers[name] = @racks.size
       @racks.push(Rack { name, up: number(up), down: number(down) })
     }
     ["stripe", ..] => {
       shards = words[1..].map(name => Shard { rack: @rack_numbers.get(name) else missing })
-      @margins.push(shards.count(shard => shard.rack != missing) - @needed)
+      @margins.push(none)
       @stripes.push(Stripe { shards })
     }
     ["at", tick, ..] =>
@@ -66,16 +72,23 @@ fn Model.read_line(edit self, words: [Str]) {
 }
 
 fn Model.run(edit self) -> Text {
-  var risks = List.filled(@parity + 1, Risk {})
+  var risks = List.filled(@needed + @parity + 1, Risk {})
   var upcoming = Deque.of(@events.sorted_by(event => event.tick))
-  for stripe in 0..@stripes.size { @report_if_lost(stripe) }
+  for stripe in 0..@stripes.size { @recount(stripe) }
   loop {
     while upcoming.first()?.tick == @tick and upcoming.pop_front() is some(event) {
       @apply(event.words)
     }
 
-    waiting = List.filled_by(@parity, margin => @margins.count(other => other == margin))
-    next_tick = if @start_repairs() { @tick + 1 } else { upcoming.first()?.tick }
+    @report_unavailable()
+    var waiting = List.filled(@needed + @parity, 0)
+    for own in @margins {
+      if own is some(margin) and margin < @parity { waiting[@needed + margin] += 1 }
+    }
+
+    var changes = @racks.filter_map(rack => rack.offline_since.map(since => since + @grace))
+    if upcoming.first() is some(event) { changes.push(event.tick) }
+    next_tick = if @start_repairs() { @tick + 1 } else { changes.filter(at => at > @tick).min() }
     for row, stripes in waiting + [waiting.sum()] {
       risks[row].add(stripes, (next_tick else @tick) - @tick)
     }
@@ -89,13 +102,24 @@ fn Model.apply(edit self, words: [Text]) {
     ["fail", name] => {
       rack = @rack_numbers[name]
       @racks[rack].is_in_service = false
+      @racks[rack].offline_since = none
       for stripe in 0..@stripes.size {
         for shard in 0..@needed + @parity {
           if @stripes[stripe].shards[shard].rack == rack { @lose(stripe, shard) }
         }
       }
     }
-    ["join", name] => @racks[@rack_numbers[name]].is_in_service = true
+    ["offline", name] => {
+      edit rack = @racks[@rack_numbers[name]]
+      if replace(edit rack.is_in_service, false) { rack.offline_since = @tick }
+      for stripe in 0..@stripes.size { @recount(stripe) }
+    }
+    ["join", name] => {
+      edit rack = @racks[@rack_numbers[name]]
+      rack.is_in_service = true
+      if rack.offline_since.take() is none { return }
+      for stripe in 0..@stripes.size { @recount(stripe) }
+    }
     ["link", name, "up", up, "down", down] => {
       edit rack = @racks[@rack_numbers[name]]
       (rack.up, rack.down) = (number(up), number(down))
@@ -106,14 +130,41 @@ fn Model.apply(edit self, words: [Text]) {
 }
 
 fn Model.lose(edit self, stripe: Int, shard: Int) {
-  if replace(edit @stripes[stripe].shards[shard].rack, missing) != missing { @margins[stripe] -= 1 }
-  @report_if_lost(stripe)
+  @stripes[stripe].shards[shard].rack = missing
+  @recount(stripe)
 }
 
-fn Model.report_if_lost(edit self, stripe: Int) {
-  if @margins[stripe] < 0 and not replace(edit @stripes[stripe].is_reported_lost, true) {
+fn Model.is_away(self, shard: Shard) -> Bool {
+  shard.rack != missing and @racks[shard.rack].offline_since is not none
+}
+
+fn Model.recount(edit self, stripe: Int) {
+  if @stripes[stripe].is_lost { return }
+  existing = @stripes[stripe].shards.count(shard => shard.rack != missing)
+  @margins[stripe] = existing - @stripes[stripe].shards.count(shard => @is_away(shard)) - @needed
+  if existing < @needed {
+    (@stripes[stripe].is_lost, @margins[stripe]) = (true, none)
     @plan.add("tick {@tick} stripe {stripe} lost\n")
   }
+}
+
+fn Model.report_unavailable(edit self) {
+  for stripe, own in @margins {
+    is_unavailable = own is some(margin) and margin < 0
+    if not replace(edit @stripes[stripe].was_unavailable, is_unavailable) and is_unavailable {
+      @plan.add("tick {@tick} stripe {stripe} unavailable\n")
+      @ever_unavailable.add(stripe)
+    }
+  }
+}
+
+fn Model.shard_to_rebuild(self, shards: [Shard], margin: Int) -> Int? {
+  if shards.find_where(shard => shard.rack == missing) is some(lowest) { return lowest }
+  overdue = shards.find_where(shard => {
+    @racks[shard.rack].offline_since is some(since) and @tick >= since + @grace
+  })
+
+  overdue else if margin == 0 { shards.find_where(shard => @is_away(shard)) } else { none }
 }
 
 // Returns whether any started. Links only fill up, so a stripe that can't start isn't tried again.
@@ -122,9 +173,10 @@ fn Model.start_repairs(edit self) -> Bool {
   for edit rack in @racks { (rack.sent, rack.received) = (0, 0) }
   for margin in 0..@parity {
     for stripe in 0..@stripes.size {
-      if @margins[stripe] == margin and @choose(@stripes[stripe].shards) is some((to, helpers)) {
-        @repair(stripe, to, helpers)
-      }
+      if @margins[stripe] != margin { continue }
+      shard = @shard_to_rebuild(@stripes[stripe].shards, margin) else continue
+      (to, helpers) = @choose(@stripes[stripe].shards) else continue
+      @repair(stripe, margin, shard, to, helpers)
     }
   }
 
@@ -143,7 +195,7 @@ fn Model.choose(self, shards: [Shard]) -> (Int, List<Helper>)? {
 
   var readable = List<Helper>()
   for at, shard in shards {
-    if shard.rack != missing and shard.rebuilt_in != @tick {
+    if shard.rack != missing and not @is_away(shard) and shard.rebuilt_in != @tick {
       readable.push(Helper { shard: at, rack: shard.rack })
     }
   }
@@ -181,19 +233,15 @@ fn Model.destinations(self, shards: [Shard]) -> List<Int> {
 
   if freest is some(rack) { racks.push(rack) }
   for shard in shards {
-    if shard.rack != missing and shards.count(other => other.rack == shard.rack) < @limit {
-      racks.push_unique(shard.rack)
-    }
+    if shard.rack == missing or @is_away(shard) { continue }
+    if shards.count(other => other.rack == shard.rack) < @limit { racks.push_unique(shard.rack) }
   }
 
   racks
 }
 
-fn Model.repair(edit self, stripe: Int, to: Int, helpers: [Helper]) {
-  shard = @stripes[stripe].shards.find_where(shard => shard.rack == missing)
-    else panic("a waiting stripe lacks a shard")
-
-  @plan.add("tick {@tick} stripe {stripe} margin {@margins[stripe]} shard {shard} ")
+fn Model.repair(edit self, stripe: Int, margin: Int, shard: Int, to: Int, helpers: [Helper]) {
+  @plan.add("tick {@tick} stripe {stripe} margin {margin} shard {shard} ")
   @plan.add("to {@racks[to].name} from")
   for sum in helpers.chunks_by(helper => helper.rack) {
     from = sum[0].rack
@@ -205,9 +253,14 @@ fn Model.repair(edit self, stripe: Int, to: Int, helpers: [Helper]) {
     @uncombined += sum.size
   }
 
+  if @racks.get(@stripes[stripe].shards[shard].rack) is some(former) {
+    @plan.add(" replacing {former.name}")
+    @away_repairs += 1
+  }
+
   @plan.push('\n')
   @stripes[stripe].shards[shard] = Shard { rack: to, rebuilt_in: @tick }
-  @margins[stripe] += 1
+  @margins[stripe] = margin + 1
   @repairs += 1
   @last_repair = @tick
 }
@@ -218,23 +271,30 @@ fn Risk.add(edit self, stripes: Int, ticks: Int) {
   @stripe_ticks += i128(stripes) * ticks
 }
 
-// `risks` has one for each margin, and then one for them all.
+// `risks` has one for each margin from the lowest that there can be, and then one for them all.
 fn Model.ending(self, risks: [Risk]) -> Text {
   var text = ""
-  for margin in 0..@parity {
+  for margin in -@needed..@parity {
     for stripe, own in @margins {
       if own == margin { text.add("stuck stripe {stripe} margin {margin}\n") }
     }
   }
 
-  (lost, stuck) = (@margins.count(own => own < 0), @margins.count(own => 0 <= own < @parity))
+  lost = @stripes.count(stripe => stripe.is_lost)
+  stuck = @margins.count(own => own is some(margin) and margin < @parity)
   text.add("stripes: {@stripes.size}, of which {lost} lost and {stuck} stuck\n")
   text.add(
     "repairs: {@repairs}{if @repairs > 0 { ", the last in tick {@last_repair}" } else { "" }}"
   )
   text.add("\ntransfers: {@transfers}, against {@uncombined} without combining\n")
+  if @events.any(event => event.words[0] == "offline") {
+    text.add("away shards rebuilt: {@away_repairs}\n")
+    text.add("stripes ever unavailable: {@ever_unavailable.size}\n")
+  }
+
   text.add("margin  most stripes  ticks at risk  stripe-ticks\n")
-  for margin, risk in risks {
+  for row, risk in risks {
+    margin = row - @needed
     if margin < @parity and risk.most == 0 { continue }
     text.add((if margin < @parity { "{margin}" } else { "any" }).pad_start(6))
     text.add("  {"{risk.most}".pad_start(12)}  {"{risk.ticks}".pad_start(13)}")
