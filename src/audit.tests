@@ -9,9 +9,24 @@ import ./scenario { Parser }
 
 const missing = -1
 
-data Rack { up: Int, down: Int, is_alive: Bool = true, sent: Int = 0, received: Int = 0 }
+data Rack {
+  up: Int,
+  down: Int,
+  is_alive: Bool = true,
+  // If it's offline, this is how many ticks have ended since it went.
+  offline_for: Int? = none,
+  sent: Int = 0,
+  received: Int = 0,
+}
+
 data Shard { rack: Int, is_new: Bool = false }
-type Action = fails_rack(Int) | joins(Int) | link(Int, Int, Int) | lose(Int, Int)
+
+type Action =
+  | fails_rack(Int)
+  | goes_offline(Int)
+  | joins(Int)
+  | link(Int, Int, Int)
+  | lose(Int, Int)
 
 data Cluster {
   needed: Int,
@@ -20,6 +35,7 @@ data Cluster {
   racks: List<Rack>,
   stripes: List<List<Shard>>,
   events: List<(Int, Action)>,
+  grace: Int = 0,
 }
 
 // Links are narrow and racks are few, so that repairs compete and some can never start.
@@ -50,8 +66,33 @@ fn random_cluster(seed: u64, most_shards: Int = 4, most_racks: Int = 6) -> Clust
   }
 }
 
+// Outages overlap each other and the other events, often within a tick. Most missing shards are
+// filled in, so that stripes live to see them.
+fn cluster_with_outages(seed: u64) -> Cluster {
+  var rng = random.new(~seed), cluster = random_cluster(seed)
+  rack_count = cluster.racks.size
+  cluster.grace = rng.choice([0, 1, 2, 5, 20]) else 0
+  for edit stripe in cluster.stripes {
+    for edit shard in stripe {
+      if shard.rack == missing and rng.below(4) > 0 { shard.rack = rng.below(rack_count) }
+    }
+  }
+
+  for _ in 0..rng.between(1, 6) {
+    (rack, start) = (rng.below(rack_count), rng.below(12))
+    var events: List<(Int, Action)> = [(start, :goes_offline(rack))]
+    if rng.below(4) > 0 { events.push((start + rng.below(6), :joins(rack))) }
+    for event in events {
+      cluster.events.insert(rng.between(0, cluster.events.size), event)
+    }
+  }
+
+  cluster
+}
+
 fn Cluster.input(self) -> List<Text> {
   var lines: List<Text> = ["code {@needed} {@width - @needed}", "limit {@limit}"]
+  if @grace > 0 { lines.push("grace {@grace}") }
   for name, rack in @racks { lines.push("rack {name} up {rack.up} down {rack.down}") }
   for stripe in @stripes {
     names = stripe.map(shard => if shard.rack == missing { "-" } else { "{shard.rack}" })
@@ -60,6 +101,7 @@ fn Cluster.input(self) -> List<Text> {
 
   lines + @events.map(((tick, action)) => match action {
     :fails_rack(rack) => "at {tick} fail {rack}"
+    :goes_offline(rack) => "at {tick} offline {rack}"
     :joins(rack) => "at {tick} join {rack}"
     :link(rack, up, down) => "at {tick} link {rack} up {up} down {down}"
     :lose(stripe, shard) => "at {tick} lose {stripe} {shard}"
@@ -85,25 +127,55 @@ fn output_for(input: [Text], uses_windows: Bool) -> Deque<Text> {
   Deque.of(printed.lines().map(line => line.words().list().join(" ")))
 }
 
+fn Cluster.is_away(self, shard: Shard) -> Bool {
+  shard.rack != missing and @racks[shard.rack].offline_for is not none
+}
+
+fn Cluster.is_overdue(self, rack: Rack) -> Bool {
+  rack.offline_for is some(ticks) and ticks >= @grace
+}
+
+fn Cluster.can_read(self, shard: Shard) -> Bool {
+  shard.rack != missing and not shard.is_new and not @is_away(shard)
+}
+
+fn Cluster.is_lost(self, stripe: Int) -> Bool {
+  @stripes[stripe].count(shard => shard.rack != missing) < @needed
+}
+
 fn Cluster.margin(self, stripe: Int) -> Int {
-  @stripes[stripe].count(shard => shard.rack != missing) - @needed
+  @stripes[stripe].count(shard => shard.rack != missing and not @is_away(shard)) - @needed
 }
 
 fn Cluster.stripes_at(self, margin: Int) -> List<Int> {
-  List.filled_by(@stripes.size, stripe => stripe).filter(stripe => @margin(stripe) == margin)
+  List
+    .filled_by(@stripes.size, stripe => stripe)
+    .filter(stripe => @margin(stripe) == margin and not @is_lost(stripe))
+}
+
+// Returns the shards that may be rebuilt, in the order that NOTES.md says they're wanted.
+fn Cluster.shards_to_rebuild(self, stripe: Int) -> List<Int> {
+  (shards, numbers) = (@stripes[stripe], List.filled_by(@width, shard => shard))
+  away = numbers.filter(at => @is_away(shards[at]))
+  numbers.filter(at => shards[at].rack == missing)
+    + away.filter(at => @is_overdue(@racks[shards[at].rack]))
+    + away.filter(_ => @margin(stripe) == 0)
 }
 
 fn Cluster.apply(edit self, action: Action) {
   match action {
     :fails_rack(rack) => {
-      @racks[rack].is_alive = false
+      @racks[rack] = Rack { ..@racks[rack], is_alive: false, offline_for: none }
       for edit stripe in @stripes {
         for edit shard in stripe {
           if shard.rack == rack { shard.rack = missing }
         }
       }
     }
-    :joins(rack) => @racks[rack].is_alive = true
+    :goes_offline(rack) => if @racks[rack].is_alive {
+      @racks[rack] = Rack { ..@racks[rack], is_alive: false, offline_for: 0 }
+    }
+    :joins(rack) => @racks[rack] = Rack { ..@racks[rack], is_alive: true, offline_for: none }
     :link(rack, up, down) => @racks[rack] = Rack { ..@racks[rack], up, down }
     :lose(stripe, shard) => @stripes[stripe][shard].rack = missing
   }
@@ -123,7 +195,7 @@ fn Cluster.best_choice(self, stripe: Int) -> Choice? {
       if destination.received + senders.size > destination.down { continue }
       if senders.any(rack => @racks[rack].sent >= @racks[rack].up) { continue }
       help =
-        shards.count(shard => not shard.is_new and (shard.rack == to or senders.has(shard.rack)))
+        shards.count(shard => @can_read(shard) and (shard.rack == to or senders.has(shard.rack)))
       if help >= @needed { choices.push(Choice { transfers: senders.size, to }) }
     }
   }
@@ -139,7 +211,7 @@ fn Cluster.helpers_in_order(self, stripe: Int, to: Int) -> List<Int> {
   spare = @racks.map(rack => rack.up - rack.sent)
   usable = List.filled_by(@width, shard => shard).filter(shard => {
     from = shards[shard].rack
-    from != missing and not shards[shard].is_new and (from == to or spare[from] > 0)
+    @can_read(shards[shard]) and (from == to or spare[from] > 0)
   })
 
   usable.sorted_by(shard => {
@@ -151,6 +223,7 @@ fn Cluster.helpers_in_order(self, stripe: Int, to: Int) -> List<Int> {
 fn Cluster.most_urgent(self) -> Int? {
   for margin in 0..@width - @needed {
     for stripe in @stripes_at(margin) {
+      if @shards_to_rebuild(stripe).is_empty() { continue }
       if @best_choice(stripe) is not none { return stripe }
     }
   }
@@ -163,16 +236,19 @@ fn number(word: Str) -> Int { word.to_int() else panic("expected a number") }
 // Checks and carries out a repair. Returns its transfers, with and without combining.
 fn Cluster.repair(edit self, tick: Int, stripe: Int, line: Str) -> (Int, Int) {
   expect line.starts_with("tick {tick} stripe {stripe} margin {@margin(stripe)} shard ")
-  words = line.words().list()
+  (repair, replaced) = line.cut_text(" replacing ")
+  words = repair.words().list()
   (shard, to) = (number(words[7]), number(words[9]))
   best = @best_choice(stripe)
   wanted = @helpers_in_order(stripe, to)
-  expect @stripes[stripe].find_where(each_shard => each_shard.rack == missing) == shard
+  expect @shards_to_rebuild(stripe).first() == shard
+  expect @stripes[stripe][shard].rack == (replaced.map(name => number(name)) else missing)
 
   var helpers = Set<Int>(), transfers = 0, uncombined = 0
   for partial_sum in words[11..] {
     (name, some(terms)) = partial_sum.cut(':') else panic("expected RACK:SHARDS")
     from = number(name)
+    expect @racks[from].is_alive
     for term in terms.split('+') {
       expect @stripes[stripe][number(term)] == Shard { rack: from, is_new: false }
       expect helpers.add(number(term))
@@ -195,7 +271,10 @@ fn Cluster.repair(edit self, tick: Int, stripe: Int, line: Str) -> (Int, Int) {
 }
 
 fn Cluster.end_tick(edit self) {
-  for edit rack in @racks { rack = Rack { ..rack, sent: 0, received: 0 } }
+  for edit rack in @racks {
+    rack = Rack { ..rack, sent: 0, received: 0, offline_for: rack.offline_for.map(n => n + 1) }
+  }
+
   for edit stripe in @stripes {
     for edit shard in stripe { shard.is_new = false }
   }
@@ -203,7 +282,7 @@ fn Cluster.end_tick(edit self) {
 
 fn Cluster.expect_losses(self, tick: Int, edit lost: Set<Int>, edit output: Deque<Text>) {
   for stripe in 0..@stripes.size {
-    if @margin(stripe) < 0 and lost.add(stripe) {
+    if @is_lost(stripe) and lost.add(stripe) {
       expect output.pop_front() == "tick {tick} stripe {stripe} lost"
     }
   }
@@ -221,7 +300,8 @@ fn audit(take cluster: Cluster) {
   expect output == output_for(model.input(), false)
 
   var repairs = List<(Int, (Int, Int))>(), waiting = List<List<Int>>()
-  parity = model.width - model.needed
+  var unavailable = List<Int>(), ever_unavailable = Set<Int>(), away_repairs = 0
+  margins = List.filled_by(model.width, at => at - model.needed)
   model.expect_losses(0, edit lost, edit output)
   loop {
     for (_, action) in model.events.filter(event => event.0 == tick) {
@@ -229,10 +309,21 @@ fn audit(take cluster: Cluster) {
       model.expect_losses(tick, edit lost, edit output)
     }
 
-    waiting.push(List.filled_by(parity, margin => model.stripes_at(margin).size))
-    if model.most_urgent() is none and model.events.all(event => event.0 <= tick) { break }
+    before = replace(edit unavailable, margins[..model.needed].flat_map(at => model.stripes_at(at)))
+    ever_unavailable.extend(unavailable)
+    for stripe in unavailable.sorted().filter(stripe => not before.has(stripe)) {
+      expect output.pop_front() == "tick {tick} stripe {stripe} unavailable"
+    }
+
+    waiting.push(margins.map(margin => model.stripes_at(margin).size))
+    is_in_grace =
+      model.racks.any(rack => rack.offline_for is not none and not model.is_overdue(rack))
+    is_quiet = not is_in_grace and model.events.all(event => event.0 <= tick)
+    if model.most_urgent() is none and is_quiet { break }
     while model.most_urgent() is some(stripe) {
-      repairs.push((tick, model.repair(tick, stripe, output.pop_front() else "")))
+      line = output.pop_front() else ""
+      repairs.push((tick, model.repair(tick, stripe, line)))
+      away_repairs += Int(line.contains(" replacing "))
     }
 
     model.end_tick()
@@ -240,7 +331,7 @@ fn audit(take cluster: Cluster) {
   }
 
   var rest = List<Text>()
-  for margin in 0..parity {
+  for margin in margins {
     rest += model.stripes_at(margin).map(stripe => "stuck stripe {stripe} margin {margin}")
   }
 
@@ -249,9 +340,14 @@ fn audit(take cluster: Cluster) {
   rest.push("stripes: {model.stripes.size}, of which {lost.size} lost and {rest.size} stuck")
   rest.push("repairs: {repairs.size}{last}")
   rest.push("transfers: {combined}, against {separate} without combining")
+  if model.events.any(event => event.1 is :goes_offline(_)) {
+    rest.push("away shards rebuilt: {away_repairs}")
+    rest.push("stripes ever unavailable: {ever_unavailable.size}")
+  }
+
   rest.push("margin most stripes ticks at risk stripe-ticks")
-  for margin in 0..parity {
-    counts = waiting.map(by_margin => by_margin[margin])
+  for at, margin in margins {
+    counts = waiting.map(by_margin => by_margin[at])
     if counts.sum() > 0 { rest.push(risk_row("{margin}", counts)) }
   }
 
@@ -272,5 +368,21 @@ test "and of wider stripes on more racks" {
   set_time_limit(120s)
   for seed in 0..150 {
     audit(random_cluster(u64(seed), most_shards: 10, most_racks: 8))
+  }
+}
+
+test "a plan with outages keeps every rule too" (seed: u64) { audit(cluster_with_outages(seed)) }
+
+test "and so do a thousand fixed ones, in which every kind of line is common" {
+  set_time_limit(120s)
+  var outputs = List<Text>()
+  for seed in 0..1000 {
+    cluster = cluster_with_outages(u64(seed))
+    audit(cluster)
+    outputs.push(expected_output(cluster.input().join("\n")))
+  }
+
+  for words in [" replacing ", " unavailable\n", " lost\n", " margin -"] {
+    expect outputs.count(output => output.contains(words)) >= 100
   }
 }
