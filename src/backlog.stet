@@ -16,6 +16,9 @@ import ./stalls { Stalls }
 // few ticks anyway.
 const most_stalled_racks = 16_384
 
+// Joining a cohort and leaving it take about as long as this many looks at a stripe or a chunk.
+const settling_effort = 16
+
 // A bit for each stripe that has to be tried, which is any that doesn't follow another in a cohort.
 type Leaders {
   // There's a row for each chunk of stripes, and `occupied` lists those that aren't empty.
@@ -108,12 +111,13 @@ fn Queue.remove(edit self, placement: Placement, stripe: Size) {
   claim @differs_only_at(stripe, old self) and not @has(stripe)
 
   spec before = self
-  if @cohorts.remove(placement, stripe) is some(follower) and @leaders.has(stripe) {
+  if @settled.remove(stripe)
+      and @cohorts.remove(placement, stripe) is some(follower)
+      and @leaders.has(stripe) {
     @leaders.mark(follower, true)
   }
 
   @leaders.mark(stripe, false)
-  @settled.remove(stripe)
   @waiting = proof_only(with_item(@waiting, stripe, none))
   prove every other in 0..@waiting.size {
     not @has(other)
@@ -139,6 +143,13 @@ pub type Backlog {
   // Those of each queue, or else of none.
   stalls: List<Stalls>,
   screen: Screen,
+  chunk_looks: Int = 0,
+  // How many times a stripe has been settled, and how many of those it followed another.
+  settlings: Int = 0,
+  followers: Int = 0,
+  // The stripes that are to be settled once the effort reaches `settle_at`.
+  put_off: BitSet = BitSet.new(),
+  settle_at: Int = 0,
 }
 
 pub fn Backlog.new(placement: Placement, rack_count: Size) -> Backlog {
@@ -194,7 +205,28 @@ pub fn Backlog.settle(edit self, placement: Placement, stripe: Size) {
   claim every other: Int { @has(other) == (old self).has(other) }
 
   @queues[placement.margin(stripe)].settle(placement, stripe)
+  @settlings += 1
+  if not @queues[placement.margin(stripe)].leaders.has(stripe) { @followers += 1 }
 }
+
+// An outage moves a large share of the stripes, and the next may soon move them again. Settling
+// them each time would take most of a run, so it waits until the search has cost as much. It waits
+// longer where few stripes have the same racks, since only a follower saves any looks.
+pub fn Backlog.settle_later(edit self, stripe: Size) {
+  if not @put_off.add(stripe) { return }
+  wait = settling_effort * (@settlings + 1) / (@followers + 1)
+  @settle_at = max(@settle_at, @effort()) + wait
+}
+
+// Call this between ticks.
+pub fn Backlog.settle_if_worthwhile(edit self, placement: Placement) {
+  if @effort() < @settle_at { return }
+  for stripe in replace(edit @put_off, BitSet.new()).iter() {
+    if @is_waiting(placement, stripe) { @settle(placement, stripe) }
+  }
+}
+
+fn Backlog.effort(self) -> Int { @screen.looks + @chunk_looks }
 
 // Call this before the stripe's racks change.
 pub fn Backlog.remove(edit self, placement: Placement, stripe: Size) {
@@ -224,6 +256,7 @@ fn Backlog.is_stalled(
     }
   }
 
+  @chunk_looks += 1
   edit stalls = @stalls.get(margin) else return false
   leaders = @queues[margin].leaders.rows[chunk]
   prove every lane in 0..chunk_size {

@@ -143,3 +143,30 @@ test "a stripe takes only a few looks, though it waits for hundreds of ticks" {
   looks = triage.run(ordinary_scenario(u64(each(0..24)), stripe_count), _ => {})
   expect looks <= 30 * stripe_count
 }
+
+// Queues both stripes afresh, as an outage does, and returns the effort until they're settled.
+fn effort_before_settling(edit backlog: Backlog, placement: Placement) -> Int {
+  var planner = Planner(2)
+  for stripe in 0..2 {
+    if backlog.is_waiting(placement, stripe) { backlog.remove(placement, stripe) }
+    backlog.add(placement, stripe, planner.sketch(placement, stripe))
+    backlog.settle_later(stripe)
+  }
+
+  start = backlog.effort()
+  while backlog.queues[0].settled.is_empty() {
+    backlog.chunk_looks += 1
+    backlog.settle_if_worthwhile(placement)
+  }
+
+  backlog.effort() - start
+}
+
+test "settling waits until the search has cost as much, and longer if it found no followers" {
+  (second_rack, later_effort) = each((u16(0), 3 * settling_effort), (u16(1), 6 * settling_effort))
+  placement = Placement.of(Code { data_shards: 1, width: 2 }, 1, [0, nowhere, second_rack, nowhere])
+  var backlog = Backlog(placement, 2)
+  expect effort_before_settling(edit backlog, placement) == 2 * settling_effort
+  expect backlog.queues[0].leaders.has(1) == (second_rack != 0) and backlog.is_waiting(placement, 1)
+  expect effort_before_settling(edit backlog, placement) == later_effort
+}

@@ -169,8 +169,10 @@ fn Triage.refresh_stale(edit self) {
     if @placement.is_lost(stripe) { continue }
     @withdraw(stripe)
     @placement.mark_away(stripe, rack => @outages.is_offline(rack))
-    @admit(stripe)
+    if @admit(stripe) { @backlog.settle_later(stripe) }
   }
+
+  @backlog.settle_if_worthwhile(@placement)
 }
 
 // Destroys the shards that `is_hit` picks by their number and rack.
@@ -200,15 +202,16 @@ fn Triage.assess<E>(edit self, stripe: Int, observe: fn(Step) fails E) {
     other == stripe or @backlog.has(other) == (old @backlog).has(other)
   }
 
-  if @placement.is_lost(stripe) { observe(:loss(tick: @tick, stripe)) } else { @admit(stripe) }
+  if @placement.is_lost(stripe) { return observe(:loss(tick: @tick, stripe)) }
+  if @admit(stripe) { @backlog.settle(@placement, stripe) }
 }
 
-fn Triage.admit(edit self, stripe: Int) {
+// Counts a stripe that isn't lost, and returns whether it was queued too.
+fn Triage.admit(edit self, stripe: Int) -> Bool {
   @census.add(stripe, @placement.margin(stripe))
-  if @next_shard(stripe) is not none {
-    @enqueue(stripe)
-    @backlog.settle(@placement, stripe)
-  }
+  if @next_shard(stripe) is none { return false }
+  @enqueue(stripe)
+  true
 }
 
 // Call this before an event changes a stripe that isn't lost.
