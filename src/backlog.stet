@@ -322,6 +322,7 @@ pub fn Pass.next_candidate(
     }
 
     left = sketch.in_both(backlog.queues[@margin].leaders.rows[chunk], @may_start)
+    if @next_stripe <= first { stalls.prefetch(chunk, left, placement) }
     if sketch.first_from(left, max(@next_stripe - first, 0)) is some(lane) {
       @next_stripe = first + lane + 1
       if backlog.screen.may_start(placement, first + lane, spare) { return first + lane }

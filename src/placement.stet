@@ -105,6 +105,12 @@ pub fn Placement.racks(self, stripe: Int) -> [u16] {
   @slots[stripe * @code.width..(stripe + 1) * @code.width]
 }
 
+// Starts to load a stripe's racks into the cache. They may straddle two of its lines.
+pub inline fn Placement.prefetch(self, stripe: Int) {
+  @slots.prefetch(stripe * @code.width)
+  @slots.prefetch((stripe + 1) * @code.width - 1)
+}
+
 // This is like `racks`, but only a missing shard is `nowhere`.
 pub fn Placement.holders(self, stripe: Int) -> [u16] {
   @all_holders()[stripe * @code.width..(stripe + 1) * @code.width]

@@ -38,6 +38,13 @@ pub fn Screen.may_start(edit self, placement: Placement, stripe: Int, spare: Spa
   if sendable + placement.rack_limit - 1 < needed { return false }
 
   @survey(racks, spare)
+
+  // This is the usual way to fail, and it's quicker to find out for all of the homes at once.
+  if sendable < needed and @surpluses.get(1) is some(surplus) {
+    most_gathered = placement.rack_limit - 1 + most_room_of_silent(racks, spare) + surplus
+    if most_gathered < needed { return false }
+  }
+
   for at, rack in racks {
     invariant every home in racks[..at] {
       home == nowhere
@@ -84,6 +91,18 @@ fn Screen.survey(edit self, racks: [u16], spare: Spare) {
     given = @surpluses.size
     @surpluses.push(@places.count(place => place > given))
   }
+}
+
+// Returns the most room in the downlink of any of these racks that can't send.
+inline fn most_room_of_silent(racks: [u16], spare: Spare) -> Int {
+  var most = u8(0)
+  for rack in racks {
+    if rack != nowhere {
+      most = max(most, spare.room[rack] * u8(not spare.can_send[rack]))
+    }
+  }
+
+  most
 }
 
 // Whether one of the stripe's own racks can get enough help.

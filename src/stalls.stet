@@ -115,6 +115,7 @@ fn are_blocked(
   claim if result { all_blocked(chunk, stripes, placement, spare) }
 
   left = suspects(stripes, sketches, spare)
+  prefetch(chunk, left, placement)
   var next: Size = 0
   while sketch.first_from(left, next) is some(lane) {
     invariant every done in 0..next {
@@ -126,4 +127,14 @@ fn are_blocked(
   }
 
   true
+}
+
+// The stripes that get past their sketches are far apart, so half of each look would be spent
+// waiting for memory.
+pub fn prefetch(chunk: Size, stripes: Row, placement: Placement) {
+  var next: Size = 0
+  while sketch.first_from(stripes, next) is some(lane) {
+    placement.prefetch(chunk * chunk_size + lane)
+    next = lane + 1
+  }
 }
