@@ -55,6 +55,7 @@ type Queue {
   waiting: ProofOnly<List<List<u16>?>>,
 }
   claim @cohorts.has_room_for(@waiting.size)
+  claim every stripe: Size { @settled.has(stripe) == @is_settled(stripe) }
   claim every stripe: Int { not @leaders.contains(stripe) or @has(stripe) }
   claim every key: u64 {
     not @cohorts.has(key)
@@ -176,6 +177,9 @@ pub fn Backlog.new(placement: Placement, rack_count: Size) -> Backlog {
 }
 
 pub fn Backlog.is_waiting(self, placement: Placement, stripe: Size) -> Bool {
+  proved require @agrees_with(placement)
+  claim result == @has(stripe)
+
   queue = @queues.get(placement.margin(stripe)) else return false
   queue.leaders.has(stripe) or queue.settled.has(stripe)
 }
@@ -220,8 +224,16 @@ pub fn Backlog.settle_later(edit self, stripe: Size) {
 
 // Call this between ticks.
 pub fn Backlog.settle_if_worthwhile(edit self, placement: Placement) {
+  proved require @agrees_with(placement)
+
+  claim @agrees_with(placement)
+  claim every stripe: Int { @has(stripe) == (old self).has(stripe) }
+
   if @effort() < @settle_at { return }
   for stripe in replace(edit @put_off, BitSet.new()).iter() {
+    invariant @agrees_with(placement)
+    invariant every other: Int { @has(other) == (old self).has(other) }
+
     if @is_waiting(placement, stripe) { @settle(placement, stripe) }
   }
 }

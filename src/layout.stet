@@ -193,6 +193,7 @@ simd fn replace_all<T: Plain + Equal>(edit slots: [T], before: T, after: T) {
 
 pub fn Layout.into_placement(take self) -> Placement {
   claim every slot: Int { not result.has_arriving(slot) }
+  claim result.has_none_away()
 
   @widen()
   Placement.of(@code, @rack_limit, take @wide)

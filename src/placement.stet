@@ -29,7 +29,9 @@ pub type Placement {
   arriving: BitSet = BitSet.new(),
 }
   claim @slots.size == @stripe_count * @code.width
-  claim @slots_with_away.size == 0 or @slots_with_away.size == @slots.size
+  claim @slots_with_away.size == 0
+    or @slots_with_away.size == @slots.size
+      and every slot, rack in @slots { rack == nowhere or rack == @slots_with_away[slot] }
 
 // All that matters about a stripe to whether a repair of it can start.
 pub spec data Shards {
@@ -38,15 +40,17 @@ pub spec data Shards {
   racks: List<u16>,
   // The same, but with `nowhere` for each shard that's still arriving.
   readable: List<u16>,
+  // The same as `racks`, but with the rack of each shard that's away.
+  holders: List<u16>,
 }
 
-pub spec fn Shards.settled(self) -> Shards {
-  Shards { data_shards: @data_shards, rack_limit: @rack_limit, racks: @racks, readable: @racks }
-}
+pub spec fn Shards.settled(self) -> Shards { Shards { ..self, readable: @racks } }
 
 pub spec fn Shards.margin(self) -> Int { @racks.count(rack => rack != nowhere) - @data_shards }
 
 pub spec fn Shards.needs_repair(self) -> Bool { 0 <= @margin() < @racks.size - @data_shards }
+
+pub spec fn Shards.is_lost(self) -> Bool { @holders.count(rack => rack != nowhere) < @data_shards }
 
 pub spec fn Shards.is_sound(self) -> Bool {
   @readable.size == @racks.size
@@ -64,6 +68,7 @@ pub spec fn Placement.shards(self, stripe: Int) -> Shards {
     and result.data_shards == @code.data_shards
     and result.rack_limit == @rack_limit
   claim result.racks == @slots_of(stripe) and result.racks.size == @code.width
+  claim result.holders == @holders_of(stripe) and result.holders.size == @code.width
   claim every shard, rack in result.readable {
     rack == if @has_arriving(stripe * @code.width + shard) { nowhere } else { result.racks[shard] }
   }
@@ -76,6 +81,7 @@ pub spec fn Placement.shards(self, stripe: Int) -> Shards {
     readable: range_list(0, @code.width).map(shard => {
       if @has_arriving(first + shard) { nowhere } else { racks.get(shard) else nowhere }
     }),
+    holders: @holders_of(stripe),
   }
 }
 
@@ -86,6 +92,7 @@ pub fn Placement.of(code: Code, rack_limit: Int, take slots: List<u16>) -> Place
   require slots.size % code.width == 0
 
   claim every slot: Int { not result.has_arriving(slot) }
+  claim result.has_none_away()
 
   Placement { code, rack_limit, stripe_count: slots.size / code.width, slots }
 }
@@ -113,6 +120,8 @@ pub inline fn Placement.prefetch(self, stripe: Int) {
 
 // This is like `racks`, but only a missing shard is `nowhere`.
 pub fn Placement.holders(self, stripe: Int) -> [u16] {
+  claim 0 <= stripe < @stripe_count and result == @holders_of(stripe)
+
   @all_holders()[stripe * @code.width..(stripe + 1) * @code.width]
 }
 
@@ -122,6 +131,10 @@ fn Placement.all_holders(self) -> [u16] {
 
 // Whether too few of a stripe's shards exist, counting those that are away.
 pub fn Placement.is_lost(self, stripe: Int) -> Bool {
+  claim 0 <= stripe < @stripe_count and result == @shards(stripe).is_lost()
+  claim if result { @shards(stripe).margin() < 0 }
+
+  proof lost_has_no_margin(self, stripe)
   @holders(stripe).count(rack => rack != nowhere) < @code.data_shards
 }
 
@@ -157,6 +170,7 @@ pub fn Placement.place(edit self, stripe: Int, shard: Int, rack: Rack) {
   claim every slot, holder in old @slots { holder == nowhere or @slots[slot] == holder }
 
   claim @differs_only_at(stripe, old self) and 0 <= stripe < @stripe_count
+  claim @shards(stripe).has_moved_one((old self).shards(stripe), shard, rack)
   claim @shards(stripe).margin() == (old self).shards(stripe).margin() + 1
   claim every slot: Int {
     if @has_arriving(slot) {
@@ -171,7 +185,11 @@ pub fn Placement.place(edit self, stripe: Int, shard: Int, rack: Rack) {
 }
 
 pub fn Placement.finish_arrival(edit self, stripe: Int, shard: Int) {
-  claim every other in 0..@stripe_count { @shards(other).racks == (old self).shards(other).racks }
+  claim every other in 0..@stripe_count {
+    @shards(other).racks == (old self).shards(other).racks
+      and @shards(other).holders == (old self).shards(other).holders
+  }
+
   claim every slot: Int {
     @has_arriving(slot) == ((old self).has_arriving(slot) and slot != stripe * @code.width + shard)
   }
@@ -183,9 +201,11 @@ pub fn Placement.lose_shard(edit self, stripe: Int, shard: Int) {
   require 0 <= shard < @code.width
 
   claim @differs_only_at(stripe, old self)
+  claim @shards(stripe).has_moved_one((old self).shards(stripe), shard, nowhere)
   claim every slot: Int { @has_arriving(slot) == (old self).has_arriving(slot) }
 
   @set(stripe * @code.width + shard, nowhere)
+  proof one_slot_changes(old self, self, stripe, shard)
 }
 
 fn Placement.set(edit self, slot: Int, rack: u16) {
@@ -195,15 +215,61 @@ fn Placement.set(edit self, slot: Int, rack: u16) {
 
 // Marks just those of a stripe's shards as away whose racks are offline.
 pub fn Placement.mark_away(edit self, stripe: Int, is_offline: fn(u16) -> Bool) {
+  // No shard is lost or gained.
+  claim @shards(stripe).holders == (old self).shards(stripe).holders
+  claim every shard, holder in @shards(stripe).holders {
+    @shards(stripe).racks[shard] == if is_offline(holder) { nowhere } else { holder }
+  }
+
+  claim @differs_only_at(stripe, old self)
+  claim every slot: Int { @has_arriving(slot) == (old self).has_arriving(slot) }
+
   if @slots_with_away.is_empty() { @slots_with_away = @slots }
   for slot in stripe * @code.width..(stripe + 1) * @code.width {
+    invariant @slots.size == (old @slots).size and every other, rack in @slots {
+      rack
+        == if stripe * @code.width <= other < slot {
+          if is_offline(@slots_with_away[other]) { nowhere } else { @slots_with_away[other] }
+        } else {
+          (old @slots)[other]
+        }
+    }
+
     holder = @slots_with_away[slot]
     @slots[slot] = if is_offline(holder) { nowhere } else { holder }
   }
+
+  proof one_stripe_changes(old self, self, stripe)
 }
 
 // Returns the first stripe, from `start` on, that has a shard in the rack, away or not.
 pub fn Placement.next_stripe_in(self, rack: Rack, start: Int) -> Int? {
+  claim every stripe in start..(result else @stripe_count) {
+    not @shards(stripe).holders.has(rack)
+  } by {
+    prove start * @code.width <= stripe * @code.width
+    prove (stripe + 1) * @code.width <= (result else @stripe_count) * @code.width
+  }
+
   offset = try @all_holders()[start * @code.width..].find(rack)
   start + offset / @code.width
+}
+
+// Adds every stripe that has a shard in the rack to the set.
+pub fn Placement.collect_stripes_in(self, rack: Rack, edit stripes: BitSet) {
+  claim every stripe in 0..@stripe_count {
+    if @shards(stripe).holders.has(rack) or (old stripes).has(stripe) { stripes.has(stripe) }
+  }
+
+  var start = 0
+  while @next_stripe_in(rack, start) is some(stripe) {
+    invariant every other in 0..@stripe_count {
+      if other < start and @shards(other).holders.has(rack) or (old stripes).has(other) {
+        stripes.has(other)
+      }
+    }
+
+    stripes.add(stripe)
+    start = stripe + 1
+  }
 }

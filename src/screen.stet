@@ -41,8 +41,13 @@ pub fn Screen.may_start(edit self, placement: Placement, stripe: Int, spare: Spa
 
   // This is the usual way to fail, and it's quicker to find out for all of the homes at once.
   if sendable < needed and @surpluses.get(1) is some(surplus) {
-    most_gathered = placement.rack_limit - 1 + most_room_of_silent(racks, spare) + surplus
-    if most_gathered < needed { return false }
+    most_room = most_room_of_silent(racks, spare)
+    most_gathered = placement.rack_limit - 1 + most_room + surplus
+    if most_gathered < needed {
+      proof too_few_can_send(racks, spare, placement.rack_limit, most_room, needed)
+      proof no_home_will_do(placement.shards(stripe), spare)
+      return false
+    }
   }
 
   for at, rack in racks {
@@ -95,6 +100,10 @@ fn Screen.survey(edit self, racks: [u16], spare: Spare) {
 
 // Returns the most room in the downlink of any of these racks that can't send.
 inline fn most_room_of_silent(racks: [u16], spare: Spare) -> Int {
+  claim every rack in racks {
+    rack == nowhere or spare.sends(rack) or rack < spare.room.size and spare.room[rack] <= result
+  }
+
   var most = u8(0)
   for rack in racks {
     if rack != nowhere {

@@ -49,10 +49,17 @@ type Triage {
   claim @links.are_indexed() and @links.rack_count() == @planner.rack_count()
   claim @backlog.agrees_with(@placement)
 
+// The stripe can be read, and has a shard that's missing, in an overdue rack, or away at margin 0.
+spec fn is_due(shards: Shards, outages: Outages) -> Bool {
+  shards.needs_repair() and any rack in shards.holders {
+    rack == nowhere or outages.is_overdue(rack) or shards.margin() == 0 and outages.is_offline(rack)
+  }
+}
+
 // No stripe with less than this margin has a way to start a repair on what the links have left.
 spec fn Triage.has_served(self, margin: Int) -> Bool {
   every stripe in 0..@placement.stripe_count {
-    not (0 <= @placement.shards(stripe).margin() < margin)
+    not (@is_due(stripe) and @placement.shards(stripe).margin() < margin)
       or @links.block(@placement.shards(stripe))
   }
 }
@@ -76,10 +83,9 @@ pub fn run<E>(take scenario: Scenario, midway: Midway? = none, observe: fn(Step)
     for rack in so_far.out_of_service { triage.links.set_in_service(rack, false) }
   }
 
-  spec first = triage.placement
   for stripe in 0..triage.placement.stripe_count {
-    invariant every other in 0..first.stripe_count {
-      triage.backlog.has(other) == (other < stripe and first.shards(other).needs_repair())
+    invariant every other in 0..triage.placement.stripe_count {
+      triage.backlog.has(other) == (other < stripe and triage.is_due(other))
     }
 
     if midway is none or not triage.placement.is_lost(stripe) { triage.assess(stripe, observe) }
@@ -90,11 +96,13 @@ pub fn run<E>(take scenario: Scenario, midway: Midway? = none, observe: fn(Step)
     invariant triage.is_between_ticks()
 
     while upcoming.first() is some(event) and event.tick == triage.tick {
+      invariant triage.is_between_events()
+
       triage.apply(event.change, observe)
       upcoming = upcoming[1..]
     }
 
-    while triage.outages.next_overdue(triage.tick) is some(rack) { triage.mark_stale(rack) }
+    triage.end_graces()
     triage.refresh_stale()
     for stripe in triage.census.take_newly_unavailable().iter() {
       observe(:unavailable(tick: triage.tick, stripe))
@@ -121,26 +129,24 @@ fn earlier(a: Int?, b: Int?) -> Int? {
 }
 
 fn Triage.apply<E>(edit self, change: Change, observe: fn(Step) fails E) {
-  proved require @is_between_ticks()
+  proved require @is_between_events()
 
-  claim if succeeds { @is_between_ticks() }
+  claim if succeeds { @is_between_events() }
 
   match change {
     :rack_fails(rack) => {
       @links.set_in_service(rack, false)
       var start = 0
       while @placement.next_stripe_in(rack, start) is some(stripe) {
+        invariant @is_between_events()
+
         @lose(stripe, (_, holder) => holder == rack, observe)
         start = stripe + 1
       }
 
       @end_outage(rack)
     }
-    :rack_goes_offline(rack) => if @links.is_in_service(rack) {
-      @links.set_in_service(rack, false)
-      @outages.begin(rack, @tick)
-      @mark_stale(rack)
-    }
+    :rack_goes_offline(rack) => @begin_outage(rack)
     :rack_joins(rack) => {
       @end_outage(rack)
       @links.set_in_service(rack, true)
@@ -150,36 +156,69 @@ fn Triage.apply<E>(edit self, change: Change, observe: fn(Step) fails E) {
   }
 }
 
-fn Triage.end_outage(edit self, rack: Rack) {
-  if not @outages.is_offline(rack) { return }
-  @outages.end(rack)
-  @mark_stale(rack)
+fn Triage.begin_outage(edit self, rack: Rack) {
+  proved require @is_between_events()
+  claim @is_between_events()
+
+  if not @links.is_in_service(rack) { return }
+  @links.set_in_service(rack, false)
+  @outages.begin(rack, @tick)
+  @placement.collect_stripes_in(rack, edit @stale)
 }
 
-fn Triage.mark_stale(edit self, rack: Rack) {
-  var start = 0
-  while @placement.next_stripe_in(rack, start) is some(stripe) {
-    @stale.add(stripe)
-    start = stripe + 1
+fn Triage.end_outage(edit self, rack: Rack) {
+  proved require @is_between_events()
+  claim @is_between_events()
+
+  if not @outages.is_offline(rack) { return }
+  @outages.end(rack)
+  @placement.collect_stripes_in(rack, edit @stale)
+}
+
+fn Triage.end_graces(edit self) {
+  proved require @is_between_events()
+  claim @is_between_events()
+
+  while @outages.next_overdue(@tick) is some(rack) {
+    invariant @is_between_events()
+
+    @placement.collect_stripes_in(rack, edit @stale)
   }
 }
 
 fn Triage.refresh_stale(edit self) {
-  for stripe in replace(edit @stale, BitSet.new()).iter() {
-    if @placement.is_lost(stripe) { continue }
-    @withdraw(stripe)
-    @placement.mark_away(stripe, rack => @outages.is_offline(rack))
-    if @admit(stripe) { @backlog.settle_later(stripe) }
+  proved require @is_between_events()
+  claim @is_between_ticks()
+
+  stripes = replace(edit @stale, BitSet.new()).list()
+  for at, stripe in stripes {
+    invariant @nothing_is_arriving() and @backlog.agrees_with(@placement)
+    invariant every other in 0..@placement.stripe_count {
+      @is_up_to_date(other) or stripes[at..].has(other)
+    }
+
+    @refresh(stripe)
   }
 
   @backlog.settle_if_worthwhile(@placement)
 }
 
+fn Triage.refresh(edit self, stripe: Size) {
+  proved require @nothing_is_arriving()
+
+  claim @nothing_is_arriving() and @is_up_to_date(stripe) and @differs_only_at(stripe, old self)
+
+  if @placement.is_lost(stripe) { return }
+  @withdraw(stripe)
+  @placement.mark_away(stripe, rack => @outages.is_offline(rack))
+  if @admit(stripe) { @backlog.settle_later(stripe) }
+}
+
 // Destroys the shards that `is_hit` picks by their number and rack.
 fn Triage.lose<E>(edit self, stripe: Int, is_hit: fn(Int, u16) -> Bool, observe: fn(Step) fails E) {
-  proved require @is_between_ticks()
+  proved require @is_between_events()
 
-  claim if succeeds { @is_between_ticks() }
+  claim if succeeds { @is_between_events() }
 
   if @placement.is_lost(stripe) { return }
   @withdraw(stripe)
@@ -197,7 +236,7 @@ fn Triage.lose<E>(edit self, stripe: Int, is_hit: fn(Int, u16) -> Bool, observe:
 fn Triage.assess<E>(edit self, stripe: Int, observe: fn(Step) fails E) {
   proved require not @backlog.has(stripe)
 
-  claim @backlog.has(stripe) == @placement.shards(stripe).needs_repair()
+  claim @backlog.has(stripe) == @is_due(stripe)
   claim every other: Int {
     other == stripe or @backlog.has(other) == (old @backlog).has(other)
   }
@@ -208,6 +247,13 @@ fn Triage.assess<E>(edit self, stripe: Int, observe: fn(Step) fails E) {
 
 // Counts a stripe that isn't lost, and returns whether it was queued too.
 fn Triage.admit(edit self, stripe: Int) -> Bool {
+  proved require not @backlog.has(stripe)
+
+  claim result == @is_due(stripe) and @backlog.has(stripe) == result
+  claim every other: Int {
+    other == stripe or @backlog.has(other) == (old @backlog).has(other)
+  }
+
   @census.add(stripe, @placement.margin(stripe))
   if @next_shard(stripe) is none { return false }
   @enqueue(stripe)
@@ -216,12 +262,19 @@ fn Triage.admit(edit self, stripe: Int) -> Bool {
 
 // Call this before an event changes a stripe that isn't lost.
 fn Triage.withdraw(edit self, stripe: Int) {
+  claim not @backlog.has(stripe)
+  claim every other: Int {
+    other == stripe or @backlog.has(other) == (old @backlog).has(other)
+  }
+
   @census.remove(stripe, @placement.margin(stripe))
   if @backlog.is_waiting(@placement, stripe) { @backlog.remove(@placement, stripe) }
 }
 
 // Returns the shard that the stripe's next repair rebuilds, if it's to have one.
 fn Triage.next_shard(self, stripe: Int) -> Int? {
+  claim 0 <= stripe < @placement.stripe_count and (result is not none) == @is_due(stripe)
+
   if not @placement.needs_repair(stripe) { return none }
   holders = @placement.holders(stripe)
   if holders.find(nowhere) is some(missing) { return missing }

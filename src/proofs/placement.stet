@@ -9,6 +9,56 @@ pub spec fn Placement.differs_only_at(self, stripe: Int, before: Placement) -> B
     }
 }
 
+pub spec fn Placement.has_none_away(self) -> Bool {
+  every stripe in 0..@stripe_count { @shards(stripe).holders == @shards(stripe).racks }
+}
+
+// This shard is now in the rack, or `nowhere`, and the stripe's others are as they were.
+pub spec fn Shards.has_moved_one(self, before: Shards, shard: Int, rack: u16) -> Bool {
+  @racks.size == @holders.size == before.racks.size == before.holders.size
+    and every other in 0..@racks.size {
+      @racks[other] == (if other == shard { rack } else { before.racks[other] })
+        and @holders[other] == (if other == shard { rack } else { before.holders[other] })
+    }
+}
+
+proof fn fewer_are_at_hand(racks: [u16], holders: [u16]) {
+  require racks.size == holders.size
+  require every shard, rack in racks { rack == nowhere or rack == holders[shard] }
+  claim racks.count(rack => rack != nowhere) <= holders.count(rack => rack != nowhere)
+
+  if racks.size > 0 { fewer_are_at_hand(racks[1..], holders[1..]) }
+}
+
+pub proof fn lost_has_no_margin(placement: Placement, stripe: Int) {
+  claim if placement.shards(stripe).is_lost() { placement.shards(stripe).margin() < 0 }
+
+  fewer_are_at_hand(placement.slots_of(stripe), placement.holders_of(stripe))
+}
+
+proof fn one_stripe_changes(before: Placement, after: Placement, stripe: Int) {
+  require after.code == before.code,
+    after.rack_limit == before.rack_limit,
+    after.stripe_count == before.stripe_count
+
+  spec width = after.code.width
+
+  require every slot, rack in after.slots {
+    stripe * width <= slot < (stripe + 1) * width
+      or rack == before.slots[slot]
+        and after.all_holders()[slot] == before.all_holders()[slot]
+        and after.has_arriving(slot) == before.has_arriving(slot)
+  }
+
+  claim every other in 0..after.stripe_count {
+    other == stripe or after.shards(other) == before.shards(other)
+  } by {
+    prove other == stripe
+      or (other + 1) * width <= stripe * width
+      or other * width >= (stripe + 1) * width
+  }
+}
+
 proof fn one_slot_changes(before: Placement, after: Placement, stripe: Int, shard: Int) {
   require after.code == before.code,
     after.rack_limit == before.rack_limit,
@@ -19,19 +69,19 @@ proof fn one_slot_changes(before: Placement, after: Placement, stripe: Int, shar
 
   require every slot, rack in after.slots {
     slot == changed
-      or rack == before.slots[slot] and after.has_arriving(slot) == before.has_arriving(slot)
+      or rack == before.slots[slot]
+        and after.all_holders()[slot] == before.all_holders()[slot]
+        and after.has_arriving(slot) == before.has_arriving(slot)
   }
 
   claim every other in 0..after.stripe_count {
     other == stripe or after.shards(other) == before.shards(other)
-  } by {
-    width = after.code.width
-    prove other == stripe or (other + 1) * width <= changed or other * width > changed
   }
 
   claim after.shards(stripe).margin() - Int(after.slots[changed] != nowhere)
     == before.shards(stripe).margin() - Int(before.slots[changed] != nowhere)
 
+  one_stripe_changes(before, after, stripe)
   prove after.slots_of(stripe)
     == before.slots_of(stripe)[..shard]
       + [after.slots[changed]]
@@ -47,5 +97,17 @@ spec fn Placement.slots_of(self, stripe: Int) -> List<u16> {
     @slots[first..first + @code.width]
   } else {
     range_list(0, @code.width).map(_ => nowhere)
+  }
+}
+
+// And this is `holders`.
+spec fn Placement.holders_of(self, stripe: Int) -> List<u16> {
+  claim result.size == @code.width
+
+  first = stripe * @code.width
+  if 0 <= first <= @slots_with_away.size - @code.width {
+    @slots_with_away[first..first + @code.width]
+  } else {
+    @slots_of(stripe)
   }
 }

@@ -82,6 +82,27 @@ proof fn choice_may_gather(shards: Shards, spare: Spare, choice: Choice) {
   }
 }
 
+proof fn all_sendable_is_surplus(racks: [u16], spare: Spare) {
+  claim surplus_of(racks, spare, 0) <= racks.count(rack => spare.can_send.get(rack) == true)
+
+  if racks.size > 0 { all_sendable_is_surplus(racks[..racks.size - 1], spare) }
+}
+
+// A home that can send adds nothing to what can be sent, and any other has too little room.
+proof fn too_few_can_send(racks: [u16], spare: Spare, limit: Int, most_room: Int, needed: Int) {
+  require racks.count(rack => spare.can_send.get(rack) == true) < needed
+  require every rack in racks {
+    rack == nowhere or spare.sends(rack) or rack < spare.room.size and spare.room[rack] <= most_room
+  }
+
+  require limit - 1 + most_room + surplus_of(racks, spare, 1) < needed
+  claim every home: Rack {
+    held_by(racks, home) >= limit or not may_gather(racks, spare, home, needed)
+  }
+
+  all_sendable_is_surplus(racks, spare)
+}
+
 proof fn no_home_will_do(shards: Shards, spare: Spare) {
   require every home: Rack {
     held_by(shards.racks, home) >= shards.rack_limit

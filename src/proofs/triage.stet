@@ -1,8 +1,16 @@
 part of triage
 
+spec fn Triage.is_due(self, stripe: Int) -> Bool { is_due(@placement.shards(stripe), @outages) }
+
+spec fn Triage.is_up_to_date(self, stripe: Int) -> Bool { @backlog.has(stripe) == @is_due(stripe) }
+
 spec fn Triage.lists_all(self) -> Bool {
-  every stripe in 0..@placement.stripe_count {
-    @backlog.has(stripe) == @placement.shards(stripe).needs_repair()
+  every stripe in 0..@placement.stripe_count { @is_up_to_date(stripe) }
+}
+
+spec fn Triage.differs_only_at(self, stripe: Int, before: Triage) -> Bool {
+  @placement.differs_only_at(stripe, before.placement) and every other: Int {
+    other == stripe or @backlog.has(other) == before.backlog.has(other)
   }
 }
 
@@ -12,6 +20,12 @@ spec fn Triage.nothing_is_arriving(self) -> Bool {
 
 spec fn Triage.is_between_ticks(self) -> Bool {
   @lists_all() and @nothing_is_arriving() and @links.are_idle()
+}
+
+spec fn Triage.is_between_events(self) -> Bool {
+  @nothing_is_arriving()
+    and @links.are_idle()
+    and every stripe in 0..@placement.stripe_count { @is_up_to_date(stripe) or @stale.has(stripe) }
 }
 
 // Each shard that's arriving is one of these.
@@ -33,6 +47,7 @@ spec fn Triage.is_midway(self) -> Bool {
 spec fn Triage.has_tried(self, margin: Int, end: Int) -> Bool {
   every stripe in 0..@placement.stripe_count {
     stripe >= end
+      or not @is_due(stripe)
       or @placement.shards(stripe).margin() != margin
       or @links.block(@placement.shards(stripe))
   }
