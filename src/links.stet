@@ -107,6 +107,7 @@ pub fn Links.spare_down(self, rack: Rack) -> u32 { @racks[rack].down.spare() }
 
 // Returns the rack in service with the most spare downlink, of those that `is_allowed` accepts.
 pub fn Links.freest_receiver(self, is_allowed: fn(Rack) -> Bool) -> Rack? {
+  claim if @are_indexed() and result is some(best) { @is_in_service(best) }
   claim every rack: Rack {
     if @are_indexed() and @is_in_service(rack) and is_allowed(rack) {
       result is some(best)

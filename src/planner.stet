@@ -74,6 +74,15 @@ pub fn Planner.plan(
       and placement.racks(stripe).count(rack => rack == repair.destination) < placement.rack_limit
   }
 
+  // It only involves racks that have a shard of the stripe at hand, and one that's in service.
+  claim if result is some(repair) {
+    racks = placement.racks(stripe)
+    repair.shard == shard
+      and (every helper in repair.helpers { racks.get(helper.shard) == helper.rack })
+      and (every rack in repair.senders { racks.has(rack) })
+      and (racks.has(repair.destination) or links.is_in_service(repair.destination))
+  }
+
   // No link is asked for more than it can still carry.
   claim if result is some(repair) { links.can_carry(repair.senders, repair.destination) }
 
@@ -235,7 +244,11 @@ fn Planner.choose_destination(self, placement: Placement, links: Links) -> Desti
 
   proved require every share in @shares { share.readable <= share.held }
 
-  claim if result is some(chosen) { @can_receive(chosen.rack, placement, links) }
+  claim if result is some(chosen) {
+    @can_receive(chosen.rack, placement, links)
+      and (@holders.has(chosen.rack) or links.is_in_service(chosen.rack))
+  }
+
   claim if result is none {
     every rack: Rack {
       not (links.is_in_service(rack) and @will_do(rack, placement, links))
@@ -334,6 +347,8 @@ fn Share.want_up_to(edit self, most: Int) -> Int {
 }
 
 fn Planner.choose_helpers(edit self, placement: Placement, stripe: Int) -> List<Helper> {
+  claim every helper in result { placement.racks(stripe).get(helper.shard) == helper.rack }
+
   var helpers = List<Helper>()
   helpers.reserve(placement.code.data_shards)
   for shard, rack in placement.racks(stripe) {

@@ -52,6 +52,7 @@ pub fn Tournament.set(edit self, rack: Rack, score: u32?) {
 }
 
 pub fn Tournament.best(self, is_allowed: fn(Rack) -> Bool) -> Rack? {
+  claim if result is some(best) { @score(best) is not none }
   claim every rack: Rack {
     if @score(rack) is some(points) and is_allowed(rack) {
       result is some(best) and is_allowed(best) and @score(best) is some(most) and most >= points

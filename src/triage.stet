@@ -48,12 +48,22 @@ type Triage {
 }
   claim @links.are_indexed() and @links.rack_count() == @planner.rack_count()
   claim @backlog.agrees_with(@placement)
-
-// The stripe can be read, and has a shard that's missing, in an overdue rack, or away at margin 0.
-spec fn is_due(shards: Shards, outages: Outages) -> Bool {
-  shards.needs_repair() and any rack in shards.holders {
-    rack == nowhere or outages.is_overdue(rack) or shards.margin() == 0 and outages.is_offline(rack)
+  claim every rack: Rack {
+    not (@outages.is_offline(rack) and @links.is_in_service(rack))
   }
+
+// The shard is missing, in an overdue rack, or away from a stripe whose margin is 0.
+spec fn is_wanted(shards: Shards, shard: Int, outages: Outages) -> Bool {
+  shards.holders.get(shard) is some(rack)
+    and (rack == nowhere
+      or outages.is_overdue(rack)
+      or shards.margin() == 0 and outages.is_offline(rack))
+}
+
+// The stripe can be read, and has a shard to rebuild.
+spec fn is_due(shards: Shards, outages: Outages) -> Bool {
+  shards.needs_repair()
+    and any shard in 0..shards.holders.size { is_wanted(shards, shard, outages) }
 }
 
 // No stripe with less than this margin has a way to start a repair on what the links have left.
@@ -168,7 +178,7 @@ fn Triage.begin_outage(edit self, rack: Rack) {
 
 fn Triage.end_outage(edit self, rack: Rack) {
   proved require @is_between_events()
-  claim @is_between_events()
+  claim @is_between_events() and not @outages.is_offline(rack)
 
   if not @outages.is_offline(rack) { return }
   @outages.end(rack)
@@ -225,6 +235,7 @@ fn Triage.lose<E>(edit self, stripe: Int, is_hit: fn(Int, u16) -> Bool, observe:
 
   for shard in 0..@placement.code.width {
     invariant @placement.differs_only_at(stripe, old @placement) and @nothing_is_arriving()
+    invariant @stale.has(stripe) or are_marked(@placement.shards(stripe), @outages)
 
     if is_hit(shard, @placement.holders(stripe)[shard]) { @placement.lose_shard(stripe, shard) }
   }
@@ -274,6 +285,7 @@ fn Triage.withdraw(edit self, stripe: Int) {
 // Returns the shard that the stripe's next repair rebuilds, if it's to have one.
 fn Triage.next_shard(self, stripe: Int) -> Int? {
   claim 0 <= stripe < @placement.stripe_count and (result is not none) == @is_due(stripe)
+  claim if result is some(shard) { is_wanted(@placement.shards(stripe), shard, @outages) }
 
   if not @placement.needs_repair(stripe) { return none }
   holders = @placement.holders(stripe)
@@ -319,6 +331,7 @@ fn Triage.start_repairs<E>(edit self, observe: fn(Step) fails E) {
       stripe = next else break
       shard = @next_shard(stripe) else panic("a stripe only waits if it has a shard to rebuild")
       repair = @planner.plan(@placement, @links, stripe, shard) else continue
+      proof none_is_offline(self, stripe)
       @start(repair)
       supply = @links.supply()
       observe(:repair(tick: @tick, repair))
@@ -335,6 +348,17 @@ fn Triage.start(edit self, repair: Repair) {
   proved require @backlog.has_at(repair.margin, repair.stripe) and @is_midway()
   proved require @has_served(repair.margin) and @has_tried(repair.margin, repair.stripe)
 
+  // No repair reads from or writes to an offline rack.
+  proved require not @outages.is_offline(repair.destination)
+  proved require every rack in repair.senders { not @outages.is_offline(rack) }
+  proved require every helper in repair.helpers {
+    @placement.shards(repair.stripe).holders.get(helper.shard) == helper.rack
+      and not @outages.is_offline(helper.rack)
+  }
+
+  // A shard that exists is only rebuilt if its rack is overdue, or offline at margin 0.
+  proved require is_wanted(@placement.shards(repair.stripe), repair.shard, @outages)
+
   // The repair takes up its links, and its room in the destination.
   claim @links.have_charged(old @links, repair.senders, repair.destination)
   claim @placement.racks(repair.stripe)[repair.shard] == repair.destination
@@ -343,6 +367,7 @@ fn Triage.start(edit self, repair: Repair) {
   claim @backlog.differs_only_at(repair.stripe, old @backlog)
     and @placement.code == old @placement.code
 
+  proof none_is_offline(self, repair.stripe)
   @backlog.remove(@placement, repair.stripe)
   @census.remove(repair.stripe, repair.margin)
   @census.add(repair.stripe, repair.margin + 1)

@@ -2,7 +2,17 @@ part of triage
 
 spec fn Triage.is_due(self, stripe: Int) -> Bool { is_due(@placement.shards(stripe), @outages) }
 
-spec fn Triage.is_up_to_date(self, stripe: Int) -> Bool { @backlog.has(stripe) == @is_due(stripe) }
+// Just the shards in offline racks are marked as away.
+spec fn are_marked(shards: Shards, outages: Outages) -> Bool {
+  every shard, holder in shards.holders {
+    shards.racks.get(shard) == if outages.is_offline(holder) { nowhere } else { holder }
+  }
+}
+
+spec fn Triage.is_up_to_date(self, stripe: Int) -> Bool {
+  @backlog.has(stripe) == @is_due(stripe)
+    and (@placement.shards(stripe).is_lost() or are_marked(@placement.shards(stripe), @outages))
+}
 
 spec fn Triage.lists_all(self) -> Bool {
   every stripe in 0..@placement.stripe_count { @is_up_to_date(stripe) }
@@ -51,6 +61,20 @@ spec fn Triage.has_tried(self, margin: Int, end: Int) -> Bool {
       or @placement.shards(stripe).margin() != margin
       or @links.block(@placement.shards(stripe))
   }
+}
+
+// The shards that a waiting stripe has at hand exist, in racks that aren't offline.
+proof fn none_is_offline(triage: Triage, stripe: Int) {
+  require 0 <= stripe < triage.placement.stripe_count,
+    triage.is_up_to_date(stripe),
+    triage.backlog.has(stripe)
+
+  spec shards = triage.placement.shards(stripe)
+  claim not shards.is_lost() and every shard, rack in shards.racks {
+    rack == nowhere or shards.holders.get(shard) == rack and not triage.outages.is_offline(rack)
+  }
+
+  placement.lost_has_no_margin(triage.placement, stripe)
 }
 
 proof fn skipped_is_blocked(triage: Triage, margin: Int, supply: Supply, stripe: Int) {
