@@ -45,6 +45,8 @@ type Triage {
   tick: Int = 0,
   // The stripe and shard of each repair that has started in this tick.
   arrivals: List<(Int, u8)> = [],
+  // The stripes that have been reported lost.
+  losses: ProofOnly<List<Int>> = proof_only([]),
 }
   claim @links.are_indexed() and @links.rack_count() == @planner.rack_count()
   claim @backlog.agrees_with(@placement)
@@ -64,6 +66,13 @@ spec fn is_wanted(shards: Shards, shard: Int, outages: Outages) -> Bool {
 spec fn is_due(shards: Shards, outages: Outages) -> Bool {
   shards.needs_repair()
     and any shard in 0..shards.holders.size { is_wanted(shards, shard, outages) }
+}
+
+// A stripe has been reported lost exactly when too few of its shards exist, counting away ones.
+spec fn Triage.has_reported_losses(self) -> Bool {
+  every stripe in 0..@placement.stripe_count {
+    @losses.has(stripe) == @placement.shards(stripe).is_lost()
+  }
 }
 
 // No stripe with less than this margin has a way to start a repair on what the links have left.
@@ -93,12 +102,22 @@ pub fn run<E>(take scenario: Scenario, midway: Midway? = none, observe: fn(Step)
     for rack in so_far.out_of_service { triage.links.set_in_service(rack, false) }
   }
 
+  spec first = triage.placement
   for stripe in 0..triage.placement.stripe_count {
-    invariant every other in 0..triage.placement.stripe_count {
+    invariant identical(triage.placement, first)
+    invariant every other in 0..first.stripe_count {
       triage.backlog.has(other) == (other < stripe and triage.is_due(other))
     }
 
-    if midway is none or not triage.placement.is_lost(stripe) { triage.assess(stripe, observe) }
+    invariant every other in 0..first.stripe_count {
+      triage.losses.has(other) == (other < stripe and first.shards(other).is_lost())
+    }
+
+    if midway is not none and triage.placement.is_lost(stripe) {
+      triage.losses = proof_only(triage.losses + [stripe])
+    } else {
+      triage.assess(stripe, observe)
+    }
   }
 
   var upcoming = events[..]
@@ -200,11 +219,17 @@ fn Triage.refresh_stale(edit self) {
   proved require @is_between_events()
   claim @is_between_ticks()
 
+  // An outage, or its end, destroys no shard.
+  claim every stripe in 0..@placement.stripe_count {
+    @placement.shards(stripe).holders == (old @placement).shards(stripe).holders
+  }
+
   stripes = replace(edit @stale, BitSet.new()).list()
   for at, stripe in stripes {
     invariant @nothing_is_arriving() and @backlog.agrees_with(@placement)
     invariant every other in 0..@placement.stripe_count {
-      @is_up_to_date(other) or stripes[at..].has(other)
+      (@is_up_to_date(other) or stripes[at..].has(other))
+        and @placement.shards(other).holders == (old @placement).shards(other).holders
     }
 
     @refresh(stripe)
@@ -217,6 +242,7 @@ fn Triage.refresh(edit self, stripe: Size) {
   proved require @nothing_is_arriving()
 
   claim @nothing_is_arriving() and @is_up_to_date(stripe) and @differs_only_at(stripe, old self)
+  claim @placement.shards(stripe).holders == (old @placement).shards(stripe).holders
 
   if @placement.is_lost(stripe) { return }
   @withdraw(stripe)
@@ -245,15 +271,28 @@ fn Triage.lose<E>(edit self, stripe: Int, is_hit: fn(Int, u16) -> Bool, observe:
 
 // Between ticks, counts and queues a stripe that isn't in the backlog, or reports that it's lost.
 fn Triage.assess<E>(edit self, stripe: Int, observe: fn(Step) fails E) {
-  proved require not @backlog.has(stripe)
+  proved require not @backlog.has(stripe) and not @losses.has(stripe)
 
   claim @backlog.has(stripe) == @is_due(stripe)
+  claim if succeeds {
+    @losses
+      == if @placement.shards(stripe).is_lost() { old @losses + [stripe] } else { old @losses }
+  }
+
   claim every other: Int {
     other == stripe or @backlog.has(other) == (old @backlog).has(other)
   }
 
-  if @placement.is_lost(stripe) { return observe(:loss(tick: @tick, stripe)) }
+  if @placement.is_lost(stripe) { return @report_loss(stripe, observe) }
   if @admit(stripe) { @backlog.settle(@placement, stripe) }
+}
+
+fn Triage.report_loss<E>(edit self, stripe: Int, observe: fn(Step) fails E) {
+  proved require @placement.shards(stripe).is_lost() and not @losses.has(stripe)
+  claim @losses == old @losses + [stripe]
+
+  @losses = proof_only(@losses + [stripe])
+  observe(:loss(tick: @tick, stripe))
 }
 
 // Counts a stripe that isn't lost, and returns whether it was queued too.
@@ -373,6 +412,7 @@ fn Triage.start(edit self, repair: Repair) {
   @census.add(repair.stripe, repair.margin + 1)
   @links.send(repair.senders, repair.destination)
   @placement.place(repair.stripe, repair.shard, repair.destination)
+  proof placement.lost_has_no_margin(@placement, repair.stripe)
   @arrivals.push((repair.stripe, repair.shard))
   if @next_shard(repair.stripe) is not none { @enqueue(repair.stripe) }
 }
@@ -388,6 +428,7 @@ fn Triage.finish_repairs(edit self) {
   for at, (stripe, shard) in @arrivals {
     invariant @backlog.agrees_with(@placement)
       and @lists_all()
+      and @has_reported_losses()
       and are_among(@placement, @arrivals[at..])
 
     @placement.finish_arrival(stripe, shard)

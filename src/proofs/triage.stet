@@ -29,11 +29,12 @@ spec fn Triage.nothing_is_arriving(self) -> Bool {
 }
 
 spec fn Triage.is_between_ticks(self) -> Bool {
-  @lists_all() and @nothing_is_arriving() and @links.are_idle()
+  @lists_all() and @has_reported_losses() and @nothing_is_arriving() and @links.are_idle()
 }
 
 spec fn Triage.is_between_events(self) -> Bool {
-  @nothing_is_arriving()
+  @has_reported_losses()
+    and @nothing_is_arriving()
     and @links.are_idle()
     and every stripe in 0..@placement.stripe_count { @is_up_to_date(stripe) or @stale.has(stripe) }
 }
@@ -47,10 +48,13 @@ spec fn are_among(placement: Placement, arrivals: [(Int, u8)]) -> Bool {
 }
 
 spec fn Triage.is_midway(self) -> Bool {
-  @lists_all() and are_among(@placement, @arrivals) and every stripe in 0..@placement.stripe_count {
-    not @backlog.is_settled(stripe)
-      or @placement.shards(stripe).readable == @placement.shards(stripe).racks
-  }
+  @lists_all()
+    and @has_reported_losses()
+    and are_among(@placement, @arrivals)
+    and every stripe in 0..@placement.stripe_count {
+      not @backlog.is_settled(stripe)
+        or @placement.shards(stripe).readable == @placement.shards(stripe).racks
+    }
 }
 
 // No stripe at this margin that comes before `end` has a way to start a repair.
