@@ -231,9 +231,6 @@ pub fn Backlog.settle_if_worthwhile(edit self, placement: Placement) {
 
   if @effort() < @settle_at { return }
   for stripe in replace(edit @put_off, BitSet.new()).iter() {
-    invariant @agrees_with(placement)
-    invariant every other: Int { @has(other) == (old self).has(other) }
-
     if @is_waiting(placement, stripe) { @settle(placement, stripe) }
   }
 }

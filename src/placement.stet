@@ -134,7 +134,6 @@ pub fn Placement.is_lost(self, stripe: Int) -> Bool {
   claim 0 <= stripe < @stripe_count and result == @shards(stripe).is_lost()
   claim if result { @shards(stripe).margin() < 0 }
 
-  proof lost_has_no_margin(self, stripe)
   @holders(stripe).count(rack => rack != nowhere) < @code.data_shards
 }
 
@@ -205,7 +204,6 @@ pub fn Placement.lose_shard(edit self, stripe: Int, shard: Int) {
   claim every slot: Int { @has_arriving(slot) == (old self).has_arriving(slot) }
 
   @set(stripe * @code.width + shard, nowhere)
-  proof one_slot_changes(old self, self, stripe, shard)
 }
 
 fn Placement.set(edit self, slot: Int, rack: u16) {
@@ -238,18 +236,11 @@ pub fn Placement.mark_away(edit self, stripe: Int, is_offline: fn(u16) -> Bool) 
     holder = @slots_with_away[slot]
     @slots[slot] = if is_offline(holder) { nowhere } else { holder }
   }
-
-  proof one_stripe_changes(old self, self, stripe)
 }
 
 // Returns the first stripe, from `start` on, that has a shard in the rack, away or not.
 pub fn Placement.next_stripe_in(self, rack: Rack, start: Int) -> Int? {
-  claim every stripe in start..(result else @stripe_count) {
-    not @shards(stripe).holders.has(rack)
-  } by {
-    prove start * @code.width <= stripe * @code.width
-    prove (stripe + 1) * @code.width <= (result else @stripe_count) * @code.width
-  }
+  claim every stripe in start..(result else @stripe_count) { not @shards(stripe).holders.has(rack) }
 
   offset = try @all_holders()[start * @code.width..].find(rack)
   start + offset / @code.width

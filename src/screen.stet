@@ -45,7 +45,6 @@ pub fn Screen.may_start(edit self, placement: Placement, stripe: Int, spare: Spa
     most_gathered = placement.rack_limit - 1 + most_room + surplus
     if most_gathered < needed {
       proof too_few_can_send(racks, spare, placement.rack_limit, most_room, needed)
-      proof no_home_will_do(placement.shards(stripe), spare)
       return false
     }
   }

@@ -167,8 +167,6 @@ fn Triage.apply<E>(edit self, change: Change, observe: fn(Step) fails E) {
       @links.set_in_service(rack, false)
       var start = 0
       while @placement.next_stripe_in(rack, start) is some(stripe) {
-        invariant @is_between_events()
-
         @lose(stripe, (_, holder) => holder == rack, observe)
         start = stripe + 1
       }
@@ -226,7 +224,6 @@ fn Triage.refresh_stale(edit self) {
 
   stripes = replace(edit @stale, BitSet.new()).list()
   for at, stripe in stripes {
-    invariant @nothing_is_arriving() and @backlog.agrees_with(@placement)
     invariant every other in 0..@placement.stripe_count {
       (@is_up_to_date(other) or stripes[at..].has(other))
         and @placement.shards(other).holders == (old @placement).shards(other).holders

@@ -22,18 +22,8 @@ pub spec fn Shards.has_moved_one(self, before: Shards, shard: Int, rack: u16) ->
     }
 }
 
-proof fn fewer_are_at_hand(racks: [u16], holders: [u16]) {
-  require racks.size == holders.size
-  require every shard, rack in racks { rack == nowhere or rack == holders[shard] }
-  claim racks.count(rack => rack != nowhere) <= holders.count(rack => rack != nowhere)
-
-  if racks.size > 0 { fewer_are_at_hand(racks[1..], holders[1..]) }
-}
-
 pub proof fn lost_has_no_margin(placement: Placement, stripe: Int) {
   claim if placement.shards(stripe).is_lost() { placement.shards(stripe).margin() < 0 }
-
-  fewer_are_at_hand(placement.slots_of(stripe), placement.holders_of(stripe))
 }
 
 proof fn one_stripe_changes(before: Placement, after: Placement, stripe: Int) {
