@@ -1,7 +1,7 @@
 # Notes
 
 ## Open questions
-None.
+- **Do the 30 s cover outages that all last long enough to be rebuilt?** "A few dozen outages" was taken to mean mostly reboots and power cuts. If three dozen each outlast the grace by 1,500 ticks, there are up to 14 million repairs, and three of README.md's timed clusters need 30 s to a minute.
 
 ## Rules that must always hold
 1. Among repairs that can start, those with the least margin go first.
@@ -41,5 +41,5 @@ None.
 - Every stripe that's then at risk is stuck. They're listed by margin, from the lowest negative one, and then by number.
 - The report's two lines about outages are there if the input has any `offline` event, even one that changes nothing.
 - Every sample is tried on the same stripe of bytes, and the same input always gives the same output. One byte that isn't zero is enough for a `--data` file.
-- On ordinary clusters, a million stripes take under 30 s and at most about 200 MB, even with a wide code, an unlimited capacity, events in thousands of ticks or a few dozen outages. Twice the stripes take about twice the time. Ordinary clusters are like README.md's timed ones, and it lists the exceptions: about a dozen racks, uplinks of a few shards, or a code such as 64+8.
+- On ordinary clusters, a million stripes take under 30 s and at most about 200 MB, even with a wide code, an unlimited capacity, events in thousands of ticks or a few dozen outages. Twice the stripes take about twice the time. Ordinary clusters are like README.md's timed ones, and it lists the exceptions, such as about a dozen racks, uplinks of a few shards, or a code like 64+8.
 - A capacity is at most 4,294,967,295, an event's tick and the grace at most 10^18, and the limit at most 256. A rack's name is one word of printable UTF-8 other than `-`.

@@ -19,11 +19,11 @@ prints
        any             2              3             5
     sample rebuilds: 3 of 3 matched, on 4096-byte shards
 
-A stripe's *margin* is how many more shards it can lose, so at 0 the next loss destroys it. `b:2+3` is rack b's sum of shards 2 and 3. The table has a row for each margin at which stripes waited: the most that waited at once, the ticks in which any did, and their total wait. A *lost* stripe has too few shards left. A *stuck* one could be rebuilt, but no rack with room for it can get enough help over the links.
+A stripe's *margin* is how many more shards it can lose, so at 0 the next loss destroys it. `b:2+3` is rack b's sum of shards 2 and 3. The table has a row for each margin at which stripes waited: the most that waited at once, the ticks in which any did, and their total wait. A *lost* stripe has too few shards left. A *stuck* one isn't lost, but no rack with room for it can get enough help over the links, or too many of its shards are in racks that never come back online.
 
 | Option | |
 |-|-|
-| `--plan` | Print each repair, loss and stuck stripe before the report. |
+| `--plan` | Print each repair, and each lost, unavailable and stuck stripe, before the report. |
 | `--samples N` | Carry out N of the repairs, chosen at random, with a Reed-Solomon code over GF(256). The default is 100. |
 | `--data FILE` | Use this file as the sample stripe's data, in place of random bytes. It can't be empty or all zeros. |
 
@@ -46,11 +46,24 @@ The files are read in order as one scenario, or standard input if there are none
 | `rack a up 10 down 20` | Rack a can send 10 shards in a tick, and receive 20. There can be 65,535 racks. |
 | `stripe a b b c - d` | The rack of each shard of the next stripe, or `-` if it's already missing. |
 | `at 3 fail a` | At the start of tick 3, rack a loses everything and goes out of service. |
-| `at 9 join a` | It returns to service, empty. |
+| `at 3 offline a` | It keeps its shards, but neither sends nor receives, as in a reboot or a power cut. |
+| `at 9 join a` | It returns to service: empty if it failed, or with the shards that it still holds if it was offline. |
 | `at 4 link a up 5 down 0` | Its capacities change. |
 | `at 7 lose 12 3` | Stripe 12 loses shard 3, as when a disk fails. |
+| `grace 20` | A rack that went offline in tick T is *overdue* from tick T+20. This can be given once, anywhere, and is 0 otherwise. |
 
 A repair takes one tick, so all of its transfers have to fit in that tick. NOTES.md has the other decisions.
+
+## Outages
+The shards of an offline rack are *away*. They put their stripes at risk and don't count toward a margin, but a stripe is only lost when too few of its shards exist. Below margin 0 it's *unavailable*, and the table has a row for each negative margin. An away shard is rebuilt once its rack is overdue, or sooner if its stripe is at margin 0. The plan then names the rack whose copy is to be cleaned up:
+
+    tick 2 stripe 7 unavailable
+    tick 4 stripe 0 margin 1 shard 0 to e from b:1 c:2 replacing a
+
+If the input has any `offline` event, the report has two more lines. The second counts each stripe once.
+
+    away shards rebuilt: 3
+    stripes ever unavailable: 1
 
 ## At full size
 `examples/loads.sh` makes scenarios of a million stripes, each of which loses a rack at tick 0:
@@ -73,6 +86,7 @@ One core takes two to three times as long. `examples/generate.sh` makes other cl
 That speed comes from planning a *window* of ticks at once: each stripe, in order of urgency, gets the first tick that it fits in. A stripe then takes a byte for each shard (two beyond 255 racks), one more for its count, and 4 between its repairs. With `--plan`, each repair takes about 8 bytes until its window is printed.
 
 Some scenarios are planned a tick at a time instead. That gives the same plan, but a million stripes usually take 4 to 20 s, and 50 to 135 MB for codes up to 20 shards wide. They are those with:
+- any `offline` event
 - more than 16 shards in a stripe, or more than 4,095 racks
 - a very large capacity, on any one rack or in any event. The most that windows take is 1,048,575 for 255 racks, and 65,535 for 4,095.
 - so many events, or so few repairs in each tick, that windows keep looking at the same stripes in vain. The run changes over for good when that happens, typically after some tens of windows. But events don't cause that once no more than 512 ticks with events are left. Each of those can cost a look at every waiting stripe, which is about 25 ms for a million.
@@ -88,6 +102,20 @@ With `--plan`:
 
 Stripes that couldn't start are passed over until a tick has more left for them than the earlier ones had. That saves less if each tick leaves different links, as among equal racks or with a change of capacity in every tick, and in clusters of a thousand racks or more. There, twice the stripes can take up to three times as long.
 
+Outages add two bytes for each shard, and time for each stripe that they touch. `examples/outages.sh` makes them. With 36 outages, and the report only:
+
+| Scenario | 10 ticks each, grace 20 | 10 ticks, grace 5 | 100 ticks, no grace | 1,500 ticks, grace 20 | Memory |
+|-|-|-|-|-|-|
+| 10+4 on 40 equal racks, none of which fails | 2 s | 5 s | 5 s | 18 s | 77 MB |
+| `wide` | 6 s | 8 s | 10 s | 11 s | 116 MB |
+| `mixed` | 8 s | 10 s | 11 s | 26 s | 95 MB |
+| `throttled` | 9 s | 17 s | 14 s | **31 s** | 93 MB |
+| `groups` | 10 s | 13 s | 10 s | 19 s | 80 MB |
+| `packed` | 13 s | 11 s | 14 s | **54 s** | 71 MB |
+| `long` | 12 s | 20 s | 19 s | **42 s** | 121 MB |
+
+In the fourth case, much of each rack is rebuilt while it's away, which makes 4 to 14 million repairs.
+
 **Some clusters still take half a minute or more.** The planner keeps trying stripes that turn out not to fit, so the time grows with up to the square of the number of stripes. They have so few racks that each stripe is in most of them, or very narrow links, or a very wide code. With a million:
 
 | Scenario | Planned | Time |
@@ -101,7 +129,7 @@ Stripes that couldn't start are passed over until a tick has more left for them 
 
 ## What's proved, checked and tested
 **Proved, both in windows and a tick at a time**
-- Among repairs that can start, those with the least margin go first, and no tick ends while one could still start. A repair *can start* if any destination and senders at all would do, whether or not the planner would choose them. So this covers every shortcut that skips a stripe or a tick.
+- Among repairs that can start, those with the least margin go first, and no tick ends while one could still start. A repair *can start* if any destination and senders at all would do, whether or not the planner would choose them. So this covers every shortcut that skips a stripe or a tick. A stripe only has a repair to start if it has a shard that's missing, in an overdue rack, or away at margin 0.
 - The planner never asks a link for more than it has left in that tick. Each transfer is charged to the uplink and the downlink at its ends, and to no other link.
 - A repair never goes to a rack that already holds the limit of that stripe's shards, counting those that are still being rebuilt. Placing the shard leaves that rack within the limit, and overwrites no other shard.
 
@@ -109,11 +137,16 @@ Stripes that couldn't start are passed over until a tick has more left for them 
 - In a window, a repair reads as many shards as the code has data shards, none of them is missing, and its senders are just the other racks that hold them.
 - A tick at a time, the lowest stripe goes first among those with the same margin, and each tick starts with idle links.
 
+**Proved a tick at a time, as every scenario with an outage is planned**
+- A stripe is reported lost exactly when too few of its shards exist, counting away ones, and only once. Going offline or coming back destroys no shard. A run that changes over takes the windows' earlier reports on trust.
+- No repair reads from or writes to an offline rack.
+- An away shard is rebuilt only if its rack is overdue or its stripe's margin is 0, and no rack is overdue before its grace has run out. That it's overdue as soon as it has is only tested.
+
 **Proved of the placements as they're given**
 - A stripe that's over the limit is found exactly when there is one. Their count, the lowest of them, its first such rack and that rack's shards are right. Putting that into a warning is only tested.
 
 **Where the proofs stop**
-- They start from the placements and capacities that the program holds. That these are what the input and its events say is only tested.
+- They start from the placements, capacities and outages that the program holds. That these are what the input and its events say is only tested.
 - They end at the repairs as they're planned. Printing those, counting them for the report, and picking the samples are outside them.
 - Those about windows cover one window. Where one ends and the next begins, the change to going a tick at a time, the numbering of the ticks, and when a run is over are only tested.
 - They're about runs that don't panic. That a run neither panics nor goes on for ever is only tested.
@@ -128,6 +161,7 @@ The program stops with a panic if one of the first three fails.
 
 **Only tested**
 - Each repair uses the fewest transfers, ties are broken as NOTES.md says, no helper is a shard that's still being rebuilt, and every loss, stuck stripe and number in the report is right. So is which shards a repair reads a tick at a time, and in a window, that its destination is in service.
+- Which of a stripe's shards is rebuilt first, the rack that a repair says it's replacing, and when a stripe is reported unavailable.
 - Which warnings are written, in what words and order, and that `--data` is refused if it's all zeros.
 - Speed. A tick at a time, a stripe takes at most 30 looks on average, on 24 drawn clusters of unequal racks.
 - Reading the input, whether by lines or in pieces, the field arithmetic and the erasure code.
@@ -136,11 +170,12 @@ These tests check the whole output, and so also what the proofs leave out:
 
 | | |
 |-|-|
-| src/audit.tests | A brute force tries every destination with every set of senders, and checks each rule in NOTES.md, ties included. It replays over a thousand clusters of up to 8 racks, as planned both ways and by test/model.stet. That's a plain model, which shares no code with the program. |
-| src/limits.tests | Both ways print what the model does: for every code of up to 17 shards, for up to 4,096 racks, and with events so dense that a run changes over. Some hundreds of ticks with events don't make it do so. |
-| test/large_plans.stet | The built program prints what the model does, line for line, on thirteen large clusters. All have events, and most have unequal links, including one of a million stripes. |
+| src/audit.tests | A brute force tries every destination with every set of senders, and checks each rule in NOTES.md, ties included. It replays over a thousand clusters of up to 8 racks, as planned both ways and by test/model.stet, and a thousand more with outages. That's a plain model, which shares no code with the program. |
+| src/limits.tests | Both ways print what the model does: for every code of up to 17 shards, for up to 4,096 racks, and with events so dense that a run changes over. Some hundreds of ticks with events don't make it do so. Outages are compared too, on up to 300 racks. |
+| test/large_plans.stet | The built program prints what the model does, line for line, on fourteen large clusters. All have events, one has outages, and most have unequal links, including one of a million stripes. |
 | test/million.sh | A script checks the links, limits, helpers and order within each tick of another million-stripe plan. |
 | test/ordinary.sh | The first three scenarios that are timed a tick at a time, above, still have the same checksums, and don't take minutes. |
+| test/outages.sh | A power cut in five racks loses none of a million stripes, and just those in all five are unavailable. Two plans with 36 outages still have the same checksums, and don't take minutes. |
 | test/loads.sh | Large plans still have the same checksums. slow/loads.sh, which takes minutes, compares five of those plans with the model. |
 
 ## The code
@@ -156,6 +191,7 @@ These tests check the whole output, and so also what the proofs leave out:
 | journal, fingerprint, printer, plan | Printing the plan |
 | triage, planner | Planning a tick at a time: the loop, and one repair |
 | placement, links, spare, tournament | Its state of the cluster |
+| outages, census | Its offline racks and their graces, and its count of stripes at each margin |
 | backlog, cohorts, stalls, sketch, screen | Its search for the next stripe that may be able to start |
 | samples, erasure, field | Rebuilding real bytes |
 | ways, choices | What it means that a repair can start, in a window and a tick at a time |

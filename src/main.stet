@@ -13,7 +13,7 @@ import ./warnings
 // Orders erasure-code repairs after rack failures, and reports the time that stripes spend at risk.
 data Options {
   files: List<cli.File>,  // the scenario, in one or more parts (default: standard input)
-  plan: Bool,             // print every repair, loss and stuck stripe before the report
+  plan: Bool,             // print each repair, and each lost, unavailable or stuck stripe
   samples: Size = 100,    // how many repairs to carry out on real bytes
   data: cli.File?,        // the bytes for those repairs (default: random ones)
 }
