@@ -50,7 +50,7 @@ pub fn run<E>(
   observe: fn(Step) fails E,
 ) -> Rest? {
   rules = rules_for(scenario) else return Rest { scenario, midway: none }
-  Scenario { rack_names, capacities, layout, events, grace } = take scenario
+  Scenario { rack_names, capacities, layout, events, grace, spare_rack } = take scenario
   (given, lost) = Stripes.of(layout, capacities.size)
   allowance = budget.looks_at_first + budget.looks_per_stripe * given.layout.stripe_count
   var state = Run {
@@ -78,6 +78,7 @@ pub fn run<E>(
           layout: layout_now,
           events: upcoming,
           grace,
+          spare_rack,
         },
         midway,
       }

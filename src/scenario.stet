@@ -25,6 +25,8 @@ pub data Scenario {
   events: List<Event>,
   // How many ticks a rack can be offline before it's overdue.
   grace: Int = 0,
+  // The rack that gets every repair that it can take.
+  spare_rack: Rack? = none,
 }
 
 pub fn Scenario.has_outages(self) -> Bool {
@@ -37,6 +39,7 @@ pub type Parser {
   code: Code? = none,
   rack_limit: Int? = none,
   grace: Int? = none,
+  spare_rack: Rack? = none,
   // This is made as soon as the code and the limit are both known.
   layout: Layout? = none,
   racks: Map<List<u8>, Rack> = Map(),
@@ -56,6 +59,7 @@ pub fn Parser.add_line(edit self, line: [u8]) {
     ["limit", shards] => @set_limit(shards)
     ["grace", ticks] => @set_grace(ticks)
     ["rack", name, "up", up, "down", down] => @add_rack(name, capacity(up, down))
+    ["spare", rack] => @set_spare(rack)
     ["at", tick, ..] => {
       event = Event {
         tick: number(tick, "a tick", 0, last_event_tick),
@@ -68,8 +72,9 @@ pub fn Parser.add_line(edit self, line: [u8]) {
     ["limit", ..] => fail Invalid { message: "expected `limit SHARDS`" }
     ["grace", ..] => fail Invalid { message: "expected `grace TICKS`" }
     ["rack", ..] => fail Invalid { message: "expected `rack NAME up SHARDS down SHARDS`" }
+    ["spare", ..] => fail Invalid { message: "expected `spare RACK`" }
     else => fail Invalid {
-      message: "expected `code`, `limit`, `grace`, `rack`, `stripe` or `at TICK`",
+      message: "expected `code`, `limit`, `grace`, `rack`, `spare`, `stripe` or `at TICK`",
     }
   }
 }
@@ -89,13 +94,14 @@ pub fn Parser.add_stripes(edit self, racks: [u16]) -> Int {
 }
 
 pub fn Parser.finish(take self) -> Scenario {
-  Parser { rack_names, capacities, layout, events, grace, .. } = take self
+  Parser { rack_names, capacities, layout, events, grace, spare_rack, .. } = take self
   Scenario {
     rack_names,
     capacities,
     layout: layout else fail Invalid { message: "a `code` and a `limit` line are needed" },
     events: events.sorted_by(event => event.tick),
     grace: grace else 0,
+    spare_rack,
   }
 }
 
@@ -116,6 +122,11 @@ fn Parser.set_limit(edit self, word: [u8]) {
 fn Parser.set_grace(edit self, word: [u8]) {
   if @grace is not none { fail Invalid { message: "the grace was already given" } }
   @grace = number(word, "the grace", 0, longest_grace)
+}
+
+fn Parser.set_spare(edit self, name: [u8]) {
+  if @spare_rack is not none { fail Invalid { message: "the spare was already given" } }
+  @spare_rack = @rack(name)
 }
 
 fn Parser.start_layout(edit self) {

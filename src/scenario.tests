@@ -60,6 +60,16 @@ test "takes one grace, from 0 to 10^18, anywhere" {
   expect refusal("grace 0\ngrace 0") == "the grace was already given"
 }
 
+test "takes one spare, anywhere after its rack" {
+  expect parse(start).spare_rack is none
+  expect parse("rack s up 1 down 1\nspare s\n" + start).spare_rack == 0
+  expect parse(start + "stripe a a b\nat 0 fail b\nspare b  # It's new.").spare_rack == 1
+  expect refusal("spare a\n" + start) == "rack a hasn't been declared"
+  expect refusal(start + "spare -") == "rack - hasn't been declared"
+  expect refusal(start + each("spare", "spare a b")) == "expected `spare RACK`"
+  expect refusal(start + "spare a\nspare {each("a", "b")}") == "the spare was already given"
+}
+
 test "refuses a bad rack or stripe" {
   expect refusal(start + "rack a up 1 down 1") == "rack a was already declared"
   expect refusal("rack a up -1 down 1") == "a capacity has to be a number from 0 to 4294967295"
