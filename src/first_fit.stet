@@ -1,6 +1,6 @@
 // Plays a scenario a window of ticks at a time, which is far faster than a tick at a time, and
-// gives the same plan. It takes the clusters that fit the vector planner and have no outages, for
-// as long as it stays cheap.
+// gives the same plan. It takes the clusters that fit the vector planner and have no outages or
+// spare, for as long as it stays cheap.
 import ./frames { Format, lane_count }
 import ./links { Capacity }
 import ./openings { max_ticks }
@@ -113,7 +113,8 @@ fn last_event_ticks(events: [Event], count: Size) -> List<Int> {
 
 fn rules_for(scenario: Scenario) -> Rules? {
   code = scenario.layout.code
-  if code.width > lane_count or code.parity_shards() == 0 or scenario.has_outages() { return none }
+  if code.width > lane_count or code.parity_shards() == 0 { return none }
+  if scenario.has_outages() or scenario.spare_rack is not none { return none }
 
   changes = scenario.events.filter_map(event => {
     if event.change is :capacity_changes(_, capacity) { capacity } else { none }

@@ -64,6 +64,7 @@ pub fn Planner.plan(
   links: Links,
   stripe: Int,
   shard: Int,
+  spare_rack: Rack? = none,
 ) -> Repair? {
   proved require links.are_indexed() and links.rack_count() == @rack_count()
 
@@ -93,7 +94,7 @@ pub fn Planner.plan(
 
   @survey(placement, stripe)
   @rank_candidates(links)
-  destination = @choose_destination(placement, links) else {
+  destination = @choose_destination(placement, links, spare_rack) else {
     proof no_destination(self, placement, links, placement.shards(stripe))
     return none
   }
@@ -235,8 +236,14 @@ fn Planner.rank_candidates(edit self, links: Links) {
   @candidates.sort_by(sender => (-Int(sender.readable), -Int(sender.spare_up), sender.rack))
 }
 
-// Racks that hold none of the stripe all need the same senders, so only the freest is considered.
-fn Planner.choose_destination(self, placement: Placement, links: Links) -> Destination? {
+// The spare comes first, whatever it costs. Other racks that hold none of the stripe all need the
+// same senders, so only the freest is considered.
+fn Planner.choose_destination(
+  self,
+  placement: Placement,
+  links: Links,
+  spare_rack: Rack?,
+) -> Destination? {
   proved require links.are_indexed() and links.rack_count() == @shares.size
   proved require every sender in @candidates {
     sender.rack < @shares.size and @shares[sender.rack].held > 0
@@ -253,6 +260,12 @@ fn Planner.choose_destination(self, placement: Placement, links: Links) -> Desti
     every rack: Rack {
       not (links.is_in_service(rack) and @will_do(rack, placement, links))
     }
+  }
+
+  if spare_rack is some(rack)
+      and links.is_in_service(rack)
+      and @as_destination(rack, placement, links) is some(destination) {
+    return destination
   }
 
   var best: Destination? = none

@@ -36,6 +36,7 @@ type Triage {
   placement: Placement,
   links: Links,
   planner: Planner,
+  spare_rack: Rack?,
   backlog: Backlog,
   census: Census,
   outages: Outages,
@@ -86,11 +87,12 @@ spec fn Triage.has_served(self, margin: Int) -> Bool {
 // Runs until no event or grace is left and no repair can start, and passes each step to `observe`.
 // Returns how many times it looked at a stripe's racks to see whether a repair could start.
 pub fn run<E>(take scenario: Scenario, midway: Midway? = none, observe: fn(Step) fails E) -> Int {
-  Scenario { capacities, layout, events, grace, .. } = take scenario
+  Scenario { capacities, layout, events, grace, spare_rack, .. } = take scenario
   placement = layout.into_placement()
   var triage = Triage {
     links: Links(capacities, most_senders: placement.code.data_shards),
     planner: Planner(capacities.size),
+    spare_rack,
     backlog: Backlog(placement, capacities.size),
     census: Census(placement.code),
     outages: Outages(capacities.size, grace),
@@ -366,7 +368,7 @@ fn Triage.start_repairs<E>(edit self, observe: fn(Step) fails E) {
       proof skipped_are_blocked(self, margin, supply, tried, next else @placement.stripe_count)
       stripe = next else break
       shard = @next_shard(stripe) else panic("a stripe only waits if it has a shard to rebuild")
-      repair = @planner.plan(@placement, @links, stripe, shard) else continue
+      repair = @planner.plan(@placement, @links, stripe, shard, @spare_rack) else continue
       proof none_is_offline(self, stripe)
       @start(repair)
       supply = @links.supply()

@@ -126,3 +126,32 @@ test "a stripe is reported unavailable when a tick's events leave it so, if the 
   expect plan_for(outage + "at 2 join a; at 3 offline a; at 4 join a")
     == ["tick 1 stripe 0 unavailable", "tick 3 stripe 0 unavailable"]
 }
+
+const four_shards = "code 2 2; limit 2; {five_racks} spare e; stripe a b c d;"
+
+test "a repair goes to the spare, though another rack would need fewer transfers" {
+  expect plan_for(four_shards + "at 0 fail a")
+    == ["tick 0 stripe 0 margin 1 shard 0 to e from b:1 c:2"]
+}
+
+test "a repair doesn't wait for the spare, which is still the spare when it's back" {
+  (trouble, cure) = each(
+    ("fail e", "join e"),
+    ("offline e", "join e"),
+    ("link e up 9 down 1", "link e up 0 down 2"),
+  )
+
+  expect plan_for(four_shards + "at 0 {trouble}; at 0 fail a; at 1 {cure}; at 1 lose 0 3") == [
+    "tick 0 stripe 0 margin 1 shard 0 to b from b:1 c:2",
+    "tick 1 stripe 0 margin 1 shard 3 to e from b:0+1",
+  ]
+}
+
+test "the spare keeps to the limit, counting shards that are still being rebuilt" {
+  expect plan_for("code 1 3; limit 2; {five_racks} spare e; stripe a - - -; stripe e e b -") == [
+    "tick 0 stripe 0 margin 0 shard 1 to e from a:0",
+    "tick 0 stripe 0 margin 1 shard 2 to e from a:0",
+    "tick 0 stripe 0 margin 2 shard 3 to a from a:0",
+    "tick 0 stripe 1 margin 2 shard 3 to b from b:2",
+  ]
+}
