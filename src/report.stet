@@ -1,5 +1,6 @@
 // Adds up the steps of a run: the work that was done, and the time that stripes spent at risk.
 import bitset { BitSet }
+import ./placement { Rack }
 import ./scenario { Scenario }
 import ./triage { Step }
 
@@ -25,6 +26,8 @@ pub type Report {
   has_outages: Bool,
   away_repairs: Int = 0,
   ever_unavailable: BitSet = BitSet.new(),
+  spare_rack: Rack?,
+  repairs_on_spare: Int = 0,
   lowest_margin: Int,
   by_margin: List<Exposure>,
   overall: Exposure = Exposure {},
@@ -35,6 +38,7 @@ pub fn Report.new(scenario: Scenario) -> Report {
   Report {
     stripes: scenario.layout.stripe_count,
     has_outages: scenario.has_outages(),
+    spare_rack: scenario.spare_rack,
     lowest_margin: -code.data_shards,
     by_margin: List.filled(code.width, Exposure {}),
   }
@@ -48,6 +52,7 @@ pub fn Report.add(edit self, step: Step) {
       @transfers += repair.senders.size
       @uncombined_transfers += repair.helpers.count(helper => helper.rack != repair.destination)
       if repair.replaces is not none { @away_repairs += 1 }
+      if repair.destination == @spare_rack { @repairs_on_spare += 1 }
     }
     :repairs(count, last_tick, transfers, uncombined) => {
       @repairs += count
@@ -80,6 +85,8 @@ pub fn Report.summary(self) -> Text {
     text.add("away shards rebuilt: {@away_repairs}\n")
     text.add("stripes ever unavailable: {@ever_unavailable.count()}\n")
   }
+
+  if @spare_rack is not none { text.add("rebuilt on the spare: {@repairs_on_spare}\n") }
 
   text.add(row("margin", "most stripes", "ticks at risk", "stripe-ticks"))
   for at, exposure in @by_margin {
