@@ -209,3 +209,34 @@ test "outages, which are planned a tick at a time" {
   expect expected.contains(" replacing ") and expected.contains(" unavailable\n")
   expect expect_output(parse(input), no_limit, expected) == :ticks
 }
+
+test "a spare, which is planned a tick at a time" {
+  set_time_limit(120s)
+  (data_shards, parity_shards, limit, racks, stripes) =
+    each((2, 2, 1, 6, 1100), (6, 3, 3, 8, 1100), (10, 4, 2, 24, 600), (10, 4, 1, 255, 300))
+
+  starts_empty = each(true, false)
+  cluster = Cluster {
+    data_shards,
+    parity_shards,
+    limit,
+    racks,
+    stripes,
+    capacity: 12,
+    events: 20,
+    event_ticks: 150,
+    outages: each(0, 10),
+    grace: 4,
+    has_spare: not starts_empty,
+  }
+
+  // This one is declared after the stripes, and may be the first whose number needs two bytes.
+  var input = cluster.input(1)
+  if starts_empty {
+    input.add("rack new up 3 down 40\nspare new\nat 20 fail new\nat 25 join new\n")
+  }
+
+  expected = model.expected_output(input)
+  expect not expected.contains("rebuilt on the spare: 0")
+  expect expect_output(parse(input), no_limit, expected) == :ticks
+}

@@ -18,6 +18,8 @@ pub data Cluster {
   // These come on top of the other events, and most end within about twice the grace.
   outages: Int = 0,
   grace: Int = 0,
+  // The spare is one of the used racks, so it has shards and events like the rest.
+  has_spare: Bool = false,
 }
 
 pub fn Cluster.input(self, seed: u64) -> Text {
@@ -48,6 +50,8 @@ pub fn Cluster.input(self, seed: u64) -> Text {
       text.add("at {start + rng.below(2 * @grace + 4)} join {rack}\n")
     }
   }
+
+  if @has_spare { text.add("spare {@used_rack(edit rng)}\n") }
 
   text
 }

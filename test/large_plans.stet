@@ -44,6 +44,7 @@ const generated = [
   ("the most parity", Cluster { ..mixed, data_shards: 1, parity_shards: 15, capacity: 20 }),
   ("too wide for windows", Cluster { ..mixed, data_shards: 17, stripes: 10_000 }),
   ("outages", Cluster { ..mixed, outages: 40, grace: 5 }),
+  ("outages and a spare", Cluster { ..mixed, outages: 40, grace: 5, has_spare: true }),
 ]
 
 fn compare(name: Str, input: Str, expected: Str) {
@@ -65,6 +66,7 @@ fn compare(name: Str, input: Str, expected: Str) {
 fn main() {
   stripes = Env.args().first()?.to_int() else 20_000
   var inputs = generated.map(((name, cluster)) => (name, cluster.input(1)))
+  inputs.push(("an empty spare", mixed.input(1) + "rack new up 500 down 500\nspare new\n"))
   io.save("loads.sh", loads_script)
   for name in ["wide", "mixed", "throttled", "groups", "packed", "long"] {
     inputs.push((name, exec.output("sh loads.sh {any_argument(name)} {stripes}", timeout: 120s)))

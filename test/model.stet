@@ -25,6 +25,7 @@ type Model {
   parity: Int = 0,
   limit: Int = 0,
   grace: Int = 0,
+  spare_rack: Int? = none,
   racks: List<Rack> = [],
   rack_numbers: Map<Text, Int> = Map(),
   stripes: List<Stripe> = [],
@@ -38,6 +39,7 @@ type Model {
   transfers: Int = 0,
   uncombined: Int = 0,
   away_repairs: Int = 0,
+  repairs_on_spare: Int = 0,
   ever_unavailable: Set<Int> = Set(),
 }
 
@@ -60,6 +62,7 @@ fn Model.read_line(edit self, words: [Str]) {
       @rack_numbers[name] = @racks.size
       @racks.push(Rack { name, up: number(up), down: number(down) })
     }
+    ["spare", name] => @spare_rack = @rack_numbers[name]
     ["stripe", ..] => {
       shards = words[1..].map(name => Shard { rack: @rack_numbers.get(name) else missing })
       @margins.push(none)
@@ -205,7 +208,7 @@ fn Model.choose(self, shards: [Shard]) -> (Int, List<Helper>)? {
     (-together, -@racks[helper.rack].spare_up(), helper.rack)
   })
 
-  var best: ((Int, Int, Int), List<Helper>)? = none
+  var best: ((Bool, Int, Int, Int), List<Helper>)? = none
   for to in @destinations(shards) {
     var helpers = readable.filter(helper => helper.rack == to)
     helpers += offered.filter(helper => helper.rack != to)
@@ -213,16 +216,17 @@ fn Model.choose(self, shards: [Shard]) -> (Int, List<Helper>)? {
     transfers = helpers.chunks_by(helper => helper.rack).count(sum => sum[0].rack != to)
     if helpers.size < @needed or transfers > @racks[to].spare_down() { continue }
 
-    rank = (transfers, -@racks[to].spare_down(), to)
+    rank = (to != @spare_rack, transfers, -@racks[to].spare_down(), to)
     if best is some((best_rank, _)) and best_rank < rank { continue }
     best = (rank, helpers)
   }
 
-  ((_, _, to), helpers) = try best
+  ((_, _, _, to), helpers) = try best
   (to, helpers)
 }
 
-// Returns the holders that have room. All other racks need the same help, so the freest will do.
+// Returns the holders and the spare, if they have room. All other racks need the same help, so the
+// freest will do.
 fn Model.destinations(self, shards: [Shard]) -> List<Int> {
   var racks = List<Int>(), freest: Int? = none, most_spare = -1
   for at, rack in @racks {
@@ -232,6 +236,10 @@ fn Model.destinations(self, shards: [Shard]) -> List<Int> {
   }
 
   if freest is some(rack) { racks.push(rack) }
+  if @spare_rack is some(rack) and @racks[rack].is_in_service {
+    if shards.count(shard => shard.rack == rack) < @limit { racks.push_unique(rack) }
+  }
+
   for shard in shards {
     if shard.rack == missing or @is_away(shard) { continue }
     if shards.count(other => other.rack == shard.rack) < @limit { racks.push_unique(shard.rack) }
@@ -262,6 +270,7 @@ fn Model.repair(edit self, stripe: Int, margin: Int, shard: Int, to: Int, helper
   @stripes[stripe].shards[shard] = Shard { rack: to, rebuilt_in: @tick }
   @margins[stripe] = margin + 1
   @repairs += 1
+  if to == @spare_rack { @repairs_on_spare += 1 }
   @last_repair = @tick
 }
 
@@ -291,6 +300,8 @@ fn Model.ending(self, risks: [Risk]) -> Text {
     text.add("away shards rebuilt: {@away_repairs}\n")
     text.add("stripes ever unavailable: {@ever_unavailable.size}\n")
   }
+
+  if @spare_rack is not none { text.add("rebuilt on the spare: {@repairs_on_spare}\n") }
 
   text.add("margin  most stripes  ticks at risk  stripe-ticks\n")
   for row, risk in risks {
