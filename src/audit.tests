@@ -36,6 +36,7 @@ data Cluster {
   stripes: List<List<Shard>>,
   events: List<(Int, Action)>,
   grace: Int = 0,
+  spare_rack: Int? = none,
 }
 
 // Links are narrow and racks are few, so that repairs compete and some can never start.
@@ -90,10 +91,25 @@ fn cluster_with_outages(seed: u64) -> Cluster {
   cluster
 }
 
+// The spare is either a new, empty rack, or one that has shards and events like the rest.
+fn cluster_with_spare(seed: u64) -> Cluster {
+  var rng = random.new(seed +% 1)
+  var cluster = if rng.below(2) == 0 { random_cluster(seed) } else { cluster_with_outages(seed) }
+  if rng.below(2) == 0 {
+    cluster.spare_rack = rng.below(cluster.racks.size)
+  } else {
+    cluster.spare_rack = cluster.racks.size
+    cluster.racks.push(Rack { up: rng.below(4), down: rng.below(9) })
+  }
+
+  cluster
+}
+
 fn Cluster.input(self) -> List<Text> {
   var lines: List<Text> = ["code {@needed} {@width - @needed}", "limit {@limit}"]
   if @grace > 0 { lines.push("grace {@grace}") }
   for name, rack in @racks { lines.push("rack {name} up {rack.up} down {rack.down}") }
+  if @spare_rack is some(name) { lines.push("spare {name}") }
   for stripe in @stripes {
     names = stripe.map(shard => if shard.rack == missing { "-" } else { "{shard.rack}" })
     lines.push("stripe {names.join(" ")}")
@@ -201,7 +217,8 @@ fn Cluster.best_choice(self, stripe: Int) -> Choice? {
   }
 
   copy choices.min_by(choice => {
-    (choice.transfers, @racks[choice.to].received - @racks[choice.to].down, choice.to)
+    downlink_left = @racks[choice.to].down - @racks[choice.to].received
+    (choice.to != @spare_rack, choice.transfers, -downlink_left, choice.to)
   })
 }
 
@@ -301,6 +318,7 @@ fn audit(take cluster: Cluster) {
 
   var repairs = List<(Int, (Int, Int))>(), waiting = List<List<Int>>()
   var unavailable = List<Int>(), ever_unavailable = Set<Int>(), away_repairs = 0
+  var repairs_on_spare = 0
   margins = List.filled_by(model.width, at => at - model.needed)
   model.expect_losses(0, edit lost, edit output)
   loop {
@@ -324,6 +342,7 @@ fn audit(take cluster: Cluster) {
       line = output.pop_front() else ""
       repairs.push((tick, model.repair(tick, stripe, line)))
       away_repairs += Int(line.contains(" replacing "))
+      repairs_on_spare += Int(model.spare_rack is some(name) and line.contains(" to {name} "))
     }
 
     model.end_tick()
@@ -344,6 +363,8 @@ fn audit(take cluster: Cluster) {
     rest.push("away shards rebuilt: {away_repairs}")
     rest.push("stripes ever unavailable: {ever_unavailable.size}")
   }
+
+  if model.spare_rack is not none { rest.push("rebuilt on the spare: {repairs_on_spare}") }
 
   rest.push("margin most stripes ticks at risk stripe-ticks")
   for at, margin in margins {
@@ -385,4 +406,21 @@ test "and so do a thousand fixed ones, in which every kind of line is common" {
   for words in [" replacing ", " unavailable\n", " lost\n", " margin -"] {
     expect outputs.count(output => output.contains(words)) >= 100
   }
+}
+
+test "a plan with a spare keeps every rule too" (seed: u64) { audit(cluster_with_spare(seed)) }
+
+test "and so do a thousand fixed ones, many of which repair both on the spare and elsewhere" {
+  set_time_limit(120s)
+  var mixed_plans = 0
+  for seed in 0..1000 {
+    cluster = cluster_with_spare(u64(seed))
+    audit(cluster)
+
+    name = cluster.spare_rack else panic("it has a spare")
+    output = expected_output(cluster.input().join("\n"))
+    mixed_plans += Int(0 < output.count(" to {name} ") < output.count(" to "))
+  }
+
+  expect mixed_plans >= 200
 }
