@@ -165,6 +165,13 @@ pub spec fn Links.block(self, shards: Shards) -> Bool {
   every choice: Choice { not (@allow(choice) and choice.suits(shards)) }
 }
 
+// No repair of the stripe can go to this rack, whichever racks send.
+pub spec fn Links.block_at(self, shards: Shards, rack: Rack) -> Bool {
+  every choice: Choice {
+    not (choice.destination == rack and @allow(choice) and choice.suits(shards))
+  }
+}
+
 // Every transfer has been charged to the links at both of its ends, and to no others.
 pub spec fn Links.have_charged(self, earlier: Links, senders: [Rack], destination: Rack) -> Bool {
   @racks.size == earlier.racks.size and every rack, before in earlier.racks {

@@ -90,15 +90,17 @@ pub fn Planner.plan(
   // It only refuses if no choice of racks would do.
   claim if result is none { links.block(placement.shards(stripe)) }
 
+  // It only passes over the spare if no choice of senders would do for it.
+  claim if result is some(repair) and spare_rack is some(rack) {
+    repair.destination == rack or links.block_at(placement.shards(stripe), rack)
+  }
+
   claim @rack_count() == (old self).rack_count()
 
   @survey(placement, stripe)
   @rank_candidates(links)
-  destination = @choose_destination(placement, links, spare_rack) else {
-    proof no_destination(self, placement, links, placement.shards(stripe))
-    return none
-  }
-
+  proof candidates_suffice(self, placement, links, placement.shards(stripe))
+  destination = try @choose_destination(placement, links, spare_rack)
   senders = @choose_senders(destination, placement.code.data_shards)
 
   Repair {
@@ -260,6 +262,12 @@ fn Planner.choose_destination(
     every rack: Rack {
       not (links.is_in_service(rack) and @will_do(rack, placement, links))
     }
+  }
+
+  claim if spare_rack is some(rack)
+      and links.is_in_service(rack)
+      and @will_do(rack, placement, links) {
+    result is some(chosen) and chosen.rack == rack
   }
 
   if spare_rack is some(rack)

@@ -397,6 +397,11 @@ fn Triage.start(edit self, repair: Repair) {
   // A shard that exists is only rebuilt if its rack is overdue, or offline at margin 0.
   proved require is_wanted(@placement.shards(repair.stripe), repair.shard, @outages)
 
+  // A repair goes to the spare whenever there's any way for it to.
+  proved require if @spare_rack is some(rack) {
+    repair.destination == rack or @links.block_at(@placement.shards(repair.stripe), rack)
+  }
+
   // The repair takes up its links, and its room in the destination.
   claim @links.have_charged(old @links, repair.senders, repair.destination)
   claim @placement.racks(repair.stripe)[repair.shard] == repair.destination

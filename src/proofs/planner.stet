@@ -90,16 +90,18 @@ proof fn best_first_is_fewest(
   }
 }
 
-proof fn no_destination(planner: Planner, placement: Placement, links: Links, shards: Shards) {
+// If any senders can bring a repair to a rack, then the best candidates can.
+proof fn candidates_suffice(planner: Planner, placement: Placement, links: Links, shards: Shards) {
   require planner.has_surveyed(shards), planner.has_candidates_for(links), planner.has_ranked(links)
   require links.rack_count() == planner.shares.size
   require shards.data_shards == placement.code.data_shards,
     shards.rack_limit == placement.rack_limit
-  require every rack: Rack {
-    not (links.is_in_service(rack) and planner.will_do(rack, placement, links))
-  }
 
-  claim every choice: Choice { not (links.allow(choice) and choice.suits(shards)) } by {
+  claim every choice: Choice {
+    if links.allow(choice) and choice.suits(shards) {
+      planner.will_do(choice.destination, placement, links)
+    }
+  } by {
     if links.allow(choice) and choice.suits(shards) {
       home = choice.destination
       lacking = shards.data_shards - held_by(shards.readable, home)
