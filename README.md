@@ -44,6 +44,7 @@ The files are read in order as one scenario, or standard input if there are none
 | `code 4 2` | Each stripe has 4 data shards and 2 parity shards. There can be 256 in all. |
 | `limit 2` | A rack may hold 2 shards of a stripe. |
 | `rack a up 10 down 20` | Rack a can send 10 shards in a tick, and receive 20. There can be 65,535 racks. |
+| `spare a` | Rack a is filled first. This can be given once. |
 | `stripe a b b c - d` | The rack of each shard of the next stripe, or `-` if it's already missing. |
 | `at 3 fail a` | At the start of tick 3, rack a loses everything and goes out of service. |
 | `at 3 offline a` | It keeps its shards, but neither sends nor receives, as in a reboot or a power cut. |
@@ -64,6 +65,15 @@ If the input has any `offline` event, the report has two more lines. The second 
 
     away shards rebuilt: 3
     stripes ever unavailable: 1
+
+## A spare rack
+An empty rack has no helpers of its own, so it's seldom the cheapest destination. If it's named as the *spare*, a repair goes to it whenever it's in service and the links can still carry the transfers in that tick, even if another rack would need fewer. Any other repair goes where it otherwise would, and none waits for the spare.
+
+In every other way it's an ordinary rack. **It gets no more than the limit of any one stripe.** It needn't start empty, every event applies to it, and it's still the spare after it rejoins. The report has one more line, which counts every repair that went to it, even if that shard was later destroyed:
+
+    rebuilt on the spare: 2
+
+In `mixed`, below, an added empty rack whose links carry 2,000 gets 855 of the 1.2 million rebuilt shards. As the spare it gets 920,910, for 10% more transfers.
 
 ## At full size
 `examples/loads.sh` makes scenarios of a million stripes, each of which loses a rack at tick 0:
@@ -86,7 +96,7 @@ One core takes two to three times as long. `examples/generate.sh` makes other cl
 That speed comes from planning a *window* of ticks at once: each stripe, in order of urgency, gets the first tick that it fits in. A stripe then takes a byte for each shard (two beyond 255 racks), one more for its count, and 4 between its repairs. With `--plan`, each repair takes about 8 bytes until its window is printed.
 
 Some scenarios are planned a tick at a time instead. That gives the same plan, but a million stripes usually take 4 to 20 s, and 50 to 135 MB for codes up to 20 shards wide. They are those with:
-- any `offline` event
+- any `offline` event, or a `spare` line
 - more than 16 shards in a stripe, or more than 4,095 racks
 - a very large capacity, on any one rack or in any event. The most that windows take is 1,048,575 for 255 racks, and 65,535 for 4,095.
 - so many events, or so few repairs in each tick, that windows keep looking at the same stripes in vain. The run changes over for good when that happens, typically after some tens of windows. But events don't cause that once no more than 512 ticks with events are left. Each of those can cost a look at every waiting stripe, which is about 25 ms for a million.
@@ -102,6 +112,8 @@ With `--plan`:
 
 Stripes that couldn't start are passed over until a tick has more left for them than the earlier ones had. That saves less if each tick leaves different links, as among equal racks or with a change of capacity in every tick, and in clusters of a thousand racks or more. There, twice the stripes can take up to three times as long.
 
+With a spare whose links carry anything from 20 to 4,294,967,295, each of the six scenarios takes 3 to 8 s and at most 85 MB. Twice the stripes take three times as long in `packed`, if the spare is as slow as its other racks.
+
 Outages add two bytes for each shard, and time for each stripe that they touch. `examples/outages.sh` makes them. With 36 outages, and the report only:
 
 | Scenario | 10 ticks each, grace 20 | 10 ticks, grace 5 | 100 ticks, no grace | 1,500 ticks, grace 20 | Memory |
@@ -114,7 +126,7 @@ Outages add two bytes for each shard, and time for each stripe that they touch. 
 | `packed` | 13 s | 11 s | 14 s | **54 s** | 71 MB |
 | `long` | 12 s | 20 s | 19 s | **42 s** | 121 MB |
 
-In the fourth case, much of each rack is rebuilt while it's away, which makes 4 to 14 million repairs.
+In the fourth case, much of each rack is rebuilt while it's away, which makes 4 to 14 million repairs. Dozens of outages that all last so long can take over 30 s.
 
 **Some clusters still take half a minute or more.** The planner keeps trying stripes that turn out not to fit, so the time grows with up to the square of the number of stripes. They have so few racks that each stripe is in most of them, or very narrow links, or a very wide code. With a million:
 
@@ -137,16 +149,18 @@ In the fourth case, much of each rack is rebuilt while it's away, which makes 4 
 - In a window, a repair reads as many shards as the code has data shards, none of them is missing, and its senders are just the other racks that hold them.
 - A tick at a time, the lowest stripe goes first among those with the same margin, and each tick starts with idle links.
 
-**Proved a tick at a time, as every scenario with an outage is planned**
+**Proved a tick at a time, as every scenario with an outage or a spare is planned**
 - A stripe is reported lost exactly when too few of its shards exist, counting away ones, and only once. Going offline or coming back destroys no shard. A run that changes over takes the windows' earlier reports on trust.
 - No repair reads from or writes to an offline rack.
 - An away shard is rebuilt only if its rack is overdue or its stripe's margin is 0, and no rack is overdue before its grace has run out. That it's overdue as soon as it has is only tested.
+- A repair goes to the spare whenever the spare is in service, has room under the limit, and any senders at all could bring it enough help on what the links have left.
+- No repair waits for the spare. The first rule above holds with one too, and a repair can start if any destination would do.
 
 **Proved of the placements as they're given**
 - A stripe that's over the limit is found exactly when there is one. Their count, the lowest of them, its first such rack and that rack's shards are right. Putting that into a warning is only tested.
 
 **Where the proofs stop**
-- They start from the placements, capacities and outages that the program holds. That these are what the input and its events say is only tested.
+- They start from the placements, capacities, outages and spare that the program holds. That these are what the input and its events say is only tested.
 - They end at the repairs as they're planned. Printing those, counting them for the report, and picking the samples are outside them.
 - Those about windows cover one window. Where one ends and the next begins, the change to going a tick at a time, the numbering of the ticks, and when a run is over are only tested.
 - They're about runs that don't panic. That a run neither panics nor goes on for ever is only tested.
@@ -160,7 +174,7 @@ The program stops with a panic if one of the first three fails.
 - The sampled repairs give back the lost bytes, from one partial sum for each rack. They're tried on a whole stripe, so this doesn't show that their helpers still existed.
 
 **Only tested**
-- Each repair uses the fewest transfers, ties are broken as NOTES.md says, no helper is a shard that's still being rebuilt, and every loss, stuck stripe and number in the report is right. So is which shards a repair reads a tick at a time, and in a window, that its destination is in service.
+- Each repair uses the fewest transfers, or the fewest to the spare if it goes there, ties are broken as NOTES.md says, no helper is a shard that's still being rebuilt, and every loss, stuck stripe and number in the report is right. So is which shards a repair reads a tick at a time, and in a window, that its destination is in service.
 - Which of a stripe's shards is rebuilt first, the rack that a repair says it's replacing, and when a stripe is reported unavailable.
 - Which warnings are written, in what words and order, and that `--data` is refused if it's all zeros.
 - Speed. A tick at a time, a stripe takes at most 30 looks on average, on 24 drawn clusters of unequal racks.
@@ -170,12 +184,13 @@ These tests check the whole output, and so also what the proofs leave out:
 
 | | |
 |-|-|
-| src/audit.tests | A brute force tries every destination with every set of senders, and checks each rule in NOTES.md, ties included. It replays over a thousand clusters of up to 8 racks, as planned both ways and by test/model.stet, and a thousand more with outages. That's a plain model, which shares no code with the program. |
-| src/limits.tests | Both ways print what the model does: for every code of up to 17 shards, for up to 4,096 racks, and with events so dense that a run changes over. Some hundreds of ticks with events don't make it do so. Outages are compared too, on up to 300 racks. |
-| test/large_plans.stet | The built program prints what the model does, line for line, on fourteen large clusters. All have events, one has outages, and most have unequal links, including one of a million stripes. |
+| src/audit.tests | A brute force tries every destination with every set of senders, and checks each rule in NOTES.md, ties included. It replays over a thousand clusters of up to 8 racks, as planned both ways and by test/model.stet, a thousand more with outages, and a thousand with a spare. That's a plain model, which shares no code with the program. |
+| src/limits.tests | Both ways print what the model does: for every code of up to 17 shards, for up to 4,096 racks, and with events so dense that a run changes over. Some hundreds of ticks with events don't make it do so. Outages are compared too, on up to 300 racks, and spares on up to 256. |
+| test/large_plans.stet | The built program prints what the model does, line for line, on sixteen large clusters. All have events, two have outages, two have a spare, and most have unequal links, including one of a million stripes. |
 | test/million.sh | A script checks the links, limits, helpers and order within each tick of another million-stripe plan. |
 | test/ordinary.sh | The first three scenarios that are timed a tick at a time, above, still have the same checksums, and don't take minutes. |
 | test/outages.sh | A power cut in five racks loses none of a million stripes, and just those in all five are unavailable. Two plans with 36 outages still have the same checksums, and don't take minutes. |
+| test/spare.sh | Among a million stripes, a spare with unlimited links gets exactly one shard of each damaged stripe if the limit is 1, and most of `mixed`'s. Neither takes minutes. |
 | test/loads.sh | Large plans still have the same checksums. slow/loads.sh, which takes minutes, compares five of those plans with the model. |
 
 ## The code
@@ -190,7 +205,7 @@ These tests check the whole output, and so also what the proofs leave out:
 | vector_planner, shape | One repair's destination and helpers, in a window |
 | journal, fingerprint, printer, plan | Printing the plan |
 | triage, planner | Planning a tick at a time: the loop, and one repair |
-| placement, links, spare, tournament | Its state of the cluster |
+| placement, links, spare, tournament | Its state of the cluster. The module `spare` is what the links have left, and not the spare rack. |
 | outages, census | Its offline racks and their graces, and its count of stripes at each margin |
 | backlog, cohorts, stalls, sketch, screen | Its search for the next stripe that may be able to start |
 | samples, erasure, field | Rebuilding real bytes |
