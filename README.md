@@ -141,28 +141,28 @@ In the fourth case, much of each rack is rebuilt while it's away, which makes 4 
 
 ## What's proved, checked and tested
 **Proved, both in windows and a tick at a time**
-- Among repairs that can start, those with the least margin go first, and no tick ends while one could still start. A repair *can start* if any destination and senders at all would do, whether or not the planner would choose them. So this covers every shortcut that skips a stripe or a tick. A stripe only has a repair to start if it has a shard that's missing, in an overdue rack, or away at margin 0.
-- The planner never asks a link for more than it has left in that tick. Each transfer is charged to the uplink and the downlink at its ends, and to no other link.
+- Among repairs that can start, those with the least margin go first, and no tick ends while one could still start. A repair *can start* if its shard is missing, in an overdue rack, or away at margin 0, and any destination and senders at all would do, whether or not the planner would choose them.
+- The planner never asks a link for more than it has left in that tick. Each transfer that it plans is charged to the uplink and the downlink at its ends, and to no other link.
 - A repair never goes to a rack that already holds the limit of that stripe's shards, counting those that are still being rebuilt. Placing the shard leaves that rack within the limit, and overwrites no other shard.
 
-**Proved of one way only**
-- In a window, a repair reads as many shards as the code has data shards, none of them is missing, and its senders are just the other racks that hold them.
-- A tick at a time, the lowest stripe goes first among those with the same margin, and each tick starts with idle links.
+**Proved only in windows**
+- A repair reads as many shards as the code has data shards, none of them is missing, and its senders are just the other racks that hold them. Scenarios with an outage or a spare aren't planned in windows, so for them this is only tested.
 
-**Proved a tick at a time, as every scenario with an outage or a spare is planned**
-- A stripe is reported lost exactly when too few of its shards exist, counting away ones, and only once. Going offline or coming back destroys no shard. A run that changes over takes the windows' earlier reports on trust.
+**Proved only a tick at a time, which is how every scenario with an outage or a spare is planned**
+- The lowest stripe goes first among those with the same margin, and each tick starts with idle links.
+- A stripe is found lost exactly when too few of its shards exist, counting away ones, and only once.
 - No repair reads from or writes to an offline rack.
-- An away shard is rebuilt only if its rack is overdue or its stripe's margin is 0, and no rack is overdue before its grace has run out. That it's overdue as soon as it has is only tested.
+- An away shard is rebuilt only if its rack is overdue or its stripe's margin is 0. That a rack becomes overdue just when its grace runs out is only tested.
 - A repair goes to the spare whenever the spare is in service, has room under the limit, and any senders at all could bring it enough help on what the links have left.
-- No repair waits for the spare. The first rule above holds with one too, and a repair can start if any destination would do.
+- No repair waits for the spare: if any destination would do, it starts. But the extra transfers to the spare can leave less of a link for the repairs that come after.
 
 **Proved of the placements as they're given**
 - A stripe that's over the limit is found exactly when there is one. Their count, the lowest of them, its first such rack and that rack's shards are right. Putting that into a warning is only tested.
 
 **Where the proofs stop**
-- They start from the placements, capacities, outages and spare that the program holds. That these are what the input and its events say is only tested.
-- They end at the repairs as they're planned. Printing those, counting them for the report, and picking the samples are outside them.
-- Those about windows cover one window. Where one ends and the next begins, the change to going a tick at a time, the numbering of the ticks, and when a run is over are only tested.
+- They start from the placements, capacities, outages and spare that the program holds. That these are what the input and its events say is only tested. That includes the rule that going offline or coming back destroys no shard.
+- They end once a repair is planned or a loss is found. Printing those, counting them for the report, and picking the samples are only tested.
+- They cover each tick or window that's planned, but not the clock. The numbering of the ticks, skipping idle ones, where a window ends, and when a run is over are only tested. So are the choice between windows and a tick at a time, and changing over.
 - They're about runs that don't panic. That a run neither panics nor goes on for ever is only tested.
 
 **Checked in every run**
@@ -174,7 +174,9 @@ The program stops with a panic if one of the first three fails.
 - The sampled repairs give back the lost bytes, from one partial sum for each rack. They're tried on a whole stripe, so this doesn't show that their helpers still existed.
 
 **Only tested**
-- Each repair uses the fewest transfers, or the fewest to the spare if it goes there, ties are broken as NOTES.md says, no helper is a shard that's still being rebuilt, and every loss, stuck stripe and number in the report is right. So is which shards a repair reads a tick at a time, and in a window, that its destination is in service.
+- Each repair uses the fewest transfers, or the fewest to the spare if it goes there, and ties are broken as NOTES.md says.
+- No helper is a shard that's still being rebuilt, and in a window, a repair's destination is in service.
+- The lists of lost and stuck stripes, and every number in the report.
 - Which of a stripe's shards is rebuilt first, the rack that a repair says it's replacing, and when a stripe is reported unavailable.
 - Which warnings are written, in what words and order, and that `--data` is refused if it's all zeros.
 - Speed. A tick at a time, a stripe takes at most 30 looks on average, on 24 drawn clusters of unequal racks.
