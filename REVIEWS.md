@@ -25,3 +25,34 @@ None of these breaks a written rule.
 3. **Does "under 30 s" assume four idle cores?** `mixed` or `throttled`, with a disk lost in each of 500 ticks two apart, takes about 12 s alone, as README.md's 25 ms a tick implies. It took 39 s while three other runs shared the cores. With 600 such ticks it changes over to a tick at a time, and takes 7 s alone.
 
 One known gap was seen again, and the owner has already accepted it: input has no end mark. `mixed` without its last line, the failure, reports nothing lost and no repairs.
+
+## 2027-01-07, at 322ff60: one bug, of speed
+What was tried, where the last review didn't look:
+- **370 runs of a million stripes whose placements have a pattern:** pods of racks, rings, long runs of one placement, and clusters that have grown, with events, outages and spares. None panicked or took over 150 MB. Seven took over 30 s, four at a time, and the slowest led to the bug below.
+- **400 such scenarios** of up to 140,000 stripes and 1,000 racks, in windows and a tick at a time. The output was the same both ways, with 5,000 samples.
+- **Where the output goes:** a reader that stalls, a non-blocking pipe, a socket and a terminal. Also one to three cores, and a processor without AVX-512, under valgrind. `mixed`'s plan was the same each time.
+- **Odd streams and samples:** closed standard streams, named pipes for the scenario and for `--data`, and `--samples` from 0 to all 1.2 million of `mixed`'s repairs, which all matched.
+
+No wrong answer was found.
+
+### Bug: racks that take no part turn seconds into minutes, once there are over 256
+The input is a pool of stripes that's kept in 30 racks of a cluster of 300, and one of the 30 fails:
+
+    examples/generate.sh 1000000 17 3 1 30 40 > tmp/pool.txt
+    for r in $(seq 30 299); do echo "rack r$r up 40 down 40"; done >> tmp/pool.txt
+    echo 'at 0 fail r0' >> tmp/pool.txt
+    tmp/triage --plan tmp/pool.txt > /dev/null
+
+**It should take seconds.** NOTES.md promises under 30 s for a million stripes, even with a wide code or a spare, and about twice the time for twice the stripes. README.md's exceptions don't cover it: the uplinks carry 40, the code is 17+3, and the 30 racks alone take 2 s. With 256 racks, the program prints the very same plan in 9 s.
+
+**It took 108 s**, and 8 minutes for two million. These times are on four idle cores, and the racks beyond 256 change nothing in the output:
+
+| Racks in all | 500,000 stripes | A million | Two million |
+|-|-|-|-|
+| 256 | 2 s | 9 s | 51 s |
+| 270 | | 21 s | |
+| 300 | 27 s | **108 s** | **488 s** |
+
+Even with 256 racks, twice the stripes take five times as long, where README.md allows three.
+
+It's no better if the other racks hold stripes of their own, which are whole. It also happens with 10+4, if there's a spare: use `1000000 10 4 1 24 40`, racks r24 to r299, and `spare r299`. That takes 49 s, against 0.2 s without the `spare` line, and 8 s with 256 racks and `spare r255`. The first input took 28 s with links that carry 200, and a few seconds with its stripes shared evenly among ten such pools.
