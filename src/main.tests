@@ -679,6 +679,176 @@ test "no repair waits for a slow spare, and a count of 0 is reported" with scena
   })
 }
 
+test "filling the spare keeps no stripe at margin 0" with scenarios {
+  input = """
+    code 2 2
+    limit 2
+    rack a up 1 down 9
+    rack b up 1 down 9
+    rack s up 9 down 9
+    stripe a b - -
+    stripe a b - -
+    spare s
+    """
+
+  stdout = """
+    tick 0 stripe 0 margin 0 shard 2 to a from a:0 b:1
+    tick 0 stripe 1 margin 0 shard 2 to b from b:1 a:0
+    tick 1 stripe 0 margin 1 shard 3 to s from a:0+2
+    tick 1 stripe 1 margin 1 shard 3 to s from b:1+2
+    stripes: 2, of which 0 lost and 0 stuck
+    repairs: 4, the last in tick 1
+    transfers: 4, against 6 without combining
+    rebuilt on the spare: 2
+    margin  most stripes  ticks at risk  stripe-ticks
+         0             2              1             2
+         1             2              1             2
+       any             2              2             4
+    sample rebuilds: 4 of 4 matched, on 4096-byte shards
+
+    """
+
+  with_tool(() => {
+    expect run_command("--plan", input) == CommandResult { stdout }
+  })
+}
+
+test "at margin 0 the spare wins a tie, though another rack is freer" with scenarios {
+  input = """
+    code 2 1
+    limit 1
+    rack a up 4 down 4
+    rack b up 4 down 4
+    rack c up 4 down 4
+    rack d up 9 down 9
+    rack s up 2 down 2
+    spare s
+    stripe a b c
+    stripe a b c
+    at 0 fail a
+    """
+
+  stdout = """
+    tick 0 stripe 0 margin 0 shard 0 to s from b:1 c:2
+    tick 0 stripe 1 margin 0 shard 0 to d from b:1 c:2
+    stripes: 2, of which 0 lost and 0 stuck
+    repairs: 2, the last in tick 0
+    transfers: 4, against 4 without combining
+    rebuilt on the spare: 1
+    margin  most stripes  ticks at risk  stripe-ticks
+         0             2              1             2
+       any             2              1             2
+    sample rebuilds: 2 of 2 matched, on 4096-byte shards
+
+    """
+
+  with_tool(() => {
+    expect run_command("--plan", input) == CommandResult { stdout }
+  })
+}
+
+test "at margin 0 the spare's own shards count toward a tie" with scenarios {
+  input = """
+    code 2 2
+    limit 2
+    rack a up 4 down 9
+    rack s up 4 down 4
+    spare s
+    stripe a s - -
+    """
+
+  stdout = """
+    tick 0 stripe 0 margin 0 shard 2 to s from s:1 a:0
+    tick 0 stripe 0 margin 1 shard 3 to a from a:0 s:1
+    stripes: 1, of which 0 lost and 0 stuck
+    repairs: 2, the last in tick 0
+    transfers: 2, against 2 without combining
+    rebuilt on the spare: 1
+    margin  most stripes  ticks at risk  stripe-ticks
+         0             1              1             1
+       any             1              1             1
+    sample rebuilds: 2 of 2 matched, on 4096-byte shards
+
+    """
+
+  with_tool(() => {
+    expect run_command("--plan", input) == CommandResult { stdout }
+  })
+}
+
+test "at margin 0 a cheaper rack only beats the spare if it can receive" with scenarios {
+  input = """
+    code 2 2
+    limit 2
+    rack a up 4 down 1
+    rack b up 4 down 0
+    rack c up 9 down 9
+    rack s up 4 down 2
+    spare s
+    stripe a b - -
+    stripe a b - -
+    """
+
+  stdout = """
+    tick 0 stripe 0 margin 0 shard 2 to a from a:0 b:1
+    tick 0 stripe 1 margin 0 shard 2 to s from a:0 b:1
+    tick 0 stripe 0 margin 1 shard 3 to c from a:0 b:1
+    tick 0 stripe 1 margin 1 shard 3 to c from a:0 b:1
+    stripes: 2, of which 0 lost and 0 stuck
+    repairs: 4, the last in tick 0
+    transfers: 7, against 7 without combining
+    rebuilt on the spare: 1
+    margin  most stripes  ticks at risk  stripe-ticks
+         0             2              1             2
+       any             2              1             2
+    sample rebuilds: 4 of 4 matched, on 4096-byte shards
+
+    """
+
+  with_tool(() => {
+    expect run_command("--plan", input) == CommandResult { stdout }
+  })
+}
+
+test "an away shard at margin 0 takes the fewest transfers too" with scenarios {
+  input = """
+    code 2 2
+    limit 2
+    grace 10
+    rack a up 4 down 4
+    rack b up 4 down 4
+    rack c up 4 down 4
+    rack d up 4 down 4
+    rack s up 4 down 4
+    spare s
+    stripe a b c d
+    at 0 offline c
+    at 0 offline d
+    at 3 join c
+    at 3 join d
+    """
+
+  stdout = """
+    tick 0 stripe 0 margin 0 shard 2 to a from a:0 b:1 replacing c
+    stripes: 1, of which 0 lost and 0 stuck
+    repairs: 1, the last in tick 0
+    transfers: 1, against 1 without combining
+    away shards rebuilt: 1
+    stripes ever unavailable: 0
+    rebuilt on the spare: 0
+    margin  most stripes  ticks at risk  stripe-ticks
+         0             1              1             1
+         1             1              2             2
+       any             1              3             3
+    sample rebuilds: 1 of 1 matched, on 4096-byte shards
+
+    """
+
+  with_tool(() => {
+    expect run_command("--plan", input) == CommandResult { stdout }
+  })
+}
+
 test "refuses a second spare, and one that isn't declared yet" with scenarios {
   (lines, message) = each(
     ("rack s up 4 down 4; spare s; stripe a b c d; spare s", "10: the spare was already given"),
