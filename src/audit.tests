@@ -216,6 +216,11 @@ fn Cluster.best_choice(self, stripe: Int) -> Choice? {
     }
   }
 
+  if @margin(stripe) == 0 {
+    fewest = choices.map(choice => choice.transfers).min()
+    choices.retain(choice => choice.transfers == fewest)
+  }
+
   copy choices.min_by(choice => {
     downlink_left = @racks[choice.to].down - @racks[choice.to].received
     (choice.to != @spare_rack, choice.transfers, -downlink_left, choice.to)

@@ -165,10 +165,19 @@ pub spec fn Links.block(self, shards: Shards) -> Bool {
   every choice: Choice { not (@allow(choice) and choice.suits(shards)) }
 }
 
-// No repair of the stripe can go to this rack, whichever racks send.
-pub spec fn Links.block_at(self, shards: Shards, rack: Rack) -> Bool {
+// No repair of the stripe can start with fewer transfers, wherever it goes.
+pub spec fn Links.need_at_least(self, shards: Shards, transfers: Int) -> Bool {
   every choice: Choice {
-    not (choice.destination == rack and @allow(choice) and choice.suits(shards))
+    not (@allow(choice) and choice.suits(shards)) or choice.senders.size >= transfers
+  }
+}
+
+// A repair with so many transfers may go elsewhere than the spare. Whichever racks send, the spare
+// can't take it, or else the stripe is at margin 0 and the spare would need more.
+pub spec fn Links.excuse_spare(self, shards: Shards, spare_rack: Rack, transfers: Int) -> Bool {
+  every choice: Choice {
+    not (choice.destination == spare_rack and @allow(choice) and choice.suits(shards))
+      or shards.margin() == 0 and choice.senders.size > transfers
   }
 }
 

@@ -90,9 +90,14 @@ pub fn Planner.plan(
   // It only refuses if no choice of racks would do.
   claim if result is none { links.block(placement.shards(stripe)) }
 
-  // It only passes over the spare if no choice of senders would do for it.
+  // It only pays extra transfers to fill the spare, and never at margin 0.
+  claim if result is some(repair) and (repair.margin == 0 or spare_rack != repair.destination) {
+    links.need_at_least(placement.shards(stripe), repair.senders.size)
+  }
+
   claim if result is some(repair) and spare_rack is some(rack) {
-    repair.destination == rack or links.block_at(placement.shards(stripe), rack)
+    repair.destination == rack
+      or links.excuse_spare(placement.shards(stripe), rack, repair.senders.size)
   }
 
   claim @rack_count() == (old self).rack_count()

@@ -397,9 +397,16 @@ fn Triage.start(edit self, repair: Repair) {
   // A shard that exists is only rebuilt if its rack is overdue, or offline at margin 0.
   proved require is_wanted(@placement.shards(repair.stripe), repair.shard, @outages)
 
-  // A repair goes to the spare whenever there's any way for it to.
+  // A repair at margin 0 takes the fewest transfers that it can, and so does any that isn't filling
+  // the spare.
+  proved require if repair.margin == 0 or @spare_rack != repair.destination {
+    @links.need_at_least(@placement.shards(repair.stripe), repair.senders.size)
+  }
+
+  // Short of that, a repair goes to the spare whenever there's any way for it to.
   proved require if @spare_rack is some(rack) {
-    repair.destination == rack or @links.block_at(@placement.shards(repair.stripe), rack)
+    repair.destination == rack
+      or @links.excuse_spare(@placement.shards(repair.stripe), rack, repair.senders.size)
   }
 
   // The repair takes up its links, and its room in the destination.

@@ -178,7 +178,7 @@ fn Model.start_repairs(edit self) -> Bool {
     for stripe in 0..@stripes.size {
       if @margins[stripe] != margin { continue }
       shard = @shard_to_rebuild(@stripes[stripe].shards, margin) else continue
-      (to, helpers) = @choose(@stripes[stripe].shards) else continue
+      (to, helpers) = @choose(@stripes[stripe].shards, margin) else continue
       @repair(stripe, margin, shard, to, helpers)
     }
   }
@@ -191,7 +191,7 @@ fn Rack.spare_up(self) -> Int { @up - @sent }
 fn Rack.spare_down(self) -> Int { @down - @received }
 
 // Returns the destination and the helpers of the best repair that can start.
-fn Model.choose(self, shards: [Shard]) -> (Int, List<Helper>)? {
+fn Model.choose(self, shards: [Shard], margin: Int) -> (Int, List<Helper>)? {
   // A destination has room, so it holds at most `limit - 1`.
   sendable = shards.count(shard => shard.rack != missing and @racks[shard.rack].spare_up() > 0)
   if sendable + @limit - 1 < @needed { return none }
@@ -208,7 +208,7 @@ fn Model.choose(self, shards: [Shard]) -> (Int, List<Helper>)? {
     (-together, -@racks[helper.rack].spare_up(), helper.rack)
   })
 
-  var best: ((Bool, Int, Int, Int), List<Helper>)? = none
+  var best: ((Int, Bool, Int, Int, Int), List<Helper>)? = none
   for to in @destinations(shards) {
     var helpers = readable.filter(helper => helper.rack == to)
     helpers += offered.filter(helper => helper.rack != to)
@@ -216,12 +216,13 @@ fn Model.choose(self, shards: [Shard]) -> (Int, List<Helper>)? {
     transfers = helpers.chunks_by(helper => helper.rack).count(sum => sum[0].rack != to)
     if helpers.size < @needed or transfers > @racks[to].spare_down() { continue }
 
-    rank = (to != @spare_rack, transfers, -@racks[to].spare_down(), to)
+    urgent_transfers = if margin == 0 { transfers } else { 0 }
+    rank = (urgent_transfers, to != @spare_rack, transfers, -@racks[to].spare_down(), to)
     if best is some((best_rank, _)) and best_rank < rank { continue }
     best = (rank, helpers)
   }
 
-  ((_, _, _, to), helpers) = try best
+  ((_, _, _, _, to), helpers) = try best
   (to, helpers)
 }
 
