@@ -1,12 +1,12 @@
 # Notes
 
 ## Open questions
-- **May the spare hold more of a stripe than the limit?** Its ticket sends it every repair that its links can carry, and doesn't mention the limit. Rule 3 was kept, so that losing the spare is no worse for a stripe than losing any other rack. Once the spare holds the limit of a stripe's shards, that stripe's other repairs go elsewhere.
+None.
 
 ## Rules that must always hold
 1. Among repairs that can start, those with the least margin go first.
 2. No link carries more than its capacity in a tick.
-3. A rebuilt shard is never placed where it breaks the limit on shards per rack.
+3. A rebuilt shard is never placed where it breaks the limit on shards per rack, even on the spare.
 4. A repair only reads shards that exist, and gives back exactly the bytes that were lost.
 5. No tick ends while a repair could still start in it.
 6. Every stripe that's lost or left unrepaired is reported, and so is every tick that a stripe spends at risk.
@@ -15,13 +15,14 @@
 9. No repair reads from or writes to an offline rack.
 10. An away shard is rebuilt only if its rack is overdue or its stripe's margin is 0.
 11. No repair waits for the spare.
+12. A repair at margin 0 takes the fewest transfers that it can, with or without a spare.
 
 ## Other rules
 - Each rack has one uplink and one downlink, and the network between them and inside a rack is never the bottleneck. Machines and disks aren't modeled, and a rack never runs out of space.
 - Capacities count whole shards per tick. If no downlink can take in all of a repair's partial sums in one tick, the stripe is reported as stuck, and not repaired over several.
 - Only repairs that can start are ranked. No capacity is held back for one that can't, so a repair with more margin may use it.
 - Input has no end mark. A file that was cut short is planned as far as it goes, if its last line is still valid.
-- Filling the spare comes before saving traffic, and that comes before spreading a stripe out, up to the rack limit, even if that's above the number of parity shards.
+- Filling the spare comes before saving traffic, except at margin 0. Both come before spreading a stripe out, up to the rack limit, even if that's above the number of parity shards. Nothing bounds how many stripes the spare gets.
 - A stripe that's given over the limit is accepted. Its shards aren't moved, and that rack gets no more of them.
 - The warning counts each such stripe once, as it's given, before any event. Missing shards are in no rack. It names the lowest such stripe, and the first declared of its racks that are over the limit.
 - A run that's refused as bad input writes its error, and no warning.
@@ -30,7 +31,7 @@
 - Away shards don't count toward a margin. A stripe that's below 0 but not lost is unavailable, and can't be repaired until enough shards return.
 - Once an away shard's repair starts, its old copy is written off for good, and takes no room when its rack returns.
 - A stripe can have several repairs in a tick. One that has started adds 1 to the stripe's margin for ranking the next, but its shard can't be a helper until the next tick.
-- The destination is the spare, if it's in service, has room for the shard under the limit, and the links can still carry the transfers to it. Otherwise it's the rack that needs the fewest transfers, then the one with the most downlink left, then the first declared.
+- The destination is the spare, if it's in service, has room for the shard under the limit, and the links can still carry the transfers to it. For a repair whose line of the plan says margin 0, no other rack that can take it may need fewer transfers. Otherwise it's the rack that needs the fewest transfers, then the one with the most downlink left, then the first declared.
 - The senders are the racks with the most readable shards, then the most uplink left, then the first declared. A rack's lowest shards are read first, and the destination's own are used before any sender's.
 - Events may come in any order. Those of one tick apply in the order given, before its repairs. Failing a failed rack, joining one that's in service, taking an offline or failed one offline, and losing a missing shard change nothing.
 - Each outage has its own grace, even if the rack joined and went offline again within a tick. A rack that joins in the tick when it would be overdue is in time.

@@ -67,13 +67,15 @@ If the input has any `offline` event, the report has two more lines. The second 
     stripes ever unavailable: 1
 
 ## A spare rack
-An empty rack has no helpers of its own, so it's seldom the cheapest destination. If it's named as the *spare*, a repair goes to it whenever it's in service and the links can still carry the transfers in that tick, even if another rack would need fewer. Any other repair goes where it otherwise would, and none waits for the spare.
+An empty rack has no helpers of its own, so it's seldom the cheapest destination. If it's named as the *spare*, a repair goes to it whenever it's in service and the links can still carry the transfers in that tick, even if another rack would need fewer. The exception is a repair at margin 0, which takes the fewest transfers that it can, so there the spare only wins a tie. Any other repair goes where it otherwise would, and none waits for the spare.
 
 In every other way it's an ordinary rack. **It gets no more than the limit of any one stripe.** It needn't start empty, every event applies to it, and it's still the spare after it rejoins. The report has one more line, which counts every repair that went to it, even if that shard was later destroyed:
 
     rebuilt on the spare: 2
 
 In `mixed`, below, an added empty rack whose links carry 2,000 gets 855 of the 1.2 million rebuilt shards. As the spare it gets 920,910, for 10% more transfers.
+
+**A fast spare can become the costliest rack to lose.** The limit holds for each stripe, but nothing bounds how many stripes the spare gets. Those 920,910 shards are about four times an average rack's share.
 
 ## At full size
 `examples/loads.sh` makes scenarios of a million stripes, each of which loses a rack at tick 0:
@@ -153,8 +155,9 @@ In the fourth case, much of each rack is rebuilt while it's away, which makes 4 
 - A stripe is found lost exactly when too few of its shards exist, counting away ones, and only once.
 - No repair reads from or writes to an offline rack.
 - An away shard is rebuilt only if its rack is overdue or its stripe's margin is 0. That a rack becomes overdue just when its grace runs out is only tested.
-- A repair goes to the spare whenever the spare is in service, has room under the limit, and any senders at all could bring it enough help on what the links have left.
-- No repair waits for the spare: if any destination would do, it starts. But the extra transfers to the spare can leave less of a link for the repairs that come after.
+- A repair at margin 0 takes the fewest transfers that any destination and senders could, on what the links have left. So does any repair that doesn't go to the spare.
+- A repair goes to the spare whenever the spare is in service, has room under the limit, and any senders at all could bring it enough help on what the links have left. Only at margin 0 may it go elsewhere instead, and then with fewer transfers than any way to the spare.
+- No repair waits for the spare: if any destination would do, it starts. But above margin 0, the extra transfers to the spare can leave less of a link for the repairs that come after.
 
 **Proved of the placements as they're given**
 - A stripe that's over the limit is found exactly when there is one. Their count, the lowest of them, its first such rack and that rack's shards are right. Putting that into a warning is only tested.
@@ -174,7 +177,7 @@ The program stops with a panic if one of the first three fails.
 - The sampled repairs give back the lost bytes, from one partial sum for each rack. They're tried on a whole stripe, so this doesn't show that their helpers still existed.
 
 **Only tested**
-- Each repair uses the fewest transfers, or the fewest to the spare if it goes there, and ties are broken as NOTES.md says.
+- A repair in a window uses the fewest transfers, and one that goes to the spare above margin 0 uses the fewest that get there. Ties are broken as NOTES.md says.
 - No helper is a shard that's still being rebuilt, and in a window, a repair's destination is in service.
 - The lists of lost and stuck stripes, and every number in the report.
 - Which of a stripe's shards is rebuilt first, the rack that a repair says it's replacing, and when a stripe is reported unavailable.

@@ -105,13 +105,14 @@ pub fn Planner.plan(
   @survey(placement, stripe)
   @rank_candidates(links)
   proof candidates_suffice(self, placement, links, placement.shards(stripe))
-  destination = try @choose_destination(placement, links, spare_rack)
+  margin = placement.margin(stripe)
+  destination = try @choose_destination(placement, links, spare_rack, margin)
   senders = @choose_senders(destination, placement.code.data_shards)
 
   Repair {
     stripe,
     shard: u8(shard),
-    margin: placement.margin(stripe),
+    margin,
     destination: destination.rack,
     helpers: @choose_helpers(placement, stripe),
     senders,
@@ -243,43 +244,50 @@ fn Planner.rank_candidates(edit self, links: Links) {
   @candidates.sort_by(sender => (-Int(sender.readable), -Int(sender.spare_up), sender.rack))
 }
 
-// The spare comes first, whatever it costs. Other racks that hold none of the stripe all need the
-// same senders, so only the freest is considered.
+// The spare comes first, whatever it costs, except that at margin 0 it only wins a tie.
 fn Planner.choose_destination(
   self,
   placement: Placement,
   links: Links,
   spare_rack: Rack?,
+  margin: Int,
 ) -> Destination? {
-  proved require links.are_indexed() and links.rack_count() == @shares.size
-  proved require every sender in @candidates {
-    sender.rack < @shares.size and @shares[sender.rack].held > 0
-  }
+  proved require @is_ready_for(links)
 
-  proved require every share in @shares { share.readable <= share.held }
-
-  claim if result is some(chosen) {
-    @can_receive(chosen.rack, placement, links)
-      and (@holders.has(chosen.rack) or links.is_in_service(chosen.rack))
-  }
-
-  claim if result is none {
-    every rack: Rack {
-      not (links.is_in_service(rack) and @will_do(rack, placement, links))
-    }
-  }
+  claim if result is some(chosen) { @is_possible(chosen, placement, links) }
+  claim result is some(chosen) and chosen.rack == spare_rack and margin != 0
+    or every rack: Rack { not @beats(rack, result, placement, links) }
 
   claim if spare_rack is some(rack)
       and links.is_in_service(rack)
       and @will_do(rack, placement, links) {
-    result is some(chosen) and chosen.rack == rack
+    result is some(chosen)
+      and (chosen.rack == rack
+        or margin == 0
+          and chosen.sender_count < @sender_count_for(rack, placement.code.data_shards))
   }
 
   if spare_rack is some(rack)
       and links.is_in_service(rack)
-      and @as_destination(rack, placement, links) is some(destination) {
-    return destination
+      and @as_destination(rack, placement, links) is some(spare) {
+    if margin == 0
+        and @cheapest_destination(placement, links) is some(cheapest)
+        and cheapest.sender_count < spare.sender_count {
+      return cheapest
+    }
+
+    return spare
   }
+
+  @cheapest_destination(placement, links)
+}
+
+// Racks that hold none of the stripe all need the same senders, so only the freest is considered.
+fn Planner.cheapest_destination(self, placement: Placement, links: Links) -> Destination? {
+  proved require @is_ready_for(links)
+
+  claim if result is some(chosen) { @is_possible(chosen, placement, links) }
+  claim every rack: Rack { not @beats(rack, result, placement, links) }
 
   var best: Destination? = none
   if links.freest_receiver(rack => @shares.get(rack)?.held == 0) is some(outsider) {
@@ -288,11 +296,9 @@ fn Planner.choose_destination(
   }
 
   for at, rack in @holders {
-    invariant if best is none {
-      every other: Rack {
-        not (links.is_in_service(other) and @will_do(other, placement, links))
-          or @holders[at..].has(other)
-      }
+    invariant if best is some(chosen) { @is_possible(chosen, placement, links) }
+    invariant every other: Rack {
+      not @beats(other, best, placement, links) or @holders[at..].has(other)
     }
 
     destination = @as_destination(rack, placement, links) else continue
@@ -308,6 +314,10 @@ fn Destination.rank(self) -> (Int, Int, Rack) { (@sender_count, -Int(@spare_down
 // Returns none if the rack has no room for the shard, or the links can't bring it enough help.
 fn Planner.as_destination(self, rack: Rack, placement: Placement, links: Links) -> Destination? {
   claim if result is some(chosen) { chosen.rack == rack and @can_receive(rack, placement, links) }
+  claim if result is some(chosen) {
+    chosen.sender_count == @sender_count_for(rack, placement.code.data_shards)
+  }
+
   claim if result is none { not @will_do(rack, placement, links) }
 
   if @shares[rack].held >= placement.rack_limit { return none }

@@ -148,10 +148,12 @@ test "a repair doesn't wait for the spare, which is still the spare when it's ba
 }
 
 test "the spare keeps to the limit, counting shards that are still being rebuilt" {
-  expect plan_for("code 1 3; limit 2; {five_racks} spare e; stripe a - - -; stripe e e b -") == [
-    "tick 0 stripe 0 margin 0 shard 1 to e from a:0",
+  stripes = "stripe a - - - -; stripe e e b c -"
+  expect plan_for("code 1 4; limit 2; {five_racks} spare e; {stripes}") == [
+    "tick 0 stripe 0 margin 0 shard 1 to a from a:0",
     "tick 0 stripe 0 margin 1 shard 2 to e from a:0",
-    "tick 0 stripe 0 margin 2 shard 3 to a from a:0",
-    "tick 0 stripe 1 margin 2 shard 3 to b from b:2",
+    "tick 0 stripe 0 margin 2 shard 3 to e from a:0",
+    "tick 0 stripe 0 margin 3 shard 4 to b from a:0",
+    "tick 0 stripe 1 margin 3 shard 4 to c from c:3",
   ]
 }

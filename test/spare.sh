@@ -20,3 +20,11 @@ grep -qx "rebuilt on the spare: $damaged" report || { echo "expected $damaged"; 
 "$examples/loads.sh" mixed > cluster
 timeout 100 "$PROGRAM" cluster spare > report
 [ "$(sed -n 's/^rebuilt on the spare: //p' report)" -gt 900000 ] || { cat report; exit 1; }
+
+# Filling the spare keeps stripes at margin 0 for no longer than leaving it as an ordinary rack.
+"$examples/generate.sh" 1000000 4 2 1 20 40 | sed 's/^limit 1$/limit 2/' > cluster
+echo 'rack s up 2000 down 2000' >> cluster
+echo 'spare s' > spare
+timeout 100 "$PROGRAM" cluster events | grep '^ *0 ' > without
+timeout 100 "$PROGRAM" cluster events spare | grep '^ *0 ' > with
+diff without with

@@ -13,6 +13,35 @@ spec fn Planner.will_do(self, rack: Rack, placement: Placement, links: Links) ->
     and not falls_short(@candidates, rack, placement.code.data_shards - @shares[rack].readable)
 }
 
+spec fn Planner.is_ready_for(self, links: Links) -> Bool {
+  links.are_indexed()
+    and links.rack_count() == @shares.size
+    and (every sender in @candidates {
+      sender.rack < @shares.size and @shares[sender.rack].held > 0
+    })
+    and every share in @shares { share.readable <= share.held }
+}
+
+spec fn Planner.is_possible(self, chosen: Destination, placement: Placement, links: Links) -> Bool {
+  @can_receive(chosen.rack, placement, links)
+    and (@holders.has(chosen.rack) or links.is_in_service(chosen.rack))
+    and chosen.sender_count == @sender_count_for(chosen.rack, placement.code.data_shards)
+}
+
+// The rack can take the repair, and with fewer senders than any that's been chosen.
+spec fn Planner.beats(
+  self,
+  rack: Rack,
+  chosen: Destination?,
+  placement: Placement,
+  links: Links,
+) -> Bool {
+  links.is_in_service(rack)
+    and @will_do(rack, placement, links)
+    and not (chosen is some(rival)
+      and rival.sender_count <= @sender_count_for(rack, placement.code.data_shards))
+}
+
 spec fn Planner.has_surveyed(self, shards: Shards) -> Bool {
   every rack, share in @shares {
     share.readable <= share.held
@@ -90,7 +119,7 @@ proof fn best_first_is_fewest(
   }
 }
 
-// If any senders can bring a repair to a rack, then the best candidates can.
+// If any senders can bring a repair to a rack, then as few of the best candidates can.
 proof fn candidates_suffice(planner: Planner, placement: Placement, links: Links, shards: Shards) {
   require planner.has_surveyed(shards), planner.has_candidates_for(links), planner.has_ranked(links)
   require links.rack_count() == planner.shares.size
@@ -100,6 +129,7 @@ proof fn candidates_suffice(planner: Planner, placement: Placement, links: Links
   claim every choice: Choice {
     if links.allow(choice) and choice.suits(shards) {
       planner.will_do(choice.destination, placement, links)
+        and planner.sender_count_for(choice.destination, shards.data_shards) <= choice.senders.size
     }
   } by {
     if links.allow(choice) and choice.suits(shards) {
