@@ -860,3 +860,31 @@ test "refuses a second spare, and one that isn't declared yet" with scenarios {
       == CommandResult { exit_code: 2, stderr: "triage: standard input:{message}\n" }
   })
 }
+
+test "racks beyond the first 256 receive, though those between can do nothing" with scenarios {
+  var input = "code 2 1\nlimit 1\n"
+  for rack in 0..259 {
+    capacity = if 3 <= rack <= 256 { 0 } else { 2 }
+    input.add("rack r{rack} up {capacity} down {capacity}\n")
+  }
+
+  input.add("spare r258\n" + "stripe r0 r1 r2\n".repeat(3) + "at 0 fail r0\n")
+  stdout = """
+    tick 0 stripe 0 margin 0 shard 0 to r258 from r1:1 r2:2
+    tick 0 stripe 1 margin 0 shard 0 to r257 from r1:1 r2:2
+    tick 1 stripe 2 margin 0 shard 0 to r258 from r1:1 r2:2
+    stripes: 3, of which 0 lost and 0 stuck
+    repairs: 3, the last in tick 1
+    transfers: 6, against 6 without combining
+    rebuilt on the spare: 2
+    margin  most stripes  ticks at risk  stripe-ticks
+         0             3              2             4
+       any             3              2             4
+    sample rebuilds: 3 of 3 matched, on 4096-byte shards
+
+    """
+
+  with_tool(() => {
+    expect run_command("--plan", input) == CommandResult { stdout }
+  })
+}
