@@ -145,6 +145,7 @@ pub type Backlog {
   stalls: List<Stalls>,
   screen: Screen,
   chunk_looks: Int = 0,
+  sketch_rows: Int = 0,
   // How many times a stripe has been settled, and how many of those it followed another.
   settlings: Int = 0,
   followers: Int = 0,
@@ -184,7 +185,11 @@ pub fn Backlog.is_waiting(self, placement: Placement, stripe: Size) -> Bool {
   queue.leaders.has(stripe) or queue.settled.has(stripe)
 }
 
-pub fn Backlog.looks(self) -> Int { @screen.looks }
+// What the search has cost: its looks at a stripe's racks, and the rows of sketches that its passes
+// have had to add up.
+pub data Work { looks: Int, sketch_rows: Int }
+
+pub fn Backlog.work(self) -> Work { Work { looks: @screen.looks, sketch_rows: @sketch_rows } }
 
 // The stripe is tried by itself until it's settled.
 pub fn Backlog.add(edit self, placement: Placement, stripe: Size, needs: Sketch) {
@@ -327,6 +332,7 @@ pub fn Pass.next_candidate(
 
     if @tested != (chunk, supply) {
       @tested = (chunk, supply)
+      backlog.sketch_rows += sketch.count_lanes(supply.open_buckets)
       @may_start = backlog.sketches[chunk].may_start(supply)
     }
 

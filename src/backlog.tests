@@ -140,8 +140,74 @@ fn ordinary_scenario(seed: u64, stripe_count: Size) -> Scenario {
 test "a stripe takes only a few looks, though it waits for hundreds of ticks" {
   set_time_limit(120s)
   stripe_count = 8000
-  looks = triage.run(ordinary_scenario(u64(each(0..24)), stripe_count), _ => {})
-  expect looks <= 30 * stripe_count
+  work = triage.run(ordinary_scenario(u64(each(0..24)), stripe_count), _ => {})
+  expect work.looks <= 30 * stripe_count
+}
+
+fn random_stripe(edit rng: random.Rng, racks: [Rack], width: Int, limit: Int) -> List<u16> {
+  var stripe = List<u16>()
+  while stripe.size < width {
+    rack = racks[rng.below(racks.size)]
+    if stripe.count(holder => holder == rack) < limit { stripe.push(rack) }
+  }
+
+  stripe
+}
+
+// Returns every rack's number, with the pool's first. They're in a row, evenly spaced or scattered.
+fn rack_numbers(edit rng: random.Rng, rack_count: Size) -> List<Rack> {
+  var numbers = List.filled_by(rack_count, rack => Rack(rack))
+  spacing = 1 << rng.between(3, 8)
+  match rng.below(4) {
+    0 => {}
+    1 => numbers.reverse()
+    2 => numbers.sort_by(rack => Int(rack) % spacing)
+    else => rng.shuffle(edit numbers)
+  }
+
+  numbers
+}
+
+// A pool of stripes is kept in a few dozen racks, of which one or two fail. The seed gives the same
+// pool however many other racks there are. Those may have stripes, an outage or the spare.
+fn pool_scenario(seed: u64, other_racks: Size) -> Scenario {
+  var rng = random.new(seed), cluster_rng = random.new(~seed)
+  (data_shards, pool_size, limit) = (rng.between(10, 17), rng.between(24, 48), rng.between(1, 2))
+  code = Code { data_shards, width: data_shards + rng.between(3, 4) }
+  numbers = rack_numbers(edit cluster_rng, pool_size + other_racks)
+  (pool, others) = (numbers[..pool_size], numbers[pool_size..])
+
+  var layout = Layout(code, limit), spare_rack: Rack? = none
+  layout.make_room_for_racks(numbers.size)
+  for _ in 0..16_000 {
+    layout.add_stripes(random_stripe(edit rng, pool, code.width, limit))
+  }
+
+  var events = pool[..rng.between(1, 2)].map(rack => Event { tick: 0, change: :rack_fails(rack) })
+
+  if others.last() is some(other) {
+    for _ in 0..cluster_rng.below(2) * 16_000 {
+      layout.add_stripes(random_stripe(edit cluster_rng, others, code.width, limit))
+    }
+
+    if cluster_rng.below(2) == 0 { spare_rack = other }
+    if cluster_rng.below(2) == 0 {
+      events.push(Event { tick: 5, change: :rack_goes_offline(other) })
+      events.push(Event { tick: 9, change: :rack_joins(other) })
+    }
+  }
+
+  capacities = List.filled(numbers.size, Capacity { up: 3, down: 40 })
+  Scenario { rack_names: [], capacities, layout, events, spare_rack }
+}
+
+test "a pool takes about as much work in a large cluster as it does alone" {
+  set_time_limit(120s)
+  seed = each(0..24)
+  alone = triage.run(pool_scenario(u64(seed), 0), _ => {})
+  among_others = triage.run(pool_scenario(u64(seed), [200, 300, 950][seed % 3]), _ => {})
+  expect among_others.looks <= 3 * alone.looks
+  expect among_others.sketch_rows <= 3 * alone.sketch_rows
 }
 
 // Queues both stripes afresh, as an outage does, and returns the effort until they're settled.

@@ -170,6 +170,8 @@ pub inline fn is_empty(row: Row) -> Bool {
   bits == 0
 }
 
+pub inline fn count_lanes(row: [u64]) -> Int { row.sum(bits => bits.count_ones()) }
+
 pub inline fn in_both(a: Row, b: Row) -> Row {
   claim every lane: Int { is_in(result, lane) == (is_in(a, lane) and is_in(b, lane)) }
 

@@ -5,7 +5,7 @@
 part proofs/triage
 
 import bitset { BitSet }
-import ./backlog { Backlog, Pass }
+import ./backlog { Backlog, Pass, Work }
 import ./census { Census }
 import ./choices { Choice }
 import ./links { Links }
@@ -85,8 +85,8 @@ spec fn Triage.has_served(self, margin: Int) -> Bool {
 }
 
 // Runs until no event or grace is left and no repair can start, and passes each step to `observe`.
-// Returns how many times it looked at a stripe's racks to see whether a repair could start.
-pub fn run<E>(take scenario: Scenario, midway: Midway? = none, observe: fn(Step) fails E) -> Int {
+// Returns what it took to find the repairs that could start.
+pub fn run<E>(take scenario: Scenario, midway: Midway? = none, observe: fn(Step) fails E) -> Work {
   Scenario { capacities, layout, events, grace, spare_rack, .. } = take scenario
   placement = layout.into_placement()
   var triage = Triage {
@@ -152,7 +152,7 @@ pub fn run<E>(take scenario: Scenario, midway: Midway? = none, observe: fn(Step)
   }
 
   triage.report_stuck(observe)
-  triage.backlog.looks()
+  triage.backlog.work()
 }
 
 fn earlier(a: Int?, b: Int?) -> Int? {
