@@ -3,6 +3,7 @@
 part proofs/backlog
 
 import bitset { BitSet }
+import ./buckets { Buckets }
 import ./choices
 import ./cohorts { Cohorts }
 import ./placement { Placement, Shards }
@@ -141,6 +142,7 @@ fn Queue.remove(edit self, placement: Placement, stripe: Size) {
 pub type Backlog {
   queues: List<Queue>,
   sketches: List<Chunk>,
+  pub readonly buckets: Buckets,
   // Those of each queue, or else of none.
   stalls: List<Stalls>,
   screen: Screen,
@@ -154,8 +156,8 @@ pub type Backlog {
   settle_at: Int = 0,
 }
 
-pub fn Backlog.new(placement: Placement, rack_count: Size) -> Backlog {
-  claim result.agrees_with(placement)
+pub fn Backlog.new(placement: Placement, rack_count: Size, take buckets: Buckets) -> Backlog {
+  claim result.agrees_with(placement) and identical(result.buckets, buckets)
   claim every stripe: Int { not result.has(stripe) }
 
   chunk_count = placement.stripe_count.ceil_div(chunk_size)
@@ -169,9 +171,10 @@ pub fn Backlog.new(placement: Placement, rack_count: Size) -> Backlog {
       waiting: nobody,
     }),
     sketches: List.filled(chunk_count, Chunk(rack_count)),
+    buckets,
     stalls: List.filled(
       if keeps_stalls { placement.code.parity_shards() } else { 0 },
-      Stalls(chunk_count),
+      Stalls(chunk_count, proof_only(buckets)),
     ),
     screen: Screen(rack_count),
   }
@@ -195,13 +198,15 @@ pub fn Backlog.work(self) -> Work { Work { looks: @screen.looks, sketch_rows: @s
 pub fn Backlog.add(edit self, placement: Placement, stripe: Size, needs: Sketch) {
   proved require @agrees_with(placement) and stripe < placement.stripe_count and not @has(stripe)
   proved require every supply: Supply {
-    if choices.may_start(placement.shards(stripe), supply) { needs.is_met_by(supply) }
+    if choices.may_start(placement.shards(stripe), supply, @buckets) {
+      needs.is_met_by(supply, @buckets)
+    }
   }
 
   claim @agrees_with(placement) and @differs_only_at(stripe, old self)
   claim @has(stripe) and not @is_settled(stripe)
 
-  @sketches[stripe / chunk_size].set(stripe % chunk_size, needs)
+  @sketches[stripe / chunk_size].set(stripe % chunk_size, needs, @buckets)
   @queues[placement.margin(stripe)].add(placement, stripe)
 }
 
@@ -248,7 +253,7 @@ pub fn Backlog.remove(edit self, placement: Placement, stripe: Size) {
 
   claim @agrees_with(placement) and @differs_only_at(stripe, old self) and not @has(stripe)
 
-  @sketches[stripe / chunk_size].clear(stripe % chunk_size, placement.racks(stripe))
+  @sketches[stripe / chunk_size].clear(stripe % chunk_size, placement.racks(stripe), @buckets)
   @queues[placement.margin(stripe)].remove(placement, stripe)
   if edit @stalls.get(placement.margin(stripe)) is some(stalls) { stalls.forget(stripe) }
 }
@@ -261,7 +266,7 @@ fn Backlog.is_stalled(
   placement: Placement,
   spare: Spare,
 ) -> Bool {
-  proved require @agrees_with(placement)
+  proved require @agrees_with(placement) and spare.is_grouped_by(@buckets)
 
   claim @agrees_with(placement)
   claim every stripe in chunk * chunk_size..(chunk + 1) * chunk_size {
@@ -301,6 +306,7 @@ pub fn Pass.next_candidate(
   spare: Spare,
 ) -> Size? {
   proved require @is_current(backlog) and backlog.agrees_with(placement)
+  proved require spare.is_grouped_by(backlog.buckets)
 
   claim backlog.agrees_with(placement)
   claim @is_current(backlog) and @margin == old @margin

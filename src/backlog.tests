@@ -231,7 +231,7 @@ fn effort_before_settling(edit backlog: Backlog, placement: Placement) -> Int {
 test "settling waits until the search has cost as much, and longer if it found no followers" {
   (second_rack, later_effort) = each((u16(0), 3 * settling_effort), (u16(1), 6 * settling_effort))
   placement = Placement.of(Code { data_shards: 1, width: 2 }, 1, [0, nowhere, second_rack, nowhere])
-  var backlog = Backlog(placement, 2)
+  var backlog = Backlog(placement, 2, Buckets([1, 1]))
   expect effort_before_settling(edit backlog, placement) == 2 * settling_effort
   expect backlog.queues[0].leaders.has(1) == (second_rack != 0) and backlog.is_waiting(placement, 1)
   expect effort_before_settling(edit backlog, placement) == later_effort

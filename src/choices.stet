@@ -1,7 +1,8 @@
 // What it means for a repair to be able to start when planning a tick at a time, in the words of
 // the rules and not of the planner. Nothing here is built into the program.
+import ./buckets { Buckets }
 import ./placement { Rack, Shards, nowhere }
-import ./sketch { Supply, largest_need, max_buckets }
+import ./sketch { Supply, largest_need }
 import ./spare { Spare }
 
 // Any choice of racks for a repair, however wasteful.
@@ -22,14 +23,16 @@ pub spec fn Choice.suits(self, shards: Shards) -> Bool {
 }
 
 // The supply doesn't rule out these senders.
-pub spec fn Choice.fits(self, supply: Supply) -> Bool {
+pub spec fn Choice.fits(self, supply: Supply, buckets: Buckets) -> Bool {
   min(@senders.size, largest_need) <= supply.most_senders
-    and every rack in @senders { supply.is_open(Int(rack) % max_buckets) }
+    and every rack in @senders { supply.is_open(buckets.bucket_of(rack)) }
 }
 
 // The stripe may start on this supply, once all of its shards have arrived.
-pub spec fn may_start(shards: Shards, supply: Supply) -> Bool {
-  any choice: Choice { choice.fits(supply) and choice.suits(shards.settled()) }
+pub spec fn may_start(shards: Shards, supply: Supply, buckets: Buckets) -> Bool {
+  any choice: Choice {
+    choice.fits(supply, buckets) and choice.suits(shards.settled())
+  }
 }
 
 // The senders can still send, and the destination can receive from them all.
@@ -99,10 +102,10 @@ pub proof fn only_holders_count(racks: [u16], some_of: [Rack], chosen: [Rack]) {
   if racks.size > 0 { only_holders_count(racks[1..], some_of, chosen) }
 }
 
-pub proof fn are_counted(chosen: [Rack], racks: [Rack], supply: Supply) {
+pub proof fn are_counted(chosen: [Rack], racks: [Rack], supply: Supply, buckets: Buckets) {
   require chosen.all_distinct(rack => rack),
-    every rack in chosen { racks.has(rack) and supply.is_open(Int(rack) % max_buckets) }
-  claim chosen.size <= racks.count(rack => supply.is_open(Int(rack) % max_buckets))
+    every rack in chosen { racks.has(rack) and supply.is_open(buckets.bucket_of(rack)) }
+  claim chosen.size <= racks.count(rack => supply.is_open(buckets.bucket_of(rack)))
 
-  pigeonhole(chosen, rack => rack, racks.filter(rack => supply.is_open(Int(rack) % max_buckets)))
+  pigeonhole(chosen, rack => rack, racks.filter(rack => supply.is_open(buckets.bucket_of(rack))))
 }

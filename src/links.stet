@@ -2,9 +2,10 @@
 
 part proofs/links
 
+import ./buckets { Buckets, max_buckets }
 import ./choices { Choice }
 import ./placement { Rack, Shards, nowhere }
-import ./sketch { Supply, bucket_of, largest_need, max_buckets }
+import ./sketch { Supply, largest_need }
 import ./spare { Spare, plenty }
 import ./tournament { Tournament }
 
@@ -40,18 +41,18 @@ pub type Links {
   pub readonly spare: Spare,
   // No repair needs more senders than this, so a downlink with room for them has plenty.
   most_senders: Int,
-  // How many racks have spare uplink, in all and in each bucket, and the buckets that have any.
+  pub readonly buckets: Buckets,
+  // How many racks have spare uplink, in all and in each bucket.
   sender_count: Int = 0,
   senders_by_bucket: [Int; max_buckets] = [0; max_buckets],
-  open_buckets: [u64; max_buckets / 64] = [0; max_buckets / 64],
 }
   claim every rack, links in @racks {
     links.up.carried == 0 and links.down.carried == 0 or any listed in @busy { listed == rack }
   }
   claim @sender_count == count_senders(@spare.can_send, nowhere)
   claim every bucket, count in @senders_by_bucket {
-    count == count_senders_in(@spare.can_send, bucket, nowhere)
-      and sketch.is_in(@open_buckets, bucket) == (count > 0)
+    count == count_senders_in(@spare.can_send, @buckets, bucket, nowhere)
+      and sketch.is_in(@spare.open_buckets, bucket) == (count > 0)
   }
 
 pub spec fn Links.are_idle(self) -> Bool {
@@ -78,15 +79,21 @@ pub spec fn Links.are_indexed(self) -> Bool {
   every rack: Rack { @has_indexed_uplink(rack) and @has_indexed_downlink(rack) }
 }
 
-pub fn Links.new(capacities: [Capacity], most_senders: Int = plenty) -> Links {
+pub fn Links.new(
+  capacities: [Capacity],
+  most_senders: Int = plenty,
+  take buckets: Buckets = Buckets([]),
+) -> Links {
   require capacities.size <= nowhere
   claim result.are_idle() and result.are_indexed() and result.rack_count() == capacities.size
+  claim identical(result.buckets, buckets)
 
   var links = Links {
     racks: capacities.map(capacity => RackLinks(capacity)),
     receivers: Tournament(capacities.size),
     spare: Spare(capacities.size),
     most_senders,
+    buckets,
   }
 
   for rack in 0..capacities.size {
@@ -122,7 +129,7 @@ pub fn Links.freest_receiver(self, is_allowed: fn(Rack) -> Bool) -> Rack? {
 
 pub fn Links.supply(self) -> Supply {
   claim every choice: Choice {
-    if @are_indexed() and @allow(choice) { choice.fits(result) }
+    if @are_indexed() and @allow(choice) { choice.fits(result, @buckets) }
   } by {
     if @are_indexed() and @allow(choice) { senders_are_counted(self, choice.senders) }
   }
@@ -130,7 +137,7 @@ pub fn Links.supply(self) -> Supply {
   freest = @receivers.best(_ => true)
   most_received = if freest is some(rack) { Int(@spare_down(rack)) } else { 0 }
   Supply {
-    open_buckets: @open_buckets,
+    open_buckets: @spare.open_buckets,
     most_senders: min(min(most_received, @sender_count), largest_need),
   }
 }
@@ -274,13 +281,13 @@ fn Links.index_uplink(edit self, rack: Rack) {
   if can_send == @spare.can_send[rack] { return }
   spec before = @spare.can_send
   @spare.set_can_send(rack, can_send)
-  proof one_sender_changes(before, @spare.can_send, rack, nowhere)
+  proof one_sender_changes(before, @spare.can_send, @buckets, rack, nowhere)
 
   change = if can_send { 1 } else { -1 }
-  bucket = bucket_of(rack)
+  bucket = @buckets.bucket_of(rack)
   @sender_count += change
   @senders_by_bucket[bucket] += change
-  sketch.set_lane(edit @open_buckets, bucket, @senders_by_bucket[bucket] > 0)
+  @spare.set_open(bucket, @senders_by_bucket[bucket] > 0)
 }
 
 fn Links.index_downlink(edit self, rack: Rack) {

@@ -6,10 +6,11 @@
 
 part proofs/planner
 
+import ./buckets { Buckets }
 import ./choices { Choice, held_by, held_by_any }
 import ./links { Links }
 import ./placement { Placement, Rack, Shards, nowhere }
-import ./sketch { Sketch, Supply, max_buckets }
+import ./sketch { Sketch, Supply }
 
 pub data Helper { shard: u8, rack: Rack }
 
@@ -127,7 +128,11 @@ pub fn Planner.sketch(edit self, placement: Placement, stripe: Int) -> Sketch {
 
   // It never rules out a repair that could start.
   claim every supply: Supply {
-    if choices.may_start(placement.shards(stripe), supply) { result.is_met_by(supply) }
+    every buckets: Buckets {
+      if choices.may_start(placement.shards(stripe), supply, buckets) {
+        result.is_met_by(supply, buckets)
+      }
+    }
   }
 
   @survey(placement, stripe)

@@ -7,12 +7,8 @@
 
 part proofs/sketch
 
+import ./buckets { BucketSet, Buckets, max_buckets }
 import ./placement { Rack, nowhere }
-
-// A sketch has a bit for each bucket. In a large cluster, racks share buckets to keep it small.
-pub const max_buckets = 256
-
-pub fn bucket_of(rack: Rack) -> Int { Int(rack) % max_buckets }
 
 // Even on idle links, a stripe's next repair needs at least this many of these racks to send.
 pub data Sketch { senders: Int, racks: List<Rack> }
@@ -20,16 +16,16 @@ pub data Sketch { senders: Int, racks: List<Rack> }
 // What the links still offer in this tick.
 pub data Supply {
   // A bit for each bucket in which some rack can send.
-  open_buckets: [u64; max_buckets / 64],
+  open_buckets: BucketSet,
   // No repair can have more senders than this, unless it's `largest_need`.
   most_senders: Int,
 }
 
 pub spec fn Supply.is_open(self, bucket: Int) -> Bool { is_in(@open_buckets, bucket) }
 
-pub spec fn Sketch.is_met_by(self, supply: Supply) -> Bool {
+pub spec fn Sketch.is_met_by(self, supply: Supply, buckets: Buckets) -> Bool {
   0 <= min(@senders, largest_need) <= supply.most_senders
-    and @senders <= @racks.count(rack => supply.is_open(Int(rack) % max_buckets))
+    and @senders <= @racks.count(rack => supply.is_open(buckets.bucket_of(rack)))
 }
 
 pub const row_words = 8
@@ -47,22 +43,23 @@ type Counter = [Row; counter_bits + 1]
 
 // The sketches of `chunk_size` stripes, each of which is a lane.
 pub type Chunk {
-  buckets: List<Row>,
+  // For each bucket, the stripes that have a rack in it.
+  rows: List<Row>,
   sender_need: Counter = [empty_row; counter_bits + 1],
   // This is lower than the other if two of a stripe's racks are in one bucket.
   bucket_need: Counter = [empty_row; counter_bits + 1],
 }
 
 pub fn Chunk.new(rack_count: Size) -> Chunk {
-  Chunk { buckets: List.filled(min(rack_count, max_buckets), empty_row) }
+  Chunk { rows: List.filled(min(rack_count, max_buckets), empty_row) }
 }
 
 // The lane has to be clear.
-pub fn Chunk.set(edit self, lane: Size, sketch: Sketch) {
+pub fn Chunk.set(edit self, lane: Size, sketch: Sketch, buckets: Buckets) {
   proved require lane < chunk_size
 
   claim every supply: Supply {
-    if sketch.is_met_by(supply) { @lane(lane).admits(supply) }
+    if sketch.is_met_by(supply, buckets) { @lane(lane).admits(supply) }
   }
 
   claim every other in 0..chunk_size { other == lane or @lane(other) == (old self).lane(other) }
@@ -70,17 +67,21 @@ pub fn Chunk.set(edit self, lane: Size, sketch: Sketch) {
   var buckets_needed = sketch.senders
   for at, rack in sketch.racks {
     invariant every supply: Supply {
-      sketch.racks[..at].count(one => supply.is_open(Int(one) % max_buckets))
+      sketch.racks[..at].count(one => supply.is_open(buckets.bucket_of(one)))
           - sketch.senders
           + buckets_needed
-        <= reached(buckets_of(@buckets, lane), supply, max_buckets)
+        <= reached(buckets_of(@rows, lane), supply, max_buckets)
     }
 
-    spec before = @buckets
-    edit row = @buckets[bucket_of(rack)]
+    spec before = @rows
+    edit row = @rows[buckets.bucket_of(rack)]
     if has_lane(row, lane) { buckets_needed -= 1 }
     set_lane(edit row, lane, true)
-    proof one_more_bucket(buckets_of(before, lane), buckets_of(@buckets, lane), bucket_of(rack))
+    proof one_more_bucket(
+      buckets_of(before, lane),
+      buckets_of(@rows, lane),
+      buckets.bucket_of(rack),
+    )
   }
 
   set_need(edit @sender_need, lane, sketch.senders)
@@ -88,11 +89,11 @@ pub fn Chunk.set(edit self, lane: Size, sketch: Sketch) {
 }
 
 // `racks` has to include those of the lane's sketch.
-pub fn Chunk.clear(edit self, lane: Size, racks: [u16]) {
+pub fn Chunk.clear(edit self, lane: Size, racks: [u16], buckets: Buckets) {
   claim every other in 0..chunk_size { other == lane or @lane(other) == (old self).lane(other) }
 
   for rack in racks {
-    if rack != nowhere { set_lane(edit @buckets[bucket_of(rack)], lane, false) }
+    if rack != nowhere { set_lane(edit @rows[buckets.bucket_of(rack)], lane, false) }
   }
 }
 
@@ -131,7 +132,7 @@ pub simd fn Chunk.may_start(self, supply: Supply) -> Row {
 
       spec (before, next) = (counter, open.trailing_zeros())
       proof lowest_bit(open)
-      increment(edit counter, @buckets[group * 64 + open.trailing_zeros()])
+      increment(edit counter, @rows[group * 64 + open.trailing_zeros()])
       open &= open - 1
       proof counts_a_bucket(before, counter, self, supply, group * 64 + next)
       proof skips_to_next(counter, self, supply, group, next + 1, open)
@@ -160,33 +161,41 @@ pub inline fn set_lane(edit row: [u64], lane: Size, is_set: Bool) {
   row[lane / 64] = (row[lane / 64] & ~bit) | (if is_set { bit } else { 0 })
 }
 
-pub inline fn is_empty(row: Row) -> Bool {
+pub inline fn is_empty<n>(row: [u64; n]) -> Bool {
   claim if result {
     every lane: Int { not is_in(row, lane) }
   }
 
   var bits = u64(0)
-  for word in 0..row_words { bits |= row[word] }
+  for word in 0..n { bits |= row[word] }
   bits == 0
 }
 
 pub inline fn count_lanes(row: [u64]) -> Int { row.sum(bits => bits.count_ones()) }
 
-pub inline fn in_both(a: Row, b: Row) -> Row {
+pub inline fn in_both<n>(a: [u64; n], b: [u64; n]) -> [u64; n] {
   claim every lane: Int { is_in(result, lane) == (is_in(a, lane) and is_in(b, lane)) }
 
   var both = a
-  for word in 0..row_words { both[word] &= b[word] }
+  for word in 0..n { both[word] &= b[word] }
   both
 }
 
-pub inline fn only_in_first(a: Row, b: Row) -> Row {
+pub inline fn in_either<n>(a: [u64; n], b: [u64; n]) -> [u64; n] {
+  claim every lane: Int { is_in(result, lane) == (is_in(a, lane) or is_in(b, lane)) }
+
+  var either = a
+  for word in 0..n { either[word] |= b[word] }
+  either
+}
+
+pub inline fn only_in_first<n>(a: [u64; n], b: [u64; n]) -> [u64; n] {
   claim every lane: Int {
     is_in(result, lane) == (is_in(a, lane) and not is_in(b, lane))
   }
 
   var rest = a
-  for word in 0..row_words { rest[word] &= ~b[word] }
+  for word in 0..n { rest[word] &= ~b[word] }
   rest
 }
 

@@ -2,29 +2,30 @@ import random
 
 const rack_count = 300
 
-fn plain_may_start(sketch: Sketch, supply: Supply) -> Bool {
-  buckets = Set.of(sketch.racks.map(rack => Int(rack) % 256))
-  shared = sketch.racks.size - buckets.size
-  open = buckets.count(bucket => (supply.open_buckets[bucket / 64] >> (bucket % 64)) & 1 == 1)
+fn plain_may_start(sketch: Sketch, supply: Supply, buckets: Buckets) -> Bool {
+  used = Set.of(sketch.racks.map(rack => buckets.bucket_of(rack)))
+  shared = sketch.racks.size - used.size
+  open = used.count(bucket => (supply.open_buckets[bucket / 64] >> (bucket % 64)) & 1 == 1)
   min(sketch.senders, 63) <= supply.most_senders and min(sketch.senders - shared, 63) <= open
 }
 
 test "a chunk gives the answers of one sketch at a time" (most_senders: u8, seed: u64) {
   var rng = random.new(seed), chunk = Chunk(rack_count)
+  buckets = Buckets(List.filled_by(rack_count, _ => rng.below(100)))
   stripes = List.filled_by(chunk_size, _ => {
     (rng.below(80), List.filled_by(rng.below(200), _ => Rack(rng.below(rack_count))))
   })
 
   for lane, (senders, racks) in stripes {
     (_, earlier) = stripes[chunk_size - 1 - lane]
-    chunk.set(lane, Sketch { senders: 3, racks: earlier })
-    chunk.clear(lane, earlier.map(rack => u16(rack)))
-    chunk.set(lane, Sketch { senders, racks })
+    chunk.set(lane, Sketch { senders: 3, racks: earlier }, buckets)
+    chunk.clear(lane, earlier.map(rack => u16(rack)), buckets)
+    chunk.set(lane, Sketch { senders, racks }, buckets)
   }
 
   supply = Supply { open_buckets: [rng.next(), rng.next(), rng.next(), rng.next()], most_senders }
   row = chunk.may_start(supply)
   for lane, (senders, racks) in stripes {
-    expect has_lane(row, lane) == plain_may_start(Sketch { senders, racks }, supply)
+    expect has_lane(row, lane) == plain_may_start(Sketch { senders, racks }, supply, buckets)
   }
 }

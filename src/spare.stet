@@ -1,8 +1,9 @@
 // What each rack's links have left, in just enough detail to tell whether a repair can start.
 import masks
+import ./buckets { BucketSet, Buckets, max_buckets }
 import ./choices { Choice }
 import ./placement { Rack }
-import ./sketch { Supply, max_buckets }
+import ./sketch { Supply }
 
 // Racks are compared this many at a time. The last group is filled with racks that can do nothing.
 const group_size = 32
@@ -12,6 +13,8 @@ pub const plenty: u8 = 255
 
 pub type Spare {
   pub readonly can_send: List<Bool>,
+  // The buckets in which some rack can send.
+  pub readonly open_buckets: BucketSet = [0; max_buckets / 64],
   // How many senders each rack can receive from.
   pub readonly room: List<u8>,
 }
@@ -29,6 +32,12 @@ pub spec fn Spare.covers(self, other: Spare) -> Bool {
   }
 }
 
+pub spec fn Spare.is_grouped_by(self, buckets: Buckets) -> Bool {
+  every rack: Rack {
+    not @sends(rack) or sketch.is_in(@open_buckets, buckets.bucket_of(rack))
+  }
+}
+
 // No rack can do anything yet.
 pub fn Spare.new(rack_count: Size) -> Spare {
   size = rack_count.round_up(group_size)
@@ -36,6 +45,10 @@ pub fn Spare.new(rack_count: Size) -> Spare {
 }
 
 pub fn Spare.set_can_send(edit self, rack: Rack, can_send: Bool) { @can_send[rack] = can_send }
+
+pub fn Spare.set_open(edit self, bucket: Size, is_open: Bool) {
+  sketch.set_lane(edit @open_buckets, bucket, is_open)
+}
 
 pub fn Spare.set_room(edit self, rack: Rack, room: u8) { @room[rack] = room }
 
@@ -57,6 +70,9 @@ pub simd fn Spare.is_within(self, other: Spare) -> Bool {
   require @room.size == other.room.size
   claim if result { other.covers(self) }
 
+  // This usually settles it, however many racks there are.
+  if not sketch.is_empty(sketch.only_in_first(@open_buckets, other.open_buckets)) { return false }
+
   for group in 0..@room.size / group_size {
     first = group * group_size
     more_up = masks.bitmask_x32(k => @can_send[first + k] and not other.can_send[first + k])
@@ -72,29 +88,24 @@ pub simd fn Spare.widened(self, other: Spare) -> Spare {
   require @room.size == other.room.size
   claim result.covers(self) and result.covers(other)
   claim if @covers(other) { @covers(result) }
+  claim every buckets: Buckets {
+    if @is_grouped_by(buckets) and other.is_grouped_by(buckets) { result.is_grouped_by(buckets) }
+  }
 
   Spare {
     can_send: List.filled_by(@room.size, rack => @can_send[rack] or other.can_send[rack]),
+    open_buckets: sketch.in_either(@open_buckets, other.open_buckets),
     room: List.filled_by(@room.size, rack => max(@room[rack], other.room[rack])),
   }
 }
 
 // Sums this up for the sketches.
 pub simd fn Spare.supply(self) -> Supply {
-  claim every choice: Choice {
-    if choice.fits_in(self) { choice.fits(result) }
-  }
-
-  var open_buckets = [u64(0); max_buckets / 64]
-  for group in 0..@room.size / group_size {
-    invariant every rack in 0..group * group_size {
-      not @sends(rack) or sketch.is_in(open_buckets, rack % max_buckets)
+  claim every buckets: Buckets {
+    every choice: Choice {
+      if @is_grouped_by(buckets) and choice.fits_in(self) { choice.fits(result, buckets) }
     }
-
-    first = group * group_size
-    senders = u64(masks.bitmask_x32(k => @can_send[first + k]))
-    open_buckets[first % max_buckets / 64] |= senders << (first % 64)
   }
 
-  Supply { open_buckets, most_senders: @room.max() else 0 }
+  Supply { open_buckets: @open_buckets, most_senders: @room.max() else 0 }
 }

@@ -7,6 +7,7 @@
 
 part proofs/stalls
 
+import ./buckets { Buckets }
 import ./choices { is_blocked }
 import ./placement { Placement, Shards }
 import ./screen { Screen }
@@ -21,12 +22,16 @@ const long_wait = 7
 // None of these stripes can start on those links.
 data Stall { stripes: Row, links: Spare, wait: Int }
 
-pub type Stalls { by_chunk: List<Stall?> }
+pub type Stalls { by_chunk: List<Stall?>, pub readonly buckets: ProofOnly<Buckets> }
+  claim every entry in @by_chunk {
+    if entry is some(stall) { stall.links.is_grouped_by(@buckets) }
+  }
 
-pub fn Stalls.new(chunk_count: Size) -> Stalls {
+pub fn Stalls.new(chunk_count: Size, buckets: ProofOnly<Buckets>) -> Stalls {
+  claim identical(result.buckets, buckets)
   claim every stripe: Int { result.links_for(stripe) is none }
 
-  Stalls { by_chunk: List.filled(chunk_count, none) }
+  Stalls { by_chunk: List.filled(chunk_count, none), buckets }
 }
 
 // Call this before the stripe's racks change.
@@ -50,7 +55,9 @@ pub fn Stalls.rule_out(
   spare: Spare,
   edit screen: Screen,
 ) -> Bool {
-  proved require @are_fair_to(placement) and are_sketched(chunk, stripes, sketches, placement)
+  proved require @are_fair_to(placement)
+    and are_sketched(chunk, stripes, sketches, placement, @buckets)
+  proved require spare.is_grouped_by(@buckets)
 
   claim if result { all_blocked(chunk, stripes, placement, spare) }
   claim @are_fair_to(placement)
@@ -76,14 +83,17 @@ pub fn Stalls.rule_out(
 
     // What's left differs a little from tick to tick, so a stall covers as many as it can.
     links = stall.links.widened(spare)
-    if are_blocked(chunk, unknown, sketches, placement, links, edit screen) {
+    if are_blocked(chunk, unknown, sketches, placement, links, @buckets, edit screen) {
       is_cheap = sketch.is_empty(suspects(unknown, sketches, spare))
       stall = Stall { stripes, links, wait: if is_cheap { long_wait } else { 0 } }
       return true
     }
   }
 
-  if not are_blocked(chunk, stripes, sketches, placement, spare, edit screen) { return false }
+  if not are_blocked(chunk, stripes, sketches, placement, spare, @buckets, edit screen) {
+    return false
+  }
+
   @by_chunk[chunk] = Stall { stripes, links: spare, wait: long_wait }
   true
 }
@@ -92,8 +102,12 @@ pub fn Stalls.rule_out(
 fn suspects(stripes: Row, sketches: Chunk, spare: Spare) -> Row {
   claim every lane in 0..chunk_size {
     every shards: Shards {
-      if is_in(stripes, lane) and is_fair(sketches.lane(lane), shards) {
-        is_in(result, lane) or is_blocked(shards, spare)
+      every buckets: Buckets {
+        if is_in(stripes, lane)
+            and is_fair(sketches.lane(lane), shards, buckets)
+            and spare.is_grouped_by(buckets) {
+          is_in(result, lane) or is_blocked(shards, spare)
+        }
       }
     }
   }
@@ -109,9 +123,11 @@ fn are_blocked(
   sketches: Chunk,
   placement: Placement,
   spare: Spare,
+  buckets: ProofOnly<Buckets>,
   edit screen: Screen,
 ) -> Bool {
-  proved require are_sketched(chunk, stripes, sketches, placement)
+  proved require are_sketched(chunk, stripes, sketches, placement, buckets)
+  proved require spare.is_grouped_by(buckets)
   claim if result { all_blocked(chunk, stripes, placement, spare) }
 
   left = suspects(stripes, sketches, spare)

@@ -8,8 +8,11 @@ type Cluster { placement: Placement, sketches: Chunk, stalls: Stalls, screen: Sc
 fn Cluster.new() -> Cluster {
   placement = Placement.of(Code { data_shards: 2, width: 3 }, 1, [0, 1, nowhere, 1, 2, nowhere])
   var planner = Planner(4), sketches = Chunk(4)
-  for stripe in 0..2 { sketches.set(stripe, planner.sketch(placement, stripe)) }
-  Cluster { placement, sketches, stalls: Stalls(1), screen: Screen(4) }
+  for stripe in 0..2 {
+    sketches.set(stripe, planner.sketch(placement, stripe), Buckets([]))
+  }
+
+  Cluster { placement, sketches, stalls: Stalls(1, proof_only(Buckets([]))), screen: Screen(4) }
 }
 
 // Returns the answer for these lanes, and the looks that it took. Each link is (up, down).

@@ -6,6 +6,7 @@ part proofs/triage
 
 import bitset { BitSet }
 import ./backlog { Backlog, Pass, Work }
+import ./buckets { Buckets }
 import ./census { Census }
 import ./choices { Choice }
 import ./links { Links }
@@ -13,7 +14,7 @@ import ./outages { Outages }
 import ./placement { Placement, Rack, Shards, nowhere }
 import ./planner { Planner, Repair }
 import ./printer { Planned }
-import ./scenario { Change, Scenario }
+import ./scenario { Change, Event, Scenario }
 import ./sketch { Supply }
 
 pub type Step =
@@ -50,7 +51,7 @@ type Triage {
   losses: ProofOnly<List<Int>> = proof_only([]),
 }
   claim @links.are_indexed() and @links.rack_count() == @planner.rack_count()
-  claim @backlog.agrees_with(@placement)
+  claim @backlog.agrees_with(@placement) and identical(@backlog.buckets, @links.buckets)
   claim every rack: Rack {
     not (@outages.is_offline(rack) and @links.is_in_service(rack))
   }
@@ -89,11 +90,12 @@ spec fn Triage.has_served(self, margin: Int) -> Bool {
 pub fn run<E>(take scenario: Scenario, midway: Midway? = none, observe: fn(Step) fails E) -> Work {
   Scenario { capacities, layout, events, grace, spare_rack, .. } = take scenario
   placement = layout.into_placement()
+  buckets = Buckets(expected_loads(placement, events, capacities.size))
   var triage = Triage {
-    links: Links(capacities, most_senders: placement.code.data_shards),
+    links: Links(capacities, most_senders: placement.code.data_shards, buckets),
     planner: Planner(capacities.size),
     spare_rack,
-    backlog: Backlog(placement, capacities.size),
+    backlog: Backlog(placement, capacities.size, buckets),
     census: Census(placement.code),
     outages: Outages(capacities.size, grace),
     placement,
@@ -153,6 +155,25 @@ pub fn run<E>(take scenario: Scenario, midway: Midway? = none, observe: fn(Step)
 
   triage.report_stuck(observe)
   triage.backlog.work()
+}
+
+// Counts each rack's shards, leaving out the stripes that are whole and that no rack's failure or
+// outage will touch.
+fn expected_loads(placement: Placement, events: [Event], rack_count: Size) -> List<Int> {
+  var troubled = BitSet.of([nowhere]), loads = List.filled(rack_count, 0)
+  for event in events {
+    if event.change is :rack_fails(rack) | :rack_goes_offline(rack) { troubled.add(rack) }
+  }
+
+  for stripe in 0..placement.stripe_count {
+    racks = placement.racks(stripe)
+    if not racks.any(rack => troubled.has(rack)) { continue }
+    for rack in racks {
+      if rack != nowhere { loads[rack] += 1 }
+    }
+  }
+
+  loads
 }
 
 fn earlier(a: Int?, b: Int?) -> Int? {

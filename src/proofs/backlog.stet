@@ -95,7 +95,8 @@ pub spec fn Backlog.agrees_with(self, placement: Placement) -> Bool {
       every stripe in 0..placement.stripe_count {
         not queue.has(stripe)
           or placement.shards(stripe).margin() == margin and every supply: Supply {
-            not choices.may_start(placement.shards(stripe), supply) or @admits(stripe, supply)
+            not choices.may_start(placement.shards(stripe), supply, @buckets)
+              or @admits(stripe, supply)
           }
       }
     })
@@ -106,6 +107,7 @@ pub spec fn Backlog.agrees_with(self, placement: Placement) -> Bool {
 spec fn Backlog.has_fair_stalls(self, placement: Placement) -> Bool {
   every margin, stalls in @stalls {
     stalls.are_fair_to(placement)
+      and identical(stalls.buckets, @buckets)
       and every stripe: Int { stalls.links_for(stripe) is none or @has_at(margin, stripe) }
   }
 }
@@ -143,7 +145,7 @@ pub spec fn Backlog.stripe_ahead(
   opaque
 
   require @agrees_with(placement), @has_at(margin, stripe), not @must_try(margin, stripe, supply)
-  require choices.may_start(placement.shards(stripe), supply)
+  require choices.may_start(placement.shards(stripe), supply, @buckets)
   claim 0 <= result < stripe and @has_at(margin, result) and @is_settled(result)
   claim is_permutation(placement.shards(result).racks, placement.shards(stripe).racks)
 

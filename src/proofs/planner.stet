@@ -177,10 +177,11 @@ proof fn choice_meets_sketch(
   sketch: Sketch,
   choice: Choice,
   supply: Supply,
+  buckets: Buckets,
 ) {
   require is_ranking(shards, ranked, home), is_sketch_of(shards, ranked, home, sketch)
-  require choice.fits(supply), choice.suits(shards)
-  claim sketch.is_met_by(supply)
+  require choice.fits(supply, buckets), choice.suits(shards)
+  claim sketch.is_met_by(supply, buckets)
 
   (racks, destination) = (shards.racks, choice.destination)
   lacking = shards.data_shards - held_by(racks, home)
@@ -194,26 +195,29 @@ proof fn choice_meets_sketch(
     if held_by(racks, destination) > 0 {
       choices.with_one(racks, rest, destination)
       best_first_is_fewest(ranked, racks, home, lacking, rest + [destination])
-      choices.are_counted(holders, sketch.racks, supply)
+      choices.are_counted(holders, sketch.racks, supply, buckets)
     } else {
       best_first_is_fewest(ranked, racks, home, lacking, rest)
-      choices.are_counted(rest, sketch.racks, supply)
+      choices.are_counted(rest, sketch.racks, supply, buckets)
     }
   } else {
     best_first_is_fewest(ranked, racks, home, lacking, holders)
-    choices.are_counted(holders, sketch.racks, supply)
+    choices.are_counted(holders, sketch.racks, supply, buckets)
   }
 }
 
 proof fn sketch_is_fair(shards: Shards, ranked: [Sender], home: Int, sketch: Sketch) {
   require is_ranking(shards, ranked, home), is_sketch_of(shards, ranked, home, sketch)
   claim every supply: Supply {
-    every choice: Choice {
-      not (choice.fits(supply) and choice.suits(shards)) or sketch.is_met_by(supply)
+    every buckets: Buckets {
+      every choice: Choice {
+        not (choice.fits(supply, buckets) and choice.suits(shards))
+          or sketch.is_met_by(supply, buckets)
+      }
     }
   } by {
-    if choice.fits(supply) and choice.suits(shards) {
-      choice_meets_sketch(shards, ranked, home, sketch, choice, supply)
+    if choice.fits(supply, buckets) and choice.suits(shards) {
+      choice_meets_sketch(shards, ranked, home, sketch, choice, supply, buckets)
     }
   }
 }

@@ -5,7 +5,7 @@ pub spec data Lane { buckets: List<Bool>, sender_count: Int, bucket_count: Int }
 
 pub spec fn Chunk.lane(self, lane: Int) -> Lane {
   Lane {
-    buckets: buckets_of(@buckets, lane),
+    buckets: buckets_of(@rows, lane),
     sender_count: count_at(@sender_need, lane),
     bucket_count: count_at(@bucket_need, lane),
   }
@@ -49,7 +49,7 @@ proof fn one_more_bucket(before: [Bool], after: [Bool], bucket: Int) {
 spec fn has_counted(counter: Counter, chunk: Chunk, supply: Supply, end: Int) -> Bool {
   every lane in 0..chunk_size {
     min(count_at(counter, lane), met) == min(
-      count_at(chunk.bucket_need, lane) + reached(buckets_of(chunk.buckets, lane), supply, end),
+      count_at(chunk.bucket_need, lane) + reached(buckets_of(chunk.rows, lane), supply, end),
       met,
     )
   }
@@ -95,10 +95,10 @@ proof fn skips_to_next(
   (start, end) = (group * 64 + done, group * 64 + open.trailing_zeros())
 
   prove every lane in 0..chunk_size {
-    reached(buckets_of(chunk.buckets, lane), supply, end)
-      == reached(buckets_of(chunk.buckets, lane), supply, start)
+    reached(buckets_of(chunk.rows, lane), supply, end)
+      == reached(buckets_of(chunk.rows, lane), supply, start)
   } by {
-    none_is_open(buckets_of(chunk.buckets, lane), supply, start, end)
+    none_is_open(buckets_of(chunk.rows, lane), supply, start, end)
   }
 }
 
@@ -109,12 +109,12 @@ proof fn counts_a_bucket(
   supply: Supply,
   bucket: Int,
 ) {
-  require 0 <= bucket < chunk.buckets.size,
+  require 0 <= bucket < chunk.rows.size,
     supply.is_open(bucket),
     has_counted(before, chunk, supply, bucket)
   require every lane in 0..chunk_size {
     min(count_at(after, lane), met)
-      == min(count_at(before, lane) + Int(is_in(chunk.buckets[bucket], lane)), met)
+      == min(count_at(before, lane) + Int(is_in(chunk.rows[bucket], lane)), met)
   }
 
   claim has_counted(after, chunk, supply, bucket + 1)

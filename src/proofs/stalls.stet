@@ -17,16 +17,25 @@ pub spec fn Stalls.are_fair_to(self, placement: Placement) -> Bool {
   }
 }
 
-spec fn is_fair(lane: Lane, shards: Shards) -> Bool {
-  every supply: Supply { not choices.may_start(shards, supply) or lane.admits(supply) }
+spec fn is_fair(lane: Lane, shards: Shards, buckets: Buckets) -> Bool {
+  every supply: Supply {
+    not choices.may_start(shards, supply, buckets) or lane.admits(supply)
+  }
 }
 
 // Each of these is a stripe that could be repaired, and has a sketch that's fair to it.
-pub spec fn are_sketched(chunk: Int, stripes: Row, sketches: Chunk, placement: Placement) -> Bool {
+pub spec fn are_sketched(
+  chunk: Int,
+  stripes: Row,
+  sketches: Chunk,
+  placement: Placement,
+  buckets: Buckets,
+) -> Bool {
   placement.code.parity_shards() > 0 and every lane in 0..chunk_size {
     stripe = chunk * chunk_size + lane
     not is_in(stripes, lane)
-      or stripe < placement.stripe_count and is_fair(sketches.lane(lane), placement.shards(stripe))
+      or stripe < placement.stripe_count
+        and is_fair(sketches.lane(lane), placement.shards(stripe), buckets)
   }
 }
 

@@ -87,12 +87,15 @@ proof fn skipped_is_blocked(triage: Triage, margin: Int, supply: Supply, stripe:
     triage.backlog.has_at(margin, stripe)
   require not triage.backlog.must_try(margin, stripe, supply)
     or choices.is_blocked(triage.placement.shards(stripe), triage.links.spare)
-  require every choice: Choice { not triage.links.allow(choice) or choice.fits(supply) }
+  require every choice: Choice {
+    not triage.links.allow(choice) or choice.fits(supply, triage.links.buckets)
+  }
 
   spec shards = triage.placement.shards(stripe)
   claim every choice: Choice { not (triage.links.allow(choice) and choice.suits(shards)) } by {
     choices.arriving_is_no_help(shards, choice)
-    if choices.may_start(shards, supply) and not triage.backlog.must_try(margin, stripe, supply) {
+    if choices.may_start(shards, supply, triage.links.buckets)
+        and not triage.backlog.must_try(margin, stripe, supply) {
       earlier = triage.backlog.stripe_ahead(triage.placement, margin, stripe, supply)
       prove triage.links.block(triage.placement.shards(earlier))
     }
@@ -109,7 +112,10 @@ proof fn skipped_are_blocked(triage: Triage, margin: Int, supply: Supply, start:
       or choices.is_blocked(triage.placement.shards(stripe), triage.links.spare)
   }
 
-  require every choice: Choice { not triage.links.allow(choice) or choice.fits(supply) }
+  require every choice: Choice {
+    not triage.links.allow(choice) or choice.fits(supply, triage.links.buckets)
+  }
+
   decreases end
   claim triage.has_tried(margin, end)
 
