@@ -285,6 +285,20 @@ fn Backlog.is_stalled(
   stalls.rule_out(chunk, leaders, @sketches[chunk], placement, spare, edit @screen)
 }
 
+// Returns the stripes of a chunk that their sketches don't rule out.
+fn Backlog.test_sketches(edit self, chunk: Size, supply: Supply) -> Row {
+  claim @sketches.size == (old @sketches).size and every at in 0..@sketches.size {
+    every lane: Int { @sketches[at].lane(lane) == (old @sketches)[at].lane(lane) }
+  }
+
+  claim every lane in 0..chunk_size {
+    if @admits(chunk * chunk_size + lane, supply) { is_in(result, lane) }
+  }
+
+  @sketch_rows += @sketches[chunk].prepare(supply)
+  @sketches[chunk].may_start(supply)
+}
+
 // One trip along a queue. The sketches of the stripes that are ahead of it mustn't change.
 pub type Pass {
   pub readonly margin: Int,
@@ -338,8 +352,11 @@ pub fn Pass.next_candidate(
 
     if @tested != (chunk, supply) {
       @tested = (chunk, supply)
-      backlog.sketch_rows += sketch.count_lanes(supply.open_buckets)
-      @may_start = backlog.sketches[chunk].may_start(supply)
+      if @next_stripe <= first and backlog.sketches.get(chunk + 2) is some(ahead) {
+        ahead.prefetch(supply)
+      }
+
+      @may_start = backlog.test_sketches(chunk, supply)
     }
 
     left = sketch.in_both(backlog.queues[@margin].leaders.rows[chunk], @may_start)

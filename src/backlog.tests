@@ -206,8 +206,8 @@ test "a pool takes about as much work in a large cluster as it does alone" {
   seed = each(0..24)
   alone = triage.run(pool_scenario(u64(seed), 0), _ => {})
   among_others = triage.run(pool_scenario(u64(seed), [200, 300, 950][seed % 3]), _ => {})
-  expect among_others.looks <= 3 * alone.looks
-  expect among_others.sketch_rows <= 3 * alone.sketch_rows
+  expect among_others.looks <= 2 * alone.looks
+  expect among_others.sketch_rows <= 2 * alone.sketch_rows
 }
 
 // Queues both stripes afresh, as an outage does, and returns the effort until they're settled.

@@ -8,6 +8,8 @@ pub const max_buckets = 256
 // A bit for each bucket.
 pub type BucketSet = [u64; max_buckets / 64]
 
+pub const no_buckets: BucketSet = [0; max_buckets / 64]
+
 pub type Buckets { by_rack: List<u8> }
 
 // From the most loaded rack down, each goes into the bucket that has the least so far.

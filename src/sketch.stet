@@ -7,8 +7,9 @@
 
 part proofs/sketch
 
-import ./buckets { BucketSet, Buckets, max_buckets }
+import ./buckets { BucketSet, Buckets, max_buckets, no_buckets }
 import ./placement { Rack, nowhere }
+import ./steady { Steady }
 
 // Even on idle links, a stripe's next repair needs at least this many of these racks to send.
 pub data Sketch { senders: Int, racks: List<Rack> }
@@ -41,14 +42,28 @@ const met = 1 << counter_bits
 pub const largest_need = met - 1
 type Counter = [Row; counter_bits + 1]
 
+// The needs for buckets, with the rows of these ones already added.
+data HeadStart { buckets: BucketSet, counter: Counter }
+
 // The sketches of `chunk_size` stripes, each of which is a lane.
 pub type Chunk {
   // For each bucket, the stripes that have a rack in it.
   rows: List<Row>,
+  // The rows of all other buckets are empty.
+  used: BucketSet = no_buckets,
   sender_need: Counter = [empty_row; counter_bits + 1],
   // This is lower than the other if two of a stripe's racks are in one bucket.
   bucket_need: Counter = [empty_row; counter_bits + 1],
+  // The steady buckets are added up once, and not in every test.
+  steady: Steady = Steady(),
+  head_start: HeadStart? = none,
 }
+  claim every bucket, row in @rows {
+    is_in(@used, bucket) or every lane: Int { not is_in(row, lane) }
+  }
+  claim if @head_start is some(start) {
+    has_counted(start.counter, @bucket_need, @rows, start.buckets, max_buckets)
+  }
 
 pub fn Chunk.new(rack_count: Size) -> Chunk {
   Chunk { rows: List.filled(min(rack_count, max_buckets), empty_row) }
@@ -64,24 +79,23 @@ pub fn Chunk.set(edit self, lane: Size, sketch: Sketch, buckets: Buckets) {
 
   claim every other in 0..chunk_size { other == lane or @lane(other) == (old self).lane(other) }
 
+  @head_start = none
   var buckets_needed = sketch.senders
   for at, rack in sketch.racks {
     invariant every supply: Supply {
       sketch.racks[..at].count(one => supply.is_open(buckets.bucket_of(one)))
           - sketch.senders
           + buckets_needed
-        <= reached(buckets_of(@rows, lane), supply, max_buckets)
+        <= reached(buckets_of(@rows, lane), supply.open_buckets, max_buckets)
     }
 
     spec before = @rows
-    edit row = @rows[buckets.bucket_of(rack)]
+    bucket = buckets.bucket_of(rack)
+    set_lane(edit @used, bucket, true)
+    edit row = @rows[bucket]
     if has_lane(row, lane) { buckets_needed -= 1 }
     set_lane(edit row, lane, true)
-    proof one_more_bucket(
-      buckets_of(before, lane),
-      buckets_of(@rows, lane),
-      buckets.bucket_of(rack),
-    )
+    proof one_more_bucket(buckets_of(before, lane), buckets_of(@rows, lane), bucket)
   }
 
   set_need(edit @sender_need, lane, sketch.senders)
@@ -92,6 +106,7 @@ pub fn Chunk.set(edit self, lane: Size, sketch: Sketch, buckets: Buckets) {
 pub fn Chunk.clear(edit self, lane: Size, racks: [u16], buckets: Buckets) {
   claim every other in 0..chunk_size { other == lane or @lane(other) == (old self).lane(other) }
 
+  @head_start = none
   for rack in racks {
     if rack != nowhere { set_lane(edit @rows[buckets.bucket_of(rack)], lane, false) }
   }
@@ -109,38 +124,94 @@ fn set_need(edit counter: Counter, lane: Size, need: Int) {
   for bit in 0..=counter_bits { set_lane(edit counter[bit], lane, (start >> bit) & 1 == 1) }
 }
 
+inline fn Chunk.open_in(self, supply: Supply) -> BucketSet { in_both(supply.open_buckets, @used) }
+
+// Makes `may_start` quicker, without changing its answer. Returns how many rows the two add up.
+pub simd fn Chunk.prepare(edit self, supply: Supply) -> Int {
+  claim every lane: Int { @lane(lane) == (old self).lane(lane) }
+
+  open = @open_in(supply)
+  @steady.note(open)
+  buckets = @steady.buckets
+  if @head_start is some(start) and start.buckets == buckets {
+    return count_lanes(only_in_first(open, buckets))
+  }
+
+  @head_start = HeadStart { buckets, counter: add_rows(@bucket_need, @rows, buckets) }
+  count_lanes(open)
+}
+
+// Starts to load the rows that a test will read.
+pub fn Chunk.prefetch(self, supply: Supply) {
+  for group, bits in only_in_first(@open_in(supply), @steady.buckets) {
+    var left = bits
+    while left != 0 {
+      @rows.prefetch(group * 64 + left.trailing_zeros())
+      left &= left - 1
+    }
+  }
+}
+
 // Returns the stripes whose needs the supply may meet.
 pub simd fn Chunk.may_start(self, supply: Supply) -> Row {
   claim every lane in 0..chunk_size {
     if @lane(lane).admits(supply) { is_in(result, lane) }
   }
 
-  var passed = met_by_constant(@sender_need, min(supply.most_senders, largest_need))
-  if is_empty(passed) { return passed }
+  open = @open_in(supply)
+  proof unused_add_nothing(self, supply.open_buckets, open)
+  passed = if @head_start is some(start) and is_subset(start.buckets, open) {
+    proof counts_the_rest(@rows, open, start.buckets, only_in_first(open, start.buckets))
+    met_by_rows(start.counter, @rows, only_in_first(open, start.buckets))
+  } else {
+    met_by_rows(@bucket_need, @rows, open)
+  }
 
-  var counter = @bucket_need
-  for group, bits in supply.open_buckets {
-    invariant has_counted(counter, self, supply, group * 64)
+  if is_empty(passed) { return passed }
+  in_both(passed, met_by_constant(@sender_need, min(supply.most_senders, largest_need)))
+}
+
+// Returns the lanes whose top bit would be set after adding the rows of these buckets.
+inline fn met_by_rows(counter: Counter, rows: [Row], chosen: BucketSet) -> Row {
+  claim every lane in 0..chunk_size {
+    if count_at(counter, lane) + reached(buckets_of(rows, lane), chosen, max_buckets) >= met {
+      is_in(result, lane)
+    }
+  } by {
+    reaches_at_most_all(buckets_of(rows, lane), chosen)
+  }
+
+  // A tick often ends with too few open for any stripe.
+  most = count_lanes(chosen)
+  if most <= largest_need and is_empty(met_by_constant(counter, most)) { return empty_row }
+  add_rows(counter, rows, chosen)[counter_bits]
+}
+
+inline fn add_rows(start: Counter, rows: [Row], chosen: BucketSet) -> Counter {
+  claim has_counted(result, start, rows, chosen, max_buckets)
+
+  var counter = start
+  for group, bits in chosen {
+    invariant has_counted(counter, start, rows, chosen, group * 64)
 
     var open = bits
-    proof skips_to_next(counter, self, supply, group, 0, open)
+    proof skips_to_next(counter, start, rows, chosen, group, 0, open)
     while open != 0 {
-      invariant has_counted(counter, self, supply, group * 64 + open.trailing_zeros())
+      invariant has_counted(counter, start, rows, chosen, group * 64 + open.trailing_zeros())
       invariant every k in 0..64 {
         has_bit(open, k) == (has_bit(bits, k) and k >= open.trailing_zeros())
       }
 
       spec (before, next) = (counter, open.trailing_zeros())
       proof lowest_bit(open)
-      increment(edit counter, @rows[group * 64 + open.trailing_zeros()])
+      increment(edit counter, rows[group * 64 + open.trailing_zeros()])
       open &= open - 1
-      proof counts_a_bucket(before, counter, self, supply, group * 64 + next)
-      proof skips_to_next(counter, self, supply, group, next + 1, open)
+      proof counts_a_bucket(before, counter, start, rows, chosen, group * 64 + next)
+      proof skips_to_next(counter, start, rows, chosen, group, next + 1, open)
     }
   }
 
-  for word in 0..row_words { passed[word] &= counter[counter_bits][word] }
-  passed
+  counter
 }
 
 pub spec fn is_in(row: [u64], lane: Int) -> Bool {
@@ -172,6 +243,8 @@ pub inline fn is_empty<n>(row: [u64; n]) -> Bool {
 }
 
 pub inline fn count_lanes(row: [u64]) -> Int { row.sum(bits => bits.count_ones()) }
+
+pub inline fn is_subset<n>(a: [u64; n], b: [u64; n]) -> Bool { is_empty(only_in_first(a, b)) }
 
 pub inline fn in_both<n>(a: [u64; n], b: [u64; n]) -> [u64; n] {
   claim every lane: Int { is_in(result, lane) == (is_in(a, lane) and is_in(b, lane)) }

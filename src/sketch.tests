@@ -29,3 +29,26 @@ test "a chunk gives the answers of one sketch at a time" (most_senders: u8, seed
     expect has_lane(row, lane) == plain_may_start(Sketch { senders, racks }, supply, buckets)
   }
 }
+
+test "a head start changes no answer, as lanes change and steady buckets close" (seed: u64) {
+  var rng = random.new(seed), plain = Chunk(rack_count), prepared = Chunk(rack_count)
+  var held = List.filled(8, List<u16>())
+  buckets = Buckets([])
+  for _ in 0..150 {
+    if rng.below(4) == 0 {
+      (lane, racks) = (rng.below(held.size), List.filled_by(9, _ => Rack(rng.below(rack_count))))
+      needs = Sketch { senders: rng.between(6, 9), racks }
+      plain.clear(lane, held[lane], buckets)
+      plain.set(lane, needs, buckets)
+      prepared.clear(lane, held[lane], buckets)
+      prepared.set(lane, needs, buckets)
+      held[lane] = racks.map(rack => u16(rack))
+    }
+
+    seldom_closed = if rng.below(40) == 0 { rng.next() } else { u64.max_value() }
+    open_buckets = [rng.next(), seldom_closed, u64.max_value(), rng.next()]
+    supply = Supply { open_buckets, most_senders: 8 }
+    if rng.below(8) > 0 { _ = prepared.prepare(supply) }
+    expect prepared.may_start(supply) == plain.may_start(supply)
+  }
+}

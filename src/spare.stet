@@ -1,6 +1,6 @@
 // What each rack's links have left, in just enough detail to tell whether a repair can start.
 import masks
-import ./buckets { BucketSet, Buckets, max_buckets }
+import ./buckets { BucketSet, Buckets, no_buckets }
 import ./choices { Choice }
 import ./placement { Rack }
 import ./sketch { Supply }
@@ -14,7 +14,7 @@ pub const plenty: u8 = 255
 pub type Spare {
   pub readonly can_send: List<Bool>,
   // The buckets in which some rack can send.
-  pub readonly open_buckets: BucketSet = [0; max_buckets / 64],
+  pub readonly open_buckets: BucketSet = no_buckets,
   // How many senders each rack can receive from.
   pub readonly room: List<u8>,
 }
@@ -71,7 +71,7 @@ pub simd fn Spare.is_within(self, other: Spare) -> Bool {
   claim if result { other.covers(self) }
 
   // This usually settles it, however many racks there are.
-  if not sketch.is_empty(sketch.only_in_first(@open_buckets, other.open_buckets)) { return false }
+  if not sketch.is_subset(@open_buckets, other.open_buckets) { return false }
 
   for group in 0..@room.size / group_size {
     first = group * group_size
