@@ -299,6 +299,23 @@ fn Backlog.test_sketches(edit self, chunk: Size, supply: Supply) -> Row {
   @sketches[chunk].may_start(supply)
 }
 
+fn Backlog.passes_screen(
+  edit self,
+  margin: Int,
+  stripe: Size,
+  placement: Placement,
+  spare: Spare,
+) -> Bool {
+  proved require @agrees_with(placement) and 0 <= margin < @queues.size
+
+  claim @agrees_with(placement)
+  claim result or choices.is_blocked(placement.shards(stripe), spare)
+
+  if @screen.may_start(placement, stripe, spare) { return true }
+  if edit @stalls.get(margin) is some(stalls) { stalls.hurry(stripe) }
+  false
+}
+
 // One trip along a queue. The sketches of the stripes that are ahead of it mustn't change.
 pub type Pass {
   pub readonly margin: Int,
@@ -363,7 +380,7 @@ pub fn Pass.next_candidate(
     if @next_stripe <= first { stalls.prefetch(chunk, left, placement) }
     if sketch.first_from(left, max(@next_stripe - first, 0)) is some(lane) {
       @next_stripe = first + lane + 1
-      if backlog.screen.may_start(placement, first + lane, spare) { return first + lane }
+      if backlog.passes_screen(@margin, first + lane, placement, spare) { return first + lane }
     } else {
       @next_stripe = first + chunk_size
     }

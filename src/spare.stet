@@ -8,6 +8,8 @@ import ./sketch { Supply }
 // Racks are compared this many at a time. The last group is filled with racks that can do nothing.
 const group_size = 32
 
+const cache_line_bytes = 64
+
 // The room of a downlink that has enough left for any repair.
 pub const plenty: u8 = 255
 
@@ -83,6 +85,15 @@ pub simd fn Spare.is_within(self, other: Spare) -> Bool {
   true
 }
 
+// Starts to load what `is_within` will read of the other, which in a large cluster is kilobytes.
+pub inline fn Spare.prefetch_to_compare(self, other: Spare) {
+  if not sketch.is_subset(@open_buckets, other.open_buckets) { return }
+  for rack in 0..other.room.size by cache_line_bytes {
+    other.can_send.prefetch(rack)
+    other.room.prefetch(rack)
+  }
+}
+
 // Returns the more of each link.
 pub simd fn Spare.widened(self, other: Spare) -> Spare {
   require @room.size == other.room.size
@@ -93,7 +104,7 @@ pub simd fn Spare.widened(self, other: Spare) -> Spare {
   }
 
   Spare {
-    can_send: List.filled_by(@room.size, rack => @can_send[rack] or other.can_send[rack]),
+    can_send: List.filled_by(@room.size, rack => @can_send[rack] | other.can_send[rack]),
     open_buckets: sketch.in_either(@open_buckets, other.open_buckets),
     room: List.filled_by(@room.size, rack => max(@room[rack], other.room[rack])),
   }

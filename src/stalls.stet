@@ -16,11 +16,18 @@ import ./spare { Spare }
 
 // Widening a stall costs more than trying its stripes. That's wasted if it doesn't last, as among
 // equal racks, where each tick leaves other links. So a new stall lets this many ticks try them
-// first, and so does one whose stripes the sketches could rule out by themselves.
+// first.
 const long_wait = 7
+const longest_wait = 255
 
 // None of these stripes can start on those links.
-data Stall { stripes: Row, links: Spare, wait: Int }
+data Stall { stripes: Row, links: Spare, wait: Int, cheap_wait: Int = long_wait }
+
+// Stripes are cheap to try if their sketches rule them all out. Their stall then saves little, and
+// still goes over every rack, so it waits twice as long each time in a row.
+fn Stall.for_cheap(stripes: Row, take links: Spare, wait: Int) -> Stall {
+  Stall { stripes, links, wait, cheap_wait: min(2 * wait, longest_wait) }
+}
 
 pub type Stalls { by_chunk: List<Stall?>, pub readonly buckets: ProofOnly<Buckets> }
   claim every entry in @by_chunk {
@@ -42,6 +49,15 @@ pub fn Stalls.forget(edit self, stripe: Size) {
 
   if edit @by_chunk[stripe / chunk_size] is some(stall) {
     sketch.set_lane(edit stall.stripes, stripe % chunk_size, false)
+  }
+}
+
+// Call this when a stripe was looked at in vain, which shows that its chunk isn't always cheap.
+pub fn Stalls.hurry(edit self, stripe: Size) {
+  claim every other: Int { @links_for(other) == (old self).links_for(other) }
+
+  if edit @by_chunk[stripe / chunk_size] is some(stall) and stall.wait > long_wait {
+    stall.wait -= 1
   }
 }
 
@@ -67,6 +83,7 @@ pub fn Stalls.rule_out(
       or is_in(stripes, stripe - chunk * chunk_size)
   }
 
+  if @by_chunk.get(chunk + 2) is some(some(ahead)) { spare.prefetch_to_compare(ahead.links) }
   if edit @by_chunk[chunk] is some(stall) {
     unknown = if spare.is_within(stall.links) {
       sketch.only_in_first(stripes, stall.stripes)
@@ -84,8 +101,12 @@ pub fn Stalls.rule_out(
     // What's left differs a little from tick to tick, so a stall covers as many as it can.
     links = stall.links.widened(spare)
     if are_blocked(chunk, unknown, sketches, placement, links, @buckets, edit screen) {
-      is_cheap = sketch.is_empty(suspects(unknown, sketches, spare))
-      stall = Stall { stripes, links, wait: if is_cheap { long_wait } else { 0 } }
+      stall = if sketch.is_empty(suspects(unknown, sketches, spare)) {
+        Stall.for_cheap(stripes, links, stall.cheap_wait)
+      } else {
+        Stall { stripes, links, wait: 0 }
+      }
+
       return true
     }
   }
@@ -94,7 +115,12 @@ pub fn Stalls.rule_out(
     return false
   }
 
-  @by_chunk[chunk] = Stall { stripes, links: spare, wait: long_wait }
+  @by_chunk[chunk] = if sketch.is_empty(suspects(stripes, sketches, spare)) {
+    Stall.for_cheap(stripes, spare, @by_chunk[chunk]?.cheap_wait else long_wait)
+  } else {
+    Stall { stripes, links: spare, wait: long_wait }
+  }
+
   true
 }
 

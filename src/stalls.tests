@@ -62,3 +62,19 @@ test "only a stripe that's new or has changed is looked at" {
   cluster.stalls.forget(0)
   expect cluster.insist(0b11, only_1_receives) == (true, 1)
 }
+
+test "a stall waits longer each time that it's renewed for stripes that the sketches rule out" {
+  var cluster = Cluster(), waits = List<Int>()
+  for turn in 0..9 {
+    one_sender: List<(u32, u32)> = [(u32(turn % 2), 0), (u32(1 - turn % 2), 0), (0, 0), (0, 2)]
+    var wait = 0
+    while not cluster.ask(0b01, one_sender).0 { wait += 1 }
+    waits.push(wait)
+  }
+
+  expect waits == [0, 7, 14, 28, 56, 112, 224, 255, 255]
+
+  // Looks in vain bring it back to the usual wait.
+  for _ in 0..300 { cluster.stalls.hurry(0) }
+  expect cluster.stalls.by_chunk[0]?.wait == long_wait
+}
