@@ -45,6 +45,10 @@ const generated = [
   ("too wide for windows", Cluster { ..mixed, data_shards: 17, stripes: 10_000 }),
   ("outages", Cluster { ..mixed, outages: 40, grace: 5 }),
   ("outages and a spare", Cluster { ..mixed, outages: 40, grace: 5, has_spare: true }),
+  (
+    "a pool in a large cluster",
+    Cluster { ..mixed, racks: 1000, used_racks: 30, stripes: 10_000, has_spare: true },
+  ),
 ]
 
 fn compare(name: Str, input: Str, expected: Str) {
