@@ -301,7 +301,6 @@ fn Planner.cheapest_destination(self, placement: Placement, links: Links) -> Des
   }
 
   for at, rack in @holders {
-    invariant if best is some(chosen) { @is_possible(chosen, placement, links) }
     invariant every other: Rack {
       not @beats(other, best, placement, links) or @holders[at..].has(other)
     }

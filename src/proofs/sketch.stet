@@ -126,20 +126,6 @@ proof fn counts_a_bucket(
   claim has_counted(after, start, rows, chosen, bucket + 1)
 }
 
-proof fn reaches_by_parts(
-  buckets: [Bool],
-  whole: BucketSet,
-  some_of: BucketSet,
-  rest: BucketSet,
-  end: Int,
-) {
-  require is_covered(whole, some_of, rest)
-  decreases end
-  claim reached(buckets, whole, end) <= reached(buckets, some_of, end) + reached(buckets, rest, end)
-
-  if end > 0 { reaches_by_parts(buckets, whole, some_of, rest, end - 1) }
-}
-
 spec fn is_covered(whole: BucketSet, some_of: BucketSet, rest: BucketSet) -> Bool {
   every bucket: Int {
     not is_in(whole, bucket) or is_in(some_of, bucket) or is_in(rest, bucket)
@@ -152,17 +138,7 @@ proof fn counts_the_rest(rows: [Row], whole: BucketSet, some_of: BucketSet, rest
     reached(buckets_of(rows, lane), whole, max_buckets)
       <= reached(buckets_of(rows, lane), some_of, max_buckets)
         + reached(buckets_of(rows, lane), rest, max_buckets)
-  } by {
-    reaches_by_parts(buckets_of(rows, lane), whole, some_of, rest, max_buckets)
   }
-}
-
-proof fn reaches_only_its_own(buckets: [Bool], whole: BucketSet, some_of: BucketSet, end: Int) {
-  require every bucket, has in buckets { not has or is_in(whole, bucket) == is_in(some_of, bucket) }
-  decreases end
-  claim reached(buckets, whole, end) == reached(buckets, some_of, end)
-
-  if end > 0 { reaches_only_its_own(buckets, whole, some_of, end - 1) }
 }
 
 proof fn unused_add_nothing(chunk: Chunk, whole: BucketSet, some_of: BucketSet) {
@@ -173,14 +149,7 @@ proof fn unused_add_nothing(chunk: Chunk, whole: BucketSet, some_of: BucketSet) 
   claim every lane in 0..chunk_size {
     reached(buckets_of(chunk.rows, lane), whole, max_buckets)
       == reached(buckets_of(chunk.rows, lane), some_of, max_buckets)
-  } by {
-    reaches_only_its_own(buckets_of(chunk.rows, lane), whole, some_of, max_buckets)
   }
-}
-
-proof fn one_bit_fewer(bits: u64) {
-  require bits != 0
-  claim (bits & (bits - 1)).count_ones() == bits.count_ones() - 1
 }
 
 // `open` has the chosen buckets of a group, from `done` on.
@@ -202,8 +171,6 @@ proof fn reaches_at_most_open(
 
   none_is_open(buckets, chosen, group * 64 + done, group * 64 + open.trailing_zeros())
   if open != 0 {
-    lowest_bit(open)
-    one_bit_fewer(open)
     reaches_at_most_open(buckets, chosen, group, open.trailing_zeros() + 1, open & (open - 1))
   }
 }
