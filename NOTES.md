@@ -44,5 +44,6 @@ None.
 - The report's two lines about outages are there if the input has any `offline` event, even one that changes nothing.
 - The report's line about the spare is there if the input has a `spare` line, even if the count is 0. It comes after those about outages.
 - Every sample is tried on the same stripe of bytes, and the same input always gives the same output. One byte that isn't zero is enough for a `--data` file.
-- On ordinary clusters, a million stripes take under 30 s and at most about 200 MB, even with a wide code, an unlimited capacity, events in thousands of ticks, a few dozen outages or a spare. Twice the stripes take about twice the time. Ordinary clusters are like README.md's timed ones, and it lists the exceptions, such as about a dozen racks, uplinks of a few shards, a code like 64+8, or dozens of outages that all last long enough to be rebuilt.
+- On ordinary clusters and four idle cores, a million stripes take under 30 s and at most about 200 MB, even with a wide code, an unlimited capacity, events in thousands of ticks, a few dozen outages or a spare. Twice the stripes take about twice the time. Ordinary clusters are like README.md's timed ones, and it lists the exceptions, such as about a dozen racks, uplinks of a few shards, a code like 64+8, or dozens of outages that all last long enough to be rebuilt.
+- The same time and memory hold for a pool in a few dozen racks of up to a thousand, wherever its racks are declared and whether or not the others hold stripes. There, twice the stripes take at most about three times as long, apart from the pools that README.md lists as slower.
 - A capacity is at most 4,294,967,295, an event's tick and the grace at most 10^18, and the limit at most 256. A rack's name is one word of printable UTF-8 other than `-`.

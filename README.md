@@ -83,7 +83,7 @@ In `mixed`, below, an added empty rack whose links carry 2,000 gets 855 of the 1
     examples/loads.sh mixed > tmp/mixed.txt
     tmp/triage tmp/mixed.txt
 
-On four cores with AVX-512, and with the output thrown away, five of them take:
+**All the times here are for four idle cores** with AVX-512, and with the output thrown away. Five of the scenarios take:
 
 | Scenario | Repairs | Report only | With `--plan` |
 |-|-|-|-|
@@ -97,7 +97,7 @@ One core takes two to three times as long. `examples/generate.sh` makes other cl
 
 That speed comes from planning a *window* of ticks at once: each stripe, in order of urgency, gets the first tick that it fits in. A stripe then takes a byte for each shard (two beyond 255 racks), one more for its count, and 4 between its repairs. With `--plan`, each repair takes about 8 bytes until its window is printed.
 
-Some scenarios are planned a tick at a time instead. That gives the same plan, but a million stripes usually take 4 to 20 s, and 50 to 135 MB for codes up to 20 shards wide. They are those with:
+Some scenarios are planned a tick at a time instead. That gives the same plan, but a million stripes usually take 4 to 20 s, and 50 to 145 MB for codes up to 20 shards wide. They are those with:
 - any `offline` event, or a `spare` line
 - more than 16 shards in a stripe, or more than 4,095 racks
 - a very large capacity, on any one rack or in any event. The most that windows take is 1,048,575 for 255 racks, and 65,535 for 4,095.
@@ -108,27 +108,43 @@ With `--plan`:
 | Scenario | A million stripes | Two million |
 |-|-|-|
 | `long`: 17+3 with a limit of 2, on `mixed`'s racks | 8 s, 87 MB | 16 s |
-| `throttled`, with one capacity of 4,294,967,295 | 5 s, 63 MB | 11 s |
-| `throttled`, with a disk lost in each of 1,000 ticks | 6 s, 63 MB | 12 s |
+| `throttled`, with one capacity of 4,294,967,295 | 5 s, 68 MB | 11 s |
+| `throttled`, with a disk lost in each of 1,000 ticks | 6 s, 68 MB | 12 s |
 | `wide`, with one capacity of 4,294,967,295 | 4 s, 85 MB | 11 s |
 
 Stripes that couldn't start are passed over until a tick has more left for them than the earlier ones had. That saves less if each tick leaves different links, as among equal racks or with a change of capacity in every tick, and in clusters of a thousand racks or more. There, twice the stripes can take up to three times as long.
 
-With a spare whose links carry anything from 20 to 4,294,967,295, each of the six scenarios takes 3 to 8 s and at most 85 MB. Twice the stripes take three times as long in `packed`, if the spare is as slow as its other racks.
+With a spare whose links carry anything from 20 to 4,294,967,295, each of the six scenarios takes 3 to 8 s and at most 90 MB. Twice the stripes take three times as long in `packed`, if the spare is as slow as its other racks.
 
 Outages add two bytes for each shard, and time for each stripe that they touch. `examples/outages.sh` makes them. With 36 outages, and the report only:
 
 | Scenario | 10 ticks each, grace 20 | 10 ticks, grace 5 | 100 ticks, no grace | 1,500 ticks, grace 20 | Memory |
 |-|-|-|-|-|-|
-| 10+4 on 40 equal racks, none of which fails | 2 s | 5 s | 5 s | 18 s | 77 MB |
+| 10+4 on 40 equal racks, none of which fails | 2 s | 5 s | 5 s | 18 s | 83 MB |
 | `wide` | 6 s | 8 s | 10 s | 11 s | 116 MB |
-| `mixed` | 8 s | 10 s | 11 s | 26 s | 95 MB |
-| `throttled` | 9 s | 17 s | 14 s | **31 s** | 93 MB |
+| `mixed` | 8 s | 10 s | 11 s | 26 s | 98 MB |
+| `throttled` | 9 s | 17 s | 14 s | **31 s** | 96 MB |
 | `groups` | 10 s | 13 s | 10 s | 19 s | 80 MB |
-| `packed` | 13 s | 11 s | 14 s | **54 s** | 71 MB |
-| `long` | 12 s | 20 s | 19 s | **42 s** | 121 MB |
+| `packed` | 13 s | 11 s | 14 s | **54 s** | 73 MB |
+| `long` | 12 s | 20 s | 19 s | **42 s** | 125 MB |
 
 In the fourth case, much of each rack is rebuilt while it's away, which makes 4 to 14 million repairs. Dozens of outages that all last so long can take over 30 s.
+
+A *pool* that's kept in a few dozen racks can be given with the whole of its cluster. It doesn't matter where its racks are declared, or whether the others hold stripes. With `--plan`, links that carry 40 and one of the pool's racks failing, these take about as long among 256 racks as among a thousand:
+
+| Pool | A million stripes | Two million |
+|-|-|-|
+| 17+3 in 30 racks | 2.5 s, 100 MB | 6.5 s |
+| 10+4 in 24 racks, with a spare or an outage elsewhere | 1.8 s, 90 MB | 5 s |
+
+Each tick still makes a quick pass over the waiting stripes, so twice as many take up to about three times as long. These pools in a large cluster stay slower, and twice the stripes can take up to four times as long:
+
+| Pool | A million stripes |
+|-|-|
+| Racks of three ages, with a limit of 2 | 5 s |
+| Two to four of its racks fail | 7 to 21 s |
+| Uplinks that carry only 2 to 5 | 7 to 14 s |
+| Many pools, with over 256 racks between them, each lose a rack at different times | 12 s for 17 pools |
 
 **Some clusters still take half a minute or more.** The planner keeps trying stripes that turn out not to fit, so the time grows with up to the square of the number of stripes. They have so few racks that each stripe is in most of them, or very narrow links, or a very wide code. With a million:
 
@@ -182,7 +198,7 @@ The program stops with a panic if one of the first three fails.
 - The lists of lost and stuck stripes, and every number in the report.
 - Which of a stripe's shards is rebuilt first, the rack that a repair says it's replacing, and when a stripe is reported unavailable.
 - Which warnings are written, in what words and order, and that `--data` is refused if it's all zeros.
-- Speed. A tick at a time, a stripe takes at most 30 looks on average, on 24 drawn clusters of unequal racks.
+- Speed. A tick at a time, a stripe takes at most 30 looks on average, on 24 drawn clusters of unequal racks. And 24 drawn pools take at most twice the work among up to a thousand racks that they do alone.
 - Reading the input, whether by lines or in pieces, the field arithmetic and the erasure code.
 
 These tests check the whole output, and so also what the proofs leave out:
@@ -191,11 +207,12 @@ These tests check the whole output, and so also what the proofs leave out:
 |-|-|
 | src/audit.tests | A brute force tries every destination with every set of senders, and checks each rule in NOTES.md, ties included. It replays over a thousand clusters of up to 8 racks, as planned both ways and by test/model.stet, a thousand more with outages, and a thousand with a spare. That's a plain model, which shares no code with the program. |
 | src/limits.tests | Both ways print what the model does: for every code of up to 17 shards, for up to 4,096 racks, and with events so dense that a run changes over. Some hundreds of ticks with events don't make it do so. Outages are compared too, on up to 300 racks, and spares on up to 256. |
-| test/large_plans.stet | The built program prints what the model does, line for line, on sixteen large clusters. All have events, two have outages, two have a spare, and most have unequal links, including one of a million stripes. |
+| test/large_plans.stet | The built program prints what the model does, line for line, on seventeen large clusters. All have events, two have outages, three have a spare, and most have unequal links, including one of a million stripes. |
 | test/million.sh | A script checks the links, limits, helpers and order within each tick of another million-stripe plan. |
 | test/ordinary.sh | The first three scenarios that are timed a tick at a time, above, still have the same checksums, and don't take minutes. |
 | test/outages.sh | A power cut in five racks loses none of a million stripes, and just those in all five are unavailable. Two plans with 36 outages still have the same checksums, and don't take minutes. |
-| test/spare.sh | Among a million stripes, a spare with unlimited links gets exactly one shard of each damaged stripe if the limit is 1, and most of `mixed`'s. Neither takes minutes. |
+| test/spare.sh | Among a million stripes, a spare with unlimited links gets exactly one shard of each damaged stripe if the limit is 1, and most of `mixed`'s. Neither takes minutes. In a third cluster, a spare adds no time at margin 0. |
+| test/pool.sh | Pools of a million stripes, among 256 to 1,000 racks, still have the same checksums and take under 30 s. |
 | test/loads.sh | Large plans still have the same checksums. slow/loads.sh, which takes minutes, compares five of those plans with the model. |
 
 ## The code
@@ -212,7 +229,7 @@ These tests check the whole output, and so also what the proofs leave out:
 | triage, planner | Planning a tick at a time: the loop, and one repair |
 | placement, links, spare, tournament | Its state of the cluster. The module `spare` is what the links have left, and not the spare rack. |
 | outages, census | Its offline racks and their graces, and its count of stripes at each margin |
-| backlog, cohorts, stalls, sketch, screen | Its search for the next stripe that may be able to start |
+| backlog, cohorts, stalls, sketch, buckets, steady, screen | Its search for the next stripe that may be able to start |
 | samples, erasure, field | Rebuilding real bytes |
 | ways, choices | What it means that a repair can start, in a window and a tick at a time |
 | counting, proofs/ | Lemmas. Like the last row, they aren't built into the program. |
