@@ -888,3 +888,222 @@ test "racks beyond the first 256 receive, though those between can do nothing" w
     expect run_command("--plan", input) == CommandResult { stdout }
   })
 }
+
+test "reads comments, tabs and CR LF, and a last line with no end" with scenarios {
+  untidy = "# Four racks.\r\ncode 2 1\r\nlimit 1  # one each\r\n\r\n"
+    + "rack a up 1 down 2\r\nrack b up 1 down 2\r\nrack c up 1 down 2\r\nrack d up 1 down 2\r\n"
+    + "stripe a b c\r\nstripe\ta  b d # untidy\r\n"
+
+  stdout = """
+    tick 0 stripe 0 margin 0 shard 0 to d from b:1 c:2
+    tick 1 stripe 1 margin 0 shard 0 to c from b:1 d:2
+    stripes: 2, of which 0 lost and 0 stuck
+    repairs: 2, the last in tick 1
+    transfers: 4, against 4 without combining
+    margin  most stripes  ticks at risk  stripe-ticks
+         0             2              2             3
+       any             2              2             3
+    sample rebuilds: 1 of 1 matched, on 4096-byte shards
+
+    """
+
+  with_tool(() => {
+    write_file("site/cluster", untidy)
+    write_file("events", "at 0 fail a")
+    expect run_command("--plan --samples 1 site/cluster events") == CommandResult { stdout }
+  })
+}
+
+test "a mistake's line is counted within its own file, comments included" with scenarios {
+  stderr = "triage: events:3: the shard has to be a number from 0 to 2\n"
+
+  with_tool(() => {
+    racks = "rack a up 1 down 2\nrack b up 1 down 2\nrack c up 1 down 2\n"
+    write_file("cluster", "code 2 1\nlimit 1\n{racks}stripe a b c\n")
+    write_file("events", "# Tonight.\nat 0 fail a\nat 1 lose 0 3\n")
+    expect run_command("cluster events") == CommandResult { exit_code: 2, stderr }
+  })
+}
+
+test "a stripe is stuck if no downlink can take its partial sums in one tick" with scenarios {
+  input = """
+    code 3 2
+    limit 2
+    rack a up 9 down 1
+    rack b up 9 down 1
+    rack c up 9 down 1
+    rack d up 9 down 1
+    stripe a b c d -
+    stripe a b c - -
+    stripe a a b c -
+    """
+
+  stdout = """
+    tick 0 stripe 2 margin 1 shard 4 to b from b:2 a:0+1
+    stuck stripe 1 margin 0
+    stuck stripe 0 margin 1
+    stripes: 3, of which 0 lost and 2 stuck
+    repairs: 1, the last in tick 0
+    transfers: 1, against 2 without combining
+    margin  most stripes  ticks at risk  stripe-ticks
+         0             1              1             1
+         1             2              1             2
+       any             3              1             3
+    sample rebuilds: 1 of 1 matched, on 4096-byte shards
+
+    """
+
+  with_tool(() => {
+    expect run_command("--plan", input) == CommandResult { exit_code: 1, stdout }
+  })
+}
+
+test "a wide code's repair reads its own rack first, and no more than it needs" with scenarios {
+  input = """
+    code 15 5
+    limit 5
+    rack a up 1 down 3
+    rack b up 1 down 3
+    rack c up 1 down 3
+    rack d up 1 down 3
+    rack e up 1 down 3
+    stripe a a a a a b b b b b c c c c c d d d d d
+    at 2 lose 0 17
+    """
+
+  stdout = """
+    tick 2 stripe 0 margin 4 shard 17 to d from d:15+16+18+19 a:0+1+2+3+4 b:5+6+7+8+9 c:10
+    stripes: 1, of which 0 lost and 0 stuck
+    repairs: 1, the last in tick 2
+    transfers: 3, against 11 without combining
+    margin  most stripes  ticks at risk  stripe-ticks
+         4             1              1             1
+       any             1              1             1
+    sample rebuilds: 1 of 1 matched, on 4096-byte shards
+
+    """
+
+  with_tool(() => {
+    expect run_command("--plan", input) == CommandResult { stdout }
+  })
+}
+
+test "with no parity, any missing shard loses its stripe" with scenarios {
+  input = """
+    code 2 0
+    limit 1
+    rack a up 1 down 2
+    rack b up 1 down 2
+    rack c up 1 down 2
+    stripe a b
+    stripe c -
+    stripe b c
+    at 4 fail a
+    """
+
+  stdout = """
+    tick 0 stripe 1 lost
+    tick 4 stripe 0 lost
+    stripes: 3, of which 2 lost and 0 stuck
+    repairs: 0
+    transfers: 0, against 0 without combining
+    margin  most stripes  ticks at risk  stripe-ticks
+       any             0              0             0
+    sample rebuilds: 0 of 0 matched, on 4096-byte shards
+
+    """
+
+  with_tool(() => {
+    expect run_command("--plan", input)
+      == CommandResult { exit_code: 1, stdout, stderr: above_parity(1, 0) }
+  })
+}
+
+test "a tick's events apply in order, and a repair can wait for the last tick" with scenarios {
+  input = """
+    code 1 1
+    limit 1
+    rack hall-2.row-14.rack-07 up 1 down 1
+    rack hall-2.row-14.rack-08 up 1 down 1
+    stripe hall-2.row-14.rack-07 hall-2.row-14.rack-08
+    at 1000000000000000000 join hall-2.row-14.rack-08
+    at 5 join hall-2.row-14.rack-08
+    at 5 fail hall-2.row-14.rack-08
+    """
+
+  stdout = """
+    tick 1000000000000000000 stripe 0 margin 0 shard 1 to hall-2.row-14.rack-08 from hall-2.row-14.rack-07:0
+    stripes: 1, of which 0 lost and 0 stuck
+    repairs: 1, the last in tick 1000000000000000000
+    transfers: 1, against 1 without combining
+    margin  most stripes  ticks at risk  stripe-ticks
+         0             1  999999999999999996  999999999999999996
+       any             1  999999999999999996  999999999999999996
+    sample rebuilds: 1 of 1 matched, on 4096-byte shards
+
+    """
+
+  with_tool(() => {
+    expect run_command("--plan", input) == CommandResult { stdout }
+  })
+}
+
+test "a repair inside one rack needs no link" with scenarios {
+  input = """
+    code 2 3
+    limit 3
+    rack a up 0 down 0
+    rack b up 0 down 0
+    stripe b b a a -
+    """
+
+  stdout = """
+    tick 0 stripe 0 margin 2 shard 4 to a from a:2+3
+    stripes: 1, of which 0 lost and 0 stuck
+    repairs: 1, the last in tick 0
+    transfers: 0, against 0 without combining
+    margin  most stripes  ticks at risk  stripe-ticks
+         2             1              1             1
+       any             1              1             1
+    sample rebuilds: 0 of 0 matched, on 4096-byte shards
+
+    """
+
+  with_tool(() => {
+    expect run_command("--plan --samples 0", input) == CommandResult { stdout }
+  })
+}
+
+test "a rack that joins and goes offline within a tick gets a new grace" with scenarios {
+  input = """
+    code 1 2
+    limit 1
+    grace 3
+    rack a up 2 down 2
+    rack b up 2 down 2
+    rack c up 2 down 2
+    rack d up 2 down 2
+    stripe a b c
+    at 1 offline a
+    at 3 join a
+    at 3 offline a
+    """
+
+  stdout = """
+    tick 6 stripe 0 margin 1 shard 0 to d from b:1 replacing a
+    stripes: 1, of which 0 lost and 0 stuck
+    repairs: 1, the last in tick 6
+    transfers: 1, against 1 without combining
+    away shards rebuilt: 1
+    stripes ever unavailable: 0
+    margin  most stripes  ticks at risk  stripe-ticks
+         1             1              6             6
+       any             1              6             6
+    sample rebuilds: 1 of 1 matched, on 4096-byte shards
+
+    """
+
+  with_tool(() => {
+    expect run_command("--plan", input) == CommandResult { stdout }
+  })
+}
