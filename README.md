@@ -150,7 +150,7 @@ These tests check the whole output, and so also what the proofs leave out:
 | vector_planner, shape | One repair's destination and helpers, in a window |
 | journal, fingerprint, printer, plan | Printing the plan |
 | triage, planner | Planning a tick at a time: the loop, and one repair |
-| placement, links, spare, tournament | Its state of the cluster. The module `spare` is what the links have left, and not the spare rack. |
+| placement, links, headroom, tournament | Its state of the cluster |
 | outages, census | Its offline racks and their graces, and its count of stripes at each margin |
 | backlog, cohorts, stalls, sketch, buckets, steady, screen | Its search for the next stripe that may be able to start |
 | samples, erasure, field | Rebuilding real bytes |

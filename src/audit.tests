@@ -230,15 +230,21 @@ fn Cluster.best_choice(self, stripe: Int) -> Choice? {
 // Returns the shards that could help, in the order that NOTES.md says they're wanted.
 fn Cluster.helpers_in_order(self, stripe: Int, to: Int) -> List<Int> {
   shards = @stripes[stripe]
-  spare = @racks.map(rack => rack.up - rack.sent)
+  uplink_left = @racks.map(rack => rack.up - rack.sent)
   usable = List.filled_by(@width, shard => shard).filter(shard => {
     from = shards[shard].rack
-    @can_read(shards[shard]) and (from == to or spare[from] > 0)
+    @can_read(shards[shard]) and (from == to or uplink_left[from] > 0)
   })
 
   usable.sorted_by(shard => {
     from = shards[shard].rack
-    (from != to, -usable.count(other => shards[other].rack == from), -spare[from], from, shard)
+    (
+      from != to,
+      -usable.count(other => shards[other].rack == from),
+      -uplink_left[from],
+      from,
+      shard,
+    )
   })
 }
 

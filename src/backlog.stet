@@ -9,7 +9,7 @@ import ./cohorts { Cohorts }
 import ./placement { Placement, Shards }
 import ./screen { Screen }
 import ./sketch { Chunk, Lane, Row, Sketch, Supply, chunk_size, is_in, row_words }
-import ./spare { Spare }
+import ./headroom { Headroom }
 import ./stalls { Stalls }
 
 // A stall takes two bytes for each rack, and a chunk can have one in each queue. So they're only
@@ -264,14 +264,14 @@ fn Backlog.is_stalled(
   margin: Int,
   chunk: Size,
   placement: Placement,
-  spare: Spare,
+  headroom: Headroom,
 ) -> Bool {
-  proved require @agrees_with(placement) and spare.is_grouped_by(@buckets)
+  proved require @agrees_with(placement) and headroom.is_grouped_by(@buckets)
 
   claim @agrees_with(placement)
   claim every stripe in chunk * chunk_size..(chunk + 1) * chunk_size {
     if result and @queues[margin].leaders.contains(stripe) {
-      choices.is_blocked(placement.shards(stripe), spare)
+      choices.is_blocked(placement.shards(stripe), headroom)
     }
   }
 
@@ -282,7 +282,7 @@ fn Backlog.is_stalled(
     not is_in(leaders, lane) or @has_at(margin, chunk * chunk_size + lane)
   }
 
-  stalls.rule_out(chunk, leaders, @sketches[chunk], placement, spare, edit @screen)
+  stalls.rule_out(chunk, leaders, @sketches[chunk], placement, headroom, edit @screen)
 }
 
 // Returns the stripes of a chunk that their sketches don't rule out.
@@ -304,14 +304,14 @@ fn Backlog.passes_screen(
   margin: Int,
   stripe: Size,
   placement: Placement,
-  spare: Spare,
+  headroom: Headroom,
 ) -> Bool {
   proved require @agrees_with(placement) and 0 <= margin < @queues.size
 
   claim @agrees_with(placement)
-  claim result or choices.is_blocked(placement.shards(stripe), spare)
+  claim result or choices.is_blocked(placement.shards(stripe), headroom)
 
-  if @screen.may_start(placement, stripe, spare) { return true }
+  if @screen.may_start(placement, stripe, headroom) { return true }
   if edit @stalls.get(margin) is some(stalls) { stalls.hurry(stripe) }
   false
 }
@@ -334,10 +334,10 @@ pub fn Pass.next_candidate(
   edit backlog: Backlog,
   placement: Placement,
   supply: Supply,
-  spare: Spare,
+  headroom: Headroom,
 ) -> Size? {
   proved require @is_current(backlog) and backlog.agrees_with(placement)
-  proved require spare.is_grouped_by(backlog.buckets)
+  proved require headroom.is_grouped_by(backlog.buckets)
 
   claim backlog.agrees_with(placement)
   claim @is_current(backlog) and @margin == old @margin
@@ -348,7 +348,7 @@ pub fn Pass.next_candidate(
   claim every stripe: Int {
     if stripe >= old @next_stripe and (result is none or result is some(found) and stripe < found) {
       not backlog.must_try(@margin, stripe, supply)
-        or choices.is_blocked(placement.shards(stripe), spare)
+        or choices.is_blocked(placement.shards(stripe), headroom)
     }
   }
 
@@ -358,11 +358,11 @@ pub fn Pass.next_candidate(
     invariant @is_current(backlog) and @margin == old @margin and @next_stripe >= old @next_stripe
     invariant every stripe in old @next_stripe..@next_stripe {
       not backlog.must_try(@margin, stripe, supply)
-        or choices.is_blocked(placement.shards(stripe), spare)
+        or choices.is_blocked(placement.shards(stripe), headroom)
     }
 
     first = chunk * chunk_size
-    if @next_stripe <= first and backlog.is_stalled(@margin, chunk, placement, spare) {
+    if @next_stripe <= first and backlog.is_stalled(@margin, chunk, placement, headroom) {
       @next_stripe = first + chunk_size
       continue
     }
@@ -380,7 +380,7 @@ pub fn Pass.next_candidate(
     if @next_stripe <= first { stalls.prefetch(chunk, left, placement) }
     if sketch.first_from(left, max(@next_stripe - first, 0)) is some(lane) {
       @next_stripe = first + lane + 1
-      if backlog.passes_screen(@margin, first + lane, placement, spare) { return first + lane }
+      if backlog.passes_screen(@margin, first + lane, placement, headroom) { return first + lane }
     } else {
       @next_stripe = first + chunk_size
     }

@@ -1,5 +1,5 @@
 // Passes over long runs of ticks in which a stripe can't start, for a reason that the openings
-// don't see. A run's *ceiling* is a frame with the most spare that each link has in any of its
+// don't see. A run's *ceiling* is a frame with the most headroom that each link has in any of its
 // ticks. A repair that can't start on the ceiling can't start in any of them.
 
 part proofs/ceilings

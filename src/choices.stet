@@ -3,7 +3,7 @@
 import ./buckets { Buckets }
 import ./placement { Rack, Shards, nowhere }
 import ./sketch { Supply, largest_need }
-import ./spare { Spare }
+import ./headroom { Headroom }
 
 // Any choice of racks for a repair, however wasteful.
 pub spec data Choice { destination: Rack, senders: List<Rack> }
@@ -36,14 +36,14 @@ pub spec fn may_start(shards: Shards, supply: Supply, buckets: Buckets) -> Bool 
 }
 
 // The senders can still send, and the destination can receive from them all.
-pub spec fn Choice.fits_in(self, spare: Spare) -> Bool {
-  spare.receives(@destination, @senders.size) and every rack in @senders { spare.sends(rack) }
+pub spec fn Choice.fits_in(self, headroom: Headroom) -> Bool {
+  headroom.receives(@destination, @senders.size) and every rack in @senders { headroom.sends(rack) }
 }
 
 // The stripe can't start on these links, even once all of its shards have arrived.
-pub spec fn is_blocked(shards: Shards, spare: Spare) -> Bool {
+pub spec fn is_blocked(shards: Shards, headroom: Headroom) -> Bool {
   every choice: Choice {
-    not (choice.fits_in(spare) and choice.suits(shards.settled()))
+    not (choice.fits_in(headroom) and choice.suits(shards.settled()))
   }
 }
 

@@ -1,5 +1,5 @@
 // A frame is what every link can still carry in one tick: a key for each uplink, and then one for
-// each downlink. A key has the spare capacity above a tag, which is the rack's number inverted. So
+// each downlink. A key has the link's headroom above a tag, which is the rack's number inverted. So
 // the largest key is that of the freest link, and the first declared among equals.
 import ./links { Capacity }
 
@@ -29,13 +29,13 @@ pub fn Format.of(rack_count: Size, largest_capacity: u32) -> Format? {
 
 pub inline fn Format.frame_size(self) -> Int { 2 * @stride }
 
-// The difference that one shard makes to a key. A link with any spare has at least this key.
+// The difference that one shard makes to a key. A link with any headroom has at least this key.
 pub inline fn Format.unit(self) -> u32 { u32(1) << @tag_bits }
 
 pub inline fn Format.rack_of(self, key: u32) -> Int { Int(~key & (@unit() - 1)) }
 
 // How many more shards the link with this key can carry.
-pub spec fn Format.spare(self, key: u32) -> Int { key >> @tag_bits }
+pub spec fn Format.headroom(self, key: u32) -> Int { key >> @tag_bits }
 
 // Each key is either 0, or tagged with the rack whose place it's in.
 pub spec fn Format.is_frame(self, frame: [u32]) -> Bool {
@@ -100,11 +100,11 @@ pub spec fn Format.is_key_of(self, key: u32, rack: Int) -> Bool {
 pub proof fn Format.charging(self, key: u32, rack: Int, shards: Int) {
   require @is_key_of(key, rack), 0 <= shards <= lane_count
   claim shards << @tag_bits == shards * @unit()
-  claim (key >= @unit()) == (@spare(key) > 0)
-  claim (key > shards * @unit()) == (key != 0 and @spare(key) >= shards)
+  claim (key >= @unit()) == (@headroom(key) > 0)
+  claim (key > shards * @unit()) == (key != 0 and @headroom(key) >= shards)
   claim if key > shards * @unit() {
     rest = u32(key - shards * @unit())
-    rest != 0 and @is_key_of(rest, rack) and @spare(rest) == @spare(key) - shards
+    rest != 0 and @is_key_of(rest, rack) and @headroom(rest) == @headroom(key) - shards
   }
 }
 
@@ -123,7 +123,7 @@ pub fn Format.idle_frame(self, capacities: [Capacity?]) -> List<u32> {
   claim @is_frame(result)
   claim every rack, link in capacities {
     if link is some(capacity) {
-      @spare(result[rack]) == capacity.up and @spare(result[@stride + rack]) == capacity.down
+      @headroom(result[rack]) == capacity.up and @headroom(result[@stride + rack]) == capacity.down
     } else {
       result[rack] == 0 and result[@stride + rack] == 0
     }
@@ -141,7 +141,7 @@ pub fn Format.idle_frame(self, capacities: [Capacity?]) -> List<u32> {
 
 fn Format.key_for(self, rack: Int, capacity: u32) -> u32 {
   require 0 <= rack < @rack_count and capacity < 1 << (key_bits - @tag_bits)
-  claim @is_key_of(result, rack) and @spare(result) == capacity
+  claim @is_key_of(result, rack) and @headroom(result) == capacity
 
   capacity * @unit() + (@unit() - 1 - u32(rack))
 }

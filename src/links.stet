@@ -6,7 +6,7 @@ import ./buckets { Buckets, max_buckets }
 import ./choices { Choice }
 import ./placement { Rack, Shards, nowhere }
 import ./sketch { Supply, largest_need }
-import ./spare { Spare, plenty }
+import ./headroom { Headroom, plenty }
 import ./tournament { Tournament }
 
 // Shards per tick.
@@ -16,11 +16,11 @@ type Link { capacity: u32, carried: u32 = 0 }
   // No link carries more than its capacity in a tick.
   claim @carried <= @capacity
 
-fn Link.spare(self) -> u32 { @capacity - @carried }
+fn Link.headroom(self) -> u32 { @capacity - @carried }
 
 fn Link.carry(edit self, shards: u32) {
-  require shards <= @spare()
-  proved require shards <= @spare()
+  require shards <= @headroom()
+  proved require shards <= @headroom()
   claim @carried == old @carried + shards and @capacity == old @capacity
 
   @carried += shards
@@ -36,23 +36,23 @@ pub type Links {
   racks: List<RackLinks>,
   // The racks that have carried something in this tick, so that ending it needn't visit the rest.
   busy: List<Rack> = [],
-  // The racks that are in service, scored by their spare downlink.
+  // The racks that are in service, scored by what their downlinks have left.
   receivers: Tournament,
-  pub readonly spare: Spare,
+  pub readonly headroom: Headroom,
   // No repair needs more senders than this, so a downlink with room for them has plenty.
   most_senders: Int,
   pub readonly buckets: Buckets,
-  // How many racks have spare uplink, in all and in each bucket.
+  // How many racks have uplink left, in all and in each bucket.
   sender_count: Int = 0,
   senders_by_bucket: [Int; max_buckets] = [0; max_buckets],
 }
   claim every rack, links in @racks {
     links.up.carried == 0 and links.down.carried == 0 or any listed in @busy { listed == rack }
   }
-  claim @sender_count == count_senders(@spare.can_send, nowhere)
+  claim @sender_count == count_senders(@headroom.can_send, nowhere)
   claim every bucket, count in @senders_by_bucket {
-    count == count_senders_in(@spare.can_send, @buckets, bucket, nowhere)
-      and sketch.is_in(@spare.open_buckets, bucket) == (count > 0)
+    count == count_senders_in(@headroom.can_send, @buckets, bucket, nowhere)
+      and sketch.is_in(@headroom.open_buckets, bucket) == (count > 0)
   }
 
 pub spec fn Links.are_idle(self) -> Bool {
@@ -62,19 +62,19 @@ pub spec fn Links.are_idle(self) -> Bool {
 pub spec fn Links.rack_count(self) -> Int { @racks.size }
 
 spec fn Links.has_indexed_uplink(self, rack: Rack) -> Bool {
-  @spare.sends(rack) == (@is_in_service(rack) and @can_send(rack))
+  @headroom.sends(rack) == (@is_in_service(rack) and @can_send(rack))
 }
 
 spec fn Links.has_indexed_downlink(self, rack: Rack) -> Bool {
   if @is_in_service(rack) {
     @receivers.score(rack) == Int(@racks[rack].down.capacity) - @racks[rack].down.carried
-      and @spare.receives(rack, Int(@racks[rack].down.capacity) - @racks[rack].down.carried)
+      and @headroom.receives(rack, Int(@racks[rack].down.capacity) - @racks[rack].down.carried)
   } else {
     @receivers.score(rack) is none
   }
 }
 
-// `spare` and `receivers` say what each rack's links have left.
+// `headroom` and `receivers` say what each rack's links have left.
 pub spec fn Links.are_indexed(self) -> Bool {
   every rack: Rack { @has_indexed_uplink(rack) and @has_indexed_downlink(rack) }
 }
@@ -91,7 +91,7 @@ pub fn Links.new(
   var links = Links {
     racks: capacities.map(capacity => RackLinks(capacity)),
     receivers: Tournament(capacities.size),
-    spare: Spare(capacities.size),
+    headroom: Headroom(capacities.size),
     most_senders,
     buckets,
   }
@@ -108,11 +108,11 @@ pub fn Links.new(
   links
 }
 
-pub fn Links.spare_up(self, rack: Rack) -> u32 { @racks[rack].up.spare() }
+pub fn Links.uplink_left(self, rack: Rack) -> u32 { @racks[rack].up.headroom() }
 
-pub fn Links.spare_down(self, rack: Rack) -> u32 { @racks[rack].down.spare() }
+pub fn Links.downlink_left(self, rack: Rack) -> u32 { @racks[rack].down.headroom() }
 
-// Returns the rack in service with the most spare downlink, of those that `is_allowed` accepts.
+// Returns the rack in service with the most downlink left, of those that `is_allowed` accepts.
 pub fn Links.freest_receiver(self, is_allowed: fn(Rack) -> Bool) -> Rack? {
   claim if @are_indexed() and result is some(best) { @is_in_service(best) }
   claim every rack: Rack {
@@ -120,7 +120,7 @@ pub fn Links.freest_receiver(self, is_allowed: fn(Rack) -> Bool) -> Rack? {
       result is some(best)
         and is_allowed(best)
         and @is_in_service(best)
-        and @spare_down(best) >= @spare_down(rack)
+        and @downlink_left(best) >= @downlink_left(rack)
     }
   }
 
@@ -135,9 +135,9 @@ pub fn Links.supply(self) -> Supply {
   }
 
   freest = @receivers.best(_ => true)
-  most_received = if freest is some(rack) { Int(@spare_down(rack)) } else { 0 }
+  most_received = if freest is some(rack) { Int(@downlink_left(rack)) } else { 0 }
   Supply {
-    open_buckets: @spare.open_buckets,
+    open_buckets: @headroom.open_buckets,
     most_senders: min(min(most_received, @sender_count), largest_need),
   }
 }
@@ -272,22 +272,22 @@ fn Links.reindex(edit self, rack: Rack) {
 fn Links.index_uplink(edit self, rack: Rack) {
   claim @has_indexed_uplink(rack)
   claim every other: Rack {
-    other == rack or @spare.sends(other) == (old @spare).sends(other)
+    other == rack or @headroom.sends(other) == (old @headroom).sends(other)
   }
 
-  claim @spare.room == old @spare.room
+  claim @headroom.room == old @headroom.room
 
-  can_send = @racks[rack].is_in_service and @spare_up(rack) > 0
-  if can_send == @spare.can_send[rack] { return }
-  spec before = @spare.can_send
-  @spare.set_can_send(rack, can_send)
-  proof one_sender_changes(before, @spare.can_send, @buckets, rack, nowhere)
+  can_send = @racks[rack].is_in_service and @uplink_left(rack) > 0
+  if can_send == @headroom.can_send[rack] { return }
+  spec before = @headroom.can_send
+  @headroom.set_can_send(rack, can_send)
+  proof one_sender_changes(before, @headroom.can_send, @buckets, rack, nowhere)
 
   change = if can_send { 1 } else { -1 }
   bucket = @buckets.bucket_of(rack)
   @sender_count += change
   @senders_by_bucket[bucket] += change
-  @spare.set_open(bucket, @senders_by_bucket[bucket] > 0)
+  @headroom.set_open(bucket, @senders_by_bucket[bucket] > 0)
 }
 
 fn Links.index_downlink(edit self, rack: Rack) {
@@ -295,13 +295,13 @@ fn Links.index_downlink(edit self, rack: Rack) {
   claim every other: Rack {
     other == rack
       or @receivers.score(other) == (old @receivers).score(other)
-        and @spare.room.get(other) == (old @spare.room).get(other)
+        and @headroom.room.get(other) == (old @headroom.room).get(other)
   }
 
-  claim @spare.can_send == old @spare.can_send
+  claim @headroom.can_send == old @headroom.can_send
 
-  score: u32? = if @racks[rack].is_in_service { @spare_down(rack) } else { none }
+  score: u32? = if @racks[rack].is_in_service { @downlink_left(rack) } else { none }
   @receivers.set(rack, score)
   room = score else 0
-  @spare.set_room(rack, if room < @most_senders { u8(room) } else { plenty })
+  @headroom.set_room(rack, if room < @most_senders { u8(room) } else { plenty })
 }

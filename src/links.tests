@@ -5,12 +5,12 @@ fn three_racks() -> Links {
 test "sending uses each sender's uplink and the destination's downlink, until the tick ends" {
   var links = three_racks()
   links.send([1, 2], 0)
-  expect links.spare_up(0) == 2 and links.spare_up(1) == 0 and links.spare_up(2) == 4
-  expect links.spare_down(0) == 1 and links.spare_down(1) == 3
+  expect links.uplink_left(0) == 2 and links.uplink_left(1) == 0 and links.uplink_left(2) == 4
+  expect links.downlink_left(0) == 1 and links.downlink_left(1) == 3
   expect links.freest_receiver(_ => true) == 1
 
   links.end_tick()
-  expect links.spare_up(1) == 1 and links.spare_up(2) == 5 and links.spare_down(0) == 3
+  expect links.uplink_left(1) == 1 and links.uplink_left(2) == 5 and links.downlink_left(0) == 3
   expect links.freest_receiver(_ => true) == 0
 }
 
@@ -22,5 +22,5 @@ test "a rack that's out of service receives nothing, and keeps its latest capaci
   expect links.freest_receiver(rack => rack == 0) is none
 
   links.set_in_service(0, true)
-  expect links.freest_receiver(_ => true) == 0 and links.spare_down(0) == 8
+  expect links.freest_receiver(_ => true) == 0 and links.downlink_left(0) == 8
 }

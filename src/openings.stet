@@ -170,7 +170,7 @@ pub spec fn Openings.keeps(self, before: Openings, loss: Loss) -> Bool {
 
 pub spec fn Openings.knows_senders(self, tick: Int, format: Format, frame: [u32]) -> Bool {
   every rack, key in frame {
-    rack >= format.rack_count or format.spare(key) == 0 or @sends(tick, rack)
+    rack >= format.rack_count or format.headroom(key) == 0 or @sends(tick, rack)
   }
 }
 
@@ -183,9 +183,9 @@ pub spec fn Openings.knows_receiver(
 ) -> Bool {
   frame.get(rack) is some(up)
     and frame.get(format.stride + rack) is some(down)
-    and (format.spare(up) > 0
+    and (format.headroom(up) > 0
       or down == 0
-      or every n in 0..lane_count { n > format.spare(down) or @hears(tick, rack, n) })
+      or every n in 0..lane_count { n > format.headroom(down) or @hears(tick, rack, n) })
 }
 
 // No stripe will need fewer than `fewest_senders`.
@@ -274,25 +274,25 @@ pub fn Openings.lower_reach(edit self, tick: Size, before: u8, after: u8) {
 }
 
 // A rack that's just fallen silent can receive from this many senders.
-pub inline fn Openings.note_silent(edit self, tick: Size, rack: Int, spare_down: u32) {
+pub inline fn Openings.note_silent(edit self, tick: Size, rack: Int, downlink_left: u32) {
   require 0 <= rack < @facts.racks
   claim @keeps(old self, :nothing)
-  claim every n in 0..lane_count { n > spare_down or @hears(tick, rack, n) }
+  claim every n in 0..lane_count { n > downlink_left or @hears(tick, rack, n) }
 
   var senders = @facts.first_silent
-  while senders < @facts.data_shards and senders <= spare_down {
+  while senders < @facts.data_shards and senders <= downlink_left {
     @set(tick, @facts.silent(senders, rack))
     senders += 1
   }
 }
 
 // Call this whenever a silent rack receives.
-pub inline fn Openings.lower_silent(edit self, tick: Size, rack: Int, spare_down: u32) {
+pub inline fn Openings.lower_silent(edit self, tick: Size, rack: Int, downlink_left: u32) {
   require 0 <= rack < @facts.racks
-  claim @keeps(old self, :hearing(tick, rack, spare_down))
+  claim @keeps(old self, :hearing(tick, rack, downlink_left))
 
   var senders = @facts.data_shards
-  while senders > @facts.first_silent and senders - 1 > spare_down {
+  while senders > @facts.first_silent and senders - 1 > downlink_left {
     senders -= 1
     @clear(tick, @facts.silent(senders, rack))
   }

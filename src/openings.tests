@@ -4,16 +4,18 @@ import ./links { Capacity }
 
 const rack_count = 12
 const no_rack = u16(rack_count)
-const spare_at_first = 9
+const downlink_at_first = 9
 
-data Tick { can_send: List<Bool>, spare_down: List<Int>, reach: u8 = 15 }
+data Tick { can_send: List<Bool>, downlink_left: List<Int>, reach: u8 = 15 }
 
 fn Tick.meets(self, shape: Shape, needs: Needs, data_shards: Int) -> Bool {
   var at_home = 0
   for lane, rack in shape.racks {
     if (shape.vital >> lane) & 1 == 1 and not @can_send[rack] { return false }
     if (shape.with_room >> lane) & 1 == 1 and not @can_send[rack] {
-      if @spare_down[rack] >= needs.fewest_senders { at_home = max(at_home, shape.readable[lane]) }
+      if @downlink_left[rack] >= needs.fewest_senders {
+        at_home = max(at_home, shape.readable[lane])
+      }
     }
   }
 
@@ -29,11 +31,11 @@ test "finds the tick that testing one at a time does" {
   format = Format.of(rack_count, 99) else panic("these are small")
   idle = Tick {
     can_send: List.filled_by(rack_count + 1, rack => rack != 3 and rack != no_rack),
-    spare_down: List.filled(rack_count, spare_at_first) + [-1],
+    downlink_left: List.filled(rack_count, downlink_at_first) + [-1],
   }
 
   frame = format.idle_frame(idle.can_send[..rack_count].map(can_send => {
-    some(Capacity { up: u32(can_send), down: spare_at_first })
+    some(Capacity { up: u32(can_send), down: downlink_at_first })
   }))
 
   var openings =
@@ -49,10 +51,10 @@ test "finds the tick that testing one at a time does" {
       if (closed >> rack) & 1 == 0 and rng.below(4) > 0 { continue }
       tick.can_send[rack] = false
       openings.close_uplink(at, rack)
-      if idle.can_send[rack] { openings.note_silent(at, rack, spare_at_first) }
+      if idle.can_send[rack] { openings.note_silent(at, rack, downlink_at_first) }
       for _ in 0..2 {
-        tick.spare_down[rack] = rng.between(0, tick.spare_down[rack])
-        openings.lower_silent(at, rack, u32(tick.spare_down[rack]))
+        tick.downlink_left[rack] = rng.between(0, tick.downlink_left[rack])
+        openings.lower_silent(at, rack, u32(tick.downlink_left[rack]))
       }
     }
 

@@ -35,8 +35,8 @@ data Share {
   wanted: u16 = 0,
 }
 
-data Sender { rack: Rack, readable: u16, spare_up: u32 }
-data Destination { rack: Rack, sender_count: Int, spare_down: u32 }
+data Sender { rack: Rack, readable: u16, uplink_left: u32 }
+data Destination { rack: Rack, sender_count: Int, downlink_left: u32 }
 
 // This is only scratch space, which is kept to save allocations.
 pub type Planner {
@@ -227,7 +227,7 @@ spec fn Planner.can_receive(self, rack: Rack, placement: Placement, links: Links
     and links.can_receive(rack, @sender_count_for(rack, placement.code.data_shards))
 }
 
-// Among racks with as many shards, those with more spare uplink come first, to spare the busy ones.
+// Among racks with as many shards, those with more uplink left come first, to ease the busy ones.
 fn Planner.rank_candidates(edit self, links: Links) {
   proved require @holders.all_distinct(rack => rack)
 
@@ -242,11 +242,11 @@ fn Planner.rank_candidates(edit self, links: Links) {
 
     invariant every earlier in @holders[..at] { @is_ranked(earlier, links) }
 
-    sender = Sender { rack, readable: @shares[rack].readable, spare_up: links.spare_up(rack) }
-    if sender.readable > 0 and sender.spare_up > 0 { @candidates.push(sender) }
+    sender = Sender { rack, readable: @shares[rack].readable, uplink_left: links.uplink_left(rack) }
+    if sender.readable > 0 and sender.uplink_left > 0 { @candidates.push(sender) }
   }
 
-  @candidates.sort_by(sender => (-Int(sender.readable), -Int(sender.spare_up), sender.rack))
+  @candidates.sort_by(sender => (-Int(sender.readable), -Int(sender.uplink_left), sender.rack))
 }
 
 // The spare comes first, whatever it costs, except that at margin 0 it only wins a tie.
@@ -313,7 +313,7 @@ fn Planner.cheapest_destination(self, placement: Placement, links: Links) -> Des
   best
 }
 
-fn Destination.rank(self) -> (Int, Int, Rack) { (@sender_count, -Int(@spare_down), @rack) }
+fn Destination.rank(self) -> (Int, Int, Rack) { (@sender_count, -Int(@downlink_left), @rack) }
 
 // Returns none if the rack has no room for the shard, or the links can't bring it enough help.
 fn Planner.as_destination(self, rack: Rack, placement: Placement, links: Links) -> Destination? {
@@ -340,9 +340,9 @@ fn Planner.as_destination(self, rack: Rack, placement: Placement, links: Links) 
     sender_count += 1
   }
 
-  spare_down = links.spare_down(rack)
-  if lacking > 0 or sender_count > spare_down { return none }
-  Destination { rack, sender_count, spare_down }
+  downlink_left = links.downlink_left(rack)
+  if lacking > 0 or sender_count > downlink_left { return none }
+  Destination { rack, sender_count, downlink_left }
 }
 
 // Also records how many shards are wanted from each rack.

@@ -23,7 +23,7 @@ test "the racks with the most shards send, so that fewer have to" {
   expect choice(stripe, [(9, 9), (1, 9), (1, 9), (9, 9)]) == (3, [1, 2], [1, 2, 3, 4])
 }
 
-test "among equal racks, the busiest uplink and downlinks are spared" {
+test "among equal racks, the busiest uplink and downlinks are avoided" {
   stripe = one_stripe(2, 1, [0, 1, 2, lost])
   expect choice(stripe, [(1, 9), (2, 9), (3, 9), (9, 2), (9, 3)]) == (4, [2, 1], [1, 2])
 }

@@ -25,7 +25,7 @@ pub data Scenario {
   events: List<Event>,
   // How many ticks a rack can be offline before it's overdue.
   grace: Int = 0,
-  // The rack that gets every repair that it can take.
+  // The rack that's filled first, unless a repair at margin 0 needs fewer transfers elsewhere.
   spare_rack: Rack? = none,
 }
 

@@ -8,7 +8,7 @@ part proofs/screen
 
 import ./choices { Choice, held_by, held_by_any }
 import ./placement { Placement, Rack, Shards, nowhere }
-import ./spare { Spare, plenty }
+import ./headroom { Headroom, plenty }
 
 // Apart from `looks`, this is only scratch space, which is kept to save allocations.
 pub type Screen {
@@ -24,27 +24,27 @@ pub type Screen {
 pub fn Screen.new(rack_count: Size) -> Screen { Screen { held: List.filled(rack_count, 0) } }
 
 // Shards that are arriving count here, so that the answer still holds in later ticks.
-pub fn Screen.may_start(edit self, placement: Placement, stripe: Int, spare: Spare) -> Bool {
+pub fn Screen.may_start(edit self, placement: Placement, stripe: Int, headroom: Headroom) -> Bool {
   // It never rules out a repair that could start.
   claim if not result and placement.code.parity_shards() > 0 {
-    choices.is_blocked(placement.shards(stripe), spare)
+    choices.is_blocked(placement.shards(stripe), headroom)
   }
 
   @looks += 1
   (racks, needed) = (placement.racks(stripe), placement.code.data_shards)
 
   // A destination has room for the new shard, so it holds fewer than the limit.
-  sendable = racks.count(rack => spare.can_send.get(rack) == true)
+  sendable = racks.count(rack => headroom.can_send.get(rack) == true)
   if sendable + placement.rack_limit - 1 < needed { return false }
 
-  @survey(racks, spare)
+  @survey(racks, headroom)
 
   // This is the usual way to fail, and it's quicker to find out for all of the homes at once.
   if sendable < needed and @surpluses.get(1) is some(surplus) {
-    most_room = most_room_of_silent(racks, spare)
+    most_room = most_room_of_silent(racks, headroom)
     most_gathered = placement.rack_limit - 1 + most_room + surplus
     if most_gathered < needed {
-      proof too_few_can_send(racks, spare, placement.rack_limit, most_room, needed)
+      proof too_few_can_send(racks, headroom, placement.rack_limit, most_room, needed)
       return false
     }
   }
@@ -53,23 +53,23 @@ pub fn Screen.may_start(edit self, placement: Placement, stripe: Int, spare: Spa
     invariant every home in racks[..at] {
       home == nowhere
         or held_by(racks, home) >= placement.rack_limit
-        or not may_gather(racks, spare, home, needed)
+        or not may_gather(racks, headroom, home, needed)
     }
 
     if rack == nowhere or @held[rack] >= placement.rack_limit { continue }
-    if @can_gather(rack, spare, needed) { return true }
+    if @can_gather(rack, headroom, needed) { return true }
   }
 
-  if @surpluses[0] >= needed and spare.has_receiver(u8(@fewest_senders(needed)), except: racks) {
+  if @surpluses[0] >= needed and headroom.has_receiver(u8(@fewest_senders(needed)), except: racks) {
     return true
   }
 
-  proof no_home_will_do(placement.shards(stripe), spare)
+  proof no_home_will_do(placement.shards(stripe), headroom)
   false
 }
 
-fn Screen.survey(edit self, racks: [u16], spare: Spare) {
-  claim @has_surveyed(racks, spare)
+fn Screen.survey(edit self, racks: [u16], headroom: Headroom) {
+  claim @has_surveyed(racks, headroom)
 
   for rack in racks {
     if rack != nowhere { @held[rack] = 0 }
@@ -82,12 +82,12 @@ fn Screen.survey(edit self, racks: [u16], spare: Spare) {
     }
 
     invariant every given: Size {
-      @places.count(place => place > given) == surplus_of(racks[..at], spare, given)
+      @places.count(place => place > given) == surplus_of(racks[..at], headroom, given)
     }
 
     if rack == nowhere { continue }
     @held[rack] += 1
-    @places.push(@held[rack] * u16(spare.can_send[rack]))
+    @places.push(@held[rack] * u16(headroom.can_send[rack]))
   }
 
   @surpluses.clear()
@@ -98,15 +98,17 @@ fn Screen.survey(edit self, racks: [u16], spare: Spare) {
 }
 
 // Returns the most room in the downlink of any of these racks that can't send.
-inline fn most_room_of_silent(racks: [u16], spare: Spare) -> Int {
+inline fn most_room_of_silent(racks: [u16], headroom: Headroom) -> Int {
   claim every rack in racks {
-    rack == nowhere or spare.sends(rack) or rack < spare.room.size and spare.room[rack] <= result
+    rack == nowhere
+      or headroom.sends(rack)
+      or rack < headroom.room.size and headroom.room[rack] <= result
   }
 
   var most = u8(0)
   for rack in racks {
     if rack != nowhere {
-      most = max(most, spare.room[rack] * u8(not spare.can_send[rack]))
+      most = max(most, headroom.room[rack] * u8(not headroom.can_send[rack]))
     }
   }
 
@@ -114,11 +116,11 @@ inline fn most_room_of_silent(racks: [u16], spare: Spare) -> Int {
 }
 
 // Whether one of the stripe's own racks can get enough help.
-inline fn Screen.can_gather(self, home: u16, spare: Spare, needed: Int) -> Bool {
+inline fn Screen.can_gather(self, home: u16, headroom: Headroom, needed: Int) -> Bool {
   for given, surplus in @surpluses {
     // If the home can send, then the surplus already counts the rest of its shards.
-    own = if spare.can_send[home] { min(Int(@held[home]), given) } else { Int(@held[home]) }
-    if own + given * Int(spare.room[home]) + surplus < needed { return false }
+    own = if headroom.can_send[home] { min(Int(@held[home]), given) } else { Int(@held[home]) }
+    if own + given * Int(headroom.room[home]) + surplus < needed { return false }
   }
 
   true

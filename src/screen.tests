@@ -26,7 +26,7 @@ test "the screen passes just the stripes that the planner can start" {
     var screen = Screen(rack_count), planner = Planner(rack_count)
     shard = placement.racks(0).find(nowhere) else panic("it lacks a shard")
     can_start = planner.plan(placement, links, 0, shard) is not none
-    expect screen.may_start(placement, 0, links.spare) == can_start
+    expect screen.may_start(placement, 0, links.headroom) == can_start
     answers.increment(can_start)
   }
 

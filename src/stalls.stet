@@ -12,7 +12,7 @@ import ./choices { is_blocked }
 import ./placement { Placement, Shards }
 import ./screen { Screen }
 import ./sketch { Chunk, Lane, Row, Supply, chunk_size, is_in }
-import ./spare { Spare }
+import ./headroom { Headroom }
 
 // Widening a stall costs more than trying its stripes. That's wasted if it doesn't last, as among
 // equal racks, where each tick leaves other links. So a new stall lets this many ticks try them
@@ -21,11 +21,11 @@ const long_wait = 7
 const longest_wait = 255
 
 // None of these stripes can start on those links.
-data Stall { stripes: Row, links: Spare, wait: Int, cheap_wait: Int = long_wait }
+data Stall { stripes: Row, links: Headroom, wait: Int, cheap_wait: Int = long_wait }
 
 // Stripes are cheap to try if their sketches rule them all out. Their stall then saves little, and
 // still goes over every rack, so it waits twice as long each time in a row.
-fn Stall.for_cheap(stripes: Row, take links: Spare, wait: Int) -> Stall {
+fn Stall.for_cheap(stripes: Row, take links: Headroom, wait: Int) -> Stall {
   Stall { stripes, links, wait, cheap_wait: min(2 * wait, longest_wait) }
 }
 
@@ -68,14 +68,14 @@ pub fn Stalls.rule_out(
   stripes: Row,
   sketches: Chunk,
   placement: Placement,
-  spare: Spare,
+  headroom: Headroom,
   edit screen: Screen,
 ) -> Bool {
   proved require @are_fair_to(placement)
     and are_sketched(chunk, stripes, sketches, placement, @buckets)
-  proved require spare.is_grouped_by(@buckets)
+  proved require headroom.is_grouped_by(@buckets)
 
-  claim if result { all_blocked(chunk, stripes, placement, spare) }
+  claim if result { all_blocked(chunk, stripes, placement, headroom) }
   claim @are_fair_to(placement)
   claim every stripe: Int {
     @links_for(stripe) is none
@@ -83,9 +83,9 @@ pub fn Stalls.rule_out(
       or is_in(stripes, stripe - chunk * chunk_size)
   }
 
-  if @by_chunk.get(chunk + 2) is some(some(ahead)) { spare.prefetch_to_compare(ahead.links) }
+  if @by_chunk.get(chunk + 2) is some(some(ahead)) { headroom.prefetch_to_compare(ahead.links) }
   if edit @by_chunk[chunk] is some(stall) {
-    unknown = if spare.is_within(stall.links) {
+    unknown = if headroom.is_within(stall.links) {
       sketch.only_in_first(stripes, stall.stripes)
     } else {
       stripes
@@ -99,9 +99,9 @@ pub fn Stalls.rule_out(
     }
 
     // What's left differs a little from tick to tick, so a stall covers as many as it can.
-    links = stall.links.widened(spare)
+    links = stall.links.widened(headroom)
     if are_blocked(chunk, unknown, sketches, placement, links, @buckets, edit screen) {
-      stall = if sketch.is_empty(suspects(unknown, sketches, spare)) {
+      stall = if sketch.is_empty(suspects(unknown, sketches, headroom)) {
         Stall.for_cheap(stripes, links, stall.cheap_wait)
       } else {
         Stall { stripes, links, wait: 0 }
@@ -111,28 +111,28 @@ pub fn Stalls.rule_out(
     }
   }
 
-  if not are_blocked(chunk, stripes, sketches, placement, spare, @buckets, edit screen) {
+  if not are_blocked(chunk, stripes, sketches, placement, headroom, @buckets, edit screen) {
     return false
   }
 
-  @by_chunk[chunk] = if sketch.is_empty(suspects(stripes, sketches, spare)) {
-    Stall.for_cheap(stripes, spare, @by_chunk[chunk]?.cheap_wait else long_wait)
+  @by_chunk[chunk] = if sketch.is_empty(suspects(stripes, sketches, headroom)) {
+    Stall.for_cheap(stripes, headroom, @by_chunk[chunk]?.cheap_wait else long_wait)
   } else {
-    Stall { stripes, links: spare, wait: long_wait }
+    Stall { stripes, links: headroom, wait: long_wait }
   }
 
   true
 }
 
 // Returns those of the stripes that their sketches don't rule out.
-fn suspects(stripes: Row, sketches: Chunk, spare: Spare) -> Row {
+fn suspects(stripes: Row, sketches: Chunk, headroom: Headroom) -> Row {
   claim every lane in 0..chunk_size {
     every shards: Shards {
       every buckets: Buckets {
         if is_in(stripes, lane)
             and is_fair(sketches.lane(lane), shards, buckets)
-            and spare.is_grouped_by(buckets) {
-          is_in(result, lane) or is_blocked(shards, spare)
+            and headroom.is_grouped_by(buckets) {
+          is_in(result, lane) or is_blocked(shards, headroom)
         }
       }
     }
@@ -140,7 +140,7 @@ fn suspects(stripes: Row, sketches: Chunk, spare: Spare) -> Row {
 
   claim every lane: Int { is_in(stripes, lane) or not is_in(result, lane) }
 
-  sketch.in_both(stripes, sketches.may_start(spare.supply()))
+  sketch.in_both(stripes, sketches.may_start(headroom.supply()))
 }
 
 fn are_blocked(
@@ -148,23 +148,23 @@ fn are_blocked(
   stripes: Row,
   sketches: Chunk,
   placement: Placement,
-  spare: Spare,
+  headroom: Headroom,
   buckets: ProofOnly<Buckets>,
   edit screen: Screen,
 ) -> Bool {
   proved require are_sketched(chunk, stripes, sketches, placement, buckets)
-  proved require spare.is_grouped_by(buckets)
-  claim if result { all_blocked(chunk, stripes, placement, spare) }
+  proved require headroom.is_grouped_by(buckets)
+  claim if result { all_blocked(chunk, stripes, placement, headroom) }
 
-  left = suspects(stripes, sketches, spare)
+  left = suspects(stripes, sketches, headroom)
   prefetch(chunk, left, placement)
   var next: Size = 0
   while sketch.first_from(left, next) is some(lane) {
     invariant every done in 0..next {
-      not is_in(left, done) or is_blocked(placement.shards(chunk * chunk_size + done), spare)
+      not is_in(left, done) or is_blocked(placement.shards(chunk * chunk_size + done), headroom)
     }
 
-    if screen.may_start(placement, chunk * chunk_size + lane, spare) { return false }
+    if screen.may_start(placement, chunk * chunk_size + lane, headroom) { return false }
     next = lane + 1
   }
 

@@ -19,7 +19,7 @@ fn Cluster.new() -> Cluster {
 fn Cluster.ask(edit self, lanes: u64, racks: [(u32, u32)]) -> (Bool, Int) {
   links = Links(racks.map(((up, down)) => Capacity { up, down }))
   (stripes, before): (Row, Int) = ([lanes, 0, 0, 0, 0, 0, 0, 0], @screen.looks)
-  answer = @stalls.rule_out(0, stripes, @sketches, @placement, links.spare, edit @screen)
+  answer = @stalls.rule_out(0, stripes, @sketches, @placement, links.headroom, edit @screen)
   (answer, @screen.looks - before)
 }
 

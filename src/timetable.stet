@@ -79,8 +79,8 @@ pub type Timetable {
   claim every tick: Size {
     every link, key in @frame_at(tick) {
       @idle_frame.get(link) is some(idle)
-        and @rules.format.spare(key)
-          == @rules.format.spare(idle) - traffic(@started, @rules, tick, link)
+        and @rules.format.headroom(key)
+          == @rules.format.headroom(idle) - traffic(@started, @rules, tick, link)
     }
   }
   // The shortcuts never say less than is so.
@@ -147,7 +147,7 @@ pub spec fn Timetable.follows(self, earlier: Timetable) -> Bool {
 pub proof fn Timetable.keeps_to_capacities(self) {
   claim every tick: Size {
     every link, key in @idle_frame {
-      traffic(@started, @rules, tick, link) <= @rules.format.spare(key)
+      traffic(@started, @rules, tick, link) <= @rules.format.headroom(key)
     }
   }
 }
@@ -504,7 +504,7 @@ inline fn Timetable.note_try(
 
   format = @rules.format
   if @rules.rack_limit > 1 and @frames[tick * format.frame_size() + destination] < format.unit() {
-    @openings.lower_silent(tick, destination, @spare_down(tick, destination))
+    @openings.lower_silent(tick, destination, @downlink_left(tick, destination))
   }
 
   @ceilings.note_change(tick)
@@ -526,9 +526,9 @@ fn Timetable.close_uplinks(edit self, tick: Size, shape: Shape, lanes: u16) {
 
     proof one_less_listed(@rules.format, @frame_at(tick), shape.racks, left)
     rack = shape.racks[left.trailing_zeros()]
-    spare_down = @spare_down(tick, rack)
+    downlink_left = @downlink_left(tick, rack)
     @openings.close_uplink(tick, rack)
-    @openings.note_silent(tick, rack, spare_down)
+    @openings.note_silent(tick, rack, downlink_left)
     @ticks[tick].open_uplinks -= 1
     left &= left - 1
   }
@@ -539,9 +539,9 @@ fn Timetable.close_uplinks(edit self, tick: Size, shape: Shape, lanes: u16) {
   if @ticks[tick].open_uplinks <= @fewest_senders { @update_reach(tick) }
 }
 
-inline fn Timetable.spare_down(self, tick: Size, rack: Int) -> u32 {
+inline fn Timetable.downlink_left(self, tick: Size, rack: Int) -> u32 {
   proved require tick < @ticks.size and 0 <= rack < @rules.format.rack_count
-  claim result == @rules.format.spare(@frame_at(tick)[@rules.format.stride + rack])
+  claim result == @rules.format.headroom(@frame_at(tick)[@rules.format.stride + rack])
 
   proof @rules.format.frame_is_chunk(@frames, tick)
 

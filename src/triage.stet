@@ -385,7 +385,7 @@ fn Triage.start_repairs<E>(edit self, observe: fn(Step) fails E) {
       invariant @has_tried(margin, pass.next_stripe)
 
       spec tried = pass.next_stripe
-      next = pass.next_candidate(edit @backlog, @placement, supply, @links.spare)
+      next = pass.next_candidate(edit @backlog, @placement, supply, @links.headroom)
       proof skipped_are_blocked(self, margin, supply, tried, next else @placement.stripe_count)
       stripe = next else break
       shard = @next_shard(stripe) else panic("a stripe only waits if it has a shard to rebuild")

@@ -331,7 +331,7 @@ pub spec fn Route.is_charged(
   after: [u32],
 ) -> Bool {
   after.size == before.size and every link, key in after {
-    rules.format.spare(key) == rules.format.spare(before[link]) - @load(rules, racks, link)
+    rules.format.headroom(key) == rules.format.headroom(before[link]) - @load(rules, racks, link)
       and key <= before[link]
   }
 }
@@ -361,7 +361,7 @@ pub spec fn are_exhausted(
     and after.size == before.size
     and every rack in 0..format.rack_count {
       is_listed(racks, lanes, rack)
-        == (format.spare(before[rack]) > 0 and format.spare(after[rack]) == 0)
+        == (format.headroom(before[rack]) > 0 and format.headroom(after[rack]) == 0)
     }
 }
 
@@ -399,7 +399,7 @@ pub inline fn start(rules: Rules, shape: Shape, edit frame: [u32], edit route: R
     uplinks[k] = if sends { uplinks[k] -% unit } else { uplinks[k] }
   }
 
-  // A key that had no spare would have wrapped around.
+  // A key that had no headroom would have wrapped around.
   is_full = masks.bitmask_x16(k => uplinks[k] > ranking.uplinks[k]) != 0
   proof uplinks_are_charged(rules, shape, ranking, route, old frame, uplinks)
 
@@ -482,14 +482,14 @@ pub inline fn start_forced(
 inline fn charge_vital(rules: Rules, shape: Shape, keys: Lanes, edit frame: [u32]) -> (Lanes, u16) {
   proved require shape.is_sound(rules) and shape.is_forced and rules.format.is_frame(frame)
   proved require every k in 0..lane_count {
-    not has_bit(shape.vital, k) or rules.format.spare(frame[shape.racks[k]]) > 0
+    not has_bit(shape.vital, k) or rules.format.headroom(frame[shape.racks[k]]) > 0
   }
 
   proved require are_alike_in_racks(shape, keys)
   claim are_vital_charged(rules, shape, 0, old frame, frame)
   claim every k in 0..lane_count {
     has_bit(result.1, k)
-      == (has_bit(shape.vital, k) and rules.format.spare(frame[shape.racks[k]]) == 0)
+      == (has_bit(shape.vital, k) and rules.format.headroom(frame[shape.racks[k]]) == 0)
   }
 
   claim every k in 0..lane_count { result.0[k] == vital_rank(shape, 0, keys, keys[k]) }
@@ -502,7 +502,7 @@ inline fn charge_vital(rules: Rules, shape: Shape, keys: Lanes, edit frame: [u32
       has_bit(exhausted, k)
         == (has_bit(shape.vital, k)
           and not has_bit(left, k)
-          and rules.format.spare(frame[shape.racks[k]]) == 0)
+          and rules.format.headroom(frame[shape.racks[k]]) == 0)
     }
 
     invariant every k in 0..lane_count { ranks[k] == vital_rank(shape, left, keys, keys[k]) }
@@ -534,7 +534,7 @@ inline fn charge_downlink(format: Format, destination: u32, shards: u32, edit fr
     and destination < format.rack_count
     and shards <= most_senders
   proved require frame[format.stride + destination] != 0
-    and shards <= format.spare(frame[format.stride + destination])
+    and shards <= format.headroom(frame[format.stride + destination])
   claim is_downlink_charged(format, destination, shards, old frame, frame)
 
   // The downlinks are read a vector at a time, which stalls unless they're written that way too.

@@ -59,7 +59,7 @@ fn compare(seed: u64) -> Int {
       expect route.destination == repair.destination and route.shard == repair.shard
       expect route.sender_count == repair.senders.size
       expect route.own_helpers == repair.helpers.count(helper => helper.rack == repair.destination)
-      expect exhausted.count_ones() == repair.senders.count(rack => links.spare_up(rack) == 0)
+      expect exhausted.count_ones() == repair.senders.count(rack => links.uplink_left(rack) == 0)
       helpers = ([repair.destination] + repair.senders).flat_map(
         rack => repair.helpers.filter(helper => helper.rack == rack)
       )
@@ -67,8 +67,8 @@ fn compare(seed: u64) -> Int {
       expect route.order.count(at => at < code.data_shards) == code.data_shards
       for rack in 0..rack_count {
         if rack == failed { continue }
-        expect frame[rack] / format.unit() == links.spare_up(Rack(rack))
-        expect frame[format.stride + rack] / format.unit() == links.spare_down(Rack(rack))
+        expect frame[rack] / format.unit() == links.uplink_left(Rack(rack))
+        expect frame[format.stride + rack] / format.unit() == links.downlink_left(Rack(rack))
       }
     }
   }

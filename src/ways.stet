@@ -14,10 +14,10 @@ pub spec fn Way.is_open(self, format: Format, frame: [u32]) -> Bool {
   frame.size == 2 * format.stride
     and 0 <= @destination < format.rack_count
     and frame[format.stride + @destination] != 0
-    and @senders.size <= format.spare(frame[format.stride + @destination])
+    and @senders.size <= format.headroom(frame[format.stride + @destination])
     and @senders.all_distinct(rack => rack)
     and every rack in @senders {
-      0 <= rack < format.rack_count and rack != @destination and format.spare(frame[rack]) > 0
+      0 <= rack < format.rack_count and rack != @destination and format.headroom(frame[rack]) > 0
     }
 }
 

@@ -156,7 +156,7 @@ pub fn plan(
   // No link carries more than its capacity in a tick.
   claim every tick: Size {
     every link, key in idle_frame {
-      traffic(result.recorded, rules, tick, link) <= rules.format.spare(key)
+      traffic(result.recorded, rules, tick, link) <= rules.format.headroom(key)
     }
   }
 

@@ -186,14 +186,14 @@ fn Model.start_repairs(edit self) -> Bool {
   @repairs > before
 }
 
-fn Rack.spare_up(self) -> Int { @up - @sent }
+fn Rack.uplink_left(self) -> Int { @up - @sent }
 
-fn Rack.spare_down(self) -> Int { @down - @received }
+fn Rack.downlink_left(self) -> Int { @down - @received }
 
 // Returns the destination and the helpers of the best repair that can start.
 fn Model.choose(self, shards: [Shard], margin: Int) -> (Int, List<Helper>)? {
   // A destination has room, so it holds at most `limit - 1`.
-  sendable = shards.count(shard => shard.rack != missing and @racks[shard.rack].spare_up() > 0)
+  sendable = shards.count(shard => shard.rack != missing and @racks[shard.rack].uplink_left() > 0)
   if sendable + @limit - 1 < @needed { return none }
 
   var readable = List<Helper>()
@@ -203,9 +203,9 @@ fn Model.choose(self, shards: [Shard], margin: Int) -> (Int, List<Helper>)? {
     }
   }
 
-  offered = readable.filter(helper => @racks[helper.rack].spare_up() > 0).sorted_by(helper => {
+  offered = readable.filter(helper => @racks[helper.rack].uplink_left() > 0).sorted_by(helper => {
     together = readable.count(other => other.rack == helper.rack)
-    (-together, -@racks[helper.rack].spare_up(), helper.rack)
+    (-together, -@racks[helper.rack].uplink_left(), helper.rack)
   })
 
   var best: ((Int, Bool, Int, Int, Int), List<Helper>)? = none
@@ -214,10 +214,10 @@ fn Model.choose(self, shards: [Shard], margin: Int) -> (Int, List<Helper>)? {
     helpers += offered.filter(helper => helper.rack != to)
     helpers.truncate(@needed)
     transfers = helpers.chunks_by(helper => helper.rack).count(sum => sum[0].rack != to)
-    if helpers.size < @needed or transfers > @racks[to].spare_down() { continue }
+    if helpers.size < @needed or transfers > @racks[to].downlink_left() { continue }
 
     urgent_transfers = if margin == 0 { transfers } else { 0 }
-    rank = (urgent_transfers, to != @spare_rack, transfers, -@racks[to].spare_down(), to)
+    rank = (urgent_transfers, to != @spare_rack, transfers, -@racks[to].downlink_left(), to)
     if best is some((best_rank, _)) and best_rank < rank { continue }
     best = (rank, helpers)
   }
@@ -229,10 +229,10 @@ fn Model.choose(self, shards: [Shard], margin: Int) -> (Int, List<Helper>)? {
 // Returns the holders and the spare, if they have room. All other racks need the same help, so the
 // freest will do.
 fn Model.destinations(self, shards: [Shard]) -> List<Int> {
-  var racks = List<Int>(), freest: Int? = none, most_spare = -1
+  var racks = List<Int>(), freest: Int? = none, most_left = -1
   for at, rack in @racks {
-    if rack.is_in_service and rack.spare_down() > most_spare {
-      if shards.all(shard => shard.rack != at) { (freest, most_spare) = (at, rack.spare_down()) }
+    if rack.is_in_service and rack.downlink_left() > most_left {
+      if shards.all(shard => shard.rack != at) { (freest, most_left) = (at, rack.downlink_left()) }
     }
   }
 

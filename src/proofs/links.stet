@@ -55,11 +55,11 @@ proof fn counts_cover(senders: [Bool], buckets: Buckets, chosen: [Rack], end: In
 }
 
 proof fn senders_are_counted(links: Links, senders: [Rack]) {
-  require senders.all_distinct(rack => rack), every rack in senders { links.spare.sends(rack) }
+  require senders.all_distinct(rack => rack), every rack in senders { links.headroom.sends(rack) }
   claim senders.size <= links.sender_count
   claim every rack in senders {
-    sketch.is_in(links.spare.open_buckets, links.buckets.bucket_of(rack))
+    sketch.is_in(links.headroom.open_buckets, links.buckets.bucket_of(rack))
   }
 
-  counts_cover(links.spare.can_send, links.buckets, senders, nowhere)
+  counts_cover(links.headroom.can_send, links.buckets, senders, nowhere)
 }

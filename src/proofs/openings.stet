@@ -218,7 +218,7 @@ proof fn idle_is_known(openings: Openings, format: Format, frame: [u32]) {
   prove every rack in 0..format.rack_count {
     every n in 0..lane_count {
       key = frame[format.stride + rack]
-      (key > n * format.unit()) == (key != 0 and format.spare(key) >= n)
+      (key > n * format.unit()) == (key != 0 and format.headroom(key) >= n)
     }
   } by {
     format.charging(frame[format.stride + rack], rack, n)
@@ -312,7 +312,7 @@ pub proof fn open_way_is_met(
   vector_planner.vital_racks_send(rules, shape, frame, way)
   prove every rack in way.senders { is_set(rows, rack, at) }
   prove facts.is_allowed(rows, at, shape, needs)
-  if rules.format.spare(frame[home]) == 0
+  if rules.format.headroom(frame[home]) == 0
       and range_list(0, lane_count).find_where(k => racks[k] == home) is some(lane) {
     homes_are_small(rules, shape)
     counting.count_is_covered(

@@ -141,7 +141,7 @@ proof fn candidates_suffice(planner: Planner, placement: Placement, links: Links
 }
 
 spec fn Planner.holders_as_senders(self) -> List<Sender> {
-  @holders.map(rack => Sender { rack, readable: @shares.get(rack)?.held else 0, spare_up: 0 })
+  @holders.map(rack => Sender { rack, readable: @shares.get(rack)?.held else 0, uplink_left: 0 })
 }
 
 // These are the stripe's racks, fullest first, and `home` is the first that has room, or else -1.

@@ -1,7 +1,7 @@
 part of stalls
 
 // The links on which the stripe is remembered not to start.
-pub spec fn Stalls.links_for(self, stripe: Int) -> Spare? {
+pub spec fn Stalls.links_for(self, stripe: Int) -> Headroom? {
   if 0 <= stripe < @by_chunk.size * chunk_size
       and @by_chunk[stripe / chunk_size] is some(stall)
       and is_in(stall.stripes, stripe % chunk_size) {
@@ -39,8 +39,13 @@ pub spec fn are_sketched(
   }
 }
 
-pub spec fn all_blocked(chunk: Int, stripes: Row, placement: Placement, spare: Spare) -> Bool {
+pub spec fn all_blocked(
+  chunk: Int,
+  stripes: Row,
+  placement: Placement,
+  headroom: Headroom,
+) -> Bool {
   every lane in 0..chunk_size {
-    not is_in(stripes, lane) or is_blocked(placement.shards(chunk * chunk_size + lane), spare)
+    not is_in(stripes, lane) or is_blocked(placement.shards(chunk * chunk_size + lane), headroom)
   }
 }

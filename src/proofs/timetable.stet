@@ -36,7 +36,7 @@ spec fn is_open_or_listed(
   lanes: u16,
   rack: Int,
 ) -> Bool {
-  frame.get(rack) is some(key) and format.spare(key) > 0 or is_listed(racks, lanes, rack)
+  frame.get(rack) is some(key) and format.headroom(key) > 0 or is_listed(racks, lanes, rack)
 }
 
 spec fn open_or_listed(format: Format, frame: [u32], racks: Racks, lanes: u16) -> Int {
@@ -101,7 +101,7 @@ spec fn Timetable.has_links_of(self, before: Timetable) -> Bool {
 
 spec fn are_silent(format: Format, frame: [u32], racks: Racks, lanes: u16) -> Bool {
   are_listed_once(format, racks, lanes) and every k in 0..lane_count {
-    not has_bit(lanes, k) or frame.get(racks[k]) is some(key) and format.spare(key) == 0
+    not has_bit(lanes, k) or frame.get(racks[k]) is some(key) and format.headroom(key) == 0
   }
 }
 
@@ -117,7 +117,7 @@ proof fn one_less_listed(format: Format, frame: [u32], racks: Racks, left: u16) 
   spec rest = left & (left -% 1)
   spec closed = racks[left.trailing_zeros()]
   claim closed < format.rack_count and are_silent(format, frame, racks, rest)
-  claim frame.get(closed) is some(key) and format.spare(key) == 0
+  claim frame.get(closed) is some(key) and format.headroom(key) == 0
   claim every rack in 0..format.rack_count {
     is_listed(racks, rest, rack) == (is_listed(racks, left, rack) and rack != closed)
   }
@@ -137,10 +137,10 @@ proof fn one_less_listed(format: Format, frame: [u32], racks: Racks, left: u16) 
 // A way's senders are open uplinks, and so is its destination's, unless that's silent.
 proof fn senders_are_open(format: Format, frame: [u32], way: Way) {
   require way.is_open(format, frame)
-  claim way.senders.size + Int(format.spare(frame[way.destination]) > 0)
+  claim way.senders.size + Int(format.headroom(frame[way.destination]) > 0)
     <= open_or_listed(format, frame, no_racks, 0)
 
-  racks = if format.spare(frame[way.destination]) > 0 {
+  racks = if format.headroom(frame[way.destination]) > 0 {
     way.senders + [way.destination]
   } else {
     way.senders
@@ -166,8 +166,8 @@ proof fn reach_is_enough(
     frame[format.stride + rack] <= if frame[rack] >= format.unit() { to_open } else { to_silent }
   }
 
-  require reach >= min(min(format.spare(to_silent), open), lane_count - 1),
-    reach >= min(min(format.spare(to_open), open - 1), lane_count - 1)
+  require reach >= min(min(format.headroom(to_silent), open), lane_count - 1),
+    reach >= min(min(format.headroom(to_open), open - 1), lane_count - 1)
   claim every way: Way {
     if way.is_open(format, frame) { min(way.senders.size, lane_count - 1) <= reach }
   } by {
@@ -250,7 +250,7 @@ proof fn charging_keeps_all(
   format.frame_is_chunk(frames, tick)
   format.other_frames_stay(before.frames, frames, tick)
   before.ceilings.stay_above(before.frames, frames)
-  prove every link, key in now { format.spare(key) <= format.spare(was[link]) }
+  prove every link, key in now { format.headroom(key) <= format.headroom(was[link]) }
 
   prove every way: Way {
     if way.is_open(format, now) { way.is_open(format, was) }

@@ -86,7 +86,7 @@ proof fn skipped_is_blocked(triage: Triage, margin: Int, supply: Supply, stripe:
     triage.has_tried(margin, stripe),
     triage.backlog.has_at(margin, stripe)
   require not triage.backlog.must_try(margin, stripe, supply)
-    or choices.is_blocked(triage.placement.shards(stripe), triage.links.spare)
+    or choices.is_blocked(triage.placement.shards(stripe), triage.links.headroom)
   require every choice: Choice {
     not triage.links.allow(choice) or choice.fits(supply, triage.links.buckets)
   }
@@ -109,7 +109,7 @@ proof fn skipped_are_blocked(triage: Triage, margin: Int, supply: Supply, start:
     0 <= margin < triage.placement.code.parity_shards()
   require every stripe in start..end {
     not triage.backlog.must_try(margin, stripe, supply)
-      or choices.is_blocked(triage.placement.shards(stripe), triage.links.spare)
+      or choices.is_blocked(triage.placement.shards(stripe), triage.links.headroom)
   }
 
   require every choice: Choice {

@@ -25,7 +25,7 @@ spec fn are_keys(rules: Rules, shape: Shape, frame: [u32], k: Int, uplink: u32, 
 spec fn Ranking.is_read_from(self, rules: Rules, shape: Shape, frame: [u32]) -> Bool {
   @has_keys(rules, shape) and every k in 0..lane_count {
     frame.get(shape.racks[k]) == @uplinks[k]
-      and (@keys[k] != 0) == (rules.format.spare(@uplinks[k]) > 0)
+      and (@keys[k] != 0) == (rules.format.headroom(@uplinks[k]) > 0)
   }
 }
 
@@ -106,7 +106,7 @@ spec fn can_receive(rules: Rules, shape: Shape, frame: [u32], rack: Int, count: 
     and held_in(shape.racks, rack) < rules.rack_limit
     and frame.get(rules.format.stride + rack) is some(key)
     and key != 0
-    and 0 <= count <= min(rules.format.spare(key), most_senders)
+    and 0 <= count <= min(rules.format.headroom(key), most_senders)
 }
 
 spec fn Ranking.can_score(self, rules: Rules, shape: Shape, frame: [u32], score: u32) -> Bool {
@@ -166,7 +166,7 @@ proof fn keys_are_distinct(rules: Rules, shape: Shape, frame: [u32], ranking: Ra
 
   prove every k in 0..lane_count {
     key = ranking.keys[k]
-    (key != 0) == (rules.format.spare(ranking.uplinks[k]) > 0)
+    (key != 0) == (rules.format.headroom(ranking.uplinks[k]) > 0)
       and (key == 0
         or shape.racks[k] < rules.format.rack_count
           and key / (1 << key_bits) == shape.readable[k]
@@ -560,7 +560,7 @@ spec fn is_downlink_charged(
 ) -> Bool {
   format.is_frame(after) and after.size == before.size and every link, key in after {
     if link == format.stride + destination {
-      format.spare(key) == format.spare(before[link]) - shards and key <= before[link]
+      format.headroom(key) == format.headroom(before[link]) - shards and key <= before[link]
     } else {
       key == before[link]
     }
@@ -569,7 +569,7 @@ spec fn is_downlink_charged(
 
 spec fn is_uplink_charged(format: Format, rack: Int, sends: Bool, before: u32, after: u32) -> Bool {
   format.is_key_of(after, rack)
-    and format.spare(after) == format.spare(before) - Int(sends)
+    and format.headroom(after) == format.headroom(before) - Int(sends)
     and (if sends { after < before } else { after == before })
 }
 
@@ -648,7 +648,7 @@ spec fn are_vital_charged(
 ) -> Bool {
   rules.format.is_frame(after) and after.size == before.size and every link, key in after {
     if is_done(shape, left, link) {
-      rules.format.spare(key) == rules.format.spare(before[link]) - 1 and key <= before[link]
+      rules.format.headroom(key) == rules.format.headroom(before[link]) - 1 and key <= before[link]
     } else {
       key == before[link]
     }
@@ -842,8 +842,8 @@ spec fn is_exhausted(rules: Rules, shape: Shape, before: [u32], after: [u32], la
     and shape.place[lane] == 0
     and before.get(shape.racks[lane]) is some(was)
     and after.get(shape.racks[lane]) is some(now)
-    and rules.format.spare(was) > 0
-    and rules.format.spare(now) == 0
+    and rules.format.headroom(was) > 0
+    and rules.format.headroom(now) == 0
 }
 
 proof fn firsts_are_exhausted(

@@ -13,7 +13,7 @@ const cache_line_bytes = 64
 // The room of a downlink that has enough left for any repair.
 pub const plenty: u8 = 255
 
-pub type Spare {
+pub type Headroom {
   pub readonly can_send: List<Bool>,
   // The buckets in which some rack can send.
   pub readonly open_buckets: BucketSet = no_buckets,
@@ -22,40 +22,40 @@ pub type Spare {
 }
   claim @can_send.size == @room.size and @room.size % group_size == 0
 
-pub spec fn Spare.sends(self, rack: Int) -> Bool { @can_send.get(rack) == true }
+pub spec fn Headroom.sends(self, rack: Int) -> Bool { @can_send.get(rack) == true }
 
-pub spec fn Spare.receives(self, rack: Int, senders: Int) -> Bool {
+pub spec fn Headroom.receives(self, rack: Int, senders: Int) -> Bool {
   @room.get(rack) is some(room) and room >= min(senders, plenty)
 }
 
-pub spec fn Spare.covers(self, other: Spare) -> Bool {
+pub spec fn Headroom.covers(self, other: Headroom) -> Bool {
   @room.size == other.room.size and every rack in 0..@room.size {
     (@sends(rack) or not other.sends(rack)) and @room[rack] >= other.room[rack]
   }
 }
 
-pub spec fn Spare.is_grouped_by(self, buckets: Buckets) -> Bool {
+pub spec fn Headroom.is_grouped_by(self, buckets: Buckets) -> Bool {
   every rack: Rack {
     not @sends(rack) or sketch.is_in(@open_buckets, buckets.bucket_of(rack))
   }
 }
 
 // No rack can do anything yet.
-pub fn Spare.new(rack_count: Size) -> Spare {
+pub fn Headroom.new(rack_count: Size) -> Headroom {
   size = rack_count.round_up(group_size)
-  Spare { can_send: List.filled(size, false), room: List.filled(size, 0) }
+  Headroom { can_send: List.filled(size, false), room: List.filled(size, 0) }
 }
 
-pub fn Spare.set_can_send(edit self, rack: Rack, can_send: Bool) { @can_send[rack] = can_send }
+pub fn Headroom.set_can_send(edit self, rack: Rack, can_send: Bool) { @can_send[rack] = can_send }
 
-pub fn Spare.set_open(edit self, bucket: Size, is_open: Bool) {
+pub fn Headroom.set_open(edit self, bucket: Size, is_open: Bool) {
   sketch.set_lane(edit @open_buckets, bucket, is_open)
 }
 
-pub fn Spare.set_room(edit self, rack: Rack, room: u8) { @room[rack] = room }
+pub fn Headroom.set_room(edit self, rack: Rack, room: u8) { @room[rack] = room }
 
 // Whether any rack but these can receive from so many senders.
-pub simd fn Spare.has_receiver(self, senders: u8, except: [u16]) -> Bool {
+pub simd fn Headroom.has_receiver(self, senders: u8, except: [u16]) -> Bool {
   claim result or every rack: Rack { except.has(rack) or not @receives(rack, senders) }
 
   var start = 0
@@ -68,7 +68,7 @@ pub simd fn Spare.has_receiver(self, senders: u8, except: [u16]) -> Bool {
 }
 
 // Whether the other has as much of every link.
-pub simd fn Spare.is_within(self, other: Spare) -> Bool {
+pub simd fn Headroom.is_within(self, other: Headroom) -> Bool {
   require @room.size == other.room.size
   claim if result { other.covers(self) }
 
@@ -86,7 +86,7 @@ pub simd fn Spare.is_within(self, other: Spare) -> Bool {
 }
 
 // Starts to load what `is_within` will read of the other, which in a large cluster is kilobytes.
-pub inline fn Spare.prefetch_to_compare(self, other: Spare) {
+pub inline fn Headroom.prefetch_to_compare(self, other: Headroom) {
   if not sketch.is_subset(@open_buckets, other.open_buckets) { return }
   for rack in 0..other.room.size by cache_line_bytes {
     other.can_send.prefetch(rack)
@@ -95,7 +95,7 @@ pub inline fn Spare.prefetch_to_compare(self, other: Spare) {
 }
 
 // Returns the more of each link.
-pub simd fn Spare.widened(self, other: Spare) -> Spare {
+pub simd fn Headroom.widened(self, other: Headroom) -> Headroom {
   require @room.size == other.room.size
   claim result.covers(self) and result.covers(other)
   claim if @covers(other) { @covers(result) }
@@ -103,7 +103,7 @@ pub simd fn Spare.widened(self, other: Spare) -> Spare {
     if @is_grouped_by(buckets) and other.is_grouped_by(buckets) { result.is_grouped_by(buckets) }
   }
 
-  Spare {
+  Headroom {
     can_send: List.filled_by(@room.size, rack => @can_send[rack] | other.can_send[rack]),
     open_buckets: sketch.in_either(@open_buckets, other.open_buckets),
     room: List.filled_by(@room.size, rack => max(@room[rack], other.room[rack])),
@@ -111,7 +111,7 @@ pub simd fn Spare.widened(self, other: Spare) -> Spare {
 }
 
 // Sums this up for the sketches.
-pub simd fn Spare.supply(self) -> Supply {
+pub simd fn Headroom.supply(self) -> Supply {
   claim every buckets: Buckets {
     every choice: Choice {
       if @is_grouped_by(buckets) and choice.fits_in(self) { choice.fits(result, buckets) }
