@@ -11,7 +11,7 @@ import ./scenario { Change, Event, Scenario }
 import ./shape { Rules }
 import ./stripes { Stripes, block_size }
 import ./timetable { Length }
-import ./triage { Midway, Step }
+import ./triage { Changeover, Step }
 import ./window { Tally, are_rules_for }
 
 pub data Budget {
@@ -29,7 +29,7 @@ pub data Budget {
 }
 
 // What's left of a scenario, to be played a tick at a time.
-pub data Rest { scenario: Scenario, midway: Midway? }
+pub data Rest { scenario: Scenario, changeover: Changeover? }
 
 type Run {
   stripes: Stripes,
@@ -49,7 +49,7 @@ pub fn run<E>(
   edit sampler: Sampler,
   observe: fn(Step) fails E,
 ) -> Rest? {
-  rules = rules_for(scenario) else return Rest { scenario, midway: none }
+  rules = rules_for(scenario) else return Rest { scenario, changeover: none }
   Scenario { rack_names, capacities, layout, events, grace, spare_rack } = take scenario
   (given, lost) = Stripes.of(layout, capacities.size)
   allowance = budget.looks_at_first + budget.looks_per_stripe * given.layout.stripe_count
@@ -68,7 +68,7 @@ pub fn run<E>(
   var upcoming = events[..]
   loop {
     if state.looks_left < 0 {
-      midway = state.midway()
+      changeover = state.changeover()
       Run { stripes, capacities: latest, .. } = take state
       layout_now = stripes.into_layout()
       return Rest {
@@ -80,7 +80,7 @@ pub fn run<E>(
           grace,
           spare_rack,
         },
-        midway,
+        changeover,
       }
     }
 
@@ -197,9 +197,9 @@ fn Run.play_window<E>(
   tally.is_full
 }
 
-fn Run.midway(self) -> Midway {
+fn Run.changeover(self) -> Changeover {
   racks = List.filled_by(@capacities.size, rack => Rack(rack))
-  Midway { tick: @tick, out_of_service: racks.filter(rack => not @is_in_service[rack]) }
+  Changeover { tick: @tick, out_of_service: racks.filter(rack => not @is_in_service[rack]) }
 }
 
 fn Run.report_stuck<E>(self, observe: fn(Step) fails E) {

@@ -27,7 +27,11 @@ fn expect_output(scenario: Scenario, budget: Budget, expected: Str) -> Way {
   expect sampler.check(scenario.layout.code, "samples are tried on these bytes").wrong.is_empty()
 
   rest = first_fit.run(scenario, budget, false, edit sampler, _ => {}) else return :windows
-  if rest.midway is some(midway) and midway.tick > 0 { :changes_over(midway.tick) } else { :ticks }
+  if rest.changeover is some(changeover) and changeover.tick > 0 {
+    :changes_over(changeover.tick)
+  } else {
+    :ticks
+  }
 }
 
 fn expect_both_ways(cluster: Cluster, seed: u64) -> Way {

@@ -19,7 +19,7 @@ pub fn play<E>(
     record(step, edit report, edit printer, print)
   }) else return report
 
-  _ = triage.run(take rest.scenario, rest.midway, step => {
+  _ = triage.run(take rest.scenario, rest.changeover, step => {
     if step is :repair(_, repair) { sampler.offer(repair) }
     record(step, edit report, edit printer, print)
   })

@@ -134,11 +134,11 @@ pub simd fn Chunk.prepare(edit self, supply: Supply) -> Int {
   @steady.note(open)
   buckets = @steady.buckets
   if @head_start is some(start) and start.buckets == buckets {
-    return count_lanes(only_in_first(open, buckets))
+    return count_members(only_in_first(open, buckets))
   }
 
   @head_start = HeadStart { buckets, counter: add_rows(@bucket_need, @rows, buckets) }
-  count_lanes(open)
+  count_members(open)
 }
 
 // Starts to load the rows that a test will read.
@@ -182,7 +182,7 @@ inline fn met_by_rows(counter: Counter, rows: [Row], chosen: BucketSet) -> Row {
   }
 
   // A tick often ends with too few open for any stripe.
-  most = count_lanes(chosen)
+  most = count_members(chosen)
   if most <= largest_need and is_empty(met_by_constant(counter, most)) { return empty_row }
   add_rows(counter, rows, chosen)[counter_bits]
 }
@@ -242,7 +242,7 @@ pub inline fn is_empty<n>(row: [u64; n]) -> Bool {
   bits == 0
 }
 
-pub inline fn count_lanes(row: [u64]) -> Int { row.sum(bits => bits.count_ones()) }
+pub inline fn count_members(row: [u64]) -> Int { row.sum(bits => bits.count_ones()) }
 
 pub inline fn is_subset<n>(a: [u64; n], b: [u64; n]) -> Bool { is_empty(only_in_first(a, b)) }
 

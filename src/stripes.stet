@@ -49,7 +49,7 @@ pub spec fn holds_at_most(racks: Racks, no_rack: Int, most: Int) -> Bool {
   every rack in racks { rack == no_rack or held_in(racks, rack) <= most }
 }
 
-data Census { newly_lost: List<Size> = [], by_count: [Int; lane_count + 1] = [0; lane_count + 1] }
+data Recount { newly_lost: List<Size> = [], by_count: [Int; lane_count + 1] = [0; lane_count + 1] }
 
 // Also returns the stripes that are given with too few shards.
 pub fn Stripes.of(take layout: Layout, rack_count: Size) -> (Stripes, List<Size>) {
@@ -222,9 +222,9 @@ fn recount(layout: Layout, edit shard_counts: [u8], no_rack: u16) -> (List<Int>,
     count == shards_in(layout.racks_of(stripe, no_rack), no_rack)
   }
 
-  var parts = List.filled(shard_counts.size.ceil_div(stripes_per_job), Census {})
+  var parts = List.filled(shard_counts.size.ceil_div(stripes_per_job), Recount {})
   parallel.each_index(parts.size, job => {
-    parts[job] = take_census(
+    parts[job] = recount_part(
       layout,
       job * stripes_per_job,
       edit shard_counts.chunk_up_to(job, stripes_per_job),
@@ -239,7 +239,7 @@ fn recount(layout: Layout, edit shard_counts: [u8], no_rack: u16) -> (List<Int>,
   (waiting, parts.flat_map(part => copy part.newly_lost))
 }
 
-simd fn take_census(layout: Layout, first: Size, edit counts: [u8], no_rack: u16) -> Census {
+simd fn recount_part(layout: Layout, first: Size, edit counts: [u8], no_rack: u16) -> Recount {
   spec is_valid =
     first + (old counts).size <= layout.stripe_count and layout.has_room_for_racks(no_rack)
   claim if is_valid {
@@ -249,7 +249,7 @@ simd fn take_census(layout: Layout, first: Size, edit counts: [u8], no_rack: u16
   }
 
   simd512.enable()
-  var census = Census {}
+  var found = Recount {}
   needed = layout.code.data_shards
   for at, edit count in counts {
     missing = lanes_in(layout.lanes(first + at, no_rack), no_rack)
@@ -258,14 +258,14 @@ simd fn take_census(layout: Layout, first: Size, edit counts: [u8], no_rack: u16
     }
 
     left = lane_count - missing.count_ones()
-    if left < needed and count >= needed { census.newly_lost.push(first + at) }
+    if left < needed and count >= needed { found.newly_lost.push(first + at) }
     count = u8(left)
   }
 
   for shards in needed..layout.code.width {
     wanted = u8(shards)
-    census.by_count[shards] = counts.count(count => count == wanted)
+    found.by_count[shards] = counts.count(count => count == wanted)
   }
 
-  census
+  found
 }

@@ -31,7 +31,7 @@ pub type Step =
   | wait(ticks: Int, lowest_margin: Int, stripes: [Int])
 
 // How things stand when a run is taken over, before that tick's events. Losses so far are reported.
-pub data Midway { tick: Int, out_of_service: List<Rack> }
+pub data Changeover { tick: Int, out_of_service: List<Rack> }
 
 type Triage {
   placement: Placement,
@@ -87,7 +87,11 @@ spec fn Triage.has_served(self, margin: Int) -> Bool {
 
 // Runs until no event or grace is left and no repair can start, and passes each step to `observe`.
 // Returns what it took to find the repairs that could start.
-pub fn run<E>(take scenario: Scenario, midway: Midway? = none, observe: fn(Step) fails E) -> Work {
+pub fn run<E>(
+  take scenario: Scenario,
+  changeover: Changeover? = none,
+  observe: fn(Step) fails E,
+) -> Work {
   Scenario { capacities, layout, events, grace, spare_rack, .. } = take scenario
   placement = layout.into_placement()
   buckets = Buckets(expected_loads(placement, events, capacities.size))
@@ -101,7 +105,7 @@ pub fn run<E>(take scenario: Scenario, midway: Midway? = none, observe: fn(Step)
     placement,
   }
 
-  if midway is some(so_far) {
+  if changeover is some(so_far) {
     triage.tick = so_far.tick
     for rack in so_far.out_of_service { triage.links.set_in_service(rack, false) }
   }
@@ -117,7 +121,7 @@ pub fn run<E>(take scenario: Scenario, midway: Midway? = none, observe: fn(Step)
       triage.losses.has(other) == (other < stripe and first.shards(other).is_lost())
     }
 
-    if midway is not none and triage.placement.is_lost(stripe) {
+    if changeover is not none and triage.placement.is_lost(stripe) {
       triage.losses = proof_only(triage.losses + [stripe])
     } else {
       triage.assess(stripe, observe)
@@ -370,7 +374,7 @@ fn Triage.start_repairs<E>(edit self, observe: fn(Step) fails E) {
   proved require @is_between_ticks()
 
   claim if succeeds {
-    @has_served(@placement.code.parity_shards()) and @is_midway()
+    @has_served(@placement.code.parity_shards()) and @is_mid_tick()
   }
 
   for margin in 0..@placement.code.parity_shards() {
@@ -379,7 +383,7 @@ fn Triage.start_repairs<E>(edit self, observe: fn(Step) fails E) {
 
     var pass = Pass(margin), supply = @links.supply()
     loop {
-      invariant @is_midway() and @has_served(margin) and @placement.code == old @placement.code
+      invariant @is_mid_tick() and @has_served(margin) and @placement.code == old @placement.code
 
       // So has each one at this margin that the pass has gone by.
       invariant @has_tried(margin, pass.next_stripe)
@@ -404,7 +408,7 @@ fn Triage.start(edit self, repair: Repair) {
   proved require @links.can_carry(repair.senders, repair.destination)
 
   // Among repairs that can start, those with the least margin go first, and then the lowest stripe.
-  proved require @backlog.has_at(repair.margin, repair.stripe) and @is_midway()
+  proved require @backlog.has_at(repair.margin, repair.stripe) and @is_mid_tick()
   proved require @has_served(repair.margin) and @has_tried(repair.margin, repair.stripe)
 
   // No repair reads from or writes to an offline rack.
@@ -434,7 +438,9 @@ fn Triage.start(edit self, repair: Repair) {
   claim @links.have_charged(old @links, repair.senders, repair.destination)
   claim @placement.racks(repair.stripe)[repair.shard] == repair.destination
 
-  claim @is_midway() and @has_served(repair.margin) and @has_tried(repair.margin, repair.stripe + 1)
+  claim @is_mid_tick()
+    and @has_served(repair.margin)
+    and @has_tried(repair.margin, repair.stripe + 1)
   claim @backlog.differs_only_at(repair.stripe, old @backlog)
     and @placement.code == old @placement.code
 
@@ -450,7 +456,7 @@ fn Triage.start(edit self, repair: Repair) {
 }
 
 fn Triage.finish_repairs(edit self) {
-  proved require @is_midway()
+  proved require @is_mid_tick()
 
   // No tick ends while a repair could still start in it.
   proved require @has_served(@placement.code.parity_shards())

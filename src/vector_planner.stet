@@ -15,7 +15,7 @@ import ./ways { Way }
 data Ranking { uplinks: Lanes, keys: Lanes, ranks: Lanes }
 
 // A destination's score has the senders that it saves above its key. It's 0 if there's none.
-data Choice { score: u32, ranking: Ranking }
+data BestDestination { score: u32, ranking: Ranking }
 
 const most_senders: u32 = lane_count - 1
 
@@ -50,7 +50,7 @@ inline fn uplink_keys(rules: Rules, shape: Shape, frame: [u32]) -> (Lanes, Lanes
   (uplinks, keys)
 }
 
-inline fn choose(rules: Rules, shape: Shape, frame: [u32]) -> Choice {
+inline fn choose(rules: Rules, shape: Shape, frame: [u32]) -> BestDestination {
   spec is_valid = shape.is_sound(rules) and rules.format.is_frame(frame)
   claim if is_valid and result.score == 0 { has_no_way(rules, shape, frame) }
   claim if is_valid and not shape.is_forced and result.score != 0 {
@@ -112,7 +112,7 @@ inline fn choose(rules: Rules, shape: Shape, frame: [u32]) -> Choice {
     }
   }
 
-  Choice { score, ranking }
+  BestDestination { score, ranking }
 }
 
 // Returns how many senders each lane's rack would need as the destination, if it has room.
@@ -381,7 +381,7 @@ pub inline fn start(rules: Rules, shape: Shape, edit frame: [u32], edit route: R
   }
 
   simd.enable_gathers()
-  Choice { score, ranking } = choose(rules, shape, frame)
+  BestDestination { score, ranking } = choose(rules, shape, frame)
   if score == 0 { return none }
 
   destination = u32(rules.format.rack_of(score))

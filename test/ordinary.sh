@@ -1,6 +1,7 @@
 #!/bin/sh
-# Runs the built program, $PROGRAM, on a million stripes of each kind that windows don't take. Each
-# should need about ten seconds at most. The time limit leaves room for a slow and busy machine.
+# Runs the built program, $PROGRAM, on a million stripes with a wide code, with an unlimited capacity
+# and with events in a thousand ticks. All end up being planned a tick at a time, and each should
+# need about ten seconds at most. The time limit leaves room for a slow and busy machine.
 set -eu
 
 loads=$(dirname "$0")/../examples/loads.sh

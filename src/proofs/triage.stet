@@ -47,7 +47,7 @@ spec fn are_among(placement: Placement, arrivals: [(Int, u8)]) -> Bool {
   }
 }
 
-spec fn Triage.is_midway(self) -> Bool {
+spec fn Triage.is_mid_tick(self) -> Bool {
   @lists_all()
     and @has_reported_losses()
     and are_among(@placement, @arrivals)
@@ -82,7 +82,7 @@ proof fn none_is_offline(triage: Triage, stripe: Int) {
 }
 
 proof fn skipped_is_blocked(triage: Triage, margin: Int, supply: Supply, stripe: Int) {
-  require triage.is_midway(),
+  require triage.is_mid_tick(),
     triage.has_tried(margin, stripe),
     triage.backlog.has_at(margin, stripe)
   require not triage.backlog.must_try(margin, stripe, supply)
@@ -103,7 +103,7 @@ proof fn skipped_is_blocked(triage: Triage, margin: Int, supply: Supply, stripe:
 }
 
 proof fn skipped_are_blocked(triage: Triage, margin: Int, supply: Supply, start: Int, end: Int) {
-  require triage.is_midway(),
+  require triage.is_mid_tick(),
     triage.has_tried(margin, start),
     start >= 0,
     0 <= margin < triage.placement.code.parity_shards()
