@@ -71,10 +71,11 @@ type Queue {
 fn Queue.add(edit self, placement: Placement, stripe: Size) {
   proved require stripe < @waiting.size == placement.stripe_count and not @has(stripe)
 
-  claim @differs_only_at(stripe, old self) and @waiting[stripe] == placement.shards(stripe).racks
+  claim @differs_only_at(stripe, old self)
+    and @waiting[stripe] == placement.shards(stripe).online_racks
   claim not @is_settled(stripe)
 
-  @waiting = proof_only(with_item(@waiting, stripe, placement.shards(stripe).racks))
+  @waiting = proof_only(with_item(@waiting, stripe, placement.shards(stripe).online_racks))
   @leaders.mark(stripe, true)
 }
 
@@ -253,7 +254,11 @@ pub fn Backlog.remove(edit self, placement: Placement, stripe: Size) {
 
   claim @agrees_with(placement) and @differs_only_at(stripe, old self) and not @has(stripe)
 
-  @sketches[stripe / chunk_size].clear(stripe % chunk_size, placement.racks(stripe), @buckets)
+  @sketches[stripe / chunk_size].clear(
+    stripe % chunk_size,
+    placement.online_racks(stripe),
+    @buckets,
+  )
   @queues[placement.margin(stripe)].remove(placement, stripe)
   if edit @stalls.get(placement.margin(stripe)) is some(stalls) { stalls.forget(stripe) }
 }

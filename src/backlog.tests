@@ -46,7 +46,7 @@ fn apply(change: Change, edit placement: Placement, edit links: Links) {
     :rack_fails(rack) => {
       links.set_in_service(rack, false)
       for stripe in 0..placement.stripe_count {
-        while placement.racks(stripe).find(rack) is some(shard) {
+        while placement.online_racks(stripe).find(rack) is some(shard) {
           placement.lose_shard(stripe, shard)
         }
       }
@@ -67,7 +67,7 @@ fn plain_repairs(scenario: Scenario) -> List<(Int, Repair)> {
     for margin in 0..placement.code.parity_shards() {
       for stripe in 0..placement.stripe_count {
         if placement.margin(stripe) != margin { continue }
-        shard = placement.racks(stripe).find(nowhere) else panic("it lacks a shard")
+        shard = placement.online_racks(stripe).find(nowhere) else panic("it lacks a shard")
         repair = planner.plan(placement, links, stripe, shard) else continue
         links.send(repair.senders, repair.destination)
         placement.place(stripe, repair.shard, repair.destination)

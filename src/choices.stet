@@ -17,7 +17,7 @@ pub spec fn held_by_any(racks: [u16], holders: [Rack]) -> Int {
 // The destination has room, and it and the senders have enough shards that can be read.
 pub spec fn Choice.suits(self, shards: Shards) -> Bool {
   not @senders.has(@destination)
-    and held_by(shards.racks, @destination) < shards.rack_limit
+    and held_by(shards.online_racks, @destination) < shards.rack_limit
     and held_by(shards.readable, @destination) + held_by_any(shards.readable, @senders)
       >= shards.data_shards
 }
@@ -49,8 +49,10 @@ pub spec fn is_blocked(shards: Shards, headroom: Headroom) -> Bool {
 
 pub proof fn arriving_is_no_help(shards: Shards, choice: Choice) {
   require shards.is_sound()
-  claim held_by(shards.readable, choice.destination) <= held_by(shards.racks, choice.destination)
-  claim held_by_any(shards.readable, choice.senders) <= held_by_any(shards.racks, choice.senders)
+  claim held_by(shards.readable, choice.destination)
+    <= held_by(shards.online_racks, choice.destination)
+  claim held_by_any(shards.readable, choice.senders)
+    <= held_by_any(shards.online_racks, choice.senders)
 }
 
 pub spec fn without(holders: [Rack], removed: Rack) -> List<Rack> {

@@ -21,7 +21,7 @@ pub fn Cohorts.new(stripe_count: Size) -> Cohorts {
 
 // Calls `mark` to say whether this stripe leads its cohort, and whether the next one still does.
 pub inline fn Cohorts.add(edit self, placement: Placement, stripe: Size, mark: fn(Size, Bool)) {
-  key = @key(placement.racks(stripe), stripe)
+  key = @key(placement.online_racks(stripe), stripe)
   if not @insert(key) { return }
   if @before(key) is some(earlier) { mark(stripe, not is_alike(placement, earlier, stripe)) }
   if @after(key) is some(later) { mark(later, not is_alike(placement, stripe, later)) }
@@ -29,7 +29,7 @@ pub inline fn Cohorts.add(edit self, placement: Placement, stripe: Size, mark: f
 
 // Returns the stripe that may have followed this one. Call it before the stripe's racks change.
 pub inline fn Cohorts.remove(edit self, placement: Placement, stripe: Size) -> Size? {
-  key = @key(placement.racks(stripe), stripe)
+  key = @key(placement.online_racks(stripe), stripe)
   if @delete(key) { @after(key) } else { none }
 }
 
@@ -117,7 +117,9 @@ fn Cohorts.stripe_if_same_hash(self, neighbor: u64, key: u64) -> Size? {
 }
 
 fn is_alike(placement: Placement, a: Size, b: Size) -> Bool {
-  claim if result { is_permutation(placement.racks(a), placement.racks(b)) }
+  claim if result {
+    is_permutation(placement.online_racks(a), placement.online_racks(b))
+  }
 
-  placement.racks(a).sorted() == placement.racks(b).sorted()
+  placement.online_racks(a).sorted() == placement.online_racks(b).sorted()
 }

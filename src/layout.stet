@@ -207,6 +207,6 @@ test "keeps its stripes when there turn out to be more racks than fit in a byte"
   layout.add_stripes([255, nowhere])
 
   placement = layout.into_placement()
-  expect placement.stripe_count == 3 and placement.racks(0) == [0, 254]
-  expect placement.racks(1) == [nowhere, 7] and placement.racks(2) == [255, nowhere]
+  expect placement.stripe_count == 3 and placement.online_racks(0) == [0, 254]
+  expect placement.online_racks(1) == [nowhere, 7] and placement.online_racks(2) == [255, nowhere]
 }

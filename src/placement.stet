@@ -37,24 +37,29 @@ pub type Placement {
 pub spec data Shards {
   data_shards: Int,
   rack_limit: Int,
-  racks: List<u16>,
+  // The rack of each shard, or `nowhere` if it's missing or away.
+  online_racks: List<u16>,
   // The same, but with `nowhere` for each shard that's still arriving.
   readable: List<u16>,
-  // The same as `racks`, but with the rack of each shard that's away.
-  holders: List<u16>,
+  // The same as `online_racks`, but with the rack of each shard that's away.
+  racks_with_away: List<u16>,
 }
 
-pub spec fn Shards.settled(self) -> Shards { Shards { ..self, readable: @racks } }
+pub spec fn Shards.settled(self) -> Shards { Shards { ..self, readable: @online_racks } }
 
-pub spec fn Shards.margin(self) -> Int { @racks.count(rack => rack != nowhere) - @data_shards }
+pub spec fn Shards.margin(self) -> Int {
+  @online_racks.count(rack => rack != nowhere) - @data_shards
+}
 
-pub spec fn Shards.needs_repair(self) -> Bool { 0 <= @margin() < @racks.size - @data_shards }
+pub spec fn Shards.needs_repair(self) -> Bool { 0 <= @margin() < @online_racks.size - @data_shards }
 
-pub spec fn Shards.is_lost(self) -> Bool { @holders.count(rack => rack != nowhere) < @data_shards }
+pub spec fn Shards.is_lost(self) -> Bool {
+  @racks_with_away.count(rack => rack != nowhere) < @data_shards
+}
 
 pub spec fn Shards.is_sound(self) -> Bool {
-  @readable.size == @racks.size
-    and every shard, rack in @readable { rack == nowhere or rack == @racks[shard] }
+  @readable.size == @online_racks.size
+    and every shard, rack in @readable { rack == nowhere or rack == @online_racks[shard] }
 }
 
 pub spec fn Placement.has_arriving(self, slot: Int) -> Bool {
@@ -67,21 +72,27 @@ pub spec fn Placement.shards(self, stripe: Int) -> Shards {
   claim result.is_sound()
     and result.data_shards == @code.data_shards
     and result.rack_limit == @rack_limit
-  claim result.racks == @slots_of(stripe) and result.racks.size == @code.width
-  claim result.holders == @holders_of(stripe) and result.holders.size == @code.width
+  claim result.online_racks == @slots_of(stripe) and result.online_racks.size == @code.width
+  claim result.racks_with_away == @slots_with_away_of(stripe)
+    and result.racks_with_away.size == @code.width
   claim every shard, rack in result.readable {
-    rack == if @has_arriving(stripe * @code.width + shard) { nowhere } else { result.racks[shard] }
+    rack
+      == if @has_arriving(stripe * @code.width + shard) {
+        nowhere
+      } else {
+        result.online_racks[shard]
+      }
   }
 
   (racks, first) = (@slots_of(stripe), stripe * @code.width)
   Shards {
     data_shards: @code.data_shards,
     rack_limit: @rack_limit,
-    racks,
+    online_racks: racks,
     readable: range_list(0, @code.width).map(shard => {
       if @has_arriving(first + shard) { nowhere } else { racks.get(shard) else nowhere }
     }),
-    holders: @holders_of(stripe),
+    racks_with_away: @slots_with_away_of(stripe),
   }
 }
 
@@ -106,7 +117,7 @@ pub fn Placement.add_stripe(edit self, racks: [u16]) {
 
 // Returns the rack of each of a stripe's shards, including those that are being rebuilt. One that's
 // away is no more use to a repair than one that's missing, so both are `nowhere`.
-pub fn Placement.racks(self, stripe: Int) -> [u16] {
+pub fn Placement.online_racks(self, stripe: Int) -> [u16] {
   claim 0 <= stripe < @stripe_count and result == @slots_of(stripe)
 
   @slots[stripe * @code.width..(stripe + 1) * @code.width]
@@ -118,14 +129,14 @@ pub inline fn Placement.prefetch(self, stripe: Int) {
   @slots.prefetch((stripe + 1) * @code.width - 1)
 }
 
-// This is like `racks`, but only a missing shard is `nowhere`.
-pub fn Placement.holders(self, stripe: Int) -> [u16] {
-  claim 0 <= stripe < @stripe_count and result == @holders_of(stripe)
+// This is like `online_racks`, but only a missing shard is `nowhere`.
+pub fn Placement.racks_with_away(self, stripe: Int) -> [u16] {
+  claim 0 <= stripe < @stripe_count and result == @slots_with_away_of(stripe)
 
-  @all_holders()[stripe * @code.width..(stripe + 1) * @code.width]
+  @all_racks_with_away()[stripe * @code.width..(stripe + 1) * @code.width]
 }
 
-fn Placement.all_holders(self) -> [u16] {
+fn Placement.all_racks_with_away(self) -> [u16] {
   if @slots_with_away.is_empty() { @slots } else { @slots_with_away }
 }
 
@@ -134,14 +145,14 @@ pub fn Placement.is_lost(self, stripe: Int) -> Bool {
   claim 0 <= stripe < @stripe_count and result == @shards(stripe).is_lost()
   claim if result { @shards(stripe).margin() < 0 }
 
-  @holders(stripe).count(rack => rack != nowhere) < @code.data_shards
+  @racks_with_away(stripe).count(rack => rack != nowhere) < @code.data_shards
 }
 
 // Returns how many more shards a stripe can do without. Below 0, it's lost or unavailable.
 pub fn Placement.margin(self, stripe: Int) -> Int {
   claim 0 <= stripe < @stripe_count and result == @shards(stripe).margin()
 
-  @racks(stripe).count(rack => rack != nowhere) - @code.data_shards
+  @online_racks(stripe).count(rack => rack != nowhere) - @code.data_shards
 }
 
 // Whether a stripe lacks a shard, and has enough left to rebuild it.
@@ -157,12 +168,12 @@ pub fn Placement.is_arriving(self, stripe: Int, shard: Int) -> Bool {
 // Starts to rebuild a missing or away shard in a rack, and writes off any old copy. Nothing else
 // gives a rack a shard of an existing stripe.
 pub fn Placement.place(edit self, stripe: Int, shard: Int, rack: Rack) {
-  require @racks(stripe)[shard] == nowhere
-  proved require @racks(stripe).count(holder => holder == rack) < @rack_limit
+  require @online_racks(stripe)[shard] == nowhere
+  proved require @online_racks(stripe).count(holder => holder == rack) < @rack_limit
 
   // The shard goes where it was sent, and that rack is still within the limit.
-  claim @racks(stripe)[shard] == rack
-  claim @racks(stripe).count(holder => holder == rack) <= old @rack_limit
+  claim @online_racks(stripe)[shard] == rack
+  claim @online_racks(stripe).count(holder => holder == rack) <= old @rack_limit
 
   // No shard that existed, of this stripe or any other, is overwritten or moved.
   claim @slots.size == (old @slots).size
@@ -185,8 +196,8 @@ pub fn Placement.place(edit self, stripe: Int, shard: Int, rack: Rack) {
 
 pub fn Placement.finish_arrival(edit self, stripe: Int, shard: Int) {
   claim every other in 0..@stripe_count {
-    @shards(other).racks == (old self).shards(other).racks
-      and @shards(other).holders == (old self).shards(other).holders
+    @shards(other).online_racks == (old self).shards(other).online_racks
+      and @shards(other).racks_with_away == (old self).shards(other).racks_with_away
   }
 
   claim every slot: Int {
@@ -214,9 +225,9 @@ fn Placement.set(edit self, slot: Int, rack: u16) {
 // Marks just those of a stripe's shards as away whose racks are offline.
 pub fn Placement.mark_away(edit self, stripe: Int, is_offline: fn(u16) -> Bool) {
   // No shard is lost or gained.
-  claim @shards(stripe).holders == (old self).shards(stripe).holders
-  claim every shard, holder in @shards(stripe).holders {
-    @shards(stripe).racks[shard] == if is_offline(holder) { nowhere } else { holder }
+  claim @shards(stripe).racks_with_away == (old self).shards(stripe).racks_with_away
+  claim every shard, holder in @shards(stripe).racks_with_away {
+    @shards(stripe).online_racks[shard] == if is_offline(holder) { nowhere } else { holder }
   }
 
   claim @differs_only_at(stripe, old self)
@@ -240,22 +251,26 @@ pub fn Placement.mark_away(edit self, stripe: Int, is_offline: fn(u16) -> Bool) 
 
 // Returns the first stripe, from `start` on, that has a shard in the rack, away or not.
 pub fn Placement.next_stripe_in(self, rack: Rack, start: Int) -> Int? {
-  claim every stripe in start..(result else @stripe_count) { not @shards(stripe).holders.has(rack) }
+  claim every stripe in start..(result else @stripe_count) {
+    not @shards(stripe).racks_with_away.has(rack)
+  }
 
-  offset = try @all_holders()[start * @code.width..].find(rack)
+  offset = try @all_racks_with_away()[start * @code.width..].find(rack)
   start + offset / @code.width
 }
 
 // Adds every stripe that has a shard in the rack to the set.
 pub fn Placement.collect_stripes_in(self, rack: Rack, edit stripes: BitSet) {
   claim every stripe in 0..@stripe_count {
-    if @shards(stripe).holders.has(rack) or (old stripes).has(stripe) { stripes.has(stripe) }
+    if @shards(stripe).racks_with_away.has(rack) or (old stripes).has(stripe) {
+      stripes.has(stripe)
+    }
   }
 
   var start = 0
   while @next_stripe_in(rack, start) is some(stripe) {
     invariant every other in 0..@stripe_count {
-      if other < start and @shards(other).holders.has(rack) or (old stripes).has(other) {
+      if other < start and @shards(other).racks_with_away.has(rack) or (old stripes).has(other) {
         stripes.has(other)
       }
     }

@@ -40,14 +40,15 @@ data Destination { rack: Rack, sender_count: Int, downlink_left: u32 }
 
 // This is only scratch space, which is kept to save allocations.
 pub type Planner {
-  // There's a share for every rack, and only those of the holders aren't empty.
+  // There's a share for every rack, and only those of the online holders aren't empty.
   shares: List<Share>,
-  holders: List<Rack> = [],
-  // The holders that are able to send, best first.
+  // The racks that have a shard of the stripe that isn't away, once each.
+  online_holders: List<Rack> = [],
+  // Those of them that are able to send, best first.
   candidates: List<Sender> = [],
 }
   claim every rack, share in @shares {
-    share.held == 0 and share.readable == 0 or any holder in @holders { holder == rack }
+    share.held == 0 and share.readable == 0 or any holder in @online_holders { holder == rack }
   }
 
 pub spec fn Planner.rack_count(self) -> Int { @shares.size }
@@ -73,12 +74,13 @@ pub fn Planner.plan(
   claim if result is some(repair) {
     repair.stripe == stripe
       and repair.margin == placement.margin(stripe)
-      and placement.racks(stripe).count(rack => rack == repair.destination) < placement.rack_limit
+      and placement.online_racks(stripe).count(rack => rack == repair.destination)
+        < placement.rack_limit
   }
 
   // It only involves racks that have a shard of the stripe at hand, and one that's in service.
   claim if result is some(repair) {
-    racks = placement.racks(stripe)
+    racks = placement.online_racks(stripe)
     repair.shard == shard
       and (every helper in repair.helpers { racks.get(helper.shard) == helper.rack })
       and (every rack in repair.senders { racks.has(rack) })
@@ -117,7 +119,7 @@ pub fn Planner.plan(
     destination: destination.rack,
     helpers: @choose_helpers(placement, stripe),
     senders,
-    replaces: Rack.of(placement.holders(stripe)[shard]),
+    replaces: Rack.of(placement.racks_with_away(stripe)[shard]),
   }
 }
 
@@ -136,15 +138,15 @@ pub fn Planner.sketch(edit self, placement: Placement, stripe: Int) -> Sketch {
   }
 
   @survey(placement, stripe)
-  @holders.sort_by(rack => -Int(@shares[rack].held))
+  @online_holders.sort_by(rack => -Int(@shares[rack].held))
 
   // The best destination that there could be is the fullest rack that has room.
-  home = @holders.find_where(rack => @shares[rack].held < placement.rack_limit)
+  home = @online_holders.find_where(rack => @shares[rack].held < placement.rack_limit)
   var lacking = placement.code.data_shards, senders = 0
-  if home is some(at) { lacking -= @shares[@holders[at]].held }
+  if home is some(at) { lacking -= @shares[@online_holders[at]].held }
   spec ranked = @holders_as_senders()
-  spec (best, wanted) = (if home is some(at) { Int(@holders[at]) } else { -1 }, lacking)
-  for at, rack in @holders {
+  spec (best, wanted) = (if home is some(at) { Int(@online_holders[at]) } else { -1 }, lacking)
+  for at, rack in @online_holders {
     invariant senders >= 0
       and senders + senders_taken(ranked[at..], best, lacking)
         == senders_taken(ranked, best, wanted)
@@ -155,31 +157,36 @@ pub fn Planner.sketch(edit self, placement: Placement, stripe: Int) -> Sketch {
   }
 
   // If only one holder has room, then wherever the shard goes, the others have to send as much.
-  counted = if home == @holders.size - 1 { @holders.size - 1 } else { @holders.size }
+  counted = if home == @online_holders.size - 1 {
+    @online_holders.size - 1
+  } else {
+    @online_holders.size
+  }
+
   proof sketch_is_fair(placement.shards(stripe).settled(), ranked, best, Sketch {
     senders,
-    racks: @holders[..counted],
+    racks: @online_holders[..counted],
   })
 
-  Sketch { senders, racks: @holders[..counted] }
+  Sketch { senders, racks: @online_holders[..counted] }
 }
 
 fn Planner.survey(edit self, placement: Placement, stripe: Int) {
-  claim @holders.all_distinct(rack => rack)
+  claim @online_holders.all_distinct(rack => rack)
 
   claim every rack, share in @shares {
-    rack == nowhere or share.held == placement.racks(stripe).count(holder => holder == rack)
+    rack == nowhere or share.held == placement.online_racks(stripe).count(holder => holder == rack)
   }
 
   claim 0 <= stripe < placement.stripe_count and @has_surveyed(placement.shards(stripe))
   claim @shares.size == (old @shares).size
-  claim every rack in @holders { rack < @shares.size and @shares[rack].held > 0 }
-  claim every rack in placement.racks(stripe) { rack == nowhere or rack < @shares.size }
+  claim every rack in @online_holders { rack < @shares.size and @shares[rack].held > 0 }
+  claim every rack in placement.online_racks(stripe) { rack == nowhere or rack < @shares.size }
 
-  for rack in @holders { @shares[rack] = Share {} }
-  @holders.clear()
+  for rack in @online_holders { @shares[rack] = Share {} }
+  @online_holders.clear()
 
-  for shard, rack in placement.racks(stripe) {
+  for shard, rack in placement.online_racks(stripe) {
     invariant every other, share in @shares {
       other == nowhere
         or share.readable == held_by(placement.shards(stripe).readable[..shard], other)
@@ -187,7 +194,7 @@ fn Planner.survey(edit self, placement: Placement, stripe: Int) {
 
     if rack == nowhere { continue }
     edit share = @shares[rack]
-    if share.held == 0 { @holders.push(rack) }
+    if share.held == 0 { @online_holders.push(rack) }
     share.held += 1
     if not placement.is_arriving(stripe, shard) { share.readable += 1 }
   }
@@ -229,18 +236,18 @@ spec fn Planner.can_receive(self, rack: Rack, placement: Placement, links: Links
 
 // Among racks with as many shards, those with more uplink left come first, to ease the busy ones.
 fn Planner.rank_candidates(edit self, links: Links) {
-  proved require @holders.all_distinct(rack => rack)
+  proved require @online_holders.all_distinct(rack => rack)
 
   claim @has_candidates_for(links)
   claim @has_ranked(links)
 
   @candidates.clear()
-  for at, rack in @holders {
+  for at, rack in @online_holders {
     invariant every sender in @candidates {
-      every later in @holders[at..] { sender.rack != later }
+      every later in @online_holders[at..] { sender.rack != later }
     }
 
-    invariant every earlier in @holders[..at] { @is_ranked(earlier, links) }
+    invariant every earlier in @online_holders[..at] { @is_ranked(earlier, links) }
 
     sender = Sender { rack, readable: @shares[rack].readable, uplink_left: links.uplink_left(rack) }
     if sender.readable > 0 and sender.uplink_left > 0 { @candidates.push(sender) }
@@ -300,9 +307,9 @@ fn Planner.cheapest_destination(self, placement: Placement, links: Links) -> Des
     proof outsiders_are_alike(@candidates, outsider, placement.code.data_shards)
   }
 
-  for at, rack in @holders {
+  for at, rack in @online_holders {
     invariant every other: Rack {
-      not @beats(other, best, placement, links) or @holders[at..].has(other)
+      not @beats(other, best, placement, links) or @online_holders[at..].has(other)
     }
 
     destination = @as_destination(rack, placement, links) else continue
@@ -387,11 +394,13 @@ fn Share.want_up_to(edit self, most: Int) -> Int {
 }
 
 fn Planner.choose_helpers(edit self, placement: Placement, stripe: Int) -> List<Helper> {
-  claim every helper in result { placement.racks(stripe).get(helper.shard) == helper.rack }
+  claim every helper in result {
+    placement.online_racks(stripe).get(helper.shard) == helper.rack
+  }
 
   var helpers = List<Helper>()
   helpers.reserve(placement.code.data_shards)
-  for shard, rack in placement.racks(stripe) {
+  for shard, rack in placement.online_racks(stripe) {
     if rack == nowhere or @shares[rack].wanted == 0 { continue }
     if placement.is_arriving(stripe, shard) { continue }
     @shares[rack].wanted -= 1

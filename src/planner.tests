@@ -13,7 +13,7 @@ fn one_stripe(data_shards: Int, rack_limit: Int, racks: [u16]) -> Placement {
 fn choice(placement: Placement, racks: [(u32, u32)]) -> (Rack, List<Rack>, List<u8>)? {
   links = Links(racks.map(((up, down)) => Capacity { up, down }))
   var planner = Planner(racks.size)
-  shard = placement.racks(0).find(lost) else panic("it lacks a shard")
+  shard = placement.online_racks(0).find(lost) else panic("it lacks a shard")
   repair = try planner.plan(placement, links, 0, shard)
   (repair.destination, repair.senders, repair.helpers.map(helper => helper.shard))
 }

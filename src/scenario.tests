@@ -31,7 +31,7 @@ test "reads every kind of line, and puts the events in order" {
   placement = scenario.layout.into_placement()
   expect placement.code == Code { data_shards: 2, width: 3 } and placement.rack_limit == 2
   expect placement.stripe_count == 2
-  expect placement.racks(0) == [0, 0, 1] and placement.racks(1) == [1, nowhere, 0]
+  expect placement.online_racks(0) == [0, 0, 1] and placement.online_racks(1) == [1, nowhere, 0]
   expect scenario.events == [
     Event { tick: 0, change: :shard_fails(stripe: 1, shard: 2) },
     Event { tick: 3, change: :capacity_changes(0, Capacity { up: 0, down: 4294967295 }) },

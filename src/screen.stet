@@ -31,7 +31,7 @@ pub fn Screen.may_start(edit self, placement: Placement, stripe: Int, headroom: 
   }
 
   @looks += 1
-  (racks, needed) = (placement.racks(stripe), placement.code.data_shards)
+  (racks, needed) = (placement.online_racks(stripe), placement.code.data_shards)
 
   // A destination has room for the new shard, so it holds fewer than the limit.
   sendable = racks.count(rack => headroom.can_send.get(rack) == true)

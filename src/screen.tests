@@ -21,10 +21,10 @@ test "the screen passes just the stripes that the planner can start" {
 
     var links = Links(capacities, data_shards)
     outsider = Rack(rng.below(rack_count))
-    if not placement.racks(0).has(outsider) { links.set_in_service(outsider, false) }
+    if not placement.online_racks(0).has(outsider) { links.set_in_service(outsider, false) }
 
     var screen = Screen(rack_count), planner = Planner(rack_count)
-    shard = placement.racks(0).find(nowhere) else panic("it lacks a shard")
+    shard = placement.online_racks(0).find(nowhere) else panic("it lacks a shard")
     can_start = planner.plan(placement, links, 0, shard) is not none
     expect screen.may_start(placement, 0, links.headroom) == can_start
     answers.increment(can_start)

@@ -58,7 +58,7 @@ type Triage {
 
 // The shard is missing, in an overdue rack, or away from a stripe whose margin is 0.
 spec fn is_wanted(shards: Shards, shard: Int, outages: Outages) -> Bool {
-  shards.holders.get(shard) is some(rack)
+  shards.racks_with_away.get(shard) is some(rack)
     and (rack == nowhere
       or outages.is_overdue(rack)
       or shards.margin() == 0 and outages.is_offline(rack))
@@ -67,7 +67,7 @@ spec fn is_wanted(shards: Shards, shard: Int, outages: Outages) -> Bool {
 // The stripe can be read, and has a shard to rebuild.
 spec fn is_due(shards: Shards, outages: Outages) -> Bool {
   shards.needs_repair()
-    and any shard in 0..shards.holders.size { is_wanted(shards, shard, outages) }
+    and any shard in 0..shards.racks_with_away.size { is_wanted(shards, shard, outages) }
 }
 
 // A stripe has been reported lost exactly when too few of its shards exist, counting away ones.
@@ -170,7 +170,7 @@ fn expected_loads(placement: Placement, events: [Event], rack_count: Size) -> Li
   }
 
   for stripe in 0..placement.stripe_count {
-    racks = placement.racks(stripe)
+    racks = placement.online_racks(stripe)
     if not racks.any(rack => troubled.has(rack)) { continue }
     for rack in racks {
       if rack != nowhere { loads[rack] += 1 }
@@ -246,14 +246,15 @@ fn Triage.refresh_stale(edit self) {
 
   // An outage, or its end, destroys no shard.
   claim every stripe in 0..@placement.stripe_count {
-    @placement.shards(stripe).holders == (old @placement).shards(stripe).holders
+    @placement.shards(stripe).racks_with_away == (old @placement).shards(stripe).racks_with_away
   }
 
   stripes = replace(edit @stale, BitSet.new()).list()
   for at, stripe in stripes {
     invariant every other in 0..@placement.stripe_count {
       (@is_up_to_date(other) or stripes[at..].has(other))
-        and @placement.shards(other).holders == (old @placement).shards(other).holders
+        and @placement.shards(other).racks_with_away
+          == (old @placement).shards(other).racks_with_away
     }
 
     @refresh(stripe)
@@ -266,7 +267,7 @@ fn Triage.refresh(edit self, stripe: Size) {
   proved require @nothing_is_arriving()
 
   claim @nothing_is_arriving() and @is_up_to_date(stripe) and @differs_only_at(stripe, old self)
-  claim @placement.shards(stripe).holders == (old @placement).shards(stripe).holders
+  claim @placement.shards(stripe).racks_with_away == (old @placement).shards(stripe).racks_with_away
 
   if @placement.is_lost(stripe) { return }
   @withdraw(stripe)
@@ -287,7 +288,9 @@ fn Triage.lose<E>(edit self, stripe: Int, is_hit: fn(Int, u16) -> Bool, observe:
     invariant @placement.differs_only_at(stripe, old @placement) and @nothing_is_arriving()
     invariant @stale.has(stripe) or are_marked(@placement.shards(stripe), @outages)
 
-    if is_hit(shard, @placement.holders(stripe)[shard]) { @placement.lose_shard(stripe, shard) }
+    if is_hit(shard, @placement.racks_with_away(stripe)[shard]) {
+      @placement.lose_shard(stripe, shard)
+    }
   }
 
   @assess(stripe, observe)
@@ -351,7 +354,7 @@ fn Triage.next_shard(self, stripe: Int) -> Int? {
   claim if result is some(shard) { is_wanted(@placement.shards(stripe), shard, @outages) }
 
   if not @placement.needs_repair(stripe) { return none }
-  holders = @placement.holders(stripe)
+  holders = @placement.racks_with_away(stripe)
   if holders.find(nowhere) is some(missing) { return missing }
   if holders.find_where(rack => @outages.is_overdue(rack)) is some(overdue) { return overdue }
   if @placement.margin(stripe) > 0 { return none }
@@ -403,7 +406,7 @@ fn Triage.start_repairs<E>(edit self, observe: fn(Step) fails E) {
 }
 
 fn Triage.start(edit self, repair: Repair) {
-  proved require @placement.racks(repair.stripe).count(rack => rack == repair.destination)
+  proved require @placement.online_racks(repair.stripe).count(rack => rack == repair.destination)
     < @placement.rack_limit
   proved require @links.can_carry(repair.senders, repair.destination)
 
@@ -415,7 +418,7 @@ fn Triage.start(edit self, repair: Repair) {
   proved require not @outages.is_offline(repair.destination)
   proved require every rack in repair.senders { not @outages.is_offline(rack) }
   proved require every helper in repair.helpers {
-    @placement.shards(repair.stripe).holders.get(helper.shard) == helper.rack
+    @placement.shards(repair.stripe).racks_with_away.get(helper.shard) == helper.rack
       and not @outages.is_offline(helper.rack)
   }
 
@@ -436,7 +439,7 @@ fn Triage.start(edit self, repair: Repair) {
 
   // The repair takes up its links, and its room in the destination.
   claim @links.have_charged(old @links, repair.senders, repair.destination)
-  claim @placement.racks(repair.stripe)[repair.shard] == repair.destination
+  claim @placement.online_racks(repair.stripe)[repair.shard] == repair.destination
 
   claim @is_mid_tick()
     and @has_served(repair.margin)

@@ -34,11 +34,14 @@ fn compare(seed: u64) -> Int {
     var arriving = u16(0)
     while placement.needs_repair(stripe) {
       var racks = [u32(rack_count); lane_count]
-      for shard, rack in placement.racks(stripe) { racks[shard] = min(u32(rack), u32(rack_count)) }
+      for shard, rack in placement.online_racks(stripe) {
+        racks[shard] = min(u32(rack), u32(rack_count))
+      }
+
       var route = Route {}
       whole = Shape(racks, count_alike(racks), u32(placement.margin(stripe)), rules)
       shape = if arriving == 0 { whole } else { whole.while_arriving(arriving, rules) }
-      missing = placement.racks(stripe).find(nowhere) else panic("it lacks a shard")
+      missing = placement.online_racks(stripe).find(nowhere) else panic("it lacks a shard")
       planned = planner.plan(placement, links, stripe, missing)
       expect can_start(rules, shape, frame) == (planned is not none)
       outcome = if shape.is_forced {

@@ -59,7 +59,7 @@ spec fn Queue.differs_only_at(self, stripe: Int, before: Queue) -> Bool {
 
 spec fn Queue.agrees_with(self, placement: Placement) -> Bool {
   @waiting.size == placement.stripe_count and every stripe in 0..placement.stripe_count {
-    not @has(stripe) or @racks(stripe) == placement.shards(stripe).racks
+    not @has(stripe) or @racks(stripe) == placement.shards(stripe).online_racks
   }
 }
 
@@ -147,7 +147,7 @@ pub spec fn Backlog.stripe_ahead(
   require @agrees_with(placement), @has_at(margin, stripe), not @must_try(margin, stripe, supply)
   require choices.may_start(placement.shards(stripe), supply, @buckets)
   claim 0 <= result < stripe and @has_at(margin, result) and @is_settled(result)
-  claim is_permutation(placement.shards(result).racks, placement.shards(stripe).racks)
+  claim is_permutation(placement.shards(result).online_racks, placement.shards(stripe).online_racks)
 
   @queues[margin].ahead_of(stripe)
 }

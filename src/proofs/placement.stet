@@ -10,15 +10,21 @@ pub spec fn Placement.differs_only_at(self, stripe: Int, before: Placement) -> B
 }
 
 pub spec fn Placement.has_none_away(self) -> Bool {
-  every stripe in 0..@stripe_count { @shards(stripe).holders == @shards(stripe).racks }
+  every stripe in 0..@stripe_count {
+    @shards(stripe).racks_with_away == @shards(stripe).online_racks
+  }
 }
 
 // This shard is now in the rack, or `nowhere`, and the stripe's others are as they were.
 pub spec fn Shards.has_moved_one(self, before: Shards, shard: Int, rack: u16) -> Bool {
-  @racks.size == @holders.size == before.racks.size == before.holders.size
-    and every other in 0..@racks.size {
-      @racks[other] == (if other == shard { rack } else { before.racks[other] })
-        and @holders[other] == (if other == shard { rack } else { before.holders[other] })
+  @online_racks.size
+      == @racks_with_away.size
+      == before.online_racks.size
+      == before.racks_with_away.size
+    and every other in 0..@online_racks.size {
+      @online_racks[other] == (if other == shard { rack } else { before.online_racks[other] })
+        and @racks_with_away[other]
+          == (if other == shard { rack } else { before.racks_with_away[other] })
     }
 }
 
@@ -36,7 +42,7 @@ proof fn one_stripe_changes(before: Placement, after: Placement, stripe: Int) {
   require every slot, rack in after.slots {
     stripe * width <= slot < (stripe + 1) * width
       or rack == before.slots[slot]
-        and after.all_holders()[slot] == before.all_holders()[slot]
+        and after.all_racks_with_away()[slot] == before.all_racks_with_away()[slot]
         and after.has_arriving(slot) == before.has_arriving(slot)
   }
 
@@ -60,7 +66,7 @@ proof fn one_slot_changes(before: Placement, after: Placement, stripe: Int, shar
   require every slot, rack in after.slots {
     slot == changed
       or rack == before.slots[slot]
-        and after.all_holders()[slot] == before.all_holders()[slot]
+        and after.all_racks_with_away()[slot] == before.all_racks_with_away()[slot]
         and after.has_arriving(slot) == before.has_arriving(slot)
   }
 
@@ -78,7 +84,7 @@ proof fn one_slot_changes(before: Placement, after: Placement, stripe: Int, shar
       + before.slots_of(stripe)[shard + 1..]
 }
 
-// This is `racks`, for any number.
+// This is `online_racks`, for any number.
 spec fn Placement.slots_of(self, stripe: Int) -> List<u16> {
   claim result.size == @code.width
 
@@ -90,8 +96,8 @@ spec fn Placement.slots_of(self, stripe: Int) -> List<u16> {
   }
 }
 
-// And this is `holders`.
-spec fn Placement.holders_of(self, stripe: Int) -> List<u16> {
+// And this is `racks_with_away`.
+spec fn Placement.slots_with_away_of(self, stripe: Int) -> List<u16> {
   claim result.size == @code.width
 
   first = stripe * @code.width

@@ -24,7 +24,7 @@ spec fn Planner.is_ready_for(self, links: Links) -> Bool {
 
 spec fn Planner.is_possible(self, chosen: Destination, placement: Placement, links: Links) -> Bool {
   @can_receive(chosen.rack, placement, links)
-    and (@holders.has(chosen.rack) or links.is_in_service(chosen.rack))
+    and (@online_holders.has(chosen.rack) or links.is_in_service(chosen.rack))
     and chosen.sender_count == @sender_count_for(chosen.rack, placement.code.data_shards)
 }
 
@@ -46,7 +46,7 @@ spec fn Planner.has_surveyed(self, shards: Shards) -> Bool {
   every rack, share in @shares {
     share.readable <= share.held
       and (rack == nowhere
-        or share.held == held_by(shards.racks, rack)
+        or share.held == held_by(shards.online_racks, rack)
           and share.readable == held_by(shards.readable, rack))
   }
 }
@@ -141,28 +141,33 @@ proof fn candidates_suffice(planner: Planner, placement: Placement, links: Links
 }
 
 spec fn Planner.holders_as_senders(self) -> List<Sender> {
-  @holders.map(rack => Sender { rack, readable: @shares.get(rack)?.held else 0, uplink_left: 0 })
+  @online_holders.map(rack => Sender {
+    rack,
+    readable: @shares.get(rack)?.held else 0,
+    uplink_left: 0,
+  })
 }
 
 // These are the stripe's racks, fullest first, and `home` is the first that has room, or else -1.
 spec fn is_ranking(shards: Shards, ranked: [Sender], home: Int) -> Bool {
-  shards.readable == shards.racks
+  shards.readable == shards.online_racks
     and is_best_first(ranked)
-    and (every sender in ranked { sender.readable == held_by(shards.racks, sender.rack) })
+    and (every sender in ranked { sender.readable == held_by(shards.online_racks, sender.rack) })
     and (every rack: Rack {
-      held_by(shards.racks, rack) == 0 or any sender in ranked { sender.rack == rack }
+      held_by(shards.online_racks, rack) == 0 or any sender in ranked { sender.rack == rack }
     })
     and (every sender in ranked {
       sender.readable >= shards.rack_limit
-        or home >= 0 and sender.readable <= held_by(shards.racks, home)
+        or home >= 0 and sender.readable <= held_by(shards.online_racks, home)
     })
-    and (home == -1 and held_by(shards.racks, home) == 0
+    and (home == -1 and held_by(shards.online_racks, home) == 0
       or any sender in ranked { sender.rack == home })
 }
 
 // The sketch counts each of the racks, except a home that's the only one with room.
 spec fn is_sketch_of(shards: Shards, ranked: [Sender], home: Int, sketch: Sketch) -> Bool {
-  sketch.senders == senders_taken(ranked, home, shards.data_shards - held_by(shards.racks, home))
+  sketch.senders
+      == senders_taken(ranked, home, shards.data_shards - held_by(shards.online_racks, home))
     and every sender in ranked {
       sketch.racks.has(sender.rack)
         or sender.rack == home
@@ -183,7 +188,7 @@ proof fn choice_meets_sketch(
   require choice.fits(supply, buckets), choice.suits(shards)
   claim sketch.is_met_by(supply, buckets)
 
-  (racks, destination) = (shards.racks, choice.destination)
+  (racks, destination) = (shards.online_racks, choice.destination)
   lacking = shards.data_shards - held_by(racks, home)
   holders = choices.holders_among(racks, choice.senders)
   choices.only_holders_count(racks, holders, choice.senders)

@@ -68,9 +68,9 @@ proof fn the_rest_is_surplus(racks: [u16], headroom: Headroom, choice: Choice, g
 
 proof fn choice_may_gather(shards: Shards, headroom: Headroom, choice: Choice) {
   require choice.fits_in(headroom), choice.suits(shards.settled()), shards.data_shards <= plenty
-  claim may_gather(shards.racks, headroom, choice.destination, shards.data_shards)
+  claim may_gather(shards.online_racks, headroom, choice.destination, shards.data_shards)
 
-  (racks, home) = (shards.racks, choice.destination)
+  (racks, home) = (shards.online_racks, choice.destination)
   prove every given: Size {
     own_share(racks, headroom, home, given)
         + given * headroom.room[home]
@@ -113,8 +113,8 @@ proof fn too_few_can_send(
 
 proof fn no_home_will_do(shards: Shards, headroom: Headroom) {
   require every home: Rack {
-    held_by(shards.racks, home) >= shards.rack_limit
-      or not may_gather(shards.racks, headroom, home, shards.data_shards)
+    held_by(shards.online_racks, home) >= shards.rack_limit
+      or not may_gather(shards.online_racks, headroom, home, shards.data_shards)
   }
 
   claim every choice: Choice {

@@ -4,8 +4,8 @@ spec fn Triage.is_due(self, stripe: Int) -> Bool { is_due(@placement.shards(stri
 
 // Just the shards in offline racks are marked as away.
 spec fn are_marked(shards: Shards, outages: Outages) -> Bool {
-  every shard, holder in shards.holders {
-    shards.racks.get(shard) == if outages.is_offline(holder) { nowhere } else { holder }
+  every shard, holder in shards.racks_with_away {
+    shards.online_racks.get(shard) == if outages.is_offline(holder) { nowhere } else { holder }
   }
 }
 
@@ -53,7 +53,7 @@ spec fn Triage.is_mid_tick(self) -> Bool {
     and are_among(@placement, @arrivals)
     and every stripe in 0..@placement.stripe_count {
       not @backlog.is_settled(stripe)
-        or @placement.shards(stripe).readable == @placement.shards(stripe).racks
+        or @placement.shards(stripe).readable == @placement.shards(stripe).online_racks
     }
 }
 
@@ -74,8 +74,9 @@ proof fn none_is_offline(triage: Triage, stripe: Int) {
     triage.backlog.has(stripe)
 
   spec shards = triage.placement.shards(stripe)
-  claim not shards.is_lost() and every shard, rack in shards.racks {
-    rack == nowhere or shards.holders.get(shard) == rack and not triage.outages.is_offline(rack)
+  claim not shards.is_lost() and every shard, rack in shards.online_racks {
+    rack == nowhere
+      or shards.racks_with_away.get(shard) == rack and not triage.outages.is_offline(rack)
   }
 
   placement.lost_has_no_margin(triage.placement, stripe)
