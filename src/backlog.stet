@@ -6,10 +6,10 @@ import bitset { BitSet }
 import ./buckets { Buckets }
 import ./choices
 import ./cohorts { Cohorts }
+import ./headroom { Headroom }
 import ./placement { Placement, Shards }
 import ./screen { Screen }
 import ./sketch { Chunk, Lane, Row, Sketch, Supply, chunk_size, is_in, row_words }
-import ./headroom { Headroom }
 import ./stalls { Stalls }
 
 // A stall takes two bytes for each rack, and a chunk can have one in each queue. So they're only

@@ -2,11 +2,13 @@
 // chunks, long cohorts and shared buckets, a run has to match one that tries every stripe in every
 // tick.
 import random
+import ./cluster { Capacity, Code, Rack, nowhere }
 import ./layout { Layout }
-import ./links { Capacity, Links }
-import ./placement { Code, Placement, Rack, nowhere }
-import ./planner { Planner, Repair }
+import ./links { Links }
+import ./placement { Placement }
+import ./planner { Planner }
 import ./scenario { Change, Event, Scenario }
+import ./steps { Repair }
 import ./triage
 
 fn random_scenario(seed: u64, code: Code, rack_count: Size, stripe_count: Size) -> Scenario {

@@ -1,7 +1,7 @@
 // A sketch has a bit for each bucket of racks, which keeps it small in a large cluster. It takes a
 // rack to be able to send if any in its bucket can, so a busy rack mustn't share with an idle one.
 // Any choice of buckets gives the same plan.
-import ./placement { Rack }
+import ./cluster { Rack }
 
 pub const max_buckets = 256
 

@@ -1,7 +1,7 @@
 // Counts the stripes at each margin, whether or not they're waiting for a repair, and notices those
 // that become unavailable.
 import bitset { BitSet }
-import ./placement { Code }
+import ./cluster { Code }
 
 // Lost stripes are left out.
 pub type Census {

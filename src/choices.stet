@@ -1,9 +1,10 @@
 // What it means for a repair to be able to start when planning a tick at a time, in the words of
 // the rules and not of the planner. Nothing here is built into the program.
 import ./buckets { Buckets }
-import ./placement { Rack, Shards, nowhere }
-import ./sketch { Supply, largest_need }
+import ./cluster { Rack, nowhere }
 import ./headroom { Headroom }
+import ./placement { Shards }
+import ./sketch { Supply, largest_need }
 
 // Any choice of racks for a repair, however wasteful.
 pub spec data Choice { destination: Rack, senders: List<Rack> }

@@ -5,7 +5,8 @@
 part proofs/cohorts
 
 import sorted { SortedMap }
-import ./placement { Placement, max_width }
+import ./cluster { max_width }
+import ./placement { Placement }
 
 // A key is a hash of a stripe's racks in the high bits, and its number in the low bits, so a
 // cohort's stripes are neighbors, in order. A stripe is only said to follow the one before it once

@@ -1,4 +1,4 @@
-import ./placement { Code }
+import ./cluster { Code }
 
 // Adds the stripes in the given order, and returns those that are marked as leading.
 fn leaders(edit cohorts: Cohorts, placement: Placement, order: [Size]) -> List<Size> {

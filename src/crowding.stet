@@ -1,6 +1,6 @@
 // Finds the stripes that have more shards in one rack than the limit allows.
+import ./cluster { Rack, nowhere }
 import ./layout { Layout }
-import ./placement { Rack, nowhere }
 
 const stripes_per_job = 1 << 15
 

@@ -1,8 +1,8 @@
 // A systematic Reed-Solomon code. At each byte position, shard i holds the value at i of the one
 // polynomial of lowest degree that passes through the data shards. So any shard is a weighted sum
 // of enough others, and Lagrange's formula gives the weights with no matrix to invert.
+import ./cluster { Code }
 import ./field
-import ./placement { Code }
 
 // Returns the weight of one of the helpers in the sum that gives the target shard.
 pub fn weight(helper: u8, helpers: [u8], target: u8) -> u8 {

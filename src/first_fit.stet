@@ -1,17 +1,16 @@
 // Plays a scenario a window of ticks at a time, which is far faster than a tick at a time, and
 // gives the same plan. It takes the clusters that fit the vector planner and have no outages or
 // spare, for as long as it stays cheap.
+import ./cluster { Capacity, Rack }
 import ./frames { Format, lane_count }
-import ./links { Capacity }
 import ./openings { max_ticks }
-import ./placement { Rack }
 import ./printer { Planned }
 import ./samples { Sampler }
-import ./scenario { Change, Event, Scenario }
+import ./scenario { Change, Changeover, Event, Scenario }
 import ./shape { Rules }
+import ./steps { Step }
 import ./stripes { Stripes, block_size }
 import ./timetable { Length }
-import ./triage { Changeover, Step }
 import ./window { Tally, are_rules_for }
 
 pub data Budget {

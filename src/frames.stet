@@ -1,7 +1,7 @@
 // A frame is what every link can still carry in one tick: a key for each uplink, and then one for
 // each downlink. A key has the link's headroom above a tag, which is the rack's number inverted. So
 // the largest key is that of the freest link, and the first declared among equals.
-import ./links { Capacity }
+import ./cluster { Capacity }
 
 // Frames and stripes are worked on a vector at a time.
 pub const lane_count = 16

@@ -2,7 +2,7 @@
 import masks
 import ./buckets { BucketSet, Buckets, no_buckets }
 import ./choices { Choice }
-import ./placement { Rack }
+import ./cluster { Rack }
 import ./sketch { Supply }
 
 // Racks are compared this many at a time. The last group is filled with racks that can do nothing.

@@ -2,8 +2,8 @@
 // A repair takes a few bytes, because the racks that it names are still in the layout afterward.
 import ./fingerprint
 import ./frames { lane_count }
-import ./planner { Repair }
 import ./shape { widened }
+import ./steps { Repair }
 
 // Each tick fills one page at a time.
 const page_size = 128

@@ -1,7 +1,8 @@
 // The rack of every shard, in as little memory as the number of racks allows: one byte for each
 // shard up to 255 racks, and two beyond that.
+import ./cluster { Code, Rack, nowhere }
 import ./frames { Lanes, lane_count }
-import ./placement { Code, Placement, Rack, nowhere }
+import ./placement { Placement }
 import ./shape { Racks }
 
 const narrow_nowhere: u8 = 0xFF

@@ -4,13 +4,11 @@ part proofs/links
 
 import ./buckets { Buckets, max_buckets }
 import ./choices { Choice }
-import ./placement { Rack, Shards, nowhere }
-import ./sketch { Supply, largest_need }
+import ./cluster { Capacity, Rack, nowhere }
 import ./headroom { Headroom, plenty }
+import ./placement { Shards }
+import ./sketch { Supply, largest_need }
 import ./tournament { Tournament }
-
-// Shards per tick.
-pub data Capacity { up: u32, down: u32 }
 
 type Link { capacity: u32, carried: u32 = 0 }
   // No link carries more than its capacity in a tick.

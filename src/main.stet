@@ -2,9 +2,9 @@
 import cli
 import io
 import system
+import ./cluster { Code }
 import ./first_fit { Budget }
 import ./input
-import ./placement { Code }
 import ./play
 import ./samples { Sampler }
 import ./scenario { Invalid }

@@ -3,7 +3,7 @@ import random
 import server/scenarios { CommandResult, run_command, start_command, write_file }
 import ./erasure
 
-const cluster = """
+const small_cluster = """
   code 4 2
   limit 2
   rack a up 1 down 2
@@ -23,7 +23,7 @@ const events = """
   """
 
 fn with_tool(scene: fn()) {
-  files = [("cluster", cluster), ("events", events), ("bad", "\nat 1 fail z\n")]
+  files = [("cluster", small_cluster), ("events", events), ("bad", "\nat 1 fail z\n")]
   scenarios.run(main, autostart: false, files: files.map(x => (x.0, x.1.bytes)), scene)
 }
 
@@ -42,7 +42,7 @@ const summary = """
 test "prints the report, from files or from standard input" with scenarios {
   with_tool(() => {
     expect run_command("cluster events") == CommandResult { stdout: summary }
-    expect run_command("", input: "{cluster}\n{events}") == CommandResult { stdout: summary }
+    expect run_command("", input: "{small_cluster}\n{events}") == CommandResult { stdout: summary }
   })
 }
 

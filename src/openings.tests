@@ -1,6 +1,6 @@
 import random
+import ./cluster { Capacity }
 import ./frames { Format }
-import ./links { Capacity }
 
 const rack_count = 12
 const no_rack = u16(rack_count)

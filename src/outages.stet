@@ -1,5 +1,5 @@
 // Which racks are offline, and which of those have outstayed their grace.
-import ./placement { Rack, nowhere }
+import ./cluster { Rack, nowhere }
 
 type Status = online | in_grace(overdue_from: Int) | overdue
 

@@ -1,7 +1,6 @@
 // Writes the steps of a run as lines of text.
-import ./placement { Rack }
-import ./planner { Repair }
-import ./triage { Step }
+import ./cluster { Rack }
+import ./steps { Repair, Step }
 
 pub fn add_line(edit text: Text, step: Step, rack_names: [Text]) {
   match step {

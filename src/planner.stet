@@ -8,23 +8,11 @@ part proofs/planner
 
 import ./buckets { Buckets }
 import ./choices { Choice, held_by, held_by_any }
+import ./cluster { Rack, nowhere }
 import ./links { Links }
-import ./placement { Placement, Rack, Shards, nowhere }
+import ./placement { Placement, Shards }
 import ./sketch { Sketch, Supply }
-
-pub data Helper { shard: u8, rack: Rack }
-
-pub data Repair {
-  stripe: Int,
-  shard: u8,
-  // The stripe's margin before this repair, counting repairs that have already started.
-  margin: Int,
-  destination: Rack,
-  helpers: List<Helper>,
-  senders: List<Rack>,
-  // If the shard is away, this is the rack that has its old copy.
-  replaces: Rack? = none,
-}
+import ./steps { Helper, Repair }
 
 // What one rack has of the stripe that's being planned.
 data Share {

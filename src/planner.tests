@@ -1,5 +1,4 @@
-import ./links { Capacity }
-import ./placement { Code }
+import ./cluster { Capacity, Code }
 
 const lost = nowhere
 

@@ -4,7 +4,8 @@ import ./printer { Printer }
 import ./report { Report }
 import ./samples { Sampler }
 import ./scenario { Scenario }
-import ./triage { Step }
+import ./steps { Step }
+import ./triage
 
 pub fn play<E>(
   take scenario: Scenario,

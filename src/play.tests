@@ -1,9 +1,8 @@
 // Going a window at a time has to give the same output as going a tick at a time.
 import random
+import ./cluster { Capacity, Code, Rack, nowhere }
 import ./frames { key_bits }
 import ./layout { Layout }
-import ./links { Capacity }
-import ./placement { Code, Rack, nowhere }
 import ./plan
 import ./scenario { Change, Event }
 

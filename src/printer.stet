@@ -6,8 +6,7 @@ import ./frames { lane_count }
 import ./journal { Entry, Journal }
 import ./layout { Layout }
 import ./plan
-import ./planner { Repair }
-import ./triage { Step }
+import ./steps { Repair, Step }
 
 const pieces_per_batch = 8
 

@@ -1,9 +1,9 @@
 // Carries out a sample of the plan's repairs on real bytes, a rack at a time, as a cluster would.
 import random
+import ./cluster { Code, Rack }
 import ./erasure
 import ./field
-import ./placement { Code, Rack }
-import ./planner { Repair }
+import ./steps { Repair }
 
 const default_shard_size = 4096
 

@@ -1,4 +1,4 @@
-import ./planner { Helper }
+import ./steps { Helper }
 
 const code = Code { data_shards: 3, width: 5 }
 

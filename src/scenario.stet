@@ -1,7 +1,6 @@
 // Reads the code, the racks, the placements and the events. README.md describes the format.
+import ./cluster { Capacity, Code, Rack, max_width, nowhere }
 import ./layout { Layout }
-import ./links { Capacity }
-import ./placement { Code, Rack, max_width, nowhere }
 import ./stripe_lines { StripeReader }
 
 // This leaves a run plenty of ticks after its last event, and that event's grace.
@@ -32,6 +31,10 @@ pub data Scenario {
 pub fn Scenario.has_outages(self) -> Bool {
   @events.any(event => event.change is :rack_goes_offline(_))
 }
+
+// How things stand when a run changes over from windows to a tick at a time, before that tick's
+// events. The losses so far have been reported.
+pub data Changeover { tick: Int, out_of_service: List<Rack> }
 
 pub data Invalid { message: Text }
 

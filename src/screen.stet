@@ -7,8 +7,9 @@
 part proofs/screen
 
 import ./choices { Choice, held_by, held_by_any }
-import ./placement { Placement, Rack, Shards, nowhere }
+import ./cluster { Rack, nowhere }
 import ./headroom { Headroom, plenty }
+import ./placement { Placement, Shards }
 
 // Apart from `looks`, this is only scratch space, which is kept to save allocations.
 pub type Screen {

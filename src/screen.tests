@@ -1,6 +1,6 @@
 import random
-import ./links { Capacity, Links }
-import ./placement { Code, Rack, nowhere }
+import ./cluster { Capacity, Code, Rack, nowhere }
+import ./links { Links }
 import ./planner { Planner }
 
 // Passing a stripe in vain would only cost time, but it would cost that in every tick.

@@ -8,7 +8,7 @@
 part proofs/sketch
 
 import ./buckets { BucketSet, Buckets, max_buckets, no_buckets }
-import ./placement { Rack, nowhere }
+import ./cluster { Rack, nowhere }
 import ./steady { Steady }
 
 // Even on idle links, a stripe's next repair needs at least this many of these racks to send.

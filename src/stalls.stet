@@ -9,10 +9,10 @@ part proofs/stalls
 
 import ./buckets { Buckets }
 import ./choices { is_blocked }
+import ./headroom { Headroom }
 import ./placement { Placement, Shards }
 import ./screen { Screen }
 import ./sketch { Chunk, Lane, Row, Supply, chunk_size, is_in }
-import ./headroom { Headroom }
 
 // Widening a stall costs more than trying its stripes. That's wasted if it doesn't last, as among
 // equal racks, where each tick leaves other links. So a new stall lets this many ticks try them

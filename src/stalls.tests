@@ -1,5 +1,5 @@
-import ./links { Capacity, Links }
-import ./placement { Code, nowhere }
+import ./cluster { Capacity, Code, nowhere }
+import ./links { Links }
 import ./planner { Planner }
 
 // Each stripe needs both of its racks to send to a third.

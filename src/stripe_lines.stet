@@ -2,7 +2,7 @@
 // on the racks that were declared earlier, so pieces can be read on several cores at once. Any line
 // that it doesn't accept is left for the parser, which also words every complaint.
 import masks
-import ./placement { Rack, nowhere }
+import ./cluster { Rack, nowhere }
 
 // No word of a line is the byte 1.
 const gap: u64 = 1

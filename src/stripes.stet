@@ -4,10 +4,10 @@ part proofs/stripes
 import masks
 import parallel
 import cpu/simd512
+import ./cluster { Rack, nowhere }
 import ./counting
 import ./frames { Lanes, lane_count, largest }
 import ./layout { Layout }
-import ./placement { Rack, nowhere }
 import ./shape { Racks, count_alike, held_in, lanes_in, shards_in }
 
 // Stripes are searched this many at a time.

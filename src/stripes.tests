@@ -1,4 +1,4 @@
-import ./placement { Code }
+import ./cluster { Code }
 
 fn four_stripes(rack_count: Size) -> (Stripes, List<Size>) {
   var layout = Layout(Code { data_shards: 2, width: 4 }, 1)

@@ -2,7 +2,7 @@
 
 part proofs/tournament
 
-import ./placement { Rack, nowhere }
+import ./cluster { Rack, nowhere }
 
 const absent = -1
 

@@ -9,29 +9,14 @@ import ./backlog { Backlog, Pass, Work }
 import ./buckets { Buckets }
 import ./census { Census }
 import ./choices { Choice }
+import ./cluster { Rack, nowhere }
 import ./links { Links }
 import ./outages { Outages }
-import ./placement { Placement, Rack, Shards, nowhere }
-import ./planner { Planner, Repair }
-import ./printer { Planned }
-import ./scenario { Change, Event, Scenario }
+import ./placement { Placement, Shards }
+import ./planner { Planner }
+import ./scenario { Change, Changeover, Event, Scenario }
 import ./sketch { Supply }
-
-pub type Step =
-  | repair(tick: Int, Repair)
-  // These repairs were planned together, and aren't given one by one.
-  | repairs(count: Int, last_tick: Int, transfers: Int, uncombined: Int)
-  | window(Planned)
-  | loss(tick: Int, stripe: Int)
-  // The stripe isn't lost, but too many of its shards have gone away for it to be read.
-  | unavailable(tick: Int, stripe: Size)
-  // Nothing more will happen, and the stripe still has a missing or away shard.
-  | stuck(stripe: Int, margin: Int)
-  // Time passed, and each of its ticks began with this many stripes at each margin from the lowest.
-  | wait(ticks: Int, lowest_margin: Int, stripes: [Int])
-
-// How things stand when a run is taken over, before that tick's events. Losses so far are reported.
-pub data Changeover { tick: Int, out_of_service: List<Rack> }
+import ./steps { Repair, Step }
 
 type Triage {
   placement: Placement,

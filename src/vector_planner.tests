@@ -1,7 +1,8 @@
 import random
+import ./cluster { Capacity, Code, Rack, nowhere }
 import ./frames { Format }
-import ./links { Capacity, Links }
-import ./placement { Code, Placement, Rack, nowhere }
+import ./links { Links }
+import ./placement { Placement }
 import ./planner { Planner }
 import ./shape { count_alike }
 

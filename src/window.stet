@@ -11,15 +11,15 @@ part proofs/window
 
 import parallel
 import cpu/simd512
+import ./cluster { Rack }
 import ./counting { holds }
 import ./fingerprint
 import ./frames { lane_count }
 import ./journal { Journal }
 import ./openings { Needs, Openings }
-import ./placement { Rack }
-import ./planner { Helper, Repair }
 import ./samples { Sampler }
 import ./shape { Racks, Rules, Shape, count_alike, margin_of }
+import ./steps { Helper, Repair }
 import ./stripes { Stripes, block_size }
 import ./timetable {
   Arrival, Length, Request, Started, Timetable, fitted, is_fewest, is_in_order_of_margin, no_tick,
