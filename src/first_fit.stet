@@ -30,6 +30,9 @@ pub data Budget {
 // What's left of a scenario, to be played a tick at a time.
 pub data Rest { scenario: Scenario, changeover: Changeover? }
 
+// A window's repairs are too many to pass one by one, so they come together in its journal.
+pub type Progress = step(Step) | window(Planned)
+
 type Run {
   stripes: Stripes,
   capacities: List<Capacity>,
@@ -40,13 +43,13 @@ type Run {
 }
 
 // Passes each step to `observe`, with the repairs only as totals, and offers them to the sampler.
-// With `keeps_journal`, each window is a step too.
+// With `keeps_journal`, it passes each window too.
 pub fn run<E>(
   take scenario: Scenario,
   budget: Budget,
   keeps_journal: Bool,
   edit sampler: Sampler,
-  observe: fn(Step) fails E,
+  observe: fn(Progress) fails E,
 ) -> Rest? {
   rules = rules_for(scenario) else return Rest { scenario, changeover: none }
   Scenario { rack_names, capacities, layout, events, grace, spare_rack } = take scenario
@@ -60,7 +63,7 @@ pub fn run<E>(
     keeps_journal,
   }
 
-  for stripe in lost { observe(:loss(tick: 0, stripe)) }
+  for stripe in lost { observe(:step(:loss(tick: 0, stripe))) }
 
   longest = (budget.keys / rules.format.frame_size()).clamp(1, max_ticks)
   renews_from = last_event_ticks(events, budget.few_event_ticks).first() else Int.max_value()
@@ -84,7 +87,7 @@ pub fn run<E>(
     }
 
     while upcoming.first() is some(event) and event.tick == state.tick {
-      for stripe in state.apply(event.change) { observe(:loss(tick: state.tick, stripe)) }
+      for stripe in state.apply(event.change) { observe(:step(:loss(tick: state.tick, stripe))) }
       if event.tick >= renews_from { state.looks_left = max(state.looks_left, allowance) }
       upcoming = upcoming[1..]
     }
@@ -96,7 +99,7 @@ pub fn run<E>(
 
     // Nothing could start on idle links, so only an event can change that.
     ticks = (next_event else state.tick) - state.tick
-    observe(:wait(ticks, lowest_margin: 0, stripes: state.stripes.waiting))
+    observe(:step(:wait(ticks, lowest_margin: 0, stripes: state.stripes.waiting)))
     state.tick = next_event else break
   }
 
@@ -152,7 +155,7 @@ fn Run.play_window<E>(
   length: Length,
   budget: Budget,
   edit sampler: Sampler,
-  observe: fn(Step) fails E,
+  observe: fn(Progress) fails E,
 ) -> Bool {
   proved require are_rules_for(rules, @stripes)
   claim are_rules_for(rules, @stripes)
@@ -176,7 +179,7 @@ fn Run.play_window<E>(
 
   ticks = tally.repairs.map(by_tick => by_tick.size).max() else 0
   for tick in 0..ticks {
-    observe(:wait(ticks: 1, lowest_margin: 0, stripes: waiting))
+    observe(:step(:wait(ticks: 1, lowest_margin: 0, stripes: waiting)))
     for margin, by_tick in tally.repairs {
       moved = by_tick.get(tick) else continue
       waiting[margin] -= moved
@@ -187,7 +190,9 @@ fn Run.play_window<E>(
   count = tally.repairs.sum(by_tick => by_tick.sum())
   if count > 0 {
     uncombined = count * Int(rules.data_shards) - tally.own_helpers
-    observe(:repairs(count, last_tick: @tick + ticks - 1, transfers: tally.transfers, uncombined))
+    observe(
+      :step(:repairs(count, last_tick: @tick + ticks - 1, transfers: tally.transfers, uncombined))
+    )
   }
 
   setting_up = @stripes.block_count() + (ticks + 32) * idle_frame.size / lane_count
@@ -201,13 +206,13 @@ fn Run.changeover(self) -> Changeover {
   Changeover { tick: @tick, out_of_service: racks.filter(rack => not @is_in_service[rack]) }
 }
 
-fn Run.report_stuck<E>(self, observe: fn(Step) fails E) {
+fn Run.report_stuck<E>(self, observe: fn(Progress) fails E) {
   for margin, count in @stripes.waiting {
     if count == 0 { continue }
     for block in 0..@stripes.block_count() {
       var left = @stripes.with_margin(block, margin)
       while left != 0 {
-        observe(:stuck(stripe: block * block_size + left.trailing_zeros(), margin))
+        observe(:step(:stuck(stripe: block * block_size + left.trailing_zeros(), margin)))
         left &= left - 1
       }
     }

@@ -15,7 +15,7 @@ pub fn add_line(edit text: Text, step: Step, rack_names: [Text]) {
     :loss(tick, stripe) => text.add("tick {tick} stripe {stripe} lost\n")
     :unavailable(tick, stripe) => text.add("tick {tick} stripe {stripe} unavailable\n")
     :stuck(stripe, margin) => text.add("stuck stripe {stripe} margin {margin}\n")
-    :repairs(_, _, _, _) | :window(_) | :wait(_, _, _) => {}
+    :repairs(_, _, _, _) | :wait(_, _, _) => {}
   }
 }
 

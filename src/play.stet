@@ -1,5 +1,6 @@
 // Plays a scenario in the fastest way that suits it, and adds up what happens.
 import ./first_fit { Budget, Rest }
+import ./plan
 import ./printer { Printer }
 import ./report { Report }
 import ./samples { Sampler }
@@ -14,26 +15,30 @@ pub fn play<E>(
   edit sampler: Sampler,
   print: nonblocking fn([u8]) fails E,
 ) -> Report {
-  var report = Report(scenario)
-  var printer = if prints_plan { Printer(scenario.rack_names) } else { none }
-  rest = first_fit.run(scenario, budget, prints_plan, edit sampler, step => {
-    record(step, edit report, edit printer, print)
-  }) else return report
+  rack_names = copy scenario.rack_names
+  var recorder = Recorder { report: Report(scenario), prints_plan }, printer = Printer(rack_names)
+  rest = first_fit.run(scenario, budget, prints_plan, edit sampler, progress => match progress {
+    :step(step) => recorder.add(step, rack_names, print)
+    :window(window) => printer.print_window(window, print)
+  }) else return recorder.report
 
   _ = triage.run(take rest.scenario, rest.changeover, step => {
     if step is :repair(_, repair) { sampler.offer(repair) }
-    record(step, edit report, edit printer, print)
+    recorder.add(step, rack_names, print)
   })
 
-  report
+  recorder.report
 }
 
-fn record<E>(
-  step: Step,
-  edit report: Report,
-  edit printer: Printer?,
-  print: nonblocking fn([u8]) fails E,
-) {
-  report.add(step)
-  if edit printer is some(wanted) { wanted.print(step, print) }
+// Adds each step to the report, and prints it if the plan is wanted. `line` is kept to save
+// allocations.
+type Recorder { report: Report, prints_plan: Bool, line: Text = "" }
+
+fn Recorder.add<E>(edit self, step: Step, rack_names: [Text], print: nonblocking fn([u8]) fails E) {
+  @report.add(step)
+  if not @prints_plan { return }
+
+  @line.clear()
+  plan.add_line(edit @line, step, rack_names)
+  if not @line.is_empty() { print(@line) }
 }

@@ -3,7 +3,6 @@ import random
 import ./cluster { Capacity, Code, Rack, nowhere }
 import ./frames { key_bits }
 import ./layout { Layout }
-import ./plan
 import ./scenario { Change, Event }
 
 fn random_scenario(seed: u64, most_stripes: Int) -> Scenario {

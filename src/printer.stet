@@ -1,4 +1,4 @@
-// Prints the plan. A window's journal becomes the lines that plan.stet would write, and one core
+// Prints a window's repairs. Its journal becomes the lines that plan.stet would write, and one core
 // prints a batch of pieces while the others write the next.
 import parallel
 import ./fingerprint
@@ -6,7 +6,7 @@ import ./frames { lane_count }
 import ./journal { Entry, Journal }
 import ./layout { Layout }
 import ./plan
-import ./steps { Repair, Step }
+import ./steps { Repair }
 
 const pieces_per_batch = 8
 
@@ -31,7 +31,6 @@ fn snippet(text: Str) -> Snippet {
 
 pub type Printer {
   rack_names: List<Text>,
-  line: Text = "",
   // These are made for the first window. For each rack and shard, a term starts a partial sum, as
   // in ` east:3`. One more row of them has those that go on, as in `+3`.
   terms: List<Snippet> = [],
@@ -59,20 +58,12 @@ pub data Planned {
 // `bytes` is kept at its full size, to be used again.
 data Piece { bytes: List<u8> = [], size: Size = 0, lines: Int = 0 }
 
-pub fn Printer.print<E>(edit self, step: Step, print: nonblocking fn([u8]) fails E) {
-  if step is :window(window) { return @print_window(window, print) }
-
-  @line.clear()
-  plan.add_line(edit @line, step, @rack_names)
-  if not @line.is_empty() { print(@line) }
-}
-
 fn Printer.make_snippets(edit self) {
   @terms = List.filled_by((@rack_names.size + 1) * lane_count, number => snippet(@term(number)))
   @destinations = List.filled_by(@rack_names.size, rack => snippet(@destination(rack)))
 }
 
-fn Printer.print_window<E>(edit self, window: Planned, print: nonblocking fn([u8]) fails E) {
+pub fn Printer.print_window<E>(edit self, window: Planned, print: nonblocking fn([u8]) fails E) {
   if @terms.is_empty() { @make_snippets() }
 
   pages = window.journal.pages()

@@ -20,8 +20,8 @@ fn is_printed(samples: Size, tamper: fn(edit Layout, edit List<List<Int>>, edit 
   var parser = Parser(), sampler = Sampler(samples), answers = List<Bool>()
   for line in cluster.lines() { parser.add_line(line) }
   scenario = parser.finish()
-  _ = first_fit.run(scenario, Budget {}, true, edit sampler, step => {
-    :window(window) = step else return
+  _ = first_fit.run(scenario, Budget {}, true, edit sampler, progress => {
+    :window(window) = progress else return
     var printer = Printer(scenario.rack_names), out = List.filled(4096, u8(0))
     var layout = copy window.layout, repairs = copy window.repairs
     printer.make_snippets()

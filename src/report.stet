@@ -60,7 +60,6 @@ pub fn Report.add(edit self, step: Step) {
       @transfers += transfers
       @uncombined_transfers += uncombined
     }
-    :window(_) => {}
     :loss(_, _) => @lost += 1
     :unavailable(_, stripe) => _ = @ever_unavailable.add(stripe)
     :stuck(_, _) => @stuck += 1

@@ -1,6 +1,5 @@
 // What happens in a run, as either planner tells it to the report, the plan and the samples.
 import ./cluster { Rack }
-import ./printer { Planned }
 
 pub data Helper { shard: u8, rack: Rack }
 
@@ -20,7 +19,6 @@ pub type Step =
   | repair(tick: Int, Repair)
   // These repairs were planned together, and aren't given one by one.
   | repairs(count: Int, last_tick: Int, transfers: Int, uncombined: Int)
-  | window(Planned)
   | loss(tick: Int, stripe: Int)
   // The stripe isn't lost, but too many of its shards have gone away for it to be read.
   | unavailable(tick: Int, stripe: Size)
