@@ -61,7 +61,7 @@ fn apply(change: Change, edit placement: Placement, edit links: Links) {
 }
 
 fn plain_repairs(scenario: Scenario) -> List<(Int, Repair)> {
-  var placement = scenario.layout.into_placement(), links = Links(scenario.capacities)
+  var placement = Placement.from_layout(scenario.layout), links = Links(scenario.capacities)
   var planner = Planner(scenario.capacities.size), repairs = List<(Int, Repair)>(), tick = 0
   loop {
     if scenario.events.get(tick) is some(event) { apply(event.change, edit placement, edit links) }

@@ -1,5 +1,5 @@
 // Counts lanes, for claims and proofs. Nothing here is built into the program.
-import ./frames { lane_count }
+import ./vectors { lane_count }
 
 pub spec fn count_lanes(test: fn(Int) -> Bool) -> Int { count_below(lane_count, test) }
 

@@ -1,8 +1,8 @@
 // Boils down all that a line of the plan says. One is taken of each repair as it's planned, and
 // again as its line is written, so a line that's rebuilt wrongly from the journal isn't printed.
-import ./frames { lane_count }
 import ./shape { Shape, widened }
 import ./vector_planner { Route }
+import ./vectors { lane_count }
 
 const multiplier: u32 = 0x9E37_79B1
 

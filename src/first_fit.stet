@@ -2,7 +2,7 @@
 // gives the same plan. It takes the clusters that fit the vector planner and have no outages or
 // spare, for as long as it stays cheap.
 import ./cluster { Capacity, Rack }
-import ./frames { Format, lane_count }
+import ./frames { Format }
 import ./openings { max_ticks }
 import ./printer { Planned }
 import ./samples { Sampler }
@@ -11,6 +11,7 @@ import ./shape { Rules }
 import ./steps { Step }
 import ./stripes { Stripes, block_size }
 import ./timetable { Length }
+import ./vectors { lane_count }
 import ./window { Tally, are_rules_for }
 
 pub data Budget {

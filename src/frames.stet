@@ -2,10 +2,7 @@
 // each downlink. A key has the link's headroom above a tag, which is the rack's number inverted. So
 // the largest key is that of the freest link, and the first declared among equals.
 import ./cluster { Capacity }
-
-// Frames and stripes are worked on a vector at a time.
-pub const lane_count = 16
-pub type Lanes = [u32; lane_count]
+import ./vectors { Lanes, lane_count }
 
 // The planner puts a count of shards or senders above a key.
 pub const key_bits = 28

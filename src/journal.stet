@@ -1,9 +1,9 @@
 // Keeps a window's repairs until they can be printed, since they aren't planned in order of tick.
 // A repair takes a few bytes, because the racks that it names are still in the layout afterward.
 import ./fingerprint
-import ./frames { lane_count }
 import ./shape { widened }
 import ./steps { Repair }
+import ./vectors { lane_count }
 
 // Each tick fills one page at a time.
 const page_size = 128

@@ -1,9 +1,7 @@
 // The rack of every shard, in as little memory as the number of racks allows: one byte for each
 // shard up to 255 racks, and two beyond that.
 import ./cluster { Code, Rack, nowhere }
-import ./frames { Lanes, lane_count }
-import ./placement { Placement }
-import ./shape { Racks }
+import ./vectors { Lanes, Racks, lane_count }
 
 const narrow_nowhere: u8 = 0xFF
 
@@ -192,12 +190,10 @@ simd fn replace_all<T: Plain + Equal>(edit slots: [T], before: T, after: T) {
   }
 }
 
-pub fn Layout.into_placement(take self) -> Placement {
-  claim every slot: Int { not result.has_arriving(slot) }
-  claim result.has_none_away()
-
+// Returns the racks of one stripe after another.
+pub fn Layout.into_slots(take self) -> List<u16> {
   @widen()
-  Placement.of(@code, @rack_limit, take @wide)
+  take @wide
 }
 
 test "keeps its stripes when there turn out to be more racks than fit in a byte" {
@@ -207,7 +203,6 @@ test "keeps its stripes when there turn out to be more racks than fit in a byte"
   layout.make_room_for_racks(256)
   layout.add_stripes([255, nowhere])
 
-  placement = layout.into_placement()
-  expect placement.stripe_count == 3 and placement.online_racks(0) == [0, 254]
-  expect placement.online_racks(1) == [nowhere, 7] and placement.online_racks(2) == [255, nowhere]
+  expect layout.stripe_count == 3
+  expect layout.into_slots() == [0, 254, nowhere, 7, 255, nowhere]
 }

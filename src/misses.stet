@@ -1,7 +1,7 @@
 // Remembers a stretch of ticks in which a stripe didn't fit. Ticks only fill up, so no later stripe
 // with the same racks fits in them either. That saves long searches in clusters with few racks.
-import ./frames { lane_count }
-import ./shape { Racks, Rules }
+import ./shape { Rules }
+import ./vectors { Racks, lane_count }
 import ./ways { is_blocked, is_under }
 
 const table_bits = 10

@@ -9,9 +9,10 @@ part proofs/openings
 import masks
 import cpu/simd512
 import ./counting { count_lanes }
-import ./frames { Format, lane_count }
-import ./shape { Racks, Rules, Shape, held_in, unreadable }
+import ./frames { Format }
+import ./shape { Rules, Shape, held_in, unreadable }
 import ./vector_planner
+import ./vectors { Racks, lane_count }
 import ./ways { Way }
 
 const row_words = 8

@@ -5,6 +5,7 @@ part proofs/placement
 
 import bitset { BitSet }
 import ./cluster { Code, Rack, nowhere }
+import ./layout { Layout }
 
 pub type Placement {
   pub readonly code: Code,
@@ -95,6 +96,14 @@ pub fn Placement.of(code: Code, rack_limit: Int, take slots: List<u16>) -> Place
   claim result.has_none_away()
 
   Placement { code, rack_limit, stripe_count: slots.size / code.width, slots }
+}
+
+pub fn Placement.from_layout(take layout: Layout) -> Placement {
+  claim every slot: Int { not result.has_arriving(slot) }
+  claim result.has_none_away()
+
+  (code, rack_limit) = (layout.code, layout.rack_limit)
+  Placement.of(code, rack_limit, layout.into_slots())
 }
 
 pub fn Placement.add_stripe(edit self, racks: [u16]) {

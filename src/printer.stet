@@ -2,11 +2,11 @@
 // prints a batch of pieces while the others write the next.
 import parallel
 import ./fingerprint
-import ./frames { lane_count }
 import ./journal { Entry, Journal }
 import ./layout { Layout }
 import ./plan
 import ./steps { Repair }
+import ./vectors { lane_count }
 
 const pieces_per_batch = 8
 

@@ -28,10 +28,10 @@ test "reads every kind of line, and puts the events in order" {
 
   expect scenario.rack_names == ["a", "b"]
   expect scenario.capacities == [Capacity { up: 1, down: 2 }, Capacity { up: 3, down: 4 }]
-  placement = scenario.layout.into_placement()
-  expect placement.code == Code { data_shards: 2, width: 3 } and placement.rack_limit == 2
-  expect placement.stripe_count == 2
-  expect placement.online_racks(0) == [0, 0, 1] and placement.online_racks(1) == [1, nowhere, 0]
+  layout = scenario.layout
+  expect layout.code == Code { data_shards: 2, width: 3 } and layout.rack_limit == 2
+  expect layout.stripe_count == 2
+  expect layout.into_slots() == [0, 0, 1, 1, nowhere, 0]
   expect scenario.events == [
     Event { tick: 0, change: :shard_fails(stripe: 1, shard: 2) },
     Event { tick: 3, change: :capacity_changes(0, Capacity { up: 0, down: 4294967295 }) },

@@ -4,7 +4,8 @@ part proofs/shape
 
 import masks
 import ./counting { count_below, count_lanes }
-import ./frames { Format, Lanes, lane_count }
+import ./frames { Format }
+import ./vectors { Lanes, Racks, lane_count }
 
 // The place of a shard that's missing or still arriving. It's too far back to be a helper.
 pub const unreadable: u8 = lane_count
@@ -15,9 +16,6 @@ pub data Rules {
   rack_limit: u32 where 1 <= it <= lane_count,
   format: Format,
 }
-
-// A missing shard and a lane that's not in use have the rack that stands for no rack.
-pub type Racks = [u16; lane_count]
 
 pub spec fn held_in(racks: Racks, rack: Int) -> Int { count_lanes(k => racks[k] == rack) }
 

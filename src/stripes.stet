@@ -6,9 +6,10 @@ import parallel
 import cpu/simd512
 import ./cluster { Rack, nowhere }
 import ./counting
-import ./frames { Lanes, lane_count, largest }
+import ./frames { largest }
 import ./layout { Layout }
-import ./shape { Racks, count_alike, held_in, lanes_in, shards_in }
+import ./shape { count_alike, held_in, lanes_in, shards_in }
+import ./vectors { Lanes, Racks, lane_count }
 
 // Stripes are searched this many at a time.
 pub const block_size = 64

@@ -4,12 +4,13 @@ part proofs/timetable
 import cpu/simd512
 import ./ceilings { Ceilings }
 import ./counting { count_below }
-import ./frames { Format, lane_count, largest }
+import ./frames { Format, largest }
 import ./misses { Misses, Stretch }
 import ./openings { Needs, Openings, max_ticks }
-import ./shape { Racks, Rules, Shape, held_in, margin_of }
+import ./shape { Rules, Shape, held_in, margin_of }
 import ./stripes { holds_at_most }
 import ./vector_planner { Route, are_exhausted, are_listed_once, is_listed }
+import ./vectors { Racks, lane_count }
 import ./ways { Way, is_blocked, is_under }
 
 // A window's ticks count from 0, and this is none of them.

@@ -78,7 +78,7 @@ pub fn run<E>(
   observe: fn(Step) fails E,
 ) -> Work {
   Scenario { capacities, layout, events, grace, spare_rack, .. } = take scenario
-  placement = layout.into_placement()
+  placement = Placement.from_layout(layout)
   buckets = Buckets(expected_loads(placement, events, capacities.size))
   var triage = Triage {
     links: Links(capacities, most_senders: placement.code.data_shards, buckets),

@@ -7,8 +7,9 @@ part proofs/vector_planner, proofs/fewest_senders
 import masks
 import cpu/simd
 import ./counting { count_below, count_lanes, holds }
-import ./frames { Format, Lanes, key_bits, lane_count, largest }
-import ./shape { Racks, Rules, Shape, held_in, lanes_in, unreadable, widened }
+import ./frames { Format, key_bits, largest }
+import ./shape { Rules, Shape, held_in, lanes_in, unreadable, widened }
+import ./vectors { Lanes, Racks, lane_count }
 import ./ways { Way }
 
 // These are the same in all of a rack's lanes.

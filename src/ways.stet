@@ -2,7 +2,8 @@
 // the planner. Nothing here is built into the program.
 import ./counting { count_lanes }
 import ./frames { Format }
-import ./shape { Racks, Rules, held_in }
+import ./shape { Rules, held_in }
+import ./vectors { Racks }
 
 // Any choice of racks for a repair, however wasteful.
 pub spec data Way { destination: Int, senders: List<Int> }

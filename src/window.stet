@@ -14,11 +14,10 @@ import cpu/simd512
 import ./cluster { Rack }
 import ./counting { holds }
 import ./fingerprint
-import ./frames { lane_count }
 import ./journal { Journal }
 import ./openings { Needs, Openings }
 import ./samples { Sampler }
-import ./shape { Racks, Rules, Shape, count_alike, margin_of }
+import ./shape { Rules, Shape, count_alike, margin_of }
 import ./steps { Helper, Repair }
 import ./stripes { Stripes, block_size }
 import ./timetable {
@@ -26,6 +25,7 @@ import ./timetable {
   traffic,
 }
 import ./vector_planner { Route }
+import ./vectors { Racks, lane_count }
 
 // Batches start small, since a short window may be spent after a few stripes.
 const first_batch_size = 128

@@ -229,7 +229,7 @@ proof fn stripe_has_a_shape(
   rules: Rules,
   stripe: Size,
   margin: Int,
-  lanes: frames.Lanes,
+  lanes: vectors.Lanes,
 ) {
   spec no_rack = rules.format.rack_count
 
