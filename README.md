@@ -139,20 +139,4 @@ These tests check the whole output, and so also what the proofs leave out:
 | test/loads.sh | Large plans still have the same checksums. slow/loads.sh, which takes minutes, compares five of those plans with the model. |
 
 ## The code
-| In src/ | |
-|-|-|
-| main, play, report | The command, the choice of how to plan, and the report |
-| input, stripe_lines, scenario, layout | Reading the input, on all cores |
-| warnings, crowding | What's unsafe about the input |
-| first_fit, window, stripes | Planning in windows: the events, and the stripes in order |
-| timetable, frames | The links of each tick in a window |
-| openings, ceilings, misses | Finding the next tick that a stripe may fit in |
-| vector_planner, shape | One repair's destination and helpers, in a window |
-| journal, fingerprint, printer, plan | Printing the plan |
-| triage, planner | Planning a tick at a time: the loop, and one repair |
-| placement, links, headroom, tournament | Its state of the cluster |
-| outages, census | Its offline racks and their graces, and its count of stripes at each margin |
-| backlog, cohorts, stalls, sketch, buckets, steady, screen | Its search for the next stripe that may be able to start |
-| samples, erasure, field | Rebuilding real bytes |
-| ways, choices | What it means that a repair can start, in a window and a tick at a time |
-| counting, proofs/ | Lemmas. Like the last row, they aren't built into the program. |
+[CODE.md](CODE.md) is a map of the source and its tests.

@@ -2,10 +2,10 @@
 // model finds what can start by trying every destination with every set of senders.
 import random
 import /test/model { expected_output }
-import ./first_fit { Budget }
 import ./play
-import ./samples { Sampler }
-import ./scenario { Parser }
+import ./shared/samples { Sampler }
+import ./shared/scenario { Parser }
+import ./windows/first_fit { Budget }
 
 const missing = -1
 

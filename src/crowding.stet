@@ -1,6 +1,6 @@
 // Finds the stripes that have more shards in one rack than the limit allows.
-import ./cluster { Rack, nowhere }
-import ./layout { Layout }
+import ./shared/cluster { Rack, nowhere }
+import ./shared/layout { Layout }
 
 const stripes_per_job = 1 << 15
 

@@ -3,8 +3,8 @@
 import cli
 import cores
 import io
-import ./scenario { Invalid, Parser, Scenario }
-import ./stripe_lines { Piece, StripeReader }
+import ./shared/scenario { Invalid, Parser, Scenario }
+import ./shared/stripe_lines { Piece, StripeReader }
 
 const piece_size = 64 * 1024
 

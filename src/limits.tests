@@ -3,10 +3,10 @@
 import random
 import /test/clusters { Cluster }
 import /test/model
-import ./first_fit { Budget }
 import ./play
-import ./samples { Sampler }
-import ./scenario { Parser, Scenario }
+import ./shared/samples { Sampler }
+import ./shared/scenario { Parser, Scenario }
+import ./windows/first_fit { Budget }
 
 type Way = windows | changes_over(tick: Int) | ticks
 

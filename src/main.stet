@@ -2,13 +2,13 @@
 import cli
 import io
 import system
-import ./cluster { Code }
-import ./first_fit { Budget }
 import ./input
 import ./play
-import ./samples { Sampler }
-import ./scenario { Invalid }
+import ./shared/cluster { Code }
+import ./shared/samples { Sampler }
+import ./shared/scenario { Invalid }
 import ./warnings
+import ./windows/first_fit { Budget }
 
 // Orders erasure-code repairs after rack failures, and reports the time that stripes spend at risk.
 data Options {

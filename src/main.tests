@@ -1,7 +1,7 @@
 // These tests run the real main on a simulated machine.
 import random
 import server/scenarios { CommandResult, run_command, start_command, write_file }
-import ./erasure
+import ./shared/erasure
 
 const small_cluster = """
   code 4 2

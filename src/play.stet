@@ -1,12 +1,12 @@
 // Plays a scenario in the fastest way that suits it, and adds up what happens.
-import ./first_fit { Budget, Rest }
-import ./plan
-import ./printer { Printer }
 import ./report { Report }
-import ./samples { Sampler }
-import ./scenario { Scenario }
-import ./steps { Step }
-import ./triage
+import ./shared/plan
+import ./shared/samples { Sampler }
+import ./shared/scenario { Scenario }
+import ./shared/steps { Step }
+import ./ticks/triage
+import ./windows/first_fit { Budget, Rest }
+import ./windows/printer { Printer }
 
 pub fn play<E>(
   take scenario: Scenario,

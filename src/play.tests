@@ -1,9 +1,9 @@
 // Going a window at a time has to give the same output as going a tick at a time.
 import random
-import ./cluster { Capacity, Code, Rack, nowhere }
-import ./frames { key_bits }
-import ./layout { Layout }
-import ./scenario { Change, Event }
+import ./shared/cluster { Capacity, Code, Rack, nowhere }
+import ./shared/layout { Layout }
+import ./shared/scenario { Change, Event }
+import ./windows/frames { key_bits }
 
 fn random_scenario(seed: u64, most_stripes: Int) -> Scenario {
   var rng = random.new(seed)

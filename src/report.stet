@@ -1,8 +1,8 @@
 // Adds up the steps of a run: the work that was done, and the time that stripes spent at risk.
 import bitset { BitSet }
-import ./cluster { Rack }
-import ./scenario { Scenario }
-import ./steps { Step }
+import ./shared/cluster { Rack }
+import ./shared/scenario { Scenario }
+import ./shared/steps { Step }
 
 // The time that stripes spent waiting for repair.
 type Exposure { most_stripes: Int = 0, ticks: Int = 0, stripe_ticks: i128 = 0 }

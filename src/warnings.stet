@@ -1,6 +1,6 @@
 // What's unsafe about a scenario as it's given. None of it stops a run.
 import ./crowding
-import ./scenario { Scenario }
+import ./shared/scenario { Scenario }
 
 pub fn list(scenario: Scenario) -> List<Text> {
   var warnings = List<Text>()
