@@ -13,12 +13,12 @@ Neither planner imports the other, and src/shared/ imports neither. They meet on
 |-|-|
 | cluster | `Rack`, `Code` and `Capacity` |
 | scenario, stripe_lines, layout, vectors | What a planner is given, and how that's parsed |
-| steps, plan | What a planner reports, and how that's written in the plan |
+| steps, plan_lines | What a planner reports, and how that's written in the plan |
 | samples, erasure, field | Rebuilding real bytes |
 
 | In src/ticks/ | Planning a tick at a time |
 |-|-|
-| triage | The loop over ticks. Start here. |
+| play_ticks | The loop over ticks. Start here. |
 | planner | One repair's destination and helpers |
 | placement, links, headroom, tournament | Where the shards are, and what the links have left |
 | outages, census | The offline racks and their graces, and the count of stripes at each margin |
@@ -27,7 +27,7 @@ Neither planner imports the other, and src/shared/ imports neither. They meet on
 
 | In src/windows/ | Planning in windows |
 |-|-|
-| first_fit | The loop over windows, and when to change over to ticks. Start here. |
+| play_windows | The loop over windows, and when to change over to ticks. Start here. |
 | window, stripes | One window's stripes, in order |
 | timetable, frames | The links of each tick in a window |
 | openings, ceilings, misses | The search for the next tick that a stripe may fit in |

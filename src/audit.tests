@@ -5,7 +5,7 @@ import /test/model { expected_output }
 import ./play
 import ./shared/samples { Sampler }
 import ./shared/scenario { Parser }
-import ./windows/first_fit { Budget }
+import ./windows/play_windows { Budget }
 
 const missing = -1
 

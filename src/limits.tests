@@ -6,7 +6,7 @@ import /test/model
 import ./play
 import ./shared/samples { Sampler }
 import ./shared/scenario { Parser, Scenario }
-import ./windows/first_fit { Budget }
+import ./windows/play_windows { Budget }
 
 type Way = windows | changes_over(tick: Int) | ticks
 
@@ -26,7 +26,7 @@ fn expect_output(scenario: Scenario, budget: Budget, expected: Str) -> Way {
   expect printed + report.summary() == expected
   expect sampler.check(scenario.layout.code, "samples are tried on these bytes").wrong.is_empty()
 
-  rest = first_fit.run(scenario, budget, false, edit sampler, _ => {}) else return :windows
+  rest = play_windows.run(scenario, budget, false, edit sampler, _ => {}) else return :windows
   if rest.changeover is some(changeover) and changeover.tick > 0 {
     :changes_over(changeover.tick)
   } else {

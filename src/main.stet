@@ -8,7 +8,7 @@ import ./shared/cluster { Code }
 import ./shared/samples { Sampler }
 import ./shared/scenario { Invalid }
 import ./warnings
-import ./windows/first_fit { Budget }
+import ./windows/play_windows { Budget }
 
 // Orders erasure-code repairs after rack failures, and reports the time that stripes spend at risk.
 data Options {

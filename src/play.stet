@@ -1,11 +1,11 @@
 // Plays a scenario in the fastest way that suits it, and adds up what happens.
 import ./report { Report }
-import ./shared/plan
+import ./shared/plan_lines
 import ./shared/samples { Sampler }
 import ./shared/scenario { Scenario }
 import ./shared/steps { Step }
-import ./ticks/triage
-import ./windows/first_fit { Budget, Rest }
+import ./ticks/play_ticks
+import ./windows/play_windows { Budget, Rest }
 import ./windows/printer { Printer }
 
 pub fn play<E>(
@@ -17,12 +17,12 @@ pub fn play<E>(
 ) -> Report {
   rack_names = copy scenario.rack_names
   var recorder = Recorder { report: Report(scenario), prints_plan }, printer = Printer(rack_names)
-  rest = first_fit.run(scenario, budget, prints_plan, edit sampler, progress => match progress {
+  rest = play_windows.run(scenario, budget, prints_plan, edit sampler, progress => match progress {
     :step(step) => recorder.add(step, rack_names, print)
     :window(window) => printer.print_window(window, print)
   }) else return recorder.report
 
-  _ = triage.run(take rest.scenario, rest.changeover, step => {
+  _ = play_ticks.run(take rest.scenario, rest.changeover, step => {
     if step is :repair(_, repair) { sampler.offer(repair) }
     recorder.add(step, rack_names, print)
   })
@@ -39,6 +39,6 @@ fn Recorder.add<E>(edit self, step: Step, rack_names: [Text], print: nonblocking
   if not @prints_plan { return }
 
   @line.clear()
-  plan.add_line(edit @line, step, rack_names)
+  plan_lines.add_line(edit @line, step, rack_names)
   if not @line.is_empty() { print(@line) }
 }

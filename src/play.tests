@@ -61,10 +61,10 @@ fn random_scenario(seed: u64, most_stripes: Int) -> Scenario {
 fn tick_by_tick(scenario: Scenario) -> (List<u8>, Text) {
   var report = Report(scenario)
   var printed = "", sampler = Sampler(5)
-  _ = triage.run(scenario, step => {
+  _ = play_ticks.run(scenario, step => {
     report.add(step)
     if step is :repair(_, repair) { sampler.offer(repair) }
-    plan.add_line(edit printed, step, scenario.rack_names)
+    plan_lines.add_line(edit printed, step, scenario.rack_names)
   })
 
   verdict = sampler.check(scenario.layout.code, "samples are tried on these bytes")

@@ -9,7 +9,7 @@ import ../shared/steps { Repair }
 import ./links { Links }
 import ./placement { Placement }
 import ./planner { Planner }
-import ./triage
+import ./play_ticks
 
 fn random_scenario(seed: u64, code: Code, rack_count: Size, stripe_count: Size) -> Scenario {
   var rng = random.new(seed)
@@ -91,7 +91,7 @@ test "skipping stripes changes no repair" {
 
   scenario = random_scenario(u64(each(0..4)), Code { data_shards, width }, rack_count, stripe_count)
   var repairs = List<(Int, Repair)>()
-  _ = triage.run(scenario, step => {
+  _ = play_ticks.run(scenario, step => {
     if step is :repair(tick, repair) { repairs.push((tick, repair)) }
   })
 
@@ -142,7 +142,7 @@ fn ordinary_scenario(seed: u64, stripe_count: Size) -> Scenario {
 test "a stripe takes only a few looks, though it waits for hundreds of ticks" {
   set_time_limit(120s)
   stripe_count = 8000
-  work = triage.run(ordinary_scenario(u64(each(0..24)), stripe_count), _ => {})
+  work = play_ticks.run(ordinary_scenario(u64(each(0..24)), stripe_count), _ => {})
   expect work.looks <= 30 * stripe_count
 }
 
@@ -206,8 +206,8 @@ fn pool_scenario(seed: u64, other_racks: Size) -> Scenario {
 test "a pool takes about as much work in a large cluster as it does alone" {
   set_time_limit(120s)
   seed = each(0..24)
-  alone = triage.run(pool_scenario(u64(seed), 0), _ => {})
-  among_others = triage.run(pool_scenario(u64(seed), [200, 300, 950][seed % 3]), _ => {})
+  alone = play_ticks.run(pool_scenario(u64(seed), 0), _ => {})
+  among_others = play_ticks.run(pool_scenario(u64(seed), [200, 300, 950][seed % 3]), _ => {})
   expect among_others.looks <= 2 * alone.looks
   expect among_others.sketch_rows <= 2 * alone.sketch_rows
 }

@@ -1,8 +1,8 @@
-// Prints a window's repairs. Its journal becomes the lines that plan.stet would write, and one core
-// prints a batch of pieces while the others write the next.
+// Prints a window's repairs. Its journal becomes the lines that shared/plan_lines.stet would write,
+// and one core prints a batch of pieces while the others write the next.
 import parallel
 import ../shared/layout { Layout }
-import ../shared/plan
+import ../shared/plan_lines
 import ../shared/steps { Repair }
 import ../shared/vectors { lane_count }
 import ./fingerprint
@@ -151,7 +151,7 @@ fn Printer.write_pages(
 // A sample is rebuilt from the planner's repair, so its line has to say just that, byte for byte.
 fn Printer.has_line(self, text: [u8], tick: Int, repair: Repair) -> Bool {
   var expected = ""
-  plan.add_line(edit expected, :repair(tick, repair), @rack_names)
+  plan_lines.add_line(edit expected, :repair(tick, repair), @rack_names)
   text.split('\n').has(expected.trim_suffix("\n"))
 }
 

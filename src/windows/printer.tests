@@ -1,6 +1,6 @@
 import ../shared/samples { Sampler }
 import ../shared/scenario { Parser }
-import ./first_fit { Budget }
+import ./play_windows { Budget }
 
 const cluster = """
   code 2 2
@@ -20,7 +20,7 @@ fn is_printed(samples: Size, tamper: fn(edit Layout, edit List<List<Int>>, edit 
   var parser = Parser(), sampler = Sampler(samples), answers = List<Bool>()
   for line in cluster.lines() { parser.add_line(line) }
   scenario = parser.finish()
-  _ = first_fit.run(scenario, Budget {}, true, edit sampler, progress => {
+  _ = play_windows.run(scenario, Budget {}, true, edit sampler, progress => {
     :window(window) = progress else return
     var printer = Printer(scenario.rack_names), out = List.filled(4096, u8(0))
     var layout = copy window.layout, repairs = copy window.repairs

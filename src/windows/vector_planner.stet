@@ -1,4 +1,4 @@
-// Makes the same choices as the plain planner, for a stripe of up to 16 shards, without sorting.
+// Makes the same choices as ticks/planner.stet, for a stripe of up to 16 shards, without sorting.
 //
 // Senders are taken in order of a key. So a rack's *rank*, which is the number of shards in racks
 // with larger keys, says whether it's needed: those ranked below n are enough to send n shards.

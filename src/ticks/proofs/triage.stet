@@ -1,4 +1,4 @@
-part of triage
+part of play_ticks
 
 spec fn Triage.is_due(self, stripe: Int) -> Bool { is_due(@placement.shards(stripe), @outages) }
 

@@ -1,4 +1,4 @@
-import ../shared/plan
+import ../shared/plan_lines
 import ../shared/scenario { Parser }
 
 // Returns the lines of the plan. In the scenario, `;` separates lines.
@@ -7,7 +7,7 @@ fn plan_for(text: Str) -> List<Text> {
   for line in text.split(';') { parser.add_line(line) }
   scenario = parser.finish()
   names = copy scenario.rack_names
-  _ = run(scenario, step => plan.add_line(edit printed, step, names))
+  _ = run(scenario, step => plan_lines.add_line(edit printed, step, names))
   printed.lines().map(line => "{line}")
 }
 
