@@ -15,6 +15,7 @@ Neither planner imports the other, and src/shared/ imports neither. They meet on
 | scenario, stripe_lines, layout, vectors | What a planner is given, and how that's parsed |
 | steps, plan_lines | What a planner reports, and how that's written in the plan |
 | samples, erasure, field | Rebuilding real bytes |
+| bits | Small sets of numbers |
 
 | In src/ticks/ | Planning a tick at a time |
 |-|-|

@@ -3,13 +3,14 @@
 part proofs/backlog
 
 import bitset { BitSet }
+import ../shared/bits { is_in }
 import ./buckets { Buckets }
 import ./choices
 import ./cohorts { Cohorts }
 import ./headroom { Headroom }
 import ./placement { Placement, Shards }
 import ./screen { Screen }
-import ./sketch { Chunk, Lane, Row, Sketch, Supply, chunk_size, is_in, row_words }
+import ./sketch { Chunk, Lane, Row, Sketch, Supply, chunk_size, row_words }
 import ./stalls { Stalls }
 
 // A stall takes two bytes for each rack, and a chunk can have one in each queue. So they're only
@@ -33,7 +34,7 @@ type Leaders {
 fn Leaders.has(self, stripe: Size) -> Bool {
   claim result == @contains(stripe)
 
-  sketch.has_lane(@rows[stripe / chunk_size], stripe % chunk_size)
+  bits.has(@rows[stripe / chunk_size], stripe % chunk_size)
 }
 
 fn Leaders.mark(edit self, stripe: Size, leads: Bool) {
@@ -43,8 +44,8 @@ fn Leaders.mark(edit self, stripe: Size, leads: Bool) {
   }
 
   chunk = stripe / chunk_size
-  sketch.set_lane(edit @rows[chunk], stripe % chunk_size, leads)
-  if sketch.is_empty(@rows[chunk]) { @occupied.remove(chunk) } else { @occupied.add(chunk) }
+  bits.mark(edit @rows[chunk], stripe % chunk_size, leads)
+  if bits.is_empty(@rows[chunk]) { @occupied.remove(chunk) } else { @occupied.add(chunk) }
 }
 
 type Queue {
@@ -381,9 +382,9 @@ pub fn Pass.next_candidate(
       @may_start = backlog.test_sketches(chunk, supply)
     }
 
-    left = sketch.in_both(backlog.queues[@margin].leaders.rows[chunk], @may_start)
+    left = bits.in_both(backlog.queues[@margin].leaders.rows[chunk], @may_start)
     if @next_stripe <= first { stalls.prefetch(chunk, left, placement) }
-    if sketch.first_from(left, max(@next_stripe - first, 0)) is some(lane) {
+    if bits.first_from(left, max(@next_stripe - first, 0)) is some(lane) {
       @next_stripe = first + lane + 1
       if backlog.passes_screen(@margin, first + lane, placement, headroom) { return first + lane }
     } else {

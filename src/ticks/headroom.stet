@@ -1,5 +1,6 @@
 // What each rack's links have left, in just enough detail to tell whether a repair can start.
 import masks
+import ../shared/bits
 import ../shared/cluster { Rack }
 import ./buckets { BucketSet, Buckets, no_buckets }
 import ./choices { Choice }
@@ -36,7 +37,7 @@ pub spec fn Headroom.covers(self, other: Headroom) -> Bool {
 
 pub spec fn Headroom.is_grouped_by(self, buckets: Buckets) -> Bool {
   every rack: Rack {
-    not @sends(rack) or sketch.is_in(@open_buckets, buckets.bucket_of(rack))
+    not @sends(rack) or bits.is_in(@open_buckets, buckets.bucket_of(rack))
   }
 }
 
@@ -49,7 +50,7 @@ pub fn Headroom.new(rack_count: Size) -> Headroom {
 pub fn Headroom.set_can_send(edit self, rack: Rack, can_send: Bool) { @can_send[rack] = can_send }
 
 pub fn Headroom.set_open(edit self, bucket: Size, is_open: Bool) {
-  sketch.set_lane(edit @open_buckets, bucket, is_open)
+  bits.mark(edit @open_buckets, bucket, is_open)
 }
 
 pub fn Headroom.set_room(edit self, rack: Rack, room: u8) { @room[rack] = room }
@@ -73,7 +74,7 @@ pub simd fn Headroom.is_within(self, other: Headroom) -> Bool {
   claim if result { other.covers(self) }
 
   // This usually settles it, however many racks there are.
-  if not sketch.is_subset(@open_buckets, other.open_buckets) { return false }
+  if not bits.is_subset(@open_buckets, other.open_buckets) { return false }
 
   for group in 0..@room.size / group_size {
     first = group * group_size
@@ -87,7 +88,7 @@ pub simd fn Headroom.is_within(self, other: Headroom) -> Bool {
 
 // Starts to load what `is_within` will read of the other, which in a large cluster is kilobytes.
 pub inline fn Headroom.prefetch_to_compare(self, other: Headroom) {
-  if not sketch.is_subset(@open_buckets, other.open_buckets) { return }
+  if not bits.is_subset(@open_buckets, other.open_buckets) { return }
   for rack in 0..other.room.size by cache_line_bytes {
     other.can_send.prefetch(rack)
     other.room.prefetch(rack)
@@ -105,7 +106,7 @@ pub simd fn Headroom.widened(self, other: Headroom) -> Headroom {
 
   Headroom {
     can_send: List.filled_by(@room.size, rack => @can_send[rack] | other.can_send[rack]),
-    open_buckets: sketch.in_either(@open_buckets, other.open_buckets),
+    open_buckets: bits.in_either(@open_buckets, other.open_buckets),
     room: List.filled_by(@room.size, rack => max(@room[rack], other.room[rack])),
   }
 }

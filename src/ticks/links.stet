@@ -2,6 +2,7 @@
 
 part proofs/links
 
+import ../shared/bits
 import ../shared/cluster { Capacity, Rack, nowhere }
 import ./buckets { Buckets, max_buckets }
 import ./choices { Choice }
@@ -50,7 +51,7 @@ pub type Links {
   claim @sender_count == count_senders(@headroom.can_send, nowhere)
   claim every bucket, count in @senders_by_bucket {
     count == count_senders_in(@headroom.can_send, @buckets, bucket, nowhere)
-      and sketch.is_in(@headroom.open_buckets, bucket) == (count > 0)
+      and bits.is_in(@headroom.open_buckets, bucket) == (count > 0)
   }
 
 pub spec fn Links.are_idle(self) -> Bool {

@@ -7,6 +7,7 @@
 
 part proofs/sketch
 
+import ../shared/bits { is_in }
 import ../shared/cluster { Rack, nowhere }
 import ./buckets { BucketSet, Buckets, max_buckets, no_buckets }
 import ./steady { Steady }
@@ -91,10 +92,10 @@ pub fn Chunk.set(edit self, lane: Size, sketch: Sketch, buckets: Buckets) {
 
     spec before = @rows
     bucket = buckets.bucket_of(rack)
-    set_lane(edit @used, bucket, true)
+    bits.mark(edit @used, bucket, true)
     edit row = @rows[bucket]
-    if has_lane(row, lane) { buckets_needed -= 1 }
-    set_lane(edit row, lane, true)
+    if bits.has(row, lane) { buckets_needed -= 1 }
+    bits.mark(edit row, lane, true)
     proof one_more_bucket(buckets_of(before, lane), buckets_of(@rows, lane), bucket)
   }
 
@@ -108,7 +109,7 @@ pub fn Chunk.clear(edit self, lane: Size, racks: [u16], buckets: Buckets) {
 
   @head_start = none
   for rack in racks {
-    if rack != nowhere { set_lane(edit @rows[buckets.bucket_of(rack)], lane, false) }
+    if rack != nowhere { bits.mark(edit @rows[buckets.bucket_of(rack)], lane, false) }
   }
 }
 
@@ -121,10 +122,12 @@ fn set_need(edit counter: Counter, lane: Size, need: Int) {
   }
 
   start = met - min(need, largest_need)
-  for bit in 0..=counter_bits { set_lane(edit counter[bit], lane, (start >> bit) & 1 == 1) }
+  for bit in 0..=counter_bits { bits.mark(edit counter[bit], lane, (start >> bit) & 1 == 1) }
 }
 
-inline fn Chunk.open_in(self, supply: Supply) -> BucketSet { in_both(supply.open_buckets, @used) }
+inline fn Chunk.open_in(self, supply: Supply) -> BucketSet {
+  bits.in_both(supply.open_buckets, @used)
+}
 
 // Makes `may_start` quicker, without changing its answer. Returns how many rows the two add up.
 pub simd fn Chunk.prepare(edit self, supply: Supply) -> Int {
@@ -134,17 +137,17 @@ pub simd fn Chunk.prepare(edit self, supply: Supply) -> Int {
   @steady.note(open)
   buckets = @steady.buckets
   if @head_start is some(start) and start.buckets == buckets {
-    return count_members(only_in_first(open, buckets))
+    return bits.count(bits.only_in_first(open, buckets))
   }
 
   @head_start = HeadStart { buckets, counter: add_rows(@bucket_need, @rows, buckets) }
-  count_members(open)
+  bits.count(open)
 }
 
 // Starts to load the rows that a test will read.
 pub fn Chunk.prefetch(self, supply: Supply) {
-  for group, bits in only_in_first(@open_in(supply), @steady.buckets) {
-    var left = bits
+  for group, word in bits.only_in_first(@open_in(supply), @steady.buckets) {
+    var left = word
     while left != 0 {
       @rows.prefetch(group * 64 + left.trailing_zeros())
       left &= left - 1
@@ -160,15 +163,15 @@ pub simd fn Chunk.may_start(self, supply: Supply) -> Row {
 
   open = @open_in(supply)
   proof unused_add_nothing(self, supply.open_buckets, open)
-  passed = if @head_start is some(start) and is_subset(start.buckets, open) {
-    proof counts_the_rest(@rows, open, start.buckets, only_in_first(open, start.buckets))
-    met_by_rows(start.counter, @rows, only_in_first(open, start.buckets))
+  passed = if @head_start is some(start) and bits.is_subset(start.buckets, open) {
+    proof counts_the_rest(@rows, open, start.buckets, bits.only_in_first(open, start.buckets))
+    met_by_rows(start.counter, @rows, bits.only_in_first(open, start.buckets))
   } else {
     met_by_rows(@bucket_need, @rows, open)
   }
 
-  if is_empty(passed) { return passed }
-  in_both(passed, met_by_constant(@sender_need, min(supply.most_senders, largest_need)))
+  if bits.is_empty(passed) { return passed }
+  bits.in_both(passed, met_by_constant(@sender_need, min(supply.most_senders, largest_need)))
 }
 
 // Returns the lanes whose top bit would be set after adding the rows of these buckets.
@@ -182,8 +185,8 @@ inline fn met_by_rows(counter: Counter, rows: [Row], chosen: BucketSet) -> Row {
   }
 
   // A tick often ends with too few open for any stripe.
-  most = count_members(chosen)
-  if most <= largest_need and is_empty(met_by_constant(counter, most)) { return empty_row }
+  most = bits.count(chosen)
+  if most <= largest_need and bits.is_empty(met_by_constant(counter, most)) { return empty_row }
   add_rows(counter, rows, chosen)[counter_bits]
 }
 
@@ -191,15 +194,15 @@ inline fn add_rows(start: Counter, rows: [Row], chosen: BucketSet) -> Counter {
   claim has_counted(result, start, rows, chosen, max_buckets)
 
   var counter = start
-  for group, bits in chosen {
+  for group, word in chosen {
     invariant has_counted(counter, start, rows, chosen, group * 64)
 
-    var open = bits
+    var open = word
     proof skips_to_next(counter, start, rows, chosen, group, 0, open)
     while open != 0 {
       invariant has_counted(counter, start, rows, chosen, group * 64 + open.trailing_zeros())
       invariant every k in 0..64 {
-        has_bit(open, k) == (has_bit(bits, k) and k >= open.trailing_zeros())
+        has_bit(open, k) == (has_bit(word, k) and k >= open.trailing_zeros())
       }
 
       spec (before, next) = (counter, open.trailing_zeros())
@@ -212,82 +215,6 @@ inline fn add_rows(start: Counter, rows: [Row], chosen: BucketSet) -> Counter {
   }
 
   counter
-}
-
-pub spec fn is_in(row: [u64], lane: Int) -> Bool {
-  0 <= lane < 64 * row.size and has_bit(row[lane / 64], lane % 64)
-}
-
-pub fn has_lane(row: [u64], lane: Size) -> Bool {
-  claim result == is_in(row, lane)
-
-  (row[lane / 64] >> (lane % 64)) & 1 == 1
-}
-
-pub inline fn set_lane(edit row: [u64], lane: Size, is_set: Bool) {
-  claim is_in(row, lane) == is_set
-  claim every other: Int { other == lane or is_in(row, other) == is_in(old row, other) }
-
-  bit = u64(1) << (lane % 64)
-  row[lane / 64] = (row[lane / 64] & ~bit) | (if is_set { bit } else { 0 })
-}
-
-pub inline fn is_empty<n>(row: [u64; n]) -> Bool {
-  claim if result {
-    every lane: Int { not is_in(row, lane) }
-  }
-
-  var bits = u64(0)
-  for word in 0..n { bits |= row[word] }
-  bits == 0
-}
-
-pub inline fn count_members(row: [u64]) -> Int { row.sum(bits => bits.count_ones()) }
-
-pub inline fn is_subset<n>(a: [u64; n], b: [u64; n]) -> Bool { is_empty(only_in_first(a, b)) }
-
-pub inline fn in_both<n>(a: [u64; n], b: [u64; n]) -> [u64; n] {
-  claim every lane: Int { is_in(result, lane) == (is_in(a, lane) and is_in(b, lane)) }
-
-  var both = a
-  for word in 0..n { both[word] &= b[word] }
-  both
-}
-
-pub inline fn in_either<n>(a: [u64; n], b: [u64; n]) -> [u64; n] {
-  claim every lane: Int { is_in(result, lane) == (is_in(a, lane) or is_in(b, lane)) }
-
-  var either = a
-  for word in 0..n { either[word] |= b[word] }
-  either
-}
-
-pub inline fn only_in_first<n>(a: [u64; n], b: [u64; n]) -> [u64; n] {
-  claim every lane: Int {
-    is_in(result, lane) == (is_in(a, lane) and not is_in(b, lane))
-  }
-
-  var rest = a
-  for word in 0..n { rest[word] &= ~b[word] }
-  rest
-}
-
-pub fn first_from(row: Row, start: Size) -> Size? {
-  claim if result is some(lane) { lane >= start and is_in(row, lane) }
-  claim every lane: Int {
-    if lane >= start and is_in(row, lane) { result is some(first) and first <= lane }
-  }
-
-  var ahead = u64.max_value() <<% (start % 64)
-  for word in start / 64..row_words {
-    invariant every k in 0..64 { has_bit(ahead, k) == (word * 64 + k >= start) }
-
-    left = row[word] & ahead
-    if left != 0 { return word * 64 + left.trailing_zeros() }
-    ahead = u64.max_value()
-  }
-
-  none
 }
 
 // Returns the lanes whose top bit would be set after adding the amount.

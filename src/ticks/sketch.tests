@@ -26,7 +26,7 @@ test "a chunk gives the answers of one sketch at a time" (most_senders: u8, seed
   supply = Supply { open_buckets: [rng.next(), rng.next(), rng.next(), rng.next()], most_senders }
   row = chunk.may_start(supply)
   for lane, (senders, racks) in stripes {
-    expect has_lane(row, lane) == plain_may_start(Sketch { senders, racks }, supply, buckets)
+    expect bits.has(row, lane) == plain_may_start(Sketch { senders, racks }, supply, buckets)
   }
 }
 

@@ -7,12 +7,13 @@
 
 part proofs/stalls
 
+import ../shared/bits { is_in }
 import ./buckets { Buckets }
 import ./choices { is_blocked }
 import ./headroom { Headroom }
 import ./placement { Placement, Shards }
 import ./screen { Screen }
-import ./sketch { Chunk, Lane, Row, Supply, chunk_size, is_in }
+import ./sketch { Chunk, Lane, Row, Supply, chunk_size }
 
 // Widening a stall costs more than trying its stripes. That's wasted if it doesn't last, as among
 // equal racks, where each tick leaves other links. So a new stall lets this many ticks try them
@@ -48,7 +49,7 @@ pub fn Stalls.forget(edit self, stripe: Size) {
   }
 
   if edit @by_chunk[stripe / chunk_size] is some(stall) {
-    sketch.set_lane(edit stall.stripes, stripe % chunk_size, false)
+    bits.mark(edit stall.stripes, stripe % chunk_size, false)
   }
 }
 
@@ -86,12 +87,12 @@ pub fn Stalls.rule_out(
   if @by_chunk.get(chunk + 2) is some(some(ahead)) { headroom.prefetch_to_compare(ahead.links) }
   if edit @by_chunk[chunk] is some(stall) {
     unknown = if headroom.is_within(stall.links) {
-      sketch.only_in_first(stripes, stall.stripes)
+      bits.only_in_first(stripes, stall.stripes)
     } else {
       stripes
     }
 
-    if sketch.is_empty(unknown) { return true }
+    if bits.is_empty(unknown) { return true }
 
     if stall.wait > 0 {
       stall.wait -= 1
@@ -101,7 +102,7 @@ pub fn Stalls.rule_out(
     // What's left differs a little from tick to tick, so a stall covers as many as it can.
     links = stall.links.widened(headroom)
     if are_blocked(chunk, unknown, sketches, placement, links, @buckets, edit screen) {
-      stall = if sketch.is_empty(suspects(unknown, sketches, headroom)) {
+      stall = if bits.is_empty(suspects(unknown, sketches, headroom)) {
         Stall.for_cheap(stripes, links, stall.cheap_wait)
       } else {
         Stall { stripes, links, wait: 0 }
@@ -115,7 +116,7 @@ pub fn Stalls.rule_out(
     return false
   }
 
-  @by_chunk[chunk] = if sketch.is_empty(suspects(stripes, sketches, headroom)) {
+  @by_chunk[chunk] = if bits.is_empty(suspects(stripes, sketches, headroom)) {
     Stall.for_cheap(stripes, headroom, @by_chunk[chunk]?.cheap_wait else long_wait)
   } else {
     Stall { stripes, links: headroom, wait: long_wait }
@@ -140,7 +141,7 @@ fn suspects(stripes: Row, sketches: Chunk, headroom: Headroom) -> Row {
 
   claim every lane: Int { is_in(stripes, lane) or not is_in(result, lane) }
 
-  sketch.in_both(stripes, sketches.may_start(headroom.supply()))
+  bits.in_both(stripes, sketches.may_start(headroom.supply()))
 }
 
 fn are_blocked(
@@ -159,7 +160,7 @@ fn are_blocked(
   left = suspects(stripes, sketches, headroom)
   prefetch(chunk, left, placement)
   var next: Size = 0
-  while sketch.first_from(left, next) is some(lane) {
+  while bits.first_from(left, next) is some(lane) {
     invariant every done in 0..next {
       not is_in(left, done) or is_blocked(placement.shards(chunk * chunk_size + done), headroom)
     }
@@ -175,7 +176,7 @@ fn are_blocked(
 // waiting for memory.
 pub fn prefetch(chunk: Size, stripes: Row, placement: Placement) {
   var next: Size = 0
-  while sketch.first_from(stripes, next) is some(lane) {
+  while bits.first_from(stripes, next) is some(lane) {
     placement.prefetch(chunk * chunk_size + lane)
     next = lane + 1
   }

@@ -1,7 +1,7 @@
 // Finds the buckets that stay open from one test of a chunk to the next. In a large cluster that's
 // most of them, since only the busiest racks ever run out of uplink.
+import ../shared/bits
 import ./buckets { BucketSet, no_buckets }
-import ./sketch
 
 // A bucket is steady from the end of a whole round in which it was open, until it's found closed.
 const tests_per_round = 32
@@ -16,8 +16,8 @@ pub fn Steady.new() -> Steady { Steady {} }
 
 pub inline fn Steady.note(edit self, open: BucketSet) {
   is_new_round = @tests % tests_per_round == 0
-  @buckets = sketch.in_both(if is_new_round { @open_all_round } else { @buckets }, open)
-  @open_all_round = if is_new_round { open } else { sketch.in_both(@open_all_round, open) }
+  @buckets = bits.in_both(if is_new_round { @open_all_round } else { @buckets }, open)
+  @open_all_round = if is_new_round { open } else { bits.in_both(@open_all_round, open) }
   @tests += 1
 }
 

@@ -58,7 +58,7 @@ proof fn senders_are_counted(links: Links, senders: [Rack]) {
   require senders.all_distinct(rack => rack), every rack in senders { links.headroom.sends(rack) }
   claim senders.size <= links.sender_count
   claim every rack in senders {
-    sketch.is_in(links.headroom.open_buckets, links.buckets.bucket_of(rack))
+    bits.is_in(links.headroom.open_buckets, links.buckets.bucket_of(rack))
   }
 
   counts_cover(links.headroom.can_send, links.buckets, senders, nowhere)

@@ -176,7 +176,7 @@ proof fn reaches_at_most_open(
 }
 
 proof fn reaches_at_most_all(buckets: [Bool], chosen: BucketSet) {
-  claim reached(buckets, chosen, max_buckets) <= count_members(chosen)
+  claim reached(buckets, chosen, max_buckets) <= bits.count(chosen)
 
   reaches_at_most_open(buckets, chosen, 0, 0, chosen[0])
   reaches_at_most_open(buckets, chosen, 1, 0, chosen[1])
