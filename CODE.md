@@ -23,7 +23,7 @@ Neither planner imports the other, and src/shared/ imports neither. They meet on
 | planner | One repair's destination and helpers |
 | placement, links, headroom, tournament | Where the shards are, and what the links have left |
 | outages, census | The offline racks and their graces, and the count of stripes at each margin |
-| backlog, cohorts, stalls, sketch, buckets, steady, screen | The search for the next stripe that may be able to start |
+| backlog, cohorts, stalls, backoff, sketch, buckets, steady, screen | The search for the next stripe that may be able to start |
 | choices | What it means that a repair can start, for the claims |
 
 | In src/windows/ | Planning in windows |

@@ -318,7 +318,7 @@ fn Backlog.passes_screen(
   claim result or choices.is_blocked(placement.shards(stripe), headroom)
 
   if @screen.may_start(placement, stripe, headroom) { return true }
-  if edit @stalls.get(margin) is some(stalls) { stalls.hurry(stripe) }
+  if edit @stalls.get(margin) is some(stalls) { stalls.note_wasted_look(stripe) }
   false
 }
 

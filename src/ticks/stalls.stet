@@ -8,6 +8,7 @@
 part proofs/stalls
 
 import ../shared/bits { is_in }
+import ./backoff { Backoff, Renewal }
 import ./buckets { Buckets }
 import ./choices { is_blocked }
 import ./headroom { Headroom }
@@ -15,22 +16,14 @@ import ./placement { Placement, Shards }
 import ./screen { Screen }
 import ./sketch { Chunk, Lane, Row, Supply, chunk_size }
 
-// Widening a stall costs more than trying its stripes. That's wasted if it doesn't last, as among
-// equal racks, where each tick leaves other links. So a new stall lets this many ticks try them
-// first.
-const long_wait = 7
-const longest_wait = 255
-
 // None of these stripes can start on those links.
-data Stall { stripes: Row, links: Headroom, wait: Int, cheap_wait: Int = long_wait }
+data Stall { stripes: Row, links: Headroom }
 
-// Stripes are cheap to try if their sketches rule them all out. Their stall then saves little, and
-// still goes over every rack, so it waits twice as long each time in a row.
-fn Stall.for_cheap(stripes: Row, take links: Headroom, wait: Int) -> Stall {
-  Stall { stripes, links, wait, cheap_wait: min(2 * wait, longest_wait) }
+pub type Stalls {
+  by_chunk: List<Stall?>,
+  backoffs: List<Backoff>,
+  pub readonly buckets: ProofOnly<Buckets>,
 }
-
-pub type Stalls { by_chunk: List<Stall?>, pub readonly buckets: ProofOnly<Buckets> }
   claim every entry in @by_chunk {
     if entry is some(stall) { stall.links.is_grouped_by(@buckets) }
   }
@@ -39,7 +32,11 @@ pub fn Stalls.new(chunk_count: Size, buckets: ProofOnly<Buckets>) -> Stalls {
   claim identical(result.buckets, buckets)
   claim every stripe: Int { result.links_for(stripe) is none }
 
-  Stalls { by_chunk: List.filled(chunk_count, none), buckets }
+  Stalls {
+    by_chunk: List.filled(chunk_count, none),
+    backoffs: List.filled(chunk_count, Backoff()),
+    buckets,
+  }
 }
 
 // Call this before the stripe's racks change.
@@ -53,13 +50,11 @@ pub fn Stalls.forget(edit self, stripe: Size) {
   }
 }
 
-// Call this when a stripe was looked at in vain, which shows that its chunk isn't always cheap.
-pub fn Stalls.hurry(edit self, stripe: Size) {
+// Call this when a stripe got past its sketch, and then couldn't start.
+pub fn Stalls.note_wasted_look(edit self, stripe: Size) {
   claim every other: Int { @links_for(other) == (old self).links_for(other) }
 
-  if edit @by_chunk[stripe / chunk_size] is some(stall) and stall.wait > long_wait {
-    stall.wait -= 1
-  }
+  @backoffs[stripe / chunk_size].note_wasted_look()
 }
 
 // If this returns true, then none of these stripes of a chunk can start. Otherwise some may.
@@ -85,44 +80,69 @@ pub fn Stalls.rule_out(
   }
 
   if @by_chunk.get(chunk + 2) is some(some(ahead)) { headroom.prefetch_to_compare(ahead.links) }
-  if edit @by_chunk[chunk] is some(stall) {
-    unknown = if headroom.is_within(stall.links) {
-      bits.only_in_first(stripes, stall.stripes)
-    } else {
-      stripes
-    }
+  unknown = @unknown_among(chunk, stripes, headroom)
+  if bits.is_empty(unknown) { return true }
+  if @backoffs[chunk].skips_turn() { return false }
 
-    if bits.is_empty(unknown) { return true }
+  renewal =
+    @renew(chunk, stripes, unknown, sketches, placement, headroom, edit screen) else return false
 
-    if stall.wait > 0 {
-      stall.wait -= 1
-      return false
-    }
+  @backoffs[chunk].restart(renewal)
+  true
+}
 
-    // What's left differs a little from tick to tick, so a stall covers as many as it can.
+// Returns those of the stripes that the chunk's stall doesn't show to be blocked.
+inline fn Stalls.unknown_among(self, chunk: Size, stripes: Row, headroom: Headroom) -> Row {
+  claim @cover_all_but(result, chunk, stripes, headroom)
+
+  if @by_chunk[chunk] is some(stall) and headroom.is_within(stall.links) {
+    bits.only_in_first(stripes, stall.stripes)
+  } else {
+    stripes
+  }
+}
+
+// Gives the chunk a stall that covers these stripes and links, or returns none if one may start.
+fn Stalls.renew(
+  edit self,
+  chunk: Size,
+  stripes: Row,
+  unknown: Row,
+  sketches: Chunk,
+  placement: Placement,
+  headroom: Headroom,
+  edit screen: Screen,
+) -> Renewal? {
+  proved require @are_fair_to(placement) and @cover_all_but(unknown, chunk, stripes, headroom)
+  proved require are_sketched(chunk, stripes, sketches, placement, @buckets)
+  proved require headroom.is_grouped_by(@buckets)
+
+  claim if result is not none { all_blocked(chunk, stripes, placement, headroom) }
+  claim @are_fair_to(placement)
+  claim every stripe: Int {
+    @links_for(stripe) is none
+      or (old self).links_for(stripe) is not none
+      or is_in(stripes, stripe - chunk * chunk_size)
+  }
+
+  // What's left differs a little from tick to tick, so a stall covers as many as it can.
+  var wider: Headroom? = none
+  if @by_chunk[chunk] is some(stall) {
     links = stall.links.widened(headroom)
     if are_blocked(chunk, unknown, sketches, placement, links, @buckets, edit screen) {
-      stall = if bits.is_empty(suspects(unknown, sketches, headroom)) {
-        Stall.for_cheap(stripes, links, stall.cheap_wait)
-      } else {
-        Stall { stripes, links, wait: 0 }
-      }
-
-      return true
+      wider = links
     }
   }
 
-  if not are_blocked(chunk, stripes, sketches, placement, headroom, @buckets, edit screen) {
-    return false
+  is_widened = wider is not none
+  if not is_widened
+      and not are_blocked(chunk, stripes, sketches, placement, headroom, @buckets, edit screen) {
+    return none
   }
 
-  @by_chunk[chunk] = if bits.is_empty(suspects(stripes, sketches, headroom)) {
-    Stall.for_cheap(stripes, headroom, @by_chunk[chunk]?.cheap_wait else long_wait)
-  } else {
-    Stall { stripes, links: headroom, wait: long_wait }
-  }
-
-  true
+  @by_chunk[chunk] = Stall { stripes, links: wider else headroom }
+  tried = if is_widened { unknown } else { stripes }
+  Renewal { is_widened, is_cheap: bits.is_empty(suspects(tried, sketches, headroom)) }
 }
 
 // Returns those of the stripes that their sketches don't rule out.

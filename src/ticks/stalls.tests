@@ -25,7 +25,7 @@ fn Cluster.ask(edit self, lanes: u64, racks: [(u32, u32)]) -> (Bool, Int) {
 
 // Asks until the stall has no more waiting to do.
 fn Cluster.insist(edit self, lanes: u64, racks: [(u32, u32)]) -> (Bool, Int) {
-  for _ in 0..long_wait {
+  for _ in 0..backoff.usual_wait {
     outcome = @ask(lanes, racks)
     if outcome != (false, 0) { return outcome }
   }
@@ -75,6 +75,6 @@ test "a stall waits longer each time that it's renewed for stripes that the sket
   expect waits == [0, 7, 14, 28, 56, 112, 224, 255, 255]
 
   // Looks in vain bring it back to the usual wait.
-  for _ in 0..300 { cluster.stalls.hurry(0) }
-  expect cluster.stalls.by_chunk[0]?.wait == long_wait
+  for _ in 0..300 { cluster.stalls.note_wasted_look(0) }
+  expect cluster.stalls.backoffs[0].wait == backoff.usual_wait
 }

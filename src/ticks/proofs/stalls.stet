@@ -17,6 +17,23 @@ pub spec fn Stalls.are_fair_to(self, placement: Placement) -> Bool {
   }
 }
 
+// The unknown ones are among the stripes, and the chunk's stall covers the rest on these links.
+spec fn Stalls.cover_all_but(
+  self,
+  unknown: Row,
+  chunk: Int,
+  stripes: Row,
+  headroom: Headroom,
+) -> Bool {
+  every lane in 0..chunk_size {
+    is_in(unknown, lane) == is_in(stripes, lane)
+      or is_in(stripes, lane)
+        and @by_chunk.get(chunk) is some(some(stall))
+        and is_in(stall.stripes, lane)
+        and stall.links.covers(headroom)
+  }
+}
+
 spec fn is_fair(lane: Lane, shards: Shards, buckets: Buckets) -> Bool {
   every supply: Supply {
     not choices.may_start(shards, supply, buckets) or lane.admits(supply)
