@@ -1,6 +1,6 @@
 // Plays a scenario tick by tick. A tick applies its events, starts every repair that it can, least
 // margin first, and ends with those repairs done. This takes any scenario, and is what the faster
-// first_fit.stet is tested against.
+// windows are tested against.
 
 part proofs/triage
 
@@ -79,7 +79,7 @@ pub fn run<E>(
 ) -> Work {
   Scenario { capacities, layout, events, grace, spare_rack, .. } = take scenario
   placement = Placement.from_layout(layout)
-  buckets = Buckets(expected_loads(placement, events, capacities.size))
+  buckets = Buckets.for_run(placement, events, capacities.size)
   var triage = Triage {
     links: Links(capacities, most_senders: placement.code.data_shards, buckets),
     planner: Planner(capacities.size),
@@ -144,25 +144,6 @@ pub fn run<E>(
 
   triage.report_stuck(observe)
   triage.backlog.work()
-}
-
-// Counts each rack's shards, leaving out the stripes that are whole and that no rack's failure or
-// outage will touch.
-fn expected_loads(placement: Placement, events: [Event], rack_count: Size) -> List<Int> {
-  var troubled = BitSet.of([nowhere]), loads = List.filled(rack_count, 0)
-  for event in events {
-    if event.change is :rack_fails(rack) | :rack_goes_offline(rack) { troubled.add(rack) }
-  }
-
-  for stripe in 0..placement.stripe_count {
-    racks = placement.online_racks(stripe)
-    if not racks.any(rack => troubled.has(rack)) { continue }
-    for rack in racks {
-      if rack != nowhere { loads[rack] += 1 }
-    }
-  }
-
-  loads
 }
 
 fn earlier(a: Int?, b: Int?) -> Int? {
