@@ -128,8 +128,8 @@ These tests check the whole output, and so also what the proofs leave out:
 
 | | |
 |-|-|
-| src/audit.tests | A brute force tries every destination with every set of senders, and checks each rule in NOTES.md, ties included. It replays over a thousand clusters of up to 8 racks, as planned both ways and by test/model.stet, a thousand more with outages, and a thousand with a spare. That's a plain model, which shares no code with the program. |
-| src/limits.tests | Both ways print what the model does: for every code of up to 17 shards, for up to 4,096 racks, and with events so dense that a run changes over. Some hundreds of ticks with events don't make it do so. Outages are compared too, on up to 300 racks, and spares on up to 256. |
+| src/tests/audit.tests | A brute force tries every destination with every set of senders, and checks each rule in NOTES.md, ties included. It replays over a thousand clusters of up to 8 racks, as planned both ways and by test/model.stet, a thousand more with outages, and a thousand with a spare. That's a plain model, which shares no code with the program. |
+| src/tests/limits.tests | Both ways print what the model does: for every code of up to 17 shards, for up to 4,096 racks, and with events so dense that a run changes over. Some hundreds of ticks with events don't make it do so. Outages are compared too, on up to 300 racks, and spares on up to 256. |
 | test/large_plans.stet | The built program prints what the model does, line for line, on seventeen large clusters. All have events, two have outages, three have a spare, and most have unequal links, including one of a million stripes. |
 | test/million.sh | A script checks the links, limits, helpers and order within each tick of another million-stripe plan. |
 | test/ordinary.sh | The first three scenarios that are timed a tick at a time, above, still have the same checksums, and don't take minutes. |

@@ -1,6 +1,6 @@
 // Works out what `triage --plan` has to print, from README.md and NOTES.md alone. It shares no code
 // with the program, and tries every waiting stripe in every tick. Unlike the brute force in
-// src/audit.tests, which it's checked against, it's quick enough for large clusters.
+// src/tests/audit.tests, which it's checked against, it's quick enough for large clusters.
 
 const missing = -1
 

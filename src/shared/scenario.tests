@@ -1,8 +1,4 @@
-fn parse(text: Str) -> Scenario {
-  var parser = Parser()
-  for line in text.lines() { parser.add_line(line) }
-  parser.finish()
-}
+import ../tests/inputs { parse }
 
 fn refusal(text: Str) -> Text {
   _ = parse(text) catch e { return e.message }

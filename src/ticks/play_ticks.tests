@@ -1,11 +1,10 @@
 import ../shared/plan_lines
-import ../shared/scenario { Parser }
+import ../tests/inputs { expand, parse }
 
-// Returns the lines of the plan. In the scenario, `;` separates lines.
-fn plan_for(text: Str) -> List<Text> {
-  var parser = Parser(), printed = ""
-  for line in text.split(';') { parser.add_line(line) }
-  scenario = parser.finish()
+// Returns the lines of the plan.
+fn plan_for(shorthand: Str) -> List<Text> {
+  var printed = ""
+  scenario = parse(expand(shorthand))
   names = copy scenario.rack_names
   _ = run(scenario, step => plan_lines.add_line(edit printed, step, names))
   printed.lines().map(line => "{line}")

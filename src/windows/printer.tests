@@ -1,25 +1,16 @@
 import ../shared/samples { Sampler }
-import ../shared/scenario { Parser }
+import ../tests/inputs { expand, parse }
 import ./play_windows { Budget }
 
 const cluster = """
-  code 2 2
-  limit 1
-  rack a up 2 down 4
-  rack b up 2 down 4
-  rack c up 2 down 4
-  rack d up 2 down 4
-  rack e up 2 down 4
-  stripe a b - -
-  stripe - c d e
-  stripe e - d c
+  code 2 2; limit 1; racks a b c d e up 2 down 4
+  stripe a b - -; stripe - c d e; stripe e - d c
   """
 
 // Plans the cluster, lets `tamper` change what the printer is given, and says whether it's printed.
 fn is_printed(samples: Size, tamper: fn(edit Layout, edit List<List<Int>>, edit Printer)) -> Bool {
-  var parser = Parser(), sampler = Sampler(samples), answers = List<Bool>()
-  for line in cluster.lines() { parser.add_line(line) }
-  scenario = parser.finish()
+  var sampler = Sampler(samples), answers = List<Bool>()
+  scenario = parse(expand(cluster))
   _ = play_windows.run(scenario, Budget {}, true, edit sampler, progress => {
     :window(window) = progress else return
     var printer = Printer(scenario.rack_names), out = List.filled(4096, u8(0))

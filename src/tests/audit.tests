@@ -2,10 +2,10 @@
 // model finds what can start by trying every destination with every set of senders.
 import random
 import /test/model { expected_output }
-import ./play
-import ./shared/samples { Sampler }
-import ./shared/scenario { Parser }
-import ./windows/play_windows { Budget }
+import ../play
+import ../shared/samples { Sampler }
+import ../windows/play_windows { Budget }
+import ./inputs { parse }
 
 const missing = -1
 
@@ -126,9 +126,8 @@ fn Cluster.input(self) -> List<Text> {
 
 // This is the only use of the real code. It returns the lines of the plan and of the report.
 fn output_for(input: [Text], uses_windows: Bool) -> Deque<Text> {
-  var parser = Parser(), printed = "", sampler = Sampler(1_000_000)
-  for line in input { parser.add_line(line) }
-  scenario = parser.finish()
+  var printed = "", sampler = Sampler(1_000_000)
+  scenario = parse(input.join("\n"))
   code = scenario.layout.code
 
   // With no looks allowed, the whole run goes a tick at a time.

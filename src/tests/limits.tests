@@ -3,21 +3,16 @@
 import random
 import /test/clusters { Cluster }
 import /test/model
-import ./play
-import ./shared/samples { Sampler }
-import ./shared/scenario { Parser, Scenario }
-import ./windows/play_windows { Budget }
+import ../play
+import ../shared/samples { Sampler }
+import ../shared/scenario { Scenario }
+import ../windows/play_windows { Budget }
+import ./inputs { parse }
 
 type Way = windows | changes_over(tick: Int) | ticks
 
 const no_limit = Budget { looks_at_first: 1 << 50 }
 const no_windows = Budget { looks_at_first: -1, looks_per_stripe: 0 }
-
-fn parse(input: Str) -> Scenario {
-  var parser = Parser()
-  for line in input.lines() { parser.add_line(line) }
-  parser.finish()
-}
 
 // Returns how the run was planned, so that a test can't pass by missing the code that it's for.
 fn expect_output(scenario: Scenario, budget: Budget, expected: Str) -> Way {
