@@ -125,13 +125,11 @@ fn Cluster.input(self) -> List<Text> {
 }
 
 // This is the only use of the real code. It returns the lines of the plan and of the report.
-fn output_for(input: [Text], uses_windows: Bool) -> Deque<Text> {
+fn output_for(input: [Text], allows_windows: Bool) -> Deque<Text> {
   var printed = "", sampler = Sampler(1_000_000)
   scenario = parse(input.join("\n"))
   code = scenario.layout.code
-
-  // With no looks allowed, the whole run goes a tick at a time.
-  budget = if uses_windows { Budget {} } else { Budget { looks_at_first: -1, looks_per_stripe: 0 } }
+  budget = Budget { allows_windows }
   report = play.play(scenario, true, budget, edit sampler, bytes => printed.add(bytes.utf8_lossy()))
 
   expect sampler.check(code, "every repair is tried on these bytes").wrong.is_empty()

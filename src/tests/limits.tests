@@ -12,7 +12,7 @@ import ./inputs { parse }
 type Way = windows | changes_over(tick: Int) | ticks
 
 const no_limit = Budget { looks_at_first: 1 << 50 }
-const no_windows = Budget { looks_at_first: -1, looks_per_stripe: 0 }
+const no_windows = Budget { allows_windows: false }
 
 // Returns how the run was planned, so that a test can't pass by missing the code that it's for.
 fn expect_output(scenario: Scenario, budget: Budget, expected: Str) -> Way {
@@ -22,11 +22,7 @@ fn expect_output(scenario: Scenario, budget: Budget, expected: Str) -> Way {
   expect sampler.check(scenario.layout.code, "samples are tried on these bytes").wrong.is_empty()
 
   rest = play_windows.run(scenario, budget, false, edit sampler, _ => {}) else return :windows
-  if rest.changeover is some(changeover) and changeover.tick > 0 {
-    :changes_over(changeover.tick)
-  } else {
-    :ticks
-  }
+  if rest.changeover is some(changeover) { :changes_over(changeover.tick) } else { :ticks }
 }
 
 fn expect_both_ways(cluster: Cluster, seed: u64) -> Way {

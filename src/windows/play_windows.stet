@@ -15,6 +15,8 @@ import ./timetable { Length }
 import ./window { Tally, are_rules_for }
 
 pub data Budget {
+  // If this is false, the whole run goes a tick at a time. Tests compare the two planners by it.
+  allows_windows: Bool = true,
   // The most keys that a window's frames may have.
   keys: Int = 1 << 22,
   enough_ticks: Size = 2048,
@@ -52,6 +54,7 @@ pub fn run<E>(
   edit sampler: Sampler,
   observe: fn(Progress) fails E,
 ) -> Rest? {
+  if not budget.allows_windows { return Rest { scenario, changeover: none } }
   rules = rules_for(scenario) else return Rest { scenario, changeover: none }
   Scenario { rack_names, capacities, layout, events, grace, spare_rack } = take scenario
   (given, lost) = Stripes.of(layout, capacities.size)
