@@ -2,6 +2,7 @@
 import random
 import server/scenarios { CommandResult, run_command, start_command, write_file }
 import ./shared/erasure
+import ./tests/inputs { expand }
 
 const small_cluster = """
   code 4 2
@@ -25,6 +26,11 @@ const events = """
 fn with_tool(scene: fn()) {
   files = [("cluster", small_cluster), ("events", events), ("bad", "\nat 1 fail z\n")]
   scenarios.run(main, autostart: false, files: files.map(x => (x.0, x.1.bytes)), scene)
+}
+
+// Runs the command on a scenario that's written in the shorthand of `expand`.
+fn run_scenario(args: Str, shorthand: Str) -> CommandResult {
+  run_command(args, input: expand(shorthand))
 }
 
 const summary = """
@@ -73,7 +79,7 @@ test "checks as many repairs as it's asked to, on the bytes of a file" with scen
 }
 
 test "exits with 1 if a stripe is lost or stuck, however long it waited" with scenarios {
-  input = "code 1 1\nlimit 1\nrack a up 1 down 1\nstripe - -\n" + "stripe a -\n".repeat(20)
+  input = "code 1 1; limit 1; rack a up 1 down 1; stripe - -; " + "stripe a -; ".repeat(20)
   expected = """
     stripes: 21, of which 1 lost and 20 stuck
     repairs: 0
@@ -86,7 +92,7 @@ test "exits with 1 if a stripe is lost or stuck, however long it waited" with sc
     """
 
   with_tool(() => {
-    expect run_command("", input: input + "at 1000000000000000000 join a")
+    expect run_scenario("", input + "at 1000000000000000000 join a")
       == CommandResult { exit_code: 1, stdout: expected }
   })
 }
@@ -110,19 +116,7 @@ test "a reader that goes away ends the tool with 141" with scenarios {
   })
 }
 
-const six_racks = """
-  rack a up 5 down 5
-  rack b up 5 down 5
-  rack c up 5 down 5
-  rack d up 5 down 5
-  rack e up 5 down 5
-  rack f up 5 down 5
-  """
-
-// In the input, `;` separates lines.
-fn run_on_six_racks(args: Str, input: Str) -> CommandResult {
-  run_command(args, input: "{six_racks}\n{input.replace(";", "\n")}")
-}
+const six_racks = "racks a b c d e f up 5 down 5"
 
 const nothing_to_repair = """
   stripes: 1, of which 0 lost and 0 stuck
@@ -141,9 +135,9 @@ fn over_the_limit(count: Int, stripe: Int, shards: Int, rack: Str) -> Text {
 
 test "warns of a stripe that's given over the limit, and names its first such rack" with scenarios {
   with_tool(() => {
-    expect run_on_six_racks("", "code 2 1; limit 1; stripe a a a")
+    expect run_scenario("", "{six_racks}; code 2 1; limit 1; stripe a a a")
       == CommandResult { stdout: nothing_to_repair, stderr: over_the_limit(1, 0, 3, "a") }
-    expect run_on_six_racks("--plan", "code 3 2; limit 1; stripe d d d b b")
+    expect run_scenario("--plan", "{six_racks}; code 3 2; limit 1; stripe d d d b b")
       == CommandResult { stdout: nothing_to_repair, stderr: over_the_limit(1, 0, 2, "b") }
   })
 }
@@ -165,7 +159,7 @@ test "counts each such stripe once, as it's given" with scenarios {
     """
 
   with_tool(() => {
-    expect run_on_six_racks("--plan", "code 3 2; limit 1; {stripes}; at 0 fail f")
+    expect run_scenario("--plan", "{six_racks}; code 3 2; limit 1; {stripes}; at 0 fail f")
       == CommandResult { exit_code: 1, stdout, stderr: over_the_limit(2, 1, 3, "b") }
   })
 }
@@ -214,6 +208,7 @@ fn above_parity(limit: Int, parity: Int) -> Text {
 }
 
 test "warns of a limit that lets a repair set up a loss, and keeps to it" with scenarios {
+  input = "{six_racks}; code 2 1; limit 2; stripe a b c; at 0 fail c; at 5 fail a"
   stdout = """
     tick 0 stripe 0 margin 0 shard 2 to a from a:0 b:1
     tick 5 stripe 0 lost
@@ -228,20 +223,20 @@ test "warns of a limit that lets a repair set up a loss, and keeps to it" with s
     """
 
   with_tool(() => {
-    expect run_on_six_racks("--plan", "code 2 1; limit 2; stripe a b c; at 0 fail c; at 5 fail a")
+    expect run_scenario("--plan", input)
       == CommandResult { exit_code: 1, stdout, stderr: above_parity(2, 1) }
   })
 }
 
 test "that warning comes first, and neither comes with an error" with scenarios {
-  unsafe = "code 2 1; limit 2; stripe b b b"
+  unsafe = "{six_racks}; code 2 1; limit 2; stripe b b b"
   with_tool(() => {
     stderr = above_parity(2, 1) + over_the_limit(1, 0, 3, "b")
-    expect run_on_six_racks("", unsafe) == CommandResult { stdout: nothing_to_repair, stderr }
+    expect run_scenario("", unsafe) == CommandResult { stdout: nothing_to_repair, stderr }
 
     write_file("empty", "")
     for (args, more) in [("", "; at 0 fail z"), ("--data empty", ""), ("--data absent", "")] {
-      refused = run_on_six_racks(args, unsafe + more)
+      refused = run_scenario(args, unsafe + more)
       expect refused.exit_code == 2 and refused.stderr.lines().size == 1
       expect not refused.stderr.contains("warning")
     }
@@ -268,7 +263,7 @@ test "the limit is warned of exactly when a rack that keeps to it can lose a str
   })
 }
 
-const one_repair = "code 2 1; limit 1; stripe a b c; at 0 fail c"
+const one_repair = "{six_racks}; code 2 1; limit 1; stripe a b c; at 0 fail c"
 const all_zeros = "triage: --data is all zeros, so it would check nothing\n"
 
 test "refuses --data that's all zeros, but not if one byte isn't" with scenarios {
@@ -286,11 +281,11 @@ test "refuses --data that's all zeros, but not if one byte isn't" with scenarios
 
   with_tool(() => {
     write_file("zeros", List.filled(8, u8(0)))
-    expect run_on_six_racks("--data zeros", one_repair)
+    expect run_scenario("--data zeros", one_repair)
       == CommandResult { exit_code: 2, stderr: all_zeros }
 
     write_file("nearly", List.filled(7, u8(0)) + ['x'])
-    expect run_on_six_racks("--plan --data nearly", one_repair) == CommandResult { stdout }
+    expect run_scenario("--plan --data nearly", one_repair) == CommandResult { stdout }
   })
 }
 
@@ -303,10 +298,10 @@ test "--data is accepted exactly when a wrong rebuild could show on it" with sce
   would_show = shards.any(shard => shard != List.filled(shard.size, u8(0)))
 
   // The limit would be warned of, if the run weren't refused.
-  input = "code 2 1; limit 2; stripe a b c; at 0 fail c"
+  input = "{six_racks}; code 2 1; limit 2; stripe a b c; at 0 fail c"
   with_tool(() => {
     write_file("sample", contents)
-    run = run_on_six_racks("--data sample", input)
+    run = run_scenario("--data sample", input)
     if would_show {
       expect run.exit_code == 0 and run.stdout.contains("1 of 1 matched")
     } else {
@@ -315,16 +310,10 @@ test "--data is accepted exactly when a wrong rebuild could show on it" with sce
   })
 }
 
-// The racks are named a, b and so on. In the rest of the input, `;` separates lines.
-fn run_on_equal_racks(args: Str, count: Int, capacity: Int, rest: Str) -> CommandResult {
-  racks = List.filled_by(count, at => "rack {Char(u8('a' + at))} up {capacity} down {capacity}\n")
-  run_command(args, input: racks.join("") + rest.replace(";", "\n"))
-}
-
 test "an outage within its grace costs no repair, and the stripe is still at risk" with scenarios {
   input = """
-    code 2 2; limit 1; grace 3; stripe a b c d; stripe b c d e; at 1 offline a; at 2 lose 1 3
-    at 4 join a
+    racks a b c d e up 2 down 2; code 2 2; limit 1; grace 3
+    stripe a b c d; stripe b c d e; at 1 offline a; at 2 lose 1 3; at 4 join a
     """
 
   stdout = """
@@ -342,15 +331,16 @@ test "an outage within its grace costs no repair, and the stripe is still at ris
     """
 
   with_tool(() => {
-    expect run_on_equal_racks("--plan", 5, 2, input) == CommandResult { stdout }
+    expect run_scenario("--plan", input) == CommandResult { stdout }
   })
 }
 
 test "an overdue rack's shard is rebuilt, and its old copy leaves room when it returns"
     with scenarios {
   input = """
-    code 2 2; limit 1; stripe a b c d; at 1 offline a; at 2 offline a; at 3 link a up 9 down 9
-    at 9 join a; at 10 lose 0 1; grace 3
+    racks a b c d e up 2 down 2; code 2 2; limit 1
+    stripe a b c d; at 1 offline a; at 2 offline a; at 3 link a up 9 down 9; at 9 join a
+    at 10 lose 0 1; grace 3
     """
 
   stdout = """
@@ -369,14 +359,14 @@ test "an overdue rack's shard is rebuilt, and its old copy leaves room when it r
     """
 
   with_tool(() => {
-    expect run_on_equal_racks("--plan", 5, 2, input) == CommandResult { stdout }
+    expect run_scenario("--plan", input) == CommandResult { stdout }
   })
 }
 
 test "at margin 0, a missing shard is rebuilt, or else an away one" with scenarios {
   input = """
-    code 2 2; limit 1; grace 100; stripe a b c d; stripe a c d -; at 0 offline a
-    at 0 offline b; at 5 join a; at 5 join b
+    racks a b c d e f up 4 down 4; code 2 2; limit 1; grace 100
+    stripe a b c d; stripe a c d -; at 0 offline a; at 0 offline b; at 5 join a; at 5 join b
     """
 
   stdout = """
@@ -396,14 +386,14 @@ test "at margin 0, a missing shard is rebuilt, or else an away one" with scenari
     """
 
   with_tool(() => {
-    expect run_on_equal_racks("--plan", 6, 4, input) == CommandResult { stdout }
+    expect run_scenario("--plan", input) == CommandResult { stdout }
   })
 }
 
 test "an overdue shard comes before a lower one that's in its grace" with scenarios {
   input = """
-    code 3 3; limit 2; grace 4; stripe a b c d d e; at 0 offline b; at 4 offline a
-    at 4 fail c; at 6 join a
+    racks a b c d e f up 5 down 5; code 3 3; limit 2; grace 4
+    stripe a b c d d e; at 0 offline b; at 4 offline a; at 4 fail c; at 6 join a
     """
 
   stdout = """
@@ -423,15 +413,16 @@ test "an overdue shard comes before a lower one that's in its grace" with scenar
     """
 
   with_tool(() => {
-    expect run_on_equal_racks("--plan", 6, 5, input) == CommandResult { stdout }
+    expect run_scenario("--plan", input) == CommandResult { stdout }
   })
 }
 
 test "unavailable stripes come after a tick's losses, and each counts once" with scenarios {
   input = """
-    code 2 1; limit 1; grace 50; stripe a b c; stripe a b c; stripe c b a; at 2 offline a
-    at 2 offline b; at 2 lose 1 0; at 2 lose 1 1; at 3 lose 2 1; at 5 join a; at 5 join b
-    at 8 offline a; at 8 offline c; at 9 join a; at 9 join c
+    racks a b c up 2 down 2; code 2 1; limit 1; grace 50
+    stripe a b c; stripe a b c; stripe c b a; at 2 offline a; at 2 offline b; at 2 lose 1 0
+    at 2 lose 1 1; at 3 lose 2 1; at 5 join a; at 5 join b; at 8 offline a; at 8 offline c
+    at 9 join a; at 9 join c
     """
 
   stdout = """
@@ -455,14 +446,15 @@ test "unavailable stripes come after a tick's losses, and each counts once" with
     """
 
   with_tool(() => {
-    expect run_on_equal_racks("--plan", 3, 2, input) == CommandResult { exit_code: 1, stdout }
+    expect run_scenario("--plan", input) == CommandResult { exit_code: 1, stdout }
   })
 }
 
 test "the run waits for every grace, and an unavailable stripe is then stuck" with scenarios {
   input = """
-    code 2 1; limit 1; grace 10; stripe a b c; stripe a b d; stripe a d -; at 0 offline a
-    at 0 offline b; at 0 offline c; at 3 offline d; at 5 fail d
+    racks a b c d up 2 down 2; code 2 1; limit 1; grace 10
+    stripe a b c; stripe a b d; stripe a d -; at 0 offline a; at 0 offline b; at 0 offline c
+    at 3 offline d; at 5 fail d
     """
 
   stdout = """
@@ -486,14 +478,15 @@ test "the run waits for every grace, and an unavailable stripe is then stuck" wi
     """
 
   with_tool(() => {
-    expect run_on_equal_racks("--plan", 4, 2, input) == CommandResult { exit_code: 1, stdout }
+    expect run_scenario("--plan", input) == CommandResult { exit_code: 1, stdout }
   })
 }
 
 test "the grace is 0 unless it's given, and a failed rack doesn't go offline" with scenarios {
   input = """
-    code 2 2; limit 1; stripe a b c d; stripe a b c d; stripe a b c d; stripe a b c d
-    at 0 fail f; at 0 offline f; at 0 offline a; at 2 join a
+    racks a b c d e f up 2 down 2; code 2 2; limit 1
+    stripe a b c d; stripe a b c d; stripe a b c d; stripe a b c d; at 0 fail f; at 0 offline f
+    at 0 offline a; at 2 join a
     """
 
   stdout = """
@@ -509,16 +502,14 @@ test "the grace is 0 unless it's given, and a failed rack doesn't go offline" wi
 
     """
 
-  with_tool(() => {
-    expect run_on_equal_racks("", 6, 2, input) == CommandResult { stdout }
-  })
+  with_tool(() => { expect run_scenario("", input) == CommandResult { stdout } })
 }
 
 test "refuses a second grace, even after the stripes" with scenarios {
+  input = "racks a b c d up 2 down 2; code 2 2; limit 1; grace 3; stripe a b c d; grace 3"
   stderr = "triage: standard input:9: the grace was already given\n"
   with_tool(() => {
-    expect run_on_equal_racks("", 4, 2, "code 2 2; limit 1; grace 3; stripe a b c d; grace 3")
-      == CommandResult { exit_code: 2, stderr }
+    expect run_scenario("", input) == CommandResult { exit_code: 2, stderr }
   })
 }
 
@@ -535,7 +526,11 @@ test "a grace alone changes nothing, and any `offline` adds the report's two lin
 }
 
 test "an empty spare is filled, at the cost of a transfer" with scenarios {
-  input = "code 2 2; limit 2; rack s up 4 down 4; spare s; stripe a b c d; at 0 fail a"
+  input = """
+    racks a b c d up 4 down 4; code 2 2; limit 2; rack s up 4 down 4; spare s
+    stripe a b c d; at 0 fail a
+    """
+
   stdout = """
     tick 0 stripe 0 margin 1 shard 0 to s from b:1 c:2
     stripes: 1, of which 0 lost and 0 stuck
@@ -550,14 +545,14 @@ test "an empty spare is filled, at the cost of a transfer" with scenarios {
     """
 
   with_tool(() => {
-    expect run_on_equal_racks("--plan", 4, 4, input) == CommandResult { stdout }
+    expect run_scenario("--plan", input) == CommandResult { stdout }
   })
 }
 
 test "once the spare's downlink is full, that tick's other repairs go elsewhere" with scenarios {
   input = """
-    code 2 2; limit 2; rack s up 3 down 3; stripe a b c d; stripe a b c d; stripe a b c d
-    at 0 fail a; spare s
+    racks a b c d up 4 down 4; code 2 2; limit 2; rack s up 3 down 3
+    stripe a b c d; stripe a b c d; stripe a b c d; at 0 fail a; spare s
     """
 
   stdout = """
@@ -576,15 +571,15 @@ test "once the spare's downlink is full, that tick's other repairs go elsewhere"
     """
 
   with_tool(() => {
-    expect run_on_equal_racks("--plan", 4, 4, input) == CommandResult { stdout }
+    expect run_scenario("--plan", input) == CommandResult { stdout }
   })
 }
 
 test "events apply to the spare, and its count includes shards that it lost" with scenarios {
   input = """
-    code 2 2; limit 2; rack s up 4 down 4; spare s; stripe a b c d; stripe a b c d; stripe a b c d
-    at 0 offline s; at 0 lose 0 0; at 1 join s; at 1 lose 1 0; at 2 fail s; at 3 join s
-    at 3 lose 2 3
+    racks a b c d up 4 down 4; code 2 2; limit 2; rack s up 4 down 4; spare s
+    stripe a b c d; stripe a b c d; stripe a b c d; at 0 offline s; at 0 lose 0 0; at 1 join s
+    at 1 lose 1 0; at 2 fail s; at 3 join s; at 3 lose 2 3
     """
 
   stdout = """
@@ -606,12 +601,16 @@ test "events apply to the spare, and its count includes shards that it lost" wit
     """
 
   with_tool(() => {
-    expect run_on_equal_racks("--plan", 4, 4, input) == CommandResult { stdout }
+    expect run_scenario("--plan", input) == CommandResult { stdout }
   })
 }
 
 test "a spare needn't start empty, and its own shards help first" with scenarios {
-  input = "code 3 2; limit 2; rack s up 4 down 4; stripe a b b s c; spare s; at 0 fail a"
+  input = """
+    racks a b c up 4 down 4; code 3 2; limit 2; rack s up 4 down 4
+    stripe a b b s c; spare s; at 0 fail a
+    """
+
   stdout = """
     tick 0 stripe 0 margin 1 shard 0 to s from s:3 b:1+2
     stripes: 1, of which 0 lost and 0 stuck
@@ -626,14 +625,15 @@ test "a spare needn't start empty, and its own shards help first" with scenarios
     """
 
   with_tool(() => {
-    expect run_on_equal_racks("--plan", 3, 4, input) == CommandResult { stdout }
+    expect run_scenario("--plan", input) == CommandResult { stdout }
   })
 }
 
 test "an overdue shard goes to the spare, though another rack is freer" with scenarios {
   input = """
-    code 2 2; limit 1; grace 2; rack e up 9 down 9; rack s up 2 down 2; spare s; stripe a b c d
-    at 1 offline a
+    racks a b c d up 4 down 4; code 2 2; limit 1; grace 2; rack e up 9 down 9; rack s up 2 down 2
+    spare s
+    stripe a b c d; at 1 offline a
     """
 
   stdout = """
@@ -652,14 +652,14 @@ test "an overdue shard goes to the spare, though another rack is freer" with sce
     """
 
   with_tool(() => {
-    expect run_on_equal_racks("--plan", 4, 4, input) == CommandResult { stdout }
+    expect run_scenario("--plan", input) == CommandResult { stdout }
   })
 }
 
 test "no repair waits for a slow spare, and a count of 0 is reported" with scenarios {
   input = """
-    code 2 2; limit 2; rack s up 4 down 4; spare s; stripe a b c d; at 0 fail a
-    at 0 link s up 4 down 1; at 1 link s up 4 down 4
+    racks a b c d up 4 down 4; code 2 2; limit 2; rack s up 4 down 4; spare s
+    stripe a b c d; at 0 fail a; at 0 link s up 4 down 1; at 1 link s up 4 down 4
     """
 
   stdout = """
@@ -674,21 +674,13 @@ test "no repair waits for a slow spare, and a count of 0 is reported" with scena
 
     """
 
-  with_tool(() => {
-    expect run_on_equal_racks("", 4, 4, input) == CommandResult { stdout }
-  })
+  with_tool(() => { expect run_scenario("", input) == CommandResult { stdout } })
 }
 
 test "filling the spare keeps no stripe at margin 0" with scenarios {
   input = """
-    code 2 2
-    limit 2
-    rack a up 1 down 9
-    rack b up 1 down 9
-    rack s up 9 down 9
-    stripe a b - -
-    stripe a b - -
-    spare s
+    code 2 2; limit 2; racks a b up 1 down 9; rack s up 9 down 9
+    stripe a b - -; stripe a b - -; spare s
     """
 
   stdout = """
@@ -709,23 +701,14 @@ test "filling the spare keeps no stripe at margin 0" with scenarios {
     """
 
   with_tool(() => {
-    expect run_command("--plan", input) == CommandResult { stdout }
+    expect run_scenario("--plan", input) == CommandResult { stdout }
   })
 }
 
 test "at margin 0 the spare wins a tie, though another rack is freer" with scenarios {
   input = """
-    code 2 1
-    limit 1
-    rack a up 4 down 4
-    rack b up 4 down 4
-    rack c up 4 down 4
-    rack d up 9 down 9
-    rack s up 2 down 2
-    spare s
-    stripe a b c
-    stripe a b c
-    at 0 fail a
+    code 2 1; limit 1; racks a b c up 4 down 4; rack d up 9 down 9; rack s up 2 down 2; spare s
+    stripe a b c; stripe a b c; at 0 fail a
     """
 
   stdout = """
@@ -743,20 +726,12 @@ test "at margin 0 the spare wins a tie, though another rack is freer" with scena
     """
 
   with_tool(() => {
-    expect run_command("--plan", input) == CommandResult { stdout }
+    expect run_scenario("--plan", input) == CommandResult { stdout }
   })
 }
 
 test "at margin 0 the spare's own shards count toward a tie" with scenarios {
-  input = """
-    code 2 2
-    limit 2
-    rack a up 4 down 9
-    rack s up 4 down 4
-    spare s
-    stripe a s - -
-    """
-
+  input = "code 2 2; limit 2; rack a up 4 down 9; rack s up 4 down 4; spare s; stripe a s - -"
   stdout = """
     tick 0 stripe 0 margin 0 shard 2 to s from s:1 a:0
     tick 0 stripe 0 margin 1 shard 3 to a from a:0 s:1
@@ -772,21 +747,15 @@ test "at margin 0 the spare's own shards count toward a tie" with scenarios {
     """
 
   with_tool(() => {
-    expect run_command("--plan", input) == CommandResult { stdout }
+    expect run_scenario("--plan", input) == CommandResult { stdout }
   })
 }
 
 test "at margin 0 a cheaper rack only beats the spare if it can receive" with scenarios {
   input = """
-    code 2 2
-    limit 2
-    rack a up 4 down 1
-    rack b up 4 down 0
-    rack c up 9 down 9
-    rack s up 4 down 2
-    spare s
-    stripe a b - -
-    stripe a b - -
+    code 2 2; limit 2; rack a up 4 down 1; rack b up 4 down 0; rack c up 9 down 9
+    rack s up 4 down 2; spare s
+    stripe a b - -; stripe a b - -
     """
 
   stdout = """
@@ -806,26 +775,14 @@ test "at margin 0 a cheaper rack only beats the spare if it can receive" with sc
     """
 
   with_tool(() => {
-    expect run_command("--plan", input) == CommandResult { stdout }
+    expect run_scenario("--plan", input) == CommandResult { stdout }
   })
 }
 
 test "an away shard at margin 0 takes the fewest transfers too" with scenarios {
   input = """
-    code 2 2
-    limit 2
-    grace 10
-    rack a up 4 down 4
-    rack b up 4 down 4
-    rack c up 4 down 4
-    rack d up 4 down 4
-    rack s up 4 down 4
-    spare s
-    stripe a b c d
-    at 0 offline c
-    at 0 offline d
-    at 3 join c
-    at 3 join d
+    code 2 2; limit 2; grace 10; racks a b c d s up 4 down 4; spare s
+    stripe a b c d; at 0 offline c; at 0 offline d; at 3 join c; at 3 join d
     """
 
   stdout = """
@@ -845,7 +802,7 @@ test "an away shard at margin 0 takes the fewest transfers too" with scenarios {
     """
 
   with_tool(() => {
-    expect run_command("--plan", input) == CommandResult { stdout }
+    expect run_scenario("--plan", input) == CommandResult { stdout }
   })
 }
 
@@ -856,7 +813,7 @@ test "refuses a second spare, and one that isn't declared yet" with scenarios {
   )
 
   with_tool(() => {
-    expect run_on_equal_racks("", 4, 4, "code 2 2; limit 2; {lines}")
+    expect run_scenario("", "racks a b c d up 4 down 4; code 2 2; limit 2; {lines}")
       == CommandResult { exit_code: 2, stderr: "triage: standard input:{message}\n" }
   })
 }
@@ -914,12 +871,18 @@ test "reads comments, tabs and CR LF, and a last line with no end" with scenario
   })
 }
 
+test "lines may be indented" with scenarios {
+  input = "{small_cluster}\n{events}".replace("\n", "\n ")
+  with_tool(() => {
+    expect run_command("", input) == CommandResult { stdout: summary }
+  })
+}
+
 test "a mistake's line is counted within its own file, comments included" with scenarios {
   stderr = "triage: events:3: the shard has to be a number from 0 to 2\n"
 
   with_tool(() => {
-    racks = "rack a up 1 down 2\nrack b up 1 down 2\nrack c up 1 down 2\n"
-    write_file("cluster", "code 2 1\nlimit 1\n{racks}stripe a b c\n")
+    write_file("cluster", expand("code 2 1; limit 1; racks a b c up 1 down 2; stripe a b c"))
     write_file("events", "# Tonight.\nat 0 fail a\nat 1 lose 0 3\n")
     expect run_command("cluster events") == CommandResult { exit_code: 2, stderr }
   })
@@ -927,15 +890,8 @@ test "a mistake's line is counted within its own file, comments included" with s
 
 test "a stripe is stuck if no downlink can take its partial sums in one tick" with scenarios {
   input = """
-    code 3 2
-    limit 2
-    rack a up 9 down 1
-    rack b up 9 down 1
-    rack c up 9 down 1
-    rack d up 9 down 1
-    stripe a b c d -
-    stripe a b c - -
-    stripe a a b c -
+    code 3 2; limit 2; racks a b c d up 9 down 1
+    stripe a b c d -; stripe a b c - -; stripe a a b c -
     """
 
   stdout = """
@@ -954,21 +910,14 @@ test "a stripe is stuck if no downlink can take its partial sums in one tick" wi
     """
 
   with_tool(() => {
-    expect run_command("--plan", input) == CommandResult { exit_code: 1, stdout }
+    expect run_scenario("--plan", input) == CommandResult { exit_code: 1, stdout }
   })
 }
 
 test "a wide code's repair reads its own rack first, and no more than it needs" with scenarios {
   input = """
-    code 15 5
-    limit 5
-    rack a up 1 down 3
-    rack b up 1 down 3
-    rack c up 1 down 3
-    rack d up 1 down 3
-    rack e up 1 down 3
-    stripe a a a a a b b b b b c c c c c d d d d d
-    at 2 lose 0 17
+    code 15 5; limit 5; racks a b c d e up 1 down 3
+    stripe a a a a a b b b b b c c c c c d d d d d; at 2 lose 0 17
     """
 
   stdout = """
@@ -984,21 +933,14 @@ test "a wide code's repair reads its own rack first, and no more than it needs" 
     """
 
   with_tool(() => {
-    expect run_command("--plan", input) == CommandResult { stdout }
+    expect run_scenario("--plan", input) == CommandResult { stdout }
   })
 }
 
 test "with no parity, any missing shard loses its stripe" with scenarios {
   input = """
-    code 2 0
-    limit 1
-    rack a up 1 down 2
-    rack b up 1 down 2
-    rack c up 1 down 2
-    stripe a b
-    stripe c -
-    stripe b c
-    at 4 fail a
+    code 2 0; limit 1; racks a b c up 1 down 2
+    stripe a b; stripe c -; stripe b c; at 4 fail a
     """
 
   stdout = """
@@ -1014,20 +956,16 @@ test "with no parity, any missing shard loses its stripe" with scenarios {
     """
 
   with_tool(() => {
-    expect run_command("--plan", input)
+    expect run_scenario("--plan", input)
       == CommandResult { exit_code: 1, stdout, stderr: above_parity(1, 0) }
   })
 }
 
 test "a tick's events apply in order, and a repair can wait for the last tick" with scenarios {
   input = """
-    code 1 1
-    limit 1
-    rack hall-2.row-14.rack-07 up 1 down 1
-    rack hall-2.row-14.rack-08 up 1 down 1
+    code 1 1; limit 1; racks hall-2.row-14.rack-07 hall-2.row-14.rack-08 up 1 down 1
     stripe hall-2.row-14.rack-07 hall-2.row-14.rack-08
-    at 1000000000000000000 join hall-2.row-14.rack-08
-    at 5 join hall-2.row-14.rack-08
+    at 1000000000000000000 join hall-2.row-14.rack-08; at 5 join hall-2.row-14.rack-08
     at 5 fail hall-2.row-14.rack-08
     """
 
@@ -1044,19 +982,12 @@ test "a tick's events apply in order, and a repair can wait for the last tick" w
     """
 
   with_tool(() => {
-    expect run_command("--plan", input) == CommandResult { stdout }
+    expect run_scenario("--plan", input) == CommandResult { stdout }
   })
 }
 
 test "a repair inside one rack needs no link" with scenarios {
-  input = """
-    code 2 3
-    limit 3
-    rack a up 0 down 0
-    rack b up 0 down 0
-    stripe b b a a -
-    """
-
+  input = "code 2 3; limit 3; racks a b up 0 down 0; stripe b b a a -"
   stdout = """
     tick 0 stripe 0 margin 2 shard 4 to a from a:2+3
     stripes: 1, of which 0 lost and 0 stuck
@@ -1070,23 +1001,14 @@ test "a repair inside one rack needs no link" with scenarios {
     """
 
   with_tool(() => {
-    expect run_command("--plan --samples 0", input) == CommandResult { stdout }
+    expect run_scenario("--plan --samples 0", input) == CommandResult { stdout }
   })
 }
 
 test "a rack that joins and goes offline within a tick gets a new grace" with scenarios {
   input = """
-    code 1 2
-    limit 1
-    grace 3
-    rack a up 2 down 2
-    rack b up 2 down 2
-    rack c up 2 down 2
-    rack d up 2 down 2
-    stripe a b c
-    at 1 offline a
-    at 3 join a
-    at 3 offline a
+    code 1 2; limit 1; grace 3; racks a b c d up 2 down 2
+    stripe a b c; at 1 offline a; at 3 join a; at 3 offline a
     """
 
   stdout = """
@@ -1104,6 +1026,6 @@ test "a rack that joins and goes offline within a tick gets a new grace" with sc
     """
 
   with_tool(() => {
-    expect run_command("--plan", input) == CommandResult { stdout }
+    expect run_scenario("--plan", input) == CommandResult { stdout }
   })
 }
