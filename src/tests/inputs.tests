@@ -1,6 +1,9 @@
 // Helpers for the tests that write out a scenario.
 import ../shared/scenario { Parser, Scenario }
 
+// This is shorthand for `expand`.
+pub const six_racks = "racks a b c d e f up 5 down 5"
+
 pub fn parse(input: Str) -> Scenario {
   var parser = Parser()
   for line in input.lines() { parser.add_line(line) }
