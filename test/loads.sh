@@ -1,44 +1,36 @@
 #!/bin/sh
 # Runs the built program, $PROGRAM, on scenarios that are large enough for it to use all cores.
-# Each checksum is of what it printed when it still planned every scenario a tick at a time.
+# Each hash is of what it printed when it still planned every scenario a tick at a time.
 # If a plan is meant to change, change test/model.stet too, and run slow/loads.sh first.
 set -eu
 
-examples=$(dirname "$0")/../examples
-
-expect_plan() {
-  actual=$(cksum < plan)
-  [ "$actual" = "$2" ] || { echo "$1: expected the checksum $2, but got $actual"; exit 1; }
-}
+. "$(dirname "$0")/helpers.sh"
 
 check() {
-  "$examples/loads.sh" "$1" 250000 > scenario
-  timeout 120 "$PROGRAM" --plan scenario > plan
-  expect_plan "$1" "$2"
+  "$examples/loads.sh" "$1" 250000 > "$1"
+  expect_plan 120 "$2" "$1"
 
   # The report is the same without the plan, and from a pipe.
-  cat scenario | timeout 120 "$PROGRAM" > report
-  tail -n "$(wc -l < report)" plan | cmp - report
+  cat "$1" | timeout 120 "$PROGRAM" > report
+  timeout 120 "$PROGRAM" --plan "$1" | tail -n "$(wc -l < report)" | cmp - report
 }
 
-check wide '297420410 34081918'
-check mixed '957940284 32352011'
-check throttled '116370158 32498491'
-check groups '156740878 35510501'
-check packed '361513115 52745296'
+check wide 0ba01f579be1aa0e
+check mixed 9a5d916e837cae66
+check throttled a4ccdc4a8c9f3685
+check groups 9f1bd3b7f3725533
+check packed 41f8f0e1df7b8f52
 
 # A disk fails in each of the first 40 ticks. The thousands that follow would time out if they were
 # planned one at a time.
 "$examples/loads.sh" throttled > scenario
 for tick in $(seq 40); do echo "at $tick lose $((tick * 977)) $((tick % 14))"; done >> scenario
-timeout 60 "$PROGRAM" --plan scenario > plan
-expect_plan 'forty disks' '1151236790 131074820'
+expect_plan 60 7201a6c924352c5b scenario
 
 # This takes more ticks than one window holds.
 "$examples/generate.sh" 600000 10 4 2 8 20 > scenario
 echo 'at 0 fail r0' >> scenario
-timeout 120 "$PROGRAM" --plan scenario > plan
-expect_plan 'eight racks' '723624265 96818494'
+expect_plan 120 c3dd26a4adadc4dd scenario
 
 # A mistake is found at its line, whichever core reads it.
 sed '500000s/r[0-9]*$/r99/' scenario > mistaken

@@ -4,19 +4,14 @@
 # need about ten seconds at most. The time limit leaves room for a slow and busy machine.
 set -eu
 
-loads=$(dirname "$0")/../examples/loads.sh
+. "$(dirname "$0")/helpers.sh"
 
-check() {
-  actual=$(timeout 100 "$PROGRAM" --plan "$1" | sha256sum | cut -c 1-16)
-  [ "$actual" = "$2" ] || { echo "$1: expected the hash $2 in time, but got $actual"; exit 1; }
-}
+"$examples/loads.sh" long > long_code
+expect_plan 100 f493ffc9272d03d9 long_code
 
-"$loads" long > long_code
-check long_code f493ffc9272d03d9
-
-"$loads" throttled > throttled
+"$examples/loads.sh" throttled > throttled
 { cat throttled; echo 'at 0 link r59 up 4294967295 down 4294967295'; } > unlimited_rack
-check unlimited_rack 5580cc14fca8d252
+expect_plan 100 5580cc14fca8d252 unlimited_rack
 
 { cat throttled; for tick in $(seq 1000); do echo "at $tick lose $tick 0"; done; } > thousand_disks
-check thousand_disks 53f1683e925741d3
+expect_plan 100 53f1683e925741d3 thousand_disks

@@ -3,7 +3,7 @@
 # ten seconds at most. The time limit leaves room for a slow and busy machine.
 set -eu
 
-examples=$(dirname "$0")/../examples
+. "$(dirname "$0")/helpers.sh"
 
 expect_line() {
   grep -qx -- "$1" report || { echo "expected '$1', but got: $(cat report)"; exit 1; }
@@ -22,8 +22,7 @@ expect_line "stripes ever unavailable: $in_all_five"
 check() {
   "$examples/loads.sh" "$1" > cluster
   "$examples/outages.sh" 36 "$2" 50 10 5 > outages
-  actual=$(timeout 100 "$PROGRAM" --plan cluster outages | sha256sum | cut -c 1-16)
-  [ "$actual" = "$3" ] || { echo "$1: expected the hash $3 in time, but got $actual"; exit 1; }
+  expect_plan 100 "$3" cluster outages
 }
 
 check mixed 60 40c41205b68c2f97

@@ -3,7 +3,7 @@
 # large cluster. Each run should need about three seconds, and is promised to need under 30.
 set -eu
 
-generate=$(dirname "$0")/../examples/generate.sh
+. "$(dirname "$0")/helpers.sh"
 
 # check HASH POOL_RACKS ALL_RACKS [LINE...]
 check() {
@@ -11,14 +11,13 @@ check() {
   for rack in $(seq "$2" $(($3 - 1))); do echo "rack r$rack up 40 down 40"; done > rest
   shift 3
   printf '%s\n' 'at 0 fail r0' "$@" >> rest
-  actual=$(timeout 30 "$PROGRAM" --plan pool rest | sha256sum | cut -c 1-16)
-  [ "$actual" = "$expected" ] || { echo "expected the hash $expected in time, but got $actual"; exit 1; }
+  expect_plan 30 "$expected" pool rest
 }
 
-"$generate" 1000000 17 3 1 30 40 > pool
+"$examples/generate.sh" 1000000 17 3 1 30 40 > pool
 for racks in 300 256 1000; do check 6311509eff3eee6e 30 $racks; done
 
-"$generate" 1000000 10 4 1 24 40 > pool
+"$examples/generate.sh" 1000000 10 4 1 24 40 > pool
 check cabce4bd56c28c13 24 300 'spare r299'
 check 58d928a6838cdd2c 24 300 'at 5 offline r299' 'at 9 join r299'
 
