@@ -136,7 +136,7 @@ These tests check the whole output, and so also what the proofs leave out:
 | test/outages.sh | A power cut in five racks loses none of a million stripes, and just those in all five are unavailable. Two plans with 36 outages still have the same checksums, and don't take minutes. |
 | test/spare.sh | Among a million stripes, a spare with unlimited links gets exactly one shard of each damaged stripe if the limit is 1, and most of `mixed`'s. Neither takes minutes. In a third cluster, a spare adds no time at margin 0. |
 | test/pool.sh | Pools of a million stripes, among 256 to 1,000 racks, still have the same checksums and take under 30 s. |
-| test/loads.sh | Large plans still have the same checksums. slow/loads.sh, which takes minutes, compares five of those plans with the model. |
+| test/windows.sh | Large plans still have the same checksums. slow/against_model.sh, which takes minutes, compares five of those plans with the model. |
 
 ## The code
 [CODE.md](CODE.md) is a map of the source and its tests.

@@ -1,6 +1,6 @@
 #!/bin/sh
-# Compares the program with the plain model on the very scenarios whose checksums test/loads.sh
-# keeps. Run it before you change those checksums. It takes a few minutes.
+# Compares the program with the plain model on the very scenarios whose hashes test/windows.sh
+# keeps. Run it before you change those hashes. It takes a few minutes.
 set -eu
 
 cd "$(dirname "$0")/.."

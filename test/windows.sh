@@ -1,7 +1,7 @@
 #!/bin/sh
-# Runs the built program, $PROGRAM, on scenarios that are large enough for it to use all cores.
+# Runs the built program, $PROGRAM, on scenarios that it plans in windows, on all cores.
 # Each hash is of what it printed when it still planned every scenario a tick at a time.
-# If a plan is meant to change, change test/model.stet too, and run slow/loads.sh first.
+# If a plan is meant to change, change test/model.stet too, and run slow/against_model.sh first.
 set -eu
 
 . "$(dirname "$0")/helpers.sh"
