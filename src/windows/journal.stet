@@ -66,6 +66,8 @@ pub inline fn Journal.add(
   @ends[tick] = at + @entry_size
   edit so_far = @page_fingerprints[at / page_size]
   so_far = fingerprint.followed_by(so_far, line_fingerprint)
+
+  // With 15 data shards, `shard_bits` is 64, and shifting a u64 that far in one step would panic.
   above = (u64(stripe) <<% (@shard_bits - 1)) <<% 1
   @bytes.store_le64(at, above | (helpers <<% 4) | u64(shard))
   if @entry_size > 8 { @bytes.store_le64(at + 8, u64(stripe) >> (64 - @shard_bits)) }
@@ -111,6 +113,8 @@ pub fn Journal.entries_per_page(self) -> Int { @last_start / @entry_size + 1 }
 pub inline fn Journal.entry(self, page: u32, index: Int) -> Entry {
   at = Int(page) * page_size + index * @entry_size
   first = @bytes.load_le64(at)
+
+  // This takes two steps for the same reason as in `add`.
   var stripe = (first >> (@shard_bits - 1)) >> 1
   if @entry_size > 8 { stripe |= @bytes.load_le64(at + 8) <<% (64 - @shard_bits) }
   stripe_bits = min(8 * @entry_size - @shard_bits, 56)

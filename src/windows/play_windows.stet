@@ -30,6 +30,16 @@ pub data Budget {
   few_event_ticks: Size = 512,
 }
 
+// Work other than looking at stripes has to be charged too, or a run that's mostly such work would
+// never change over. These rates are rough, and only affect when it does.
+//
+// When a rack fails, every stripe is swept for its shards, but by vector code on all cores.
+const stripes_swept_per_look = 8
+
+// A window copies a frame for each tick. However short it is, it also makes its idle frame and its
+// openings, which grow with the racks as a frame does, and are charged as this many more.
+const setup_frames = 32
+
 // What's left of a scenario, to be played a tick at a time.
 pub data Rest { scenario: Scenario, changeover: Changeover? }
 
@@ -140,7 +150,7 @@ fn Run.apply(edit self, change: Change) -> List<Size> {
   match change {
     :rack_fails(rack) => {
       @is_in_service[rack] = false
-      @looks_left -= @stripes.layout.stripe_count / 8
+      @looks_left -= @stripes.layout.stripe_count / stripes_swept_per_look
       return @stripes.lose_rack(rack)
     }
     :rack_goes_offline(_) => panic("windows don't take a scenario with outages")
@@ -199,7 +209,8 @@ fn Run.play_window<E>(
     )
   }
 
-  setting_up = @stripes.block_count() + (ticks + 32) * idle_frame.size / lane_count
+  // Passing over a block of stripes counts as a look, and so does copying a vector of a frame.
+  setting_up = @stripes.block_count() + (ticks + setup_frames) * idle_frame.size / lane_count
   @looks_left += budget.looks_per_repair * count - tally.effort - setting_up
   @tick += ticks
   tally.is_full

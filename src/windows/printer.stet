@@ -13,6 +13,14 @@ const pieces_per_batch = 8
 // This allows for the longest lines that there could be, so a piece is usually far smaller.
 const piece_room = 256 * 1024
 
+// Without its racks, a line is `tick T stripe S margin M shard N to  from` and a newline. That's 38
+// bytes, and up to 19 digits for the tick, 17 for the stripe and 2 each for the others, rounded up.
+const line_overhead = 80
+
+// A line names its destination, and at most a rack for each helper, with this much around the name,
+// as in ` east:15`.
+const name_overhead = 4
+
 // Text is copied in whole blocks, so a line may spill this far past its end.
 const slack = 32
 
@@ -68,7 +76,8 @@ pub fn Printer.print_window<E>(edit self, window: Planned, print: nonblocking fn
 
   pages = window.journal.pages()
   longest_name = @rack_names.map(name => name.size).max() else 0
-  longest_line = 80 + (window.layout.code.data_shards + 1) * (longest_name + 4)
+  longest_line =
+    line_overhead + (window.layout.code.data_shards + 1) * (longest_name + name_overhead)
   longest_page = longest_line * window.journal.entries_per_page()
   per_piece = max(piece_room / longest_page, 1)
   per_batch = per_piece * pieces_per_batch

@@ -416,6 +416,9 @@ inline fn Timetable.try_tick(edit self, tick: Size, request: Request, edit route
   @try_shape(tick, request.shape, proof_only(0), edit route)
 }
 
+// This and `try_forced` differ only in the planner's function that's inlined in them, so change
+// them together. Speed needs both: as one function that chose between the two, whole runs of
+// `wide`, `mixed` and `groups` took 7 to 14% longer.
 simd fn Timetable.try_shape(
   edit self,
   tick: Size,
@@ -449,6 +452,7 @@ simd fn Timetable.try_shape(
   @note_try(tick, shape, route.destination, exhausted)
 }
 
+// See `try_shape` for why this is a function of its own.
 simd fn Timetable.try_forced(edit self, tick: Size, shape: Shape, edit route: Route) -> Bool {
   proved require shape.is_sound(@rules) and shape.is_forced and tick < @ticks.size
   proved require @is_ready()

@@ -184,6 +184,11 @@ inline fn best_holder(rules: Rules, shape: Shape, downs: [u32], counts: Lanes) -
   largest(scores)
 }
 
+// Lanes beyond the code's width count for nothing, so stopping at it only saves time. But once the
+// loop is unrolled, each test for that is a branch. Common codes are 9 or more wide and would never
+// stop within this many pairs, so those go without one. Any number gives the same ranks.
+const untested_pairs = 5
+
 inline fn rank_by_shards(keys: Lanes, counted: Lanes, width: Int) -> Lanes {
   claim if every j in width..lane_count { j < 0 or counted[j] == 0 } {
     every k in 0..lane_count { result[k] == keys_above(counted, keys[k]) }
@@ -195,7 +200,7 @@ inline fn rank_by_shards(keys: Lanes, counted: Lanes, width: Int) -> Lanes {
       even[k] + odd[k] == count_below(2 * pair, j => counted[j] > keys[k])
     }
 
-    if pair >= 5 and 2 * pair >= width { break }
+    if pair >= untested_pairs and 2 * pair >= width { break }
     for k in 0..lane_count {
       even[k] = if counted[2 * pair] > keys[k] { even[k] + 1 } else { even[k] }
       odd[k] = if counted[2 * pair + 1] > keys[k] { odd[k] + 1 } else { odd[k] }
