@@ -82,3 +82,14 @@ pub fn first_from<n>(set: [u64; n], start: Size) -> Size? {
 
   none
 }
+
+// This is for a loop that takes a word's bits from the lowest up, by `word &= word - 1`.
+pub proof fn lowest_bit(word: u64) {
+  require word != 0
+
+  spec (lowest, rest) = (word.trailing_zeros(), word & (word -% 1))
+  claim lowest < 64 and has_bit(word, lowest) and rest.trailing_zeros() > lowest
+  claim every k in 0..64 { k >= lowest or not has_bit(word, k) }
+  claim every k in 0..64 { has_bit(rest, k) == (has_bit(word, k) and k != lowest) }
+  claim every k in 0..64 { k >= rest.trailing_zeros() or not has_bit(rest, k) }
+}

@@ -206,7 +206,7 @@ inline fn add_rows(start: Counter, rows: [Row], chosen: BucketSet) -> Counter {
       }
 
       spec (before, next) = (counter, open.trailing_zeros())
-      proof lowest_bit(open)
+      proof bits.lowest_bit(open)
       increment(edit counter, rows[group * 64 + open.trailing_zeros()])
       open &= open - 1
       proof counts_a_bucket(before, counter, start, rows, chosen, group * 64 + next)

@@ -11,6 +11,7 @@ part proofs/window
 
 import parallel
 import cpu/simd512
+import ../shared/bits
 import ../shared/cluster { Rack }
 import ../shared/samples { Sampler }
 import ../shared/steps { Helper, Repair }
@@ -356,7 +357,7 @@ inline fn Queue.choose_from_block(
     }
 
     lane = left.trailing_zeros()
-    proof lowest_stripe(left)
+    proof bits.lowest_bit(left)
     has_moved = (moved >> lane) & 1 == 1
     prove has_moved == @moved_here.has(first + lane)
     prove not has_moved or @moved_here[0] == first + lane

@@ -60,15 +60,6 @@ spec fn has_counted(
   }
 }
 
-pub proof fn lowest_bit(bits: u64) {
-  require bits != 0
-  claim bits.trailing_zeros() < 64 and has_bit(bits, bits.trailing_zeros())
-  claim every k in 0..64 { k >= bits.trailing_zeros() or not has_bit(bits, k) }
-  claim every k in 0..64 {
-    has_bit(bits & (bits - 1), k) == (has_bit(bits, k) and k != bits.trailing_zeros())
-  }
-}
-
 proof fn none_is_open(buckets: [Bool], chosen: BucketSet, start: Int, end: Int) {
   require 0 <= start <= end, every bucket in start..end { not is_in(chosen, bucket) }
   decreases end

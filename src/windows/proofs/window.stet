@@ -205,18 +205,6 @@ proof fn spent_serves_all(queue: Queue, margin: Int, timetable: Timetable, strip
   }
 }
 
-proof fn lowest_stripe(left: u64) {
-  require left != 0
-
-  spec rest = left & (left -% 1)
-  claim has_bit(left, left.trailing_zeros()) and rest.trailing_zeros() > left.trailing_zeros()
-  claim every k in 0..block_size {
-    has_bit(rest, k) == (has_bit(left, k) and k != left.trailing_zeros())
-  }
-
-  claim every k in 0..block_size { k >= rest.trailing_zeros() or not has_bit(rest, k) }
-}
-
 proof fn marking_a_stripe(word: u64, lane: Int) {
   require 0 <= lane < block_size
   claim every k in 0..block_size {
