@@ -37,3 +37,21 @@ Neither planner imports the other, and src/shared/ imports neither. They meet on
 | ways, counting | What it means that a repair can start, and counts of lanes, for the claims |
 
 Each planner's lemmas are in its proofs/ folder. Like choices, ways and counting, they aren't built into the program.
+
+## The tests
+A module's own tests are beside it. README.md says what's proved and what's only tested.
+
+| Where | What |
+|-|-|
+| src/main.tests | The command's files, streams and exit codes, and the helpers that run it |
+| src/tests/: plans, warnings, sample_data, outages, spare | The command's whole output, by subject |
+| src/tests/inputs.tests | Helpers that write and parse a scenario |
+| src/play.tests | One planner against the other |
+| src/tests/audit.tests | Both planners and the model, against a brute force |
+| src/tests/limits.tests | Both planners against the model, at the edges of what windows take |
+| test/model.stet, test/clusters.stet | The plain model, and random clusters for it |
+| test/large_plans.stet | The built program against the model |
+| test/*.sh | The built program, mostly at full size. helpers.sh checks a plan's hash. |
+| slow/against_model.sh | The model on test/windows.sh's first five scenarios. Run it by hand before you change their hashes. |
+
+The model, the brute force, choices.stet, ways.stet and the other spec functions repeat the rules on purpose. Don't merge them with the code that they check, or with each other, since one slip would then change both.

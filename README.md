@@ -1,11 +1,37 @@
 # Shard Rebuild Triage
 
-`triage` orders erasure-code repairs after rack failures. Given placements, link capacities and events, it repairs the stripes that are closest to loss first, and chooses each repair's helpers and destination. Helpers in one rack add up their contributions, so the rack sends one shard's worth however many of them there are. It carries out a sample of the repairs on real bytes, and reports how long stripes were at risk.
+`triage` plans the repairs in an erasure-coded storage cluster after racks fail. It puts the data that's closest to being lost first, chooses which racks read and receive each repair, and reports how long the data was at risk.
+
+## The words that it uses
+Such a cluster keeps its data in *stripes*. A stripe is a set of equal pieces, called *shards*, that are spread over the racks. With a 4+2 *code*, each stripe has 4 shards of data and 2 of parity, and any 4 of them are enough to rebuild the others. A stripe's *margin* is how many more shards it can lose, so at margin 0 the next loss destroys it.
+
+A *repair* rebuilds one shard in a destination rack, from other shards that are its *helpers*. Helpers in the same rack add up their contributions first, so that rack makes only one *transfer*, the size of a shard.
+
+Time passes in equal steps, called *ticks*. Each rack's links can carry only so many transfers in a tick, and all of a repair's transfers have to fit in one tick.
+
+## An example
+In examples/small.txt, two stripes are spread over a small cluster, and then rack a fails:
+
+    code 4 2      # 4 data shards and 2 parity shards
+    limit 2       # at most 2 of a stripe's shards in a rack
+
+    rack a up 1 down 2
+    rack b up 1 down 2
+    rack c up 1 down 2
+    rack d up 1 down 2
+    rack e up 1 down 2
+
+    stripe a b b c c d
+    stripe a a b b c c
+
+    at 3 fail a
+
+Build the program and run it from the top of the project:
 
     stet build -o tmp/triage
     tmp/triage --plan examples/small.txt
 
-prints
+It prints the plan, and then the report:
 
     tick 3 stripe 1 margin 0 shard 0 to d from b:2+3 c:4+5
     tick 4 stripe 0 margin 1 shard 0 to d from d:5 b:1+2 c:3
@@ -19,124 +45,79 @@ prints
        any             2              3             5
     sample rebuilds: 3 of 3 matched, on 4096-byte shards
 
-A stripe's *margin* is how many more shards it can lose, so at 0 the next loss destroys it. `b:2+3` is rack b's sum of shards 2 and 3. The table has a row for each margin at which stripes waited: the most that waited at once, the ticks in which any did, and their total wait. A *lost* stripe has too few shards left. A *stuck* one isn't lost, but no rack with room for it can get enough help over the links, or too many of its shards are in racks that never come back online.
+Stripes, shards and ticks count from 0. Stripe 1 lost two shards, so it goes first: its shard 0 is rebuilt in rack d, from rack b's sum of shards 2 and 3 and rack c's sum of shards 4 and 5.
 
-| Option | |
-|-|-|
-| `--plan` | Print each repair, and each lost, unavailable and stuck stripe, before the report. |
-| `--samples N` | Carry out N of the repairs, chosen at random, with a Reed-Solomon code over GF(256). The default is 100. |
-| `--data FILE` | Use this file as the sample stripe's data, in place of random bytes. It can't be empty or all zeros. |
-
-It exits with 0 if every stripe ends up whole, 1 if any is lost or stuck, 2 for bad input, 3 if its output couldn't be written, and 4 if a sample came out wrong. A closed pipe, as with `| head`, ends it with 141, and a panic with 101.
-
-Before it starts planning, it warns on standard error if the limit is above the number of parity shards, and then if any stripe is given with more shards in one rack than the limit:
-
-    triage: warning: limit 2 is above parity 1, so one rack can hold a fatal share of a stripe
-    triage: warning: stripes given over the limit: 2, the first is stripe 1 with 3 shards in rack b
-
-Warnings change neither the output nor the exit code.
+A *lost* stripe has too few shards left. A *stuck* one isn't lost, but no rack with room for it can get enough help within a tick, or too many of its shards are in racks that stay offline. The table has a row for each margin at which stripes waited, with the most that waited at once, the ticks in which any did, and their total wait.
 
 ## Input
-The files are read in order as one scenario, or standard input if there are none. `#` starts a comment. The code and the limit come before the stripes, and a rack or a stripe before any line that names it. Stripes, shards and ticks count from 0.
+The files that you name are read in order as one scenario, or standard input is if you name none. `#` starts a comment. The code and the limit come before the stripes, and a rack or a stripe comes before any line that names it.
 
 | Line | Meaning |
 |-|-|
 | `code 4 2` | Each stripe has 4 data shards and 2 parity shards. There can be 256 in all. |
 | `limit 2` | A rack may hold 2 shards of a stripe. |
 | `rack a up 10 down 20` | Rack a can send 10 shards in a tick, and receive 20. There can be 65,535 racks. |
-| `spare a` | Rack a is filled first. This can be given once. |
-| `stripe a b b c - d` | The rack of each shard of the next stripe, or `-` if it's already missing. |
+| `stripe a b b c - d` | The next stripe's shards are in these racks, and `-` is one that's already missing. |
 | `at 3 fail a` | At the start of tick 3, rack a loses everything and goes out of service. |
 | `at 3 offline a` | It keeps its shards, but neither sends nor receives, as in a reboot or a power cut. |
 | `at 9 join a` | It returns to service: empty if it failed, or with the shards that it still holds if it was offline. |
 | `at 4 link a up 5 down 0` | Its capacities change. |
 | `at 7 lose 12 3` | Stripe 12 loses shard 3, as when a disk fails. |
 | `grace 20` | A rack that went offline in tick T is *overdue* from tick T+20. This can be given once, anywhere, and is 0 otherwise. |
+| `spare a` | Rack a is the *spare*, which is filled first. This can be given once. |
 
-A repair takes one tick, so all of its transfers have to fit in that tick. NOTES.md has the other decisions.
+### Outages
+The shards of an offline rack are *away*. They don't count toward a margin, but a stripe is only lost when too few of its shards exist. Below margin 0 it's *unavailable*, and can't be repaired until enough shards return. An away shard is rebuilt once its rack is overdue, or sooner if its stripe is at margin 0. Its line of the plan then ends with the rack whose old copy is to be cleaned up, as in `replacing a`.
 
-## Outages
-The shards of an offline rack are *away*. They put their stripes at risk and don't count toward a margin, but a stripe is only lost when too few of its shards exist. Below margin 0 it's *unavailable*, and the table has a row for each negative margin. An away shard is rebuilt once its rack is overdue, or sooner if its stripe is at margin 0. The plan then names the rack whose copy is to be cleaned up:
+If the input has any `offline` event at all, the report also counts the away shards that were rebuilt and the stripes that were ever unavailable.
 
-    tick 2 stripe 7 unavailable
-    tick 4 stripe 0 margin 1 shard 0 to e from b:1 c:2 replacing a
+### A spare rack
+An empty rack has no helpers of its own, so it's seldom the cheapest destination. If you name it as the spare, a repair goes to it whenever it's in service, is under the limit and can be reached over the links in that tick, even if another rack would need fewer transfers. At margin 0, though, the spare only wins a tie.
 
-If the input has any `offline` event, the report has two more lines. The second counts each stripe once.
+The spare needn't start empty, every event applies to it, and it's still the spare after it rejoins. Whenever there's a spare, the report counts the repairs that went to it, including any that were later destroyed. Nothing bounds how many stripes it gets, so **a fast spare can become the costliest rack to lose.**
 
-    away shards rebuilt: 3
-    stripes ever unavailable: 1
+## Options, warnings and exit codes
+- `--plan` prints each repair, and each lost, unavailable and stuck stripe, before the report.
+- `--samples N` carries out N of the repairs on real bytes, with a Reed-Solomon code over GF(256). They're chosen at random, and the default is 100.
+- `--data FILE` gives the bytes for those samples, in place of random ones. The file can't be empty or all zeros.
 
-## A spare rack
-An empty rack has no helpers of its own, so it's seldom the cheapest destination. If it's named as the *spare*, a repair goes to it whenever it's in service and the links can still carry the transfers in that tick, even if another rack would need fewer. The exception is a repair at margin 0, which takes the fewest transfers that it can, so there the spare only wins a tie. Any other repair goes where it otherwise would, and none waits for the spare.
+Before it plans, the program warns on standard error if the limit is above the number of parity shards, and then if any stripe is given with more shards in one rack than the limit. Warnings change neither the output nor the exit code.
 
-In every other way it's an ordinary rack. **It gets no more than the limit of any one stripe.** It needn't start empty, every event applies to it, and it's still the spare after it rejoins. The report has one more line, which counts every repair that went to it, even if that shard was later destroyed:
-
-    rebuilt on the spare: 2
-
-In SPEED.md's `mixed`, an added empty rack whose links carry 2,000 gets 855 of the 1.2 million rebuilt shards. As the spare it gets 920,910, for 10% more transfers.
-
-**A fast spare can become the costliest rack to lose.** The limit holds for each stripe, but nothing bounds how many stripes the spare gets. Those 920,910 shards are about four times an average rack's share.
+It exits with 0 if every stripe ends up whole, 1 if any is lost or stuck, 2 for bad input, 3 if its output couldn't be written, and 4 if a sample came out wrong. A closed pipe, as with `| head`, ends it with 141, and a panic with 101.
 
 ## Speed
-[SPEED.md](SPEED.md) has the times that are promised, those that were measured, and the clusters that are slower.
+On four idle cores, a million stripes in an ordinary cluster take under 30 seconds and at most about 200 MB. Some clusters take longer, such as those with only about a dozen racks, very narrow links or a very wide code. [SPEED.md](SPEED.md) has the full promise, the slower cases and the measured times.
 
-## What's proved, checked and tested
-**Proved, both in windows and a tick at a time**
-- Among repairs that can start, those with the least margin go first, and no tick ends while one could still start. A repair *can start* if its shard is missing, in an overdue rack, or away at margin 0, and any destination and senders at all would do, whether or not the planner would choose them.
-- The planner never asks a link for more than it has left in that tick. Each transfer that it plans is charged to the uplink and the downlink at its ends, and to no other link.
-- A repair never goes to a rack that already holds the limit of that stripe's shards, counting those that are still being rebuilt. Placing the shard leaves that rack within the limit, and overwrites no other shard.
+## What's proved and what's only tested
+The program has two planners. One goes a tick at a time, and takes every scenario that has an outage or a spare. The other plans a *window* of many ticks at once, and is used where it can be, since it's far faster.
 
-**Proved only in windows**
-- A repair reads as many shards as the code has data shards, none of them is missing, and its senders are just the other racks that hold them. Scenarios with an outage or a spare aren't planned in windows, so for them this is only tested.
+These rules are **proved of both planners:**
+- Among repairs that can start, those with the least margin go first, and no tick ends while one could still start. A repair *can start* if its shard is due to be rebuilt, and any destination and helpers at all would do.
+- No link is asked for more than it has left in a tick. Each transfer is charged to the links at its two ends, and to no others.
+- No repair goes to a rack that already holds the limit of that stripe's shards, counting those that are being rebuilt, and none overwrites another shard.
 
-**Proved only a tick at a time, which is how every scenario with an outage or a spare is planned**
-- The lowest stripe goes first among those with the same margin, and each tick starts with idle links.
+These are **proved only a tick at a time:**
+- At the same margin the lowest stripe goes first, and each tick starts with idle links.
 - A stripe is found lost exactly when too few of its shards exist, counting away ones, and only once.
-- No repair reads from or writes to an offline rack.
-- An away shard is rebuilt only if its rack is overdue or its stripe's margin is 0. That a rack becomes overdue just when its grace runs out is only tested.
-- A repair at margin 0 takes the fewest transfers that any destination and senders could, on what the links have left. So does any repair that doesn't go to the spare.
-- A repair goes to the spare whenever the spare is in service, has room under the limit, and any senders at all could bring it enough help on what the links have left. Only at margin 0 may it go elsewhere instead, and then with fewer transfers than any way to the spare.
-- No repair waits for the spare: if any destination would do, it starts. But above margin 0, the extra transfers to the spare can leave less of a link for the repairs that come after.
+- No repair reads from or writes to an offline rack. An away shard is rebuilt only if its rack is overdue or its stripe's margin is 0.
+- A repair at margin 0 takes the fewest transfers that it could on what the links have left. So does any repair that doesn't go to the spare.
+- A repair goes to the spare whenever there's a way for it to, unless it's at margin 0 and needs fewer transfers elsewhere. No repair waits for the spare, though the extra transfers can leave less of a link for later repairs.
 
-**Proved of the placements as they're given**
-- A stripe that's over the limit is found exactly when there is one. Their count, the lowest of them, its first such rack and that rack's shards are right. Putting that into a warning is only tested.
+It's **proved only in windows** that a repair reads as many shards as the code has data shards, that none of them is missing, and that just the other racks that hold them send.
 
-**Where the proofs stop**
-- They start from the placements, capacities, outages and spare that the program holds. That these are what the input and its events say is only tested. That includes the rule that going offline or coming back destroys no shard.
-- They end once a repair is planned or a loss is found. Printing those, counting them for the report, and picking the samples are only tested.
-- They cover each tick or window that's planned, but not the clock. The numbering of the ticks, skipping idle ones, where a window ends, and when a run is over are only tested. So are the choice between windows and a tick at a time, and changing over.
-- They're about runs that don't panic. That a run neither panics nor goes on for ever is only tested.
+It's also proved that the stripes that are given over the limit are found and counted correctly.
 
-**Checked in every run**
+The proofs start from the cluster as the program holds it, and end once a repair is planned or a loss is found. They assume that the run doesn't panic. So everything else is **only tested,** including:
+- Reading the input and applying its events, such as that an outage destroys no shard and that a rack becomes overdue on time.
+- The clock, which is how ticks are numbered and skipped, and when a window or a run ends.
+- The choice of planner, changing from one to the other, and that they give the same plan.
+- Which shard is rebuilt first, how other ties are broken, that no helper is still being rebuilt, and that filling the spare takes no more transfers than it has to.
+- The printed plan, the warnings, every number in the report, and the samples with their erasure code.
+- Speed, and that a run neither panics nor goes on for ever.
 
-The program stops with a panic if one of the first three fails.
-- A window's plan is printed from a journal. A 32-bit fingerprint of each repair is taken as it's planned, and again as its line is written. They're compared a page of the journal at a time, before those lines are printed, and the lines are counted.
-- With `--plan`, each of a window's sampled repairs is printed exactly as it's rebuilt, byte for byte.
-- A tick at a time, a repair's destination is in service.
-- The sampled repairs give back the lost bytes, from one partial sum for each rack. They're tried on a whole stripe, so this doesn't show that their helpers still existed.
+A few things are also **checked in every run.** The program panics if a line that it prints for a window doesn't have the fingerprint of the repair that was planned, or if a repair that's planned a tick at a time goes to a rack that's out of service. The samples have to give back the lost bytes, but they're tried on a whole stripe, so that doesn't show that their helpers still existed.
 
-**Only tested**
-- A repair in a window uses the fewest transfers, and one that goes to the spare above margin 0 uses the fewest that get there. Ties are broken as NOTES.md says.
-- No helper is a shard that's still being rebuilt, and in a window, a repair's destination is in service.
-- The lists of lost and stuck stripes, and every number in the report.
-- Which of a stripe's shards is rebuilt first, the rack that a repair says it's replacing, and when a stripe is reported unavailable.
-- Which warnings are written, in what words and order, and that `--data` is refused if it's all zeros.
-- Speed. A tick at a time, a stripe takes at most 30 looks on average, on 24 drawn clusters of unequal racks. And 24 drawn pools take at most twice the work among up to a thousand racks that they do alone.
-- Reading the input, whether by lines or in pieces, the field arithmetic and the erasure code.
+The tests compare the planners with each other, with a brute force on thousands of small clusters, and with a plain model on clusters of up to a million stripes. To run the proofs and the tests, use `stet prove --thorough` and `stet test --thorough --scripts`.
 
-These tests check the whole output, and so also what the proofs leave out:
-
-| | |
-|-|-|
-| src/tests/audit.tests | A brute force tries every destination with every set of senders, and checks each rule in NOTES.md, ties included. It replays over a thousand clusters of up to 8 racks, as planned both ways and by test/model.stet, a thousand more with outages, and a thousand with a spare. That's a plain model, which shares no code with the program. |
-| src/tests/limits.tests | Both ways print what the model does: for every code of up to 17 shards, for up to 4,096 racks, and with events so dense that a run changes over. Some hundreds of ticks with events don't make it do so. Outages are compared too, on up to 300 racks, and spares on up to 256. |
-| test/large_plans.stet | The built program prints what the model does, line for line, on seventeen large clusters. All have events, two have outages, three have a spare, and most have unequal links, including one of a million stripes. |
-| test/million.sh | A script checks the links, limits, helpers and order within each tick of another million-stripe plan. |
-| test/ordinary.sh | The first three scenarios that are timed a tick at a time, above, still have the same checksums, and don't take minutes. |
-| test/outages.sh | A power cut in five racks loses none of a million stripes, and just those in all five are unavailable. Two plans with 36 outages still have the same checksums, and don't take minutes. |
-| test/spare.sh | Among a million stripes, a spare with unlimited links gets exactly one shard of each damaged stripe if the limit is 1, and most of `mixed`'s. Neither takes minutes. In a third cluster, a spare adds no time at margin 0. |
-| test/pool.sh | Pools of a million stripes, among 256 to 1,000 racks, still have the same checksums and take under 30 s. |
-| test/windows.sh | Large plans still have the same checksums. slow/against_model.sh, which takes minutes, compares five of those plans with the model. |
-
-## The code
-[CODE.md](CODE.md) is a map of the source and its tests.
+## Where to read more
+[NOTES.md](NOTES.md) has the rules in finer detail, and [CODE.md](CODE.md) is a map of the source and its tests.

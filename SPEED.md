@@ -7,9 +7,9 @@ On four idle cores, **a million stripes take under 30 s and at most about 200 MB
 - It also holds for a *pool*, whose stripes are kept in a few dozen racks of up to a thousand. It doesn't matter where its racks are declared, or whether the others hold stripes. Twice the stripes take at most about three times as long.
 
 ## What stays slower
-All the times on this page are for four idle cores with AVX-512, and with the output thrown away.
+All the times on this page are for four idle cores with AVX-512, and with the output thrown away. Racks *of three ages* have three sizes of link, such as 20, 50 and 200. README.md explains the other words.
 
-**Some clusters still take half a minute or more.** The planner keeps trying stripes that turn out not to fit, so the time grows with up to the square of the number of stripes. They have so few racks that each stripe is in most of them, or very narrow links, or a very wide code. With a million:
+**Some clusters still take half a minute or more.** The planner keeps trying stripes that turn out not to fit, so the time grows with up to the square of the number of stripes. These clusters have so few racks that each stripe is in most of them, or very narrow links, or a very wide code. With a million:
 
 | Scenario | Planned | Time |
 |-|-|-|
@@ -19,9 +19,10 @@ All the times on this page are for four idle cores with AVX-512, and with the ou
 | 17+3 or 10+4 with a limit of 3, on 12 racks of three ages | a tick at a time | half a minute to a minute |
 | 10+4 or 17+3, on 60 to 6,000 racks whose uplinks carry only 2 to 20 | a tick at a time | 15 s to a minute |
 | 64+8 with a limit of 2, on 120 racks of three ages | a tick at a time | 35 s, and 220 MB |
-| Dozens of outages that all last long enough for much of each rack to be rebuilt | a tick at a time | 11 to 54 s |
 
-**In some, twice the stripes can take up to three times as long.** A tick at a time, stripes that couldn't start are passed over until a tick has more left for them than the earlier ones had. That saves less if each tick leaves different links, as among equal racks or with a change of capacity in every tick, and in clusters of a thousand racks or more. `packed`, below, also takes three times as long if it has a spare that's as slow as its other racks.
+Dozens of outages can also take over 30 s, if they all last long enough for much of each rack to be rebuilt.
+
+**In some clusters, twice the stripes can take up to three times as long.** A tick at a time, stripes that couldn't start are passed over until a tick has more left for them than the earlier ones had. That saves less if each tick leaves different links, as among equal racks or with a change of capacity in every tick, and in clusters of a thousand racks or more. `packed`, below, also takes three times as long if it has a spare that's as slow as its other racks.
 
 **These pools in a large cluster are slower too,** and twice the stripes can take up to four times as long. The owner has accepted them.
 
@@ -69,7 +70,7 @@ With `--plan`:
 | `throttled`, with a disk lost in each of 1,000 ticks | 6 s, 68 MB | 12 s |
 | `wide`, with one capacity of 4,294,967,295 | 4 s, 85 MB | 11 s |
 
-With a spare whose links carry anything from 20 to 4,294,967,295, each of the six scenarios takes 3 to 8 s and at most 90 MB.
+With a spare whose links carry anything from 20 to 4,294,967,295, each of the six scenarios takes 3 to 8 s and at most 90 MB. In `mixed`, an added empty rack whose links carry 2,000 gets 855 of the 1.2 million rebuilt shards. As the spare it gets 920,910, about four times an average rack's share, for 10% more transfers.
 
 Outages add two bytes for each shard, and time for each stripe that they touch. `examples/outages.sh` makes them. With 36 outages, and the report only:
 
