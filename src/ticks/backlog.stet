@@ -360,7 +360,6 @@ pub fn Pass.next_candidate(
 
   while backlog.queues[@margin].leaders.occupied.first_from(@next_stripe / chunk_size)
       is some(chunk) {
-    invariant backlog.agrees_with(placement)
     invariant @is_current(backlog) and @margin == old @margin and @next_stripe >= old @next_stripe
     invariant every stripe in old @next_stripe..@next_stripe {
       not backlog.must_try(@margin, stripe, supply)

@@ -200,6 +200,7 @@ inline fn add_rows(start: Counter, rows: [Row], chosen: BucketSet) -> Counter {
     var open = word
     proof skips_to_next(counter, start, rows, chosen, group, 0, open)
     while open != 0 {
+      // Every chosen bucket before the next open one has been added.
       invariant has_counted(counter, start, rows, chosen, group * 64 + open.trailing_zeros())
       invariant every k in 0..64 {
         has_bit(open, k) == (has_bit(word, k) and k >= open.trailing_zeros())

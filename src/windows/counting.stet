@@ -77,10 +77,6 @@ proof fn one_has_the_value(test: fn(Int) -> Bool, value: fn(Int) -> Int, wanted:
   claim count_lanes(k => test(k) and value(k) <= wanted)
     == count_lanes(k => test(k) and value(k) < wanted)
       + Int(any k in 0..lane_count { test(k) and value(k) == wanted })
-
-  if range_list(0, lane_count).find_where(k => test(k) and value(k) == wanted) is none {
-    counts_agree(k => test(k) and value(k) <= wanted, k => test(k) and value(k) < wanted)
-  }
 }
 
 pub spec fn values_below(end: Int, test: fn(Int) -> Bool, value: fn(Int) -> Int) -> Int {

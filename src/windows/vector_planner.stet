@@ -272,6 +272,7 @@ inline fn freest_downlink(rules: Rules, shape: Shape, downs: [u32]) -> u32 {
     best = [0; lane_count]
     at = 0
     while at + lane_count <= downs.size {
+      // Whatever a lane has found is a real rack's key.
       invariant every key in best { key == 0 or downs.has(key) }
       invariant at % lane_count == 0 and every rack in 0..at {
         downs[rack] >= freest or downs[rack] <= best[rack % lane_count]

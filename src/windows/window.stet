@@ -223,9 +223,6 @@ fn Queue.work_through(
   var outlook = Outlook.of(timetable), outlook_age = 0
   @prepare(edit current, size, stripes, outlook, proof_only(0))
   while @next_block < stripes.block_count() and not timetable.is_spent() {
-    invariant timetable.is_ready()
-      and timetable.follows(outlook.source)
-      and 0 <= @margin < stripes.waiting.size
     invariant other.end == current.start and current.end == @next_block * block_size
     invariant @is_midway(other.start, timetable, stripes)
       and @was_seen_by(outlook.source, current.end)

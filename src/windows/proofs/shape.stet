@@ -142,10 +142,6 @@ pub proof fn Shape.shards_per_rack(
 
   end = rules.format.rack_count
   @shards_per_rack_below(rules, test, least, most, end)
-  counting.counts_agree(
-    k => @place[k] == 0 and test(k),
-    k => @place[k] == 0 and test(k) and @racks[k] < end,
-  )
 }
 
 spec fn Shape.shards_below(self, test: fn(Int) -> Bool, end: Int) -> Int {

@@ -107,8 +107,6 @@ spec fn are_silent(format: Format, frame: [u32], racks: Racks, lanes: u16) -> Bo
 
 proof fn listing_nothing(format: Format, frame: [u32], racks: Racks) {
   claim open_or_listed(format, frame, racks, 0) == open_or_listed(format, frame, no_racks, 0)
-
-  unfold open_or_listed(format, frame, racks, 0)
 }
 
 proof fn one_less_listed(format: Format, frame: [u32], racks: Racks, left: u16) {
