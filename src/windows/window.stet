@@ -224,7 +224,7 @@ fn Queue.work_through(
   @prepare(edit current, size, stripes, outlook, proof_only(0))
   while @next_block < stripes.block_count() and not timetable.is_spent() {
     invariant other.end == current.start and current.end == @next_block * block_size
-    invariant @is_midway(other.start, timetable, stripes)
+    invariant @is_mid_window(other.start, timetable, stripes)
       and @was_seen_by(outlook.source, current.end)
     invariant @is_prepared(current, timetable, stripes)
       and @is_prepared(other, timetable, stripes)
@@ -430,8 +430,8 @@ simd fn Queue.record(
   proved require @is_prepared(batch, timetable, stripes)
     and batch.is_fitted(timetable)
     and batch.end <= @next_block * block_size
-  proved require @is_midway(batch.start, timetable, stripes)
-  claim @is_midway(batch.end, timetable, stripes)
+  proved require @is_mid_window(batch.start, timetable, stripes)
+  claim @is_mid_window(batch.end, timetable, stripes)
     and @tally.recorded == old @tally.recorded + batch.repairs()
   claim @is_unchanged_from(batch.end, stripes, old self, old stripes)
 

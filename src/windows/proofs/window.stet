@@ -94,7 +94,7 @@ spec fn Queue.has_served_up_to(self, end: Int, timetable: Timetable, stripes: St
     }
 }
 
-spec fn Queue.is_midway(self, recorded: Int, timetable: Timetable, stripes: Stripes) -> Bool {
+spec fn Queue.is_mid_window(self, recorded: Int, timetable: Timetable, stripes: Stripes) -> Bool {
   @has_served_up_to(recorded, timetable, stripes)
     and @is_lined_up(@margin, recorded, @next_block * block_size, stripes)
 }
